@@ -1,0 +1,38 @@
+# Notes
+
+## Open questions about the spec
+- **May an editor take back hours that a book was promised?** We say yes, since people fall ill. The work is moved if it can be. If it can't, the editor is told which books would fall short and by how much, and has to confirm. Those books then show how many hours a freelancer has to supply.
+- **Is a new book accepted while another is short?** No allocation satisfies every booking then, so the spec doesn't say. We accept it if all of its hours can be placed without taking any from another book.
+- **Does today count?** Yes, all of it, until midnight in the office's time zone. So a booking late in the day can use or move today's hours. The booking form suggests tomorrow as the delivery day.
+- **Was planned work really done?** There are no timesheets. Hours that were planned for a day count as worked once that day has ended.
+
+## Rules that always hold
+### Who may see and do what
+- A **newcomer** has joined but has no role yet, and sees only their own account.
+- An **editor** sees the books and everyone's plan, and enters their own specialties and hours.
+- A **production manager** sees the same, books hours, and changes or cancels their own bookings.
+- An **admin** can do what a manager can, to anyone's booking. Only an admin gives roles, invites or disables people, sees email addresses and sets the time zone.
+- Only an editor can change their own availability. Nobody else can, not even an admin.
+- Only an editor can read the notes on their own days.
+
+### The plan
+- A book is accepted whenever some allocation of whole hours satisfies every booking.
+- A reported shortage is exactly what can't be placed. With that many freelance hours the book fits, and with one fewer it doesn't.
+- A book is only accepted with all of its hours, and no booking leaves any book shorter than it was.
+- Nobody is planned for more hours than they have that day. So two managers who book at once never get the same hours.
+- A book is only worked on from its delivery day through its deadline, by editors who have its specialty.
+- No book is given more hours than it asked for.
+- The plan for a day that has ended never changes.
+
+## Other rules that a user would notice
+- Planned work stays where it is, unless it has to move to make room.
+- New work goes first to editors who already have the book, then to whoever has the most free hours before its deadline, on their earliest days.
+- When an editor takes back part of a day, the latest booking on that day loses its hours first. Only the books that lost hours can fall short.
+- Hours that come free go to books that are short, earliest booking first. A booking that's being changed gets the first pick of the hours that it frees.
+- A book that's short can still be changed, if that leaves it no shorter.
+- Once work on a book has begun, its specialty is fixed, and its delivery day and hours have to cover the work that's done.
+- Canceling a booking frees its hours from today on. It stays on record, and can't be reopened.
+- A deadline, or a day whose hours are changed, is from today to 730 days ahead. A delivery day may be in the past. A book asks for 1 to 10,000 hours.
+- An editor's usual week applies to each day that they haven't set by itself. Giving hours to a run of days skips the later ones that they don't usually work.
+- Specialties match whatever their capitals and spacing, so "rust" is "Rust". An editor has up to 20.
+- An editor who is disabled or given another role is no longer planned. The admin has to confirm if that leaves a book short. What the editor had entered is kept for their return.
