@@ -1,0 +1,22 @@
+// An editor's own specialties and hours. No export here takes an editor's id, so there's no way to
+// name someone else.
+import calls { Edit }
+import server/backend { User }
+import ./access
+import ./profile { Profile }
+import ./specialties
+import ./state { State }
+
+export query my_profile(user: User, db: State) -> Profile { access.own_profile(db, user) }
+
+// These are offered wherever a specialty is typed.
+export query known_specialties(user: User, db: State) -> List<Text> {
+  access.team_specialties(db, user).map(name => Text(name)).sorted_by(name => specialties.key(name))
+}
+
+export mutation save_profile(user: User, edit db: State, change: Edit<Profile>) -> Profile {
+  typed = change.over(access.own_profile(db, user))
+  saved = Profile { ..typed, specialties: specialties.distinct(typed.specialties) }
+  db.editors.put(user.id, state.Editor { profile: saved })
+  saved
+}

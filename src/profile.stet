@@ -1,0 +1,13 @@
+// What an editor says about their work.
+
+// A form shows the message that follows each `where`.
+pub type Specialty = Text
+  where not it.is_blank() and it.char_count() <= 40, "Enter a specialty of up to 40 characters."
+
+pub type Specialties = List<Specialty> where it.size <= 20, "Keep to 20 specialties."
+pub type DayHours = Int where 0 <= it <= 24, "Enter whole hours, from 0 to 24."
+
+// The hours for each day, from Monday to Sunday.
+pub type UsualWeek = List<DayHours> where it.size == 7, "Enter hours for all seven days."
+
+pub data Profile { specialties: Specialties = [], usual_week: UsualWeek = [0, 0, 0, 0, 0, 0, 0] }
