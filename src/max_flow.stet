@@ -1,0 +1,163 @@
+// Shares out the hours by maximum flow. Hours flow from each job to the slots that suit it, along
+// shortest augmenting paths, so work is only moved when there's no free hour to take instead.
+import ./allocation { Problem, Share }
+import ./min_cut
+import ./min_cut { Cut }
+
+// Keeps as much of `current` as still fits, and then places all that it can. Where there isn't
+// enough for everyone, earlier shares are kept first, and earlier jobs are filled first.
+pub fn solve(problem: Problem, current: [Share]) -> List<Share> {
+  claim problem.is_best(result)
+
+  (shares, cut) = propose(problem, current)
+  if not min_cut.confirms(problem, shares, cut) { panic("the flow isn't a maximum") }
+  shares
+}
+
+fn propose(problem: Problem, current: [Share]) -> (List<Share>, Cut) {
+  var flow = Flow(problem)
+  for share in current { flow.keep(problem, share) }
+  flow.choices = List.filled_by(problem.jobs.size, job => flow.ranked_slots(problem, job))
+
+  // One pass is enough, since filling a job never opens a path for a job that had none.
+  for job in 0..problem.jobs.size { flow.fill(job) }
+  (flow.shares(), flow.cut())
+}
+
+type Flow {
+  missing: List<Size>,             // for each job, the hours that it still needs
+  choices: List<List<Size>> = [],  // for each job, the slots that suit it, best first
+  free: List<Size>,                // for each slot, the hours that it has left
+  held: List<Map<Size, Size>>,     // for each slot, the hours that each job has of it
+}
+
+fn Flow.new(problem: Problem) -> Flow {
+  Flow {
+    missing: problem.jobs.map(job => job.hours),
+    free: problem.slots.map(slot => slot.hours),
+    held: problem.slots.map(_ => Map<Size, Size>()),
+  }
+}
+
+fn Flow.give(edit self, job: Size, slot: Size, hours: Size) {
+  @missing[job] -= hours
+  @free[slot] -= hours
+  @held[slot].get_or_insert(job, 0) += hours
+}
+
+fn Flow.take_back(edit self, job: Size, slot: Size, hours: Size) {
+  @missing[job] += hours
+  @free[slot] += hours
+  left = @hours_held(job, slot) - hours
+  if left > 0 { @held[slot][job] = left } else { _ = @held[slot].swap_remove(job) }
+}
+
+fn Flow.hours_held(self, job: Size, slot: Size) -> Size { @held[slot].get(job) else 0 }
+
+fn Flow.keep(edit self, problem: Problem, share: Share) {
+  Share { job, slot, .. } = share
+  hours = min(share.hours, min(@missing[job], @free[slot]))
+  if hours > 0 and problem.slots[slot].suits(problem.jobs[job]) { @give(job, slot, hours) }
+}
+
+// A book is best checked by few people. So it goes to the editors who already have it, and then to
+// whoever has the most time for it.
+fn Flow.ranked_slots(self, problem: Problem, job: Size) -> List<Size> {
+  var by_editor = Map<Text, List<Size>>()
+  for at, slot in problem.slots {
+    if slot.suits(problem.jobs[job]) { by_editor.get_or_insert(slot.editor_id, []).push(at) }
+  }
+
+  by_editor.values()
+    .sorted_by(
+      slots => (-slots.sum(slot => @hours_held(job, slot)), -slots.sum(slot => @free[slot]))
+    )
+    .flat_map(slots => slots)
+}
+
+fn Flow.fill(edit self, job: Size) {
+  while @missing[job] > 0 {
+    path = @search([job]).path() else return
+    @augment(path)
+  }
+}
+
+// One step of an augmenting path. The job takes hours in a slot, and gives up as many in another,
+// unless it's the job that is being filled.
+data Move { job: Size, from: Size?, to: Size }
+
+// The path begins at a free slot, so each move makes room for the next.
+fn Flow.augment(edit self, path: [Move]) {
+  var hours = @free[path[0].to]
+  for move in path {
+    movable = if move.from is some(slot) { @hours_held(move.job, slot) } else { @missing[move.job] }
+    hours = min(hours, movable)
+  }
+
+  for move in path {
+    if move.from is some(slot) { @take_back(move.job, slot, hours) }
+    @give(move.job, move.to, hours)
+  }
+}
+
+// What a breadth-first search reached. `moves` has the move into each slot that it came to.
+type Search { has_reached_job: List<Bool>, moves: List<Move?>, free_slot: Size? = none }
+
+fn Flow.search(self, jobs: [Size]) -> Search {
+  var found = Search {
+    has_reached_job: List.filled(@missing.size, false),
+    moves: List.filled(@free.size, none),
+  }
+
+  var waiting = Deque<(Size, Size?)>()
+  for job in jobs {
+    found.has_reached_job[job] = true
+    waiting.push_back((job, none))
+  }
+
+  while waiting.pop_front() is some((job, from)) {
+    for slot in @choices[job] {
+      if found.moves[slot] is not none { continue }
+      found.moves[slot] = Move { job, from, to: slot }
+      if @free[slot] > 0 { return Search { ..found, free_slot: slot } }
+
+      for holder, _ in @held[slot] {
+        if not found.has_reached_job[holder] { waiting.push_back((holder, slot)) }
+        found.has_reached_job[holder] = true
+      }
+    }
+  }
+
+  found
+}
+
+fn Search.path(self) -> List<Move>? {
+  var path = List<Move>(), next = @free_slot
+  while next is some(slot) {
+    move = @moves[slot] else panic("a path only has slots that were reached")
+    path.push(move)
+    next = move.from
+  }
+
+  if path.is_empty() { none } else { path }
+}
+
+fn Flow.shares(self) -> List<Share> {
+  var shares = List<Share>()
+  for slot, held in @held {
+    for job, hours in held { shares.push(Share { job, slot, hours }) }
+  }
+
+  shares
+}
+
+// The slots that the unfilled jobs can reach are all full, and the jobs that they can't reach have
+// all their hours.
+fn Flow.cut(self) -> Cut {
+  jobs: List<Size> = List.filled_by(@missing.size, job => job)
+  found = @search(jobs.filter(job => @missing[job] > 0))
+  Cut {
+    jobs: found.has_reached_job.map(is_reached => not is_reached),
+    slots: found.moves.map(move => move is not none),
+  }
+}

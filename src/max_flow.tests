@@ -1,0 +1,101 @@
+import ./allocation { job, share, slot }
+
+test "nothing is placed if there are no jobs or no slots" {
+  expect solve(Problem { jobs: [job("rust", 1, 2, 3)], slots: [] }, []).is_empty()
+  expect solve(Problem { jobs: [], slots: [slot("ada", ["rust"], 1, 4)] }, []).is_empty()
+}
+
+test "work is shifted along a chain of editors and days to make room" {
+  problem = Problem {
+    jobs: [job("go", 1, 1, 4), job("sql", 1, 2, 4), job("rust", 1, 1, 3)],
+    slots: [
+      slot("ada", ["rust", "go"], 1, 4),
+      slot("ben", ["go", "sql"], 1, 4),
+      slot("ben", ["go", "sql"], 2, 4),
+    ],
+  }
+
+  shares = solve(problem, [share(0, 0, 4), share(1, 1, 4)]).sorted_by(it => (it.job, it.slot))
+  expect shares == [share(0, 0, 1), share(0, 1, 3), share(1, 1, 1), share(1, 2, 3), share(2, 0, 3)]
+}
+
+test "work stays where it is if there's room elsewhere" {
+  problem = Problem {
+    jobs: [job("rust", 1, 2, 4), job("rust", 1, 2, 4)],
+    slots: [slot("ada", ["rust"], 1, 4), slot("ada", ["rust"], 2, 4)],
+  }
+
+  expect solve(problem, [share(0, 1, 4)]) == [share(1, 0, 4), share(0, 1, 4)]
+}
+
+test "a job stays with its editor, and a new one goes to whoever has the most time" {
+  problem = Problem {
+    jobs: [job("rust", 1, 2, 5)],
+    slots: [slot("ada", ["rust"], 1, 5), slot("ben", ["rust"], 1, 3), slot("ben", ["rust"], 2, 3)],
+  }
+
+  expect solve(problem, [share(0, 0, 1)]) == [share(0, 0, 5)]
+  expect solve(problem, []) == [share(0, 1, 3), share(0, 2, 2)]
+}
+
+// ## Against a model
+
+type Few = Int where 0 <= it <= 3
+data SmallJob { is_rust: Bool, first: Few, length: Few, hours: Few }
+data SmallSlot { has_rust: Bool, has_go: Bool, day: Few, hours: Few }
+
+fn problem_of(jobs: [SmallJob], slots: [SmallSlot]) -> Problem {
+  Problem {
+    jobs: jobs.map(it => {
+      job(if it.is_rust { "rust" } else { "go" }, it.first, it.first + it.length, it.hours)
+    }),
+    slots: slots.map(it => {
+      var specialties = List<Text>()
+      if it.has_rust { specialties.push("rust") }
+      if it.has_go { specialties.push("go") }
+      slot(specialties.join("+"), specialties, it.day, it.hours)
+    }),
+  }
+}
+
+// By Hall's theorem, what can't be placed is the most by which any set of jobs outweighs the slots
+// that it could use. This tries every set, and uses no flow.
+fn least_shortage(problem: Problem) -> Int {
+  var worst = 0
+  for bits in 0..(1 << problem.jobs.size) {
+    var chosen = List<allocation.Job>()
+    for at, each_job in problem.jobs {
+      if (bits >> at) & 1 == 1 { chosen.push(each_job) }
+    }
+
+    usable = problem.slots.filter(it => chosen.any(wanted => it.suits(wanted)))
+    worst = max(worst, chosen.sum(it => it.hours) - usable.sum(it => it.hours))
+  }
+
+  worst
+}
+
+fn hours_of(shares: [Share], position: Int) -> Int {
+  shares.filter(it => it.job == position).sum(it => it.hours)
+}
+
+test "from any starting plan, the shortage is the least possible" (
+  jobs: [SmallJob; 4],
+  slots: [SmallSlot; 6],
+  start: List<(Few, Few, Few)>,
+) {
+  problem = problem_of(jobs, slots)
+  shares = solve(problem, start.map(it => share(it.0, it.1, it.2)))
+  expect problem.jobs.sum(it => it.hours) - shares.sum(it => it.hours) == least_shortage(problem)
+}
+
+test "a job that asks for more takes no hours from the others, even if it's first" (
+  jobs: [SmallJob; 4],
+  slots: [SmallSlot; 6],
+) {
+  var problem = problem_of(jobs, slots)
+  before = solve(problem, [])
+  problem.jobs[0].hours += 5
+  after = solve(problem, before)
+  for other in 1..4 { expect hours_of(after, other) == hours_of(before, other) }
+}
