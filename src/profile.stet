@@ -1,4 +1,5 @@
 // What an editor says about their work.
+import time { Date }
 
 // A form shows the message that follows each `where`.
 pub type Specialty = Text
@@ -11,3 +12,5 @@ pub type DayHours = Int where 0 <= it <= 24, "Enter whole hours, from 0 to 24."
 pub type UsualWeek = List<DayHours> where it.size == 7, "Enter hours for all seven days."
 
 pub data Profile { specialties: Specialties = [], usual_week: UsualWeek = [0, 0, 0, 0, 0, 0, 0] }
+
+pub fn Profile.usual_hours(self, day: Date) -> DayHours { @usual_week[day.weekday() - 1] }

@@ -1,9 +1,13 @@
 // What the server saves, and the rules that it follows. Rows are held in memory, and each change is
 // synced to a log on disk before the reply is sent.
+import time { Date }
 import server/members
 import server/saved_state
 import server/store
-import ./profile { Profile }
+import ./book { Book }
+import ./calendar { Calendar }
+import ./profile { DayHours, Profile }
+import ./promises
 import ./roles { Role }
 
 // A form shows the message that follows each `where`.
@@ -12,10 +16,44 @@ pub type UserName = Text
 
 pub data Editor { profile: Profile }
 
+// The hours that one editor spends on one book on one day.
+pub data Shift { day: Date, editor_id: Text, book_id: Text, hours: DayHours }
+
+pub type ShiftKey = (Date, Text, Text)
+
+pub fn Shift.key(self) -> ShiftKey { (@day, @editor_id, @book_id) }
+
+pub data ShiftIndexes { book: store.Index<Text> }
+
+pub ShiftIndexes is store.Indexes<ShiftKey, DayHours> {
+  fn add_keys(edit self, key: ShiftKey, _hours: DayHours) { @book.add(key.2) }
+}
+
+pub data BookIndexes { deadline: store.Index<Date> }
+
+pub BookIndexes is store.Indexes<Text, Book> {
+  fn add_keys(edit self, _id: Text, saved: Book) {
+    if not saved.is_canceled { @deadline.add(saved.request.deadline) }
+  }
+}
+
 pub type State {
   // By user id. Show these to others, and not email addresses.
   pub names: store.Table<Text, UserName> = store.Table(),
-  pub editors: store.Table<Text, Editor> = store.Table(),  // by user id
+  pub calendar: Calendar = Calendar {},
+
+  // The editors whose hours are planned, by user id, with when each was put on it.
+  pub roster: store.Table<Text, Moment> = store.Table(),
+
+  // These two are an editor's availability. A day's own hours replace the usual week's.
+  pub editors: store.Table<Text, Editor> = store.Table(),
+  pub day_hours: store.Table<(Text, Date), DayHours> = store.Table(),
+
+  // A book's id sorts after those that were booked before it.
+  pub books: store.Table<Text, Book, store.InMemory, BookIndexes> = store.Table(),
+
+  // The plan. The shifts before today are the record of what was worked.
+  pub shifts: store.Table<ShiftKey, DayHours, store.InMemory, ShiftIndexes> = store.Table(),
 }
 
 pub State is store.Tables
@@ -41,19 +79,91 @@ pub State is saved_state.Stored {
   // This runs after every change, whichever mutation, job or sign-up made it. If a rule is broken,
   // nothing is saved. state.tests breaks each one.
   fn rules(before: State, after: State, edit tx: saved_state.Tx) {
-    State { names, editors } = after
+    State { names, calendar, roster, editors, day_hours, books, shifts } = after
     is_admin = tx.role >= Role.admin.rank()
 
     only_own_name = names.all_changes(before.names, (id, _, _) => id == tx.user_id)
     tx.guard_rule("only an admin can set someone else's name", only_own_name or is_admin)
 
+    same_roster = roster.all_changes(before.roster, (_, _, _) => false)
+    tx.guard_rule(
+      "only an admin can change the roster or the time zone",
+      is_admin or (same_roster and calendar == before.calendar),
+    )
+
     only_own_hours = editors.all_changes(before.editors, (id, _, _) => id == tx.user_id)
+      and day_hours.all_changes(before.day_hours, (key, _, _) => key.0 == tx.user_id)
     kept_own_hours =
       tx.keeps_rule("only an editor can change their own availability", only_own_hours)
     proved require kept_own_hours
+
+    only_own_books = books.all_old_rows(
+      before.books,
+      saved => is_admin or saved.manager_id == tx.user_id,
+    ) and books.all_new_values(before.books, saved => saved.manager_id, id => id == tx.user_id)
+    tx.guard_rule("only its manager or an admin can change a booking", only_own_books)
+
+    same_hours = same_roster
+      and editors.all_changes(before.editors, (_, _, _) => false)
+      and day_hours.all_changes(before.day_hours, (_, _, _) => false)
+    same_work = books.all_changes(before.books, (_, _, _) => false)
+      and shifts.all_changes(before.shifts, (_, _, _) => false)
+    if not (same_hours and same_work) { guard_plan(before, after, edit tx, same_hours: same_hours) }
   }
 }
 
+fn guard_plan(before: State, after: State, edit tx: saved_state.Tx, same_hours: Bool) {
+  today = after.calendar.today(tx.now)
+  past_is_fixed = after.shifts.all_changes(before.shifts, (key, _, _) => key.0 >= today)
+  tx.guard_rule("the plan for a day that has ended never changes", past_is_fixed)
+  tx.guard_rule(
+    "nobody is planned for more hours than they have",
+    promises.nobody_is_overbooked(after, today),
+  )
+  tx.guard_rule("a book's editors have its specialty", promises.editors_are_qualified(after, today))
+  tx.guard_rule(
+    "a book keeps to its dates and hours",
+    promises.books_keep_to_their_requests(after, today),
+  )
+  if same_hours {
+    tx.guard_rule(
+      "no booking leaves a book short",
+      promises.no_book_is_shorter(before, after, today),
+    )
+  }
+}
+
+// ## Reading rows
+
 pub fn State.profile_of(self, editor_id: Str) -> Profile {
   @editors.get(editor_id)?.profile else Profile {}
+}
+
+pub fn State.hours_on(self, editor_id: Str, day: Date) -> DayHours {
+  @day_hours.get((editor_id, day)) else @profile_of(editor_id).usual_hours(day)
+}
+
+// The books that may still be worked on, by id, in the order that they were booked.
+pub fn State.open_books(self, today: Date) -> Map<Text, Book> {
+  rows = @books.all_by(it => it.deadline).from(today).to_list()
+  Map.of(rows.sorted_by(row => row.0), row => row)
+}
+
+pub fn State.shifts_from(self, first: Date) -> List<Shift> {
+  @shifts.all().from(first).map(row => shift_at(row.key(), row.value()))
+}
+
+pub fn State.shifts_of(self, book_id: Str) -> List<Shift> {
+  @shifts.all_with_key(it => it.book, book_id).map(row => shift_at(row.key(), row.value()))
+}
+
+fn shift_at(key: ShiftKey, hours: DayHours) -> Shift {
+  Shift { day: key.0, editor_id: key.1, book_id: key.2, hours }
+}
+
+// The hours that a book was promised, and that are neither worked, planned nor a freelancer's.
+pub fn State.shortage_of(self, book_id: Str) -> Int {
+  saved = @books.get(book_id) else return 0
+  if saved.is_canceled { return 0 }
+  saved.editor_hours() - @shifts_of(book_id).sum(shift => shift.hours)
 }

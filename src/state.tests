@@ -1,10 +1,36 @@
 // These tests break each rule in `State.rules` on purpose. The mutations never do, so nothing else
 // would notice if a rule were weakened or removed.
+import ./allocation { march }
+import ./book { request }
+
+// It's March 2. Ada and Ben have 6 hours a day, and Ada has 4 on each of two days for Max's book.
+fn sample_state() -> State {
+  var db = State {}
+  add_editor(edit db, "ada", ["Rust"], 6)
+  add_editor(edit db, "ben", ["Go"], 6)
+  db.books.put("book", rust_book(8))
+  for day in 1..=2 { db.shifts.put((march(day), "ada", "book"), 4) }
+  db
+}
+
+pub fn add_editor(edit db: State, id: Str, specialties: profile.Specialties, daily: DayHours) {
+  db.roster.put(id, Moment.epoch())
+  db.editors.put(id, Editor { profile: Profile { specialties, usual_week: List.filled(7, daily) } })
+}
+
+fn rust_book(hours: book.BookHours, manager_id: Str = "max") -> Book {
+  Book { request: request("Ownership", "rust", hours, 1, 3), manager_id }
+}
+
+fn move_todays_shift(edit db: State, day: Int, editor_id: Str) {
+  db.shifts.remove((march(2), "ada", "book"))
+  db.shifts.put((march(day), editor_id, "book"), 4)
+}
 
 // Returns the name of the rule that stops this edit, or "" if none does.
 fn broken_rule(user_id: Str, role: Role, make_edit: fn(edit State)) -> Text {
-  before = State {}
-  var after = copy before, tx = saved_state.fake_tx(user_id, Moment.epoch(), role.rank())
+  before = sample_state()
+  var after = copy before, tx = saved_state.fake_tx(user_id, march(2).start_of_day(), role.rank())
   make_edit(edit after)
   saved_state.run_rules(before, after, edit tx)
   if tx.broken_rule is some(rule) { "{rule.text()}" } else { "" }
@@ -17,10 +43,65 @@ test "only an admin can set someone else's name" {
     == "only an admin can set someone else's name"
 }
 
+test "only an admin can change the roster or the time zone" {
+  rule = "only an admin can change the roster or the time zone"
+  expect broken_rule("boss", :admin, db => db.roster.remove("ben")) == ""
+  expect broken_rule("max", :manager, db => db.roster.remove("ben")) == rule
+  expect broken_rule("max", :manager, db => { db.calendar.zone = "Asia/Tokyo" }) == rule
+}
+
 test "only an editor can change their own availability" {
   rule = "only an editor can change their own availability"
   idle = Editor { profile: Profile {} }
-  (other, role) = each(("ben", Role.editor), ("max", Role.manager), ("boss", Role.admin))
-  expect broken_rule("ada", :editor, db => db.editors.put("ada", idle)) == ""
-  expect broken_rule(other, role, db => db.editors.put("ada", idle)) == rule
+  (other, role) = each(("ada", Role.editor), ("max", Role.manager), ("boss", Role.admin))
+  expect broken_rule("ben", :editor, db => db.editors.put("ben", idle)) == ""
+  expect broken_rule(other, role, db => db.editors.put("ben", idle)) == rule
+  expect broken_rule("ben", :editor, db => db.day_hours.put(("ben", march(3)), 9)) == ""
+  expect broken_rule(other, role, db => db.day_hours.put(("ben", march(3)), 9)) == rule
+}
+
+test "only its manager or an admin can change a booking" {
+  rule = "only its manager or an admin can change a booking"
+  var renamed = rust_book(8)
+  renamed.request.title = "Borrowing"
+  expect broken_rule("max", :manager, db => db.books.put("book", renamed)) == ""
+  expect broken_rule("boss", :admin, db => db.books.put("book", renamed)) == ""
+  expect broken_rule("mia", :manager, db => db.books.put("book", renamed)) == rule
+  expect broken_rule("max", :manager, db => db.books.put("book", rust_book(8, "mia"))) == rule
+}
+
+test "the plan for a day that has ended never changes" {
+  expect broken_rule("max", :manager, db => move_todays_shift(edit db, 3, "ada")) == ""
+  expect broken_rule("max", :manager, db => db.shifts.remove((march(1), "ada", "book")))
+    == "the plan for a day that has ended never changes"
+}
+
+test "nobody is planned for more hours than they have" {
+  rule = "nobody is planned for more hours than they have"
+  expect broken_rule("ada", :editor, db => db.day_hours.put(("ada", march(2)), 4)) == ""
+  expect broken_rule("ada", :editor, db => db.day_hours.put(("ada", march(2)), 3)) == rule
+  expect broken_rule("boss", :admin, db => db.roster.remove("ada")) == rule
+  expect rule == broken_rule("mia", :manager, db => {
+    db.books.put("second", rust_book(3, "mia"))
+    db.shifts.put((march(2), "ada", "second"), 3)
+  })
+}
+
+test "a book's editors have its specialty" {
+  expect broken_rule("max", :manager, db => move_todays_shift(edit db, 2, "ben"))
+    == "a book's editors have its specialty"
+}
+
+test "a book keeps to its dates and hours" {
+  rule = "a book keeps to its dates and hours"
+  canceled = Book { ..rust_book(8), is_canceled: true }
+  expect broken_rule("max", :manager, db => move_todays_shift(edit db, 4, "ada")) == rule
+  expect broken_rule("max", :manager, db => db.books.put("book", rust_book(7))) == rule
+  expect broken_rule("max", :manager, db => db.books.put("book", canceled)) == rule
+}
+
+test "no booking leaves a book short" {
+  rule = "no booking leaves a book short"
+  expect broken_rule("max", :manager, db => db.books.put("second", rust_book(1))) == rule
+  expect broken_rule("max", :manager, db => db.shifts.remove((march(2), "ada", "book"))) == rule
 }

@@ -1,0 +1,43 @@
+// What a saved plan has to satisfy. `State.rules` asks these after every change that could affect
+// the plan. They read the saved rows, and don't use the planner, so they'd catch its mistakes.
+import time { Date }
+import ./specialties
+import ./state { State }
+
+pub fn nobody_is_overbooked(db: State, today: Date) -> Bool {
+  var totals = Map<(Text, Date), Int>()
+  for shift in db.shifts_from(today) {
+    totals.get_or_insert((shift.editor_id, shift.day), 0) += shift.hours
+  }
+
+  totals.all(((editor_id, day), total) => {
+    db.roster.has(editor_id) and total <= db.hours_on(editor_id, day)
+  })
+}
+
+pub fn editors_are_qualified(db: State, today: Date) -> Bool {
+  pairs = Set.of(db.shifts_from(today).map(shift => (shift.editor_id, shift.book_id)))
+  for pair in pairs {
+    (editor_id, book_id) = pair
+    book = db.books.get(book_id) else return false
+    wanted = specialties.key(book.request.specialty)
+    if not db.profile_of(editor_id).specialties.any(name => specialties.key(name) == wanted) {
+      return false
+    }
+  }
+
+  true
+}
+
+pub fn books_keep_to_their_requests(db: State, today: Date) -> Bool {
+  open = db.open_books(today)
+  db.shifts_from(today).all(shift => open.has(shift.book_id)) and open.all((id, book) => {
+    shifts = db.shifts_of(id)
+    shifts.sum(shift => shift.hours) <= book.editor_hours()
+      and shifts.all(shift => book.request.delivery <= shift.day <= book.request.deadline)
+  })
+}
+
+pub fn no_book_is_shorter(before: State, after: State, today: Date) -> Bool {
+  after.open_books(today).all((id, _) => after.shortage_of(id) <= before.shortage_of(id))
+}
