@@ -157,6 +157,10 @@ pub fn State.shifts_of(self, book_id: Str) -> List<Shift> {
   @shifts.all_with_key(it => it.book, book_id).map(row => shift_at(row.key(), row.value()))
 }
 
+pub fn State.worked_shifts(self, book_id: Str, today: Date) -> List<Shift> {
+  @shifts_of(book_id).filter(shift => shift.day < today)
+}
+
 fn shift_at(key: ShiftKey, hours: DayHours) -> Shift {
   Shift { day: key.0, editor_id: key.1, book_id: key.2, hours }
 }

@@ -1,0 +1,89 @@
+import ./allocation { march }
+import ./book { Request, request }
+import ./promises
+import ./state { add_editor }
+
+// Saves the book if it fits, and returns its shortage.
+fn try_to_book(edit db: State, day: Int, wanted: Request) -> Int {
+  (id, new_book) = (Text(wanted.title), Book { request: wanted, manager_id: "max" })
+  found = plan_with(db, march(day), id, new_book)
+  if found.shortage_of(id) == 0 {
+    db.books.put(id, new_book)
+    save(edit db, march(day), found)
+  }
+
+  found.shortage_of(id)
+}
+
+test "hours on a day that has ended count as worked, and can't be booked" {
+  var db = State {}
+  add_editor(edit db, "ada", ["Rust"], 5)
+  expect try_to_book(edit db, 1, request("a", "Rust", 7, 2, 4)) == 0
+  expect try_to_book(edit db, 3, request("b", "Rust", 9, 1, 4)) == 1
+}
+
+test "the latest booking loses its hours first, and the earliest gets them back first" {
+  var db = State {}
+  add_editor(edit db, "ada", ["Rust"], 6)
+  for title in ["a", "b"] {
+    expect try_to_book(edit db, 1, request(title, "Rust", 3, 2, 2)) == 0
+  }
+
+  for step in [(4, 0, 2), (0, 3, 3), (2, 1, 3)] {
+    (hours, a_lacks, b_lacks) = step
+    db.day_hours.put(("ada", march(2)), hours)
+    save(edit db, march(1), plan(db, march(1)))
+    expect db.shortage_of("a") == a_lacks and db.shortage_of("b") == b_lacks
+  }
+}
+
+// ## Against a model
+
+type Day = Int where 1 <= it <= 4
+type SomeHours = Int where 1 <= it <= 12
+data Wish { is_rust: Bool, one_end: Day, other_end: Day, hours: SomeHours }
+
+fn Wish.covers(self, day: Int) -> Bool {
+  min(@one_end, @other_end) <= day <= max(@one_end, @other_end)
+}
+
+// Ada has 3 hours a day for Rust or Go, but none on the 2nd, and Ben has 2 for Go. This is the most
+// by which any set of the wishes asks for more hours than it could use.
+fn hall_shortage(wishes: [Wish]) -> Int {
+  var worst = 0
+  for bits in 0..(1 << wishes.size) {
+    var chosen = List<Wish>(), usable = 0
+    for at, wish in wishes {
+      if (bits >> at) & 1 == 1 { chosen.push(wish) }
+    }
+
+    for day in 1..=4 {
+      if day != 2 and chosen.any(wish => wish.covers(day)) { usable += 3 }
+      if chosen.any(wish => wish.covers(day) and not wish.is_rust) { usable += 2 }
+    }
+
+    worst = max(worst, chosen.sum(wish => wish.hours) - usable)
+  }
+
+  worst
+}
+
+test "each booking in turn is short by just what no allocation could place" (wishes: [Wish; 6]) {
+  var db = State {}, accepted = List<Wish>()
+  add_editor(edit db, "ada", ["Rust", "go"], 3)
+  add_editor(edit db, "ben", ["GO"], 2)
+  db.day_hours.put(("ada", march(2)), 0)
+
+  for at, wish in wishes {
+    (first, last) = (min(wish.one_end, wish.other_end), max(wish.one_end, wish.other_end))
+    wanted = request("{at}", if wish.is_rust { "Rust" } else { "Go" }, wish.hours, first, last)
+    shortage = try_to_book(edit db, 1, wanted)
+    expect shortage == hall_shortage(accepted + [wish])
+    if shortage == 0 { accepted.push(wish) }
+  }
+
+  expect db.shifts_from(march(1)).sum(shift => shift.hours) == accepted.sum(wish => wish.hours)
+  expect promises.nobody_is_overbooked(db, march(1))
+    and promises.editors_are_qualified(db, march(1))
+  expect promises.books_keep_to_their_requests(db, march(1))
+}
