@@ -2,6 +2,7 @@
 // test the user themselves.
 import calls
 import server/backend { User }
+import ./book { Book }
 import ./profile { Profile, Specialty }
 import ./roles
 import ./roles { Role }
@@ -43,4 +44,28 @@ pub fn own_profile(db: State, user: User) -> Profile {
 pub fn team_specialties(db: State, user: User) -> List<Specialty> {
   permit(user, :see_plans)
   specialties.distinct(db.editors.all().values().flat_map(editor => editor.profile.specialties))
+}
+
+// ## Books
+
+pub fn book(db: State, user: User, id: Str) -> Book {
+  permit(user, :see_plans)
+  db.books.get(id) else fail calls.not_found("There's no such book.")
+}
+
+// Returns why `user` may not change or cancel this booking, or none if they may.
+pub fn change_refusal(user: User, saved: Book) -> Str? {
+  role = roles.with_rank(user.role)
+  if not may(role, :book_hours) { return Action.book_hours.refusal }
+  if saved.manager_id != user.id and not may(role, :run_office) {
+    return "Only the manager who booked this, or an admin, can change it."
+  }
+
+  if saved.is_canceled { "This booking has been canceled." } else { none }
+}
+
+pub fn book_to_change(db: State, user: User, id: Str) -> Book {
+  saved = book(db, user, id)
+  if change_refusal(user, saved) is some(reason) { fail calls.forbidden(reason) }
+  saved
 }

@@ -1,9 +1,13 @@
+import calls { Edit, Seen }
 import server/access_test { Customer }
-import server/scenarios { anonymous }
+import server/scenarios { TestClient, anonymous }
 import server/two_worlds
 import ./account { joined, signed_in }
+import ./book { request }
+import ./cast { editor, manager }
 import ./main { play }
 import ./people { invited }
+import ./bookings
 
 // This fails if a user can see or change what's another's, or use what's for another role. It
 // finds each export by itself. What the whole office is meant to see is listed here.
@@ -13,6 +17,7 @@ test "each route keeps users apart" with scenarios {
     :shared("/_calls/account/join"),
     :shared("/_calls/reset/*"),
     :shared("/_calls/availability/known_specialties"),
+    :shared_input("/_calls/bookings/*", "specialty"),
   ])
 }
 
@@ -35,12 +40,29 @@ test "only an admin can tell what a member's email address is" with scenarios {
 fn set_up_users(name: Str) -> Customer {
   (newcomer, signed_out, admin) = (joined("new-{name}"), joined("old-{name}"), signed_in("admin"))
   expect signed_out.post("/_calls/sign_out", "").status() == 204
-  ((editor, _), (leaver, leaver_id)) = (invited(name, :editor), invited("left-{name}", :editor))
+  (their_editor, their_manager) = (editor(name, [name], 6), manager("manager-{name}"))
+  (leaver, leaver_id) = invited("left-{name}", :manager)
+  book_change_and_cancel(their_manager, name)
+  book_change_and_cancel(leaver, name)
   Customer {
-    people: [editor],
+    people: [their_manager, their_editor],
     staff: [copy admin],
     staff_only: ["/_calls/people/*"],
-    refused: [(signed_out, "/_calls/account/me"), (newcomer, "/_calls/availability/*")],
+    refused: [(signed_out, "/_calls/account/me"), (newcomer, not_for_newcomers)],
     leavers: [(leaver, admin.new_call(Server.people.set_disabled(leaver_id, true)))],
   }
+}
+
+// This lists what they may use, so that a route that's added later is refused too.
+const not_for_newcomers =
+  "/_calls/* except /_calls/account/* /_calls/reset/* /_calls/sign_out /_calls/session"
+
+fn book_change_and_cancel(client: TestClient, specialty: Specialty) {
+  (first, second) = (
+    request("First {specialty}", specialty, 4, 8, 12),
+    request("Second {specialty}", specialty, 5, 8, 12),
+  )
+  id = client.send(Server.bookings.add(first))
+  _ = client.send(Server.bookings.change(id, Edit.of(first, second)))
+  client.send(Server.bookings.cancel(client.send(Server.bookings.add(first)), Seen.of(first)))
 }

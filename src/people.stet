@@ -62,6 +62,7 @@ Invitation is backend.Change {
     member = password_reset.invite(edit tx, @email, members.as_staff(staff), database)
     members.set_role(edit tx, member.id, @role.rank(), members.as_staff(staff), database)
     db.names.put(member.id, @name)
+    update_roster(edit db, tx, member.id)
   }
 }
 
@@ -69,16 +70,18 @@ Invitation is backend.Change {
 export mutation withdraw(staff: Staff, edit db: State, edit tx: Tx, id: Text) {
   members.withdraw_invitation(edit tx, id, members.as_staff(staff), database)
   db.names.remove(id)
+  update_roster(edit db, tx, id)
 }
 
-export mutation set_role(staff: Staff, edit _db: State, edit tx: Tx, id: Text, role: Role) {
+export mutation set_role(staff: Staff, edit db: State, edit tx: Tx, id: Text, role: Role) {
   members.set_role(edit tx, id, role.rank(), members.as_staff(staff), database)
+  update_roster(edit db, tx, id)
 }
 
 // For someone who has left. They're signed out and can't sign in, and their rows stay.
 export mutation set_disabled(
   staff: Staff,
-  edit _db: State,
+  edit db: State,
   edit tx: Tx,
   id: Text,
   is_disabled: Bool,
@@ -88,4 +91,14 @@ export mutation set_disabled(
   } else {
     members.enable(edit tx, id, members.as_staff(staff), database)
   }
+
+  update_roster(edit db, tx, id)
+}
+
+// Only the hours of an editor who still works here are planned.
+fn update_roster(edit db: State, tx: Tx, id: Str) {
+  is_editor =
+    tx.members.get(id) is some(member) and member.role == Role.editor.rank() and not member.disabled
+  if is_editor == db.roster.has(id) { return }
+  if is_editor { db.roster.put(id, tx.now) } else { db.roster.remove(id) }
 }
