@@ -1,4 +1,7 @@
 // How far ahead a deadline may be, which bounds the size of a plan.
 pub const max_days_ahead = 730
 
+// The code of a refusal that only asks the person to confirm that books will be left short.
+pub const shortfall_code = "leaves_books_short"
+
 pub fn hours_text(hours: Int) -> Text { hours.with_noun("hour", "hours") }

@@ -1,9 +1,10 @@
 // An editor's own specialties and hours. No export here takes an editor's id, so there's no way to
 // name someone else.
 import calls { Edit }
-import server/backend { User }
+import server/backend { Now, User }
 import ./access
 import ./profile { Profile }
+import ./shortfall
 import ./specialties
 import ./state { State }
 
@@ -14,9 +15,16 @@ export query known_specialties(user: User, db: State) -> List<Text> {
   access.team_specialties(db, user).map(name => Text(name)).sorted_by(name => specialties.key(name))
 }
 
-export mutation save_profile(user: User, edit db: State, change: Edit<Profile>) -> Profile {
+export mutation save_profile(
+  user: User,
+  edit db: State,
+  now: Now,
+  change: Edit<Profile>,
+  accepted_warning: Text? = none,
+) -> Profile {
   typed = change.over(access.own_profile(db, user))
   saved = Profile { ..typed, specialties: specialties.distinct(typed.specialties) }
   db.editors.put(user.id, state.Editor { profile: saved })
+  shortfall.replan_or_warn(edit db, now, accepted_warning)
   saved
 }

@@ -9,17 +9,17 @@ import ./people { invited }
 with scenarios
 
 // Books the request, and returns why it was refused, or "" if it wasn't.
-fn refusal(client: TestClient, wanted: Request) -> Text {
+pub fn refusal(client: TestClient, wanted: Request) -> Text {
   _ = client.send(Server.bookings.add(wanted)) catch e { return e.message }
   ""
 }
 
-fn change_refusal(client: TestClient, id: Str, was: Request, wanted: Request) -> Text {
+pub fn change_refusal(client: TestClient, id: Str, was: Request, wanted: Request) -> Text {
   _ = client.send(Server.bookings.change(id, Edit.of(was, wanted))) catch e { return e.message }
   ""
 }
 
-fn short_by(amount: Str) -> Text {
+pub fn short_by(amount: Str) -> Text {
   "This won't fit. A freelancer would have to supply {amount}."
 }
 

@@ -11,6 +11,7 @@ import ./account { UserName }
 import ./account_mail
 import ./roles
 import ./roles { Role }
+import ./shortfall
 import ./state { database, State }
 
 // If the role went to whoever joined first, a stranger could take over a new server. If no admin
@@ -73,9 +74,16 @@ export mutation withdraw(staff: Staff, edit db: State, edit tx: Tx, id: Text) {
   update_roster(edit db, tx, id)
 }
 
-export mutation set_role(staff: Staff, edit db: State, edit tx: Tx, id: Text, role: Role) {
+export mutation set_role(
+  staff: Staff,
+  edit db: State,
+  edit tx: Tx,
+  id: Text,
+  role: Role,
+  accepted_warning: Text? = none,
+) {
   members.set_role(edit tx, id, role.rank(), members.as_staff(staff), database)
-  update_roster(edit db, tx, id)
+  update_roster(edit db, tx, id, accepted_warning)
 }
 
 // For someone who has left. They're signed out and can't sign in, and their rows stay.
@@ -85,6 +93,7 @@ export mutation set_disabled(
   edit tx: Tx,
   id: Text,
   is_disabled: Bool,
+  accepted_warning: Text? = none,
 ) {
   if is_disabled {
     members.disable(edit tx, id, members.as_staff(staff), database)
@@ -92,13 +101,14 @@ export mutation set_disabled(
     members.enable(edit tx, id, members.as_staff(staff), database)
   }
 
-  update_roster(edit db, tx, id)
+  update_roster(edit db, tx, id, accepted_warning)
 }
 
 // Only the hours of an editor who still works here are planned.
-fn update_roster(edit db: State, tx: Tx, id: Str) {
+fn update_roster(edit db: State, tx: Tx, id: Str, accepted_warning: Text? = none) {
   is_editor =
     tx.members.get(id) is some(member) and member.role == Role.editor.rank() and not member.disabled
   if is_editor == db.roster.has(id) { return }
   if is_editor { db.roster.put(id, tx.now) } else { db.roster.remove(id) }
+  shortfall.replan_or_warn(edit db, tx.now, accepted_warning)
 }

@@ -7,17 +7,25 @@ import widgets/toasts
 import ../../src/availability
 import ../../src/profile { Profile, Specialties, Specialty }
 import ./layout { Field }
+import ./shortfall_warning { SaveButton, ShortfallWarning, warning_in }
 
 // `known` has the specialties that the team already has.
 pub view ProfileForm(saved: Profile, known: [Text]) {
   var draft = Draft.of(saved)
+  var warning: Text? = none
 
   <form
     class="card"
     edits={edit @draft}
     key={1}
+    on.input={@warning = none}
     on.submit={
-      await Server.availability.save_profile(form)
+      await Server.availability.save_profile(form) catch error {
+        @warning = warning_in(error)
+        return
+      }
+
+      @warning = none
       toasts.show("Your specialties and usual week are saved.", kind: :success)
     }
   >
@@ -38,7 +46,8 @@ pub view ProfileForm(saved: Profile, known: [Text]) {
     <p class="muted">
       "{@draft.usual_week.sum(day => day.value() else 0).with_noun("hour", "hours")} a week"
     </p>
-    <footer><button class="primary">"Save"</button></footer>
+    <ShortfallWarning warning={@warning}/>
+    <footer><SaveButton warning={@warning}/></footer>
   </form>
 }
 

@@ -1,0 +1,26 @@
+// The server refuses a change that would leave books short, until it's sent back with its warning.
+import calls { CallError }
+import ../../share/planning { shortfall_code }
+
+// Any other error is passed on, to be shown as usual.
+pub fn warning_in(error: CallError) -> Text {
+  if error.code != shortfall_code { fail error }
+  error.message
+}
+
+pub view ShortfallWarning(warning: Text?) {
+  <input type="hidden" name="accepted_warning" value={warning else ""}/>
+  if warning is some(text) {
+    <p class="alert warning" role="alert">
+      "{text} If you save anyway, a freelancer will have to make up the hours."
+    </p>
+  }
+}
+
+pub view SaveButton(warning: Text?) {
+  if warning is none {
+    <button class="primary">"Save"</button>
+  } else {
+    <button class="danger">"Save anyway"</button>
+  }
+}
