@@ -1,13 +1,15 @@
 // Who may see and do what. Queries and mutations get their rows from these functions, and don't
 // test the user themselves.
 import calls
+import time { Date }
 import server/backend { User }
+import server/private_rows { Private }
 import ./book { Book }
-import ./profile { Profile, Specialty }
+import ./profile { Note, Profile, Specialty }
 import ./roles
 import ./roles { Role }
 import ./specialties
-import ./state { State }
+import ./state { Shift, State }
 
 pub table Action | refusal: Str {
   see_plans      | "An admin has to give you a role before you can see this."
@@ -41,6 +43,20 @@ pub fn own_profile(db: State, user: User) -> Profile {
   db.profile_of(user.id)
 }
 
+pub fn own_note(db: State, user: User, day: Date) -> Note {
+  stored = db.notes.get((user.id, day)) else return ""
+  own(user, stored)?.text else ""
+}
+
+// Returns none if the row is someone else's.
+pub fn own<T>(user: User, stored: Private<T>) -> read T? {
+  from stored
+
+  claim if result is not none { stored.owner == user.id }
+
+  stored.read(private_rows.read_as(user.id))
+}
+
 pub fn team_specialties(db: State, user: User) -> List<Specialty> {
   permit(user, :see_plans)
   specialties.distinct(db.editors.all().values().flat_map(editor => editor.profile.specialties))
@@ -68,4 +84,11 @@ pub fn book_to_change(db: State, user: User, id: Str) -> Book {
   saved = book(db, user, id)
   if change_refusal(user, saved) is some(reason) { fail calls.forbidden(reason) }
   saved
+}
+
+// ## The plan
+
+pub fn shifts(db: State, user: User, first: Date, last: Date) -> List<Shift> {
+  permit(user, :see_plans)
+  db.shifts_between(first, last)
 }

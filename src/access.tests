@@ -5,6 +5,9 @@ import server/two_worlds
 import ./account { joined, signed_in }
 import ./book { request }
 import ./cast { editor, manager }
+import ./allocation { march }
+import ./days
+import ./days { DayEntry }
 import ./main { play }
 import ./people { invited }
 import ./bookings
@@ -34,6 +37,25 @@ test "only an admin can tell what a member's email address is" with scenarios {
       () => admin.post_call(Server.people.invite("Ann", "amy@example.com", :editor)),
     )
   })
+}
+
+test "nobody else can tell what an editor's note says" with scenarios {
+  set_time_limit(5m)
+  two_worlds.run(play, worlds => {
+    (ada, ben) = (editor("ada", ["Rust"], 6), editor("ben", ["Go"], 6))
+    _ = worlds.secretly_either(
+      owner: ada,
+      outsiders: [ben, manager("mia"), signed_in("admin")],
+      () => ada.post_call(day_off("Hospital")),
+      () => ada.post_call(day_off("")),
+    )
+
+    _ = ben.send(day_off("Hospital"))
+  })
+}
+
+fn day_off(note: Note) -> calls.ExportCall<DayEntry> {
+  Server.days.set(march(15), Edit.of(DayEntry { hours: 6 }, DayEntry { hours: 0, note }))
 }
 
 // This is called for each of two users, on one server.

@@ -23,3 +23,13 @@ pub fn check_plannable(day: Date, today: Date, field: Str? = none) {
     fail calls.invalid("We only plan {max_days_ahead} days ahead.", field: field)
   }
 }
+
+// The day that a screen's address asks for, which may be anything.
+pub fn day_to_show(asked: Date?, today: Date) -> Date {
+  day = asked else today
+  if (day.year - today.year).abs() > 100 {
+    fail calls.not_found("The calendar doesn't go that far.")
+  }
+
+  day
+}

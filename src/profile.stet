@@ -7,6 +7,7 @@ pub type Specialty = Text
 
 pub type Specialties = List<Specialty> where it.size <= 20, "Keep to 20 specialties."
 pub type DayHours = Int where 0 <= it <= 24, "Enter whole hours, from 0 to 24."
+pub type Note = Text where it.char_count() <= 80, "Keep the note to 80 characters."
 
 // The hours for each day, from Monday to Sunday.
 pub type UsualWeek = List<DayHours> where it.size == 7, "Enter hours for all seven days."

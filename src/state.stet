@@ -2,6 +2,7 @@
 // synced to a log on disk before the reply is sent.
 import time { Date }
 import server/members
+import server/private_rows { Private }
 import server/saved_state
 import server/store
 import ./book { Book }
@@ -15,6 +16,7 @@ pub type UserName = Text
   where not it.is_blank() and it.char_count() <= 100, "Enter a name of up to 100 characters."
 
 pub data Editor { profile: Profile }
+pub data DayNote { text: profile.Note }
 
 // The hours that one editor spends on one book on one day.
 pub data Shift { day: Date, editor_id: Text, book_id: Text, hours: DayHours }
@@ -49,6 +51,9 @@ pub type State {
   pub editors: store.Table<Text, Editor> = store.Table(),
   pub day_hours: store.Table<(Text, Date), DayHours> = store.Table(),
 
+  // Why a day is different may be medical, so only its editor can read that.
+  pub notes: store.Table<(Text, Date), Private<DayNote>> = store.Table(),
+
   // A book's id sorts after those that were booked before it.
   pub books: store.Table<Text, Book, store.InMemory, BookIndexes> = store.Table(),
 
@@ -79,7 +84,7 @@ pub State is saved_state.Stored {
   // This runs after every change, whichever mutation, job or sign-up made it. If a rule is broken,
   // nothing is saved. state.tests breaks each one.
   fn rules(before: State, after: State, edit tx: saved_state.Tx) {
-    State { names, calendar, roster, editors, day_hours, books, shifts } = after
+    State { names, calendar, roster, editors, day_hours, notes, books, shifts } = after
     is_admin = tx.role >= Role.admin.rank()
 
     only_own_name = names.all_changes(before.names, (id, _, _) => id == tx.user_id)
@@ -93,6 +98,7 @@ pub State is saved_state.Stored {
 
     only_own_hours = editors.all_changes(before.editors, (id, _, _) => id == tx.user_id)
       and day_hours.all_changes(before.day_hours, (key, _, _) => key.0 == tx.user_id)
+      and notes.all_changes(before.notes, (key, _, _) => key.0 == tx.user_id)
     kept_own_hours =
       tx.keeps_rule("only an editor can change their own availability", only_own_hours)
     proved require kept_own_hours
@@ -151,6 +157,10 @@ pub fn State.open_books(self, today: Date) -> Map<Text, Book> {
 
 pub fn State.shifts_from(self, first: Date) -> List<Shift> {
   @shifts.all().from(first).map(row => shift_at(row.key(), row.value()))
+}
+
+pub fn State.shifts_between(self, first: Date, last: Date) -> List<Shift> {
+  @shifts.all().from(first).through(last).map(row => shift_at(row.key(), row.value()))
 }
 
 pub fn State.shifts_of(self, book_id: Str) -> List<Shift> {

@@ -1,0 +1,92 @@
+// An editor's own calendar, where they set the hours of days that differ from their usual week.
+import calls { Edit }
+import time { Date }
+import server/backend { Now, User }
+import server/private_rows { Private }
+import ../share/dates { add_days }
+import ./access
+import ./calendar
+import ./profile { DayHours, Note }
+import ./shortfall
+import ./state { State }
+
+pub data DayEntry { hours: DayHours, note: Note = "" }
+
+// `is_set` is false for a day that follows the usual week.
+pub data OwnDay { key date: Date, entry: DayEntry, is_set: Bool, planned: Int }
+
+// `days` has whole weeks, so it may begin before `first` and end in the next month.
+pub data OwnMonth { today: Date, first: Date, days: List<OwnDay> }
+
+export query my_month(user: User, db: State, now: Now, month: Date?) -> OwnMonth {
+  access.permit(user, :keep_hours)
+  today = db.calendar.today(now)
+  first = calendar.day_to_show(month, today).with_day(1)
+  (start, end) = (first.monday(), add_days(first.with_day(31).monday(), 6))
+  shifts = access.shifts(db, user, start, end).filter(shift => shift.editor_id == user.id)
+  days = start.through(end).map(date => OwnDay {
+    date,
+    entry: own_entry(db, user, date),
+    is_set: db.day_hours.has((user.id, date)),
+    planned: shifts.filter(shift => shift.day == date).sum(shift => shift.hours),
+  })
+
+  OwnMonth { today, first, days }
+}
+
+fn own_entry(db: State, user: User, date: Date) -> DayEntry {
+  DayEntry { hours: db.hours_on(user.id, date), note: access.own_note(db, user, date) }
+}
+
+// Sets one day, or each day from that one through `last_day`.
+export mutation set(
+  user: User,
+  edit db: State,
+  now: Now,
+  first_day: Date,
+  change: Edit<DayEntry>,
+  last_day: Date? = none,
+  accepted_warning: Text? = none,
+) -> DayEntry {
+  usual = access.own_profile(db, user)
+  chosen = checked_days(first_day, last_day, db.calendar.today(now))
+  entry = change.over(own_entry(db, user, first_day))
+  for date in chosen {
+    // Two weeks of half days shouldn't put anyone to work on the weekend between them.
+    if date != first_day and entry.hours > 0 and usual.usual_hours(date) == 0 { continue }
+    db.day_hours.put((user.id, date), entry.hours)
+    db.notes.put((user.id, date), Private(user.id, state.DayNote { text: entry.note }))
+  }
+
+  shortfall.replan_or_warn(edit db, now, accepted_warning)
+  entry
+}
+
+// Has those days follow the usual week again.
+export mutation reset(
+  user: User,
+  edit db: State,
+  now: Now,
+  first_day: Date,
+  last_day: Date? = none,
+  accepted_warning: Text? = none,
+) {
+  access.permit(user, :keep_hours)
+  for date in checked_days(first_day, last_day, db.calendar.today(now)) {
+    db.day_hours.remove((user.id, date))
+    db.notes.remove((user.id, date))
+  }
+
+  shortfall.replan_or_warn(edit db, now, accepted_warning)
+}
+
+fn checked_days(first: Date, last_day: Date?, today: Date) -> List<Date> {
+  last = last_day else first
+  calendar.check_plannable(first, today)
+  if last < first {
+    fail calls.invalid("The last day can't be before the first.", field: "last_day")
+  }
+
+  calendar.check_plannable(last, today, field: "last_day")
+  first.through(last)
+}

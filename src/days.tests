@@ -1,0 +1,77 @@
+import server/scenarios
+import server/scenarios { TestClient, wait }
+import ./allocation { march }
+import ./book { request }
+import ./bookings { refusal, short_by }
+import ./cast { editor, manager }
+import ./main { play }
+import ./people { invited }
+
+with scenarios
+
+fn hours(count: DayHours) -> DayEntry { DayEntry { hours: count } }
+
+// The hours of the first eight days of March.
+fn first_days(client: TestClient) -> List<Int> {
+  client.send(Server.days.my_month(none)).days[..8].map(day => Int(day.entry.hours))
+}
+
+// Has an editor take a day in March off, whatever that costs.
+pub fn take_day_off(client: TestClient, day: Int) {
+  change = Edit.of(client.send(Server.days.my_month(none)).days[day - 1].entry, hours(0))
+  _ = client.send(Server.days.set(march(day), change)) catch warning {
+    client.send(Server.days.set(march(day), change, none, warning.message))
+  }
+}
+
+test "a run of days skips the weekend, touches nobody else, and can be undone" {
+  play(() => {
+    (ada, ben) = (editor("ada", ["Rust"], 6), editor("ben", ["Go"], 5))
+    _ = ada.send(Server.days.set(march(4), Edit.of(hours(6), hours(2)), march(8)))
+    expect first_days(ada) == [6, 6, 6, 2, 2, 0, 0, 2]
+    expect first_days(ben) == [5, 5, 5, 5, 5, 0, 0, 5]
+
+    _ = ada.send(Server.days.set(march(6), Edit.of(hours(0), hours(3))))
+    ada.send(Server.days.reset(march(3), march(4)))
+    expect first_days(ada) == [6, 6, 6, 6, 2, 3, 0, 2]
+    expect refusal(manager("mia"), request("A", "Rust", 10, 5, 8)) == short_by("3 hours")
+  })
+}
+
+test "a day off that leaves a book short is only saved once it's confirmed" {
+  play(() => {
+    ada = editor("ada", ["Rust"], 6)
+    expect refusal(manager("mia"), request("A", "Rust", 14, 1, 3)) == ""
+    expect ada.send(Server.days.set(march(2), Edit.of(hours(6), hours(0)))) fails e
+      and e.message.contains("“A” 2 hours short")
+    expect first_days(ada)[1] == 6
+    take_day_off(ada, 2)
+    expect first_days(ada)[1] == 0
+  })
+}
+
+test "a day that has ended, a backward run and an outdated form are refused" {
+  play(() => {
+    (ada, day_off) = (editor("ada", ["Rust"], 6), Edit.of(hours(6), hours(0)))
+    wait(24h)
+    expect ada.send(Server.days.set(march(1), day_off)) fails e
+      and e.message == "That day has already passed."
+    expect ada.send(Server.days.reset(march(1))) fails e
+      and e.message == "That day has already passed."
+    expect ada.send(Server.days.set(march(5), day_off, march(4))) fails e
+      and e.message == "The last day can't be before the first."
+    expect ada.send(Server.days.set(march(5), day_off, march(9_000))) fails e
+      and e.message == "We only plan 730 days ahead."
+    expect ada.send(Server.days.set(march(5), Edit.of(hours(3), hours(1)))) fails e
+      and e.message.contains("changed")
+  })
+}
+
+test "nobody but an editor has days to set" {
+  play(() => {
+    (other, _) = invited("max", each(:newcomer, :manager, :admin))
+    expect other.send(Server.days.set(march(2), Edit.of(hours(0), hours(8)))) fails e
+      and e.kind is :forbidden
+    expect other.send(Server.days.reset(march(2))) fails e and e.kind is :forbidden
+  })
+}
