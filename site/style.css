@@ -6,12 +6,27 @@
 :root {
   --font-heading: "Iowan Old Style", Charter, "Bitstream Charter", "Palatino Linotype", Georgia, serif;
   --radius: 8px;
+  --worked: var(--primary-text);
+  --planned: color-mix(in oklab, var(--primary-text) 38%, var(--card));
+  --freelance: #d9a13b;
+  --short: light-dark(#c0392b, #f0786a);
 }
 
 .brand { font-family: var(--font-heading); font-size: 1.15rem }
 .short-form { max-width: 26rem }
+.pair { display: grid; grid-template-columns: repeat(2, minmax(0, 1fr)); gap: 1rem }
+.pager { --gap: .25rem; flex-wrap: nowrap }
 .week-fields { display: grid; grid-template-columns: repeat(7, minmax(0, 1fr)); gap: .375rem; text-align: center }
 .week-fields input { text-align: center; padding-inline: 0 }
+
+.with-sidebar { display: grid; grid-template-columns: minmax(0, 1fr); gap: 2rem; align-items: start }
+@media (width >= 60rem) {
+  .with-sidebar { grid-template-columns: 23rem minmax(0, 1fr) }
+}
+
+/* A bar of hours, in segments. */
+.bar { display: flex; height: .375rem; overflow: hidden; border-radius: 1rem; background: var(--border) }
+.worked { background: var(--worked) }
 
 /* The screens that need no account. */
 .lobby {

@@ -66,6 +66,7 @@ fn set_up_users(name: Str) -> Customer {
   (leaver, leaver_id) = invited("left-{name}", :manager)
   book_change_and_cancel(their_manager, name)
   book_change_and_cancel(leaver, name)
+  _ = their_editor.send(day_off("Away"))
   Customer {
     people: [their_manager, their_editor],
     staff: [copy admin],

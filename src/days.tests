@@ -1,3 +1,4 @@
+import test_tabs { BrowserTab, css }
 import server/scenarios
 import server/scenarios { TestClient, wait }
 import ./allocation { march }
@@ -73,5 +74,51 @@ test "nobody but an editor has days to set" {
     expect other.send(Server.days.set(march(2), Edit.of(hours(0), hours(8)))) fails e
       and e.kind is :forbidden
     expect other.send(Server.days.reset(march(2))) fails e and e.kind is :forbidden
+  })
+}
+
+// ## Through the page
+
+fn shown_on(tab: BrowserTab, day: Int) -> List<Text> {
+  tab.texts(css("[data-date='{march(day)}'] :is(.amount, small)"))
+}
+
+test "the calendar shows each day's hours, and only this editor's work" with test_tabs {
+  play(() => {
+    (ada, _, mia) = (editor("ada", ["Rust"], 6), editor("ben", ["Go"], 5), manager("mia"))
+    expect refusal(mia, request("A", "Rust", 10, 1, 3)) == ""
+      and refusal(mia, request("B", "Go", 15, 1, 3)) == ""
+    wait(24h)
+    tab = ada.open_tab("/hours")
+    expect shown_on(tab, 1) == ["6 h done"] and tab.is_disabled(css("[data-date='2027-03-01']"))
+    expect shown_on(tab, 2) == ["6 h", "4 planned"] and shown_on(tab, 3) == ["6 h"]
+    expect shown_on(tab, 6) == ["Off"] and tab.count(css(".day")) == 35
+
+    tab.click("Next month")
+    tab.click("Next month")
+    expect tab.is_visible("May 2027") and tab.count(css(".day")) == 42
+    tab.click("This month")
+    tab.click("Previous month")
+    expect tab.is_visible("February 2027") and tab.count(css(".day")) == 28
+  })
+}
+
+test "an editor takes days off despite a warning, and then gives one back" with test_tabs {
+  play(() => {
+    ada = editor("ada", ["Rust"], 6)
+    expect refusal(manager("mia"), request("A", "Rust", 10, 1, 3)) == ""
+    tab = ada.open_tab("/hours")
+    tab.click(css("[data-date='2027-03-02']"))
+    tab.type("Hours", "0")
+    tab.type("Repeat through", "2027-03-03")
+    tab.type("Private note", "Flu")
+    tab.click(css("dialog button", text: "Save"))
+    expect tab.has_text(css(".alert"), "“A” 4 hours short")
+    tab.click("Save anyway")
+    expect shown_on(tab, 2) == ["Off", "Flu"] and shown_on(tab, 3) == ["Off", "Flu"]
+
+    tab.click(css("[data-date='2027-03-03']"))
+    tab.click("Use my usual hours")
+    expect shown_on(tab, 2) == ["Off", "Flu"] and shown_on(tab, 3) == ["6 h", "4 planned"]
   })
 }

@@ -1,5 +1,6 @@
 // The server refuses a change that would leave books short, until it's sent back with its warning.
 import calls { CallError }
+import widgets/dialog
 import ../../share/planning { shortfall_code }
 
 // Any other error is passed on, to be shown as usual.
@@ -8,6 +9,14 @@ pub fn warning_in(error: CallError) -> Text {
   error.message
 }
 
+// For a button. Returns the warning to send back if the person accepts it.
+pub fn confirm_shortfall(error: CallError) -> Text? {
+  warning = warning_in(error)
+  is_accepted = await dialog.confirm("Leave work uncovered?", detail: warning, accept: "Do it anyway", is_destructive: true)
+  if is_accepted { warning } else { none }
+}
+
+// For a form, which sends the warning back while it's shown.
 pub view ShortfallWarning(warning: Text?) {
   <input type="hidden" name="accepted_warning" value={warning else ""}/>
   if warning is some(text) {

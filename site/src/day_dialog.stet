@@ -1,0 +1,67 @@
+// Changes the hours of one day, or of a run of days that begins with it.
+import editing { Draft }
+import locale
+import time { Date }
+import widgets/dialog
+import ../../share/planning { hours_text }
+import ../../src/days { OwnDay }
+import ./layout { Field }
+import ./shortfall_warning { SaveButton, ShortfallWarning, confirm_shortfall, warning_in }
+
+pub view DayDialog(day: OwnDay, on.close) {
+  var draft = Draft.of(day.entry)
+  var last_day = ""
+  var warning: Text? = none
+
+  <dialog.Dialog aria-label="Hours for the day" on.close={on.close()}>
+    <form
+      edits={edit @draft}
+      key={day.date}
+      on.input={@warning = none}
+      on.submit={
+        await Server.days.set(day.date, form) catch error {
+          @warning = warning_in(error)
+          return
+        }
+
+        on.close()
+      }
+    >
+      <hgroup>
+        <h2>{locale.date(day.date, :full)}</h2>
+        if day.planned > 0 {
+          <p>"You have {hours_text(day.planned)} planned. What no longer fits is moved if there's room."</p>
+        }
+      </hgroup>
+      <div class="pair">
+        <Field label="Hours" inputmode="numeric" value={edit @draft.hours} required autofocus/>
+        <Field label="Repeat through" name="last_day" type="date" min="{day.date}" on.input={@last_day = value}/>
+      </div>
+      <Field label="Private note" placeholder="Only you can see this" value={edit @draft.note}/>
+      <ShortfallWarning warning={@warning}/>
+      <footer>
+        if day.is_set {
+          <button
+            type="button"
+            class="ghost"
+            on.click={
+              await reset_days(day.date, Date.parse(@last_day))
+              await on.close()
+            }
+          >
+            "Use my usual hours"
+          </button>
+        }
+        <button type="button" on.click={on.close()}>"Cancel"</button>
+        <SaveButton warning={@warning}/>
+      </footer>
+    </form>
+  </dialog.Dialog>
+}
+
+fn reset_days(first: Date, last: Date?) {
+  await Server.days.reset(first, last, none) catch error {
+    accepted = await confirm_shortfall(error) else return
+    await Server.days.reset(first, last, accepted)
+  }
+}

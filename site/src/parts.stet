@@ -1,0 +1,22 @@
+// Small views that several screens draw.
+import icons { Icon }
+
+// Links to the week or month before, this one and the one after.
+pub view Pager(unit: Str, previous: Href, current: Href, next: Href) {
+  <div class="row end pager">
+    <a class="button icon" href={previous} aria-label="Previous {unit}"><Icon name={icons.chevron_left}/></a>
+    <a class="button" href={current}>"This {unit}"</a>
+    <a class="button icon" href={next} aria-label="Next {unit}"><Icon name={icons.chevron_right}/></a>
+  </div>
+}
+
+// The numbers are always written beside it, so a screen reader skips it.
+pub view Meter(filled: Int, whole: Int) {
+  <span class="bar" aria-hidden="true"><Segment kind="worked" amount={filled} whole={whole}/></span>
+}
+
+pub view Segment(kind: Literal, amount: Int, whole: Int) {
+  if amount > 0 and whole > 0 {
+    <span class={kind} style.width="{F64(amount * 100) / F64(whole)}%"></span>
+  }
+}
