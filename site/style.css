@@ -14,6 +14,7 @@
 
 .brand { font-family: var(--font-heading); font-size: 1.15rem }
 .short-form { max-width: 26rem }
+.roomy { gap: 1.5rem }
 .pair { display: grid; grid-template-columns: repeat(2, minmax(0, 1fr)); gap: 1rem }
 .pager { --gap: .25rem; flex-wrap: nowrap }
 .week-fields { display: grid; grid-template-columns: repeat(7, minmax(0, 1fr)); gap: .375rem; text-align: center }
@@ -26,7 +27,16 @@
 
 /* A bar of hours, in segments. */
 .bar { display: flex; height: .375rem; overflow: hidden; border-radius: 1rem; background: var(--border) }
+.bar-and-figure { display: inline-grid; grid-template-columns: 6rem minmax(2.75rem, auto); gap: .5rem; align-items: center }
+.swatch { display: inline-block; width: .6rem; height: .6rem; margin-inline-end: .4rem; border-radius: 2px }
 .worked { background: var(--worked) }
+.planned { background: var(--planned) }
+.freelance { background: var(--freelance) }
+.short { background: var(--short) }
+
+/* A book's title, after its spine. */
+.book-title { display: flex; align-items: center; gap: .5em; font-weight: 600; overflow-wrap: anywhere }
+.spine { flex: none; width: .36em; height: 1.2em; border-radius: 2px; background: oklch(.62 .12 var(--hue)) }
 
 /* The screens that need no account. */
 .lobby {

@@ -64,6 +64,18 @@ pub fn team_specialties(db: State, user: User) -> List<Specialty> {
 
 // ## Books
 
+pub fn open_books(db: State, user: User, today: Date) -> Map<Text, Book> {
+  permit(user, :see_plans)
+  db.open_books(today)
+}
+
+pub fn past_books(db: State, user: User, today: Date) -> Map<Text, Book> {
+  open = open_books(db, user, today)
+  var books = db.books.all().to_map()
+  books.retain((id, _) => not open.has(id))
+  books
+}
+
 pub fn book(db: State, user: User, id: Str) -> Book {
   permit(user, :see_plans)
   db.books.get(id) else fail calls.not_found("There's no such book.")

@@ -20,6 +20,7 @@ test "each route keeps users apart" with scenarios {
     :shared("/_calls/account/join"),
     :shared("/_calls/reset/*"),
     :shared("/_calls/availability/known_specialties"),
+    :shared("/_calls/catalog/*"),
     :shared_input("/_calls/bookings/*", "specialty"),
   ])
 }

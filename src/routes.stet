@@ -5,6 +5,7 @@ import ./account
 import ./account_mail
 import ./availability
 import ./bookings
+import ./catalog
 import ./days
 import ./people
 import ./reset
@@ -22,6 +23,7 @@ pub fn add(edit router: backend.Router) {
   account.add_routes(edit router)
   availability.add_routes(edit router)
   bookings.add_routes(edit router)
+  catalog.add_routes(edit router)
   days.add_routes(edit router)
   people.add_routes(edit router)
   reset.add_routes(edit router)

@@ -4,6 +4,8 @@ import calls { CallError }
 import site
 import ./layout { Lobby }
 import ./account_screen
+import ./book_screen
+import ./books_screen
 import ./home_screen
 import ./hours_screen
 import ./people_screen

@@ -11,6 +11,7 @@ view Home() at "/" in Shell {
     restart on @me.allowed
 
     if @me.allowed.has(:keep_hours) { router.replace("/hours") }
+    if @me.allowed.has(:book_hours) { router.replace("/books") }
   }
 
   if @me.allowed.is_empty() {

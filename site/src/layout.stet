@@ -48,6 +48,9 @@ pub view Shell(children: view()) in Layout {
         if @me.allowed.has(:keep_hours) {
           <NavLink section="hours"><Icon name={icons.clock}/>"My hours"</NavLink>
         }
+        if @me.allowed.has(:see_plans) {
+          <NavLink section="books"><Icon name={icons.library}/>"Books"</NavLink>
+        }
         if @me.allowed.has(:run_office) {
           <NavLink section="people"><Icon name={icons.user_cog}/>"People"</NavLink>
         }

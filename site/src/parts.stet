@@ -1,5 +1,10 @@
 // Small views that several screens draw.
 import icons { Icon }
+import locale
+import time { Date }
+
+// As in "Mon, Mar 1".
+pub fn day_text(day: Date) -> Text { "{locale.date(day, :short_weekday)}, {locale.date(day, :month_and_day)}" }
 
 // Links to the week or month before, this one and the one after.
 pub view Pager(unit: Str, previous: Href, current: Href, next: Href) {

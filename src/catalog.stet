@@ -1,0 +1,66 @@
+// The books, as the office sees them.
+import fields
+import time { Date }
+import server/backend { Now, User }
+import ./access
+import ./account
+import ./book { Book, Request }
+import ./progress
+import ./progress { Status, Tally }
+import ./state { State }
+
+// A book is past once its deadline has gone by, or its booking is canceled.
+pub type Shelf = current | past
+
+pub data ListedBook { key id: Text, request: Request, manager: Text, tally: Tally, status: Status }
+
+pub ListedBook is fields.Fields
+
+pub data ScheduleRow { key id: Text, day: Date, editor: Text, hours: Int, is_worked: Bool }
+
+pub ScheduleRow is fields.Fields
+
+pub data BookDetails {
+  book: ListedBook,
+  schedule: List<ScheduleRow>,
+  may_change: Bool,
+  may_cancel: Bool,
+}
+
+export query list(user: User, db: State, now: Now, shelf: Shelf) -> List<ListedBook> {
+  today = db.calendar.today(now)
+  books = match shelf {
+    :current => access.open_books(db, user, today)
+    :past => access.past_books(db, user, today)
+  }
+
+  books.map((id, saved) => listed(db, today, id, saved))
+}
+
+export query details(user: User, db: State, now: Now, id: Text) -> BookDetails {
+  (saved, today) = (access.book(db, user, id), db.calendar.today(now))
+  may_change = access.change_refusal(user, saved) is none
+  BookDetails {
+    book: listed(db, today, id, saved),
+    schedule: db.shifts_of(id).map(shift => ScheduleRow {
+      id: "{shift.day} {shift.editor_id}",
+      day: shift.day,
+      editor: account.name_of(db, shift.editor_id),
+      hours: shift.hours,
+      is_worked: shift.day < today,
+    }),
+    may_change,
+    may_cancel: may_change and today <= saved.request.deadline,
+  }
+}
+
+fn listed(db: State, today: Date, id: Str, saved: Book) -> ListedBook {
+  tally = progress.tally(saved, db.shifts_of(id), today)
+  ListedBook {
+    id,
+    request: saved.request,
+    manager: account.name_of(db, saved.manager_id),
+    tally,
+    status: progress.status(saved, tally, today),
+  }
+}

@@ -1,0 +1,90 @@
+import calls { Edit }
+import test_tabs { BrowserTab, css }
+import server/scenarios
+import server/scenarios { wait }
+import ./book { request }
+import ./bookings
+import ./cast { editor, manager }
+import ./days { take_day_off }
+import ./main { play }
+
+with scenarios
+
+pub fn figures(tab: BrowserTab) -> List<Text> { tab.texts(css(".stats dd")) }
+
+pub fn column(tab: BrowserTab, number: Int) -> List<Text> {
+  tab.texts(css("tbody tr > :nth-child({number})"))
+}
+
+test "the list shows where each book's hours stand, as the days pass" with test_tabs {
+  play(() => {
+    (ada, mia) = (editor("ada", ["Rust"], 6), manager("mia"))
+    expect mia.send(Server.catalog.list(:current)).is_empty()
+    _ = mia.send(Server.bookings.add(Request {
+      ..request("Later", "Rust", 9, 8, 9),
+      freelance_hours: 2,
+    }))
+
+    _ = mia.send(Server.bookings.add(request("Tight", "Rust", 17, 1, 3)))
+    take_day_off(ada, 3)
+    wait(24h)
+
+    tab = mia.open_tab("/")
+    expect column(tab, 1) == ["Tight", "Later"] and column(tab, 3) == ["mia", "mia"]
+    expect column(tab, 5) == ["Mar 3, 2027", "Mar 9, 2027"] and column(tab, 6) == ["17 h", "9 h"]
+    expect column(tab, 7) == ["Short", "Awaiting delivery"]
+    expect figures(tab) == ["2", "6 h", "13 h", "2 h", "5 h"]
+    expect tab.texts(css(".alert")) == ["Tight needs 5 hours from a freelancer by Mar 3, 2027."]
+    tab.close()
+
+    wait(24h * 7)
+    next_week = mia.open_tab("/books")
+    expect column(next_week, 7) == ["In progress"]
+      and figures(next_week) == ["1", "6 h", "1 h", "2 h", "0 h"]
+    next_week.click("Past and canceled")
+    expect column(next_week, 1) == ["Tight"] and column(next_week, 7) == ["Ended short"]
+  })
+}
+
+test "a manager reads a book's schedule, and gives its shortage to a freelancer" with test_tabs {
+  play(() => {
+    (ada, mia) = (editor("ada", ["Rust"], 6), manager("mia"))
+    id = mia.send(Server.bookings.add(Request {
+      ..request("Tight", "Rust", 20, 1, 3),
+      freelance_hours: 3,
+    }))
+
+    take_day_off(ada, 2)
+    wait(24h)
+
+    tab = mia.open_tab("/books/{id}")
+    expect column(tab, 1) == ["Mon, Mar 1", "Wed, Mar 3"] and column(tab, 2) == ["ada", "ada"]
+    expect column(tab, 3) == ["Worked", "Planned"] and column(tab, 4) == ["6 h", "6 h"]
+    expect figures(tab) == ["20 h", "6 h", "6 h", "3 h", "5 h"]
+    expect tab.count(css(".bar .short[style*='25%']")) == 1
+
+    tab.click("Give 5 hours to a freelancer")
+    expect figures(tab) == ["20 h", "6 h", "6 h", "8 h", "0 h"] and tab.is_visible("In progress")
+  })
+}
+
+test "only its manager is offered a booking's buttons, and canceling asks first" with test_tabs {
+  play(() => {
+    (ada, mia) = (editor("ada", ["Rust"], 6), manager("mia"))
+    id = mia.send(Server.bookings.add(request("Ownership", "Rust", 8, 1, 3)))
+    for other in [ada, manager("max")] {
+      theirs = other.open_tab("/books/{id}")
+      expect theirs.is_visible("Ownership") and theirs.count(css("main header :is(a, button)")) == 0
+    }
+
+    tab = mia.open_tab("/books/{id}")
+    tab.click("Cancel booking")
+    tab.click("Keep it")
+    expect figures(tab)[2] == "8 h"
+    tab.click("Cancel booking")
+    tab.click("Free its hours")
+    expect tab.is_visible("Canceled") and figures(tab) == ["8 h", "0 h", "0 h", "0 h", "0 h"]
+    tab.click("Books")
+    expect tab.is_visible("There are no books here yet.")
+  })
+}
