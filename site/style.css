@@ -20,9 +20,10 @@
 .week-fields { display: grid; grid-template-columns: repeat(7, minmax(0, 1fr)); gap: .375rem; text-align: center }
 .week-fields input { text-align: center; padding-inline: 0 }
 
-.with-sidebar { display: grid; grid-template-columns: minmax(0, 1fr); gap: 2rem; align-items: start }
+.with-sidebar, .halves { display: grid; grid-template-columns: minmax(0, 1fr); gap: 2rem; align-items: start }
 @media (width >= 60rem) {
   .with-sidebar { grid-template-columns: 23rem minmax(0, 1fr) }
+  .halves { grid-template-columns: repeat(2, minmax(0, 1fr)); gap: 3rem }
 }
 
 /* A bar of hours, in segments. */

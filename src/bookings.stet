@@ -3,12 +3,21 @@
 import calls { Edit, Seen }
 import time { Date }
 import server/backend { Now, Tx, User }
+import ../share/dates { add_days }
 import ../share/planning { hours_text }
 import ./access
 import ./book { Book, Request }
 import ./planner
 import ./requests
 import ./state { State }
+
+// Today's hours may be partly spent, so a new booking's form begins with tomorrow.
+export query suggested_delivery(user: User, db: State, now: Now) -> Date {
+  access.permit(user, :book_hours)
+  add_days(db.calendar.today(now), 1)
+}
+
+export query to_change(user: User, db: State, id: Text) -> Request { access.book_to_change(db, user, id).request }
 
 // Returns the new book's id.
 export mutation add(user: User, edit db: State, edit tx: Tx, request: Request) -> Text {

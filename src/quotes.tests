@@ -1,9 +1,12 @@
+import test_tabs { BrowserTab, css }
 import server/scenarios
+import server/scenarios { TestClient, becomes_true, wait }
 import ./allocation { march }
 import ./book { request }
 import ./bookings
 import ./bookings { refusal, short_by }
 import ./cast { editor, manager }
+import ./catalog { figures }
 import ./main { play }
 
 with scenarios
@@ -39,5 +42,81 @@ test "only someone who could make a booking gets a quote for it" {
     id = manager("mia").send(Server.bookings.add(wanted))
     expect ada.send(Server.quotes.quote(none, wanted)) fails e and e.kind is :forbidden
     expect manager("max").send(Server.quotes.quote(id, wanted)) fails e and e.kind is :forbidden
+  })
+}
+
+// ## Through the page
+
+// Fills in the form for a Rust book from tomorrow, which it suggests, to Wednesday.
+fn filled_form(client: TestClient, title: Str, hours: Int) -> BrowserTab {
+  tab = client.open_tab("/books")
+  tab.click("Book hours")
+  tab.type("Title", title)
+  tab.type("Specialty", "ru")
+  tab.click(css("[role=option]", text: "Rust"))
+  tab.type("Checking hours", "{hours}")
+  tab.type("Deadline", "2027-03-03")
+  tab
+}
+
+test "a manager sees a shortage as they type, and books with a freelancer" with test_tabs {
+  play(() => {
+    (_, _, mia) = (editor("ada", ["Rust", "Go"], 6), editor("ben", ["Go"], 4), manager("mia"))
+    expect refusal(mia, request("Goroutines", "Go", 10, 2, 3)) == ""
+    tab = filled_form(mia, "Ownership", 15)
+    tab.type("Of which freelance", "1")
+    expect tab.is_visible("4 hours short") and figures(tab) == ["0 h", "10 h", "1 h", "4 h"]
+    expect tab.texts(css(".list li > *")) == ["ada", "10 h", "Goroutines", "8 h"]
+    tab.click("Book these hours")
+    expect tab.is_visible(short_by("4 hours more"))
+
+    tab.click("Give 4 hours to a freelancer")
+    expect tab.is_visible("It fits")
+    tab.click("Book these hours")
+    expect figures(tab) == ["15 h", "0 h", "10 h", "5 h", "0 h"]
+  })
+}
+
+test "a manager asks for more hours, and takes the suggested deadline" with test_tabs {
+  play(() => {
+    (_, mia) = (editor("ada", ["Rust"], 6), manager("mia"))
+    tab = mia.open_tab("/books/{mia.send(Server.bookings.add(request("A", "Rust", 10, 2, 3)))}")
+    tab.click("Change booking")
+    tab.type("Deadline", "2027-03-01")
+    expect tab.is_visible("The deadline can't be before the delivery.")
+    tab.type("Deadline", "2027-03-03")
+    tab.type("Checking hours", "19")
+    tab.click("Move the deadline to Fri, Mar 5")
+    tab.click("Save changes")
+    expect figures(tab) == ["19 h", "0 h", "19 h", "0 h", "0 h"]
+    expect tab.has_text(css("hgroup"), "Mar 2, 2027 to Mar 5, 2027")
+  })
+}
+
+test "of two managers who both see that a book fits, the second is told their shortage"
+    with test_tabs {
+  play(() => {
+    _ = editor("ada", ["Rust"], 6)
+    (quick, slow) = (filled_form(manager("mia"), "A", 8), filled_form(manager("max"), "B", 7))
+    expect quick.is_visible("It fits") and slow.is_visible("It fits")
+    slow.set_network(:late_request(2s))
+    slow.click("Book these hours")
+    quick.click("Book these hours")
+    expect becomes_true(
+      15s,
+      () => slow.is_visible(short_by("3 hours")) and slow.is_visible("3 hours short"),
+    )
+    expect slow.value("Title") == "B" and figures(quick)[2] == "8 h"
+  })
+}
+
+test "a book is booked once, whatever the network does" with test_tabs {
+  play(() => {
+    (_, mia) = (editor("ada", ["Rust"], 6), manager("mia"))
+    tab = filled_form(mia, "Ownership", 4)
+    tab.set_network(each(:lost_request(1), :lost_reply(1), :repeat(5s)))
+    tab.click("Book these hours")
+    wait(45s)
+    expect mia.send(Server.catalog.list(:current)).size == 1 and tab.is_visible("Schedule")
   })
 }

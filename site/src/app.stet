@@ -5,6 +5,7 @@ import site
 import ./layout { Lobby }
 import ./account_screen
 import ./book_screen
+import ./booking_screens
 import ./books_screen
 import ./home_screen
 import ./hours_screen

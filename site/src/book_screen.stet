@@ -27,6 +27,7 @@ view BookScreen(id: Text) at "/books/{id}" in Shell {
       </p>
     </hgroup>
     if @details.may_cancel { <CancelButton id={id} request={@request}/> }
+    if @details.may_change { <a class="button" href="/books/{id}/change">"Change booking"</a> }
   </header>
   if @shown.status is :short { <ShortageAlert shown={@shown} may_change={@details.may_change}/> }
   <dl class="stats">

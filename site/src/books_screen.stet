@@ -1,20 +1,24 @@
 // Every book, with where its hours stand.
+import icons { Icon }
 import locale
 import widgets/tabs
 import extra/data_table
 import extra/data_table { DataTable, FilterOption }
 import ../../share/planning { hours_text }
+import ../../src/account
 import ../../src/catalog { ListedBook, Shelf }
 import ../../src/progress { Status, Tally }
 import ./book_parts { Spine, StatusBadge, TallyBar, TallyFigures }
 import ./layout { Shell }
 
 view BooksScreen(edit shelf: Shelf = :current) at "/books" in Shell {
+  live me = await Server.account.me()
   live books = await Server.catalog.list(@shelf)
 
   <title>"Books"</title>
   <header>
     <hgroup><h1>"Books"</h1><p>"The hours that each book has been promised before its deadline."</p></hgroup>
+    if @me.allowed.has(:book_hours) { <a class="button primary" href="/books/new"><Icon name={icons.plus}/>"Book hours"</a> }
   </header>
   <tabs.Tabs id="shelves" aria-label="Which books" items={Shelf.all} selected={@shelf} on.select={@shelf = value}>
     view label(item) { if item is :current { "Current" } else { "Past and canceled" } }
