@@ -39,6 +39,23 @@
 .book-title { display: flex; align-items: center; gap: .5em; font-weight: 600; overflow-wrap: anywhere }
 .spine { flex: none; width: .36em; height: 1.2em; border-radius: 2px; background: oklch(.62 .12 var(--hue)) }
 
+/* The blocks of an editor's day. */
+.task {
+  display: flex;
+  gap: .4em;
+  border-inline-start: 3px solid oklch(.62 .12 var(--hue));
+  border-radius: 5px;
+  background: light-dark(oklch(.94 .035 var(--hue)), oklch(.32 .045 var(--hue)));
+  color: var(--foreground);
+  text-decoration: none;
+  white-space: nowrap;
+}
+.task:hover .name { text-decoration: underline }
+.task .name { overflow: hidden; text-overflow: ellipsis }
+.task.ended { background: var(--muted); color: var(--muted-foreground) }
+.free { border-radius: 5px; outline: 1px dashed var(--input); outline-offset: -1px; color: var(--muted-foreground); white-space: nowrap }
+.board .day-column { width: 15%; padding-inline: .2rem; vertical-align: top }
+
 /* The screens that need no account. */
 .lobby {
   display: grid;

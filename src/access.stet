@@ -38,6 +38,11 @@ pub fn permit(user: User, action: Action) {
 
 // ## Editors
 
+pub fn roster(db: State, user: User) -> List<Text> {
+  permit(user, :see_plans)
+  db.roster.all().keys()
+}
+
 pub fn own_profile(db: State, user: User) -> Profile {
   permit(user, :keep_hours)
   db.profile_of(user.id)
@@ -58,8 +63,7 @@ pub fn own<T>(user: User, stored: Private<T>) -> read T? {
 }
 
 pub fn team_specialties(db: State, user: User) -> List<Specialty> {
-  permit(user, :see_plans)
-  specialties.distinct(db.editors.all().values().flat_map(editor => editor.profile.specialties))
+  specialties.distinct(roster(db, user).flat_map(id => db.profile_of(id).specialties))
 }
 
 // ## Books

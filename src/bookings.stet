@@ -17,7 +17,9 @@ export query suggested_delivery(user: User, db: State, now: Now) -> Date {
   add_days(db.calendar.today(now), 1)
 }
 
-export query to_change(user: User, db: State, id: Text) -> Request { access.book_to_change(db, user, id).request }
+export query to_change(user: User, db: State, id: Text) -> Request {
+  access.book_to_change(db, user, id).request
+}
 
 // Returns the new book's id.
 export mutation add(user: User, edit db: State, edit tx: Tx, request: Request) -> Text {

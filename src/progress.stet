@@ -7,12 +7,12 @@ pub data Tally { worked: Int, planned: Int, freelance: Int, short: Int }
 
 // The most pressing come first, which is how a table sorts them.
 pub table Status | label: Str {
-  short | "Short"
-  in_progress | "In progress"
-  upcoming | "Awaiting delivery"
-  done | "Done"
-  ended_short | "Ended short"
-  canceled | "Canceled"
+  short          | "Short"
+  in_progress    | "In progress"
+  upcoming       | "Awaiting delivery"
+  done           | "Done"
+  ended_short    | "Ended short"
+  canceled       | "Canceled"
 }
 
 // `shifts` are all of the book's.
@@ -35,7 +35,10 @@ pub fn tally(saved: Book, shifts: [Shift], today: Date) -> Tally {
 pub fn status(saved: Book, hours: Tally, today: Date) -> Status {
   has_ended = saved.request.deadline < today
   if saved.is_canceled { return :canceled }
-  if hours.short > 0 { return if has_ended { :ended_short } else { :short } }
+  if hours.short > 0 {
+    return if has_ended { :ended_short } else { :short }
+  }
+
   if has_ended or hours.worked == saved.request.hours { return :done }
   if today < saved.request.delivery { :upcoming } else { :in_progress }
 }

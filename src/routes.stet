@@ -8,6 +8,7 @@ import ./bookings
 import ./catalog
 import ./days
 import ./people
+import ./plans
 import ./quotes
 import ./reset
 import ./state { database }
@@ -27,6 +28,7 @@ pub fn add(edit router: backend.Router) {
   catalog.add_routes(edit router)
   days.add_routes(edit router)
   people.add_routes(edit router)
+  plans.add_routes(edit router)
   quotes.add_routes(edit router)
   reset.add_routes(edit router)
   backend.add_sign_out(edit router, database)

@@ -155,7 +155,9 @@ pub fn State.open_books(self, today: Date) -> Map<Text, Book> {
   Map.of(rows.sorted_by(row => row.0), row => row)
 }
 
-pub fn State.planned_book(self, id: Str) -> Book { @books.get(id) else panic("a book is never removed") }
+pub fn State.planned_book(self, id: Str) -> Book {
+  @books.get(id) else panic("a book is never removed")
+}
 
 pub fn State.shifts_from(self, first: Date) -> List<Shift> {
   @shifts.all().from(first).map(row => shift_at(row.key(), row.value()))

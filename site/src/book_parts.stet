@@ -15,8 +15,8 @@ pub view Spine(book_id: Str) {
 
 table tone(status: Status) -> Literal {
   :short or :ended_short => "danger"
-  :in_progress => "primary"
-  :done => "success"
+  :in_progress           => "primary"
+  :done                  => "success"
   :upcoming or :canceled => ""
 }
 

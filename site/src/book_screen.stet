@@ -2,8 +2,8 @@
 import calls
 import calls { Edit }
 import locale
-import widgets/dialog
 import extra/data_table
+import widgets/dialog
 import ../../share/planning { hours_text }
 import ../../src/book { Request }
 import ../../src/bookings
@@ -27,9 +27,13 @@ view BookScreen(id: Text) at "/books/{id}" in Shell {
       </p>
     </hgroup>
     if @details.may_cancel { <CancelButton id={id} request={@request}/> }
-    if @details.may_change { <a class="button" href="/books/{id}/change">"Change booking"</a> }
+    if @details.may_change {
+      <a class="button" href="/books/{id}/change">"Change booking"</a>
+    }
   </header>
-  if @shown.status is :short { <ShortageAlert shown={@shown} may_change={@details.may_change}/> }
+  if @shown.status is :short {
+    <ShortageAlert shown={@shown} may_change={@details.may_change}/>
+  }
   <dl class="stats">
     <div><dt>"Booked"</dt><dd>"{@request.hours.with_commas()} h"</dd></div>
     <TallyFigures tally={@shown.tally}/>
@@ -69,8 +73,12 @@ view ShortageAlert(shown: ListedBook, may_change: Bool) {
   }
 
   <div class="alert danger row">
-    <span>"Our editors have less time than when this was booked. A freelancer has to supply {@missing}."</span>
-    if may_change { <button class="end" on.click={await cover()}>"Give {@missing} to a freelancer"</button> }
+    <span>
+      "Our editors have less time than when this was booked. A freelancer has to supply {@missing}."
+    </span>
+    if may_change {
+      <button class="end" on.click={await cover()}>"Give {@missing} to a freelancer"</button>
+    }
   </div>
 }
 
@@ -83,13 +91,21 @@ view Schedule(rows: List<ScheduleRow>) {
   ]
   live table = data_table.table(rows, row => row.id, @columns, default_sort: "day")
 
-  <data_table.Table table={@table} label="Schedule" empty="None of our editors has hours for this book.">
+  <data_table.Table
+    table={@table}
+    label="Schedule"
+    empty="None of our editors has hours for this book."
+  >
     view cell(row, field) {
       match field {
         "day" => "{day_text(row.day)}"
         "editor" => "{row.editor}"
         "hours" => "{row.hours} h"
-        else => if row.is_worked { <span class="swatch worked"></span> "Worked" } else { <span class="swatch planned"></span> "Planned" }
+        else => if row.is_worked {
+          <span class="swatch worked"></span> "Worked"
+        } else {
+          <span class="swatch planned"></span> "Planned"
+        }
       }
     }
   </data_table.Table>

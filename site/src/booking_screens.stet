@@ -70,7 +70,12 @@ view RequestFields(edit request: Draft<Request>, known: [Text]) {
   <SpecialtyField specialty={edit @request.specialty} known={known}/>
   <div class="pair">
     <Field label="Checking hours" inputmode="numeric" value={edit @request.hours} required/>
-    <Field label="Of which freelance" inputmode="numeric" value={edit @request.freelance_hours} required/>
+    <Field
+      label="Of which freelance"
+      inputmode="numeric"
+      value={edit @request.freelance_hours}
+      required
+    />
   </div>
   <div class="pair">
     <Field label="Delivery" type="date" value={edit @request.delivery} required/>

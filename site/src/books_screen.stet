@@ -1,9 +1,9 @@
 // Every book, with where its hours stand.
 import icons { Icon }
 import locale
-import widgets/tabs
 import extra/data_table
 import extra/data_table { DataTable, FilterOption }
+import widgets/tabs
 import ../../share/planning { hours_text }
 import ../../src/account
 import ../../src/catalog { ListedBook, Shelf }
@@ -17,11 +17,23 @@ view BooksScreen(edit shelf: Shelf = :current) at "/books" in Shell {
 
   <title>"Books"</title>
   <header>
-    <hgroup><h1>"Books"</h1><p>"The hours that each book has been promised before its deadline."</p></hgroup>
-    if @me.allowed.has(:book_hours) { <a class="button primary" href="/books/new"><Icon name={icons.plus}/>"Book hours"</a> }
+    <hgroup>
+      <h1>"Books"</h1><p>"The hours that each book has been promised before its deadline."</p>
+    </hgroup>
+    if @me.allowed.has(:book_hours) {
+      <a class="button primary" href="/books/new"><Icon name={icons.plus}/>"Book hours"</a>
+    }
   </header>
-  <tabs.Tabs id="shelves" aria-label="Which books" items={Shelf.all} selected={@shelf} on.select={@shelf = value}>
-    view label(item) { if item is :current { "Current" } else { "Past and canceled" } }
+  <tabs.Tabs
+    id="shelves"
+    aria-label="Which books"
+    items={Shelf.all}
+    selected={@shelf}
+    on.select={@shelf = value}
+  >
+    view label(item) {
+      if item is :current { "Current" } else { "Past and canceled" }
+    }
   </tabs.Tabs>
   <tabs.Panel id="shelves" class="stack roomy">
     for book in @books if book.status is :short {
@@ -66,8 +78,12 @@ view BookTable(books: List<ListedBook>, shelf: Shelf) {
   <DataTable table={@table} label="Books" empty="There are no books here yet.">
     view cell(book, field) {
       match field {
-        "request.title" => <a class="row-link book-title" href="/books/{book.id}"><Spine book_id={book.id}/>{book.request.title}</a>
-        "request.hours" => <span class="bar-and-figure"><TallyBar tally={book.tally} whole={book.request.hours}/>"{book.request.hours} h"</span>
+        "request.title" => <a class="row-link book-title" href="/books/{book.id}">
+          <Spine book_id={book.id}/>{book.request.title}
+        </a>
+        "request.hours" => <span class="bar-and-figure">
+          <TallyBar tally={book.tally} whole={book.request.hours}/>"{book.request.hours} h"
+        </span>
         "request.delivery" => "{locale.date(book.request.delivery)}"
         "request.deadline" => "{locale.date(book.request.deadline)}"
         "status" => <StatusBadge status={book.status}/>

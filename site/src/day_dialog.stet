@@ -30,12 +30,20 @@ pub view DayDialog(day: OwnDay, on.close) {
       <hgroup>
         <h2>{locale.date(day.date, :full)}</h2>
         if day.planned > 0 {
-          <p>"You have {hours_text(day.planned)} planned. What no longer fits is moved if there's room."</p>
+          <p>
+            "You have {hours_text(day.planned)} planned. What no longer fits is moved if there's room."
+          </p>
         }
       </hgroup>
       <div class="pair">
         <Field label="Hours" inputmode="numeric" value={edit @draft.hours} required autofocus/>
-        <Field label="Repeat through" name="last_day" type="date" min="{day.date}" on.input={@last_day = value}/>
+        <Field
+          label="Repeat through"
+          name="last_day"
+          type="date"
+          min="{day.date}"
+          on.input={@last_day = value}
+        />
       </div>
       <Field label="Private note" placeholder="Only you can see this" value={edit @draft.note}/>
       <ShortfallWarning warning={@warning}/>

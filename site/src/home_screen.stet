@@ -10,7 +10,7 @@ view Home() at "/" in Shell {
   task go_to_work {
     restart on @me.allowed
 
-    if @me.allowed.has(:keep_hours) { router.replace("/hours") }
+    if @me.allowed.has(:keep_hours) { router.replace("/plan") }
     if @me.allowed.has(:book_hours) { router.replace("/books") }
   }
 

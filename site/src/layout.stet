@@ -4,6 +4,7 @@ import icons { Icon }
 import router
 import widgets/dialog
 import widgets/toasts
+import widgets/tooltips
 import ../../src/account
 import ./sign_in { SignInAgain }
 
@@ -16,6 +17,7 @@ view Layout(children: view()) {
   <div class.signed-out={Server.session_ended}>children()</div>
   <dialog.ConfirmDialog/>
   <toasts.ToastList/>
+  <tooltips.Tooltips/>
 
   // The last title wins, and the screen's may be private.
   if Server.session_ended { <title>"Sign in again"</title> }
@@ -46,10 +48,12 @@ pub view Shell(children: view()) in Layout {
       <a class="brand" href="/"><Icon name={icons.book_open_check}/>"Editorial Hours"</a>
       <nav>
         if @me.allowed.has(:keep_hours) {
+          <NavLink section="plan"><Icon name={icons.calendar_check}/>"My plan"</NavLink>
           <NavLink section="hours"><Icon name={icons.clock}/>"My hours"</NavLink>
         }
         if @me.allowed.has(:see_plans) {
           <NavLink section="books"><Icon name={icons.library}/>"Books"</NavLink>
+          <NavLink section="team"><Icon name={icons.users}/>"Team"</NavLink>
         }
         if @me.allowed.has(:run_office) {
           <NavLink section="people"><Icon name={icons.user_cog}/>"People"</NavLink>

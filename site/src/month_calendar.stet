@@ -27,7 +27,9 @@ pub view MonthCalendar(month: OwnMonth) {
         <DayButton day={day} today={month.today} on.click={@open_date = day.date}/>
       }
     </div>
-    <p class="muted">"Press a day to take time off or change its hours. Days that you've set are shaded."</p>
+    <p class="muted">
+      "Press a day to take time off or change its hours. Days that you've set are shaded."
+    </p>
     if month.days.first_where(day => day.date == @open_date) is some(day) {
       <DayDialog key={day.date} day={day} on.close={@open_date = none}/>
     }

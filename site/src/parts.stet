@@ -2,16 +2,36 @@
 import icons { Icon }
 import locale
 import time { Date }
+import ../../share/dates { add_days }
 
 // As in "Mon, Mar 1".
-pub fn day_text(day: Date) -> Text { "{locale.date(day, :short_weekday)}, {locale.date(day, :month_and_day)}" }
+pub fn day_text(day: Date) -> Text {
+  "{locale.date(day, :short_weekday)}, {locale.date(day, :month_and_day)}"
+}
+
+pub fn week_text(monday: Date) -> Text {
+  "{locale.date(monday, :month_and_day)} to {locale.date(add_days(monday, 6))}"
+}
+
+pub view WeekPager(screen: Str, monday: Date) {
+  <Pager
+    unit="week"
+    previous="/{screen}?week={add_days(monday, -7)}"
+    current="/{screen}"
+    next="/{screen}?week={add_days(monday, 7)}"
+  />
+}
 
 // Links to the week or month before, this one and the one after.
 pub view Pager(unit: Str, previous: Href, current: Href, next: Href) {
   <div class="row end pager">
-    <a class="button icon" href={previous} aria-label="Previous {unit}"><Icon name={icons.chevron_left}/></a>
+    <a class="button icon" href={previous} aria-label="Previous {unit}">
+      <Icon name={icons.chevron_left}/>
+    </a>
     <a class="button" href={current}>"This {unit}"</a>
-    <a class="button icon" href={next} aria-label="Next {unit}"><Icon name={icons.chevron_right}/></a>
+    <a class="button icon" href={next} aria-label="Next {unit}">
+      <Icon name={icons.chevron_right}/>
+    </a>
   </div>
 }
 

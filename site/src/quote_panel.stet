@@ -69,7 +69,9 @@ view Verdict(quote: Quote, typed: Request, edit request: Draft<Request>) {
         "Give {@missing} to a freelancer"
       </button>
       if quote.fitting_deadline is some(day) {
-        <button on.click={@request.deadline.set(day)}>"Move the deadline to {day_text(day)}"</button>
+        <button on.click={@request.deadline.set(day)}>
+          "Move the deadline to {day_text(day)}"
+        </button>
       }
     </div>
   }
@@ -80,7 +82,9 @@ view HoursList(label: Str, items: [NamedHours]) {
     <div>
       <h3>{label}</h3>
       <ul class="list" aria-label={label}>
-        for item in items { <li><div>{item.name}</div><span class="number">"{item.hours} h"</span></li> }
+        for item in items {
+          <li><div>{item.name}</div><span class="number">"{item.hours} h"</span></li>
+        }
       </ul>
     </div>
   }

@@ -12,7 +12,12 @@ pub fn warning_in(error: CallError) -> Text {
 // For a button. Returns the warning to send back if the person accepts it.
 pub fn confirm_shortfall(error: CallError) -> Text? {
   warning = warning_in(error)
-  is_accepted = await dialog.confirm("Leave work uncovered?", detail: warning, accept: "Do it anyway", is_destructive: true)
+  is_accepted = await dialog.confirm(
+    "Leave work uncovered?",
+    detail: warning,
+    accept: "Do it anyway",
+    is_destructive: true,
+  )
   if is_accepted { warning } else { none }
 }
 
