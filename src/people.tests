@@ -1,6 +1,9 @@
-import test_tabs { open_tab }
-import server/scenarios { TestClient, anonymous, checkpoint }
-import ./account { mailed_code, signed_in }
+import test_tabs { css }
+import server/scenarios { TestClient, anonymous, becomes_true, checkpoint }
+import ./account { joined, mailed_code, signed_in }
+import ./book { request }
+import ./bookings { refusal }
+import ./cast { editor, manager }
 import ./main { play }
 import ./people
 import ./reset
@@ -23,6 +26,7 @@ test "an admin invites another, demotes them, and disables them" with scenarios,
   play(() => {
     (office, since) = (signed_in("admin").open_tab("/account"), checkpoint())
     office.click("People")
+    office.click("Invite someone")
     office.type("Their name", "ann")
     office.type("Their email", "ann@example.com")
     office.type("Their role", "admin")
@@ -31,9 +35,11 @@ test "an admin invites another, demotes them, and disables them" with scenarios,
 
     ann = signed_in("ann")
     expect ann.send(Server.people.list()).size == 2
-    office.click("Make ann@example.com editor")
+    office.click("Change ann@example.com")
+    office.click("Make editor")
     expect ann.send(Server.people.list()) fails e and e.kind is :forbidden
-    office.click("Disable ann@example.com")
+    office.click("Change ann@example.com")
+    office.click("Disable")
     expect ann.send(Server.people.list()) fails e and e.kind is :signed_out
   })
 }
@@ -55,5 +61,30 @@ test "an admin can disable another, even the first, but not themselves" with sce
     ann.send(Server.people.set_disabled(id_of(ann, "admin"), true))
     expect first.send(Server.people.list()) fails e and e.kind is :signed_out
     expect ann.send(Server.people.set_disabled(ann_id, true)) fails e and e.kind is :forbidden
+  })
+}
+
+test "a newcomer waits until an admin gives them a role" with scenarios, test_tabs {
+  play(() => {
+    (tab, office) = (joined("nat").open_tab("/"), signed_in("admin").open_tab("/people"))
+    expect tab.is_visible("Welcome, nat") and office.is_visible("Needs a role")
+    office.click("Change nat@example.com")
+    office.click("Make production manager")
+    expect becomes_true(15s, () => tab.is_visible("Book hours"))
+  })
+}
+
+test "an admin has to confirm disabling an editor whose work can't be moved"
+    with scenarios, test_tabs {
+  play(() => {
+    _ = editor("ada", ["Rust"], 6)
+    expect refusal(manager("mia"), request("Ownership", "Rust", 4, 1, 2)) == ""
+    office = signed_in("admin").open_tab("/people")
+    office.click("Change ada@example.com")
+    office.click("Disable")
+    expect office.has_text(css("dialog"), "“Ownership” 4 hours short")
+      and office.count(css(".badge")) == 0
+    office.click("Do it anyway")
+    expect office.is_visible("Disabled")
   })
 }

@@ -2,7 +2,12 @@
 // include a lower one, so access.stet says what each may do.
 
 // Whoever joins without an invitation is a newcomer, until an admin gives them a role.
-pub type Role = newcomer | editor | manager | admin
+pub table Role | label: Str {
+  newcomer     | "Newcomer"
+  editor       | "Editor"
+  manager      | "Production manager"
+  admin        | "Admin"
+}
 
 // The gap is for roles that are added later, since a saved rank can't change its meaning.
 pub table Role.rank(self) -> Int {

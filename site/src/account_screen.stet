@@ -7,7 +7,7 @@ view AccountScreen() at "/account" in Shell {
   var is_changed = false
 
   <title>"Your account"</title>
-  <header><hgroup><h1>"Your account"</h1><p>{@me.name}</p></hgroup></header>
+  <header><hgroup><h1>"Your account"</h1><p>"{@me.name} · {@me.role.label}"</p></hgroup></header>
   <form
     class="card short-form"
     on.submit={
