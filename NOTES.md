@@ -37,3 +37,4 @@
 - Specialties match whatever their capitals and spacing, so "rust" is "Rust". An editor has up to 20.
 - An editor who is disabled or given another role is no longer planned. The admin has to confirm if that leaves a book short. What the editor had entered is kept for their return.
 - A quote holds no hours. For a book that won't fit, it suggests the earliest deadline that would, up to 90 days later.
+- The time zone is UTC until an admin sets it. Changing it never brings back a day that has ended.

@@ -11,6 +11,7 @@ import ./days { DayEntry }
 import ./main { play }
 import ./people { invited }
 import ./bookings
+import ./time_zone
 
 // This fails if a user can see or change what's another's, or use what's for another role. It
 // finds each export by itself. What the whole office is meant to see is listed here.
@@ -71,10 +72,11 @@ fn set_up_users(name: Str) -> Customer {
   book_change_and_cancel(their_manager, name)
   book_change_and_cancel(leaver, name)
   _ = their_editor.send(day_off("Away"))
+  admin.send(Server.time_zone.choose("Europe/London"))
   Customer {
     people: [their_manager, their_editor],
     staff: [copy admin],
-    staff_only: ["/_calls/people/*"],
+    staff_only: ["/_calls/people/*", "/_calls/time_zone/*"],
     refused: [(signed_out, "/_calls/account/me"), (newcomer, not_for_newcomers)],
     leavers: [(leaver, admin.new_call(Server.people.set_disabled(leaver_id, true)))],
   }

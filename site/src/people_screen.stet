@@ -8,11 +8,15 @@ import widgets/menus
 import widgets/toasts
 import ../../src/people { Person }
 import ../../src/roles { Role }
+import ../../src/time_zone
 import ./layout { Field, Shell }
 import ./shortfall_warning { confirm_shortfall }
+import ./time_zone_form { TimeZoneForm }
 
 view PeopleScreen() at "/people" in Shell {
   live everyone = await Server.people.list()
+  live zone = await Server.time_zone.current()
+  live zones = await Server.time_zone.choices()
   var is_inviting = false
 
   <title>"People"</title>
@@ -26,6 +30,7 @@ view PeopleScreen() at "/people" in Shell {
     </button>
   </header>
   <PeopleTable everyone={@everyone}/>
+  <TimeZoneForm setting={@zone} zones={@zones}/>
   if @is_inviting { <InviteDialog on.close={@is_inviting = false}/> }
 }
 

@@ -1,0 +1,35 @@
+import locale
+import text_search
+import widgets/combobox
+import ../../src/time_zone { ZoneSetting }
+
+pub view TimeZoneForm(setting: ZoneSetting, zones: [Text]) {
+  var typed = ""
+  live options =
+    zones.map(zone => as_option(zone)).filter(option => text_search.contains(option.label, @typed))
+
+  <section>
+    <hgroup>
+      <h2>"The office's time zone"</h2>
+      <p>
+        "A day's plan counts as worked at midnight. It's {locale.date(setting.today, :full)} in {as_option(setting.zone).label}."
+      </p>
+    </hgroup>
+    <form class="row short-form" on.submit={await Server.time_zone.choose(form)}>
+      <div>
+        <combobox.SearchableSelect
+          aria-label="Time zone"
+          name="zone"
+          options={@options}
+          initial={as_option(setting.zone)}
+          on.search={@typed = value}
+        />
+      </div>
+      <button>"Set time zone"</button>
+    </form>
+  </section>
+}
+
+fn as_option(zone: Str) -> combobox.Option {
+  combobox.Option { value: zone, label: zone.replace("_", " ") }
+}

@@ -1,0 +1,35 @@
+import test_tabs { css }
+import server/scenarios
+import server/scenarios { wait }
+import ./account { signed_in }
+import ./book { request }
+import ./bookings { refusal, short_by }
+import ./cast { editor, manager }
+import ./main { play }
+
+with scenarios
+
+test "today's hours are gone once it's tomorrow in the zone that an admin chose" with test_tabs {
+  play(() => {
+    (_, admin) = (editor("ada", ["Rust"], 6), signed_in("admin"))
+    wait(8h)
+    tab = admin.open_tab("/people")
+    tab.type("Time zone", "tokyo")
+    tab.click(css("[role=option]", text: "Asia/Tokyo"))
+    tab.click("Set time zone")
+    expect tab.has_text(css("section"), "Tuesday, March 2, 2027 in Asia/Tokyo")
+    expect refusal(admin, request("A", "Rust", 8, 1, 2)) == short_by("2 hours")
+
+    admin.send(Server.time_zone.choose("UTC"))
+    expect refusal(admin, request("A", "Rust", 8, 1, 2)) == short_by("2 hours")
+  })
+}
+
+test "only an admin chooses the zone, and it has to exist" {
+  play(() => {
+    expect manager("mia").send(Server.time_zone.choose("Asia/Tokyo")) fails e
+      and e.kind is :forbidden
+    expect signed_in("admin").send(Server.time_zone.choose("Mars")) fails e
+      and e.message == "Choose a time zone from the list."
+  })
+}
