@@ -11,7 +11,7 @@ import ./days { DayEntry }
 import ./main { play }
 import ./people { invited }
 import ./bookings
-import ./time_zone
+import ./time_zone { zone_change }
 
 // This fails if a user can see or change what's another's, or use what's for another role. It
 // finds each export by itself. What the whole office is meant to see is listed here.
@@ -72,7 +72,7 @@ fn set_up_users(name: Str) -> Customer {
   book_change_and_cancel(their_manager, name)
   book_change_and_cancel(leaver, name)
   _ = their_editor.send(day_off("Away"))
-  admin.send(Server.time_zone.choose("Europe/London"))
+  _ = admin.send(Server.time_zone.choose(zone_change("UTC", "UTC")))
   Customer {
     people: [their_manager, their_editor],
     staff: [copy admin],

@@ -1,5 +1,5 @@
 // The office's time zone, which says when a day ends and its plan counts as worked.
-import calls
+import calls { Edit }
 import time { Date }
 import tzdata
 import server/backend { Now, User }
@@ -19,11 +19,10 @@ export query choices(user: User) -> List<Text> {
   tzdata.names()
 }
 
-export mutation choose(user: User, edit db: State, now: Now, zone: Text) {
+export mutation choose(user: User, edit db: State, now: Now, change: Edit<Text?>) -> Text? {
   access.permit(user, :run_office)
-  if tzdata.load(zone) is none {
-    fail calls.invalid("Choose a time zone from the list.", field: "zone")
-  }
-
+  zone = change.over(db.calendar.zone) else ""
+  if tzdata.load(zone) is none { fail calls.invalid("Choose a time zone from the list.") }
   db.calendar = Calendar { zone, chosen_on: db.calendar.today(now) }
+  zone
 }

@@ -9,6 +9,8 @@ import ./main { play }
 
 with scenarios
 
+pub fn zone_change(was: Text?, wanted: Text?) -> Edit<Text?> { Edit.of(was, wanted) }
+
 test "today's hours are gone once it's tomorrow in the zone that an admin chose" with test_tabs {
   play(() => {
     (_, admin) = (editor("ada", ["Rust"], 6), signed_in("admin"))
@@ -20,16 +22,16 @@ test "today's hours are gone once it's tomorrow in the zone that an admin chose"
     expect tab.has_text(css("section"), "Tuesday, March 2, 2027 in Asia/Tokyo")
     expect refusal(admin, request("A", "Rust", 8, 1, 2)) == short_by("2 hours")
 
-    admin.send(Server.time_zone.choose("UTC"))
+    _ = admin.send(Server.time_zone.choose(zone_change("Asia/Tokyo", "UTC")))
     expect refusal(admin, request("A", "Rust", 8, 1, 2)) == short_by("2 hours")
   })
 }
 
 test "only an admin chooses the zone, and it has to exist" {
   play(() => {
-    expect manager("mia").send(Server.time_zone.choose("Asia/Tokyo")) fails e
+    expect manager("mia").send(Server.time_zone.choose(zone_change("UTC", "Asia/Tokyo"))) fails e
       and e.kind is :forbidden
-    expect signed_in("admin").send(Server.time_zone.choose("Mars")) fails e
+    expect signed_in("admin").send(Server.time_zone.choose(zone_change("UTC", "Mars"))) fails e
       and e.message == "Choose a time zone from the list."
   })
 }

@@ -1,9 +1,11 @@
+import editing { Draft }
 import locale
 import text_search
 import widgets/combobox
 import ../../src/time_zone { ZoneSetting }
 
 pub view TimeZoneForm(setting: ZoneSetting, zones: [Text]) {
+  var draft = Draft.of(some(setting.zone))
   var typed = ""
   live options =
     zones.map(zone => as_option(zone)).filter(option => text_search.contains(option.label, @typed))
@@ -15,13 +17,18 @@ pub view TimeZoneForm(setting: ZoneSetting, zones: [Text]) {
         "A day's plan counts as worked at midnight. It's {locale.date(setting.today, :full)} in {as_option(setting.zone).label}."
       </p>
     </hgroup>
-    <form class="row short-form" on.submit={await Server.time_zone.choose(form)}>
+    <form
+      class="row short-form"
+      edits={edit @draft}
+      key={1}
+      on.submit={await Server.time_zone.choose(form)}
+    >
       <div>
-        <combobox.SearchableSelect
+        <combobox.SelectField
           aria-label="Time zone"
-          name="zone"
+          value={edit @draft}
           options={@options}
-          initial={as_option(setting.zone)}
+          saved={as_option(setting.zone)}
           on.search={@typed = value}
         />
       </div>
