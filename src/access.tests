@@ -22,6 +22,7 @@ test "each route keeps users apart" with scenarios {
     :shared("/_calls/reset/*"),
     :shared("/_calls/availability/known_specialties"),
     :shared("/_calls/catalog/*"),
+    :shared("/_calls/outlook/from_week"),
     :shared("/_calls/plans/team_week"),
     :shared_reply("/_calls/quotes/quote"),
     :shared_input("/_calls/quotes/quote", "specialty"),

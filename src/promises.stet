@@ -20,8 +20,7 @@ pub fn editors_are_qualified(db: State, today: Date) -> Bool {
   for pair in pairs {
     (editor_id, book_id) = pair
     book = db.books.get(book_id) else return false
-    wanted = specialties.key(book.request.specialty)
-    if not db.profile_of(editor_id).specialties.any(name => specialties.key(name) == wanted) {
+    if not specialties.includes(db.profile_of(editor_id).specialties, book.request.specialty) {
       return false
     }
   }

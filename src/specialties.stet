@@ -7,6 +7,11 @@ pub fn key(name: Str) -> Text {
   unicode.name_key(name).split(' ').list().filter(word => not word.is_empty()).join(" ")
 }
 
+pub fn includes(names: [Specialty], wanted: Str) -> Bool {
+  wanted_key = key(wanted)
+  names.any(name => key(name) == wanted_key)
+}
+
 // Keeps the first spelling of each specialty.
 pub fn distinct(names: [Specialty]) -> List<Specialty> {
   claim result.size <= names.size

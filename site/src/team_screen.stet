@@ -3,13 +3,16 @@ import locale
 import time { Date }
 import extra/data_table
 import ../../share/planning { hours_text }
+import ../../src/outlook
 import ../../src/plans { TeamWeek, Workday }
 import ./layout { Shell }
+import ./outlook_table { OutlookTable }
 import ./parts { WeekPager, week_text }
 import ./workday_parts { WorkdayBlocks }
 
 view TeamScreen(week: Date? = none) at "/team" in Shell {
   live team = await Server.plans.team_week(week)
+  live weeks_ahead = await Server.outlook.from_week(week)
   live planned = @team.editors.sum(editor => editor.days.sum(day => day.planned))
 
   <title>"Team"</title>
@@ -23,6 +26,7 @@ view TeamScreen(week: Date? = none) at "/team" in Shell {
     <WeekPager screen="team" monday={@team.dates[0]}/>
   </header>
   <TeamTable team={@team}/>
+  <OutlookTable shown={@weeks_ahead}/>
 }
 
 // A day's column is named by its position in the week. A weekend day only gets one if someone
