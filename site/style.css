@@ -14,16 +14,26 @@
 
 .brand { font-family: var(--font-heading); font-size: 1.15rem }
 .short-form { max-width: 26rem }
+.refusal { max-width: 36rem; margin: 15dvh auto; padding-inline: 1rem }
+.picker { display: grid; gap: .375rem }
+.alert { max-width: none }
+.alert button { background: var(--card) }
 .roomy { gap: 1.5rem }
 .pair { display: grid; grid-template-columns: repeat(2, minmax(0, 1fr)); gap: 1rem }
 .pager { --gap: .25rem; flex-wrap: nowrap }
 .week-fields { display: grid; grid-template-columns: repeat(7, minmax(0, 1fr)); gap: .375rem; text-align: center }
 .week-fields input { text-align: center; padding-inline: 0 }
+.week-fields > div { display: contents }
+.week-fields .field-error { grid-column: 1 / -1; order: 1; text-align: start }
 
 .with-sidebar, .halves { display: grid; grid-template-columns: minmax(0, 1fr); gap: 2rem; align-items: start }
 @media (width >= 60rem) {
   .with-sidebar { grid-template-columns: 23rem minmax(0, 1fr) }
   .halves { grid-template-columns: repeat(2, minmax(0, 1fr)); gap: 3rem }
+}
+@media (width < 40rem) {
+  .stats { grid-template-columns: repeat(3, minmax(0, 1fr)) }
+  .stats dd { font-size: 1.35rem }
 }
 
 /* A bar of hours, in segments. */
@@ -37,6 +47,7 @@
 
 /* A book's title, after its spine. */
 .book-title { display: flex; align-items: center; gap: .5em; font-weight: 600; overflow-wrap: anywhere }
+h1.book-title { margin-block-end: .4rem }
 .spine { flex: none; width: .36em; height: 1.2em; border-radius: 2px; background: oklch(.62 .12 var(--hue)) }
 
 /* The blocks of an editor's day. */

@@ -2,7 +2,7 @@
 // one transaction, so it sees every booking that came before it.
 import calls { Edit, Seen }
 import time { Date }
-import server/backend { Now, Tx, User }
+import server/backend { Now, User }
 import ../share/dates { add_days }
 import ../share/planning { hours_text }
 import ./access
@@ -22,9 +22,9 @@ export query to_change(user: User, db: State, id: Text) -> Request {
 }
 
 // Returns the new book's id.
-export mutation add(user: User, edit db: State, edit tx: Tx, request: Request) -> Text {
+export mutation add(user: User, edit db: State, now: Now, request: Request) -> Text {
   access.permit(user, :book_hours)
-  (id, today) = (tx.new_id(), db.calendar.today(tx.now))
+  (id, today) = (db.next_book_id(), db.calendar.today(now))
   accept(edit db, today, id, requests.checked_book(request, user.id, [], today))
   id
 }

@@ -109,6 +109,11 @@ pub State is saved_state.Stored {
     ) and books.all_new_values(before.books, saved => saved.manager_id, id => id == tx.user_id)
     tx.guard_rule("only its manager or an admin can change a booking", only_own_books)
 
+    tx.guard_rule(
+      "a book is never removed",
+      books.all_changes(before.books, (_, _, saved) => saved is not none),
+    )
+
     same_hours = same_roster
       and editors.all_changes(before.editors, (_, _, _) => false)
       and day_hours.all_changes(before.day_hours, (_, _, _) => false)
@@ -154,6 +159,8 @@ pub fn State.open_books(self, today: Date) -> Map<Text, Book> {
   rows = @books.all_by(it => it.deadline).from(today).to_list()
   Map.of(rows.sorted_by(row => row.0), row => row)
 }
+
+pub fn State.next_book_id(self) -> Text { (@books.size() + 1).zero_pad(7) }
 
 pub fn State.planned_book(self, id: Str) -> Book {
   @books.get(id) else panic("a book is never removed")

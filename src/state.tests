@@ -70,6 +70,10 @@ test "only its manager or an admin can change a booking" {
   expect broken_rule("max", :manager, db => db.books.put("book", rust_book(8, "mia"))) == rule
 }
 
+test "a book is never removed" {
+  expect broken_rule("max", :manager, db => db.books.remove("book")) == "a book is never removed"
+}
+
 test "the plan for a day that has ended never changes" {
   expect broken_rule("max", :manager, db => move_todays_shift(edit db, 3, "ada")) == ""
   expect broken_rule("max", :manager, db => db.shifts.remove((march(1), "ada", "book")))

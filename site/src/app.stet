@@ -2,7 +2,7 @@
 // import that file here.
 import calls { CallError }
 import site
-import ./layout { Lobby }
+import ./layout { Cover, Layout }
 import ./account_screen
 import ./book_screen
 import ./booking_screens
@@ -20,12 +20,12 @@ const config = site.Config {}
 
 // This takes a screen's place if there's no such address, or if a query that the screen awaits is
 // refused.
-view ErrorPage(error: CallError) at else in Lobby {
+view ErrorPage(error: CallError) at else in Layout {
   // If a session has just ended, the layout is already offering a sign-in.
   if error.kind is :signed_out and not Server.session_ended {
-    <SignInForm/>
+    <Cover><SignInForm/></Cover>
   } else {
-    <div class="card stack">
+    <div class="stack refusal">
       <h1>{error.message}</h1>
       <a href="/">"Back to the planner"</a>
     </div>

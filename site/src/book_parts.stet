@@ -2,12 +2,9 @@
 import ../../src/progress { Status, Tally }
 import ./parts { Segment }
 
-// Each book keeps one color, so that it's easy to follow across a plan.
-pub fn hue_of(book_id: Str) -> Int {
-  var hash = 0
-  for byte in book_id.bytes { hash = (hash * 31 + Int(byte)) % 9_973 }
-  hash * 137 % 360
-}
+// Each book keeps one color, so that it's easy to follow across a plan. Ids count up, and steps of
+// 137 degrees keep the colors of books that were booked together far apart.
+pub fn hue_of(book_id: Str) -> Int { (book_id.to_int() else 0) % 360 * 137 % 360 }
 
 pub view Spine(book_id: Str) {
   <span class="spine" style.--hue={hue_of(book_id)} aria-hidden="true"></span>

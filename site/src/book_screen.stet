@@ -39,8 +39,10 @@ view BookScreen(id: Text) at "/books/{id}" in Shell {
     <TallyFigures tally={@shown.tally}/>
   </dl>
   <TallyBar tally={@shown.tally} whole={@request.hours}/>
-  <h2>"Schedule"</h2>
-  <Schedule rows={@details.schedule}/>
+  <section>
+    <h2>"Schedule"</h2>
+    <Schedule rows={@details.schedule}/>
+  </section>
 }
 
 view CancelButton(id: Str, request: Request) {
@@ -94,6 +96,7 @@ view Schedule(rows: List<ScheduleRow>) {
   <data_table.Table
     table={@table}
     label="Schedule"
+    cards={false}
     empty="None of our editors has hours for this book."
   >
     view cell(row, field) {

@@ -17,6 +17,11 @@ view NewBookingScreen() at "/books/new" in Shell {
 
   <title>"Book hours"</title>
   <h1>"Book hours"</h1>
+  if @known.is_empty() {
+    <p class="alert warning">
+      "No editor has entered a specialty yet, so a freelancer would have to supply every hour."
+    </p>
+  }
   <div class="halves">
     <form
       class="card"
@@ -85,7 +90,7 @@ view RequestFields(edit request: Draft<Request>, known: [Text]) {
 }
 
 view SpecialtyField(edit specialty: Draft<Specialty>, known: [Text]) {
-  <div>
+  <div class="picker">
     <label for="specialty">"Specialty"</label>
     <combobox.Combobox
       id="specialty"

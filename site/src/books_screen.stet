@@ -70,7 +70,7 @@ view BookTable(books: List<ListedBook>, shelf: Shelf) {
     data_table.column("request.delivery", "Delivery"),
     data_table.column("request.deadline", "Deadline"),
     data_table.column("request.hours", "Hours"),
-    data_table.column("status", "Status", options: @statuses),
+    data_table.column("status", "Status", options: @statuses, cell_class: "card-top"),
   ]
   live order = if shelf is :current { "request.deadline" } else { "-request.deadline" }
   live table = data_table.table(books, book => book.id, @columns, default_sort: @order)

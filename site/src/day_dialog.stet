@@ -14,9 +14,11 @@ pub view DayDialog(day: OwnDay, on.close) {
   var warning: Text? = none
 
   <dialog.Dialog aria-label="Hours for the day" on.close={on.close()}>
+    // The note is private, so it isn't kept on a device that may be shared.
     <form
       edits={edit @draft}
       key={day.date}
+      data-never-store=""
       on.input={@warning = none}
       on.submit={
         await Server.days.set(day.date, form) catch error {

@@ -9,7 +9,7 @@ import ../../src/account
 import ./sign_in { SignInAgain }
 
 // Goes around every screen.
-view Layout(children: view()) {
+pub view Layout(children: view()) {
   <title>"Editorial Hours"</title>
   if Server.session_ended { <SignInAgain/> }
 
@@ -24,7 +24,9 @@ view Layout(children: view()) {
 }
 
 // Goes around the screens that need no account.
-pub view Lobby(children: view()) in Layout {
+pub view Lobby(children: view()) in Layout { <Cover>children()</Cover> }
+
+pub view Cover(children: view()) {
   <main class="lobby">
     <div class="stack">
       <Icon name={icons.book_open_check} class="emblem"/>

@@ -15,7 +15,7 @@
   text-align: start;
 }
 .day:enabled:hover { border-color: var(--primary) }
-.day:disabled { background: none }
+.day:disabled { background: none; opacity: .8 }
 .day.is-set { background: color-mix(in oklab, var(--freelance) 16%, var(--card)) }
 .day[aria-current] { border-color: var(--primary); box-shadow: 0 0 0 1px var(--primary) }
 .date, small { color: var(--muted-foreground); font-size: .75rem }

@@ -1,6 +1,6 @@
 .heat {
   display: block;
-  margin-inline: -.5rem;
+  margin-inline-start: -.7rem;
   padding: .25rem .5rem;
   border-radius: 5px;
   background: color-mix(in oklab, seagreen var(--heat), transparent);

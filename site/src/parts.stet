@@ -37,7 +37,9 @@ pub view Pager(unit: Str, previous: Href, current: Href, next: Href) {
 
 // The numbers are always written beside it, so a screen reader skips it.
 pub view Meter(filled: Int, whole: Int) {
-  <span class="bar" aria-hidden="true"><Segment kind="worked" amount={filled} whole={whole}/></span>
+  <span class="bar" aria-hidden="true">
+    <Segment kind="planned" amount={filled} whole={whole}/>
+  </span>
 }
 
 pub view Segment(kind: Literal, amount: Int, whole: Int) {

@@ -8,9 +8,10 @@
 .date { color: var(--muted-foreground) }
 [aria-current] .date { color: var(--primary-text); font-weight: 700 }
 .blocks { display: flex; gap: .25rem }
-.blocks > * { flex-basis: 0; min-width: 5rem; padding: .6rem .75rem }
+.blocks > :global(*) { flex-basis: 0; min-width: 5rem; padding: .6rem .75rem }
 
 @media (width < 40rem) {
+  .week li { grid-template-columns: 6rem minmax(0, 1fr) }
   .blocks { flex-direction: column }
-  .blocks > * { flex-basis: auto }
+  .blocks > :global(*) { flex-basis: auto }
 }

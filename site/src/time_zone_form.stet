@@ -23,7 +23,7 @@ pub view TimeZoneForm(setting: ZoneSetting, zones: [Text]) {
       key={1}
       on.submit={await Server.time_zone.choose(form)}
     >
-      <div>
+      <div class="picker">
         <combobox.SelectField
           aria-label="Time zone"
           value={edit @draft}
