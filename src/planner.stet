@@ -1,7 +1,7 @@
 // Turns the saved books and hours into a Problem for max_flow, and its answer back into shifts.
 import time { Date }
 import ./allocation { Job, Problem, Share, Slot }
-import ./book { Book }
+import ./book { Book, Request }
 import ./max_flow
 import ./specialties
 import ./state { Shift, State }
@@ -14,16 +14,37 @@ pub fn Plan.shortage_of(self, book_id: Str) -> Int { @shortages.get(book_id) els
 // The best plan for the books as they're saved.
 pub fn plan(db: State, today: Date) -> Plan { plan_books(db, today, db.open_books(today)) }
 
-// The best plan if this book were saved under `id`. It gets the first pick of the free hours, so
-// that a book that's short can't take those that it's giving up and may need again.
+// The best plan if this book were saved under `id`.
 pub fn plan_with(db: State, today: Date, id: Str, wanted: Book) -> Plan {
+  plan_books(db, today, books_with(db, today, id, wanted))
+}
+
+// The first of the `deadlines` with which this book would have all its hours. They're in order, and
+// a later one never makes a book shorter, so a binary search finds it.
+pub fn first_fit(db: State, today: Date, id: Str, wanted: Book, deadlines: [Date]) -> Date? {
+  latest = Book { ..wanted, request: Request { ..wanted.request, deadline: try deadlines.last() } }
+  books = books_with(db, today, id, latest)
+  var problem = problem_for(db, today, books)
+  current = as_shares(db.shifts_from(today), books.keys(), problem.slots)
+  too_early = deadlines.partition_point(deadline => {
+    problem.jobs[0].last_day = deadline
+    placed = max_flow.solve(problem, current).filter(share => share.job == 0)
+    placed.sum(share => share.hours) < problem.jobs[0].hours
+  })
+
+  deadlines.get(too_early)
+}
+
+// The wanted book comes first, and so gets the first pick of the free hours. Otherwise a book
+// that's short could take those that it's giving up and may need again.
+fn books_with(db: State, today: Date, id: Str, wanted: Book) -> Map<Text, Book> {
   var books = Map<Text, Book>()
   books[id] = wanted
   for other_id, other in db.open_books(today) {
     if other_id != id { books[other_id] = other }
   }
 
-  plan_books(db, today, books)
+  books
 }
 
 // Writes only the shifts that differ, since most of a plan stays as it was.
@@ -39,17 +60,10 @@ pub fn save(edit db: State, today: Date, new_plan: Plan) {
 }
 
 fn plan_books(db: State, today: Date, books: Map<Text, Book>) -> Plan {
-  ids = books.keys()
-  var jobs = List<Job>(), shortages = Map<Text, Int>()
-  for id, open_book in books {
-    job = job_for(db, today, id, open_book)
-    shortages[id] = job.hours
-    jobs.push(job)
-  }
+  (ids, problem) = (books.keys(), problem_for(db, today, books))
+  var shifts = List<Shift>(), shortages = Map<Text, Int>()
+  for at, job in problem.jobs { shortages[ids[at]] = job.hours }
 
-  last_day = jobs.map(job => job.last_day).max() else today
-  problem = Problem { jobs, slots: slots_for(db, today.through(last_day)) }
-  var shifts = List<Shift>()
   for share in max_flow.solve(problem, as_shares(db.shifts_from(today), ids, problem.slots)) {
     slot = problem.slots[share.slot]
     book_id = ids[share.job]
@@ -58,6 +72,12 @@ fn plan_books(db: State, today: Date, books: Map<Text, Book>) -> Plan {
   }
 
   Plan { shifts, shortages }
+}
+
+fn problem_for(db: State, today: Date, books: Map<Text, Book>) -> Problem {
+  jobs = books.map((id, open_book) => job_for(db, today, id, open_book))
+  last_day = jobs.map(job => job.last_day).max() else today
+  Problem { jobs, slots: slots_for(db, today.through(last_day)) }
 }
 
 fn job_for(db: State, today: Date, id: Str, open_book: Book) -> Job {

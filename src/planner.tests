@@ -1,5 +1,5 @@
 import ./allocation { march }
-import ./book { Request, request }
+import ./book { request }
 import ./promises
 import ./state { add_editor }
 

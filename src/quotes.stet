@@ -67,15 +67,8 @@ fn moved_hours(db: State, plan: Plan, book_id: Str) -> List<NamedHours> {
   totals.map((id, hours) => NamedHours { id, name: db.planned_book(id).request.title, hours })
 }
 
-// A later deadline never makes a book shorter, so a binary search finds the first that fits.
 fn fitting_deadline(db: State, today: Date, id: Str, wanted: Book) -> Date? {
   deadline = wanted.request.deadline
   last = min(add_days(deadline, max_days_late), add_days(today, max_days_ahead))
-  days = add_days(deadline, 1).through(last)
-  first_fit = days.partition_point(day => {
-    later = Book { ..wanted, request: Request { ..wanted.request, deadline: day } }
-    planner.plan_with(db, today, id, later).shortage_of(id) > 0
-  })
-
-  days.get(first_fit)
+  planner.first_fit(db, today, id, wanted, add_days(deadline, 1).through(last))
 }
