@@ -7,6 +7,7 @@ import ./account
 import ./book { Book, Request }
 import ./progress
 import ./progress { Status, Tally }
+import ./specialties
 import ./state { State }
 
 // A book is past once its deadline has gone by, or its booking is canceled.
@@ -34,7 +35,15 @@ export query list(user: User, db: State, now: Now, shelf: Shelf) -> List<ListedB
     :past => access.past_books(db, user, today)
   }
 
-  books.map((id, saved) => listed(db, today, id, saved))
+  // The table filters by text, so each specialty is given one spelling.
+  var spellings = Map.of(access.team_specialties(db, user), name => (specialties.key(name), name))
+  var rows = books.map((id, saved) => listed(db, today, id, saved))
+  for edit row in rows {
+    typed = row.request.specialty
+    row.request.specialty = spellings.get_or_insert(specialties.key(typed), typed)
+  }
+
+  rows
 }
 
 export query details(user: User, db: State, now: Now, id: Text) -> BookDetails {

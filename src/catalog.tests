@@ -16,6 +16,14 @@ pub fn column(tab: BrowserTab, number: Int) -> List<Text> {
   tab.texts(css("tbody tr > :nth-child({number})"))
 }
 
+test "the list spells a specialty as the editors do" {
+  play(() => {
+    (_, mia) = (editor("ada", ["Rust"], 6), manager("mia"))
+    _ = mia.send(Server.bookings.add(request("Ownership", " rust", 1, 1, 3)))
+    expect mia.send(Server.catalog.list(:current))[0].request.specialty == "Rust"
+  })
+}
+
 test "the list shows where each book's hours stand, as the days pass" with test_tabs {
   play(() => {
     (ada, mia) = (editor("ada", ["Rust"], 6), manager("mia"))
