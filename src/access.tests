@@ -60,6 +60,18 @@ test "nobody else can tell what an editor's note says" with scenarios {
   })
 }
 
+test "a newcomer or a visitor can't tell that a book exists" with scenarios {
+  set_time_limit(5m)
+  two_worlds.run(play, worlds => {
+    (_, mia) = (editor("ada", ["Rust"], 6), manager("mia"))
+    _ = worlds.secretly(
+      owner: mia,
+      outsiders: [joined("nat"), anonymous()],
+      () => mia.post_call(Server.bookings.add(request("Unannounced", "Rust", 4, 8, 12))),
+    )
+  })
+}
+
 fn day_off(note: Note) -> calls.ExportCall<DayEntry> {
   Server.days.set(march(15), Edit.of(DayEntry { hours: 6 }, DayEntry { hours: 0, note }))
 }
