@@ -25,6 +25,10 @@ export query to_change(user: User, db: State, id: Text) -> Request {
 export mutation add(user: User, edit db: State, now: Now, request: Request) -> Text {
   access.permit(user, :book_hours)
   (id, today) = (db.next_book_id(), db.calendar.today(now))
+  if db.books.has(id) {
+    panic("no book is ever removed, so the next number is unused")
+  }
+
   accept(edit db, today, id, requests.checked_book(request, user.id, [], today))
   id
 }

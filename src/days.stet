@@ -51,13 +51,11 @@ export mutation set(
   usual = access.own_profile(db, user)
   chosen = checked_days(first_day, last_day, db.calendar.today(now))
   entry = change.over(own_entry(db, user, first_day))
-  for date in chosen {
-    // Two weeks of half days shouldn't put anyone to work on the weekend between them.
-    if date != first_day and entry.hours > 0 and usual.usual_hours(date) == 0 { continue }
-    db.day_hours.put((user.id, date), entry.hours)
-    db.notes.put((user.id, date), Private(user.id, state.DayNote { text: entry.note }))
-  }
 
+  // Two weeks of half days shouldn't put anyone to work on the weekend between them.
+  dates =
+    chosen.filter(date => date == first_day or entry.hours == 0 or usual.usual_hours(date) > 0)
+  write_days(edit db, user.id, dates, entry)
   shortfall.replan_or_warn(edit db, now, accepted_warning)
   entry
 }
@@ -72,12 +70,27 @@ export mutation reset(
   accepted_warning: Text? = none,
 ) {
   access.permit(user, :keep_hours)
-  for date in checked_days(first_day, last_day, db.calendar.today(now)) {
-    db.day_hours.remove((user.id, date))
-    db.notes.remove((user.id, date))
-  }
-
+  write_days(edit db, user.id, checked_days(first_day, last_day, db.calendar.today(now)), none)
   shortfall.replan_or_warn(edit db, now, accepted_warning)
+}
+
+// With no entry, the days go back to the usual week.
+fn write_days(edit db: State, editor_id: Text, days: [Date], entry: DayEntry?) {
+  for date in days {
+    invariant every key: (Text, Date) {
+      key.0 == editor_id
+        or (identical(db.day_hours.row(key), (old db).day_hours.row(key))
+          and identical(db.notes.row(key), (old db).notes.row(key)))
+    }
+
+    if entry is some(DayEntry { hours, note }) {
+      db.day_hours.put((editor_id, date), hours)
+      db.notes.put((editor_id, date), Private(editor_id, state.DayNote { text: note }))
+    } else {
+      db.day_hours.remove((editor_id, date))
+      db.notes.remove((editor_id, date))
+    }
+  }
 }
 
 fn checked_days(first: Date, last_day: Date?, today: Date) -> List<Date> {

@@ -107,7 +107,9 @@ pub State is saved_state.Stored {
       before.books,
       saved => is_admin or saved.manager_id == tx.user_id,
     ) and books.all_new_values(before.books, saved => saved.manager_id, id => id == tx.user_id)
-    tx.guard_rule("only its manager or an admin can change a booking", only_own_books)
+    kept_own_books =
+      tx.keeps_rule("only its manager or an admin can change a booking", only_own_books)
+    proved require kept_own_books
 
     tx.guard_rule(
       "a book is never removed",
