@@ -53,9 +53,9 @@ test "a request that makes no sense is explained" {
 
 test "four managers race for hours that only two can have" {
   play(() => {
+    _ = editor("ada", ["Rust"], 6)
+    managers = ["mia", "max", "meg", "moe"].map(name => manager(name))
     simulate(only: [], () => {
-      _ = editor("ada", ["Rust"], 6)
-      managers = ["mia", "max", "meg", "moe"].map(name => manager(name))
       replies = tasks.map_index(4, i => refusal(managers[i], request("Book {i}", "Rust", 5, 1, 2)))
       expect replies.sorted() == ["", "", short_by("3 hours"), short_by("3 hours")]
     })

@@ -96,3 +96,21 @@ test "only its manager is offered a booking's buttons, and canceling asks first"
     expect tab.is_visible("There are no books here yet.")
   })
 }
+
+test "a book is done once its hours are worked, and can be canceled until its deadline"
+    with test_tabs {
+  play(() => {
+    (_, mia) = (editor("ada", ["Rust"], 6), manager("mia"))
+    id = mia.send(Server.bookings.add(request("Ownership", "Rust", 5, 1, 2)))
+    for shown in [
+      ("In progress", "Planned", true), ("Done", "Worked", true), ("Done", "Worked", false),
+    ] {
+      (status, shift, can_cancel) = shown
+      tab = mia.open_tab("/books/{id}")
+      expect tab.is_visible(status) and column(tab, 3) == [shift]
+      expect tab.is_visible("Cancel booking") == can_cancel
+      tab.close()
+      wait(24h)
+    }
+  })
+}

@@ -1,3 +1,4 @@
+import tasks
 import test_tabs { BrowserTab, css }
 import server/scenarios
 import server/scenarios { TestClient, wait }
@@ -51,6 +52,23 @@ test "a day off that leaves a book short is only saved once it's confirmed" {
   })
 }
 
+test "if a booking races a day off, just one of them gets the day" {
+  play(() => {
+    (ada, mia) = (editor("ada", ["Rust"], 6), manager("mia"))
+    statuses = simulate(only: [], () => {
+      tasks.map_index(2, i => {
+        if i == 0 {
+          return mia.post_call(Server.bookings.add(request("A", "Rust", 4, 2, 2))).status()
+        }
+
+        ada.post_call(Server.days.set(march(2), Edit.of(hours(6), hours(0)))).status()
+      })
+    })
+
+    expect statuses.sorted() == [200, 400]
+  })
+}
+
 test "a day that has ended, a backward run and an outdated form are refused" {
   play(() => {
     (ada, day_off) = (editor("ada", ["Rust"], 6), Edit.of(hours(6), hours(0)))
@@ -92,6 +110,7 @@ test "the calendar shows each day's hours, and only this editor's work" with tes
     tab = ada.open_tab("/hours")
     expect shown_on(tab, 1) == ["6 h done"] and tab.is_disabled(css("[data-date='2027-03-01']"))
     expect shown_on(tab, 2) == ["6 h", "4 planned"] and shown_on(tab, 3) == ["6 h"]
+    expect tab.count(css("[data-date='2027-03-02'] .planned[style*='66.6']")) == 1
     expect shown_on(tab, 6) == ["Off"] and tab.count(css(".day")) == 35
 
     tab.click("Next month")

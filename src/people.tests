@@ -8,6 +8,7 @@ import ./main { play }
 import ./people
 import ./reset
 import ./roles { Role }
+import ./plans
 
 // Returns someone whom the admin has invited, and their account's id.
 pub fn invited(name: Str, role: Role = :newcomer) -> (TestClient, Text) {
@@ -86,5 +87,17 @@ test "an admin has to confirm disabling an editor whose work can't be moved"
       and office.count(css(".badge")) == 0
     office.click("Do it anyway")
     expect office.is_visible("Disabled")
+  })
+}
+
+test "withdrawing an editor's invitation takes them off the team" with scenarios, test_tabs {
+  play(() => {
+    admin = signed_in("admin")
+    admin.send(Server.people.invite("ada", "ada@example.com", :editor))
+    expect admin.send(Server.plans.team_week(none)).editors.size == 1
+    office = admin.open_tab("/people")
+    office.click("Change ada@example.com")
+    office.click("Withdraw invitation")
+    expect admin.send(Server.plans.team_week(none)).editors.is_empty()
   })
 }

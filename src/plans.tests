@@ -1,11 +1,14 @@
+import calls { Edit }
 import test_tabs { BrowserTab, css }
 import server/scenarios
 import server/scenarios { becomes_true, wait }
 import ./account { signed_in }
+import ./allocation { march }
 import ./book { request }
 import ./bookings { refusal }
 import ./cast { editor, manager }
 import ./catalog { column }
+import ./days { DayEntry }
 import ./main { play }
 import ./people { id_of, invited }
 
@@ -69,5 +72,15 @@ test "the team's week has everyone's days, and keeps the work of someone who has
 
     tab.visit("/team?week=9999-12-31")
     expect tab.is_visible("The calendar doesn't go that far.")
+  })
+}
+
+test "a weekend day gets a column once someone has hours on it" {
+  play(() => {
+    ada = editor("ada", ["Rust"], 6)
+    _ = ada.send(Server.days.set(march(7), Edit.of(DayEntry { hours: 0 }, DayEntry { hours: 2 })))
+    tab = ada.open_tab("/team")
+    expect tab.texts(css(".board thead th"))[5..] == ["Fri 5", "Sun 7", "Free"]
+    expect column(tab, 7)[0] == "2 h free" and column(tab, 8)[0] == "32 h"
   })
 }

@@ -28,6 +28,17 @@ test "a quote says who would work, what would move, and which deadline would fit
   })
 }
 
+test "a quote for a change counts the hours that are already worked" {
+  play(() => {
+    (_, mia) = (editor("ada", ["Rust"], 6), manager("mia"))
+    id = mia.send(Server.bookings.add(request("A", "Rust", 5, 1, 2)))
+    wait(24h)
+    found = mia.send(Server.quotes.quote(id, request("A", "Rust", 13, 1, 2)))
+    expect found.tally == Tally { worked: 5, planned: 6, freelance: 0, short: 2 }
+    expect found.moved.is_empty() and found.fitting_deadline == march(3)
+  })
+}
+
 test "no deadline is suggested if none would help, or could be booked" {
   play(() => {
     (_, mia) = (editor("ada", ["Rust"], 6), manager("mia"))
