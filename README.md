@@ -20,7 +20,7 @@ Sign in as that admin, and under People set the time zone and invite an editor. 
 
 | Rule | How we know |
 |-|-|
-| A book is accepted whenever some allocation satisfies every booking, and a shortage is exactly what can't be placed | Checked on every call. The search for a maximum flow isn't proved, but each of its answers has to pass a check that is. It's proved that an answer that passes places as many hours as any allocation could, that it satisfies every book if any allocation does, and that no book could get more without taking hours from another. That the search always passes, turning saved rows into its input, and accepting or refusing by its answer are only tested, partly against a brute-force model |
+| A book is accepted whenever some allocation satisfies every booking, and a shortage is exactly what can't be placed | Checked on every call. The search for a maximum flow isn't proved, but each of its answers has to pass a check that is. It's proved that an answer that passes places as many hours as any allocation could, that it satisfies every book if any allocation does, and that no book could get more without taking hours from another. The rest is only tested, partly against a brute-force model: that the search always passes, which days and editors suit a book, turning saved rows into the search's input, and accepting or refusing by its answer |
 | Nobody is planned for more hours than they have, so two managers never get the same hours | Checked before each change to the plan, the books or the hours is saved. Tested with managers who race, lost replies and crashes |
 | A book keeps to its specialty, dates and hours, no booking leaves a book shorter, and the plan for a day that has ended never changes | Checked in the same way, and tested |
 | Nobody can change another person's specialties, hours or notes | Proved for every mutation. That only editors have any is tested |
