@@ -23,6 +23,7 @@
 - A book is only worked on from its delivery day through its deadline, by editors who have its specialty.
 - No book is given more hours than it asked for.
 - The plan for a day that has ended never changes.
+- A booking stays on record. Once it's canceled, it can't be changed or reopened.
 
 ## Other rules that a user would notice
 - Planned work stays where it is, unless it has to move to make room.
@@ -31,7 +32,7 @@
 - Hours that come free go to books that are short, earliest booking first. A booking that's being changed gets the first pick of the hours that it frees.
 - A book that's short can still be changed, if that leaves it no shorter.
 - Once work on a book has begun, its specialty is fixed, and its delivery day and hours have to cover the work that's done.
-- Canceling a booking frees its hours from today on. It stays on record, and can't be reopened.
+- Canceling a booking frees its hours from today on.
 - A deadline, or a day whose hours are changed, is from today to 730 days ahead. A delivery day may be in the past. A book asks for 1 to 10,000 hours.
 - An editor's usual week applies to each day that they haven't set by itself. Giving hours to a run of days skips the later ones that they don't usually work.
 - Specialties match whatever their capitals and spacing, so "rust" is "Rust". An editor has up to 20.

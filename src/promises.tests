@@ -4,6 +4,7 @@ import ./allocation { march }
 import ./book { Book, Request, request }
 import ./planner
 import ./requests
+import ./roles { Role }
 import ./state { add_editor }
 
 type Few = Int where 0 <= it <= 3
@@ -55,7 +56,8 @@ test "whatever happens, the plan keeps the rules and each shortage is exact" (st
       }
     }
 
-    var tx = saved_state.fake_tx("ada", march(day).start_of_day())
+    role = if step is :book(_) { Role.manager } else { Role.editor }
+    var tx = saved_state.fake_tx("ada", march(day).start_of_day(), role.rank())
     saved_state.run_rules(before, db, edit tx)
     expect tx.broken_rule is none
 

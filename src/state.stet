@@ -111,16 +111,27 @@ pub State is saved_state.Stored {
       tx.keeps_rule("only its manager or an admin can change a booking", only_own_books)
     proved require kept_own_books
 
-    tx.guard_rule(
-      "a book is never removed",
-      books.all_changes(before.books, (_, _, saved) => saved is not none),
-    )
+    none_removed = books.all_changes(before.books, (_, _, saved) => saved is not none)
+    kept_none_removed = tx.keeps_rule("a book is never removed", none_removed)
+    proved require kept_none_removed
 
-    same_hours = same_roster
-      and editors.all_changes(before.editors, (_, _, _) => false)
+    stays_canceled = books.all_old_rows(before.books, saved => not saved.is_canceled)
+    kept_canceled = tx.keeps_rule("a canceled booking never changes", stays_canceled)
+    proved require kept_canceled
+
+    same_availability = editors.all_changes(before.editors, (_, _, _) => false)
       and day_hours.all_changes(before.day_hours, (_, _, _) => false)
-    same_work = books.all_changes(before.books, (_, _, _) => false)
-      and shifts.all_changes(before.shifts, (_, _, _) => false)
+    kept_editors_only =
+      tx.keeps_rule("only editors enter hours", same_availability or tx.role == Role.editor.rank())
+    proved require kept_editors_only
+
+    same_books = books.all_changes(before.books, (_, _, _) => false)
+    may_book = is_admin or tx.role == Role.manager.rank()
+    kept_managers_only = tx.keeps_rule("only managers and admins book", same_books or may_book)
+    proved require kept_managers_only
+
+    same_hours = same_roster and same_availability
+    same_work = same_books and shifts.all_changes(before.shifts, (_, _, _) => false)
     if not (same_hours and same_work) { guard_plan(before, after, edit tx, same_hours: same_hours) }
   }
 }

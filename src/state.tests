@@ -29,7 +29,10 @@ fn move_todays_shift(edit db: State, day: Int, editor_id: Str) {
 
 // Returns the name of the rule that stops this edit, or "" if none does.
 fn broken_rule(user_id: Str, role: Role, make_edit: fn(edit State)) -> Text {
-  before = sample_state()
+  broken_rule_from(sample_state(), user_id, role, make_edit)
+}
+
+fn broken_rule_from(before: State, user_id: Str, role: Role, make_edit: fn(edit State)) -> Text {
   var after = copy before, tx = saved_state.fake_tx(user_id, march(2).start_of_day(), role.rank())
   make_edit(edit after)
   saved_state.run_rules(before, after, edit tx)
@@ -58,6 +61,10 @@ test "only an editor can change their own availability" {
   expect broken_rule(other, role, db => db.editors.put("ben", idle)) == rule
   expect broken_rule("ben", :editor, db => db.day_hours.put(("ben", march(3)), 9)) == ""
   expect broken_rule(other, role, db => db.day_hours.put(("ben", march(3)), 9)) == rule
+
+  note = Private("ben", DayNote { text: "Flu" })
+  expect broken_rule("ben", :editor, db => db.notes.put(("ben", march(3)), note)) == ""
+  expect broken_rule(other, role, db => db.notes.put(("ben", march(3)), note)) == rule
 }
 
 test "only its manager or an admin can change a booking" {
@@ -72,6 +79,28 @@ test "only its manager or an admin can change a booking" {
 
 test "a book is never removed" {
   expect broken_rule("max", :manager, db => db.books.remove("book")) == "a book is never removed"
+}
+
+test "a canceled booking never changes" {
+  var before = sample_state()
+  before.books.put("old", Book { ..rust_book(1), is_canceled: true })
+  changed = each(rust_book(1), Book { ..rust_book(2), is_canceled: true })
+  (user_id, role) = each(("max", Role.manager), ("boss", Role.admin))
+  expect broken_rule_from(before, user_id, role, db => db.books.put("old", changed))
+    == "a canceled booking never changes"
+}
+
+test "only editors enter hours" {
+  (rule, role) = ("only editors enter hours", each(Role.newcomer, Role.manager, Role.admin))
+  expect broken_rule("ben", role, db => db.day_hours.put(("ben", march(3)), 9)) == rule
+  expect broken_rule("ben", role, db => db.editors.remove("ben")) == rule
+}
+
+test "only managers and admins book" {
+  var renamed = rust_book(8)
+  renamed.request.title = "Borrowing"
+  expect broken_rule("max", each(:newcomer, :editor), db => db.books.put("book", renamed))
+    == "only managers and admins book"
 }
 
 test "the plan for a day that has ended never changes" {
