@@ -5,6 +5,7 @@
 - **Is a new book accepted while another is short?** No allocation satisfies every booking then, so the spec doesn't say. We accept it if all of its hours can be placed without taking any from another book.
 - **Does today count?** Yes, all of it, until midnight in the office's time zone. So a booking late in the day can use or move today's hours. The booking form suggests tomorrow as the delivery day.
 - **Was planned work really done?** There are no timesheets. Hours that were planned for a day count as worked once that day has ended.
+- **What if the server's clock runs ahead?** We can't tell that from time passing. If someone saves a booking, their hours or the time zone meanwhile, the days that it skipped count as worked, and once it's put right the office stays on that later day until the clock catches up. Nobody can undo that in the app. Should an admin be able to?
 
 ## Rules that always hold
 ### Who may see and do what
@@ -23,6 +24,7 @@
 - A book is only worked on from its delivery day through its deadline, by editors who have its specialty.
 - No book is given more hours than it asked for.
 - The plan for a day that has ended never changes.
+- The office's day never goes back before the one on which the plan or the time zone was last saved, whether the zone is changed or the server's clock is set back.
 - A booking stays on record. Once it's canceled, it can't be changed or reopened.
 
 ## Other rules that a user would notice
@@ -38,4 +40,4 @@
 - Specialties match whatever their capitals and spacing, so "rust" is "Rust". An editor has up to 20.
 - An editor who is disabled or given another role is no longer planned. The admin has to confirm if that leaves a book short. What the editor had entered is kept for their return.
 - A quote holds no hours. For a book that won't fit, it suggests the earliest deadline that would, up to 90 days later.
-- The time zone is UTC until an admin sets it. Changing it never brings back a day that has ended.
+- The time zone is UTC until an admin sets it.

@@ -2,16 +2,22 @@
 import calls
 import time { Date }
 import tzdata
+import server/store
 import ../share/planning { max_days_ahead }
 
-// `chosen_on` is the day that it was when the zone was chosen. Moving the zone west doesn't go back
-// before that, or a day that had ended would be planned again.
-pub data Calendar { zone: Text = "UTC", chosen_on: Date? = none }
+// `reached` is the day that it was when the plan or the zone was last saved. Neither moving the
+// zone west nor setting the clock back goes before that, or a day that had ended would be planned
+// again.
+pub data Calendar { zone: Text = "UTC", reached: Date? = none }
+
+pub Calendar is store.Row { reached as "chosen_on" }
 
 pub fn Calendar.today(self, now: Moment) -> Date {
+  claim if @reached is some(day) { day <= result }
+
   zone = tzdata.load(@zone) else panic("a zone is checked before it's saved")
   local = zone.to_local(now).date
-  if @chosen_on is some(day) and local < day { day } else { local }
+  if @reached is some(day) and local < day { day } else { local }
 }
 
 pub fn check_plannable(day: Date, today: Date, field: Str? = none) {

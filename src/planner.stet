@@ -49,6 +49,7 @@ fn books_with(db: State, today: Date, id: Str, wanted: Book) -> Map<Text, Book> 
 
 // Writes only the shifts that differ, since most of a plan stays as it was.
 pub fn save(edit db: State, today: Date, new_plan: Plan) {
+  db.calendar.reached = today
   kept = Set.of(new_plan.shifts.map(shift => shift.key()))
   for key in db.shifts.all().from(today).keys() {
     if not kept.has(key) { db.shifts.remove(key) }

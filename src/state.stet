@@ -93,7 +93,7 @@ pub State is saved_state.Stored {
     same_roster = roster.all_changes(before.roster, (_, _, _) => false)
     tx.guard_rule(
       "only an admin can change the roster or the time zone",
-      is_admin or (same_roster and calendar == before.calendar),
+      is_admin or (same_roster and calendar.zone == before.calendar.zone),
     )
 
     only_own_hours = editors.all_changes(before.editors, (id, _, _) => id == tx.user_id)
@@ -132,8 +132,22 @@ pub State is saved_state.Stored {
 
     same_hours = same_roster and same_availability
     same_work = same_books and shifts.all_changes(before.shifts, (_, _, _) => false)
-    if not (same_hours and same_work) { guard_plan(before, after, edit tx, same_hours: same_hours) }
+    same_plan = same_hours and same_work
+    if not same_plan { guard_plan(before, after, edit tx, same_hours: same_hours) }
+    if not same_plan or calendar != before.calendar {
+      guard_day(before.calendar, calendar, edit tx)
+    }
   }
+}
+
+fn guard_day(before: Calendar, after: Calendar, edit tx: saved_state.Tx) {
+  today = before.today(tx.now)
+  kept_day = tx.keeps_rule("the office's day never goes back", today <= after.today(tx.now))
+  proved require kept_day
+
+  // So the day can't go back later either, whatever the clock does.
+  kept_record = tx.keeps_rule("a new plan or zone records its day", after.reached == today)
+  proved require kept_record
 }
 
 fn guard_plan(before: State, after: State, edit tx: saved_state.Tx, same_hours: Bool) {

@@ -5,7 +5,7 @@ import ./book { request }
 
 // It's March 2. Ada and Ben have 6 hours a day, and Ada has 4 on each of two days for Max's book.
 fn sample_state() -> State {
-  var db = State {}
+  var db = State { calendar: Calendar { reached: march(2) } }
   add_editor(edit db, "ada", ["Rust"], 6)
   add_editor(edit db, "ben", ["Go"], 6)
   db.books.put("book", rust_book(8))
@@ -101,6 +101,27 @@ test "only managers and admins book" {
   renamed.request.title = "Borrowing"
   expect broken_rule("max", each(:newcomer, :editor), db => db.books.put("book", renamed))
     == "only managers and admins book"
+}
+
+test "the office's day never goes back" {
+  (rule, west) = ("the office's day never goes back", Calendar { zone: "America/Denver" })
+  expect broken_rule("boss", :admin, db => { db.calendar.zone = west.zone }) == ""
+  expect broken_rule("boss", :admin, db => { db.calendar = west }) == rule
+
+  // The clock has been set back by a day.
+  before = State { calendar: Calendar { reached: march(3) } }
+  expect broken_rule_from(before, "max", :manager, db => { db.calendar.reached = march(2) }) == rule
+}
+
+test "a new plan or zone records its day" {
+  rule = "a new plan or zone records its day"
+  wrong: Date? = each(none, march(1), march(3))
+  expect broken_rule("max", :manager, db => { db.calendar.reached = wrong }) == rule
+
+  before = State { ..sample_state(), calendar: Calendar { reached: march(1) } }
+  expect broken_rule_from(before, "max", :manager, db => move_todays_shift(edit db, 3, "ada"))
+    == rule
+  expect broken_rule_from(before, "boss", :admin, db => { db.calendar.zone = "Asia/Tokyo" }) == rule
 }
 
 test "the plan for a day that has ended never changes" {

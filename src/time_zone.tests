@@ -1,10 +1,11 @@
 import test_tabs { css }
 import server/scenarios
-import server/scenarios { wait }
+import server/scenarios { kill, move_clock, start, wait }
 import ./account { signed_in }
 import ./book { request }
 import ./bookings { refusal, short_by }
 import ./cast { editor, manager }
+import ./catalog
 import ./main { play }
 
 with scenarios
@@ -33,5 +34,25 @@ test "only an admin chooses the zone, and it has to exist" {
       and e.kind is :forbidden
     expect signed_in("admin").send(Server.time_zone.choose(zone_change("UTC", "Mars"))) fails e
       and e.message == "Choose a time zone from the list."
+  })
+}
+
+test "a clock that's set back doesn't bring back a day that the plan has left behind" {
+  play(() => {
+    (_, mia) = (editor("ada", ["Rust"], 6), manager("mia"))
+    wanted = request("A", "Rust", 10, 1, 2)
+    id = mia.send(Server.bookings.add(wanted))
+    wait(15h + 10m)
+    expect refusal(mia, request("B", "Rust", 1, 2, 2)) == ""
+
+    move_clock(-1h)
+    if each(false, true) {
+      kill()
+      start([])
+    }
+
+    mia.send(Server.bookings.cancel(id, calls.Seen.of(wanted)))
+    expect mia.send(Server.catalog.details(id)).book.tally.worked == 6
+    expect refusal(mia, request("C", "Rust", 1, 1, 1)) == "That day has already passed."
   })
 }
