@@ -1,0 +1,142 @@
+// A slow, plain model of the office, written from NOTES.md. It imports none of the app, so that it
+// shares none of its mistakes. model_scenes.tests holds the real server to it.
+//
+// A day is a number, and day 1 is a Monday. Editors and books go by their positions.
+
+pub type Subject = rust | go
+
+pub data Editor {
+  subjects: List<Subject> = [],
+  week: List<Int> = [0, 0, 0, 0, 0, 0, 0],
+  set_days: Map<Int, Int> = Map(),
+  has_left: Bool = false,
+}
+
+pub data Ask { subject: Subject, first: Int, last: Int, hours: Int, freelance: Int = 0 }
+pub data Work { editor: Int, day: Int, hours: Int }
+
+// The model says how many hours each book gets, but not which. So `work` is what the server showed
+// last, which has to pass `check_work`.
+pub data Booking { ask: Ask, work: List<Work> = [], is_canceled: Bool = false }
+
+pub data Office { today: Int = 1, editors: List<Editor>, books: List<Booking> = [] }
+
+pub fn Editor.usual(self, day: Int) -> Int { @week[(day - 1) % 7] }
+
+pub fn Editor.hours(self, day: Int) -> Int {
+  if @has_left { 0 } else { @set_days.get(day) else @usual(day) }
+}
+
+pub fn Booking.worked(self, today: Int) -> Int {
+  @work.filter(it => it.day < today).sum(it => it.hours)
+}
+
+pub fn Booking.shortage(self) -> Int {
+  if @is_canceled { 0 } else { @ask.hours - @ask.freelance - @work.sum(it => it.hours) }
+}
+
+pub fn Office.planned(self, editor: Int, day: Int) -> Int {
+  @books
+    .flat_map(book => book.work)
+    .filter(it => it.editor == editor and it.day == day)
+    .sum(it => it.hours)
+}
+
+fn Office.may_work(self, editor: Int, day: Int, book: Booking) -> Bool {
+  not book.is_canceled
+    and max(@today, book.ask.first) <= day <= book.ask.last
+    and @editors[editor].subjects.has(book.ask.subject)
+}
+
+pub fn Office.check_work(self) {
+  for book in @books {
+    for Work { editor, day, hours } in book.work.filter(it => it.day >= @today) {
+      expect hours > 0 and @may_work(editor, day, book)
+      expect @planned(editor, day) <= @editors[editor].hours(day)
+    }
+  }
+}
+
+// Why a book can't be changed to `ask`, whether or not that would fit.
+pub fn Booking.objection(self, ask: Ask, today: Int) -> Str? {
+  worked = @worked(today)
+  if @is_canceled { return "has been canceled" }
+  if worked > 0 and ask.subject != @ask.subject { return "specialty can't change" }
+  if ask.last < today { return "already passed" }
+  if ask.freelance > ask.hours { return "freelancer can't have more" }
+  if @worked(min(today, ask.first)) > 0 { return "began before that delivery" }
+  if ask.hours - ask.freelance < worked { return "already worked" }
+  none
+}
+
+// How short each book has to be once the office has been planned again. Each keeps what it can of
+// its work. Then each in turn gets all that it can without taking from another, `changed` first.
+pub fn Office.due_shortages(self, changed: Int? = none) -> List<Int> {
+  var held = @kept_hours(), shortages = List.filled(@books.size, 0)
+  for at in List.filled_by(@books.size, i => Int(i)).sorted_by(i => changed != i) {
+    book = @books[at]
+    if book.is_canceled { continue }
+    held[at] = book.ask.hours - book.ask.freelance - book.worked(@today)
+    shortages[at] = @unplaceable(held)
+    held[at] -= shortages[at]
+  }
+
+  shortages
+}
+
+// If a day has become too short, the earliest bookings keep their hours.
+fn Office.kept_hours(self) -> List<Int> {
+  var left = Map<(Int, Int), Int>(), kept = List.filled(@books.size, 0)
+  for at, book in @books {
+    for Work { editor, day, hours } in book.work {
+      if not @may_work(editor, day, book) { continue }
+      free = left.get((editor, day)) else @editors[editor].hours(day)
+      kept[at] += min(hours, free)
+      left[(editor, day)] = free - min(hours, free)
+    }
+  }
+
+  kept
+}
+
+// By Hall's theorem, the hours that no allocation can place are the most by which any set of books
+// wants more than it could use. This tries every set, and uses no flow.
+fn Office.unplaceable(self, wanted: [Int]) -> Int {
+  wanting = List.filled_by(wanted.size, i => i).filter(i => wanted[i] > 0)
+  last = @books.map(book => book.ask.last).max() else @today
+  var sets: List<List<Int>> = [[]], worst = 0
+  for at in wanting { sets += sets.map(set => set + [Int(at)]) }
+
+  for set in sets {
+    var usable = 0
+    for editor in 0..@editors.size {
+      for day in @today..=last {
+        if set.any(at => @may_work(editor, day, @books[at])) {
+          usable += @editors[editor].hours(day)
+        }
+      }
+    }
+
+    worst = max(worst, set.sum(at => wanted[at]) - usable)
+  }
+
+  worst
+}
+
+test "the model moves work to make room, and takes none from another book" {
+  office = Office {
+    editors: [
+      Editor { subjects: [:rust, :go], week: List.filled(7, 6) },
+      Editor { subjects: [:go], week: List.filled(7, 4) },
+    ],
+    books: [
+      Booking {
+        ask: Ask { subject: :go, first: 1, last: 2, hours: 10 },
+        work: [Work { editor: 0, day: 1, hours: 6 }, Work { editor: 0, day: 2, hours: 4 }],
+      },
+      Booking { ask: Ask { subject: :rust, first: 1, last: 2, hours: 15 } },
+    ],
+  }
+
+  expect office.due_shortages(changed: 1) == [0, 5]
+}

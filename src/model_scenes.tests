@@ -1,0 +1,322 @@
+// Plays generated weeks through the real server's mutations. Every quote, refusal, warning and
+// shortage has to be the one that model.tests works out.
+import calls { Edit, Seen }
+import time { Date }
+import server/scenarios { TestClient, kill, move_clock, start }
+import ./account { signed_in }
+import ./allocation { march }
+import ./availability
+import ./book { Request, request }
+import ./bookings
+import ./bookings { change_refusal, refusal, short_by }
+import ./catalog
+import ./days
+import ./days { DayEntry }
+import ./main { play }
+import ./model { Ask, Booking, Editor, Office, Subject, Work }
+import ./people
+import ./people { invited }
+import ./plans
+import ./profile { Profile }
+import ./quotes
+
+type Few = Int where 0 <= it <= 3
+type SomeHours = Int where 1 <= it <= 9
+type Who = ada | ben
+
+// The delivery is `ahead` days after yesterday.
+data Wish { subject: Subject, ahead: Few, length: Few, hours: SomeHours }
+
+// A book is named by how far it is from the latest.
+type Step =
+  | book(Wish)
+  | change(Few, Wish)
+  | hire_an_hour(Few)
+  | extend(Few, days: Few)
+  | cancel(Few)
+  | set_profile(Who, only: Subject?, week: [Few; 7])
+  | set_days(Who, ahead: Few, length: Few, hours: Few?)
+  | leave_or_return(Who)
+  | next_day
+  | restart
+
+// Each round begins with a booking, since the other steps need books to act on.
+test "the server agrees with the model, whatever happens" (rounds: [(Wish, [Step; 3]); 7])
+    with scenarios {
+  set_time_limit(5m)
+  play_steps(rounds.flat_map(((wish, steps)) => [Step.book(wish)] + steps))
+}
+
+// A quick run generates only a few weeks, which may leave no two books short at once.
+test "the server agrees with the model while several books are short" with scenarios {
+  wish = Wish { subject: :rust, ahead: 1, length: 3, hours: 4 }
+  play_steps([
+    :book(wish),
+    :book(wish),
+    :book(wish),
+    :next_day,
+    :set_days(:ada, 0, 2, 1),
+    :hire_an_hour(1),
+    :book(Wish { ..wish, subject: :go }),
+    :leave_or_return(:ada),
+    :restart,
+    :leave_or_return(:ada),
+    :leave_or_return(:ben),
+    :cancel(2),
+    :change(1, Wish { ..wish, hours: 9 }),
+    :set_days(:ada, 0, 0, none),
+    :extend(2, days: 3),
+  ])
+}
+
+type Scene { office: Office, admin: TestClient, editors: List<(TestClient, Text)> }
+
+fn play_steps(steps: [Step]) {
+  play(() => {
+    var scene = Scene {
+      office: Office { editors: [Editor {}, Editor {}] },
+      admin: signed_in("admin"),
+      editors: Who.all.map(who => invited(who.name, :editor)),
+    }
+
+    scene.set_profile(:ada, none, [3, 3, 2, 3, 3, 0, 1])
+    scene.set_profile(:ben, :go, [2, 1, 2, 0, 2, 2, 0])
+    for step in steps {
+      scene.take_step(step)
+      scene.read_back()
+    }
+  })
+}
+
+fn Scene.take_step(edit self, step: Step) {
+  today = @office.today
+  match step {
+    :book(wish) => @book_whole(@office.books.size, wish.ask(today))
+    :change(back, wish) => @book_whole(@position(back), wish.ask(today))
+    :hire_an_hour(back) => {
+      was = @office.books[@position(back)].ask
+      _ = @try_to_book(@position(back), Ask { ..was, freelance: was.freelance + 1 })
+    }
+    :extend(back, more) => {
+      was = @office.books[@position(back)].ask
+      _ = @try_to_book(@position(back), Ask { ..was, last: was.last + more })
+    }
+    :cancel(back) => @cancel(@position(back))
+    :set_profile(who, only, week) => @set_profile(who, only, week)
+    :set_days(who, ahead, length, hours) =>
+      @set_days(who, today + ahead, today + ahead + length, hours)
+    :leave_or_return(who) => @leave_or_return(who)
+    :next_day => {
+      move_clock(24h)
+      @office.today += 1
+    }
+    :restart => {
+      kill()
+      start([])
+    }
+  }
+}
+
+// ## Books
+
+fn Wish.ask(self, today: Int) -> Ask {
+  first = today - 1 + @ahead
+  Ask { subject: @subject, first, last: max(today, first + @length), hours: @hours }
+}
+
+fn Scene.position(self, back: Few) -> Int { max(0, @office.books.size - 1 - back) }
+
+fn book_id(at: Int) -> Text { (at + 1).zero_pad(7) }
+
+fn request_for(at: Int, ask: Ask) -> Request {
+  Request {
+    ..request("Book {at}", ask.subject.name, ask.hours, ask.first, ask.last),
+    freelance_hours: ask.freelance,
+  }
+}
+
+// If it's refused, this tries again with one freelance hour too few, and then with just enough.
+fn Scene.book_whole(edit self, at: Int, ask: Ask) {
+  shortage = @try_to_book(at, ask) else return
+  _ = @try_to_book(at, Ask { ..ask, freelance: shortage - 1 })
+  expect @try_to_book(at, Ask { ..ask, freelance: shortage }) is none
+  expect @office.books[at].shortage() == 0
+}
+
+// Adds or changes a book. If it doesn't fit, this returns its shortage.
+fn Scene.try_to_book(edit self, at: Int, ask: Ask) -> Int? {
+  var next = copy @office
+  if at == next.books.size { next.books.push(Booking { ask }) }
+  if next.books[at].objection(ask, next.today) is some(reason) {
+    expect @send_booking(at, ask).contains(reason)
+    return none
+  }
+
+  next.books[at].ask = ask
+  due = next.due_shortages(changed: at)
+  @check_quote(next, at, due[at])
+  if due[at] > (@office.books.get(at)?.shortage() else 0) {
+    more = if ask.freelance > 0 { " more" } else { "" }
+    expect @send_booking(at, ask) == short_by("{due[at].with_noun("hour", "hours")}{more}")
+    return due[at]
+  }
+
+  expect @send_booking(at, ask) == ""
+  @move_on(next, due)
+  none
+}
+
+fn Scene.send_booking(self, at: Int, ask: Ask) -> Text {
+  was = @office.books.get(at) else return refusal(@admin, request_for(at, ask))
+  change_refusal(@admin, book_id(at), request_for(at, was.ask), request_for(at, ask))
+}
+
+fn Scene.check_quote(self, next: Office, at: Int, shortage: Int) {
+  ask = next.books[at].ask
+  id: Text? = if at < @office.books.size { book_id(at) } else { none }
+  quote = @admin.send(Server.quotes.quote(id, request_for(at, ask)))
+  expect quote.tally.short == shortage
+  if quote.fitting_deadline is some(date) {
+    expect fits_by(next, at, day_of(date)) and not fits_by(next, at, day_of(date) - 1)
+  } else {
+    expect shortage == 0 or not fits_by(next, at, ask.last + 90)
+  }
+}
+
+fn fits_by(take office: Office, at: Int, deadline: Int) -> Bool {
+  office.books[at].ask.last = deadline
+  office.due_shortages(changed: at)[at] == 0
+}
+
+fn Scene.cancel(edit self, at: Int) {
+  var next = copy @office
+  Booking { ask, is_canceled, .. } = copy next.books[at]
+  call = Server.bookings.cancel(book_id(at), Seen.of(request_for(at, ask)))
+  if is_canceled or ask.last < next.today {
+    expect @admin.post_call(call).status() == if is_canceled { 403 } else { 400 }
+    return
+  }
+
+  @admin.send(call)
+  next.books[at].is_canceled = true
+  @move_on(next, next.due_shortages())
+}
+
+// ## Editors
+
+// Editors spell their specialties in capitals, and managers don't.
+fn Scene.set_profile(edit self, who: Who, only: Subject?, week: [Few]) {
+  var next = copy @office
+  edit editor = next.editors[Int(who)]
+  if editor.has_left { return }
+  editor.subjects = Subject.all.filter(subject => only is none or only == subject)
+  editor.week = week.map(hours => Int(hours))
+
+  client = copy @editors[Int(who)].0
+  change = Edit.of(client.send(Server.availability.my_profile()), Profile {
+    specialties: editor.subjects.map(subject => subject.name.upper_ascii()),
+    usual_week: week.map(hours => profile.DayHours(hours)),
+  })
+
+  @change_hours(next, warning => {
+    _ = client.send(Server.availability.save_profile(change, warning))
+  })
+}
+
+// With no hours, the days go back to the usual week.
+fn Scene.set_days(edit self, who: Who, first: Int, last: Int, hours: Few?) {
+  var next = copy @office
+  edit editor = next.editors[Int(who)]
+  if editor.has_left { return }
+  client = copy @editors[Int(who)].0
+  count = hours else {
+    editor.set_days.retain((day, _) => day < first or day > last)
+    return @change_hours(
+      next,
+      warning => client.send(Server.days.reset(march(first), march(last), warning)),
+    )
+  }
+
+  change = Edit.of(DayEntry { hours: editor.hours(first) }, DayEntry { hours: count })
+  for day in first..=last {
+    if day == first or count == 0 or editor.usual(day) > 0 { editor.set_days[day] = count }
+  }
+
+  @change_hours(next, warning => {
+    _ = client.send(Server.days.set(march(first), change, march(last), warning))
+  })
+}
+
+// Ada leaves by being disabled, and Ben by being made a manager.
+fn Scene.leave_or_return(edit self, who: Who) {
+  var next = copy @office
+  is_leaving = not next.editors[Int(who)].has_left
+  next.editors[Int(who)].has_left = is_leaving
+
+  (admin, id) = (copy @admin, copy @editors[Int(who)].1)
+  @change_hours(next, warning => admin.send(match who {
+    :ada => Server.people.set_disabled(id, is_leaving, warning)
+    :ben => Server.people.set_role(id, if is_leaving { :manager } else { :editor }, warning)
+  }))
+
+  if not is_leaving { @editors[Int(who)].0 = signed_in(who.name) }
+}
+
+// `send` makes the change, and is given the warning to accept.
+fn Scene.change_hours(edit self, next: Office, send: fn(Text?) fails calls.CallError) {
+  due = next.due_shortages()
+  var losses = List<Text>()
+  for at, book in @office.books {
+    if due[at] > book.shortage() {
+      losses.push("“Book {at}” {due[at].with_noun("hour", "hours")} short")
+    }
+  }
+
+  if losses.is_empty() {
+    send(none)
+  } else {
+    warning: Text = "This would leave {losses.join(" and ")}, even after moving other work."
+    expect send(none) fails e and e.message == warning
+    send(warning)
+  }
+
+  @move_on(next, due)
+}
+
+// ## What the server shows
+
+fn day_of(date: Date) -> Int { date.day_number() - march(0).day_number() }
+
+fn Scene.shown_work(self, at: Int) -> List<Work> {
+  @admin.send(Server.catalog.details(book_id(at))).schedule.map(row => {
+    who = Who.from_name(row.editor) else panic("there are no other editors")
+    Work { editor: Int(who), day: day_of(row.day), hours: row.hours }
+  })
+}
+
+// Checks the plan that the server has just made for `next`, and gives it to the model.
+fn Scene.move_on(edit self, take next: Office, due: [Int]) {
+  today = next.today
+  for at, edit book in next.books {
+    work = @shown_work(at)
+    expect work.filter(it => it.day < today) == book.work.filter(it => it.day < today)
+    book.work = work
+  }
+
+  next.check_work()
+  expect next.books.map(book => book.shortage()) == due
+  @office = next
+}
+
+// Neither a refusal, a restart nor a new day may change the plan.
+fn Scene.read_back(self) {
+  for at, book in @office.books { expect @shown_work(at) == book.work }
+
+  for shown in @admin.send(Server.plans.team_week(none)).editors {
+    editor = Int(Who.from_name(shown.name) else panic("there are no other editors"))
+    for workday in shown.days.filter(it => day_of(it.date) >= @office.today) {
+      day = day_of(workday.date)
+      expect workday.free == @office.editors[editor].hours(day) - @office.planned(editor, day)
+    }
+  }
+}
