@@ -1,10 +1,13 @@
 // Turns the saved books and hours into a Problem for max_flow, and its answer back into shifts.
+part planner_lemmas
+
 import time { Date }
-import ./allocation { Job, Problem, Share, Slot }
+import ./allocation { Job, Problem, Share, Slot, taken_from }
 import ./book { Book, Request }
 import ./max_flow
+import ./office { has_hours_for, hours_available, hours_of_editor, is_saved, saved_shifts }
 import ./specialties
-import ./state { Shift, State }
+import ./state { Shift, ShiftKey, State }
 
 // The shifts from today on, and the hours that they leave each open book short of, by its id.
 pub data Plan { shifts: List<Shift>, shortages: Map<Text, Int> }
@@ -47,32 +50,101 @@ fn books_with(db: State, today: Date, id: Str, wanted: Book) -> Map<Text, Book> 
   books
 }
 
-// Writes only the shifts that differ, since most of a plan stays as it was.
 pub fn save(edit db: State, today: Date, new_plan: Plan) {
+  proved require every shift in new_plan.shifts { today <= shift.day }
+  proved require has_hours_for(db, today, new_plan.shifts)
+  claim office.nobody_is_overbooked(db, today)
+
   db.calendar.reached = today
-  kept = Set.of(new_plan.shifts.map(shift => shift.key()))
-  for key in db.shifts.all().from(today).keys() {
+  write_shifts(edit db, today, new_plan.shifts)
+  prove every editor_id: Text {
+    every day: Date {
+      if today <= day {
+        hours_of_editor(saved_shifts(db), editor_id, day)
+          <= hours_of_editor(new_plan.shifts, editor_id, day)
+      }
+    }
+  } by {
+    office.editor_has_no_more(saved_shifts(db), new_plan.shifts, editor_id, day)
+  }
+}
+
+// Writes only the shifts that differ, since most of a plan stays as it was.
+fn write_shifts(edit db: State, today: Date, shifts: [Shift]) {
+  proved require every shift in shifts { today <= shift.day }
+  claim identical(db, State { ..old db, shifts: db.shifts })
+  claim every key: ShiftKey {
+    today <= key.0 or db.shifts.row(key) == (old db).shifts.row(key)
+  }
+
+  claim every shift: Shift {
+    if today <= shift.day and is_saved(db, shift) { shifts.has(shift) }
+  }
+
+  kept = Set.of(shifts.map(shift => shift.key()))
+  keys = db.shifts_from(today).map(shift => shift.key())
+  prove every key: ShiftKey {
+    if today <= key.0 and db.shifts.row(key) is some(hours) {
+      is_saved(db, Shift { day: key.0, editor_id: key.1, book_id: key.2, hours }) and keys.has(key)
+    }
+  }
+
+  for at, key in keys {
+    invariant every other: ShiftKey {
+      db.shifts.row(other)
+        == if keys[..at].has(other) and not kept.has(other) {
+          none
+        } else {
+          (old db).shifts.row(other)
+        }
+    }
+
     if not kept.has(key) { db.shifts.remove(key) }
   }
 
-  for shift in new_plan.shifts {
+  spec pruned = db
+  for at, shift in shifts {
+    invariant every key: ShiftKey {
+      kept.has(key) or db.shifts.row(key) == pruned.shifts.row(key)
+    }
+
+    invariant every done in shifts[..at] {
+      any other in shifts { other.key() == done.key() and is_saved(db, other) }
+    }
+
     if db.shifts.get(shift.key()) != shift.hours { db.shifts.put(shift.key(), shift.hours) }
   }
 }
 
 fn plan_books(db: State, today: Date, books: Map<Text, Book>) -> Plan {
-  (ids, problem) = (books.keys(), problem_for(db, today, books))
-  var shifts = List<Shift>(), shortages = Map<Text, Int>()
-  for at, job in problem.jobs { shortages[ids[at]] = job.hours }
+  claim every shift in result.shifts { today <= shift.day }
+  claim has_hours_for(db, today, result.shifts)
 
-  for share in max_flow.solve(problem, as_shares(db.shifts_from(today), ids, problem.slots)) {
-    slot = problem.slots[share.slot]
-    book_id = ids[share.job]
-    shifts.push(Shift { day: slot.day, editor_id: slot.editor_id, book_id, hours: share.hours })
-    shortages.get_or_insert(book_id, 0) -= share.hours
+  (ids, problem) = (books.keys(), problem_for(db, today, books))
+  shares = max_flow.solve(problem, as_shares(db.shifts_from(today), ids, problem.slots))
+  shifts = as_shifts(shares, ids, problem.slots)
+  proof shifts_fit_the_hours(db, today, shifts, shares, ids, problem)
+  Plan { shifts, shortages: shortages_after(shares, ids, problem.jobs) }
+}
+
+fn as_shifts(shares: [Share], ids: [Text], slots: [Slot]) -> List<Shift> {
+  claim correspond(result, shares, ids, slots)
+
+  var shifts = List<Shift>()
+  for share in shares {
+    Slot { day, editor_id, .. } = slots[share.slot]
+    shifts.push(Shift { day, editor_id, book_id: ids[share.job], hours: share.hours })
   }
 
-  Plan { shifts, shortages }
+  shifts
+}
+
+fn shortages_after(shares: [Share], ids: [Text], jobs: [Job]) -> Map<Text, Int> {
+  var shortages = Map<Text, Int>()
+  for at, job in jobs { shortages[ids[at]] = job.hours }
+  for share in shares { shortages.get_or_insert(ids[share.job], 0) -= share.hours }
+
+  shortages
 }
 
 fn problem_for(db: State, today: Date, books: Map<Text, Book>) -> Problem {
@@ -91,10 +163,24 @@ fn job_for(db: State, today: Date, id: Str, open_book: Book) -> Job {
 }
 
 fn slots_for(db: State, days: [Date]) -> List<Slot> {
+  proved require days.all_distinct(day => day)
+  claim are_distinct(result)
+  claim every slot in result { is_true_of(db, slot) and days.has(slot.day) }
+
   var slots = List<Slot>()
-  for editor_id in db.roster.all().keys() {
+  roster = db.roster.all().keys()
+  for done, editor_id in roster {
+    invariant are_distinct(slots)
+    invariant every slot in slots { roster[..done].has(slot.editor_id) }
+
     keys = db.profile_of(editor_id).specialties.map(name => specialties.key(name))
-    for day in days {
+    for at, day in days {
+      invariant are_distinct(slots)
+      invariant every slot in slots {
+        roster[..done].has(slot.editor_id)
+          or (slot.editor_id == editor_id and days[..at].has(slot.day))
+      }
+
       hours = db.hours_on(editor_id, day)
       if hours > 0 {
         slots.push(Slot { editor_id, specialties: keys, day, hours })

@@ -1,18 +1,39 @@
 // What a saved plan has to satisfy. `State.rules` asks these after every change that could affect
 // the plan. They read the saved rows, and don't use the planner, so they'd catch its mistakes.
 import time { Date }
+import ./office { hours_of_editor, saved_shifts }
 import ./specialties
 import ./state { State }
 
 pub fn nobody_is_overbooked(db: State, today: Date) -> Bool {
+  claim result == office.nobody_is_overbooked(db, today)
+
+  shifts = db.shifts_from(today)
   var totals = Map<(Text, Date), Int>()
-  for shift in db.shifts_from(today) {
+  for at, shift in shifts {
+    invariant every editor_id: Text {
+      every day: Date {
+        (totals.get((editor_id, day)) else 0) == hours_of_editor(shifts[..at], editor_id, day)
+      }
+    }
+
+    invariant every key, _ in totals { today <= key.1 }
+
     totals.get_or_insert((shift.editor_id, shift.day), 0) += shift.hours
   }
 
-  totals.all(((editor_id, day), total) => {
-    db.roster.has(editor_id) and total <= db.hours_on(editor_id, day)
-  })
+  prove every editor_id: Text {
+    every day: Date {
+      if today <= day {
+        hours_of_editor(saved_shifts(db), editor_id, day) == (totals.get((editor_id, day)) else 0)
+      }
+    }
+  } by {
+    office.editor_has_no_more(shifts, saved_shifts(db), editor_id, day)
+    office.editor_has_no_more(saved_shifts(db), shifts, editor_id, day)
+  }
+
+  totals.all(((editor_id, day), total) => total <= office.hours_available(db, editor_id, day))
 }
 
 pub fn editors_are_qualified(db: State, today: Date) -> Bool {

@@ -7,6 +7,7 @@ import server/saved_state
 import server/store
 import ./book { Book }
 import ./calendar { Calendar }
+import ./office
 import ./profile { DayHours, Profile }
 import ./promises
 import ./roles { Role }
@@ -153,11 +154,14 @@ fn guard_day(before: Calendar, after: Calendar, edit tx: saved_state.Tx) {
 fn guard_plan(before: State, after: State, edit tx: saved_state.Tx, same_hours: Bool) {
   today = after.calendar.today(tx.now)
   past_is_fixed = after.shifts.all_changes(before.shifts, (key, _, _) => key.0 >= today)
-  tx.guard_rule("the plan for a day that has ended never changes", past_is_fixed)
-  tx.guard_rule(
-    "nobody is planned for more hours than they have",
-    promises.nobody_is_overbooked(after, today),
-  )
+  kept_past = tx.keeps_rule("the plan for a day that has ended never changes", past_is_fixed)
+  proved require kept_past
+
+  // So two managers never get the same hours.
+  none_overbooked = promises.nobody_is_overbooked(after, before.calendar.today(tx.now))
+  kept_hours = tx.keeps_rule("nobody is planned for more hours than they have", none_overbooked)
+  proved require kept_hours
+
   tx.guard_rule("a book's editors have its specialty", promises.editors_are_qualified(after, today))
   tx.guard_rule(
     "a book keeps to its dates and hours",
@@ -193,8 +197,29 @@ pub fn State.planned_book(self, id: Str) -> Book {
   @books.get(id) else panic("a book is never removed")
 }
 
+// This walks back from the last shift, since a proof can't tell which dates a walk's `from` keeps.
 pub fn State.shifts_from(self, first: Date) -> List<Shift> {
-  @shifts.all().from(first).map(row => shift_at(row.key(), row.value()))
+  claim result.all_distinct(shift => shift)
+  claim every shift in result { first <= shift.day and office.is_saved(self, shift) }
+  claim every shift: Shift {
+    if first <= shift.day and office.is_saved(self, shift) { result.has(shift) }
+  }
+
+  var found = List<Shift>()
+  for row in @shifts.all().reversed() {
+    invariant found.all_distinct(shift => shift)
+    invariant every shift in found { not _rest.rows_left().has(shift.key()) }
+    invariant every shift: Shift {
+      if office.is_saved(self, shift) { found.has(shift) or _rest.rows_left().has(shift.key()) }
+    }
+
+    next = shift_at(row.key(), row.value())
+    if next.day < first { break }
+    found.push(next)
+  }
+
+  found.reverse()
+  found
 }
 
 pub fn State.shifts_between(self, first: Date, last: Date) -> List<Shift> {

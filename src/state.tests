@@ -141,6 +141,18 @@ test "nobody is planned for more hours than they have" {
   })
 }
 
+test "an editor's usual week limits the plan, day by day" {
+  var week: profile.UsualWeek = [0, 4, 0, 0, 0, 0, 0]
+  expect broken_rule("ada", :editor, db => set_adas_week(edit db, week)) == ""
+  week = [6, 3, 6, 6, 6, 6, 6]
+  expect broken_rule("ada", :editor, db => set_adas_week(edit db, week))
+    == "nobody is planned for more hours than they have"
+}
+
+fn set_adas_week(edit db: State, usual_week: profile.UsualWeek) {
+  db.editors.put("ada", Editor { profile: Profile { specialties: ["Rust"], usual_week } })
+}
+
 test "a book's editors have its specialty" {
   expect broken_rule("max", :manager, db => move_todays_shift(edit db, 2, "ben"))
     == "a book's editors have its specialty"

@@ -1,0 +1,87 @@
+// What the saved rows mean, for the claims about plans. This reads the tables for itself, and never
+// calls the planner or State's own readers, so a slip in one of those can't change a claim too.
+import time { Date }
+import ./state { Shift, ShiftKey, State }
+
+// ## The editors' hours
+
+pub fn hours_available(db: State, editor_id: Text, day: Date) -> Int {
+  if not db.roster.has(editor_id) { return 0 }
+  if db.day_hours.get((editor_id, day)) is some(hours) { return hours }
+  editor = db.editors.get(editor_id) else return 0
+  editor.profile.usual_week[day.weekday() - 1]
+}
+
+pub spec fn hours_of_editor(shifts: [Shift], editor_id: Text, day: Date) -> Int {
+  shifts.sum(it => if it.editor_id == editor_id and it.day == day { it.hours } else { 0 })
+}
+
+// From today on, these shifts give nobody more hours than they have.
+pub spec fn has_hours_for(db: State, today: Date, shifts: [Shift]) -> Bool {
+  every editor_id: Text {
+    every day: Date {
+      day < today or hours_of_editor(shifts, editor_id, day) <= hours_available(db, editor_id, day)
+    }
+  }
+}
+
+// ## The saved plan
+
+pub spec fn is_saved(db: State, shift: Shift) -> Bool {
+  db.shifts.row((shift.day, shift.editor_id, shift.book_id)) == shift.hours
+}
+
+pub spec fn saved_shifts(db: State) -> [Shift] {
+  opaque
+
+  claim result.all_distinct(shift => shift)
+  claim every shift in result { is_saved(db, shift) }
+  claim every shift: Shift {
+    if is_saved(db, shift) { result.has(shift) }
+  }
+
+  db.shifts.entries()
+    .map(((key, hours)) => Shift { day: key.0, editor_id: key.1, book_id: key.2, hours })
+}
+
+pub spec fn nobody_is_overbooked(db: State, today: Date) -> Bool {
+  opaque
+
+  has_hours_for(db, today, saved_shifts(db))
+}
+
+pub proof fn editor_has_no_more(
+  some_shifts: [Shift],
+  all_shifts: [Shift],
+  editor_id: Text,
+  day: Date,
+) {
+  require some_shifts.all_distinct(shift => shift)
+  require every shift in some_shifts { shift.day != day or all_shifts.has(shift) }
+  claim hours_of_editor(some_shifts, editor_id, day) <= hours_of_editor(all_shifts, editor_id, day)
+
+  part_is_no_more(some_shifts, all_shifts, it => if it.editor_id == editor_id and it.day == day {
+    it.hours
+  } else {
+    0
+  })
+}
+
+// If each of `some_shifts` that counts is among `all_shifts`, they can't add up to more.
+pub proof fn part_is_no_more(some_shifts: [Shift], all_shifts: [Shift], hours: fn(Shift) -> Int) {
+  require some_shifts.all_distinct(shift => shift)
+  require every shift in some_shifts { hours(shift) == 0 or all_shifts.has(shift) }
+  require every shift in all_shifts { hours(shift) >= 0 }
+  claim some_shifts.sum(hours) <= all_shifts.sum(hours)
+  decreases some_shifts.size
+
+  first = some_shifts.first() else return
+  distinct_without(some_shifts, 0, shift => shift)
+  sum_without(some_shifts, 0, hours)
+  if all_shifts.find(first) is some(at) {
+    sum_without(all_shifts, at, hours)
+    part_is_no_more(some_shifts.without(0), all_shifts.without(at), hours)
+  } else {
+    part_is_no_more(some_shifts.without(0), all_shifts, hours)
+  }
+}
