@@ -1,6 +1,8 @@
 // What the saved rows mean, for the claims about plans. This reads the tables for itself, and never
 // calls the planner or State's own readers, so a slip in one of those can't change a claim too.
 import time { Date }
+import ./book { Book }
+import ./specialties
 import ./state { Shift, ShiftKey, State }
 
 // ## The editors' hours
@@ -10,6 +12,11 @@ pub fn hours_available(db: State, editor_id: Text, day: Date) -> Int {
   if db.day_hours.get((editor_id, day)) is some(hours) { return hours }
   editor = db.editors.get(editor_id) else return 0
   editor.profile.usual_week[day.weekday() - 1]
+}
+
+pub spec fn has_specialty(db: State, editor_id: Text, key: Text) -> Bool {
+  editor = db.editors.row(editor_id) else return false
+  any name in editor.profile.specialties { specialties.key(name) == key }
 }
 
 pub spec fn hours_of_editor(shifts: [Shift], editor_id: Text, day: Date) -> Int {
@@ -49,6 +56,23 @@ pub spec fn nobody_is_overbooked(db: State, today: Date) -> Bool {
 
   has_hours_for(db, today, saved_shifts(db))
 }
+
+// ## The books
+
+pub spec fn open_book(db: State, today: Date, id: Text) -> Book? {
+  saved = try db.books.row(id)
+  if saved.is_canceled or saved.request.deadline < today { none } else { saved }
+}
+
+pub spec fn hours_of_book(shifts: [Shift], id: Str) -> Int {
+  shifts.sum(it => if it.book_id == id { it.hours } else { 0 })
+}
+
+pub spec fn hours_worked(db: State, today: Date, id: Str) -> Int {
+  saved_shifts(db).sum(it => if it.book_id == id and it.day < today { it.hours } else { 0 })
+}
+
+// ## Lemmas
 
 pub proof fn editor_has_no_more(
   some_shifts: [Shift],

@@ -2,10 +2,14 @@
 part planner_lemmas
 
 import time { Date }
-import ./allocation { Job, Problem, Share, Slot, taken_from }
+import ./allocation { Job, Problem, Share, Slot, given_to, taken_from }
 import ./book { Book, Request }
+import ./demand { Demand }
 import ./max_flow
-import ./office { has_hours_for, hours_available, hours_of_editor, is_saved, saved_shifts }
+import ./office {
+  has_hours_for, has_specialty, hours_available, hours_of_book, hours_of_editor, is_saved,
+  saved_shifts,
+}
 import ./specialties
 import ./state { Shift, ShiftKey, State }
 
@@ -15,18 +19,18 @@ pub data Plan { shifts: List<Shift>, shortages: Map<Text, Int> }
 pub fn Plan.shortage_of(self, book_id: Str) -> Int { @shortages.get(book_id) else 0 }
 
 // The best plan for the books as they're saved.
-pub fn plan(db: State, today: Date) -> Plan { plan_books(db, today, db.open_books(today)) }
+pub fn plan(db: State, today: Date) -> Plan { plan_books(db, today, none) }
 
 // The best plan if this book were saved under `id`.
 pub fn plan_with(db: State, today: Date, id: Str, wanted: Book) -> Plan {
-  plan_books(db, today, books_with(db, today, id, wanted))
+  plan_books(db, today, (Text(id), wanted))
 }
 
 // The first of the `deadlines` with which this book would have all its hours. They're in order, and
 // a later one never makes a book shorter, so a binary search finds it.
 pub fn first_fit(db: State, today: Date, id: Str, wanted: Book, deadlines: [Date]) -> Date? {
   latest = Book { ..wanted, request: Request { ..wanted.request, deadline: try deadlines.last() } }
-  books = books_with(db, today, id, latest)
+  books = books_to_plan(db, today, (Text(id), latest))
   var problem = problem_for(db, today, books)
   current = as_shares(db.shifts_from(today), books.keys(), problem.slots)
   too_early = deadlines.partition_point(deadline => {
@@ -38,13 +42,17 @@ pub fn first_fit(db: State, today: Date, id: Str, wanted: Book, deadlines: [Date
   deadlines.get(too_early)
 }
 
-// The wanted book comes first, and so gets the first pick of the free hours. Otherwise a book
+// A proposed book comes first, and so gets the first pick of the free hours. Otherwise a book
 // that's short could take those that it's giving up and may need again.
-fn books_with(db: State, today: Date, id: Str, wanted: Book) -> Map<Text, Book> {
+fn books_to_plan(db: State, today: Date, proposal: (Text, Book)?) -> Map<Text, Book> {
+  claim every id: Text { result.get(id) == Demand { db, today, proposal }.book(id) }
+
+  open = db.open_books(today)
+  (proposed_id, wanted) = proposal else return open
   var books = Map<Text, Book>()
-  books[id] = wanted
-  for other_id, other in db.open_books(today) {
-    if other_id != id { books[other_id] = other }
+  books[proposed_id] = wanted
+  for other_id, other in open {
+    if other_id != proposed_id { books[other_id] = other }
   }
 
   books
@@ -116,14 +124,27 @@ fn write_shifts(edit db: State, today: Date, shifts: [Shift]) {
   }
 }
 
-fn plan_books(db: State, today: Date, books: Map<Text, Book>) -> Plan {
-  claim every shift in result.shifts { today <= shift.day }
-  claim has_hours_for(db, today, result.shifts)
+fn plan_books(db: State, today: Date, proposal: (Text, Book)?) -> Plan {
+  spec wanted = Demand { db, today, proposal }
+  claim wanted.allows(result.shifts) and wanted.is_best(result.shifts)
+  claim every id: Text {
+    if wanted.book(id) is not none {
+      result.shortages.get(id) == wanted.needs(id) - hours_of_book(result.shifts, id)
+    }
+  }
 
+  books = books_to_plan(db, today, proposal)
   (ids, problem) = (books.keys(), problem_for(db, today, books))
+  prove describes(wanted, ids, problem)
+
   shares = max_flow.solve(problem, as_shares(db.shifts_from(today), ids, problem.slots))
   shifts = as_shifts(shares, ids, problem.slots)
-  proof shifts_fit_the_hours(db, today, shifts, shares, ids, problem)
+  proof shifts_are_allowed(wanted, ids, problem, shifts, shares)
+  proof shifts_are_best(wanted, ids, problem, shifts, shares)
+  prove every i, id in ids { hours_of_book(shifts, id) == given_to(shares, i) } by {
+    same_hours_of_book(shifts, shares, ids, problem.slots, i)
+  }
+
   Plan { shifts, shortages: shortages_after(shares, ids, problem.jobs) }
 }
 
@@ -140,20 +161,45 @@ fn as_shifts(shares: [Share], ids: [Text], slots: [Slot]) -> List<Shift> {
 }
 
 fn shortages_after(shares: [Share], ids: [Text], jobs: [Job]) -> Map<Text, Int> {
+  proved require ids.size == jobs.size and ids.all_distinct(id => id)
+  claim every i, id in ids { result.get(id) == jobs[i].hours - given_to(shares, i) }
+
   var shortages = Map<Text, Int>()
-  for at, job in jobs { shortages[ids[at]] = job.hours }
-  for share in shares { shortages.get_or_insert(ids[share.job], 0) -= share.hours }
+  for at, job in jobs {
+    invariant every i in 0..at { shortages.get(ids[i]) == jobs[i].hours }
+
+    shortages[ids[at]] = job.hours
+  }
+
+  for at, share in shares {
+    invariant every i, id in ids {
+      shortages.get(id) == jobs[i].hours - given_to(shares[..at], i)
+    }
+
+    shortages.get_or_insert(ids[share.job], 0) -= share.hours
+  }
 
   shortages
 }
 
 fn problem_for(db: State, today: Date, books: Map<Text, Book>) -> Problem {
+  claim result.jobs.size == books.size
+  claim every i, entry in books.entry_list() {
+    is_job_for(db, today, entry.key, entry.value, result.jobs[i])
+  }
+
+  claim are_distinct(result.slots) and misses_no_day(db, today, result)
+  claim every slot in result.slots { today <= slot.day and is_true_of(db, slot) }
+
   jobs = books.map((id, open_book) => job_for(db, today, id, open_book))
   last_day = jobs.map(job => job.last_day).max() else today
+  prove every job in jobs { job.last_day <= last_day }
   Problem { jobs, slots: slots_for(db, today.through(last_day)) }
 }
 
 fn job_for(db: State, today: Date, id: Str, open_book: Book) -> Job {
+  claim is_job_for(db, today, id, open_book, result)
+
   Job {
     specialty: specialties.key(open_book.request.specialty),
     first_day: open_book.request.delivery,
@@ -166,16 +212,19 @@ fn slots_for(db: State, days: [Date]) -> List<Slot> {
   proved require days.all_distinct(day => day)
   claim are_distinct(result)
   claim every slot in result { is_true_of(db, slot) and days.has(slot.day) }
+  claim every editor_id: Text { covers(db, result, editor_id, days) }
 
   var slots = List<Slot>()
   roster = db.roster.all().keys()
   for done, editor_id in roster {
     invariant are_distinct(slots)
     invariant every slot in slots { roster[..done].has(slot.editor_id) }
+    invariant every earlier in roster[..done] { covers(db, slots, earlier, days) }
 
     keys = db.profile_of(editor_id).specialties.map(name => specialties.key(name))
     for at, day in days {
-      invariant are_distinct(slots)
+      invariant are_distinct(slots) and covers(db, slots, editor_id, days[..at])
+      invariant every earlier in roster[..done] { covers(db, slots, earlier, days) }
       invariant every slot in slots {
         roster[..done].has(slot.editor_id)
           or (slot.editor_id == editor_id and days[..at].has(slot.day))

@@ -32,11 +32,12 @@ pub ShiftIndexes is store.Indexes<ShiftKey, DayHours> {
   fn add_keys(edit self, key: ShiftKey, _hours: DayHours) { @book.add(key.2) }
 }
 
-pub data BookIndexes { deadline: store.Index<Date> }
+// A deadline goes by its day number, since a proof can tell which numbers a walk's `from` keeps.
+pub data BookIndexes { deadline: store.Index<Int> }
 
 pub BookIndexes is store.Indexes<Text, Book> {
   fn add_keys(edit self, _id: Text, saved: Book) {
-    if not saved.is_canceled { @deadline.add(saved.request.deadline) }
+    if not saved.is_canceled { @deadline.add(saved.request.deadline.day_number()) }
   }
 }
 
@@ -187,7 +188,9 @@ pub fn State.hours_on(self, editor_id: Str, day: Date) -> DayHours {
 
 // The books that may still be worked on, by id, in the order that they were booked.
 pub fn State.open_books(self, today: Date) -> Map<Text, Book> {
-  rows = @books.all_by(it => it.deadline).from(today).to_list()
+  claim every id: Text { result.get(id) == office.open_book(self, today, id) }
+
+  rows = @books.all_by(it => it.deadline).from(Int(today.day_number())).to_list()
   Map.of(rows.sorted_by(row => row.0), row => row)
 }
 
@@ -227,11 +230,35 @@ pub fn State.shifts_between(self, first: Date, last: Date) -> List<Shift> {
 }
 
 pub fn State.shifts_of(self, book_id: Str) -> List<Shift> {
-  @shifts.all_with_key(it => it.book, book_id).map(row => shift_at(row.key(), row.value()))
+  claim result.all_distinct(shift => shift)
+  claim every shift in result { shift.book_id == book_id and office.is_saved(self, shift) }
+  claim every shift: Shift {
+    if shift.book_id == book_id and office.is_saved(self, shift) { result.has(shift) }
+  }
+
+  @shifts.all_with_key(it => it.book, book_id).to_list().map(((key, hours)) => shift_at(key, hours))
 }
 
 pub fn State.worked_shifts(self, book_id: Str, today: Date) -> List<Shift> {
-  @shifts_of(book_id).filter(shift => shift.day < today)
+  claim result.sum(shift => shift.hours) == office.hours_worked(self, today, book_id)
+
+  own = @shifts_of(book_id)
+  proof {
+    saved = office.saved_shifts(self)
+    office.part_is_no_more(own, saved, it => if it.book_id == book_id and it.day < today {
+      it.hours
+    } else {
+      0
+    })
+
+    office.part_is_no_more(saved, own, it => if it.book_id == book_id and it.day < today {
+      it.hours
+    } else {
+      0
+    })
+  }
+
+  own.filter(shift => shift.day < today)
 }
 
 fn shift_at(key: ShiftKey, hours: DayHours) -> Shift {
