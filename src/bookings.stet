@@ -7,8 +7,10 @@ import ../share/dates { add_days }
 import ../share/planning { hours_text }
 import ./access
 import ./book { Book, Request }
+import ./demand { Demand }
 import ./planner
 import ./requests
+import ./roles { Role }
 import ./state { State }
 
 // Today's hours may be partly spent, so a new booking's form begins with tomorrow.
@@ -23,14 +25,42 @@ export query to_change(user: User, db: State, id: Text) -> Request {
 
 // Returns the new book's id.
 export mutation add(user: User, edit db: State, now: Now, request: Request) -> Text {
+  // A manager's book is accepted whenever some allocation satisfies every booking.
+  claim if (user.role == Role.manager.rank() or user.role == Role.admin.rank())
+      and would_fit(old db, now, request, user.id) {
+    succeeds
+  }
+
+  claim if succeeds {
+    db.books.row(result) is some(saved) and saved.request == request
+  }
+
   access.permit(user, :book_hours)
   (id, today) = (db.next_book_id(), db.calendar.today(now))
   if db.books.has(id) {
     panic("no book is ever removed, so the next number is unused")
   }
 
-  accept(edit db, today, id, requests.checked_book(request, user.id, [], today))
+  wanted = requests.checked_book(request, user.id, [], today)
+  prove identical(wanted, Book { request, manager_id: user.id })
+  prove if would_fit(db, now, request, user.id) {
+    Demand { db, today, proposal: (id, wanted) }.can_be_met()
+  }
+
+  accept(edit db, today, id, wanted)
   id
+}
+
+spec fn would_fit(db: State, now: Moment, request: Request, manager_id: Text) -> Bool {
+  today = db.calendar.today(now)
+  0 <= request.deadline.day_number() - today.day_number() <= 730
+    and request.delivery <= request.deadline
+    and request.freelance_hours <= request.hours
+    and Demand {
+      db,
+      today,
+      proposal: (db.next_book_id(), Book { request, manager_id }),
+    }.can_be_met()
 }
 
 export mutation change(
@@ -61,16 +91,25 @@ export mutation cancel(user: User, edit db: State, now: Now, id: Text, seen: See
 }
 
 // A new book has no shortage so far, so it's only accepted whole.
-fn accept(edit db: State, today: Date, id: Str, wanted: Book) {
-  plan = planner.plan_with(db, today, id, wanted)
-  shortage = plan.shortage_of(id)
-  if shortage > db.shortage_of(id) {
-    more = if wanted.request.freelance_hours > 0 { " more" } else { "" }
-    fail calls.invalid(
-      "This won't fit. A freelancer would have to supply {hours_text(shortage)}{more}."
-    )
+fn accept(edit db: State, today: Date, id: Text, wanted: Book) {
+  spec asked = Demand { db: old db, today, proposal: (id, wanted) }
+  claim if asked.can_be_met() { succeeds }
+  claim if fails refusal {
+    any hours: Int {
+      asked.is_shortage(id, hours) and identical(refusal, wont_fit(wanted, hours))
+    }
   }
+
+  plan = planner.plan_with(db, today, id, wanted)
+  proof demand.no_shortage_if_all_can_be_met(asked, id, plan.shortage_of(id))
+  shortage_so_far: Size = db.shortage_of(id)
+  if plan.shortage_of(id) > shortage_so_far { fail wont_fit(wanted, plan.shortage_of(id)) }
 
   db.books.put(id, wanted)
   planner.save(edit db, today, plan)
+}
+
+fn wont_fit(wanted: Book, shortage: Int) -> calls.CallError {
+  more = if wanted.request.freelance_hours > 0 { " more" } else { "" }
+  calls.invalid("This won't fit. A freelancer would have to supply {hours_text(shortage)}{more}.")
 }

@@ -51,3 +51,53 @@ pub spec fn spares_the_rest(other: [Shift], shifts: [Shift], id: Text) -> Bool {
     rest == id or hours_of_book(other, rest) >= hours_of_book(shifts, rest)
   }
 }
+
+// ## What a manager is told
+
+// Some allocation of whole hours satisfies every booking.
+pub spec fn Demand.can_be_met(self) -> Bool {
+  opaque
+
+  any shifts: List<Shift> {
+    @allows(shifts) and (every id: Text { hours_of_book(shifts, id) == @needs(id) })
+  }
+}
+
+// A freelancer who supplied these hours would be enough, and none of them would be for nothing.
+pub spec fn Demand.is_shortage(self, id: Text, hours: Int) -> Bool {
+  opaque
+
+  @is_enough(id, hours) and @is_needed(id, hours)
+}
+
+// Some plan gives the book the rest of its hours, and takes none from another.
+spec fn Demand.is_enough(self, id: Text, hours: Int) -> Bool {
+  any shifts: List<Shift> {
+    @allows(shifts)
+      and hours_of_book(shifts, id) + hours == @needs(id)
+      and @takes_from_no_other(shifts, id)
+  }
+}
+
+pub spec fn Demand.takes_from_no_other(self, shifts: [Shift], id: Text) -> Bool {
+  every rest: Text {
+    rest == id or hours_of_book(shifts, rest) >= office.hours_planned(@db, @today, rest)
+  }
+}
+
+// No plan that satisfies the other books leaves this one less short.
+spec fn Demand.is_needed(self, id: Text, hours: Int) -> Bool {
+  every shifts: List<Shift> {
+    if @allows(shifts)
+        and (every rest: Text { rest == id or hours_of_book(shifts, rest) == @needs(rest) }) {
+      hours_of_book(shifts, id) + hours <= @needs(id)
+    }
+  }
+}
+
+pub proof fn no_shortage_if_all_can_be_met(asked: Demand, id: Text, hours: Int) {
+  require asked.is_shortage(id, hours)
+  claim if asked.can_be_met() { hours <= 0 }
+
+  prove asked.is_needed(id, hours)
+}

@@ -72,6 +72,10 @@ pub spec fn hours_worked(db: State, today: Date, id: Str) -> Int {
   saved_shifts(db).sum(it => if it.book_id == id and it.day < today { it.hours } else { 0 })
 }
 
+pub spec fn hours_planned(db: State, today: Date, id: Str) -> Int {
+  saved_shifts(db).sum(it => if it.book_id == id and today <= it.day { it.hours } else { 0 })
+}
+
 // ## Lemmas
 
 pub proof fn editor_has_no_more(

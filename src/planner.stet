@@ -19,11 +19,50 @@ pub data Plan { shifts: List<Shift>, shortages: Map<Text, Int> }
 pub fn Plan.shortage_of(self, book_id: Str) -> Int { @shortages.get(book_id) else 0 }
 
 // The best plan for the books as they're saved.
-pub fn plan(db: State, today: Date) -> Plan { plan_books(db, today, none) }
+pub fn plan(db: State, today: Date) -> Plan { plan_books(db, today, none, db.shifts_from(today)) }
 
 // The best plan if this book were saved under `id`.
-pub fn plan_with(db: State, today: Date, id: Str, wanted: Book) -> Plan {
-  plan_books(db, today, (Text(id), wanted))
+pub fn plan_with(db: State, today: Date, id: Text, wanted: Book) -> Plan {
+  spec asked = Demand { db, today, proposal: (id, wanted) }
+  claim asked.allows(result.shifts)
+  claim result.shortage_of(id) == asked.needs(id) - hours_of_book(result.shifts, id)
+  claim asked.is_shortage(id, result.shortage_of(id))
+
+  current = db.shifts_from(today)
+  found = plan_books(db, today, (id, wanted), current)
+  if not others_keep_their_hours(id, current, found.shifts) {
+    panic("the plan takes another book's hours")
+  }
+
+  prove every rest: Text {
+    office.hours_planned(db, today, rest) <= hours_of_book(current, rest)
+  } by {
+    office.part_is_no_more(
+      saved_shifts(db),
+      current,
+      it => if it.book_id == rest and today <= it.day { it.hours } else { 0 },
+    )
+  }
+
+  prove asked.takes_from_no_other(found.shifts, id)
+
+  found
+}
+
+fn others_keep_their_hours(id: Text, before: [Shift], after: [Shift]) -> Bool {
+  claim if result { demand.spares_the_rest(after, before, id) }
+
+  has_now = hours_by_book(after)
+  hours_by_book(before).all((book_id, had) => book_id == id or had <= (has_now.get(book_id) else 0))
+}
+
+fn hours_by_book(shifts: [Shift]) -> Map<Text, Int> {
+  claim every id: Text { (result.get(id) else 0) == hours_of_book(shifts, id) }
+
+  var totals = Map<Text, Int>()
+  for shift in shifts { totals.get_or_insert(shift.book_id, 0) += shift.hours }
+
+  totals
 }
 
 // The first of the `deadlines` with which this book would have all its hours. They're in order, and
@@ -124,7 +163,7 @@ fn write_shifts(edit db: State, today: Date, shifts: [Shift]) {
   }
 }
 
-fn plan_books(db: State, today: Date, proposal: (Text, Book)?) -> Plan {
+fn plan_books(db: State, today: Date, proposal: (Text, Book)?, current: [Shift]) -> Plan {
   spec wanted = Demand { db, today, proposal }
   claim wanted.allows(result.shifts) and wanted.is_best(result.shifts)
   claim every id: Text {
@@ -137,7 +176,7 @@ fn plan_books(db: State, today: Date, proposal: (Text, Book)?) -> Plan {
   (ids, problem) = (books.keys(), problem_for(db, today, books))
   prove describes(wanted, ids, problem)
 
-  shares = max_flow.solve(problem, as_shares(db.shifts_from(today), ids, problem.slots))
+  shares = max_flow.solve(problem, as_shares(current, ids, problem.slots))
   shifts = as_shifts(shares, ids, problem.slots)
   proof shifts_are_allowed(wanted, ids, problem, shifts, shares)
   proof shifts_are_best(wanted, ids, problem, shifts, shares)

@@ -37,6 +37,13 @@ test "the latest booking loses its hours first, and the earliest gets them back 
   }
 }
 
+test "a plan may move another book's hours, but not take them" {
+  shift = Shift { day: march(1), editor_id: "ada", book_id: "a", hours: 3 }
+  expect others_keep_their_hours("b", [shift], [Shift { ..shift, editor_id: "ben" }])
+  expect others_keep_their_hours("a", [shift], [])
+  expect not others_keep_their_hours("b", [shift], [Shift { ..shift, hours: 2 }])
+}
+
 // ## Against a model
 
 type Day = Int where 1 <= it <= 4

@@ -6,6 +6,8 @@ import ../share/planning { max_days_ahead }
 import ./access
 import ./account
 import ./book { Book, Request }
+import ./demand { Demand }
+import ./office
 import ./planner
 import ./planner { Plan }
 import ./progress
@@ -27,6 +29,16 @@ const max_days_late = 90
 
 // `id` is the book that's being changed, or none for a new one.
 export query quote(user: User, db: State, now: Now, id: Text?, request: Request) -> Quote {
+  claim if succeeds {
+    any asked: Book {
+      asked.request == request
+        and Demand { db, today: db.calendar.today(now), proposal: (id else "", asked) }.is_shortage(
+          id else "",
+          result.tally.short,
+        )
+    }
+  }
+
   access.permit(user, :book_hours)
   (book_id, today) = (id else "", db.calendar.today(now))
   worked = db.worked_shifts(book_id, today)
@@ -39,6 +51,11 @@ export query quote(user: User, db: State, now: Now, id: Text?, request: Request)
   plan = planner.plan_with(db, today, book_id, wanted)
   planned = plan.shifts.filter(shift => shift.book_id == book_id)
   tally = progress.tally(wanted, worked + planned, today)
+  prove wanted.request == request and not wanted.is_canceled
+  prove planned.sum(shift => shift.hours) == office.hours_of_book(plan.shifts, book_id)
+  prove tally.worked + tally.planned
+    == office.hours_worked(db, today, book_id) + office.hours_of_book(plan.shifts, book_id)
+  prove tally.short == plan.shortage_of(book_id)
   Quote {
     tally,
     editors: hours_by_editor(db, planned),
