@@ -76,6 +76,12 @@ pub spec fn hours_planned(db: State, today: Date, id: Str) -> Int {
   saved_shifts(db).sum(it => if it.book_id == id and today <= it.day { it.hours } else { 0 })
 }
 
+pub spec fn hours_lacking(db: State, id: Str) -> Int {
+  saved = db.books.row(id) else return 0
+  if saved.is_canceled { return 0 }
+  saved.request.hours - saved.request.freelance_hours - hours_of_book(saved_shifts(db), id)
+}
+
 // ## Lemmas
 
 pub proof fn editor_has_no_more(

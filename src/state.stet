@@ -163,6 +163,14 @@ fn guard_plan(before: State, after: State, edit tx: saved_state.Tx, same_hours: 
   kept_hours = tx.keeps_rule("nobody is planned for more hours than they have", none_overbooked)
   proved require kept_hours
 
+  // The rules below look only at open books, so this keeps a changed one from slipping past them.
+  none_ended = after.books.all_changes(
+    before.books,
+    (_, _, saved) => today <= (saved?.request.deadline else today),
+  )
+  kept_in_time = tx.keeps_rule("no booking is saved with a deadline that has passed", none_ended)
+  proved require kept_in_time
+
   tx.guard_rule("a book's editors have its specialty", promises.editors_are_qualified(after, today))
   tx.guard_rule(
     "a book keeps to its dates and hours",
@@ -267,7 +275,16 @@ fn shift_at(key: ShiftKey, hours: DayHours) -> Shift {
 
 // The hours that a book was promised, and that are neither worked, planned nor a freelancer's.
 pub fn State.shortage_of(self, book_id: Str) -> Int {
+  claim result == office.hours_lacking(self, book_id)
+
   saved = @books.get(book_id) else return 0
   if saved.is_canceled { return 0 }
-  saved.editor_hours() - @shifts_of(book_id).sum(shift => shift.hours)
+  own = @shifts_of(book_id)
+  proof {
+    all = office.saved_shifts(self)
+    office.part_is_no_more(own, all, it => if it.book_id == book_id { it.hours } else { 0 })
+    office.part_is_no_more(all, own, it => if it.book_id == book_id { it.hours } else { 0 })
+  }
+
+  saved.editor_hours() - own.sum(shift => shift.hours)
 }

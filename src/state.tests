@@ -153,6 +153,12 @@ fn set_adas_week(edit db: State, usual_week: profile.UsualWeek) {
   db.editors.put("ada", Editor { profile: Profile { specialties: ["Rust"], usual_week } })
 }
 
+test "no booking is saved with a deadline that has passed" {
+  late = Book { request: request("Late", "rust", 5, 1, 1), manager_id: "max" }
+  expect broken_rule("max", :manager, db => db.books.put("late", late))
+    == "no booking is saved with a deadline that has passed"
+}
+
 test "a book's editors have its specialty" {
   expect broken_rule("max", :manager, db => move_todays_shift(edit db, 2, "ben"))
     == "a book's editors have its specialty"
@@ -164,6 +170,12 @@ test "a book keeps to its dates and hours" {
   expect broken_rule("max", :manager, db => move_todays_shift(edit db, 4, "ada")) == rule
   expect broken_rule("max", :manager, db => db.books.put("book", rust_book(7))) == rule
   expect broken_rule("max", :manager, db => db.books.put("book", canceled)) == rule
+
+  var delivered_later = rust_book(8), with_freelancer = rust_book(8)
+  delivered_later.request.delivery = march(2)
+  with_freelancer.request.freelance_hours = 1
+  expect broken_rule("max", :manager, db => db.books.put("book", delivered_later)) == rule
+  expect broken_rule("max", :manager, db => db.books.put("book", with_freelancer)) == rule
 }
 
 test "no booking leaves a book short" {
