@@ -1,10 +1,12 @@
 import calls { Edit, Seen }
 import server/access_test { Customer }
+import server/request_search
 import server/scenarios { TestClient, anonymous }
 import server/two_worlds
 import ./account { joined, signed_in }
-import ./book { request }
-import ./cast { editor, manager }
+import ./availability
+import ./book { BookHours, Request, request }
+import ./cast { editor, manager, weekdays }
 import ./allocation { march }
 import ./days
 import ./days { DayEntry }
@@ -30,33 +32,49 @@ test "each route keeps users apart" with scenarios {
   ])
 }
 
-// The test above lets a `:shared` route send anything. This one plays a scene twice, changing only
+// Each seed takes about 15 s. To search with 128, make the seed the test's parameter.
+test "no request breaks a rule, or gets a 500" with scenarios {
+  set_time_limit(5m)
+  request_search.run(play, each(1, 2, 3, 4), set_up_users)
+}
+
+// The first test lets a `:shared` route send anything. This one plays a scene twice, changing only
 // a secret, and fails if any route then sends an outsider something different.
 test "only an admin can tell what a member's email address is" with scenarios {
   set_time_limit(5m)
   two_worlds.run(play, worlds => {
-    (admin, (bo, _)) = (signed_in("admin"), invited("bo"))
+    admin = signed_in("admin")
+    outsiders = [invited("bo").0, editor("ben", ["Rust"], 6), manager("mia"), anonymous()]
     _ = worlds.secretly_either(
       owner: admin,
-      outsiders: [bo, anonymous()],
+      outsiders: outsiders,
       () => admin.post_call(Server.people.invite("Ann", "ann@example.com", :editor)),
       () => admin.post_call(Server.people.invite("Ann", "amy@example.com", :editor)),
     )
+
+    _ = outsiders[2].send(Server.bookings.add(first_book(4)))
+    expect outsiders.map(try_each_edit)
+      == [[403, 403, 403, 403], [200, 200, 403, 403], [403, 403, 403, 200], [401, 401, 401, 401]]
   })
 }
 
 test "nobody else can tell what an editor's note says" with scenarios {
   set_time_limit(5m)
   two_worlds.run(play, worlds => {
-    (ada, ben) = (editor("ada", ["Rust"], 6), editor("ben", ["Go"], 6))
+    ada = editor("ada", ["Rust"], 6)
+    outsiders = [editor("ben", ["Rust"], 6), manager("mia"), signed_in("admin")]
     _ = worlds.secretly_either(
       owner: ada,
-      outsiders: [ben, manager("mia"), signed_in("admin")],
+      outsiders: outsiders,
       () => ada.post_call(day_off("Hospital")),
       () => ada.post_call(day_off("")),
     )
 
-    _ = ben.send(day_off("Hospital"))
+    _ = outsiders[1].send(Server.bookings.add(first_book(4)))
+
+    // Mia changes her book first, so the admin's change to it is out of date.
+    expect outsiders.map(try_each_edit)
+      == [[200, 200, 403, 403], [403, 403, 403, 200], [403, 403, 200, 400]]
   })
 }
 
@@ -64,13 +82,31 @@ test "a newcomer or a visitor can't tell that a book exists" with scenarios {
   set_time_limit(5m)
   two_worlds.run(play, worlds => {
     (_, mia) = (editor("ada", ["Rust"], 6), manager("mia"))
+    outsiders = [joined("nat"), anonymous()]
     _ = worlds.secretly(
       owner: mia,
-      outsiders: [joined("nat"), anonymous()],
-      () => mia.post_call(Server.bookings.add(request("Unannounced", "Rust", 4, 8, 12))),
+      outsiders: outsiders,
+      () => mia.post_call(Server.bookings.add(first_book(4))),
     )
+
+    expect outsiders.map(try_each_edit) == [[403, 403, 403, 403], [401, 401, 401, 401]]
   })
 }
+
+// two_worlds can't make up an Edit, so this sends the mutations that take one, and returns their
+// statuses.
+fn try_each_edit(client: TestClient) -> List<Int> {
+  profiles = Edit.of(weekdays(["Rust"], 6), weekdays(["Rust"], 1))
+  [
+    client.post_call(day_off("Hospital")).status(),
+    client.post_call(Server.availability.save_profile(profiles)).status(),
+    client.post_call(Server.time_zone.choose(zone_change("UTC", "Asia/Tokyo"))).status(),
+    client.post_call(Server.bookings.change("0000001", Edit.of(first_book(4), first_book(1))))
+      .status(),
+  ]
+}
+
+fn first_book(hours: BookHours) -> Request { request("Unannounced", "Rust", hours, 8, 15) }
 
 fn day_off(note: Note) -> calls.ExportCall<DayEntry> {
   Server.days.set(march(15), Edit.of(DayEntry { hours: 6 }, DayEntry { hours: 0, note }))
@@ -80,18 +116,38 @@ fn day_off(note: Note) -> calls.ExportCall<DayEntry> {
 fn set_up_users(name: Str) -> Customer {
   (newcomer, signed_out, admin) = (joined("new-{name}"), joined("old-{name}"), signed_in("admin"))
   expect signed_out.post("/_calls/sign_out", "").status() == 204
-  (their_editor, their_manager) = (editor(name, [name], 6), manager("manager-{name}"))
-  (leaver, leaver_id) = invited("left-{name}", :manager)
+
+  // The manager's ids work for an admin, so they have to stop working for one who has left.
+  (leaver, leaver_id) = invited("left-{name}", :admin)
+  (demoted, demoted_id) = invited("demoted-{name}", :admin)
+  (gone, gone_id) = invited("gone-{name}", :editor)
+  admin.send(Server.people.set_disabled(gone_id, true))
+  admin.send(Server.people.invite("Awaited", "awaited-{name}@example.com", :editor))
+
+  // A profile's Edit works only once, so the others have to be there by now to try it first.
+  (their_manager, their_editor) = (manager("manager-{name}"), editor(name, [name], 6))
   book_change_and_cancel(their_manager, name)
   book_change_and_cancel(leaver, name)
-  _ = their_editor.send(day_off("Away"))
+
+  // An Edit that changes nothing can be sent again and again, with other arguments.
+  usual = weekdays([name], 6)
+  _ = their_editor.send(Server.availability.save_profile(Edit.of(usual, usual), "An old warning"))
+  away = their_editor.send(day_off("Away"))
+  _ = their_editor.send(Server.days.set(march(15), Edit.of(away, away)))
   _ = admin.send(Server.time_zone.choose(zone_change("UTC", "UTC")))
   Customer {
     people: [their_manager, their_editor],
     staff: [copy admin],
     staff_only: ["/_calls/people/*", "/_calls/time_zone/*"],
-    refused: [(signed_out, "/_calls/account/me"), (newcomer, not_for_newcomers)],
-    leavers: [(leaver, admin.new_call(Server.people.set_disabled(leaver_id, true)))],
+    refused: [
+      (signed_out, "/_calls/account/me"),
+      (newcomer, not_for_newcomers),
+      (gone, not_for_newcomers),
+    ],
+    leavers: [
+      (leaver, admin.new_call(Server.people.set_disabled(leaver_id, true))),
+      (demoted, admin.new_call(Server.people.set_role(demoted_id, :newcomer))),
+    ],
   }
 }
 
