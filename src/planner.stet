@@ -258,21 +258,34 @@ fn slots_for(db: State, days: [Date]) -> List<Slot> {
   for done, editor_id in roster {
     invariant are_distinct(slots)
     invariant every slot in slots { roster[..done].has(slot.editor_id) }
+    invariant every slot in slots { is_true_of(db, slot) and days.has(slot.day) }
     invariant every earlier in roster[..done] { covers(db, slots, earlier, days) }
 
-    keys = db.profile_of(editor_id).specialties.map(name => specialties.key(name))
-    for at, day in days {
-      invariant are_distinct(slots) and covers(db, slots, editor_id, days[..at])
-      invariant every earlier in roster[..done] { covers(db, slots, earlier, days) }
-      invariant every slot in slots {
-        roster[..done].has(slot.editor_id)
-          or (slot.editor_id == editor_id and days[..at].has(slot.day))
-      }
+    slots.append(slots_of(db, editor_id, days))
+  }
 
-      hours = db.hours_on(editor_id, day)
-      if hours > 0 {
-        slots.push(Slot { editor_id, specialties: keys, day, hours })
-      }
+  slots
+}
+
+fn slots_of(db: State, editor_id: Text, days: [Date]) -> List<Slot> {
+  proved require days.all_distinct(day => day) and db.roster.has(editor_id)
+  claim are_distinct(result) and covers(db, result, editor_id, days)
+  claim every slot in result {
+    slot.editor_id == editor_id and is_true_of(db, slot) and days.has(slot.day)
+  }
+
+  var slots = List<Slot>()
+  keys = db.profile_of(editor_id).specialties.map(name => specialties.key(name))
+  prove every key: Text { keys.has(key) == has_specialty(db, editor_id, key) }
+  for at, day in days {
+    invariant are_distinct(slots) and covers(db, slots, editor_id, days[..at])
+    invariant every slot in slots {
+      slot.editor_id == editor_id and is_true_of(db, slot) and days[..at].has(slot.day)
+    }
+
+    hours = db.hours_on(editor_id, day)
+    if hours > 0 {
+      slots.push(Slot { editor_id, specialties: keys, day, hours })
     }
   }
 
