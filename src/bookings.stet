@@ -43,9 +43,6 @@ export mutation add(user: User, edit db: State, now: Now, request: Request) -> T
 
   wanted = requests.checked_book(request, user.id, [], today)
   prove identical(wanted, Book { request, manager_id: user.id })
-  prove if would_fit(db, now, request, user.id) {
-    Demand { db, today, proposal: (id, wanted) }.can_be_met()
-  }
 
   accept(edit db, today, id, wanted)
   id
@@ -101,7 +98,6 @@ fn accept(edit db: State, today: Date, id: Text, wanted: Book) {
   }
 
   plan = planner.plan_with(db, today, id, wanted)
-  proof demand.no_shortage_if_all_can_be_met(asked, id, plan.shortage_of(id))
   shortage_so_far: Size = db.shortage_of(id)
   if plan.shortage_of(id) > shortage_so_far { fail wont_fit(wanted, plan.shortage_of(id)) }
 

@@ -94,10 +94,3 @@ spec fn Demand.is_needed(self, id: Text, hours: Int) -> Bool {
     }
   }
 }
-
-pub proof fn no_shortage_if_all_can_be_met(asked: Demand, id: Text, hours: Int) {
-  require asked.is_shortage(id, hours)
-  claim if asked.can_be_met() { hours <= 0 }
-
-  prove asked.is_needed(id, hours)
-}

@@ -26,7 +26,6 @@ fn is_allowed(problem: Problem, shares: [Share]) -> Bool {
   Problem { jobs, slots } = problem
   var given = List.filled(jobs.size, 0), taken = List.filled(slots.size, 0)
   for at, share in shares {
-    invariant given.size == jobs.size and taken.size == slots.size
     invariant every i in 0..jobs.size { given[i] == given_to(shares[..at], i) }
     invariant every i in 0..slots.size { taken[i] == taken_from(shares[..at], i) }
 
@@ -89,6 +88,7 @@ fn Cut.hours(self, problem: Problem) -> Int {
   }
 
   for at, slot in problem.slots {
+    // The same goes for the slots.
     invariant of_slots
       == range_list(0, at).sum(i => if @slots[i] { problem.slots[i].hours } else { 0 })
 

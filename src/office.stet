@@ -1,5 +1,6 @@
-// What the saved rows mean, for the claims about plans. This reads the tables for itself, and never
-// calls the planner or State's own readers, so a slip in one of those can't change a claim too.
+// What the saved rows mean, for the plan's claims and rules. This reads the tables for itself, and
+// never calls the planner or State's own readers, so a slip in one of those can't change a claim
+// too.
 import time { Date }
 import ./book { Book }
 import ./specialties
@@ -110,10 +111,7 @@ pub proof fn part_is_no_more(some_shifts: [Shift], all_shifts: [Shift], hours: f
   decreases some_shifts.size
 
   first = some_shifts.first() else return
-  distinct_without(some_shifts, 0, shift => shift)
-  sum_without(some_shifts, 0, hours)
   if all_shifts.find(first) is some(at) {
-    sum_without(all_shifts, at, hours)
     part_is_no_more(some_shifts.without(0), all_shifts.without(at), hours)
   } else {
     part_is_no_more(some_shifts.without(0), all_shifts, hours)

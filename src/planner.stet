@@ -232,7 +232,6 @@ fn problem_for(db: State, today: Date, books: Map<Text, Book>) -> Problem {
 
   jobs = books.map((id, open_book) => job_for(db, today, id, open_book))
   last_day = jobs.map(job => job.last_day).max() else today
-  prove every job in jobs { job.last_day <= last_day }
   Problem { jobs, slots: slots_for(db, today.through(last_day)) }
 }
 
@@ -256,10 +255,11 @@ fn slots_for(db: State, days: [Date]) -> List<Slot> {
   var slots = List<Slot>()
   roster = db.roster.all().keys()
   for done, editor_id in roster {
-    invariant are_distinct(slots)
     invariant every slot in slots { roster[..done].has(slot.editor_id) }
-    invariant every slot in slots { is_true_of(db, slot) and days.has(slot.day) }
     invariant every earlier in roster[..done] { covers(db, slots, earlier, days) }
+
+    // A search doesn't always find this one by itself.
+    invariant every slot in slots { is_true_of(db, slot) and days.has(slot.day) }
 
     slots.append(slots_of(db, editor_id, days))
   }

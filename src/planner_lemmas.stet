@@ -176,7 +176,6 @@ proof fn shares_are_allowed(
     shift_has_a_share(wanted, ids, problem, shifts[i])
   }
 
-  prove correspond(shifts, shares, ids, problem.slots)
   prove every i, job in problem.jobs { given_to(shares, i) <= job.hours } by {
     same_hours_of_book(shifts, shares, ids, problem.slots, i)
   }

@@ -51,7 +51,6 @@ export query quote(user: User, db: State, now: Now, id: Text?, request: Request)
   plan = planner.plan_with(db, today, book_id, wanted)
   planned = plan.shifts.filter(shift => shift.book_id == book_id)
   tally = progress.tally(wanted, worked + planned, today)
-  prove wanted.request == request and not wanted.is_canceled
   prove planned.sum(shift => shift.hours) == office.hours_of_book(plan.shifts, book_id)
   prove tally.worked + tally.planned
     == office.hours_worked(db, today, book_id) + office.hours_of_book(plan.shifts, book_id)

@@ -147,7 +147,7 @@ fn guard_day(before: Calendar, after: Calendar, edit tx: saved_state.Tx) {
   kept_day = tx.keeps_rule("the office's day never goes back", today <= after.today(tx.now))
   proved require kept_day
 
-  // So the day can't go back later either, whatever the clock does.
+  // Once it's recorded, the day can't go back later either, whatever the clock does.
   kept_record = tx.keeps_rule("a new plan or zone records its day", after.reached == today)
   proved require kept_record
 }
@@ -158,7 +158,7 @@ fn guard_plan(before: State, after: State, edit tx: saved_state.Tx, same_hours: 
   kept_past = tx.keeps_rule("the plan for a day that has ended never changes", past_is_fixed)
   proved require kept_past
 
-  // So two managers never get the same hours.
+  // This is why two managers never get the same hours.
   none_overbooked = promises.nobody_is_overbooked(after, before.calendar.today(tx.now))
   kept_hours = tx.keeps_rule("nobody is planned for more hours than they have", none_overbooked)
   proved require kept_hours
@@ -218,7 +218,6 @@ pub fn State.shifts_from(self, first: Date) -> List<Shift> {
 
   var found = List<Shift>()
   for row in @shifts.all().reversed() {
-    invariant found.all_distinct(shift => shift)
     invariant every shift in found { not _rest.rows_left().has(shift.key()) }
     invariant every shift: Shift {
       if office.is_saved(self, shift) { found.has(shift) or _rest.rows_left().has(shift.key()) }
