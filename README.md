@@ -20,19 +20,30 @@ Sign in as that admin, and under People set the time zone and invite an editor. 
 
 | Rule | How we know |
 |-|-|
-| A book is accepted whenever some allocation satisfies every booking, and a shortage is exactly what can't be placed | Checked on every call. The search for a maximum flow isn't proved, but each of its answers has to pass a check that is. It's proved that an answer that passes places as many hours as any allocation could, that it satisfies every book if any allocation does, and that no book could get more without taking hours from another. The rest is only tested, partly against a brute-force model: that the search always passes, which days and editors suit a book, turning saved rows into the search's input, and accepting or refusing by its answer |
-| Nobody is planned for more hours than they have, so two managers never get the same hours | Checked before each change to the plan, the books or the hours is saved. Tested with managers who race, lost replies and crashes |
-| A book keeps to its specialty, dates and hours, no booking leaves a book shorter, and the plan for a day that has ended never changes | Checked in the same way, and tested |
-| Nobody can change another person's specialties, hours or notes | Proved for every mutation. That only editors have any is tested |
-| Only its manager or an admin can change a booking | Proved for every mutation. That editors and newcomers can't book is tested |
-| Only an editor can read their own notes | It's proved that one function alone opens a note, and only for its owner. That no reply gives one away is tested |
-| A newcomer or a visitor learns nothing of the books | Tested |
+| A book is accepted whenever some allocation satisfies every booking | Proved from the saved rows for a manager's new booking, and for a change once it has passed the checks on its request, which are tested. It rests on the search being checked on every call (below) |
+| A reported shortage is exactly what can't be placed | Proved of the figure in a quote or a refusal, with the same checked search: some plan gives the book all its other hours and takes none from another book, and no plan that satisfies the other books leaves it less short. Only tested: that the figure is the least possible while another book is short, the figures in warnings and lists, and the suggested deadline |
+| Nobody is planned for more hours than they have, so two managers never get the same hours | Proved for every mutation. That the store runs mutations one at a time is taken on trust, and tested with managers who race, lost replies and crashes |
+| A book keeps to its specialty, dates and hours, is only accepted whole, and leaves no other book shorter | Checked before a change is saved, and tested |
+| The plan for a day that has ended never changes, and the office's day never goes back before the last one on which the plan or the time zone was saved | Proved for every mutation, whatever the clock does. Which day it is in a time zone is tested |
+| A booking is never removed, and a canceled one never changes | Proved for every mutation |
+| Only editors enter specialties and hours, and nobody can change another person's, or their notes | Proved for every mutation |
+| Only managers and admins book, and only its manager or an admin can change a booking | Proved for every mutation |
+| Only an admin changes who is planned, or the time zone | Checked before a change is saved. The rest of what only admins may do or see is tested, and so is taking an editor who leaves out of the plan |
+| Only an editor can read their own notes | It's proved that one function alone opens a note, and only for its owner, and that an editor's calendar doesn't depend on anyone else's notes. That no other reply gives one away is tested |
+| A newcomer or a visitor learns nothing of the books, and someone who has left can't reach them | Tested |
+
+**The search is checked on every call.** The search for a maximum flow isn't proved. Each of its answers has to pass checks that are, and otherwise the request fails and saves nothing. That it always passes is only tested.
+
+**Where the proofs stop.** They take Stet's store and sign-in on trust, and which spellings count as one specialty is only tested. They're about the changes that this build makes, and not about rows that another saved.
+
+**The model.** src/model_scenes.tests plays generated weeks through the real server, with bookings, changes, cancellations, freelancers, days off, editors who leave and restarts. Each quote, refusal, warning and shortage has to match a brute-force model that shares no code with the app. That's also what tests which book falls short, and which gets the hours that come free.
 
 Nothing about the page is proved. Its tests read back the figures and lists that it shows. test/large_office.py books 20 editors solid for two years on the built server.
 
 ## Reading the code
 
 - src/allocation.stet says what a best allocation is, max_flow.stet finds one, and min_cut.stet confirms it. planner.stet connects them to the saved rows.
+- src/office.stet and demand.stet say what the rows mean and what a right plan is, for the claims in planner.stet, bookings.stet and quotes.stet.
 - src/state.stet has the data and its rules, with promises.stet. access.stet says who may see and do what.
 - src/routes.stet lists the files of queries and mutations, and site/src/app.stet lists the screens.
 
