@@ -88,6 +88,18 @@ test "a manager sees a shortage as they type, and books with a freelancer" with 
   })
 }
 
+test "a specialty that's spaced another way is offered, and its book fits" with test_tabs {
+  play(() => {
+    (_, mia) = (editor("ada", ["Dev Ops"], 6), manager("mia"))
+    pasted = each("Dev\u{a0}Ops", "DevOps", "dev  ops")
+    expect refusal(mia, request("Pipelines", pasted, 5, 2, 3)) == ""
+
+    tab = mia.open_tab("/books/new")
+    tab.type("Specialty", pasted)
+    expect tab.texts(css("[role=option]")) == ["Dev Ops"]
+  })
+}
+
 test "a manager asks for more hours, and takes the suggested deadline" with test_tabs {
   play(() => {
     (_, mia) = (editor("ada", ["Rust"], 6), manager("mia"))
