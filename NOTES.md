@@ -37,7 +37,7 @@
 - Canceling a booking frees its hours from today on.
 - A deadline, or a day whose hours are changed, is from today to 730 days ahead. A delivery day may be in the past. A book asks for 1 to 10,000 hours.
 - An editor's usual week applies to each day that they haven't set by itself. Giving hours to a run of days skips the later ones that they don't usually work.
-- Specialties match whatever their capitals and spacing, so "rust" is "Rust". An editor has up to 20.
+- Specialties match whatever their capitals and spacing, so "dev ops" is "DevOps". An editor has up to 20.
 - An editor who is disabled or given another role is no longer planned. The admin has to confirm if that leaves a book short. What the editor had entered is kept for their return.
 - A quote holds no hours. For a book that won't fit, it suggests the earliest deadline that would, up to 90 days later.
 - The time zone is UTC until an admin sets it.

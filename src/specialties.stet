@@ -1,11 +1,10 @@
 // Specialties are typed freely, so one may be spelled in several ways.
 import unicode
+import ../share/spelling { unspaced }
 import ./profile { Specialty }
 
 // Spellings that differ only in their capitals or their spacing have the same key.
-pub fn key(name: Str) -> Text {
-  unicode.name_key(name).split(' ').list().filter(word => not word.is_empty()).join(" ")
-}
+pub fn key(name: Str) -> Text { unicode.name_key(unspaced(name)) }
 
 pub fn includes(names: [Specialty], wanted: Str) -> Bool {
   wanted_key = key(wanted)

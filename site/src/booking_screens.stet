@@ -1,13 +1,13 @@
 // Booking hours for a new book, and changing a booking. Each form has a quote beside it.
 import editing { Draft }
 import router
-import text_search
 import widgets/combobox
 import ../../src/availability
 import ../../src/book { Request }
 import ../../src/bookings
 import ../../src/profile { Specialty }
 import ./layout { Field, Shell }
+import ./parts { matching_specialties }
 import ./quote_panel { QuotePanel }
 
 view NewBookingScreen() at "/books/new" in Shell {
@@ -96,7 +96,7 @@ view SpecialtyField(edit specialty: Draft<Specialty>, known: [Text]) {
       id="specialty"
       form-part={edit @specialty}
       text={@specialty.text()}
-      options={known.filter(name => text_search.contains(name, @specialty.text()))}
+      options={matching_specialties(known, @specialty.text())}
       no_options="None of our editors has this specialty."
       on.input={editing.enter(edit @specialty, value)}
       on.pick={editing.enter(edit @specialty, value)}

@@ -1,8 +1,10 @@
 // Small views that several screens draw.
 import icons { Icon }
 import locale
+import text_search
 import time { Date }
 import ../../share/dates { add_days }
+import ../../share/spelling { unspaced }
 
 // As in "Mon, Mar 1".
 pub fn day_text(day: Date) -> Text {
@@ -11,6 +13,11 @@ pub fn day_text(day: Date) -> Text {
 
 pub fn week_text(monday: Date) -> Text {
   "{locale.date(monday, :month_and_day)} to {locale.date(add_days(monday, 6))}"
+}
+
+// The specialties to offer for what has been typed so far.
+pub fn matching_specialties(known: [Text], typed: Str) -> List<Text> {
+  known.filter(name => text_search.contains(unspaced(name), unspaced(typed)))
 }
 
 pub view WeekPager(screen: Str, monday: Date) {

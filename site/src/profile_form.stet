@@ -1,12 +1,12 @@
 // An editor's specialties and usual week.
 import editing { Draft }
 import locale
-import text_search
 import widgets/combobox
 import widgets/toasts
 import ../../src/availability
 import ../../src/profile { Profile, Specialties, Specialty }
 import ./layout { Field }
+import ./parts { matching_specialties }
 import ./shortfall_warning { SaveButton, ShortfallWarning, warning_in }
 
 // `known` has the specialties that the team already has.
@@ -66,9 +66,7 @@ view SpecialtyPicker(edit chosen: Draft<Specialties>, known: [Text]) {
       allows_custom={true}
       no_options="Press Enter to add it."
       chosen={@chosen.map(name => as_option(name.text()))}
-      options={known
-        .filter(name => text_search.contains(name, @typed))
-        .map(name => as_option(name))}
+      options={matching_specialties(known, @typed).map(name => as_option(name))}
       on.search={@typed = value}
       on.change={choose(value)}
     />
