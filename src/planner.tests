@@ -37,6 +37,25 @@ test "the latest booking loses its hours first, and the earliest gets them back 
   }
 }
 
+test "more hours go to the editor who has worked on the book, though another has more time" {
+  var db = State {}
+  add_editor(edit db, "ada", ["Rust"], 6)
+  expect try_to_book(edit db, 1, request("a", "Rust", 6, 1, 5)) == 0
+  add_editor(edit db, "ben", ["Rust"], 7)
+  expect try_to_book(edit db, 2, request("a", "Rust", 10, 1, 5)) == 0
+  expect db.shifts_of("a").map(shift => shift.editor_id) == ["ada", "ada"]
+}
+
+test "an editor who takes a day off keeps its book, if they have time on another" {
+  var db = State {}
+  add_editor(edit db, "ada", ["Rust"], 6)
+  expect try_to_book(edit db, 1, request("a", "Rust", 6, 2, 5)) == 0
+  add_editor(edit db, "ben", ["Rust"], 6)
+  db.day_hours.put(("ada", march(2)), 0)
+  expect plan(db, march(1)).shifts
+    == [Shift { day: march(3), editor_id: "ada", book_id: "a", hours: 6 }]
+}
+
 test "a plan may move another book's hours, but not take them" {
   shift = Shift { day: march(1), editor_id: "ada", book_id: "a", hours: 3 }
   expect others_keep_their_hours("b", [shift], [Shift { ..shift, editor_id: "ben" }])
