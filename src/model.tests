@@ -57,6 +57,19 @@ pub fn Office.check_work(self) {
   }
 }
 
+// A book only gets a new editor once those who had it have no free hour for it.
+pub fn Office.check_editors(self, before: Office) {
+  for at, earlier in before.books {
+    (book, had_it) = (@books[at], earlier.work.map(it => it.editor))
+    if book.work.all(it => had_it.has(it.editor)) { continue }
+    for editor in had_it {
+      for day in @today..=book.ask.last {
+        if @may_work(editor, day, book) { expect @planned(editor, day) == @editors[editor].hours(day) }
+      }
+    }
+  }
+}
+
 // Why a book can't be changed to `ask`, whether or not that would fit.
 pub fn Booking.objection(self, ask: Ask, today: Int) -> Str? {
   worked = @worked(today)

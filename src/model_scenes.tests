@@ -304,6 +304,7 @@ fn Scene.move_on(edit self, take next: Office, due: [Int]) {
   }
 
   next.check_work()
+  next.check_editors(@office)
   expect next.books.map(book => book.shortage()) == due
   @office = next
 }
