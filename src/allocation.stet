@@ -1,8 +1,14 @@
 // The problem that the planner solves, and what a right answer is. Nothing here knows of the store.
 import time { Date }
 
-// The hours that one book still needs.
-pub data Job { specialty: Text, first_day: Date, last_day: Date, hours: Size }
+// The hours that one book still needs. `editor_ids` are those who have worked on it or were to.
+pub data Job {
+  specialty: Text,
+  first_day: Date,
+  last_day: Date,
+  hours: Size,
+  editor_ids: Set<Text> = Set(),
+}
 
 // The hours that one editor has on one day.
 pub data Slot { editor_id: Text, specialties: List<Text>, day: Date, hours: Size }

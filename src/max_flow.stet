@@ -69,9 +69,10 @@ fn Flow.ranked_slots(self, problem: Problem, job: Size) -> List<Size> {
   }
 
   by_editor.values()
-    .sorted_by(
-      slots => (-slots.sum(slot => @hours_held(job, slot)), -slots.sum(slot => @free[slot]))
-    )
+    .sorted_by(slots => {
+      is_new = not problem.jobs[job].editor_ids.has(problem.slots[slots[0]].editor_id)
+      (is_new, -slots.sum(slot => @hours_held(job, slot)), -slots.sum(slot => @free[slot]))
+    })
     .flat_map(slots => slots)
 }
 

@@ -64,7 +64,9 @@ pub fn Office.check_editors(self, before: Office) {
     if book.work.all(it => had_it.has(it.editor)) { continue }
     for editor in had_it {
       for day in @today..=book.ask.last {
-        if @may_work(editor, day, book) { expect @planned(editor, day) == @editors[editor].hours(day) }
+        if @may_work(editor, day, book) {
+          expect @planned(editor, day) == @editors[editor].hours(day)
+        }
       }
     }
   }

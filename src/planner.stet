@@ -243,6 +243,7 @@ fn job_for(db: State, today: Date, id: Str, open_book: Book) -> Job {
     first_day: open_book.request.delivery,
     last_day: open_book.request.deadline,
     hours: open_book.editor_hours() - db.worked_shifts(id, today).sum(shift => shift.hours),
+    editor_ids: Set.of(db.shifts_of(id).map(shift => shift.editor_id)),
   }
 }
 
