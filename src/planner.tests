@@ -56,6 +56,24 @@ test "an editor who takes a day off keeps its book, if they have time on another
     == [Shift { day: march(3), editor_id: "ada", book_id: "a", hours: 6 }]
 }
 
+test "a day off leaves other days' work alone, if its own fits in free hours" {
+  var db = State {}
+  add_editor(edit db, "ada", ["Rust"], 3)
+  db.day_hours.put(("ada", march(2)), 0)
+  db.day_hours.put(("ada", march(4)), 6)
+  for wanted in [
+    request("a", "Rust", 3, 2, 3), request("b", "Rust", 3, 4, 6), request("c", "Rust", 3, 3, 5),
+  ] {
+    expect try_to_book(edit db, 1, wanted) == 0
+  }
+
+  // Ada works on the 2nd in place of the 4th, which had b and c.
+  db.day_hours.remove(("ada", march(2)))
+  db.day_hours.put(("ada", march(4)), 0)
+  expect plan(db, march(1)).shifts.map(shift => "{shift.book_id} {shift.day.day}")
+    == ["a 3", "c 5", "b 6"]
+}
+
 test "a plan may move another book's hours, but not take them" {
   shift = Shift { day: march(1), editor_id: "ada", book_id: "a", hours: 3 }
   expect others_keep_their_hours("b", [shift], [Shift { ..shift, editor_id: "ben" }])
