@@ -99,3 +99,33 @@ test "a job that asks for more takes no hours from the others, even if it's firs
   after = solve(problem, before)
   for other in 1..4 { expect hours_of(after, other) == hours_of(before, other) }
 }
+
+// Any job may suit any slot here, and each job has a specialty of its own. `holder` is the job that
+// has the slot's hours to begin with, if that suits it.
+type OneOrTwo = Int where 1 <= it <= 2
+data FreeSlot { suits: [Bool; 4], hours: OneOrTwo, holder: Few? }
+
+test "no work is moved if what's added fits in the free hours" (
+  wanted: [OneOrTwo; 4],
+  slots: [FreeSlot; 6],
+) {
+  var problem = Problem { jobs: [], slots: [] }, start = List<Share>()
+  for at, hours in wanted { problem.jobs.push(job("{at}", 1, 1, hours)) }
+  for at, drawn in slots {
+    specialties = List.filled_by(4, i => i).filter(i => drawn.suits[i]).map(i => Text("{i}"))
+    problem.slots.push(slot("editor {at}", specialties, 1, drawn.hours))
+    if drawn.holder is some(holder) and drawn.suits[holder] {
+      start.push(share(holder, at, min(drawn.hours, wanted[holder] - hours_of(start, holder))))
+    }
+  }
+
+  shares = solve(problem, start)
+  var added = copy problem
+  for at, edit it in added.jobs { it.hours = hours_of(shares, at) - hours_of(start, at) }
+  for kept in start { added.slots[kept.slot].hours -= kept.hours }
+  if least_shortage(added) > 0 { return }
+
+  for kept in start {
+    expect hours_of(shares.filter(it => it.slot == kept.slot), kept.job) >= kept.hours
+  }
+}
