@@ -28,7 +28,7 @@
 - A booking stays on record. Once it's canceled, it can't be changed or reopened.
 
 ## Other rules that a user would notice
-- Planned work stays where it is, unless it has to move to make room.
+- Planned work stays where it is, unless some has to move to make room. What's then moved isn't always the least possible.
 - New work goes first to editors who have worked on the book or were planned for it, then to whoever has the most free hours before its deadline, on their earliest days.
 - When an editor takes back part of a day, the latest booking on that day loses its hours first. Only the books that lost hours can fall short.
 - Hours that come free go to books that are short, earliest booking first. A booking that's being changed gets the first pick of the hours that it frees.

@@ -20,15 +20,23 @@ fn propose(problem: Problem, current: [Share]) -> (List<Share>, Cut) {
   flow.choices = List.filled_by(problem.jobs.size, job => flow.ranked_slots(problem, job))
 
   // One pass is enough, since filling a job never opens a path for a job that had none.
-  for job in 0..problem.jobs.size { flow.fill(job) }
+  for job in 0..problem.jobs.size {
+    flow.fill(job, :new_work)
+    flow.fill(job, :all_work)
+  }
+
   (flow.shares(), flow.cut())
 }
 
+// The work that a path may move. Nobody has seen the new work yet, so that's tried first.
+type Movable = new_work | all_work
+
 type Flow {
-  missing: List<Size>,             // for each job, the hours that it still needs
-  choices: List<List<Size>> = [],  // for each job, the slots that suit it, best first
-  free: List<Size>,                // for each slot, the hours that it has left
-  held: List<Map<Size, Size>>,     // for each slot, the hours that each job has of it
+  missing: List<Size>,                     // for each job, the hours that it still needs
+  choices: List<List<Size>> = [],          // for each job, the slots that suit it, best first
+  free: List<Size>,                        // for each slot, the hours that it has left
+  held: List<Map<Size, Size>>,             // for each slot, the hours that each job has of it
+  added: Map<(Size, Size), Size> = Map(),  // by job and slot, how many of those are new work
 }
 
 fn Flow.new(problem: Problem) -> Flow {
@@ -50,9 +58,17 @@ fn Flow.take_back(edit self, job: Size, slot: Size, hours: Size) {
   @free[slot] += hours
   left = @hours_held(job, slot) - hours
   if left > 0 { @held[slot][job] = left } else { _ = @held[slot].swap_remove(job) }
+  if edit @added.get((job, slot)) is some(added) { added -= min(added, hours) }
 }
 
 fn Flow.hours_held(self, job: Size, slot: Size) -> Size { @held[slot].get(job) else 0 }
+
+fn Flow.hours_to_move(self, job: Size, slot: Size, movable: Movable) -> Size {
+  match movable {
+    :new_work => @added.get((job, slot)) else 0
+    :all_work => @hours_held(job, slot)
+  }
+}
 
 fn Flow.keep(edit self, problem: Problem, share: Share) {
   Share { job, slot, .. } = share
@@ -76,10 +92,10 @@ fn Flow.ranked_slots(self, problem: Problem, job: Size) -> List<Size> {
     .flat_map(slots => slots)
 }
 
-fn Flow.fill(edit self, job: Size) {
+fn Flow.fill(edit self, job: Size, movable: Movable) {
   while @missing[job] > 0 {
-    path = @search([job]).path() else return
-    @augment(path)
+    path = @search([job], movable).path() else return
+    @augment(path, movable)
   }
 }
 
@@ -88,23 +104,26 @@ fn Flow.fill(edit self, job: Size) {
 data Move { job: Size, from: Size?, to: Size }
 
 // The path begins at a free slot, so each move makes room for the next.
-fn Flow.augment(edit self, path: [Move]) {
+fn Flow.augment(edit self, path: [Move], movable: Movable) {
   var hours = @free[path[0].to]
   for move in path {
-    movable = if move.from is some(slot) { @hours_held(move.job, slot) } else { @missing[move.job] }
-    hours = min(hours, movable)
+    hours = min(hours, match move.from {
+      some(slot) => @hours_to_move(move.job, slot, movable)
+      none => @missing[move.job]
+    })
   }
 
   for move in path {
     if move.from is some(slot) { @take_back(move.job, slot, hours) }
     @give(move.job, move.to, hours)
+    @added.get_or_insert((move.job, move.to), 0) += hours
   }
 }
 
 // What a breadth-first search reached. `moves` has the move into each slot that it came to.
 type Search { has_reached_job: List<Bool>, moves: List<Move?>, free_slot: Size? = none }
 
-fn Flow.search(self, jobs: [Size]) -> Search {
+fn Flow.search(self, jobs: [Size], movable: Movable) -> Search {
   var found = Search {
     has_reached_job: List.filled(@missing.size, false),
     moves: List.filled(@free.size, none),
@@ -123,7 +142,8 @@ fn Flow.search(self, jobs: [Size]) -> Search {
       if @free[slot] > 0 { return Search { ..found, free_slot: slot } }
 
       for holder, _ in @held[slot] {
-        if not found.has_reached_job[holder] { waiting.push_back((holder, slot)) }
+        if found.has_reached_job[holder] or @hours_to_move(holder, slot, movable) == 0 { continue }
+        waiting.push_back((holder, slot))
         found.has_reached_job[holder] = true
       }
     }
@@ -156,7 +176,7 @@ fn Flow.shares(self) -> List<Share> {
 // all their hours.
 fn Flow.cut(self) -> Cut {
   jobs: List<Size> = List.filled_by(@missing.size, job => job)
-  found = @search(jobs.filter(job => @missing[job] > 0))
+  found = @search(jobs.filter(job => @missing[job] > 0), :all_work)
   Cut {
     jobs: found.has_reached_job.map(is_reached => not is_reached),
     slots: found.moves.map(move => move is not none),
