@@ -122,6 +122,18 @@ test "the calendar shows each day's hours, and only this editor's work" with tes
   })
 }
 
+test "an editor is told which days a run replaces and skips" with test_tabs {
+  play(() => {
+    (tab, hint) = (editor("ada", ["Rust"], 6).open_tab("/hours"), css("dialog small"))
+    tab.click(css("[data-date='2027-03-02']"))
+    expect tab.count(hint) == 0
+    tab.type("Repeat through", "2027-03-08")
+    expect tab.has_text(hint, "skips the later days that you don't usually work")
+    tab.type("Hours", "0")
+    expect tab.texts(hint) == ["This replaces those days' hours and notes."]
+  })
+}
+
 test "an editor takes days off despite a warning, and then gives one back" with test_tabs {
   play(() => {
     ada = editor("ada", ["Rust"], 6)

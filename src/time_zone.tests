@@ -17,6 +17,7 @@ test "today's hours are gone once it's tomorrow in the zone that an admin chose"
     (_, admin) = (editor("ada", ["Rust"], 6), signed_in("admin"))
     wait(8h)
     tab = admin.open_tab("/people")
+    expect tab.has_text(css("section"), "ends today, and that can't be undone")
     tab.type("Time zone", "tokyo")
     tab.click(css("[role=option]", text: "Asia/Tokyo"))
     tab.click("Set time zone")

@@ -47,6 +47,12 @@ pub view DayDialog(day: OwnDay, on.close) {
           on.input={@last_day = value}
         />
       </div>
+      if not @last_day.is_empty() {
+        <small class="muted" role="status">
+          "This replaces those days' hours and notes."
+          if @draft.hours.value() != 0 { " It skips the later days that you don't usually work." }
+        </small>
+      }
       <Field label="Private note" placeholder="Only you can see this" value={edit @draft.note}/>
       <ShortfallWarning warning={@warning}/>
       <footer>

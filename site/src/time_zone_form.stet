@@ -34,6 +34,9 @@ pub view TimeZoneForm(setting: ZoneSetting, zones: [Text]) {
       </div>
       <button>"Set time zone"</button>
     </form>
+    <small class="muted">
+      "Choosing a zone where it's already tomorrow ends today, and that can't be undone."
+    </small>
   </section>
 }
 
