@@ -1,11 +1,14 @@
 # Notes
 
 ## Open questions about the spec
+- **Does today count?** We say yes, all of it, until midnight in the office's time zone, and the booking form suggests tomorrow as the delivery day. But late in the day that gives wrong answers, with no warning. Should today's plan be closed at some hour? The price is that a book which only fits by using today would then be refused.
+  - If an editor takes tomorrow off at 23:50, their work can move to someone's unused hours today. Ten minutes later it counts as worked, and the book can show as done.
+  - A booking in the evening can be given hours that an editor has already spent on another book, and canceling a booking erases the work done on it that day.
 - **May an editor take back hours that a book was promised?** We say yes, since people fall ill. The work is moved if it can be. If it can't, the editor is told which books would fall short and by how much, and has to confirm. Those books then show how many hours a freelancer has to supply.
 - **Is a new book accepted while another is short?** No allocation satisfies every booking then, so the spec doesn't say. We accept it if all of its hours can be placed without taking any from another book.
-- **Does today count?** Yes, all of it, until midnight in the office's time zone. So a booking late in the day can use or move today's hours. The booking form suggests tomorrow as the delivery day.
 - **Was planned work really done?** There are no timesheets. Hours that were planned for a day count as worked once that day has ended.
-- **What if the server's clock runs ahead?** We can't tell that from time passing. If someone saves a booking, their hours or the time zone meanwhile, the days that it skipped count as worked, and once it's put right the office stays on that later day until the clock catches up. Nobody can undo that in the app. Should an admin be able to?
+- **What if the server's clock runs ahead?** We can't tell that from time passing. If someone saves a booking, their hours or the time zone meanwhile, the days that it skipped count as worked, and once it's put right the office stays on that later day until the clock catches up. Nobody can undo that in the app, so a clock that was a year ahead marks that year's books done, and refuses every deadline within it. Choosing a time zone where it's already tomorrow ends today in the same way. Should an admin be able to undo these?
+- **Should a run of days skip those that an editor doesn't usually work?** We say yes, so that two weeks of half days put nobody to work on the weekend. But an editor with no usual week then gets only the run's first day, and a Saturday that they had set keeps its hours. The alternative is to let them tick the weekdays.
 
 ## Rules that always hold
 ### Who may see and do what
@@ -23,7 +26,7 @@
 - Nobody is planned for more hours than they have that day. So two managers who book at once never get the same hours.
 - A book is only worked on from its delivery day through its deadline, by editors who have its specialty.
 - No book is given more hours than it asked for.
-- The plan for a day that has ended never changes.
+- The plan for a day before the office's day never changes.
 - The office's day never goes back before the one on which the plan or the time zone was last saved, whether the zone is changed or the server's clock is set back.
 - A booking stays on record. Once it's canceled, it can't be changed or reopened.
 
@@ -36,7 +39,7 @@
 - Once work on a book has begun, its specialty is fixed, and its delivery day and hours have to cover the work that's done.
 - Canceling a booking frees its hours from today on.
 - A deadline, or a day whose hours are changed, is from today to 730 days ahead. A delivery day may be in the past. A book asks for 1 to 10,000 hours.
-- An editor's usual week applies to each day that they haven't set by itself. Giving hours to a run of days skips the later ones that they don't usually work.
+- An editor's usual week applies to each day that they haven't set by itself. Setting a run of days replaces their hours and notes. Unless it's time off, it skips the later ones that they don't usually work.
 - Specialties match whatever their capitals and spacing, so "dev ops" is "DevOps". An editor has up to 20.
 - An editor who is disabled or given another role is no longer planned. The admin has to confirm if that leaves a book short. What the editor had entered is kept for their return.
 - A quote holds no hours. For a book that won't fit, it suggests the earliest deadline that would, up to 90 days later.

@@ -20,11 +20,12 @@ Sign in as that admin, and under People set the time zone and invite an editor. 
 
 | Rule | How we know |
 |-|-|
-| A book is accepted whenever some allocation satisfies every booking | Proved from the saved rows for a manager's new booking, and for a change once it has passed the checks on its request, which are tested. It rests on the search being checked on every call (below) |
-| A reported shortage is exactly what can't be placed | Proved of the figure in a quote or a refusal, with the same checked search: some plan gives the book all its other hours and takes none from another book, and no plan that satisfies the other books leaves it less short. Only tested: that the figure is the least possible while another book is short, the figures in warnings and lists, and the suggested deadline |
+| A book is accepted whenever some allocation satisfies every booking | Proved from the saved rows for a new booking, and for a change once its request has passed the checks that are tested. It rests on the search being checked on every call (below). Only tested: that the last checks before a save then let it through |
+| A reported shortage is exactly what can't be placed | Proved of the figure in a quote or a refusal, with the same checked search: some plan gives the book all its other hours and takes none from another book, and no plan that satisfies the other books leaves it less short. Only tested: that the figure is the least possible while another book is short, the figures in warnings and lists, the wording of a refusal, and the suggested deadline |
 | Nobody is planned for more hours than they have, so two managers never get the same hours | Proved for every mutation. That the store runs mutations one at a time is taken on trust, and tested with managers who race, lost replies and crashes |
 | A book keeps to its specialty, dates and hours, is only accepted whole, and leaves no other book shorter | Checked before a change is saved, and tested |
-| The plan for a day that has ended never changes, and the office's day never goes back before the last one on which the plan or the time zone was saved | Proved for every mutation, whatever the clock does. Which day it is in a time zone is tested |
+| The plan for a day that has ended never changes | Proved for every mutation, going by the office's day. That day is proved never to go back before the last one on which the plan or the time zone was saved. A clock that's set back can still reopen any day since then. Which day it is in a time zone is tested |
+| An editor's change leaves no book shorter without a warning, planned work stays put if the rest fits without moving it, and a book keeps its editors while they have time | Tested |
 | A booking is never removed, and a canceled one never changes | Proved for every mutation |
 | Only editors enter specialties and hours, and nobody can change another person's, or their notes | Proved for every mutation |
 | Only managers and admins book, and only its manager or an admin can change a booking | Proved for every mutation |

@@ -16,7 +16,7 @@ pub data Ask { subject: Subject, first: Int, last: Int, hours: Int, freelance: I
 pub data Work { editor: Int, day: Int, hours: Int }
 
 // The model says how many hours each book gets, but not which. So `work` is what the server showed
-// last, which has to pass `check_work`.
+// last, which has to pass `check_work` and `check_editors`.
 pub data Booking { ask: Ask, work: List<Work> = [], is_canceled: Bool = false }
 
 pub data Office { today: Int = 1, editors: List<Editor>, books: List<Booking> = [] }
