@@ -1,0 +1,141 @@
+// From 10:00, today's plan is closed. Ada and Ben have Rust, and 6 hours from Monday to Friday.
+import calls { Edit, Seen }
+import server/scenarios
+import server/scenarios { TestClient, wait }
+import ./account { signed_in }
+import ./allocation { march }
+import ./book { Request, request }
+import ./bookings { change_refusal, refusal, short_by }
+import ./cast { editor, manager }
+import ./days { DayEntry }
+import ./main { play }
+import ./people { id_of }
+import ./progress { Tally }
+import ./catalog
+import ./profile
+import ./quotes
+import ./plans
+import ./outlook
+
+with scenarios
+
+// `time` is since midnight on that day in March, in UTC.
+pub fn wait_until(day: Int, time: Duration) { wait(march(day).start_of_day() + time - Clock.now()) }
+
+fn book(client: TestClient, wanted: Request) -> Text { client.send(Server.bookings.add(wanted)) }
+
+fn schedule(client: TestClient, id: Str) -> List<Text> {
+  client.send(Server.catalog.details(id)).schedule
+    .map(row => "{row.editor} {row.hours} h on {row.day.day}")
+}
+
+fn standing(client: TestClient, id: Str) -> Text {
+  shown = client.send(Server.catalog.details(id)).book
+  Tally { worked, planned, short, .. } = shown.tally
+  "{shown.status.label}: {worked} worked, {planned} planned, {short} short"
+}
+
+// Returns the warning, or "" if the hours were saved.
+fn set_hours(
+  client: TestClient,
+  day: Int,
+  hours: profile.DayHours,
+  accepted: Text? = none,
+) -> Text {
+  was = client.send(Server.days.my_month(none)).days[day - 1].entry
+  change = Edit.of(was, DayEntry { hours })
+  _ = client.send(Server.days.set(march(day), change, none, accepted)) catch e { return e.message }
+  ""
+}
+
+const four_short = "This would leave “A” 4 hours short, even after moving other work."
+
+test "a day off that's taken at night moves no work into the day that's ending" {
+  play(() => {
+    (ada, mia) = (editor("ada", ["Rust"], 6), manager("mia"))
+    id = book(mia, request("A", "Rust", 12, 1, 2))
+    _ = editor("ben", ["Rust"], 6)
+    wait_until(1, 23h + 50m)
+    expect set_hours(ada, 2, 0) == ""
+    expect schedule(mia, id) == ["ada 6 h on 1", "ben 6 h on 2"]
+    wait_until(2, 10m)
+    expect standing(mia, id) == "In progress: 6 worked, 6 planned, 0 short"
+  })
+}
+
+test "a book that needs today fits at 09:59, and not at 10:00" {
+  play(() => {
+    (_, mia, wanted) = (editor("ada", ["Rust"], 6), manager("mia"), request("B", "Rust", 6, 1, 1))
+    _ = book(mia, request("A", "Rust", 6, 1, 2))
+    wait_until(1, 9h + 59m)
+    early = mia.send(Server.quotes.quote(none, wanted))
+    expect early.tally.short == 0 and early.moved.map(it => "{it.name} {it.hours}") == ["A 6"]
+
+    wait_until(1, 10h)
+    late = mia.send(Server.quotes.quote(none, wanted))
+    expect late.tally.short == 6 and late.fitting_deadline == march(2) and late.moved.is_empty()
+    expect refusal(mia, wanted) == short_by("6 hours")
+  })
+}
+
+test "neither a change nor a cancellation erases today's work" {
+  play(() => {
+    (ada, mia, was) = (editor("ada", ["Rust"], 6), manager("mia"), request("A", "Rust", 10, 1, 2))
+    id = book(mia, was)
+    wait_until(1, 17h)
+    expect change_refusal(mia, id, was, Request { ..was, hours: 5 })
+      == "Our editors have already worked 6 hours on this book."
+    expect change_refusal(mia, id, was, Request { ..was, delivery: march(2) })
+      == "Work on this book began before that delivery day."
+
+    mia.send(Server.bookings.cancel(id, Seen.of(was)))
+    days = ada.send(Server.plans.my_week(none)).days
+    expect days[0].planned == 6 and days[1].free == 6
+    wait_until(2, 9h)
+    expect standing(mia, id) == "Canceled: 6 worked, 0 planned, 0 short"
+  })
+}
+
+test "today's unused hours are free until 10:00, and its work shows as planned after that" {
+  play(() => {
+    (ada, mia) = (editor("ada", ["Rust"], 6), manager("mia"))
+    id = book(mia, request("A", "Rust", 4, 1, 1))
+    for expected in [(9h + 59m, 2, 26), (10h, 0, 24)] {
+      (time, free_today, free_this_week) = expected
+      wait_until(1, time)
+      expect ada.send(Server.plans.my_week(none)).today.free == free_today
+      expect mia.send(Server.plans.team_week(none)).editors[0].free == free_this_week
+      expect mia.send(Server.outlook.from_week(none)).specialties[0].free[0] == free_this_week
+      expect standing(mia, id) == "In progress: 0 worked, 4 planned, 0 short"
+    }
+
+    expect schedule(mia, book(mia, request("B", "Rust", 2, 1, 2))) == ["ada 2 h on 2"]
+  })
+}
+
+test "an editor who goes home ill gives up what no longer fits, and doesn't get it back" {
+  play(() => {
+    (ada, mia, was) = (editor("ada", ["Rust"], 6), manager("mia"), request("A", "Rust", 6, 1, 1))
+    id = book(mia, was)
+    _ = editor("ben", ["Rust"], 6)
+    wait_until(1, 11h)
+    expect set_hours(ada, 1, 2) == four_short and schedule(mia, id) == ["ada 6 h on 1"]
+    expect set_hours(ada, 1, 2, four_short) == "" and schedule(mia, id) == ["ada 2 h on 1"]
+    expect set_hours(ada, 1, 6) == "" and standing(mia, id) == "Short: 0 worked, 2 planned, 4 short"
+
+    expect change_refusal(mia, id, was, Request { ..was, deadline: march(2) }) == ""
+    expect schedule(mia, id) == ["ada 2 h on 1", "ada 4 h on 2"]
+  })
+}
+
+test "an editor who is disabled in the evening keeps that day's work" {
+  play(() => {
+    (_, admin) = (editor("ada", ["Rust"], 6), signed_in("admin"))
+    (id, ada_id) = (book(admin, request("A", "Rust", 10, 1, 2)), id_of(admin, "ada"))
+    wait_until(1, 17h)
+    expect admin.send(Server.people.set_disabled(ada_id, true)) fails e and e.message == four_short
+    admin.send(Server.people.set_disabled(ada_id, true, four_short))
+    wait_until(2, 9h)
+    expect standing(admin, id) == "Short: 6 worked, 0 planned, 4 short"
+  })
+}
