@@ -19,7 +19,17 @@ pub data Work { editor: Int, day: Int, hours: Int }
 // last, which has to pass `check_work` and `check_editors`.
 pub data Booking { ask: Ask, work: List<Work> = [], is_canceled: Bool = false }
 
-pub data Office { today: Int = 1, editors: List<Editor>, books: List<Booking> = [] }
+// `is_closed` is whether it's 10:00 or later.
+pub data Office {
+  today: Int = 1,
+  is_closed: Bool = false,
+  editors: List<Editor>,
+  books: List<Booking> = [],
+}
+
+pub fn Office.first_open(self) -> Int {
+  if @is_closed { @today + 1 } else { @today }
+}
 
 pub fn Editor.usual(self, day: Int) -> Int { @week[(day - 1) % 7] }
 
@@ -27,8 +37,8 @@ pub fn Editor.hours(self, day: Int) -> Int {
   if @has_left { 0 } else { @set_days.get(day) else @usual(day) }
 }
 
-pub fn Booking.worked(self, today: Int) -> Int {
-  @work.filter(it => it.day < today).sum(it => it.hours)
+pub fn Booking.hours_before(self, day: Int) -> Int {
+  @work.filter(it => it.day < day).sum(it => it.hours)
 }
 
 pub fn Booking.shortage(self) -> Int {
@@ -44,13 +54,13 @@ pub fn Office.planned(self, editor: Int, day: Int) -> Int {
 
 fn Office.may_work(self, editor: Int, day: Int, book: Booking) -> Bool {
   not book.is_canceled
-    and max(@today, book.ask.first) <= day <= book.ask.last
+    and max(@first_open(), book.ask.first) <= day <= book.ask.last
     and @editors[editor].subjects.has(book.ask.subject)
 }
 
 pub fn Office.check_work(self) {
   for book in @books {
-    for Work { editor, day, hours } in book.work.filter(it => it.day >= @today) {
+    for Work { editor, day, hours } in book.work.filter(it => it.day >= @first_open()) {
       expect hours > 0 and @may_work(editor, day, book)
       expect @planned(editor, day) <= @editors[editor].hours(day)
     }
@@ -73,15 +83,31 @@ pub fn Office.check_editors(self, before: Office) {
 }
 
 // Why a book can't be changed to `ask`, whether or not that would fit.
-pub fn Booking.objection(self, ask: Ask, today: Int) -> Str? {
-  worked = @worked(today)
-  if @is_canceled { return "has been canceled" }
-  if worked > 0 and ask.subject != @ask.subject { return "specialty can't change" }
-  if ask.last < today { return "already passed" }
+pub fn Office.objection(self, book: Booking, ask: Ask) -> Str? {
+  worked = book.hours_before(@first_open())
+  if book.is_canceled { return "has been canceled" }
+  if worked > 0 and ask.subject != book.ask.subject { return "specialty can't change" }
+  if ask.last < @today { return "already passed" }
   if ask.freelance > ask.hours { return "freelancer can't have more" }
-  if @worked(min(today, ask.first)) > 0 { return "began before that delivery" }
+  if book.hours_before(min(@first_open(), ask.first)) > 0 { return "began before that delivery" }
   if ask.hours - ask.freelance < worked { return "already worked" }
   none
+}
+
+// All that may happen to a closed day: what no longer fits an editor's own hours comes off, an hour
+// at a time, latest booking first.
+pub fn Office.go_home_early(edit self, editor: Int) {
+  if not @is_closed { return }
+  today = @today
+  for at in reverse 0..@books.size {
+    row = @books[at].work.find_where(it => it.editor == editor and it.day == today) else continue
+    while @books[at].work[row].hours > 0
+        and @planned(editor, today) > @editors[editor].hours(today) {
+      @books[at].work[row].hours -= 1
+    }
+
+    @books[at].work.retain(it => it.hours > 0)
+  }
 }
 
 // How short each book has to be once the office has been planned again. Each keeps what it can of
@@ -91,7 +117,7 @@ pub fn Office.due_shortages(self, changed: Int? = none) -> List<Int> {
   for at in List.filled_by(@books.size, i => Int(i)).sorted_by(i => changed != i) {
     book = @books[at]
     if book.is_canceled { continue }
-    held[at] = book.ask.hours - book.ask.freelance - book.worked(@today)
+    held[at] = book.ask.hours - book.ask.freelance - book.hours_before(@first_open())
     shortages[at] = @unplaceable(held)
     held[at] -= shortages[at]
   }

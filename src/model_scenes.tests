@@ -37,6 +37,7 @@ type Step =
   | set_profile(Who, only: Subject?, week: [Few; 7])
   | set_days(Who, ahead: Few, length: Few, hours: Few?)
   | leave_or_return(Who)
+  | close_today
   | next_day
   | restart
 
@@ -45,6 +46,19 @@ test "the server agrees with the model, whatever happens" (rounds: [(Wish, [Step
     with scenarios {
   set_time_limit(5m)
   play_steps(rounds.flat_map(((wish, steps)) => [Step.book(wish)] + steps))
+}
+
+// The steps above seldom lower the hours of a day that's both busy and closed.
+test "the server agrees with the model once a busy day has closed" (
+  morning: [Wish; 4],
+  rounds: [(Who, Few, Step); 4],
+) with scenarios {
+  set_time_limit(5m)
+  play_steps(
+    morning.map(wish => Step.book(Wish { ..wish, ahead: 1, hours: wish.hours.ceil_div(3) }))
+      + [Step.close_today]
+      + rounds.flat_map(((who, hours, step)) => [step, Step.set_days(who, 0, 0, hours)])
+  )
 }
 
 // A quick run generates only a few weeks, which may leave no two books short at once.
@@ -106,9 +120,14 @@ fn Scene.take_step(edit self, step: Step) {
     :set_days(who, ahead, length, hours) =>
       @set_days(who, today + ahead, today + ahead + length, hours)
     :leave_or_return(who) => @leave_or_return(who)
+    :close_today => {
+      if not @office.is_closed { move_clock(1h) }
+      @office.is_closed = true
+    }
     :next_day => {
-      move_clock(24h)
+      move_clock(if @office.is_closed { 23h } else { 24h })
       @office.today += 1
+      @office.is_closed = false
     }
     :restart => {
       kill()
@@ -147,7 +166,7 @@ fn Scene.book_whole(edit self, at: Int, ask: Ask) {
 fn Scene.try_to_book(edit self, at: Int, ask: Ask) -> Int? {
   var next = copy @office
   if at == next.books.size { next.books.push(Booking { ask }) }
-  if next.books[at].objection(ask, next.today) is some(reason) {
+  if next.objection(next.books[at], ask) is some(reason) {
     expect @send_booking(at, ask).contains(reason)
     return none
   }
@@ -218,6 +237,7 @@ fn Scene.set_profile(edit self, who: Who, only: Subject?, week: [Few]) {
     usual_week: week.map(hours => profile.DayHours(hours)),
   })
 
+  next.go_home_early(Int(who))
   @change_hours(next, warning => {
     _ = client.send(Server.availability.save_profile(change, warning))
   })
@@ -231,6 +251,7 @@ fn Scene.set_days(edit self, who: Who, first: Int, last: Int, hours: Few?) {
   client = copy @editors[Int(who)].0
   count = hours else {
     editor.set_days.retain((day, _) => day < first or day > last)
+    next.go_home_early(Int(who))
     return @change_hours(
       next,
       warning => client.send(Server.days.reset(march(first), march(last), warning)),
@@ -242,6 +263,7 @@ fn Scene.set_days(edit self, who: Who, first: Int, last: Int, hours: Few?) {
     if day == first or count == 0 or editor.usual(day) > 0 { editor.set_days[day] = count }
   }
 
+  next.go_home_early(Int(who))
   @change_hours(next, warning => {
     _ = client.send(Server.days.set(march(first), change, march(last), warning))
   })
@@ -296,10 +318,10 @@ fn Scene.shown_work(self, at: Int) -> List<Work> {
 
 // Checks the plan that the server has just made for `next`, and gives it to the model.
 fn Scene.move_on(edit self, take next: Office, due: [Int]) {
-  today = next.today
+  first_open = next.first_open()
   for at, edit book in next.books {
     work = @shown_work(at)
-    expect work.filter(it => it.day < today) == book.work.filter(it => it.day < today)
+    expect work.filter(it => it.day < first_open) == book.work.filter(it => it.day < first_open)
     book.work = work
   }
 
@@ -309,7 +331,7 @@ fn Scene.move_on(edit self, take next: Office, due: [Int]) {
   @office = next
 }
 
-// Neither a refusal, a restart nor a new day may change the plan.
+// Neither a refusal, a restart nor passing time may change the plan.
 fn Scene.read_back(self) {
   for at, book in @office.books { expect @shown_work(at) == book.work }
 
@@ -317,7 +339,8 @@ fn Scene.read_back(self) {
     editor = Int(Who.from_name(shown.name) else panic("there are no other editors"))
     for workday in shown.days.filter(it => day_of(it.date) >= @office.today) {
       day = day_of(workday.date)
-      expect workday.free == @office.editors[editor].hours(day) - @office.planned(editor, day)
+      unused = @office.editors[editor].hours(day) - @office.planned(editor, day)
+      expect workday.free == if day < @office.first_open() { 0 } else { unused }
     }
   }
 }
