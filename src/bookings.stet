@@ -55,7 +55,7 @@ spec fn would_fit(db: State, now: Moment, request: Request, manager_id: Text) ->
     and request.freelance_hours <= request.hours
     and Demand {
       db,
-      today,
+      first_open: today,
       proposal: (db.next_book_id(), Book { request, manager_id }),
     }.can_be_met()
 }
@@ -89,7 +89,7 @@ export mutation cancel(user: User, edit db: State, now: Now, id: Text, seen: See
 
 // A new book has no shortage so far, so it's only accepted whole.
 fn accept(edit db: State, today: Date, id: Text, wanted: Book) {
-  spec asked = Demand { db: old db, today, proposal: (id, wanted) }
+  spec asked = Demand { db: old db, first_open: today, proposal: (id, wanted) }
   claim if asked.can_be_met() { succeeds }
   claim if fails refusal {
     any hours: Int {

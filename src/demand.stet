@@ -6,21 +6,21 @@ import ./specialties
 import ./state { Shift, State }
 
 // The books that have to be planned. A `proposal` is one to add or to change, with its id.
-pub spec data Demand { db: State, today: Date, proposal: (Text, Book)? }
+pub spec data Demand { db: State, first_open: Date, proposal: (Text, Book)? }
 
 pub spec fn Demand.book(self, id: Text) -> Book? {
   if @proposal is some((proposed_id, wanted)) and proposed_id == id { return wanted }
-  office.open_book(@db, @today, id)
+  office.open_book(@db, @first_open, id)
 }
 
 pub spec fn Demand.needs(self, id: Text) -> Int {
   wanted = @book(id) else return 0
-  wanted.request.hours - wanted.request.freelance_hours - hours_worked(@db, @today, id)
+  wanted.request.hours - wanted.request.freelance_hours - hours_worked(@db, @first_open, id)
 }
 
 pub spec fn Demand.suits(self, shift: Shift) -> Bool {
   wanted = @book(shift.book_id) else return false
-  @today <= shift.day
+  @first_open <= shift.day
     and wanted.request.delivery <= shift.day <= wanted.request.deadline
     and hours_available(@db, shift.editor_id, shift.day) > 0
     and has_specialty(@db, shift.editor_id, specialties.key(wanted.request.specialty))
@@ -29,7 +29,7 @@ pub spec fn Demand.suits(self, shift: Shift) -> Bool {
 // Every shift suits its book, nobody is overbooked, and no book gets more than it needs.
 pub spec fn Demand.allows(self, shifts: [Shift]) -> Bool {
   (every shift in shifts { @suits(shift) })
-    and has_hours_for(@db, @today, shifts)
+    and has_hours_for(@db, @first_open, shifts)
     and (every id: Text { hours_of_book(shifts, id) <= @needs(id) })
 }
 
@@ -81,7 +81,7 @@ spec fn Demand.is_enough(self, id: Text, hours: Int) -> Bool {
 
 pub spec fn Demand.takes_from_no_other(self, shifts: [Shift], id: Text) -> Bool {
   every rest: Text {
-    rest == id or hours_of_book(shifts, rest) >= office.hours_planned(@db, @today, rest)
+    rest == id or hours_of_book(shifts, rest) >= office.hours_planned(@db, @first_open, rest)
   }
 }
 

@@ -24,11 +24,11 @@ pub spec fn hours_of_editor(shifts: [Shift], editor_id: Text, day: Date) -> Int 
   shifts.sum(it => if it.editor_id == editor_id and it.day == day { it.hours } else { 0 })
 }
 
-// From today on, these shifts give nobody more hours than they have.
-pub spec fn has_hours_for(db: State, today: Date, shifts: [Shift]) -> Bool {
+// From `first_open` on, these shifts give nobody more hours than they have.
+pub spec fn has_hours_for(db: State, first_open: Date, shifts: [Shift]) -> Bool {
   every editor_id: Text {
     every day: Date {
-      day < today or hours_of_editor(shifts, editor_id, day) <= hours_available(db, editor_id, day)
+      day < first_open or hours_of_editor(shifts, editor_id, day) <= hours_available(db, editor_id, day)
     }
   }
 }
@@ -52,29 +52,29 @@ pub spec fn saved_shifts(db: State) -> [Shift] {
     .map(((key, hours)) => Shift { day: key.0, editor_id: key.1, book_id: key.2, hours })
 }
 
-pub spec fn nobody_is_overbooked(db: State, today: Date) -> Bool {
+pub spec fn nobody_is_overbooked(db: State, first_open: Date) -> Bool {
   opaque
 
-  has_hours_for(db, today, saved_shifts(db))
+  has_hours_for(db, first_open, saved_shifts(db))
 }
 
 // ## The books
 
-pub spec fn open_book(db: State, today: Date, id: Text) -> Book? {
+pub spec fn open_book(db: State, first_open: Date, id: Text) -> Book? {
   saved = try db.books.row(id)
-  if saved.is_canceled or saved.request.deadline < today { none } else { saved }
+  if saved.is_canceled or saved.request.deadline < first_open { none } else { saved }
 }
 
 pub spec fn hours_of_book(shifts: [Shift], id: Str) -> Int {
   shifts.sum(it => if it.book_id == id { it.hours } else { 0 })
 }
 
-pub spec fn hours_worked(db: State, today: Date, id: Str) -> Int {
-  saved_shifts(db).sum(it => if it.book_id == id and it.day < today { it.hours } else { 0 })
+pub spec fn hours_worked(db: State, first_open: Date, id: Str) -> Int {
+  saved_shifts(db).sum(it => if it.book_id == id and it.day < first_open { it.hours } else { 0 })
 }
 
-pub spec fn hours_planned(db: State, today: Date, id: Str) -> Int {
-  saved_shifts(db).sum(it => if it.book_id == id and today <= it.day { it.hours } else { 0 })
+pub spec fn hours_planned(db: State, first_open: Date, id: Str) -> Int {
+  saved_shifts(db).sum(it => if it.book_id == id and first_open <= it.day { it.hours } else { 0 })
 }
 
 pub spec fn hours_lacking(db: State, id: Str) -> Int {

@@ -1,4 +1,5 @@
 // Turns the saved books and hours into a Problem for max_flow, and its answer back into shifts.
+// `first_open` is the first day that can still be planned. What's before it counts as worked.
 part planner_lemmas
 
 import time { Date }
@@ -13,34 +14,36 @@ import ./office {
 import ./specialties
 import ./state { Shift, ShiftKey, State }
 
-// The shifts from today on, and the hours that they leave each open book short of, by its id.
+// The open days' shifts, and the hours that they leave each open book short of, by its id.
 pub data Plan { shifts: List<Shift>, shortages: Map<Text, Int> }
 
 pub fn Plan.shortage_of(self, book_id: Str) -> Int { @shortages.get(book_id) else 0 }
 
 // The best plan for the books as they're saved.
-pub fn plan(db: State, today: Date) -> Plan { plan_books(db, today, none, db.shifts_from(today)) }
+pub fn plan(db: State, first_open: Date) -> Plan {
+  plan_books(db, first_open, none, db.shifts_from(first_open))
+}
 
 // The best plan if this book were saved under `id`.
-pub fn plan_with(db: State, today: Date, id: Text, wanted: Book) -> Plan {
-  spec asked = Demand { db, today, proposal: (id, wanted) }
+pub fn plan_with(db: State, first_open: Date, id: Text, wanted: Book) -> Plan {
+  spec asked = Demand { db, first_open, proposal: (id, wanted) }
   claim asked.allows(result.shifts)
   claim result.shortage_of(id) == asked.needs(id) - hours_of_book(result.shifts, id)
   claim asked.is_shortage(id, result.shortage_of(id))
 
-  current = db.shifts_from(today)
-  found = plan_books(db, today, (id, wanted), current)
+  current = db.shifts_from(first_open)
+  found = plan_books(db, first_open, (id, wanted), current)
   if not others_keep_their_hours(id, current, found.shifts) {
     panic("the plan takes another book's hours")
   }
 
   prove every rest: Text {
-    office.hours_planned(db, today, rest) <= hours_of_book(current, rest)
+    office.hours_planned(db, first_open, rest) <= hours_of_book(current, rest)
   } by {
     office.part_is_no_more(
       saved_shifts(db),
       current,
-      it => if it.book_id == rest and today <= it.day { it.hours } else { 0 },
+      it => if it.book_id == rest and first_open <= it.day { it.hours } else { 0 },
     )
   }
 
@@ -67,11 +70,11 @@ fn hours_by_book(shifts: [Shift]) -> Map<Text, Int> {
 
 // The first of the `deadlines` with which this book would have all its hours. They're in order, and
 // a later one never makes a book shorter, so a binary search finds it.
-pub fn first_fit(db: State, today: Date, id: Str, wanted: Book, deadlines: [Date]) -> Date? {
+pub fn first_fit(db: State, first_open: Date, id: Str, wanted: Book, deadlines: [Date]) -> Date? {
   latest = Book { ..wanted, request: Request { ..wanted.request, deadline: try deadlines.last() } }
-  books = books_to_plan(db, today, (Text(id), latest))
-  var problem = problem_for(db, today, books)
-  current = as_shares(db.shifts_from(today), books.keys(), problem.slots)
+  books = books_to_plan(db, first_open, (Text(id), latest))
+  var problem = problem_for(db, first_open, books)
+  current = as_shares(db.shifts_from(first_open), books.keys(), problem.slots)
   too_early = deadlines.partition_point(deadline => {
     problem.jobs[0].last_day = deadline
     placed = max_flow.solve(problem, current).filter(share => share.job == 0)
@@ -83,10 +86,12 @@ pub fn first_fit(db: State, today: Date, id: Str, wanted: Book, deadlines: [Date
 
 // A proposed book comes first, and so gets the first pick of the free hours. Otherwise a book
 // that's short could take those that it's giving up and may need again.
-fn books_to_plan(db: State, today: Date, proposal: (Text, Book)?) -> Map<Text, Book> {
-  claim every id: Text { result.get(id) == Demand { db, today, proposal }.book(id) }
+fn books_to_plan(db: State, first_open: Date, proposal: (Text, Book)?) -> Map<Text, Book> {
+  claim every id: Text {
+    result.get(id) == Demand { db, first_open, proposal }.book(id)
+  }
 
-  open = db.open_books(today)
+  open = db.open_books(first_open)
   (proposed_id, wanted) = proposal else return open
   var books = Map<Text, Book>()
   books[proposed_id] = wanted
@@ -97,16 +102,16 @@ fn books_to_plan(db: State, today: Date, proposal: (Text, Book)?) -> Map<Text, B
   books
 }
 
-pub fn save(edit db: State, today: Date, new_plan: Plan) {
-  proved require every shift in new_plan.shifts { today <= shift.day }
-  proved require has_hours_for(db, today, new_plan.shifts)
-  claim office.nobody_is_overbooked(db, today)
+pub fn save(edit db: State, first_open: Date, new_plan: Plan) {
+  proved require every shift in new_plan.shifts { first_open <= shift.day }
+  proved require has_hours_for(db, first_open, new_plan.shifts)
+  claim office.nobody_is_overbooked(db, first_open)
 
-  db.calendar.reached = today
-  write_shifts(edit db, today, new_plan.shifts)
+  db.calendar.reached = first_open
+  write_shifts(edit db, first_open, new_plan.shifts)
   prove every editor_id: Text {
     every day: Date {
-      if today <= day {
+      if first_open <= day {
         hours_of_editor(saved_shifts(db), editor_id, day)
           <= hours_of_editor(new_plan.shifts, editor_id, day)
       }
@@ -117,21 +122,21 @@ pub fn save(edit db: State, today: Date, new_plan: Plan) {
 }
 
 // Writes only the shifts that differ, since most of a plan stays as it was.
-fn write_shifts(edit db: State, today: Date, shifts: [Shift]) {
-  proved require every shift in shifts { today <= shift.day }
+fn write_shifts(edit db: State, first_open: Date, shifts: [Shift]) {
+  proved require every shift in shifts { first_open <= shift.day }
   claim identical(db, State { ..old db, shifts: db.shifts })
   claim every key: ShiftKey {
-    today <= key.0 or db.shifts.row(key) == (old db).shifts.row(key)
+    first_open <= key.0 or db.shifts.row(key) == (old db).shifts.row(key)
   }
 
   claim every shift: Shift {
-    if today <= shift.day and is_saved(db, shift) { shifts.has(shift) }
+    if first_open <= shift.day and is_saved(db, shift) { shifts.has(shift) }
   }
 
   kept = Set.of(shifts.map(shift => shift.key()))
-  keys = db.shifts_from(today).map(shift => shift.key())
+  keys = db.shifts_from(first_open).map(shift => shift.key())
   prove every key: ShiftKey {
-    if today <= key.0 and db.shifts.row(key) is some(hours) {
+    if first_open <= key.0 and db.shifts.row(key) is some(hours) {
       is_saved(db, Shift { day: key.0, editor_id: key.1, book_id: key.2, hours }) and keys.has(key)
     }
   }
@@ -163,8 +168,8 @@ fn write_shifts(edit db: State, today: Date, shifts: [Shift]) {
   }
 }
 
-fn plan_books(db: State, today: Date, proposal: (Text, Book)?, current: [Shift]) -> Plan {
-  spec wanted = Demand { db, today, proposal }
+fn plan_books(db: State, first_open: Date, proposal: (Text, Book)?, current: [Shift]) -> Plan {
+  spec wanted = Demand { db, first_open, proposal }
   claim wanted.allows(result.shifts) and wanted.is_best(result.shifts)
   claim every id: Text {
     if wanted.book(id) is not none {
@@ -172,8 +177,8 @@ fn plan_books(db: State, today: Date, proposal: (Text, Book)?, current: [Shift])
     }
   }
 
-  books = books_to_plan(db, today, proposal)
-  (ids, problem) = (books.keys(), problem_for(db, today, books))
+  books = books_to_plan(db, first_open, proposal)
+  (ids, problem) = (books.keys(), problem_for(db, first_open, books))
   prove describes(wanted, ids, problem)
 
   shares = max_flow.solve(problem, as_shares(current, ids, problem.slots))
@@ -221,28 +226,28 @@ fn shortages_after(shares: [Share], ids: [Text], jobs: [Job]) -> Map<Text, Int> 
   shortages
 }
 
-fn problem_for(db: State, today: Date, books: Map<Text, Book>) -> Problem {
+fn problem_for(db: State, first_open: Date, books: Map<Text, Book>) -> Problem {
   claim result.jobs.size == books.size
   claim every i, entry in books.entry_list() {
-    is_job_for(db, today, entry.key, entry.value, result.jobs[i])
+    is_job_for(db, first_open, entry.key, entry.value, result.jobs[i])
   }
 
-  claim are_distinct(result.slots) and misses_no_day(db, today, result)
-  claim every slot in result.slots { today <= slot.day and is_true_of(db, slot) }
+  claim are_distinct(result.slots) and misses_no_day(db, first_open, result)
+  claim every slot in result.slots { first_open <= slot.day and is_true_of(db, slot) }
 
-  jobs = books.map((id, open_book) => job_for(db, today, id, open_book))
-  last_day = jobs.map(job => job.last_day).max() else today
-  Problem { jobs, slots: slots_for(db, today.through(last_day)) }
+  jobs = books.map((id, open_book) => job_for(db, first_open, id, open_book))
+  last_day = jobs.map(job => job.last_day).max() else first_open
+  Problem { jobs, slots: slots_for(db, first_open.through(last_day)) }
 }
 
-fn job_for(db: State, today: Date, id: Str, open_book: Book) -> Job {
-  claim is_job_for(db, today, id, open_book, result)
+fn job_for(db: State, first_open: Date, id: Str, open_book: Book) -> Job {
+  claim is_job_for(db, first_open, id, open_book, result)
 
   Job {
     specialty: specialties.key(open_book.request.specialty),
     first_day: open_book.request.delivery,
     last_day: open_book.request.deadline,
-    hours: open_book.editor_hours() - db.worked_shifts(id, today).sum(shift => shift.hours),
+    hours: open_book.editor_hours() - db.worked_shifts(id, first_open).sum(shift => shift.hours),
     editor_ids: Set.of(db.shifts_of(id).map(shift => shift.editor_id)),
   }
 }

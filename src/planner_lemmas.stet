@@ -27,33 +27,38 @@ spec fn covers(db: State, slots: [Slot], editor_id: Text, days: [Date]) -> Bool 
   }
 }
 
-spec fn is_job_for(db: State, today: Date, id: Str, asked: Book, job: Job) -> Bool {
+spec fn is_job_for(db: State, first_open: Date, id: Str, asked: Book, job: Job) -> Bool {
   job.specialty == specialties.key(asked.request.specialty)
     and job.first_day == asked.request.delivery
     and job.last_day == asked.request.deadline
     and job.hours
-      == asked.request.hours - asked.request.freelance_hours - office.hours_worked(db, today, id)
+      == asked.request.hours
+        - asked.request.freelance_hours
+        - office.hours_worked(db, first_open, id)
 }
 
-// Each book is one job. Each day that an editor works, from today to the last deadline, is one
-// slot.
+// Each book is one job. Each day that an editor works, from `first_open` to the last deadline, is
+// one slot.
 spec fn describes(wanted: Demand, ids: [Text], problem: Problem) -> Bool {
   ids.size == problem.jobs.size
     and ids.all_distinct(id => id)
     and (every id: Text { wanted.book(id) is none or ids.has(id) })
     and (every i, job in problem.jobs {
-      wanted.book(ids[i]) is some(asked) and is_job_for(wanted.db, wanted.today, ids[i], asked, job)
+      wanted.book(ids[i]) is some(asked)
+        and is_job_for(wanted.db, wanted.first_open, ids[i], asked, job)
     })
     and are_distinct(problem.slots)
-    and (every slot in problem.slots { wanted.today <= slot.day and is_true_of(wanted.db, slot) })
-    and misses_no_day(wanted.db, wanted.today, problem)
+    and (every slot in problem.slots {
+      wanted.first_open <= slot.day and is_true_of(wanted.db, slot)
+    })
+    and misses_no_day(wanted.db, wanted.first_open, problem)
 }
 
-spec fn misses_no_day(db: State, today: Date, problem: Problem) -> Bool {
+spec fn misses_no_day(db: State, first_open: Date, problem: Problem) -> Bool {
   every job in problem.jobs {
     every editor_id: Text {
       every day: Date {
-        if today <= day <= job.last_day and hours_available(db, editor_id, day) > 0 {
+        if first_open <= day <= job.last_day and hours_available(db, editor_id, day) > 0 {
           has_slot(problem.slots, editor_id, day)
         }
       }

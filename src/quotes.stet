@@ -32,7 +32,7 @@ export query quote(user: User, db: State, now: Now, id: Text?, request: Request)
   claim if succeeds {
     any asked: Book {
       asked.request == request
-        and Demand { db, today: db.calendar.today(now), proposal: (id else "", asked) }.is_shortage(
+        and Demand { db, first_open: db.calendar.today(now), proposal: (id else "", asked) }.is_shortage(
           id else "",
           result.tally.short,
         )
