@@ -44,7 +44,7 @@ export mutation add(user: User, edit db: State, now: Now, request: Request) -> T
   wanted = requests.checked_book(request, user.id, [], today)
   prove identical(wanted, Book { request, manager_id: user.id })
 
-  accept(edit db, today, id, wanted)
+  accept(edit db, now, today, id, wanted)
   id
 }
 
@@ -71,7 +71,7 @@ export mutation change(
   saved = access.book_to_change(db, user, id)
   changed =
     requests.checked_change(saved, request.over(saved.request), db.worked_shifts(id, today), today)
-  accept(edit db, today, id, changed)
+  accept(edit db, now, today, id, changed)
   changed.request
 }
 
@@ -84,11 +84,11 @@ export mutation cancel(user: User, edit db: State, now: Now, id: Text, seen: See
   }
 
   db.books.put(id, Book { ..saved, is_canceled: true })
-  planner.save(edit db, today, planner.plan(db, today))
+  planner.save(edit db, now, today, planner.plan(db, today))
 }
 
 // A new book has no shortage so far, so it's only accepted whole.
-fn accept(edit db: State, today: Date, id: Text, wanted: Book) {
+fn accept(edit db: State, now: Moment, today: Date, id: Text, wanted: Book) {
   spec asked = Demand { db: old db, first_open: today, proposal: (id, wanted) }
   claim if asked.can_be_met() { succeeds }
   claim if fails refusal {
@@ -102,7 +102,7 @@ fn accept(edit db: State, today: Date, id: Text, wanted: Book) {
   if plan.shortage_of(id) > shortage_so_far { fail wont_fit(wanted, plan.shortage_of(id)) }
 
   db.books.put(id, wanted)
-  planner.save(edit db, today, plan)
+  planner.save(edit db, now, today, plan)
 }
 
 fn wont_fit(wanted: Book, shortage: Int) -> calls.CallError {

@@ -102,12 +102,12 @@ fn books_to_plan(db: State, first_open: Date, proposal: (Text, Book)?) -> Map<Te
   books
 }
 
-pub fn save(edit db: State, first_open: Date, new_plan: Plan) {
+pub fn save(edit db: State, now: Moment, first_open: Date, new_plan: Plan) {
   proved require every shift in new_plan.shifts { first_open <= shift.day }
   proved require has_hours_for(db, first_open, new_plan.shifts)
   claim office.nobody_is_overbooked(db, first_open)
 
-  db.calendar.reached = first_open
+  db.calendar = db.calendar.recording(now)
   write_shifts(edit db, first_open, new_plan.shifts)
   prove every editor_id: Text {
     every day: Date {

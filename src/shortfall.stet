@@ -22,5 +22,5 @@ pub fn replan_or_warn(edit db: State, now: Moment, accepted: Text?) {
     fail calls.invalid(warning).with_code(shortfall_code)
   }
 
-  planner.save(edit db, today, plan)
+  planner.save(edit db, now, today, plan)
 }

@@ -147,8 +147,13 @@ fn guard_day(before: Calendar, after: Calendar, edit tx: saved_state.Tx) {
   kept_day = tx.keeps_rule("the office's day never goes back", today <= after.today(tx.now))
   proved require kept_day
 
-  // Once it's recorded, the day can't go back later either, whatever the clock does.
-  kept_record = tx.keeps_rule("a new plan or zone records its day", after.reached == today)
+  stays_closed = before.first_open(tx.now) <= after.first_open(tx.now)
+  kept_closed = tx.keeps_rule("a closed day never reopens", stays_closed)
+  proved require kept_closed
+
+  // Once they're recorded, neither can go back later either, whatever the clock does.
+  is_recorded = after.reached == today and after.had_closed == before.is_closed(tx.now)
+  kept_record = tx.keeps_rule("a new plan or zone records its day", is_recorded)
   proved require kept_record
 }
 

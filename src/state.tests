@@ -32,6 +32,13 @@ fn broken_rule(user_id: Str, role: Role, make_edit: fn(edit State)) -> Text {
   broken_rule_from(sample_state(), user_id, role, make_edit)
 }
 
+// Like `broken_rule`, once today's plan has closed.
+fn broken_rule_if_closed(user_id: Str, role: Role, make_edit: fn(edit State)) -> Text {
+  var before = sample_state()
+  before.calendar.had_closed = true
+  broken_rule_from(before, user_id, role, make_edit)
+}
+
 fn broken_rule_from(before: State, user_id: Str, role: Role, make_edit: fn(edit State)) -> Text {
   var after = copy before, tx = saved_state.fake_tx(user_id, march(2).start_of_day(), role.rank())
   make_edit(edit after)
@@ -113,8 +120,25 @@ test "the office's day never goes back" {
   expect broken_rule_from(before, "max", :manager, db => { db.calendar.reached = march(2) }) == rule
 }
 
+test "a closed day never reopens" {
+  expect broken_rule_if_closed("boss", :admin, db => { db.calendar.zone = "America/Denver" }) == ""
+  expect broken_rule_if_closed("boss", :admin, db => { db.calendar.had_closed = false })
+    == "a closed day never reopens"
+}
+
 test "a new plan or zone records its day" {
   rule = "a new plan or zone records its day"
+  expect broken_rule("max", :manager, db => { db.calendar.had_closed = true }) == rule
+
+  // It's past 10:00 in Sydney.
+  sydney = State {
+    ..sample_state(),
+    calendar: Calendar { zone: "Australia/Sydney", reached: march(2) },
+  }
+
+  expect broken_rule_from(sydney, "boss", :admin, db => { db.calendar.zone = "Asia/Kamchatka" })
+    == rule
+
   wrong: Date? = each(none, march(1), march(3))
   expect broken_rule("max", :manager, db => { db.calendar.reached = wrong }) == rule
 

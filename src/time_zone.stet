@@ -1,4 +1,4 @@
-// The office's time zone, which says when a day ends and its plan counts as worked.
+// The office's time zone, which says when a day's plan closes, and when it counts as worked.
 import calls { Edit }
 import time { Date }
 import tzdata
@@ -23,6 +23,6 @@ export mutation choose(user: User, edit db: State, now: Now, change: Edit<Text?>
   access.permit(user, :run_office)
   zone = change.over(db.calendar.zone) else ""
   if tzdata.load(zone) is none { fail calls.invalid("Choose a time zone from the list.") }
-  db.calendar = Calendar { zone, reached: db.calendar.today(now) }
+  db.calendar = Calendar { ..db.calendar.recording(now), zone }
   zone
 }
