@@ -9,7 +9,11 @@ import ./state { Shift, ShiftKey, State }
 // ## The editors' hours
 
 pub fn hours_available(db: State, editor_id: Text, day: Date) -> Int {
-  if not db.roster.has(editor_id) { return 0 }
+  if db.roster.has(editor_id) { hours_entered(db, editor_id, day) } else { 0 }
+}
+
+// These are kept for an editor who has left.
+pub fn hours_entered(db: State, editor_id: Text, day: Date) -> Int {
   if db.day_hours.get((editor_id, day)) is some(hours) { return hours }
   editor = db.editors.get(editor_id) else return 0
   editor.profile.usual_week[day.weekday() - 1]

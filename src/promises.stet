@@ -5,10 +5,10 @@ import ./office { hours_of_editor, saved_shifts }
 import ./specialties
 import ./state { State }
 
-pub fn nobody_is_overbooked(db: State, today: Date) -> Bool {
-  claim result == office.nobody_is_overbooked(db, today)
+pub fn nobody_is_overbooked(db: State, first_open: Date) -> Bool {
+  claim result == office.nobody_is_overbooked(db, first_open)
 
-  shifts = db.shifts_from(today)
+  shifts = db.shifts_from(first_open)
   var totals = Map<(Text, Date), Int>()
   for at, shift in shifts {
     invariant every editor_id: Text {
@@ -17,14 +17,14 @@ pub fn nobody_is_overbooked(db: State, today: Date) -> Bool {
       }
     }
 
-    invariant every key, _ in totals { today <= key.1 }
+    invariant every key, _ in totals { first_open <= key.1 }
 
     totals.get_or_insert((shift.editor_id, shift.day), 0) += shift.hours
   }
 
   prove every editor_id: Text {
     every day: Date {
-      if today <= day {
+      if first_open <= day {
         hours_of_editor(saved_shifts(db), editor_id, day) == (totals.get((editor_id, day)) else 0)
       }
     }
@@ -36,8 +36,17 @@ pub fn nobody_is_overbooked(db: State, today: Date) -> Bool {
   totals.all(((editor_id, day), total) => total <= office.hours_available(db, editor_id, day))
 }
 
-pub fn editors_are_qualified(db: State, today: Date) -> Bool {
-  pairs = Set.of(db.shifts_from(today).map(shift => (shift.editor_id, shift.book_id)))
+pub fn hours_given(db: State, editor_id: Text, day: Date) -> Int {
+  claim result == hours_of_editor(saved_shifts(db), editor_id, day)
+
+  shifts = db.shifts_from(day)
+  proof office.editor_has_no_more(shifts, saved_shifts(db), editor_id, day)
+  proof office.editor_has_no_more(saved_shifts(db), shifts, editor_id, day)
+  shifts.sum(it => if it.editor_id == editor_id and it.day == day { it.hours } else { 0 })
+}
+
+pub fn editors_are_qualified(db: State, first_open: Date) -> Bool {
+  pairs = Set.of(db.shifts_from(first_open).map(shift => (shift.editor_id, shift.book_id)))
   for pair in pairs {
     (editor_id, book_id) = pair
     book = db.books.get(book_id) else return false
@@ -49,9 +58,10 @@ pub fn editors_are_qualified(db: State, today: Date) -> Bool {
   true
 }
 
-pub fn books_keep_to_their_requests(db: State, today: Date) -> Bool {
+// A closed day may keep the work of a book that has since been canceled.
+pub fn books_keep_to_their_requests(db: State, today: Date, first_open: Date) -> Bool {
   open = db.open_books(today)
-  db.shifts_from(today).all(shift => open.has(shift.book_id)) and open.all((id, book) => {
+  db.shifts_from(first_open).all(shift => open.has(shift.book_id)) and open.all((id, book) => {
     shifts = db.shifts_of(id)
     shifts.sum(shift => shift.hours) <= book.editor_hours()
       and shifts.all(shift => book.request.delivery <= shift.day <= book.request.deadline)

@@ -135,7 +135,13 @@ pub State is saved_state.Stored {
     same_hours = same_roster and same_availability
     same_work = same_books and shifts.all_changes(before.shifts, (_, _, _) => false)
     same_plan = same_hours and same_work
-    if not same_plan { guard_plan(before, after, edit tx, same_hours: same_hours) }
+    if not same_plan {
+      guard_plan(before, after, edit tx, same_hours: same_hours)
+      if before.calendar.is_closed(tx.now) {
+        guard_closed_day(before, after, edit tx, same_availability: same_availability)
+      }
+    }
+
     if not same_plan or calendar != before.calendar {
       guard_day(before.calendar, calendar, edit tx)
     }
@@ -158,13 +164,13 @@ fn guard_day(before: Calendar, after: Calendar, edit tx: saved_state.Tx) {
 }
 
 fn guard_plan(before: State, after: State, edit tx: saved_state.Tx, same_hours: Bool) {
-  today = after.calendar.today(tx.now)
+  (today, first_open) = (after.calendar.today(tx.now), before.calendar.first_open(tx.now))
   past_is_fixed = after.shifts.all_changes(before.shifts, (key, _, _) => key.0 >= today)
   kept_past = tx.keeps_rule("the plan for a day that has ended never changes", past_is_fixed)
   proved require kept_past
 
   // This is why two managers never get the same hours.
-  none_overbooked = promises.nobody_is_overbooked(after, before.calendar.today(tx.now))
+  none_overbooked = promises.nobody_is_overbooked(after, first_open)
   kept_hours = tx.keeps_rule("nobody is planned for more hours than they have", none_overbooked)
   proved require kept_hours
 
@@ -176,10 +182,13 @@ fn guard_plan(before: State, after: State, edit tx: saved_state.Tx, same_hours: 
   kept_in_time = tx.keeps_rule("no booking is saved with a deadline that has passed", none_ended)
   proved require kept_in_time
 
-  tx.guard_rule("a book's editors have its specialty", promises.editors_are_qualified(after, today))
+  tx.guard_rule(
+    "a book's editors have its specialty",
+    promises.editors_are_qualified(after, first_open),
+  )
   tx.guard_rule(
     "a book keeps to its dates and hours",
-    promises.books_keep_to_their_requests(after, today),
+    promises.books_keep_to_their_requests(after, today, first_open),
   )
   if same_hours {
     tx.guard_rule(
@@ -187,6 +196,33 @@ fn guard_plan(before: State, after: State, edit tx: saved_state.Tx, same_hours: 
       promises.no_book_is_shorter(before, after, today),
     )
   }
+}
+
+// Today's work fitted its editors' hours when it closed. It never grows, and only the caller's own
+// hours can change, so theirs are the only ones to look at.
+fn guard_closed_day(before: State, after: State, edit tx: saved_state.Tx, same_availability: Bool) {
+  today = before.calendar.today(tx.now)
+  only_shrinks = after.shifts.all_changes(
+    before.shifts,
+    (key, was, left) => key.0 != today or (was is some(hours) and (left else 0) <= hours),
+  )
+  kept_closed = tx.keeps_rule("a closed day gains no work", only_shrinks)
+  proved require kept_closed
+
+  unused =
+    office.hours_entered(after, tx.user_id, today) - promises.hours_given(after, tx.user_id, today)
+  kept_hours = tx.keeps_rule(
+    "nobody is planned for more hours than they have",
+    same_availability or unused >= 0,
+  )
+  proved require kept_hours
+
+  only_excess = after.shifts.all_changes(
+    before.shifts,
+    (key, _, _) => key.0 != today or (key.1 == tx.user_id and unused == 0),
+  )
+  kept_work = tx.keeps_rule("a closed day loses only what no longer fits its editor", only_excess)
+  proved require kept_work
 }
 
 // ## Reading rows

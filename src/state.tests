@@ -154,6 +154,45 @@ test "the plan for a day that has ended never changes" {
     == "the plan for a day that has ended never changes"
 }
 
+test "a closed day gains no work" {
+  rule = "a closed day gains no work"
+  for day in [2, 3] {
+    expect broken_rule_if_closed("mia", :manager, db => {
+      db.books.put("second", rust_book(2, "mia"))
+      db.shifts.put((march(day), "ada", "second"), 2)
+    }) == if day == 2 { rule } else { "" }
+  }
+
+  expect rule == broken_rule_if_closed("max", :manager, db => {
+    db.books.put("book", rust_book(9))
+    db.shifts.put((march(2), "ada", "book"), 5)
+  })
+}
+
+test "a closed day loses only what no longer fits its editor" {
+  rule = "a closed day loses only what no longer fits its editor"
+  expect broken_rule_if_closed("ada", :editor, db => go_home(edit db, hours: 3, kept: 3)) == ""
+  expect broken_rule_if_closed("ada", :editor, db => go_home(edit db, hours: 3, kept: 2)) == rule
+  expect broken_rule_if_closed("ada", :editor, db => go_home(edit db, hours: 3, kept: 4))
+    == "nobody is planned for more hours than they have"
+
+  (user_id, role) = each(("max", Role.manager), ("boss", Role.admin), ("ben", Role.editor))
+  expect broken_rule_if_closed(user_id, role, db => move_todays_shift(edit db, 3, "ada")) == rule
+}
+
+fn go_home(edit db: State, hours: DayHours, kept: DayHours) {
+  db.day_hours.put(("ada", march(2)), hours)
+  db.shifts.put((march(2), "ada", "book"), kept)
+}
+
+test "a closed day keeps the work of a leaver, a dropped specialty and a canceled book" {
+  canceled = Book { ..rust_book(8), is_canceled: true }
+  only_go = Editor { profile: Profile { specialties: ["Go"], usual_week: List.filled(7, 6) } }
+  expect broken_rule_if_closed("boss", :admin, db => db.roster.remove("ada")) == ""
+  expect broken_rule_if_closed("ada", :editor, db => db.editors.put("ada", only_go)) == ""
+  expect broken_rule_if_closed("max", :manager, db => db.books.put("book", canceled)) == ""
+}
+
 test "nobody is planned for more hours than they have" {
   rule = "nobody is planned for more hours than they have"
   expect broken_rule("ada", :editor, db => db.day_hours.put(("ada", march(2)), 4)) == ""
