@@ -25,6 +25,6 @@ export mutation save_profile(
   typed = change.over(access.own_profile(db, user))
   saved = Profile { ..typed, specialties: specialties.distinct(typed.specialties) }
   db.editors.put(user.id, state.Editor { profile: saved })
-  shortfall.replan_or_warn(edit db, now, accepted_warning)
+  shortfall.replan_or_warn(edit db, now, accepted_warning, own_hours_of: user.id)
   saved
 }

@@ -44,7 +44,7 @@ export mutation add(user: User, edit db: State, now: Now, request: Request) -> T
   wanted = requests.checked_book(request, user.id, [], today)
   prove identical(wanted, Book { request, manager_id: user.id })
 
-  accept(edit db, now, today, id, wanted)
+  accept(edit db, now, id, wanted)
   id
 }
 
@@ -55,7 +55,7 @@ spec fn would_fit(db: State, now: Moment, request: Request, manager_id: Text) ->
     and request.freelance_hours <= request.hours
     and Demand {
       db,
-      first_open: today,
+      first_open: db.calendar.first_open(now),
       proposal: (db.next_book_id(), Book { request, manager_id }),
     }.can_be_met()
 }
@@ -69,9 +69,9 @@ export mutation change(
 ) -> Request {
   today = db.calendar.today(now)
   saved = access.book_to_change(db, user, id)
-  changed =
-    requests.checked_change(saved, request.over(saved.request), db.worked_shifts(id, today), today)
-  accept(edit db, now, today, id, changed)
+  worked = db.worked_shifts(id, db.calendar.first_open(now))
+  changed = requests.checked_change(saved, request.over(saved.request), worked, today)
+  accept(edit db, now, id, changed)
   changed.request
 }
 
@@ -84,12 +84,17 @@ export mutation cancel(user: User, edit db: State, now: Now, id: Text, seen: See
   }
 
   db.books.put(id, Book { ..saved, is_canceled: true })
-  planner.save(edit db, now, today, planner.plan(db, today))
+  planner.save(edit db, now, planner.plan(db, db.calendar.first_open(now)))
 }
 
 // A new book has no shortage so far, so it's only accepted whole.
-fn accept(edit db: State, now: Moment, today: Date, id: Text, wanted: Book) {
-  spec asked = Demand { db: old db, first_open: today, proposal: (id, wanted) }
+fn accept(edit db: State, now: Moment, id: Text, wanted: Book) {
+  spec asked = Demand {
+    db: old db,
+    first_open: (old db).calendar.first_open(now),
+    proposal: (id, wanted),
+  }
+
   claim if asked.can_be_met() { succeeds }
   claim if fails refusal {
     any hours: Int {
@@ -97,12 +102,12 @@ fn accept(edit db: State, now: Moment, today: Date, id: Text, wanted: Book) {
     }
   }
 
-  plan = planner.plan_with(db, today, id, wanted)
+  plan = planner.plan_with(db, db.calendar.first_open(now), id, wanted)
   shortage_so_far: Size = db.shortage_of(id)
   if plan.shortage_of(id) > shortage_so_far { fail wont_fit(wanted, plan.shortage_of(id)) }
 
   db.books.put(id, wanted)
-  planner.save(edit db, now, today, plan)
+  planner.save(edit db, now, plan)
 }
 
 fn wont_fit(wanted: Book, shortage: Int) -> calls.CallError {

@@ -1,21 +1,25 @@
 // From 10:00, today's plan is closed. Ada and Ben have Rust, and 6 hours from Monday to Friday.
 import calls { Edit, Seen }
+import tasks
+import test_tabs { css }
 import server/scenarios
 import server/scenarios { TestClient, wait }
 import ./account { signed_in }
 import ./allocation { march }
 import ./book { Request, request }
 import ./bookings { change_refusal, refusal, short_by }
-import ./cast { editor, manager }
+import ./cast { editor, manager, weekdays }
 import ./days { DayEntry }
 import ./main { play }
 import ./people { id_of }
 import ./progress { Tally }
 import ./catalog
+import ./catalog { column }
 import ./profile
 import ./quotes
 import ./plans
 import ./outlook
+import ./availability
 
 with scenarios
 
@@ -137,5 +141,79 @@ test "an editor who is disabled in the evening keeps that day's work" {
     admin.send(Server.people.set_disabled(ada_id, true, four_short))
     wait_until(2, 9h)
     expect standing(admin, id) == "Short: 6 worked, 0 planned, 4 short"
+  })
+}
+
+test "a shorter day costs the latest booking first, and its editor keeps the book" {
+  play(() => {
+    (ada, mia) = (editor("ada", ["Rust"], 6), manager("mia"))
+    (first, second) =
+      (book(mia, request("A", "Rust", 4, 1, 2)), book(mia, request("B", "Rust", 2, 1, 2)))
+    _ = editor("ben", ["Rust"], 8)
+    wait_until(1, 11h)
+    if each(false, true) {
+      expect set_hours(ada, 1, 3) == ""
+    } else {
+      usual = weekdays(["Rust"], 6)
+      shorter = profile.Profile { ..usual, usual_week: [3, 6, 6, 6, 6, 0, 0] }
+      _ = ada.send(Server.availability.save_profile(Edit.of(usual, shorter)))
+    }
+
+    expect schedule(mia, first) == ["ada 3 h on 1", "ada 1 h on 2"]
+    expect schedule(mia, second) == ["ada 2 h on 2"]
+  })
+}
+
+test "a book that's due today can be changed, and its quote shows today's hours as planned" {
+  play(() => {
+    (_, mia, was) =
+      (editor("ada", ["Rust", "Go"], 6), manager("mia"), request("A", "Rust", 4, 1, 1))
+    id = book(mia, was)
+    wait_until(1, 17h)
+    longer = Request { ..was, hours: 5 }
+    quote = mia.send(Server.quotes.quote(id, longer))
+    expect quote.tally == Tally { worked: 0, planned: 4, freelance: 0, short: 1 }
+    expect quote.editors.map(it => "{it.name} {it.hours}") == ["ada 4"]
+    expect change_refusal(mia, id, was, Request { ..was, specialty: "Go" })
+      == "The specialty can't change once work has begun."
+    expect change_refusal(mia, id, was, Request { ..longer, freelance_hours: 1 }) == ""
+    expect refusal(mia, Request { ..request("B", "Rust", 2, 1, 1), freelance_hours: 2 }) == ""
+  })
+}
+
+test "if an editor goes home as their book is canceled and others book, today only shrinks" {
+  play(() => {
+    (ada, mia, was) = (editor("ada", ["Rust"], 6), manager("mia"), request("A", "Rust", 5, 1, 2))
+    (id, max) = (book(mia, was), manager("max"))
+    wait_until(1, 11h)
+    simulate(only: [], () => {
+      statuses = tasks.map_index(3, i => match i {
+        0 => ada.post_call(
+          Server.days.set(march(1), Edit.of(DayEntry { hours: 6 }, DayEntry { hours: 2 }))
+        ).status()
+        1 => mia.post_call(Server.bookings.cancel(id, Seen.of(was))).status()
+        else => max.post_call(Server.bookings.add(request("B", "Rust", 3, 1, 2))).status()
+      })
+
+      expect statuses == [200, 200, 200]
+    })
+
+    expect schedule(mia, id) == ["ada 2 h on 1"] and schedule(mia, "0000002") == ["ada 3 h on 2"]
+  })
+}
+
+test "a closed day has no free hours on any screen, and isn't shown as a day off" with test_tabs {
+  play(() => {
+    (ada, _) = (editor("ada", ["Rust"], 6), editor("ben", ["Rust"], 6))
+    expect set_hours(ada, 6, 2) == ""
+    wait_until(6, 9h + 59m)
+    (own, team) = (ada.open_tab("/plan"), ada.open_tab("/team"))
+    expect own.is_visible("0 hours on books, 2 still free") and column(team, 7)[0] == "2 h free"
+
+    wait_until(6, 10h + 15s)
+    expect own.is_visible("0 hours on books, 0 still free")
+    expect own.texts(css(".week [aria-current] .blocks")) == ["No books"]
+    expect team.texts(css(".board thead th"))[6] == "Today"
+      and column(team, 7)[..2] == ["No books", "Off"]
   })
 }

@@ -56,7 +56,7 @@ export mutation set(
   dates =
     chosen.filter(date => date == first_day or entry.hours == 0 or usual.usual_hours(date) > 0)
   write_days(edit db, user.id, dates, entry)
-  shortfall.replan_or_warn(edit db, now, accepted_warning)
+  shortfall.replan_or_warn(edit db, now, accepted_warning, own_hours_of: user.id)
   entry
 }
 
@@ -71,7 +71,7 @@ export mutation reset(
 ) {
   access.permit(user, :keep_hours)
   write_days(edit db, user.id, checked_days(first_day, last_day, db.calendar.today(now)), none)
-  shortfall.replan_or_warn(edit db, now, accepted_warning)
+  shortfall.replan_or_warn(edit db, now, accepted_warning, own_hours_of: user.id)
 }
 
 // With no entry, the days go back to the usual week.

@@ -32,7 +32,8 @@ pub spec fn hours_of_editor(shifts: [Shift], editor_id: Text, day: Date) -> Int 
 pub spec fn has_hours_for(db: State, first_open: Date, shifts: [Shift]) -> Bool {
   every editor_id: Text {
     every day: Date {
-      day < first_open or hours_of_editor(shifts, editor_id, day) <= hours_available(db, editor_id, day)
+      day < first_open
+        or hours_of_editor(shifts, editor_id, day) <= hours_available(db, editor_id, day)
     }
   }
 }

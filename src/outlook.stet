@@ -19,10 +19,11 @@ const weeks_shown = 8
 
 export query from_week(user: User, db: State, now: Now, week: Date?) -> Outlook {
   (roster, today) = (access.roster(db, user), db.calendar.today(now))
+  first_open = db.calendar.first_open(now)
   first = calendar.day_to_show(week, today).monday()
   mondays = List.filled_by(weeks_shown, i => add_days(first, 7 * i))
   free_by_week =
-    mondays.map(monday => free_hours(db, roster, week_of(monday).filter(day => today <= day)))
+    mondays.map(monday => free_hours(db, roster, week_of(monday).filter(day => first_open <= day)))
   rows = access.team_specialties(db, user).map(name => {
     qualified = roster.filter(id => specialties.includes(db.profile_of(id).specialties, name))
     free = free_by_week.map(by_editor => qualified.sum(id => by_editor.get(id) else 0))

@@ -19,9 +19,10 @@ pub data Plan { shifts: List<Shift>, shortages: Map<Text, Int> }
 
 pub fn Plan.shortage_of(self, book_id: Str) -> Int { @shortages.get(book_id) else 0 }
 
-// The best plan for the books as they're saved.
-pub fn plan(db: State, first_open: Date) -> Plan {
-  plan_books(db, first_open, none, db.shifts_from(first_open))
+// The best plan for the books as they're saved. `former` has any shifts that were just taken off a
+// closed day, whose editors still come first for their books.
+pub fn plan(db: State, first_open: Date, former: [Shift] = []) -> Plan {
+  plan_books(db, first_open, none, db.shifts_from(first_open), former)
 }
 
 // The best plan if this book were saved under `id`.
@@ -32,7 +33,7 @@ pub fn plan_with(db: State, first_open: Date, id: Text, wanted: Book) -> Plan {
   claim asked.is_shortage(id, result.shortage_of(id))
 
   current = db.shifts_from(first_open)
-  found = plan_books(db, first_open, (id, wanted), current)
+  found = plan_books(db, first_open, (id, wanted), current, [])
   if not others_keep_their_hours(id, current, found.shifts) {
     panic("the plan takes another book's hours")
   }
@@ -73,7 +74,7 @@ fn hours_by_book(shifts: [Shift]) -> Map<Text, Int> {
 pub fn first_fit(db: State, first_open: Date, id: Str, wanted: Book, deadlines: [Date]) -> Date? {
   latest = Book { ..wanted, request: Request { ..wanted.request, deadline: try deadlines.last() } }
   books = books_to_plan(db, first_open, (Text(id), latest))
-  var problem = problem_for(db, first_open, books)
+  var problem = problem_for(db, first_open, books, [])
   current = as_shares(db.shifts_from(first_open), books.keys(), problem.slots)
   too_early = deadlines.partition_point(deadline => {
     problem.jobs[0].last_day = deadline
@@ -102,11 +103,12 @@ fn books_to_plan(db: State, first_open: Date, proposal: (Text, Book)?) -> Map<Te
   books
 }
 
-pub fn save(edit db: State, now: Moment, first_open: Date, new_plan: Plan) {
-  proved require every shift in new_plan.shifts { first_open <= shift.day }
-  proved require has_hours_for(db, first_open, new_plan.shifts)
-  claim office.nobody_is_overbooked(db, first_open)
+pub fn save(edit db: State, now: Moment, new_plan: Plan) {
+  proved require every shift in new_plan.shifts { db.calendar.first_open(now) <= shift.day }
+  proved require has_hours_for(db, db.calendar.first_open(now), new_plan.shifts)
+  claim office.nobody_is_overbooked(db, (old db).calendar.first_open(now))
 
+  first_open = db.calendar.first_open(now)
   db.calendar = db.calendar.recording(now)
   write_shifts(edit db, first_open, new_plan.shifts)
   prove every editor_id: Text {
@@ -168,7 +170,13 @@ fn write_shifts(edit db: State, first_open: Date, shifts: [Shift]) {
   }
 }
 
-fn plan_books(db: State, first_open: Date, proposal: (Text, Book)?, current: [Shift]) -> Plan {
+fn plan_books(
+  db: State,
+  first_open: Date,
+  proposal: (Text, Book)?,
+  current: [Shift],
+  former: [Shift],
+) -> Plan {
   spec wanted = Demand { db, first_open, proposal }
   claim wanted.allows(result.shifts) and wanted.is_best(result.shifts)
   claim every id: Text {
@@ -178,7 +186,7 @@ fn plan_books(db: State, first_open: Date, proposal: (Text, Book)?, current: [Sh
   }
 
   books = books_to_plan(db, first_open, proposal)
-  (ids, problem) = (books.keys(), problem_for(db, first_open, books))
+  (ids, problem) = (books.keys(), problem_for(db, first_open, books, former))
   prove describes(wanted, ids, problem)
 
   shares = max_flow.solve(problem, as_shares(current, ids, problem.slots))
@@ -226,7 +234,7 @@ fn shortages_after(shares: [Share], ids: [Text], jobs: [Job]) -> Map<Text, Int> 
   shortages
 }
 
-fn problem_for(db: State, first_open: Date, books: Map<Text, Book>) -> Problem {
+fn problem_for(db: State, first_open: Date, books: Map<Text, Book>, former: [Shift]) -> Problem {
   claim result.jobs.size == books.size
   claim every i, entry in books.entry_list() {
     is_job_for(db, first_open, entry.key, entry.value, result.jobs[i])
@@ -235,20 +243,21 @@ fn problem_for(db: State, first_open: Date, books: Map<Text, Book>) -> Problem {
   claim are_distinct(result.slots) and misses_no_day(db, first_open, result)
   claim every slot in result.slots { first_open <= slot.day and is_true_of(db, slot) }
 
-  jobs = books.map((id, open_book) => job_for(db, first_open, id, open_book))
+  jobs = books.map((id, open_book) => job_for(db, first_open, id, open_book, former))
   last_day = jobs.map(job => job.last_day).max() else first_open
   Problem { jobs, slots: slots_for(db, first_open.through(last_day)) }
 }
 
-fn job_for(db: State, first_open: Date, id: Str, open_book: Book) -> Job {
+fn job_for(db: State, first_open: Date, id: Str, open_book: Book, former: [Shift]) -> Job {
   claim is_job_for(db, first_open, id, open_book, result)
 
+  had = db.shifts_of(id) + former.filter(shift => shift.book_id == id)
   Job {
     specialty: specialties.key(open_book.request.specialty),
     first_day: open_book.request.delivery,
     last_day: open_book.request.deadline,
     hours: open_book.editor_hours() - db.worked_shifts(id, first_open).sum(shift => shift.hours),
-    editor_ids: Set.of(db.shifts_of(id).map(shift => shift.editor_id)),
+    editor_ids: Set.of(had.map(shift => shift.editor_id)),
   }
 }
 

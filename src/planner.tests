@@ -9,7 +9,7 @@ fn try_to_book(edit db: State, day: Int, wanted: Request) -> Int {
   found = plan_with(db, march(day), id, new_book)
   if found.shortage_of(id) == 0 {
     db.books.put(id, new_book)
-    save(edit db, march(day).start_of_day(), march(day), found)
+    save(edit db, march(day).start_of_day(), found)
   }
 
   found.shortage_of(id)
@@ -32,7 +32,7 @@ test "the latest booking loses its hours first, and the earliest gets them back 
   for step in [(4, 0, 2), (0, 3, 3), (2, 1, 3)] {
     (hours, a_lacks, b_lacks) = step
     db.day_hours.put(("ada", march(2)), hours)
-    save(edit db, march(1).start_of_day(), march(1), plan(db, march(1)))
+    save(edit db, march(1).start_of_day(), plan(db, march(1)))
     expect db.shortage_of("a") == a_lacks and db.shortage_of("b") == b_lacks
   }
 }

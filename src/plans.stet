@@ -10,8 +10,9 @@ import ./state { Shift, State }
 
 pub data Task { key book_id: Text, title: Text, specialty: Text, deadline: Date, hours: Int }
 
-// A day that has ended has no `free` hours.
-pub data Workday { key date: Date, tasks: List<Task>, planned: Int, free: Int }
+// `hours` are those that the editor has, and none once the day has ended. A day that has closed has
+// no `free` hours.
+pub data Workday { key date: Date, tasks: List<Task>, hours: Int, planned: Int, free: Int }
 
 // `is_ready` is false until the editor has entered a specialty.
 pub data OwnWeek { today: Workday, days: List<Workday>, is_ready: Bool }
@@ -25,18 +26,18 @@ pub data TeamWeek { today: Date, dates: List<Date>, editors: List<EditorWeek> }
 // `week` is any day in the week, or none for this one.
 export query my_week(user: User, db: State, now: Now, week: Date?) -> OwnWeek {
   is_ready = not access.own_profile(db, user).specialties.is_empty()
-  today = db.calendar.today(now)
+  (today, first_open) = (db.calendar.today(now), db.calendar.first_open(now))
   dates = week_of(calendar.day_to_show(week, today))
   shifts = access.shifts(db, user, dates[0], dates[6])
   OwnWeek {
-    today: workday(db, today, access.shifts(db, user, today, today), user.id, today),
-    days: dates.map(date => workday(db, today, shifts, user.id, date)),
+    today: workday(db, today, first_open, access.shifts(db, user, today, today), user.id, today),
+    days: dates.map(date => workday(db, today, first_open, shifts, user.id, date)),
     is_ready,
   }
 }
 
 export query team_week(user: User, db: State, now: Now, week: Date?) -> TeamWeek {
-  today = db.calendar.today(now)
+  (today, first_open) = (db.calendar.today(now), db.calendar.first_open(now))
   var ids = Set.of(access.roster(db, user))
   dates = week_of(calendar.day_to_show(week, today))
   shifts = access.shifts(db, user, dates[0], dates[6])
@@ -46,7 +47,7 @@ export query team_week(user: User, db: State, now: Now, week: Date?) -> TeamWeek
 
   var editors = List<EditorWeek>()
   for id in ids {
-    days = dates.map(date => workday(db, today, shifts, id, date))
+    days = dates.map(date => workday(db, today, first_open, shifts, id, date))
     specialties = db.profile_of(id).specialties.join(", ")
     editors.push(EditorWeek {
       id,
@@ -60,15 +61,23 @@ export query team_week(user: User, db: State, now: Now, week: Date?) -> TeamWeek
   TeamWeek { today, dates, editors }
 }
 
-fn workday(db: State, today: Date, shifts: [Shift], editor_id: Str, date: Date) -> Workday {
+fn workday(
+  db: State,
+  today: Date,
+  first_open: Date,
+  shifts: [Shift],
+  editor_id: Str,
+  date: Date,
+) -> Workday {
   own = shifts.filter(shift => shift.editor_id == editor_id and shift.day == date)
   planned = own.sum(shift => shift.hours)
-  is_open = today <= date and db.roster.has(editor_id)
+  hours = if today <= date and db.roster.has(editor_id) { db.hours_on(editor_id, date) } else { 0 }
   Workday {
     date,
     tasks: own.map(shift => task_for(db, shift)).sorted_by(task => task.deadline),
+    hours,
     planned,
-    free: if is_open { db.hours_on(editor_id, date) - planned } else { 0 },
+    free: if first_open <= date { hours - planned } else { 0 },
   }
 }
 

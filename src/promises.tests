@@ -36,7 +36,7 @@ fn book_whole(edit db: State, day: Int, booking: Booking) {
   wanted.request.freelance_hours = shortage
   plan = planner.plan_with(db, today, id, wanted)
   db.books.put(id, wanted)
-  planner.save(edit db, today.start_of_day(), today, plan)
+  planner.save(edit db, today.start_of_day(), plan)
   expect db.shortage_of(id) == 0
 }
 
@@ -52,7 +52,7 @@ test "whatever happens, the plan keeps the rules and each shortage is exact" (st
       :next_day => day += 1
       :set_hours(ahead, hours) => {
         db.day_hours.put(("ada", march(day + ahead)), hours)
-        planner.save(edit db, march(day).start_of_day(), march(day), planner.plan(db, march(day)))
+        planner.save(edit db, march(day).start_of_day(), planner.plan(db, march(day)))
       }
     }
 

@@ -32,35 +32,36 @@ export query quote(user: User, db: State, now: Now, id: Text?, request: Request)
   claim if succeeds {
     any asked: Book {
       asked.request == request
-        and Demand { db, first_open: db.calendar.today(now), proposal: (id else "", asked) }.is_shortage(
-          id else "",
-          result.tally.short,
-        )
+        and Demand {
+          db,
+          first_open: db.calendar.first_open(now),
+          proposal: (id else "", asked),
+        }.is_shortage(id else "", result.tally.short)
     }
   }
 
   access.permit(user, :book_hours)
-  (book_id, today) = (id else "", db.calendar.today(now))
-  worked = db.worked_shifts(book_id, today)
+  (book_id, today, first_open) = (id else "", db.calendar.today(now), db.calendar.first_open(now))
+  worked = db.worked_shifts(book_id, first_open)
   wanted = if id is none {
     requests.checked_book(request, user.id, worked, today)
   } else {
     requests.checked_change(access.book_to_change(db, user, book_id), request, worked, today)
   }
 
-  plan = planner.plan_with(db, today, book_id, wanted)
+  plan = planner.plan_with(db, first_open, book_id, wanted)
   planned = plan.shifts.filter(shift => shift.book_id == book_id)
   tally = progress.tally(wanted, worked + planned, today)
   prove planned.sum(shift => shift.hours) == office.hours_of_book(plan.shifts, book_id)
   prove tally.worked + tally.planned
-    == office.hours_worked(db, today, book_id) + office.hours_of_book(plan.shifts, book_id)
+    == office.hours_worked(db, first_open, book_id) + office.hours_of_book(plan.shifts, book_id)
   prove tally.short == plan.shortage_of(book_id)
   Quote {
     tally,
-    editors: hours_by_editor(db, planned),
+    editors: hours_by_editor(db, worked.filter(shift => shift.day == today) + planned),
     moved: moved_hours(db, plan, book_id),
     fitting_deadline: if tally.short > 0 {
-      fitting_deadline(db, today, book_id, wanted)
+      fitting_deadline(db, today, first_open, book_id, wanted)
     } else {
       none
     },
@@ -83,8 +84,8 @@ fn moved_hours(db: State, plan: Plan, book_id: Str) -> List<NamedHours> {
   totals.map((id, hours) => NamedHours { id, name: db.planned_book(id).request.title, hours })
 }
 
-fn fitting_deadline(db: State, today: Date, id: Str, wanted: Book) -> Date? {
+fn fitting_deadline(db: State, today: Date, first_open: Date, id: Str, wanted: Book) -> Date? {
   deadline = wanted.request.deadline
   last = min(add_days(deadline, max_days_late), add_days(today, max_days_ahead))
-  planner.first_fit(db, today, id, wanted, add_days(deadline, 1).through(last))
+  planner.first_fit(db, first_open, id, wanted, add_days(deadline, 1).through(last))
 }

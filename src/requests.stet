@@ -7,7 +7,8 @@ import ./calendar
 import ./specialties
 import ./state { Shift }
 
-// `worked` is the work that has been done on the book, if it's one that is being changed.
+// `worked` is the work that has been done on the book, if it's one that is being changed. That
+// includes today's, once today's plan has closed.
 pub fn checked_book(request: Request, manager_id: Str, worked: [Shift], today: Date) -> Book {
   calendar.check_plannable(request.deadline, today, field: "deadline")
   if request.deadline < request.delivery {

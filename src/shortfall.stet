@@ -2,25 +2,34 @@
 // break a promise, but only once whoever makes it has been told what it costs.
 import calls
 import ../share/planning { hours_text, shortfall_code }
+import ./closed_day
 import ./planner
 import ./state { State }
 
 // Fails with a warning if a book would be left shorter than it is, unless `accepted` is that very
 // warning. So if the cost changes while the person reads it, they're asked again.
-pub fn replan_or_warn(edit db: State, now: Moment, accepted: Text?) {
+// `own_hours_of` is the editor who has changed their own hours, if that's what happened.
+pub fn replan_or_warn(edit db: State, now: Moment, accepted: Text?, own_hours_of: Text? = none) {
   today = db.calendar.today(now)
-  plan = planner.plan(db, today)
+  books = db.open_books(today).map((id, book) => (id, book.request.title, db.shortage_of(id)))
+  former = if own_hours_of is some(editor_id) and db.calendar.is_closed(now) {
+    closed_day.trim(edit db, editor_id, today)
+  } else {
+    []
+  }
+
+  planner.save(edit db, now, planner.plan(db, db.calendar.first_open(now), former))
+
+  // This reads the new rows, since the plan leaves out a book that's due on a closed day.
   var losses = List<Text>()
-  for id, book in db.open_books(today) {
-    if plan.shortage_of(id) > db.shortage_of(id) {
-      losses.push("“{book.request.title}” {hours_text(plan.shortage_of(id))} short")
-    }
+  for book in books {
+    (id, title, was_short) = book
+    shortage = db.shortage_of(id)
+    if shortage > was_short { losses.push("“{title}” {hours_text(shortage)} short") }
   }
 
   warning: Text = "This would leave {losses.join(" and ")}, even after moving other work."
   if not losses.is_empty() and accepted != warning {
     fail calls.invalid(warning).with_code(shortfall_code)
   }
-
-  planner.save(edit db, now, today, plan)
 }

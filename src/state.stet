@@ -287,26 +287,26 @@ pub fn State.shifts_of(self, book_id: Str) -> List<Shift> {
   @shifts.all_with_key(it => it.book, book_id).to_list().map(((key, hours)) => shift_at(key, hours))
 }
 
-pub fn State.worked_shifts(self, book_id: Str, today: Date) -> List<Shift> {
-  claim result.sum(shift => shift.hours) == office.hours_worked(self, today, book_id)
+pub fn State.worked_shifts(self, book_id: Str, first_open: Date) -> List<Shift> {
+  claim result.sum(shift => shift.hours) == office.hours_worked(self, first_open, book_id)
 
   own = @shifts_of(book_id)
   proof {
     saved = office.saved_shifts(self)
-    office.part_is_no_more(own, saved, it => if it.book_id == book_id and it.day < today {
+    office.part_is_no_more(own, saved, it => if it.book_id == book_id and it.day < first_open {
       it.hours
     } else {
       0
     })
 
-    office.part_is_no_more(saved, own, it => if it.book_id == book_id and it.day < today {
+    office.part_is_no_more(saved, own, it => if it.book_id == book_id and it.day < first_open {
       it.hours
     } else {
       0
     })
   }
 
-  own.filter(shift => shift.day < today)
+  own.filter(shift => shift.day < first_open)
 }
 
 fn shift_at(key: ShiftKey, hours: DayHours) -> Shift {

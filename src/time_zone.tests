@@ -29,6 +29,23 @@ test "today's hours are gone once it's tomorrow in the zone that an admin chose"
   })
 }
 
+test "neither a new zone nor a clock that's set back reopens a closed day" {
+  play(() => {
+    (_, admin) = (editor("ada", ["Rust"], 6), signed_in("admin"))
+    wait(90m)
+    if each(false, true) {
+      _ = admin.send(Server.time_zone.choose(zone_change("UTC", "America/Denver")))
+    } else {
+      expect refusal(admin, request("A", "Rust", 1, 2, 2)) == ""
+      move_clock(-1h)
+    }
+
+    kill()
+    start([])
+    expect refusal(admin, request("B", "Rust", 2, 1, 1)) == short_by("2 hours")
+  })
+}
+
 test "only an admin chooses the zone, and it has to exist" {
   play(() => {
     expect manager("mia").send(Server.time_zone.choose(zone_change("UTC", "Asia/Tokyo"))) fails e

@@ -34,7 +34,7 @@ view TeamScreen(week: Date? = none) at "/team" in Shell {
 fn columns_for(team: TeamWeek) -> List<data_table.Column> {
   var columns: List<data_table.Column> = [data_table.column("name", "Editor", cell_class: "wrap")]
   for i, date in team.dates {
-    if i >= 5 and team.editors.all(editor => editor.days[i].planned + editor.days[i].free == 0) {
+    if i >= 5 and team.editors.all(editor => editor.days[i].planned + editor.days[i].hours == 0) {
       continue
     }
 

@@ -10,7 +10,7 @@ pub view WorkdayBlocks(day: Workday, today: Date) {
     <span class="free" style.flex-grow={day.free}>"{day.free} h free"</span>
   } else if day.planned == 0 {
     <span class="muted">
-      if day.date < today { "No books" } else { "Off" }
+      if day.date < today or day.hours > 0 { "No books" } else { "Off" }
     </span>
   }
 }
