@@ -23,6 +23,7 @@ test "each route keeps users apart" with scenarios {
     :shared("/_calls/account/join"),
     :shared("/_calls/reset/*"),
     :shared("/_calls/availability/known_specialties"),
+    :shared("/_calls/bookings/closed_day"),
     :shared("/_calls/catalog/*"),
     :shared("/_calls/outlook/from_week"),
     :shared("/_calls/plans/team_week"),

@@ -19,6 +19,12 @@ export query suggested_delivery(user: User, db: State, now: Now) -> Date {
   add_days(db.calendar.today(now), 1)
 }
 
+// Today, once its plan has closed.
+export query closed_day(user: User, db: State, now: Now) -> Date? {
+  access.permit(user, :book_hours)
+  if db.calendar.is_closed(now) { db.calendar.today(now) } else { none }
+}
+
 export query to_change(user: User, db: State, id: Text) -> Request {
   access.book_to_change(db, user, id).request
 }

@@ -26,6 +26,7 @@ pub data BookDetails {
   schedule: List<ScheduleRow>,
   may_change: Bool,
   may_cancel: Bool,
+  is_today_closed: Bool,
 }
 
 export query list(user: User, db: State, now: Now, shelf: Shelf) -> List<ListedBook> {
@@ -60,6 +61,7 @@ export query details(user: User, db: State, now: Now, id: Text) -> BookDetails {
     }),
     may_change,
     may_cancel: may_change and today <= saved.request.deadline,
+    is_today_closed: db.calendar.is_closed(now),
   }
 }
 

@@ -217,3 +217,43 @@ test "a closed day has no free hours on any screen, and isn't shown as a day off
       and column(team, 7)[..2] == ["No books", "Off"]
   })
 }
+
+test "a booking's form says that today is closed, if it's delivered by today" with test_tabs {
+  play(() => {
+    (_, mia) = (editor("ada", ["Rust"], 6), manager("mia"))
+    id = book(mia, request("A", "Rust", 4, 1, 2))
+    wait_until(1, 9h + 59m)
+    tab = mia.open_tab(each("/books/new", "/books/{id}/change"))
+    tab.type("Delivery", "2027-03-01")
+    expect not tab.has_text(css("form"), "Today's plan is closed")
+
+    wait_until(1, 10h + 15s)
+    for day in 0..=2 {
+      tab.type("Delivery", "{march(day)}")
+      expect tab.has_text(css("form"), "Today's plan is closed") == (day <= 1)
+    }
+  })
+}
+
+test "the dialogs for today's hours and for canceling say when today is closed" with test_tabs {
+  play(() => {
+    (ada, mia, is_closed) = (editor("ada", ["Rust"], 6), manager("mia"), each(false, true))
+    id = book(mia, request("A", "Rust", 10, 1, 2))
+    if is_closed { wait_until(1, 10h) }
+
+    hours = ada.open_tab("/hours")
+    for day in 1..=2 {
+      hours.click(css("[data-date='{march(day)}']"))
+      expect hours.has_text(css("dialog"), "Raising them again puts nothing back.")
+        == (is_closed and day == 1)
+      hours.click("Cancel")
+    }
+
+    details = mia.open_tab("/books/{id}")
+    details.click("Cancel booking")
+    expect details.has_text(
+      css("dialog"),
+      if is_closed { "from tomorrow on" } else { "from today on" },
+    )
+  })
+}

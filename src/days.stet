@@ -12,8 +12,9 @@ import ./state { State }
 
 pub data DayEntry { hours: DayHours, note: Note = "" }
 
-// `is_set` is false for a day that follows the usual week.
-pub data OwnDay { key date: Date, entry: DayEntry, is_set: Bool, planned: Int }
+// `is_set` is false for a day that follows the usual week. `is_closed` is true for today once its
+// plan has closed.
+pub data OwnDay { key date: Date, entry: DayEntry, is_set: Bool, is_closed: Bool, planned: Int }
 
 // `days` has whole weeks, so it may begin before `first` and end in the next month.
 pub data OwnMonth { today: Date, first: Date, days: List<OwnDay> }
@@ -28,6 +29,7 @@ export query my_month(user: User, db: State, now: Now, month: Date?) -> OwnMonth
     date,
     entry: own_entry(db, user, date),
     is_set: db.day_hours.has((user.id, date)),
+    is_closed: date == today and db.calendar.is_closed(now),
     planned: shifts.filter(shift => shift.day == date).sum(shift => shift.hours),
   })
 

@@ -18,6 +18,7 @@ test "today's hours are gone once it's tomorrow in the zone that an admin chose"
     wait(8h)
     tab = admin.open_tab("/people")
     expect tab.has_text(css("section"), "ends today, and that can't be undone")
+    expect tab.has_text(css("section"), "10:00 or later closes today's plan, which can't be undone")
     tab.type("Time zone", "tokyo")
     tab.click(css("[role=option]", text: "Asia/Tokyo"))
     tab.click("Set time zone")

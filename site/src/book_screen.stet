@@ -26,7 +26,9 @@ view BookScreen(id: Text) at "/books/{id}" in Shell {
         " {@request.specialty} · {locale.date(@request.delivery)} to {locale.date(@request.deadline)} · Booked by {@shown.manager}"
       </p>
     </hgroup>
-    if @details.may_cancel { <CancelButton id={id} request={@request}/> }
+    if @details.may_cancel {
+      <CancelButton id={id} request={@request} is_today_closed={@details.is_today_closed}/>
+    }
     if @details.may_change {
       <a class="button" href="/books/{id}/change">"Change booking"</a>
     }
@@ -45,15 +47,16 @@ view BookScreen(id: Text) at "/books/{id}" in Shell {
   </section>
 }
 
-view CancelButton(id: Str, request: Request) {
+view CancelButton(id: Str, request: Request, is_today_closed: Bool) {
   live decision = calls.deciding_on(request)
+  live first_freed = if is_today_closed { "tomorrow" } else { "today" }
 
   <button
     class="ghost"
     on.click={
       is_sure = await dialog.confirm(
         "Cancel the booking for “{request.title}”?",
-        detail: "Its hours from today on are freed for other books. This can't be undone.",
+        detail: "Its hours from {@first_freed} on are freed for other books. This can't be undone.",
         accept: "Free its hours",
         decline: "Keep it",
         is_destructive: true,

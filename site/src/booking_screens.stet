@@ -1,6 +1,7 @@
 // Booking hours for a new book, and changing a booking. Each form has a quote beside it.
 import editing { Draft }
 import router
+import time { Date }
 import widgets/combobox
 import ../../src/availability
 import ../../src/book { Request }
@@ -13,6 +14,7 @@ import ./quote_panel { QuotePanel }
 view NewBookingScreen() at "/books/new" in Shell {
   live start = await Server.bookings.suggested_delivery()
   live known = await Server.availability.known_specialties()
+  live closed_day = await Server.bookings.closed_day()
   var draft = Draft<Request>.blank().preset((edit new) => new.delivery.set(@start))
 
   <title>"Book hours"</title>
@@ -33,7 +35,7 @@ view NewBookingScreen() at "/books/new" in Shell {
         router.push("/books/{id}")
       }
     >
-      <RequestFields request={edit @draft} known={@known}/>
+      <RequestFields request={edit @draft} known={@known} closed_day={@closed_day}/>
       <footer>
         <button type="button" on.click={router.push("/books")}>"Cancel"</button>
         <button class="primary">"Book these hours"</button>
@@ -46,6 +48,7 @@ view NewBookingScreen() at "/books/new" in Shell {
 view ChangeBookingScreen(id: Text) at "/books/{id}/change" in Shell {
   live saved = await Server.bookings.to_change(id)
   live known = await Server.availability.known_specialties()
+  live closed_day = await Server.bookings.closed_day()
   var draft = Draft.of(@saved)
 
   <title>"Change booking"</title>
@@ -60,7 +63,7 @@ view ChangeBookingScreen(id: Text) at "/books/{id}/change" in Shell {
         router.push("/books/{id}")
       }
     >
-      <RequestFields request={edit @draft} known={@known}/>
+      <RequestFields request={edit @draft} known={@known} closed_day={@closed_day}/>
       <footer>
         <button type="button" on.click={router.push("/books/{id}")}>"Cancel"</button>
         <button class="primary">"Save changes"</button>
@@ -70,7 +73,7 @@ view ChangeBookingScreen(id: Text) at "/books/{id}/change" in Shell {
   </div>
 }
 
-view RequestFields(edit request: Draft<Request>, known: [Text]) {
+view RequestFields(edit request: Draft<Request>, known: [Text], closed_day: Date?) {
   <Field label="Title" value={edit @request.title} required autofocus/>
   <SpecialtyField specialty={edit @request.specialty} known={known}/>
   <div class="pair">
@@ -87,6 +90,13 @@ view RequestFields(edit request: Draft<Request>, known: [Text]) {
     <Field label="Deadline" type="date" value={edit @request.deadline} required/>
   </div>
   <small class="muted">"Work can be planned on both of those days."</small>
+  if closed_day is some(today)
+      and @request.delivery.value() is some(delivery)
+      and delivery <= today {
+    <p class="alert" role="status">
+      "Today's plan is closed, so no work can be added to it or taken off it."
+    </p>
+  }
 }
 
 view SpecialtyField(edit specialty: Draft<Specialty>, known: [Text]) {

@@ -37,6 +37,11 @@ pub view DayDialog(day: OwnDay, on.close) {
           </p>
         }
       </hgroup>
+      if day.is_closed {
+        <p class="alert">
+          "Today's plan is closed. If you lower your hours, the work that no longer fits comes off today. Raising them again puts nothing back."
+        </p>
+      }
       <div class="pair">
         <Field label="Hours" inputmode="numeric" value={edit @draft.hours} required autofocus/>
         <Field

@@ -2,6 +2,7 @@ import editing { Draft }
 import locale
 import text_search
 import widgets/combobox
+import ../../share/planning { closing_hour }
 import ../../src/time_zone { ZoneSetting }
 
 pub view TimeZoneForm(setting: ZoneSetting, zones: [Text]) {
@@ -14,7 +15,7 @@ pub view TimeZoneForm(setting: ZoneSetting, zones: [Text]) {
     <hgroup>
       <h2>"The office's time zone"</h2>
       <p>
-        "A day's plan counts as worked at midnight. It's {locale.date(setting.today, :full)} in {as_option(setting.zone).label}."
+        "A day's plan closes at {closing_hour}:00, and counts as worked at midnight. It's {locale.date(setting.today, :full)} in {as_option(setting.zone).label}."
       </p>
     </hgroup>
     <form
@@ -36,6 +37,7 @@ pub view TimeZoneForm(setting: ZoneSetting, zones: [Text]) {
     </form>
     <small class="muted">
       "Choosing a zone where it's already tomorrow ends today, and that can't be undone."
+      " One where it's {closing_hour}:00 or later closes today's plan, which can't be undone either."
     </small>
   </section>
 }
