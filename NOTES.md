@@ -1,13 +1,6 @@
 # Notes
 
 ## Open questions about the spec
-- **Does today count?** We say yes, all of it, until midnight in the office's time zone, and the booking form suggests tomorrow as the delivery day. But late in the day that gives wrong answers, with no warning. Should today's plan be closed at some hour? The price is that a book which only fits by using today would then be refused.
-  - If an editor takes tomorrow off at 23:50, their work can move to someone's unused hours today. Ten minutes later it counts as worked, and the book can show as done.
-  - A booking in the evening can be given hours that an editor has already spent on another book, and canceling a booking erases the work done on it that day.
-- **May an editor take back hours that a book was promised?** We say yes, since people fall ill. The work is moved if it can be. If it can't, the editor is told which books would fall short and by how much, and has to confirm. Those books then show how many hours a freelancer has to supply.
-- **Is a new book accepted while another is short?** No allocation satisfies every booking then, so the spec doesn't say. We accept it if all of its hours can be placed without taking any from another book.
-- **Was planned work really done?** There are no timesheets. Hours that were planned for a day count as worked once that day has ended.
-- **What if the server's clock runs ahead?** We can't tell that from time passing. If someone saves a booking, their hours or the time zone meanwhile, the days that it skipped count as worked, and once it's put right the office stays on that later day until the clock catches up. Nobody can undo that in the app, so a clock that was a year ahead marks that year's books done, and refuses every deadline within it. Choosing a time zone where it's already tomorrow ends today in the same way. Should an admin be able to undo these?
 - **Should a run of days skip those that an editor doesn't usually work?** We say yes, so that two weeks of half days put nobody to work on the weekend. But an editor with no usual week then gets only the run's first day, and a Saturday that they had set keeps its hours. The alternative is to let them tick the weekdays.
 
 ## Rules that always hold
@@ -20,27 +13,34 @@
 - Only an editor can read the notes on their own days.
 
 ### The plan
-- A book is accepted whenever some allocation of whole hours satisfies every booking.
-- A reported shortage is exactly what can't be placed. With that many freelance hours the book fits, and with one fewer it doesn't.
+- From 10:00 in the office's time zone, today's plan is closed. It then gains no work, and loses only what no longer fits an editor's own lowered hours.
+- With a closed day kept as it stands, a book is accepted whenever some allocation of whole hours satisfies every booking.
+- A reported shortage is exactly what can't be placed on the open days. With that many freelance hours the book fits, and with one fewer it doesn't.
 - A book is only accepted with all of its hours, and no booking leaves any book shorter than it was.
 - Nobody is planned for more hours than they have that day. So two managers who book at once never get the same hours.
-- A book is only worked on from its delivery day through its deadline, by editors who have its specialty.
+- A book is only worked on from its delivery day through its deadline, by editors who have its specialty. A closed day keeps its work even if the editor drops the specialty or leaves, or the booking is canceled.
 - No book is given more hours than it asked for.
 - The plan for a day before the office's day never changes.
-- The office's day never goes back before the one on which the plan or the time zone was last saved, whether the zone is changed or the server's clock is set back.
+- The office's day never goes back before the one on which the plan or the time zone was last saved, whether the zone is changed or the server's clock is set back. Nor does a day reopen that had closed by then.
 - A booking stays on record. Once it's canceled, it can't be changed or reopened.
 
 ## Other rules that a user would notice
+- There are no timesheets. Planned hours count as worked once their day ends.
+- A closed day is still today. Its work shows as planned until midnight, and it can still be a deadline. Its unused hours aren't free, in a quote or on any screen.
+- Nobody can undo a day's end or closing that a wrong clock or time zone caused.
+- An editor may take back hours that a book was promised. The work is moved if it can be. If it can't, they're told which books would fall short and by how much, and have to confirm.
+- A new book is accepted while another is short, if all of its hours can be placed without taking any from another book.
 - Planned work stays where it is, unless some has to move to make room. What's then moved isn't always the least possible.
 - New work goes first to editors who have worked on the book or were planned for it, then to whoever has the most free hours before its deadline, on their earliest days.
 - When an editor takes back part of a day, the latest booking on that day loses its hours first. Only the books that lost hours can fall short.
+- An editor can lower their hours on a closed day, by the day or by their usual week. What comes off moves to later days, and raising the hours again puts nothing back. A canceled book's hours on that day come off in their turn, like any other's.
 - Hours that come free go to books that are short, earliest booking first. A booking that's being changed gets the first pick of the hours that it frees.
 - A book that's short can still be changed, if that leaves it no shorter.
-- Once work on a book has begun, its specialty is fixed, and its delivery day and hours have to cover the work that's done.
-- Canceling a booking frees its hours from today on.
+- Once work on a book has begun, its specialty is fixed, and its delivery day and hours have to cover the work that's done. That includes today's, once today's plan has closed.
+- Canceling a booking frees its hours from today on, or from tomorrow once today's plan has closed.
 - A deadline, or a day whose hours are changed, is from today to 730 days ahead. A delivery day may be in the past. A book asks for 1 to 10,000 hours.
 - An editor's usual week applies to each day that they haven't set by itself. Setting a run of days replaces their hours and notes. Unless it's time off, it skips the later ones that they don't usually work.
 - Specialties match whatever their capitals and spacing, so "dev ops" is "DevOps". An editor has up to 20.
-- An editor who is disabled or given another role is no longer planned. The admin has to confirm if that leaves a book short. What the editor had entered is kept for their return.
+- An editor who is disabled or given another role is no longer planned on any open day. The admin has to confirm if that leaves a book short. What the editor had entered is kept for their return.
 - A quote holds no hours. For a book that won't fit, it suggests the earliest deadline that would, up to 90 days later.
 - The time zone is UTC until an admin sets it.

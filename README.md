@@ -9,6 +9,11 @@ A publisher's planner that promises each book its checking hours before its dead
 
 NOTES.md has the rules, and what we decided where the spec is silent.
 
+## Limits
+
+- **Today's plan closes at 10:00,** in the office's time zone, since we can't know when in the day people work. Before 10:00 all of today counts as still to come, and after it none can be booked.
+- **Nobody can undo a day's end or closing that a wrong clock or zone caused.** If a booking, someone's hours or the time zone is saved while the clock is ahead, the office stays at that point until the clock catches up. So a clock that was a year ahead marks that year's books done, and refuses every deadline within it. Choosing a zone where it's later can close or end today in the same way.
+
 ## Starting it
 
     ADMIN_EMAIL=you@example.com ADMIN_PASSWORD=… stet run --watch    # then open http://127.0.0.1:8081
