@@ -40,6 +40,14 @@ test "a run of days skips the weekend, touches nobody else, and can be undone" {
   })
 }
 
+test "with no usual week, a run covers its first day and each later weekday" {
+  play(() => {
+    cy = editor("cy", ["Rust"], 0)
+    _ = cy.send(Server.days.set(march(2), Edit.of(hours(0), hours(4)), march(8)))
+    expect first_days(cy) == [0, 4, 4, 4, 4, 0, 0, 4]
+  })
+}
+
 test "a day off that leaves a book short is only saved once it's confirmed" {
   play(() => {
     ada = editor("ada", ["Rust"], 6)
