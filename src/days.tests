@@ -8,6 +8,8 @@ import ./bookings { refusal, short_by }
 import ./cast { editor, manager }
 import ./main { play }
 import ./people { invited }
+import ./profile { Profile }
+import ./availability
 
 with scenarios
 
@@ -45,6 +47,37 @@ test "with no usual week, a run covers its first day and each later weekday" {
     cy = editor("cy", ["Rust"], 0)
     _ = cy.send(Server.days.set(march(2), Edit.of(hours(0), hours(4)), march(8)))
     expect first_days(cy) == [0, 4, 4, 4, 4, 0, 0, 4]
+  })
+}
+
+type FirstDay = Int where 1 <= it <= 7
+type Length = Int where 0 <= it <= 9
+
+test "a run replaces just the days that it covers, whatever the usual week" (
+  runs: [(FirstDay, Length, DayHours); 6],
+) {
+  // Each usual week comes with the days, from Monday, that a run of hours should go on to.
+  (usual_week, covered): (profile.UsualWeek, Str) = each(
+    ([0, 0, 0, 0, 0, 0, 0], "xxxxx.."),
+    ([6, 0, 6, 0, 0, 0, 0], "x.x...."),
+    ([0, 0, 0, 0, 0, 0, 1], "......x"),
+  )
+  play(() => {
+    (cy, _) = invited("cy", :editor)
+    _ = cy.send(Server.availability.save_profile(Edit.of(Profile {}, Profile { usual_week })))
+    var expected = List.filled_by(21, at => hours(usual_week[at % 7]))
+    for number, run in runs {
+      (first, length, count) = run
+      entry = DayEntry { hours: count, note: "Run {number}" }
+      _ = cy.send(
+        Server.days.set(march(first), Edit.of(expected[first - 1], entry), march(first + length))
+      )
+      for day in first..=first + length {
+        if day == first or count == 0 or covered[(day - 1) % 7] == 'x' { expected[day - 1] = entry }
+      }
+
+      expect cy.send(Server.days.my_month(none)).days[..21].map(day => day.entry) == expected
+    }
   })
 }
 

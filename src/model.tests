@@ -33,6 +33,11 @@ pub fn Office.first_open(self) -> Int {
 
 pub fn Editor.usual(self, day: Int) -> Int { @week[(day - 1) % 7] }
 
+// Whether a run that gives hours goes on to this day.
+pub fn Editor.repeats_on(self, day: Int) -> Bool {
+  if @week.sum() == 0 { (day - 1) % 7 < 5 } else { @usual(day) > 0 }
+}
+
 pub fn Editor.hours(self, day: Int) -> Int {
   if @has_left { 0 } else { @set_days.get(day) else @usual(day) }
 }

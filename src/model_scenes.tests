@@ -260,7 +260,7 @@ fn Scene.set_days(edit self, who: Who, first: Int, last: Int, hours: Few?) {
 
   change = Edit.of(DayEntry { hours: editor.hours(first) }, DayEntry { hours: count })
   for day in first..=last {
-    if day == first or count == 0 or editor.usual(day) > 0 { editor.set_days[day] = count }
+    if day == first or count == 0 or editor.repeats_on(day) { editor.set_days[day] = count }
   }
 
   next.go_home_early(Int(who))
