@@ -1,7 +1,7 @@
 # Notes
 
 ## Open questions about the spec
-- **Should a run of days skip those that an editor doesn't usually work?** We say yes, so that two weeks of half days put nobody to work on the weekend. But an editor with no usual week then gets only the run's first day, and a Saturday that they had set keeps its hours. The alternative is to let them tick the weekdays.
+None.
 
 ## Rules that always hold
 ### Who may see and do what
@@ -39,7 +39,7 @@
 - Once work on a book has begun, its specialty is fixed, and its delivery day and hours have to cover the work that's done. That includes today's, once today's plan has closed.
 - Canceling a booking frees its hours from today on, or from tomorrow once today's plan has closed.
 - A deadline, or a day whose hours are changed, is from today to 730 days ahead. A delivery day may be in the past. A book asks for 1 to 10,000 hours.
-- An editor's usual week applies to each day that they haven't set by itself. Setting a run of days replaces their hours and notes. Unless it's time off, it skips the later ones that they don't usually work.
+- An editor's usual week applies to each day that they haven't set by itself. Setting a run of days replaces their hours and notes. Unless it's time off, it skips the later ones that they don't usually work. If their usual week has no hours at all, it covers its first day and each later Monday to Friday.
 - Specialties match whatever their capitals and spacing, so "dev ops" is "DevOps". An editor has up to 20.
 - An editor who is disabled or given another role is no longer planned on any open day. The admin has to confirm if that leaves a book short. What the editor had entered is kept for their return.
 - A quote holds no hours. For a book that won't fit, it suggests the earliest deadline that would, up to 90 days later.

@@ -17,7 +17,7 @@ pub data DayEntry { hours: DayHours, note: Note = "" }
 pub data OwnDay { key date: Date, entry: DayEntry, is_set: Bool, is_closed: Bool, planned: Int }
 
 // `days` has whole weeks, so it may begin before `first` and end in the next month.
-pub data OwnMonth { today: Date, first: Date, days: List<OwnDay> }
+pub data OwnMonth { today: Date, first: Date, days: List<OwnDay>, has_usual_week: Bool }
 
 export query my_month(user: User, db: State, now: Now, month: Date?) -> OwnMonth {
   access.permit(user, :keep_hours)
@@ -33,7 +33,7 @@ export query my_month(user: User, db: State, now: Now, month: Date?) -> OwnMonth
     planned: shifts.filter(shift => shift.day == date).sum(shift => shift.hours),
   })
 
-  OwnMonth { today, first, days }
+  OwnMonth { today, first, days, has_usual_week: access.own_profile(db, user).has_usual_week() }
 }
 
 fn own_entry(db: State, user: User, date: Date) -> DayEntry {
@@ -55,8 +55,7 @@ export mutation set(
   entry = change.over(own_entry(db, user, first_day))
 
   // Two weeks of half days shouldn't put anyone to work on the weekend between them.
-  dates =
-    chosen.filter(date => date == first_day or entry.hours == 0 or usual.usual_hours(date) > 0)
+  dates = chosen.filter(date => date == first_day or entry.hours == 0 or usual.is_working_day(date))
   write_days(edit db, user.id, dates, entry)
   shortfall.replan_or_warn(edit db, now, accepted_warning, own_hours_of: user.id)
   entry

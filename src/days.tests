@@ -175,6 +175,20 @@ test "an editor is told which days a run replaces and skips" with test_tabs {
   })
 }
 
+test "an editor with no usual week is told that a run covers the weekdays" with test_tabs {
+  play(() => {
+    (tab, hint) = (editor("cy", ["Rust"], 0).open_tab("/hours"), css("dialog small"))
+    tab.click(css("[data-date='2027-03-02']"))
+    tab.type("Repeat through", "2027-03-08")
+    expect tab.texts(hint) == ["This replaces those days' hours and notes."]
+    tab.type("Hours", "4")
+    expect tab.has_text(hint, "covers this day and each later Monday to Friday")
+    expect not tab.has_text(hint, "skips")
+    tab.click(css("dialog button", text: "Save"))
+    expect [5, 6, 8].map(day => shown_on(tab, day)) == [["4 h"], ["Off"], ["4 h"]]
+  })
+}
+
 test "an editor takes days off despite a warning, and then gives one back" with test_tabs {
   play(() => {
     ada = editor("ada", ["Rust"], 6)

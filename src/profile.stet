@@ -15,3 +15,10 @@ pub type UsualWeek = List<DayHours> where it.size == 7, "Enter hours for all sev
 pub data Profile { specialties: Specialties = [], usual_week: UsualWeek = [0, 0, 0, 0, 0, 0, 0] }
 
 pub fn Profile.usual_hours(self, day: Date) -> DayHours { @usual_week[day.weekday() - 1] }
+
+pub fn Profile.has_usual_week(self) -> Bool { @usual_week.any(hours => hours > 0) }
+
+// Someone with no usual week is taken to work from Monday to Friday.
+pub fn Profile.is_working_day(self, day: Date) -> Bool {
+  if @has_usual_week() { @usual_hours(day) > 0 } else { day.weekday() <= 5 }
+}

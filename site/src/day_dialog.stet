@@ -8,7 +8,7 @@ import ../../src/days { OwnDay }
 import ./layout { Field }
 import ./shortfall_warning { SaveButton, ShortfallWarning, confirm_shortfall, warning_in }
 
-pub view DayDialog(day: OwnDay, on.close) {
+pub view DayDialog(day: OwnDay, has_usual_week: Bool, on.close) {
   var draft = Draft.of(day.entry)
   var last_day = ""
   var warning: Text? = none
@@ -55,7 +55,13 @@ pub view DayDialog(day: OwnDay, on.close) {
       if not @last_day.is_empty() {
         <small class="muted" role="status">
           "This replaces those days' hours and notes."
-          if @draft.hours.value() != 0 { " It skips the later days that you don't usually work." }
+          if @draft.hours.value() != 0 {
+            if has_usual_week {
+              " It skips the later days that you don't usually work."
+            } else {
+              " You have no usual week, so it covers this day and each later Monday to Friday."
+            }
+          }
         </small>
       }
       <Field label="Private note" placeholder="Only you can see this" value={edit @draft.note}/>
