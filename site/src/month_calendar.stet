@@ -31,7 +31,12 @@ pub view MonthCalendar(month: OwnMonth) {
       "Press a day to take time off or change its hours. Days that you've set are shaded."
     </p>
     if month.days.first_where(day => day.date == @open_date) is some(day) {
-      <DayDialog key={day.date} day={day} has_usual_week={month.has_usual_week} on.close={@open_date = none}/>
+      <DayDialog
+        key={day.date}
+        day={day}
+        has_usual_week={month.has_usual_week}
+        on.close={@open_date = none}
+      />
     }
   </div>
 }
