@@ -1,7 +1,10 @@
 // The longest title, with nowhere to break it, has to stay inside whatever shows it.
-import test_tabs { BrowserTab, css }
+import calls { Edit }
+import test_tabs { BrowserTab, css, wait }
 import server/scenarios
-import ./book { Title, request }
+import ./account { signed_in }
+import ./book { Request, Title, request }
+import ./bookings
 import ./bookings { refusal }
 import ./cast { editor, manager }
 import ./main { play }
@@ -34,5 +37,73 @@ test "a long title stays inside an editor's warning, and the alert on Books" {
     tab.click("Save anyway")
     tab.click("Books")
     expect_inside(tab, ".alert")
+  })
+}
+
+test "a long title wraps on each screen that shows one" {
+  (address, box) = each(
+    ("/books", "tbody .book-title"),
+    ("/books/0000001", "h1"),
+    ("/plan", ".today .name"),
+    ("/plan", ".week .name"),
+    ("/team", ".board .name"),
+  )
+  play(() => {
+    ada = editor("ada", ["Rust"], 6)
+    expect refusal(manager("mia"), request(long_title, "Rust", 6, 1, 2)) == ""
+    expect_inside(ada.open_tab(address), box)
+  })
+}
+
+type Message = tooltip | usual_week | quote | conflict | canceling | disabling
+
+test "a long title wraps in each message that names one" {
+  message = each(Message.all)
+  play(() => {
+    (ada, admin, wanted) =
+      (editor("ada", ["Rust"], 6), signed_in("admin"), request(long_title, "Rust", 6, 1, 2))
+    id = admin.send(Server.bookings.add(wanted))
+    tab = (if message is :usual_week { ada } else { admin }).open_tab("/team")
+    match message {
+      :tooltip => {
+        tab.resize(390, 800)
+        tab.focus(css(".board .task"))
+        wait(1s)
+        expect_inside(tab, "[role=tooltip]")
+      }
+      :usual_week => {
+        tab.visit("/hours")
+        for day in ["Mon", "Tue"] { tab.type(day, "0") }
+        tab.click("Save")
+        expect_inside(tab, "form .alert")
+      }
+      :quote => {
+        tab.visit("/books/new")
+        tab.type("Specialty", "Rust")
+        tab.type("Checking hours", "6")
+        for field in ["Delivery", "Deadline"] { tab.type(field, "2027-03-01") }
+        expect_inside(tab, ".quote li")
+      }
+      :conflict => {
+        short =
+          admin.send(Server.bookings.change(id, Edit.of(wanted, Request { ..wanted, title: "A" })))
+        tab.visit("/books/{id}/change")
+        tab.type("Title", "B")
+        _ = admin.send(Server.bookings.change(id, Edit.of(short, wanted)))
+        tab.click("Save changes")
+        expect_inside(tab, "form")
+      }
+      :canceling => {
+        tab.visit("/books/{id}")
+        tab.click("Cancel booking")
+        expect_inside(tab, "dialog")
+      }
+      :disabling => {
+        tab.visit("/people")
+        tab.click("Change ada@example.com")
+        tab.click("Disable")
+        expect_inside(tab, "dialog")
+      }
+    }
   })
 }
