@@ -43,4 +43,5 @@ None.
 - Specialties match whatever their capitals and spacing, so "dev ops" is "DevOps". An editor has up to 20.
 - An editor who is disabled or given another role is no longer planned on any open day. The admin has to confirm if that leaves a book short. What the editor had entered is kept for their return.
 - A quote holds no hours. For a book that won't fit, it suggests the earliest deadline that would, up to 90 days later.
+- A long title wraps inside its box. A week's blocks show its first two lines, and their tooltip has all of it.
 - The time zone is UTC until an admin sets it.

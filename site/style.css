@@ -12,6 +12,10 @@
   --short: light-dark(#c0392b, #f0786a);
 }
 
+/* A title may have no spaces, and any message may quote one. Labels and figures stay whole. */
+body { overflow-wrap: anywhere }
+table, label, .stats, .month { overflow-wrap: normal }
+
 .brand { font-family: var(--font-heading); font-size: 1.15rem }
 .short-form { max-width: 26rem }
 .refusal { max-width: 36rem; margin: 15dvh auto; padding-inline: 1rem }
@@ -62,7 +66,8 @@ h1.book-title { margin-block-end: .4rem }
   white-space: nowrap;
 }
 .task:hover .name { text-decoration: underline }
-.task .name { overflow: hidden; text-overflow: ellipsis }
+.task .name { white-space: normal; overflow-wrap: anywhere }
+.blocks .task .name { display: -webkit-box; -webkit-box-orient: vertical; -webkit-line-clamp: 2; overflow: hidden }
 .task.ended { background: var(--muted); color: var(--muted-foreground) }
 .free { border-radius: 5px; outline: 1px dashed var(--input); outline-offset: -1px; color: var(--muted-foreground); white-space: nowrap }
 .board .day-column { width: 15%; padding-inline: .2rem; vertical-align: top }

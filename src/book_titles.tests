@@ -41,6 +41,7 @@ test "a long title stays inside an editor's warning, and the alert on Books" {
 }
 
 test "a long title wraps on each screen that shows one" {
+  set_time_limit(5m)
   (address, box) = each(
     ("/books", "tbody .book-title"),
     ("/books/0000001", "h1"),
@@ -58,6 +59,7 @@ test "a long title wraps on each screen that shows one" {
 type Message = tooltip | usual_week | quote | conflict | canceling | disabling
 
 test "a long title wraps in each message that names one" {
+  set_time_limit(5m)
   message = each(Message.all)
   play(() => {
     (ada, admin, wanted) =

@@ -1,6 +1,6 @@
 .today { display: grid; grid-template-columns: repeat(auto-fill, minmax(min(100%, 19rem), 1fr)); gap: 1rem }
 .today .task { flex-direction: column; gap: .25rem; padding: 1rem 1.25rem; border-inline-start-width: 6px }
-.today .name { font: 600 1.35rem/1.25 var(--font-heading); white-space: normal; overflow-wrap: anywhere }
+.today .name { font: 600 1.35rem/1.25 var(--font-heading) }
 
 .week { margin: 0; padding: 0; list-style: none }
 .week li { display: grid; grid-template-columns: 7rem minmax(0, 1fr); align-items: center; padding-block: .4rem }
