@@ -90,6 +90,23 @@ pub spec fn hours_lacking(db: State, id: Str) -> Int {
 
 // ## Lemmas
 
+// If `own` are just the editor's saved shifts for that day, they add up to the editor's hours.
+pub proof fn are_all_hours(db: State, own: [Shift], editor_id: Text, day: Date) {
+  require own.all_distinct(shift => shift)
+  require every shift in own {
+    shift.editor_id == editor_id and shift.day == day and is_saved(db, shift)
+  }
+
+  require every shift: Shift {
+    if shift.editor_id == editor_id and shift.day == day and is_saved(db, shift) { own.has(shift) }
+  }
+
+  claim hours_of_editor(saved_shifts(db), editor_id, day) == own.sum(shift => shift.hours)
+
+  editor_has_no_more(own, saved_shifts(db), editor_id, day)
+  editor_has_no_more(saved_shifts(db), own, editor_id, day)
+}
+
 pub proof fn editor_has_no_more(
   some_shifts: [Shift],
   all_shifts: [Shift],
@@ -97,7 +114,10 @@ pub proof fn editor_has_no_more(
   day: Date,
 ) {
   require some_shifts.all_distinct(shift => shift)
-  require every shift in some_shifts { shift.day != day or all_shifts.has(shift) }
+  require every shift in some_shifts {
+    shift.editor_id != editor_id or shift.day != day or all_shifts.has(shift)
+  }
+
   claim hours_of_editor(some_shifts, editor_id, day) <= hours_of_editor(all_shifts, editor_id, day)
 
   part_is_no_more(some_shifts, all_shifts, it => if it.editor_id == editor_id and it.day == day {

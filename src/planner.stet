@@ -107,6 +107,15 @@ pub fn save(edit db: State, now: Moment, new_plan: Plan) {
   proved require every shift in new_plan.shifts { db.calendar.first_open(now) <= shift.day }
   proved require has_hours_for(db, db.calendar.first_open(now), new_plan.shifts)
   claim office.nobody_is_overbooked(db, (old db).calendar.first_open(now))
+  claim identical(db, State {
+    ..old db,
+    calendar: (old db).calendar.recording(now),
+    shifts: db.shifts,
+  })
+
+  claim every key: ShiftKey {
+    (old db).calendar.first_open(now) <= key.0 or db.shifts.row(key) == (old db).shifts.row(key)
+  }
 
   first_open = db.calendar.first_open(now)
   db.calendar = db.calendar.recording(now)

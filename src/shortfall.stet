@@ -3,6 +3,7 @@
 import calls
 import ../share/planning { hours_text, shortfall_code }
 import ./closed_day
+import ./office { saved_shifts }
 import ./planner
 import ./state { State }
 
@@ -18,7 +19,14 @@ pub fn replan_or_warn(edit db: State, now: Moment, accepted: Text?, own_hours_of
     []
   }
 
+  spec trimmed = db
   planner.save(edit db, now, planner.plan(db, db.calendar.first_open(now), former))
+  proof {
+    if own_hours_of is some(editor_id) and trimmed.calendar.is_closed(now) {
+      office.editor_has_no_more(saved_shifts(db), saved_shifts(trimmed), editor_id, today)
+      office.editor_has_no_more(saved_shifts(trimmed), saved_shifts(db), editor_id, today)
+    }
+  }
 
   // This reads the new rows, since the plan leaves out a book that's due on a closed day.
   var losses = List<Text>()
