@@ -25,11 +25,12 @@ Sign in as that admin, and under People set the time zone and invite an editor. 
 
 | Rule | How we know |
 |-|-|
-| A book is accepted whenever some allocation satisfies every booking | Proved from the saved rows for a new booking, and for a change once its request has passed the checks that are tested. It rests on the search being checked on every call (below). Only tested: that the last checks before a save then let it through |
-| A reported shortage is exactly what can't be placed | Proved of the figure in a quote or a refusal, with the same checked search: some plan gives the book all its other hours and takes none from another book, and no plan that satisfies the other books leaves it less short. Only tested: that the figure is the least possible while another book is short, the figures in warnings and lists, the wording of a refusal, and the suggested deadline |
-| Nobody is planned for more hours than they have, so two managers never get the same hours | Proved for every mutation. That the store runs mutations one at a time is taken on trust, and tested with managers who race, lost replies and crashes |
+| With a closed day kept as it stands, a book is accepted whenever some allocation satisfies every booking | Proved from the saved rows for a new booking, and for a change once its request has passed the checks that are tested. It rests on the search being checked on every call (below). Only tested: that the last checks before a save then let it through |
+| A reported shortage is exactly what can't be placed on the open days | Proved of the figure in a quote or a refusal, with the same checked search: some plan gives the book all its other hours and takes none from another book, and no plan that satisfies the other books leaves it less short. Only tested: that the figure is the least possible while another book is short, the figures in warnings and lists, the wording of a refusal, and the suggested deadline |
+| Nobody is planned for more hours than they have, so two managers never get the same hours | Proved for every mutation. On a closed day, what's proved is that no mutation breaks it, going by the hours that each editor entered, even if they've since left. That the store runs mutations one at a time is taken on trust, and tested with managers who race, lost replies and crashes |
 | A book keeps to its specialty, dates and hours, is only accepted whole, and leaves no other book shorter | Checked before a change is saved, and tested |
 | The plan for a day that has ended never changes | Proved for every mutation, going by the office's day. That day is proved never to go back before the last one on which the plan or the time zone was saved. A clock that's set back can still reopen any day since then. Which day it is in a time zone is tested |
+| Once today's plan has closed, it gains no work, and loses only what no longer fits an editor's own lowered hours | Proved for every mutation. So is that no new zone reopens it, nor a clock that's set back, if the plan or the zone has been saved since it closed. Only tested: that it closes at 10:00, that the latest booking comes off first, and that the screens show no free hours on it |
 | An editor's change leaves no book shorter without a warning, planned work stays put if the rest fits without moving it, and a book keeps its editors while they have time | Tested |
 | A booking is never removed, and a canceled one never changes | Proved for every mutation |
 | Only editors enter specialties and hours, and nobody can change another person's, or their notes | Proved for every mutation |
@@ -40,15 +41,16 @@ Sign in as that admin, and under People set the time zone and invite an editor. 
 
 **The search is checked on every call.** The search for a maximum flow isn't proved. Each of its answers has to pass checks that are, and otherwise the request fails and saves nothing. That it always passes is only tested.
 
-**Where the proofs stop.** They take Stet's store and sign-in on trust, and which spellings count as one specialty is only tested. They're about the changes that this build makes, and not about rows that another saved.
+**Where the proofs stop.** They take Stet's store and sign-in on trust, and which spellings count as one specialty is only tested. They also take the calendar's word for which day it is and whether it has closed. They're about the changes that this build makes, and not about rows that another saved.
 
-**The model.** src/model_scenes.tests plays generated weeks through the real server, with bookings, changes, cancellations, freelancers, days off, editors who leave and restarts. Each quote, refusal, warning and shortage has to match a brute-force model that shares no code with the app. That's also what tests which book falls short, and which gets the hours that come free.
+**The model.** src/model_scenes.tests plays generated weeks through the real server, with bookings, changes, cancellations, freelancers, days off, days that close, editors who leave and restarts. Each quote, refusal, warning and shortage has to match a brute-force model that shares no code with the app. That's also what tests which book falls short, and which gets the hours that come free.
 
-Nothing about the page is proved. Its tests read back the figures and lists that it shows. test/large_office.py books 20 editors solid for two years on the built server.
+Nothing about the page is proved. Its tests read back the figures and lists that it shows, and measure the longest title wherever one appears. test/large_office.py books 20 editors solid for two years on the built server.
 
 ## Reading the code
 
 - src/allocation.stet says what a best allocation is, max_flow.stet finds one, and min_cut.stet confirms it. planner.stet connects them to the saved rows.
+- src/calendar.stet says which day it is, and which is the first that's still open. The planner begins there, and closed_day.stet has the one change that a closed day allows.
 - src/office.stet and demand.stet say what the rows mean and what a right plan is, for the claims in planner.stet, bookings.stet and quotes.stet.
 - src/state.stet has the data and its rules, with promises.stet. access.stet says who may see and do what.
 - src/routes.stet lists the files of queries and mutations, and site/src/app.stet lists the screens.
