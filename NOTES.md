@@ -1,20 +1,21 @@
 # Notes
 
 ## Open questions about the spec
-None.
+- When a record moves an editor's hours from one book to another, who gets the open hours that this frees? We give them to short books, earliest booking first, as with any hours that come free. So an earlier book that was already short takes them ahead of the book that the record lowered, and the editor is warned.
 
 ## Rules that always hold
 ### Who may see and do what
 - A **newcomer** has joined but has no role yet, and sees only their own account.
-- An **editor** sees the books and everyone's plan, and enters their own specialties and hours.
+- An **editor** sees the books and everyone's plan, enters their own specialties and hours, and records what they worked.
 - A **production manager** sees the same, books hours, and changes or cancels their own bookings.
 - An **admin** can do what a manager can, to anyone's booking. Only an admin gives roles, invites or disables people, sees email addresses and sets the time zone.
 - Only an editor can change their own availability. Nobody else can, not even an admin.
+- Only an editor can record their own hours. Nobody else can, not even an admin.
 - Only an editor can read the notes on their own days.
 
 ### The plan
 - From 10:00 in the office's time zone, today's plan is closed. It then gains no work, and loses only what no longer fits an editor's own lowered hours.
-- With a closed day kept as it stands, a book is accepted whenever some allocation of whole hours satisfies every booking.
+- Going by what was really worked, and with a closed day kept as it stands, a book is accepted whenever some allocation of whole hours satisfies every booking.
 - A reported shortage is exactly what can't be placed on the open days. With that many freelance hours the book fits, and with one fewer it doesn't.
 - A book is only accepted with all of its hours, and no booking leaves any book shorter than it was.
 - Nobody is planned for more hours than they have that day. So two managers who book at once never get the same hours.
@@ -24,8 +25,22 @@ None.
 - The office's day never goes back before the one on which the plan or the time zone was last saved, whether the zone is changed or the server's clock is set back. Nor does a day reopen that had closed by then.
 - A booking stays on record. Once it's canceled, it can't be changed or reopened.
 
+### Recorded hours
+- A recorded day's hours are what was worked, in every figure, status, quote, shortage and screen. A day that has ended with no record counts as planned.
+- Only the 14 days before today can be recorded or corrected. A record has at most 24 hours, and is saved whole or not at all.
+- A record may lower any book's hours. It may raise them above what now counts only if the book isn't canceled, its dates include that day, and the editor has its specialty now.
+- A record never takes a book over its hours. Its worked hours, with those on a closed today, stay within its booked hours less the freelancer's.
+- A record never changes the plan of a closed or ended day, and leaves no book shorter unless it lowers that book's hours.
+- A record from a stale form never silently replaces a newer one.
+- A record is never removed, even when its editor leaves.
+
 ## Other rules that a user would notice
-- There are no timesheets. Planned hours count as worked once their day ends.
+- An editor can record a day that had no plan, and more hours than they had entered for it. That doesn't change the hours that they entered.
+- Hours that weren't worked are planned again on open days. If they can't all be placed, the editor is warned and has to confirm, even if the deadline has passed. A canceled book needs nothing more.
+- Extra hours reduce a book's shortage first, and then come off its open days, latest first.
+- My plan lists the days that can still be recorded, and that have planned work and no record, oldest first.
+- A book's schedule keeps a day that was planned and then recorded as 0.
+- The alert on the current Books also names each book that ended short, from the day after its deadline through the 30th day after.
 - A closed day is still today. Its work shows as planned until midnight, and it can still be a deadline. Its unused hours aren't free, in a quote or on any screen.
 - Nobody can undo a day's end or closing that a wrong clock or time zone caused.
 - An editor may take back hours that a book was promised. The work is moved if it can be. If it can't, they're told which books would fall short and by how much, and have to confirm.
@@ -36,7 +51,7 @@ None.
 - An editor can lower their hours on a closed day, by the day or by their usual week. What comes off moves to later days, and raising the hours again puts nothing back. A canceled book's hours on that day come off in their turn, like any other's.
 - Hours that come free go to books that are short, earliest booking first. A booking that's being changed gets the first pick of the hours that it frees.
 - A book that's short can still be changed, if that leaves it no shorter.
-- Once work on a book has begun, its specialty is fixed, and its delivery day and hours have to cover the work that's done. That includes today's, once today's plan has closed.
+- Once work on a book has begun, its specialty is fixed, and its delivery day and hours have to cover the work that's done. That includes today's, once today's plan has closed, and leaves out hours that a record says weren't worked.
 - Canceling a booking frees its hours from today on, or from tomorrow once today's plan has closed.
 - A deadline, or a day whose hours are changed, is from today to 730 days ahead. A delivery day may be in the past. A book asks for 1 to 10,000 hours.
 - An editor's usual week applies to each day that they haven't set by itself. Setting a run of days replaces their hours and notes. Unless it's time off, it skips the later ones that they don't usually work. If their usual week has no hours at all, it covers its first day and each later Monday to Friday.
