@@ -63,6 +63,30 @@ pub spec fn nobody_is_overbooked(db: State, first_open: Date) -> Bool {
   has_hours_for(db, first_open, saved_shifts(db))
 }
 
+// ## What was really worked
+
+pub spec fn is_in_a_record(db: State, shift: Shift) -> Bool {
+  db.recorded_shifts.row((shift.day, shift.editor_id, shift.book_id)) == shift.hours
+}
+
+pub spec fn recorded_shifts(db: State) -> [Shift] {
+  opaque
+
+  claim result.all_distinct(shift => shift)
+  claim every shift in result { is_in_a_record(db, shift) }
+  claim every shift: Shift {
+    if is_in_a_record(db, shift) { result.has(shift) }
+  }
+
+  db.recorded_shifts.entries()
+    .map(((key, hours)) => Shift { day: key.0, editor_id: key.1, book_id: key.2, hours })
+}
+
+// A planned shift counts until its editor records that day.
+pub spec fn still_counts(db: State, planned: Shift) -> Bool {
+  db.recorded_days.row((planned.day, planned.editor_id)) is none
+}
+
 // ## The books
 
 pub spec fn open_book(db: State, first_open: Date, id: Text) -> Book? {
@@ -75,7 +99,12 @@ pub spec fn hours_of_book(shifts: [Shift], id: Str) -> Int {
 }
 
 pub spec fn hours_worked(db: State, first_open: Date, id: Str) -> Int {
-  saved_shifts(db).sum(it => if it.book_id == id and it.day < first_open { it.hours } else { 0 })
+  saved_shifts(db).sum(it => if still_counts(db, it) { hours_before(it, first_open, id) } else { 0 })
+    + recorded_shifts(db).sum(it => hours_before(it, first_open, id))
+}
+
+pub spec fn hours_before(shift: Shift, first_open: Date, id: Str) -> Int {
+  if shift.book_id == id and shift.day < first_open { shift.hours } else { 0 }
 }
 
 pub spec fn hours_planned(db: State, first_open: Date, id: Str) -> Int {
@@ -85,7 +114,10 @@ pub spec fn hours_planned(db: State, first_open: Date, id: Str) -> Int {
 pub spec fn hours_lacking(db: State, id: Str) -> Int {
   saved = db.books.row(id) else return 0
   if saved.is_canceled { return 0 }
-  saved.request.hours - saved.request.freelance_hours - hours_of_book(saved_shifts(db), id)
+  saved.request.hours
+    - saved.request.freelance_hours
+    - saved_shifts(db).sum(it => if it.book_id == id and still_counts(db, it) { it.hours } else { 0 })
+    - hours_of_book(recorded_shifts(db), id)
 }
 
 // ## Lemmas

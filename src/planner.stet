@@ -260,7 +260,9 @@ fn problem_for(db: State, first_open: Date, books: Map<Text, Book>, former: [Shi
 fn job_for(db: State, first_open: Date, id: Str, open_book: Book, former: [Shift]) -> Job {
   claim is_job_for(db, first_open, id, open_book, result)
 
-  had = db.shifts_of(id) + former.filter(shift => shift.book_id == id)
+  had = db.planned_shifts_of(id)
+    + db.recorded_shifts_of(id)
+    + former.filter(shift => shift.book_id == id)
   Job {
     specialty: specialties.key(open_book.request.specialty),
     first_day: open_book.request.delivery,

@@ -1,7 +1,7 @@
 import ./allocation { march }
 import ./book { request }
 import ./promises
-import ./state { add_editor }
+import ./state { add_editor, add_record }
 
 // Saves the book if it fits, and returns its shortage.
 fn try_to_book(edit db: State, day: Int, wanted: Request) -> Int {
@@ -20,6 +20,30 @@ test "hours on a day that has ended count as worked, and can't be booked" {
   add_editor(edit db, "ada", ["Rust"], 5)
   expect try_to_book(edit db, 1, request("a", "Rust", 7, 2, 4)) == 0
   expect try_to_book(edit db, 3, request("b", "Rust", 9, 1, 4)) == 1
+}
+
+test "a recorded day's hours take the place of its plan, for that editor alone" {
+  var db = State {}
+  for id in ["ada", "ben"] { add_editor(edit db, id, ["Rust"], 5) }
+  expect try_to_book(edit db, 1, request("a", "Rust", 20, 1, 2)) == 0
+  add_record(edit db, "ada", 1, [("a", 2)])
+  add_record(edit db, "ben", 2, [])
+  expect db.worked_shifts("a", march(2)).sum(shift => shift.hours) == 7
+  expect db.shortage_of("a") == 8 and db.planned_shifts_of("a").size == 4
+  expect db.shifts_between(march(1), march(1)).map(it => "{it.editor_id} {it.hours}").sorted()
+    == ["ada 2", "ben 5"]
+}
+
+test "a book stays with an editor who was planned for it, or recorded work on it" {
+  var db = State {}
+  add_editor(edit db, "ada", ["Rust"], 6)
+  expect try_to_book(edit db, 1, request("a", "Rust", 6, 1, 5)) == 0
+  add_editor(edit db, "ben", ["Rust"], 7)
+  add_editor(edit db, "cy", ["Rust"], 8)
+  add_record(edit db, "ada", 1, [])
+  expect plan(db, march(2)).shifts.map(shift => shift.editor_id) == ["ada"]
+  add_record(edit db, "ben", 1, [("a", 1)])
+  expect plan(db, march(2)).shifts.map(shift => shift.editor_id) == ["ben"]
 }
 
 test "the latest booking loses its hours first, and the earliest gets them back first" {

@@ -59,8 +59,13 @@ pub type State {
   // A book's id sorts after those that were booked before it.
   pub books: store.Table<Text, Book, store.InMemory, BookIndexes> = store.Table(),
 
-  // The plan. The shifts before today are the record of what was worked.
+  // The plan. A shift before today counts as worked, unless its editor has recorded that day.
   pub shifts: store.Table<ShiftKey, DayHours, store.InMemory, ShiftIndexes> = store.Table(),
+
+  // The days that each editor has recorded, with how many times, and what they worked on those.
+  pub recorded_days: store.Table<(Date, Text), Int> = store.Table(),
+  pub recorded_shifts: store.Table<ShiftKey, DayHours, store.InMemory, ShiftIndexes> =
+    store.Table(),
 }
 
 pub State is store.Tables
@@ -86,7 +91,10 @@ pub State is saved_state.Stored {
   // This runs after every change, whichever mutation, job or sign-up made it. If a rule is broken,
   // nothing is saved. state.tests breaks each one.
   fn rules(before: State, after: State, edit tx: saved_state.Tx) {
-    State { names, calendar, roster, editors, day_hours, notes, books, shifts } = after
+    State {
+      names, calendar, roster, editors, day_hours, notes, books, shifts, recorded_days: _,
+      recorded_shifts: _,
+    } = after
     is_admin = tx.role >= Role.admin.rank()
 
     only_own_name = names.all_changes(before.names, (id, _, _) => id == tx.user_id)
@@ -273,11 +281,30 @@ pub fn State.shifts_from(self, first: Date) -> List<Shift> {
   found
 }
 
-pub fn State.shifts_between(self, first: Date, last: Date) -> List<Shift> {
-  @shifts.all().from(first).through(last).map(row => shift_at(row.key(), row.value()))
+pub fn State.is_recorded(self, editor_id: Str, day: Date) -> Bool {
+  @recorded_days.has((day, editor_id))
 }
 
+// The shifts that count. A recorded day's take the place of its plan.
+pub fn State.shifts_between(self, first: Date, last: Date) -> List<Shift> {
+  planned = @shifts.all().from(first).through(last).map(row => shift_at(row.key(), row.value()))
+  planned.filter(shift => not @is_recorded(shift.editor_id, shift.day))
+    + @recorded_shifts.all().from(first).through(last).map(row => shift_at(row.key(), row.value()))
+}
+
+// The same, for one book.
 pub fn State.shifts_of(self, book_id: Str) -> List<Shift> {
+  @planned_shifts_of(book_id).filter(shift => not @is_recorded(shift.editor_id, shift.day))
+    + @recorded_shifts_of(book_id)
+}
+
+pub fn State.recorded_shifts_of(self, book_id: Str) -> List<Shift> {
+  @recorded_shifts.all_with_key(it => it.book, book_id)
+    .to_list()
+    .map(((key, hours)) => shift_at(key, hours))
+}
+
+pub fn State.planned_shifts_of(self, book_id: Str) -> List<Shift> {
   claim result.all_distinct(shift => shift)
   claim every shift in result { shift.book_id == book_id and office.is_saved(self, shift) }
   claim every shift: Shift {

@@ -18,6 +18,12 @@ pub fn add_editor(edit db: State, id: Str, specialties: profile.Specialties, dai
   db.editors.put(id, Editor { profile: Profile { specialties, usual_week: List.filled(7, daily) } })
 }
 
+// `lines` has each book's id and hours.
+pub fn add_record(edit db: State, editor_id: Str, day: Int, lines: [(Str, DayHours)]) {
+  db.recorded_days.put((march(day), editor_id), 1)
+  for line in lines { db.recorded_shifts.put((march(day), editor_id, line.0), line.1) }
+}
+
 fn rust_book(hours: book.BookHours, manager_id: Str = "max") -> Book {
   Book { request: request("Ownership", "rust", hours, 1, 3), manager_id }
 }
