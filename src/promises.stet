@@ -71,3 +71,30 @@ pub fn books_keep_to_their_requests(db: State, today: Date, first_open: Date) ->
 pub fn no_book_is_shorter(before: State, after: State, today: Date) -> Bool {
   after.open_books(today).all((id, _) => after.shortage_of(id) <= before.shortage_of(id))
 }
+
+// ## Records
+
+pub fn is_within_its_hours(db: State, book_id: Str, first_open: Date) -> Bool {
+  book = db.books.get(book_id) else return false
+  db.worked_shifts(book_id, first_open).sum(shift => shift.hours) <= book.editor_hours()
+}
+
+pub fn could_be_worked(before: State, after: State, editor_id: Str, day: Date) -> Bool {
+  (was, worked) = (before.shifts_on(editor_id, day), after.shifts_on(editor_id, day))
+  worked.sum(shift => shift.hours) <= 24 and worked.all(shift => {
+    if was.any(it => it.book_id == shift.book_id and shift.hours <= it.hours) { return true }
+    book = after.books.get(shift.book_id) else return false
+    not book.is_canceled
+      and book.request.delivery <= day <= book.request.deadline
+      and specialties.includes(after.profile_of(editor_id).specialties, book.request.specialty)
+  })
+}
+
+// A book that has ended has no open days, so it can only get shorter by being lowered.
+pub fn only_lowered_books_are_shorter(before: State, after: State, today: Date) -> Bool {
+  after.open_books(today).all((id, _) => {
+    after.shortage_of(id) <= before.shortage_of(id)
+      or after.worked_shifts(id, today).sum(shift => shift.hours)
+        < before.worked_shifts(id, today).sum(shift => shift.hours)
+  })
+}

@@ -5,6 +5,7 @@ import server/members
 import server/private_rows { Private }
 import server/saved_state
 import server/store
+import ../share/planning { max_days_back }
 import ./book { Book }
 import ./calendar { Calendar }
 import ./office
@@ -92,9 +93,18 @@ pub State is saved_state.Stored {
   // nothing is saved. state.tests breaks each one.
   fn rules(before: State, after: State, edit tx: saved_state.Tx) {
     State {
-      names, calendar, roster, editors, day_hours, notes, books, shifts, recorded_days: _,
-      recorded_shifts: _,
+      names,
+      calendar,
+      roster,
+      editors,
+      day_hours,
+      notes,
+      books,
+      shifts,
+      recorded_days,
+      recorded_shifts,
     } = after
+
     is_admin = tx.role >= Role.admin.rank()
 
     only_own_name = names.all_changes(before.names, (id, _, _) => id == tx.user_id)
@@ -140,7 +150,11 @@ pub State is saved_state.Stored {
     kept_managers_only = tx.keeps_rule("only managers and admins book", same_books or may_book)
     proved require kept_managers_only
 
-    same_hours = same_roster and same_availability
+    same_records = recorded_days.all_changes(before.recorded_days, (_, _, _) => false)
+      and recorded_shifts.all_changes(before.recorded_shifts, (_, _, _) => false)
+    if not same_records { guard_records(before, after, edit tx) }
+
+    same_hours = same_roster and same_availability and same_records
     same_work = same_books and shifts.all_changes(before.shifts, (_, _, _) => false)
     same_plan = same_hours and same_work
     if not same_plan {
@@ -233,6 +247,59 @@ fn guard_closed_day(before: State, after: State, edit tx: saved_state.Tx, same_a
   proved require kept_work
 }
 
+fn guard_records(before: State, after: State, edit tx: saved_state.Tx) {
+  (today, first_open) = (before.calendar.today(tx.now), before.calendar.first_open(tx.now))
+  (days, shifts) = (after.recorded_days, after.recorded_shifts)
+  only_own = tx.role == Role.editor.rank()
+    and days.all_changes(before.recorded_days, (key, _, _) => key.1 == tx.user_id)
+    and shifts.all_changes(before.recorded_shifts, (key, _, _) => key.1 == tx.user_id)
+  kept_own = tx.keeps_rule("only an editor can record their own hours", only_own)
+  proved require kept_own
+
+  // A stale form is known by this count. It also brings each changed day before the rules below.
+  is_counted = days.all_changes(
+    before.recorded_days,
+    (_, was, count) => (was else 0) < (count else 0),
+  )
+    and shifts.all_changes(
+      before.recorded_shifts,
+      (key, _, _) => days.get((key.0, key.1)) != before.recorded_days.get((key.0, key.1)),
+    )
+  kept_count =
+    tx.keeps_rule("a record is never removed, and each correction is counted", is_counted)
+  proved require kept_count
+
+  is_recent = days.all_changes(
+    before.recorded_days,
+    (key, _, _) => 1 <= today.day_number() - key.0.day_number() <= max_days_back,
+  )
+  kept_recent = tx.keeps_rule("only the 14 days before today can be recorded", is_recent)
+  proved require kept_recent
+
+  only_open_days = after.shifts.all_changes(before.shifts, (key, _, _) => first_open <= key.0)
+  kept_plan = tx.keeps_rule("a record never changes a closed or ended day's plan", only_open_days)
+  proved require kept_plan
+
+  tx.guard_rule(
+    "a record never takes a book over its hours",
+    shifts.all_changes(
+      before.recorded_shifts,
+      (key, _, hours) => hours is none or promises.is_within_its_hours(after, key.2, first_open),
+    ),
+  )
+  tx.guard_rule(
+    "a record has at most 24 hours, and only adds to a book that its editor could work on",
+    days.all_changes(
+      before.recorded_days,
+      (key, _, _) => promises.could_be_worked(before, after, key.1, key.0),
+    ),
+  )
+  tx.guard_rule(
+    "a record leaves no book shorter unless it lowers that book's hours",
+    promises.only_lowered_books_are_shorter(before, after, today),
+  )
+}
+
 // ## Reading rows
 
 pub fn State.profile_of(self, editor_id: Str) -> Profile {
@@ -292,14 +359,20 @@ pub fn State.shifts_between(self, first: Date, last: Date) -> List<Shift> {
     + @recorded_shifts.all().from(first).through(last).map(row => shift_at(row.key(), row.value()))
 }
 
-// The same, for one book.
+// What counts as an editor's work on one day, in the order of booking.
+pub fn State.shifts_on(self, editor_id: Str, day: Date) -> List<Shift> {
+  @shifts_between(day, day).filter(shift => shift.editor_id == editor_id)
+}
+
+// The shifts that count for one book.
 pub fn State.shifts_of(self, book_id: Str) -> List<Shift> {
   @planned_shifts_of(book_id).filter(shift => not @is_recorded(shift.editor_id, shift.day))
     + @recorded_shifts_of(book_id)
 }
 
 pub fn State.recorded_shifts_of(self, book_id: Str) -> List<Shift> {
-  @recorded_shifts.all_with_key(it => it.book, book_id)
+  @recorded_shifts
+    .all_with_key(it => it.book, book_id)
     .to_list()
     .map(((key, hours)) => shift_at(key, hours))
 }

@@ -21,7 +21,9 @@ pub fn add_editor(edit db: State, id: Str, specialties: profile.Specialties, dai
 // `lines` has each book's id and hours.
 pub fn add_record(edit db: State, editor_id: Str, day: Int, lines: [(Str, DayHours)]) {
   db.recorded_days.put((march(day), editor_id), 1)
-  for line in lines { db.recorded_shifts.put((march(day), editor_id, line.0), line.1) }
+  for line in lines {
+    db.recorded_shifts.put((march(day), editor_id, line.0), line.1)
+  }
 }
 
 fn rust_book(hours: book.BookHours, manager_id: Str = "max") -> Book {
@@ -251,4 +253,87 @@ test "no booking leaves a book short" {
   rule = "no booking leaves a book short"
   expect broken_rule("max", :manager, db => db.books.put("second", rust_book(1))) == rule
   expect broken_rule("max", :manager, db => db.shifts.remove((march(2), "ada", "book"))) == rule
+}
+
+// ## Records
+
+fn adas_monday(edit db: State, hours: DayHours) { add_record(edit db, "ada", 1, [("book", hours)]) }
+
+test "only an editor can record their own hours" {
+  rule = "only an editor can record their own hours"
+  expect broken_rule("ada", :editor, db => adas_monday(edit db, 3)) == ""
+  (user_id, role) =
+    each(("ben", Role.editor), ("max", Role.manager), ("boss", Role.admin), ("ada", Role.admin))
+  expect broken_rule(user_id, role, db => add_record(edit db, "ada", 1, [])) == rule
+  expect broken_rule(user_id, role, db => db.recorded_shifts.put((march(1), "ada", "book"), 1))
+    == rule
+}
+
+test "a record is never removed, and each correction is counted" {
+  rule = "a record is never removed, and each correction is counted"
+  var before = sample_state()
+  adas_monday(edit before, 3)
+  expect broken_rule_from(before, "ada", :editor, db => adas_monday(edit db, 2)) == rule
+  expect broken_rule_from(before, "ada", :editor, db => db.recorded_days.remove((march(1), "ada")))
+    == rule
+}
+
+test "only the 14 days before today can be recorded" {
+  day = each(-13, -12, 1, 2, 3)
+  expect broken_rule("ben", :editor, db => add_record(edit db, "ben", day, []))
+    == if day is -12 | 1 { "" } else { "only the 14 days before today can be recorded" }
+}
+
+test "a record never changes a closed or ended day's plan" {
+  rule = "a record never changes a closed or ended day's plan"
+  expect rule == broken_rule("ada", :editor, db => {
+    adas_monday(edit db, 3)
+    db.shifts.put((march(1), "ada", "book"), 3)
+  })
+
+  expect rule == broken_rule_if_closed("ada", :editor, db => {
+    adas_monday(edit db, 5)
+    go_home(edit db, hours: 3, kept: 3)
+  })
+}
+
+test "a record never takes a book over its hours" {
+  rule = "a record never takes a book over its hours"
+  expect broken_rule_if_closed("ada", :editor, db => adas_monday(edit db, 4)) == ""
+  expect broken_rule_if_closed("ada", :editor, db => adas_monday(edit db, 5)) == rule
+  expect broken_rule("ada", :editor, db => adas_monday(edit db, 5))
+    == "a book keeps to its dates and hours"
+
+  var before = sample_state()
+  before.books.put("ended", Book { request: request("Ended", "rust", 2, 1, 1), manager_id: "max" })
+  expect broken_rule_from(before, "ada", :editor, db => add_record(edit db, "ada", 1, [
+    ("ended", 3),
+  ])) == rule
+}
+
+test "a record has at most 24 hours, and only adds to a book that its editor could work on" {
+  rule = "a record has at most 24 hours, and only adds to a book that its editor could work on"
+  var before = sample_state()
+  before.books.put("long", rust_book(40))
+  before.books.put("off", Book { ..rust_book(40), is_canceled: true })
+  (editor_id, day, book_id, hours, is_allowed): (Str, Int, Str, DayHours, Bool) = each(
+    ("ada", 1, "long", 20, true),
+    ("ada", 1, "long", 21, false),
+    ("ada", 1, "off", 1, false),
+    ("ada", 0, "long", 1, false),
+    ("ben", 1, "long", 1, false),
+  )
+  broken = broken_rule_from(before, editor_id, :editor, db => {
+    add_record(edit db, editor_id, day, [(book_id, hours)])
+    if (editor_id, day) == ("ada", 1) { adas_monday(edit db, 4) }
+  })
+
+  expect broken == if is_allowed { "" } else { rule }
+}
+
+test "a record leaves no book shorter unless it lowers that book's hours" {
+  expect broken_rule("ada", :editor, db => {
+    adas_monday(edit db, 4)
+    db.shifts.remove((march(2), "ada", "book"))
+  }) == "a record leaves no book shorter unless it lowers that book's hours"
 }
