@@ -13,6 +13,7 @@ import ./days { DayEntry }
 import ./main { play }
 import ./people { invited }
 import ./bookings
+import ./records { Line, Timesheet }
 import ./time_zone { zone_change }
 
 // This fails if a user can see or change what's another's, or use what's for another role. It
@@ -54,8 +55,12 @@ test "only an admin can tell what a member's email address is" with scenarios {
     )
 
     _ = outsiders[2].send(Server.bookings.add(first_book(4)))
-    expect outsiders.map(try_each_edit)
-      == [[403, 403, 403, 403], [200, 200, 403, 403], [403, 403, 403, 200], [401, 401, 401, 401]]
+    expect outsiders.map(try_each_edit) == [
+      [403, 403, 403, 403, 403],
+      [200, 200, 403, 403, 200],
+      [403, 403, 403, 200, 403],
+      [401, 401, 401, 401, 401],
+    ]
   })
 }
 
@@ -75,7 +80,7 @@ test "nobody else can tell what an editor's note says" with scenarios {
 
     // Mia changes her book first, so the admin's change to it is out of date.
     expect outsiders.map(try_each_edit)
-      == [[200, 200, 403, 403], [403, 403, 403, 200], [403, 403, 200, 400]]
+      == [[200, 200, 403, 403, 200], [403, 403, 403, 200, 403], [403, 403, 200, 400, 403]]
   })
 }
 
@@ -90,7 +95,7 @@ test "a newcomer or a visitor can't tell that a book exists" with scenarios {
       () => mia.post_call(Server.bookings.add(first_book(4))),
     )
 
-    expect outsiders.map(try_each_edit) == [[403, 403, 403, 403], [401, 401, 401, 401]]
+    expect outsiders.map(try_each_edit) == [[403, 403, 403, 403, 403], [401, 401, 401, 401, 401]]
   })
 }
 
@@ -104,7 +109,13 @@ fn try_each_edit(client: TestClient) -> List<Int> {
     client.post_call(Server.time_zone.choose(zone_change("UTC", "Asia/Tokyo"))).status(),
     client.post_call(Server.bookings.change("0000001", Edit.of(first_book(4), first_book(1))))
       .status(),
+    client.post_call(first_record(0, [])).status(),
   ]
+}
+
+fn first_record(day: Int, lines: List<Line>) -> calls.ExportCall<Timesheet> {
+  change = Edit.of(Timesheet { lines: [] }, Timesheet { lines })
+  Server.records.save(march(day), change, "An old warning")
 }
 
 fn first_book(hours: BookHours) -> Request { request("Unannounced", "Rust", hours, 8, 15) }
@@ -135,6 +146,8 @@ fn set_up_users(name: Str) -> Customer {
   _ = their_editor.send(Server.availability.save_profile(Edit.of(usual, usual), "An old warning"))
   away = their_editor.send(day_off("Away"))
   _ = their_editor.send(Server.days.set(march(15), Edit.of(away, away)))
+  _ = their_editor.send(first_record(-1, []))
+  record_two_books(their_editor, their_manager, name)
   _ = admin.send(Server.time_zone.choose(zone_change("UTC", "UTC")))
   Customer {
     people: [their_manager, their_editor],
@@ -164,4 +177,12 @@ fn book_change_and_cancel(client: TestClient, specialty: Specialty) {
   id = client.send(Server.bookings.add(first))
   _ = client.send(Server.bookings.change(id, Edit.of(first, second)))
   client.send(Server.bookings.cancel(client.send(Server.bookings.add(first)), Seen.of(first)))
+}
+
+fn record_two_books(their_editor: TestClient, their_manager: TestClient, specialty: Specialty) {
+  begun = Server.bookings.add(request("Begun {specialty}", specialty, 3, -13, 12))
+  _ = their_editor.send(first_record(0, List.filled_by(2, _ => Line {
+    book_id: their_manager.send(begun),
+    hours: 1,
+  })))
 }

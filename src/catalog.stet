@@ -52,7 +52,7 @@ export query details(user: User, db: State, now: Now, id: Text) -> BookDetails {
   may_change = access.change_refusal(user, saved) is none
   BookDetails {
     book: listed(db, today, id, saved),
-    schedule: db.shifts_of(id).map(shift => ScheduleRow {
+    schedule: db.shifts_of(id).sorted_by(shift => shift.key()).map(shift => ScheduleRow {
       id: "{shift.day} {shift.editor_id}",
       day: shift.day,
       editor: account.name_of(db, shift.editor_id),

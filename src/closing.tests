@@ -28,19 +28,19 @@ pub fn wait_until(day: Int, time: Duration) { wait(march(day).start_of_day() + t
 
 fn book(client: TestClient, wanted: Request) -> Text { client.send(Server.bookings.add(wanted)) }
 
-fn schedule(client: TestClient, id: Str) -> List<Text> {
+pub fn schedule(client: TestClient, id: Str) -> List<Text> {
   client.send(Server.catalog.details(id)).schedule
     .map(row => "{row.editor} {row.hours} h on {row.day.day}")
 }
 
-fn standing(client: TestClient, id: Str) -> Text {
+pub fn standing(client: TestClient, id: Str) -> Text {
   shown = client.send(Server.catalog.details(id)).book
   Tally { worked, planned, short, .. } = shown.tally
   "{shown.status.label}: {worked} worked, {planned} planned, {short} short"
 }
 
 // Returns the warning, or "" if the hours were saved.
-fn set_hours(
+pub fn set_hours(
   client: TestClient,
   day: Int,
   hours: profile.DayHours,

@@ -81,7 +81,7 @@ fn workday(
   }
 }
 
-fn task_for(db: State, shift: Shift) -> Task {
+pub fn task_for(db: State, shift: Shift) -> Task {
   request = db.planned_book(shift.book_id).request
   Task {
     book_id: shift.book_id,

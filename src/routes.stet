@@ -11,6 +11,7 @@ import ./outlook
 import ./people
 import ./plans
 import ./quotes
+import ./records
 import ./reset
 import ./state { database }
 import ./time_zone
@@ -33,6 +34,7 @@ pub fn add(edit router: backend.Router) {
   people.add_routes(edit router)
   plans.add_routes(edit router)
   quotes.add_routes(edit router)
+  records.add_routes(edit router)
   reset.add_routes(edit router)
   time_zone.add_routes(edit router)
   backend.add_sign_out(edit router, database)

@@ -7,12 +7,17 @@ import ./office { saved_shifts }
 import ./planner
 import ./state { State }
 
-// Fails with a warning if a book would be left shorter than it is, unless `accepted` is that very
-// warning. So if the cost changes while the person reads it, they're asked again.
+// How short a book was before a change.
+pub data Standing { book_id: Text, shortage: Int }
+
+pub fn standing_of(db: State, book_id: Str) -> Standing {
+  Standing { book_id, shortage: db.shortage_of(book_id) }
+}
+
 // `own_hours_of` is the editor who has changed their own hours, if that's what happened.
 pub fn replan_or_warn(edit db: State, now: Moment, accepted: Text?, own_hours_of: Text? = none) {
   today = db.calendar.today(now)
-  books = db.open_books(today).map((id, book) => (id, book.request.title, db.shortage_of(id)))
+  standings = db.open_books(today).map((id, _) => standing_of(db, id))
   former = if own_hours_of is some(editor_id) and db.calendar.is_closed(now) {
     closed_day.trim(edit db, editor_id, today)
   } else {
@@ -28,12 +33,19 @@ pub fn replan_or_warn(edit db: State, now: Moment, accepted: Text?, own_hours_of
     }
   }
 
-  // This reads the new rows, since the plan leaves out a book that's due on a closed day.
+  warn_if_shorter(db, standings, accepted)
+}
+
+// Fails with a warning if a book has been left shorter than it was, unless `accepted` is that very
+// warning. So if the cost changes while the person reads it, they're asked again.
+pub fn warn_if_shorter(db: State, before: [Standing], accepted: Text?) {
+  // This reads the new rows, since the plan leaves out a book that has no open day left.
   var losses = List<Text>()
-  for book in books {
-    (id, title, was_short) = book
-    shortage = db.shortage_of(id)
-    if shortage > was_short { losses.push("“{title}” {hours_text(shortage)} short") }
+  for was in before {
+    shortage = db.shortage_of(was.book_id)
+    if shortage > was.shortage {
+      losses.push("“{db.planned_book(was.book_id).request.title}” {hours_text(shortage)} short")
+    }
   }
 
   warning: Text = "This would leave {losses.join(" and ")}, even after moving other work."
