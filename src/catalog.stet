@@ -17,13 +17,23 @@ pub data ListedBook { key id: Text, request: Request, manager: Text, tally: Tall
 
 pub ListedBook is fields.Fields
 
-pub data ScheduleRow { key id: Text, day: Date, editor: Text, hours: Int, is_worked: Bool }
+// `hours` are those that count, which only differ from the `planned` on a recorded day.
+pub data ScheduleRow {
+  key id: Text,
+  day: Date,
+  editor: Text,
+  hours: Int,
+  planned: Int,
+  is_worked: Bool,
+  is_recorded: Bool,
+}
 
 pub ScheduleRow is fields.Fields
 
 pub data BookDetails {
   book: ListedBook,
   schedule: List<ScheduleRow>,
+  unrecorded_hours: Int,
   may_change: Bool,
   may_cancel: Bool,
   is_today_closed: Bool,
@@ -50,19 +60,33 @@ export query list(user: User, db: State, now: Now, shelf: Shelf) -> List<ListedB
 export query details(user: User, db: State, now: Now, id: Text) -> BookDetails {
   (saved, today) = (access.book(db, user, id), db.calendar.today(now))
   may_change = access.change_refusal(user, saved) is none
+  schedule = schedule_of(db, today, id)
   BookDetails {
     book: listed(db, today, id, saved),
-    schedule: db.shifts_of(id).sorted_by(shift => shift.key()).map(shift => ScheduleRow {
-      id: "{shift.day} {shift.editor_id}",
-      day: shift.day,
-      editor: account.name_of(db, shift.editor_id),
-      hours: shift.hours,
-      is_worked: shift.day < today,
-    }),
+    unrecorded_hours: schedule
+      .filter(row => row.is_worked and not row.is_recorded)
+      .sum(row => row.hours),
+    schedule,
     may_change,
     may_cancel: may_change and today <= saved.request.deadline,
     is_today_closed: db.calendar.is_closed(now),
   }
+}
+
+fn schedule_of(db: State, today: Date, book_id: Text) -> List<ScheduleRow> {
+  unplanned = db.recorded_shifts_of(book_id).filter(shift => not db.shifts.has(shift.key()))
+  (db.planned_shifts_of(book_id) + unplanned).sorted_by(shift => shift.key()).map(shift => {
+    is_recorded = db.is_recorded(shift.editor_id, shift.day)
+    ScheduleRow {
+      id: "{shift.day} {shift.editor_id}",
+      day: shift.day,
+      editor: account.name_of(db, shift.editor_id),
+      hours: if is_recorded { db.recorded_shifts.get(shift.key()) else 0 } else { shift.hours },
+      planned: db.shifts.get(shift.key()) else 0,
+      is_worked: shift.day < today,
+      is_recorded,
+    }
+  })
 }
 
 fn listed(db: State, today: Date, id: Str, saved: Book) -> ListedBook {

@@ -7,6 +7,7 @@ import ./bookings
 import ./cast { editor, manager }
 import ./days { take_day_off }
 import ./main { play }
+import ./records { record }
 
 with scenarios
 
@@ -112,5 +113,37 @@ test "a book is done once its hours are worked, and can be canceled until its de
       tab.close()
       wait(24h)
     }
+  })
+}
+
+test "a book's page tells recorded days from the others, and shows where they left the plan"
+    with test_tabs {
+  play(() => {
+    (ada, mia) = (editor("ada", ["Rust"], 6), manager("mia"))
+    id = mia.send(Server.bookings.add(request("A", "Rust", 18, 1, 5)))
+    (ben, note) = (editor("ben", ["Rust"], 0), css("section hgroup p"))
+    wait(24h * 3)
+    tab = mia.open_tab("/books/{id}")
+    expect tab.is_visible("Done") and column(tab, 3) == ["Worked", "Worked", "Worked"]
+    expect tab.texts(note) == ["18 worked hours have no record, and count as they were planned."]
+
+    expect record(ada, 1, [(id, 6)]) == "" and record(ada, 2, [(id, 2)]) == ""
+    tab.reload()
+    expect tab.is_visible("In progress") and figures(tab) == ["18 h", "14 h", "4 h", "0 h", "0 h"]
+    expect tab.texts(note) == ["6 worked hours have no record, and count as they were planned."]
+    expect column(tab, 3) == ["Recorded", "Recorded", "Worked", "Planned"]
+    expect column(tab, 4) == ["6 h", "6 h planned, 2 h worked", "6 h", "4 h"]
+
+    expect record(ada, 3, []) == "" and record(ben, 1, [(id, 3)]) == ""
+    tab.reload()
+    expect tab.texts(note) == ["Every worked hour has a record."]
+    expect tab.texts(css("tbody tr > *")).chunks(4).map(row => row.join(" | ")) == [
+      "Mon, Mar 1 | ada | Recorded | 6 h",
+      "Mon, Mar 1 | ben | Recorded | 0 h planned, 3 h worked",
+      "Tue, Mar 2 | ada | Recorded | 6 h planned, 2 h worked",
+      "Wed, Mar 3 | ada | Recorded | 6 h planned, 0 h worked",
+      "Thu, Mar 4 | ada | Planned | 6 h",
+      "Fri, Mar 5 | ada | Planned | 1 h",
+    ]
   })
 }

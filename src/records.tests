@@ -87,7 +87,7 @@ test "once a book's days are recorded as 0, its delivery can move past them" {
 
     expect change_refusal(mia, a, was, later) == ""
     expect standing(mia, a) == "Awaiting delivery: 0 worked, 12 planned, 0 short"
-    expect schedule(mia, a) == ["ada 6 h on 4", "ada 6 h on 5"]
+    expect schedule(mia, a) == ["ada 0 h on 1", "ada 0 h on 2", "ada 6 h on 4", "ada 6 h on 5"]
     expect record(ada, 1, [(a, 1)]) == no_more("A", "that day is before its delivery")
   })
 }
@@ -198,7 +198,7 @@ test "a record that swaps books is saved whole or not at all" {
 
     expect record(ada, 1, [(a, 0), (b, 6)]) == ""
     expect standing(mia, b) == "Done: 6 worked, 0 planned, 0 short"
-    expect schedule(mia, a) == ["ada 6 h on 2"]
+    expect schedule(mia, a) == ["ada 0 h on 1", "ada 6 h on 2"]
     for monday in [
       ada.send(Server.plans.my_week(none)).days[0],
       mia.send(Server.plans.team_week(none)).editors[0].days[0],

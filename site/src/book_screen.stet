@@ -42,9 +42,18 @@ view BookScreen(id: Text) at "/books/{id}" in Shell {
   </dl>
   <TallyBar tally={@shown.tally} whole={@request.hours}/>
   <section>
-    <h2>"Schedule"</h2>
+    <hgroup>
+      <h2>"Schedule"</h2>
+      if @shown.tally.worked > 0 { <p>{records_text(@details.unrecorded_hours)}</p> }
+    </hgroup>
     <Schedule rows={@details.schedule}/>
   </section>
+}
+
+table records_text(unrecorded_hours: Int) -> Text {
+  0    => "Every worked hour has a record."
+  1    => "1 worked hour has no record, and counts as it was planned."
+  else => "{unrecorded_hours.with_commas()} worked hours have no record, and count as they were planned."
 }
 
 view CancelButton(id: Str, request: Request, is_today_closed: Bool) {
@@ -106,8 +115,14 @@ view Schedule(rows: List<ScheduleRow>) {
       match field {
         "day" => "{day_text(row.day)}"
         "editor" => "{row.editor}"
-        "hours" => "{row.hours} h"
-        else => if row.is_worked {
+        "hours" => if row.hours == row.planned {
+          "{row.hours} h"
+        } else {
+          <span class="muted">"{row.planned} h planned, "</span> "{row.hours} h worked"
+        }
+        else => if row.is_recorded {
+          <span class="badge success">"Recorded"</span>
+        } else if row.is_worked {
           <span class="swatch worked"></span> "Worked"
         } else {
           <span class="swatch planned"></span> "Planned"
