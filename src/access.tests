@@ -146,8 +146,8 @@ fn set_up_users(name: Str) -> Customer {
   _ = their_editor.send(Server.availability.save_profile(Edit.of(usual, usual), "An old warning"))
   away = their_editor.send(day_off("Away"))
   _ = their_editor.send(Server.days.set(march(15), Edit.of(away, away)))
-  _ = their_editor.send(first_record(-1, []))
   record_two_books(their_editor, their_manager, name)
+  _ = their_editor.send(first_record(-1, []))
   _ = admin.send(Server.time_zone.choose(zone_change("UTC", "UTC")))
   Customer {
     people: [their_manager, their_editor],
