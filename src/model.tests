@@ -16,15 +16,22 @@ pub data Ask { subject: Subject, first: Int, last: Int, hours: Int, freelance: I
 pub data Work { editor: Int, day: Int, hours: Int }
 
 // The model says how many hours each book gets, but not which. So `work` is what the server showed
-// last, which has to pass `check_work` and `check_editors`.
-pub data Booking { ask: Ask, work: List<Work> = [], is_canceled: Bool = false }
+// last, which has to pass `check_work` and `check_editors`. A record overwrites that day's work, and
+// what had been planned goes to `replaced`.
+pub data Booking {
+  ask: Ask,
+  work: List<Work> = [],
+  replaced: List<Work> = [],
+  is_canceled: Bool = false,
+}
 
-// `is_closed` is whether it's 10:00 or later.
+// `is_closed` is whether it's 10:00 or later. `recorded` has each record's editor and day.
 pub data Office {
   today: Int = 1,
   is_closed: Bool = false,
   editors: List<Editor>,
   books: List<Booking> = [],
+  recorded: List<(Int, Int)> = [],
 }
 
 pub fn Office.first_open(self) -> Int {
@@ -44,6 +51,14 @@ pub fn Editor.hours(self, day: Int) -> Int {
 
 pub fn Booking.hours_before(self, day: Int) -> Int {
   @work.filter(it => it.day < day).sum(it => it.hours)
+}
+
+fn Booking.needs(self, first_open: Int) -> Int {
+  @ask.hours - @ask.freelance - @hours_before(first_open)
+}
+
+pub fn Booking.hours_on(self, editor: Int, day: Int) -> Int {
+  @work.filter(it => it.editor == editor and it.day == day).sum(it => it.hours)
 }
 
 pub fn Booking.shortage(self) -> Int {
@@ -75,7 +90,9 @@ pub fn Office.check_work(self) {
 // A book only gets a new editor once those who had it have no free hour for it.
 pub fn Office.check_editors(self, before: Office) {
   for at, earlier in before.books {
-    (book, had_it) = (@books[at], earlier.work.map(it => it.editor))
+    book = @books[at]
+    had_it = (earlier.work + book.replaced + book.work.filter(it => it.day < @today))
+      .map(it => it.editor)
     if book.work.all(it => had_it.has(it.editor)) { continue }
     for editor in had_it {
       for day in @today..=book.ask.last {
@@ -115,6 +132,44 @@ pub fn Office.go_home_early(edit self, editor: Int) {
   }
 }
 
+// Why a record is refused. `hours` has a figure for each book.
+pub fn Office.record_objection(self, editor: Int, day: Int, hours: [Int]) -> Text? {
+  if day >= @today { return "once it has ended" }
+  if day < @today - 14 { return "last 14 days" }
+  if hours.sum() > 24 { return "at most 24" }
+  for at, book in @books {
+    may_rise = not book.is_canceled
+      and book.ask.first <= day <= book.ask.last
+      and @editors[editor].subjects.has(book.ask.subject)
+    if hours[at] > book.hours_on(editor, day) and not may_rise {
+      return "“Book {at}” can't be given more hours"
+    }
+  }
+
+  for at, book in @books {
+    elsewhere = book.hours_before(@first_open()) - book.hours_on(editor, day)
+    room = book.ask.hours - book.ask.freelance - elsewhere
+    if hours[at] > room {
+      return "“Book {at}” has room for only {room.with_noun("hour", "hours")} on that day."
+    }
+  }
+
+  none
+}
+
+pub fn Office.record(edit self, editor: Int, day: Int, hours: [Int]) {
+  is_first = not @recorded.has((editor, day))
+  if is_first { @recorded.push((editor, day)) }
+  for at, edit book in @books {
+    if is_first { book.replaced += book.work.filter(it => it.editor == editor and it.day == day) }
+    book.work.retain(it => it.editor != editor or it.day != day)
+    if hours[at] > 0 { book.work.push(Work { editor, day, hours: hours[at] }) }
+    book.work = in_order(book.work)
+  }
+}
+
+pub fn in_order(work: [Work]) -> List<Work> { work.sorted_by(it => (it.day, it.editor)) }
+
 // How short each book has to be once the office has been planned again. Each keeps what it can of
 // its work. Then each in turn gets all that it can without taking from another, `changed` first.
 pub fn Office.due_shortages(self, changed: Int? = none) -> List<Int> {
@@ -122,7 +177,7 @@ pub fn Office.due_shortages(self, changed: Int? = none) -> List<Int> {
   for at in List.filled_by(@books.size, i => Int(i)).sorted_by(i => changed != i) {
     book = @books[at]
     if book.is_canceled { continue }
-    held[at] = book.ask.hours - book.ask.freelance - book.hours_before(@first_open())
+    held[at] = book.needs(@first_open())
     shortages[at] = @unplaceable(held)
     held[at] -= shortages[at]
   }
@@ -130,7 +185,8 @@ pub fn Office.due_shortages(self, changed: Int? = none) -> List<Int> {
   shortages
 }
 
-// If a day has become too short, the earliest bookings keep their hours.
+// If a day has become too short, the earliest bookings keep their hours. None keeps more than it
+// still needs.
 fn Office.kept_hours(self) -> List<Int> {
   var left = Map<(Int, Int), Int>(), kept = List.filled(@books.size, 0)
   for at, book in @books {
@@ -140,6 +196,8 @@ fn Office.kept_hours(self) -> List<Int> {
       kept[at] += min(hours, free)
       left[(editor, day)] = free - min(hours, free)
     }
+
+    kept[at] = min(kept[at], book.needs(@first_open()))
   }
 
   kept

@@ -13,12 +13,13 @@ import ./catalog
 import ./days
 import ./days { DayEntry }
 import ./main { play }
-import ./model { Ask, Booking, Editor, Office, Subject, Work }
+import ./model { Ask, Booking, Editor, Office, Subject, Work, in_order }
 import ./people
 import ./people { invited }
 import ./plans
 import ./profile { Profile }
 import ./quotes
+import ./records { Line, Timesheet, sheet_on }
 
 type Few = Int where 0 <= it <= 3
 type SomeHours = Int where 1 <= it <= 9
@@ -37,6 +38,7 @@ type Step =
   | set_profile(Who, only: Subject?, week: [Few; 7])
   | set_days(Who, ahead: Few, length: Few, hours: Few?)
   | leave_or_return(Who)
+  | record(Who, days_ago: Few, books: List<(Few, Few)>)
   | close_today
   | next_day
   | restart
@@ -61,6 +63,22 @@ test "the server agrees with the model once a busy day has closed" (
   )
 }
 
+// Nor do they often record a day on which several books could have been worked.
+test "the server agrees with the model once busy days are recorded" (
+  first_day: [Wish; 4],
+  rounds: [(Who, Bool, [(Few, Few); 2], Step); 6],
+) with scenarios {
+  set_time_limit(5m)
+  play_steps(
+    first_day.map(wish => Step.book(Wish { ..wish, ahead: 1, hours: wish.hours.ceil_div(2) }))
+      + [Step.next_day]
+      + rounds.flat_map(((who, is_yesterday, books, step)) => [
+        Step.record(who, if is_yesterday { 1 } else { 2 }, books),
+        step,
+      ])
+  )
+}
+
 // A quick run generates only a few weeks, which may leave no two books short at once.
 test "the server agrees with the model while several books are short" with scenarios {
   wish = Wish { subject: :rust, ahead: 1, length: 3, hours: 4 }
@@ -80,6 +98,28 @@ test "the server agrees with the model while several books are short" with scena
     :change(1, Wish { ..wish, hours: 9 }),
     :set_days(:ada, 0, 0, none),
     :extend(2, days: 3),
+  ])
+}
+
+test "the server agrees with the model when a record frees hours while a book is short"
+    with scenarios {
+  wish = Wish { subject: :rust, ahead: 1, length: 2, hours: 2 }
+  play_steps([
+    :book(Wish { ..wish, ahead: 2, length: 0, hours: 3 }),
+    :book(Wish { ..wish, hours: 3 }),
+    :book(wish),
+    :set_days(:ada, 1, 0, 0),
+    :extend(2, days: 1),
+    :next_day,
+    :record(:ada, 1, [(1, 1), (0, 2)]),
+    :close_today,
+    :record(:ada, 1, [(1, 3), (0, 3)]),
+    :record(:ada, 1, [(1, 3), (0, 0)]),
+    :restart,
+    :next_day,
+    :next_day,
+    :record(:ada, 3, [(1, 0)]),
+    :extend(1, days: 3),
   ])
 }
 
@@ -120,6 +160,7 @@ fn Scene.take_step(edit self, step: Step) {
     :set_days(who, ahead, length, hours) =>
       @set_days(who, today + ahead, today + ahead + length, hours)
     :leave_or_return(who) => @leave_or_return(who)
+    :record(who, days_ago, books) => @record(who, today - days_ago, books)
     :close_today => {
       if not @office.is_closed { move_clock(1h) }
       @office.is_closed = true
@@ -269,6 +310,29 @@ fn Scene.set_days(edit self, who: Who, first: Int, last: Int, hours: Few?) {
   })
 }
 
+// `books` has each book that's corrected, with its hours. The rest keep theirs.
+fn Scene.record(edit self, who: Who, day: Int, books: [(Few, Few)]) {
+  if @office.editors[Int(who)].has_left { return }
+  var hours = @office.books.map(book => book.hours_on(Int(who), day)), lines = List<Line>()
+  for book in books { hours[@position(book.0)] = book.1 }
+  for at, count in hours { lines.push(Line { book_id: book_id(at), hours: count }) }
+
+  client = copy @editors[Int(who)].0
+  was = sheet_on(client, day)
+  change = Edit.of(was, Timesheet { ..was, lines })
+  if @office.record_objection(Int(who), day, hours) is some(reason) {
+    expect client.send(Server.records.save(march(day), change)) fails e
+      and e.message.contains(reason)
+    return
+  }
+
+  var next = copy @office
+  next.record(Int(who), day, hours)
+  @change_hours(next, warning => {
+    _ = client.send(Server.records.save(march(day), change, warning))
+  })
+}
+
 // Ada leaves by being disabled, and Ben by being made a manager.
 fn Scene.leave_or_return(edit self, who: Who) {
   var next = copy @office
@@ -310,10 +374,31 @@ fn Scene.change_hours(edit self, next: Office, send: fn(Text?) fails calls.CallE
 fn day_of(date: Date) -> Int { date.day_number() - march(0).day_number() }
 
 fn Scene.shown_work(self, at: Int) -> List<Work> {
-  @admin.send(Server.catalog.details(book_id(at))).schedule.map(row => {
-    who = Who.from_name(row.editor) else panic("there are no other editors")
-    Work { editor: Int(who), day: day_of(row.day), hours: row.hours }
-  })
+  var work = List<Work>()
+  for row in @admin.send(Server.catalog.details(book_id(at))).schedule {
+    if row.hours > 0 { work.push(work_in(row)) }
+  }
+
+  in_order(work)
+}
+
+fn work_in(row: catalog.ScheduleRow) -> Work {
+  who = Who.from_name(row.editor) else panic("there are no other editors")
+  Work { editor: Int(who), day: day_of(row.day), hours: row.hours }
+}
+
+// A recorded day's plan is kept as it was.
+fn Scene.check_records(self, at: Int) {
+  (book, shown) = (@office.books[at], @admin.send(Server.catalog.details(book_id(at))))
+  replaced = shown.schedule.filter(row => row.is_recorded and row.planned > 0)
+  expect in_order(replaced.map(row => Work { ..work_in(row), hours: row.planned }))
+    == in_order(book.replaced)
+
+  unrecorded = book.work.filter(it => not @office.recorded.has((it.editor, it.day)))
+  expect shown.unrecorded_hours
+    == unrecorded.filter(it => it.day < @office.today).sum(it => it.hours)
+  expect shown.book.tally.worked == book.hours_before(@office.today)
+  expect shown.book.tally.short == book.shortage()
 }
 
 // Checks the plan that the server has just made for `next`, and gives it to the model.
@@ -333,12 +418,16 @@ fn Scene.move_on(edit self, take next: Office, due: [Int]) {
 
 // Neither a refusal, a restart nor passing time may change the plan.
 fn Scene.read_back(self) {
-  for at, book in @office.books { expect @shown_work(at) == book.work }
+  for at, book in @office.books {
+    expect @shown_work(at) == book.work
+    @check_records(at)
+  }
 
   for shown in @admin.send(Server.plans.team_week(none)).editors {
     editor = Int(Who.from_name(shown.name) else panic("there are no other editors"))
-    for workday in shown.days.filter(it => day_of(it.date) >= @office.today) {
+    for workday in shown.days {
       day = day_of(workday.date)
+      expect workday.planned == @office.planned(editor, day)
       unused = @office.editors[editor].hours(day) - @office.planned(editor, day)
       expect workday.free == if day < @office.first_open() { 0 } else { unused }
     }
