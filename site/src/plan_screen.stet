@@ -3,13 +3,16 @@ import locale
 import time { Date }
 import ../../share/planning { hours_text }
 import ../../src/plans { Task, Workday }
+import ../../src/records
 import ./book_parts { hue_of }
 import ./layout { Shell }
 import ./parts { WeekPager, day_text, week_text }
+import ./recent_days { RecentDays }
 import ./workday_parts { WorkdayBlocks }
 
 view PlanScreen(week: Date? = none) at "/plan" in Shell {
   live plan = await Server.plans.my_week(week)
+  live recent = await Server.records.my_days()
   live today = @plan.today.date
   live monday = @plan.days[0].date
 
@@ -47,6 +50,7 @@ view PlanScreen(week: Date? = none) at "/plan" in Shell {
       }
     </ol>
   </section>
+  <RecentDays days={@recent}/>
 }
 
 view TaskCard(task: Task, today: Date) {

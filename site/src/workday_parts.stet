@@ -15,7 +15,7 @@ pub view WorkdayBlocks(day: Workday, today: Date) {
   }
 }
 
-view TaskBlock(task: Task, has_ended: Bool) {
+pub view TaskBlock(task: Task, has_ended: Bool) {
   <a
     class="task"
     class.ended={has_ended}
