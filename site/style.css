@@ -15,6 +15,8 @@
 /* A title may have no spaces, and any message may quote one. Labels and figures stay whole. */
 body { overflow-wrap: anywhere }
 table, label, .stats, .month { overflow-wrap: normal }
+.record label { overflow-wrap: anywhere }
+.titles [role=option] { max-width: min(24rem, 80vw); white-space: normal }
 
 .brand { font-family: var(--font-heading); font-size: 1.15rem }
 .short-form { max-width: 26rem }

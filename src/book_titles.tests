@@ -7,6 +7,7 @@ import ./book { Request, Title, request }
 import ./bookings
 import ./bookings { refusal }
 import ./cast { editor, manager }
+import ./closing { wait_until }
 import ./main { play }
 
 with scenarios, test_tabs
@@ -37,6 +38,32 @@ test "a long title stays inside an editor's warning, and the alert on Books" {
     tab.click("Save anyway")
     tab.click("Books")
     expect_inside(tab, ".alert")
+  })
+}
+
+test "a long title stays inside the days to record, and each part of their form" {
+  set_time_limit(5m)
+  play(() => {
+    (ada, mia) = (editor("ada", ["Rust"], 6), manager("mia"))
+    expect refusal(mia, request(long_title, "Rust", 6, 0, 1)) == ""
+    wait_until(2, 9h)
+    tab = ada.open_tab("/plan")
+    expect_inside(tab, ".unrecorded .name")
+
+    tab.click("Other hours on Mon, Mar 1")
+    expect_inside(tab, "dialog label:has(input)")
+    tab.type(long_title, "7")
+    tab.click("Save")
+    expect_inside(tab, "dialog .field-error")
+    tab.type(long_title, "5")
+    tab.click("Save")
+    expect_inside(tab, "dialog .alert")
+    tab.click("Save anyway")
+
+    tab.click("Record or correct a day")
+    tab.click("Sun, Feb 28")
+    tab.type("Add another book", "w")
+    expect_inside(tab, "[role=option]")
   })
 }
 

@@ -16,8 +16,8 @@ pub data Ask { subject: Subject, first: Int, last: Int, hours: Int, freelance: I
 pub data Work { editor: Int, day: Int, hours: Int }
 
 // The model says how many hours each book gets, but not which. So `work` is what the server showed
-// last, which has to pass `check_work` and `check_editors`. A record overwrites that day's work, and
-// what had been planned goes to `replaced`.
+// last, which has to pass `check_work` and `check_editors`. A record overwrites that day's work,
+// and what had been planned goes to `replaced`.
 pub data Booking {
   ask: Ask,
   work: List<Work> = [],
@@ -91,8 +91,8 @@ pub fn Office.check_work(self) {
 pub fn Office.check_editors(self, before: Office) {
   for at, earlier in before.books {
     book = @books[at]
-    had_it = (earlier.work + book.replaced + book.work.filter(it => it.day < @today))
-      .map(it => it.editor)
+    had_it =
+      (earlier.work + book.replaced + book.work.filter(it => it.day < @today)).map(it => it.editor)
     if book.work.all(it => had_it.has(it.editor)) { continue }
     for editor in had_it {
       for day in @today..=book.ask.last {
@@ -161,7 +161,10 @@ pub fn Office.record(edit self, editor: Int, day: Int, hours: [Int]) {
   is_first = not @recorded.has((editor, day))
   if is_first { @recorded.push((editor, day)) }
   for at, edit book in @books {
-    if is_first { book.replaced += book.work.filter(it => it.editor == editor and it.day == day) }
+    if is_first {
+      book.replaced += book.work.filter(it => it.editor == editor and it.day == day)
+    }
+
     book.work.retain(it => it.editor != editor or it.day != day)
     if hours[at] > 0 { book.work.push(Work { editor, day, hours: hours[at] }) }
     book.work = in_order(book.work)

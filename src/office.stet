@@ -99,7 +99,8 @@ pub spec fn hours_of_book(shifts: [Shift], id: Str) -> Int {
 }
 
 pub spec fn hours_worked(db: State, first_open: Date, id: Str) -> Int {
-  saved_shifts(db).sum(it => if still_counts(db, it) { hours_before(it, first_open, id) } else { 0 })
+  saved_shifts(db)
+      .sum(it => if still_counts(db, it) { hours_before(it, first_open, id) } else { 0 })
     + recorded_shifts(db).sum(it => hours_before(it, first_open, id))
 }
 
@@ -116,7 +117,8 @@ pub spec fn hours_lacking(db: State, id: Str) -> Int {
   if saved.is_canceled { return 0 }
   saved.request.hours
     - saved.request.freelance_hours
-    - saved_shifts(db).sum(it => if it.book_id == id and still_counts(db, it) { it.hours } else { 0 })
+    - saved_shifts(db)
+      .sum(it => if it.book_id == id and still_counts(db, it) { it.hours } else { 0 })
     - hours_of_book(recorded_shifts(db), id)
 }
 

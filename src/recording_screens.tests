@@ -1,4 +1,5 @@
 // An editor records their days on My plan. Ada has Rust, and 6 hours from Monday to Friday.
+import calls { Seen }
 import test_tabs { BrowserTab, css }
 import server/scenarios
 import ./account { signed_in }
@@ -7,11 +8,19 @@ import ./bookings
 import ./cast { editor, manager }
 import ./closing { standing, wait_until }
 import ./main { play }
+import ./profile
 import ./records { record, sheet_on }
 
 with scenarios, test_tabs
 
 fn listed(tab: BrowserTab) -> List<Text> { tab.texts(css(".unrecorded .date")) }
+
+fn open_day(tab: BrowserTab, label: Str) {
+  tab.click("Record or correct a day")
+  tab.click(css("[role=menuitem]", text: label))
+}
+
+fn save(tab: BrowserTab) { tab.click(css("dialog button", text: "Save")) }
 
 test "My plan lists the planned days that have no record, and one press records one as planned" {
   play(() => {
@@ -49,5 +58,118 @@ test "As planned doesn't replace a record that its screen hasn't heard of" {
     wait_until(2, 9h + 20s)
     expect standing(mia, a) == "In progress: 2 worked, 4 planned, 0 short"
     expect tab.has_text(css("#notices"), "changed")
+  })
+}
+
+test "the form begins with what counts as worked, and a day can be corrected" {
+  play(() => {
+    (ada, mia) = (editor("ada", ["Rust"], 6), manager("mia"))
+    a = mia.send(Server.bookings.add(request("A", "Rust", 18, 1, 5)))
+    wait_until(4, 9h)
+    tab = ada.open_tab("/plan")
+    tab.click("As planned on Mon, Mar 1")
+    tab.click("Other hours on Tue, Mar 2")
+    expect tab.value("A") == "6"
+    tab.type("A", "2")
+    save(tab)
+    expect listed(tab) == ["Wed, Mar 3"] and tab.count(css("dialog")) == 0
+    expect tab.texts(css(".week .task")) == ["6 h A", "2 h A", "6 h A", "4 h A"]
+
+    tab.click("Record or correct a day")
+    offered = tab.texts(css("[role=menuitem]"))
+    expect offered[..3] == ["Wed, Mar 3", "Tue, Mar 2 Recorded", "Mon, Mar 1 Recorded"]
+    expect offered.size == 14 and offered.last() == "Thu, Feb 18"
+    tab.click("Tue, Mar 2 Recorded")
+    expect tab.value("A") == "2"
+    tab.type("A", "7")
+    save(tab)
+    expect tab.texts(css("dialog .field-error"))
+      == ["“A” has room for only 6 hours on that day. Its manager can book more."]
+    tab.type("A", "5")
+    save(tab)
+    expect standing(mia, a) == "In progress: 17 worked, 1 planned, 0 short"
+    tab.click("My hours")
+    expect tab.has_text(css("[data-date='2027-03-02']"), "5 h done")
+  })
+}
+
+test "an editor adds another book, and is offered only those that they could have worked on" {
+  play(() => {
+    (ada, _, mia) = (editor("ada", ["Rust"], 6), editor("ben", ["Go"], 6), manager("mia"))
+    dropped = request("Dropped", "Rust", 1, 1, 5)
+    for wanted in [
+      request("A", "Rust", 6, 1, 2), request("B", "Rust", 6, 1, 2), request("C", "Rust", 2, 2, 3),
+      request("D", "Go", 2, 1, 3), dropped,
+    ] {
+      _ = mia.send(Server.bookings.add(wanted))
+    }
+
+    mia.send(Server.bookings.cancel("0000005", Seen.of(dropped)))
+    wait_until(2, 9h)
+    tab = ada.open_tab("/plan")
+    tab.click("Other hours on Mon, Mar 1")
+    tab.type("A", "0")
+    tab.press_in("Add another book", "down")
+    expect tab.texts(css("[role=option]")) == ["B Due Tue, Mar 2"]
+    tab.click(css("[role=option]"))
+    tab.type("B", "6")
+    expect tab.is_visible("6 hours in all")
+    save(tab)
+    expect tab.texts(css(".week .task")) == ["6 h B", "6 h A", "2 h C"]
+    tab.click("Team")
+    expect tab.texts(css(".board tbody tr:first-child .task")) == ["6 h B", "6 h A", "2 h C"]
+  })
+}
+
+test "a record that leaves a book short is only saved once the editor confirms" {
+  play(() => {
+    (ada, mia) = (editor("ada", ["Rust"], 6), manager("mia"))
+    a = mia.send(Server.bookings.add(request("A", "Rust", 12, 1, 3)))
+    _ = mia.send(Server.bookings.add(request("B", "Rust", 4, 3, 3)))
+    wait_until(2, 9h)
+    tab = ada.open_tab("/plan")
+    tab.click("Other hours on Mon, Mar 1")
+    tab.type("A", "1")
+    save(tab)
+    expect tab.has_text(
+      css("dialog .alert"),
+      "This would leave “A” 3 hours short, even after moving other work.",
+    )
+    expect sheet_on(ada, 1).times_recorded == 0
+    tab.click("Save anyway")
+    expect standing(mia, a) == "Short: 1 worked, 8 planned, 3 short"
+  })
+}
+
+test "a day with no plan can be recorded from the form" {
+  play(() => {
+    (ada, mia) = (editor("ada", ["Rust"], 6), manager("mia"))
+    a = mia.send(Server.bookings.add(request("Ownership", "Rust", 8, 0, 5)))
+    tab = ada.open_tab("/plan")
+    open_day(tab, "Sun, Feb 28")
+    tab.type("Add another book", "own")
+    tab.click(css("[role=option]"))
+    tab.type("Ownership", "3")
+    save(tab)
+    expect standing(mia, a) == "In progress: 3 worked, 5 planned, 0 short"
+  })
+}
+
+test "a form that was opened before a newer record asks before it replaces that" {
+  play(() => {
+    (ada, mia, newer) = (editor("ada", ["Rust"], 6), manager("mia"), each(profile.DayHours(2), 6))
+    a = mia.send(Server.bookings.add(request("A", "Rust", 6, 1, 5)))
+    wait_until(2, 9h)
+    tab = ada.open_tab("/plan")
+    tab.click("Other hours on Mon, Mar 1")
+    tab.type("A", "3")
+    expect record(ada, 1, [(a, newer)]) == ""
+    if each(false, true) { wait_until(2, 9h + 30s) }
+    save(tab)
+    expect sheet_on(ada, 1).lines[0].hours == newer and tab.has_text(css("dialog"), "changed")
+
+    if newer == 2 { tab.click("Keep mine") }
+    save(tab)
+    expect sheet_on(ada, 1).lines[0].hours == 3 and sheet_on(ada, 1).times_recorded == 2
   })
 }

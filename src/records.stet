@@ -34,6 +34,17 @@ export query my_days(user: User, db: State, now: Now) -> List<RecentDay> {
   })
 }
 
+pub data BookChoice { key id: Text, title: Text, deadline: Date }
+
+// The books that the editor may add to that day.
+export query books_for(user: User, db: State, now: Now, day: Date) -> List<BookChoice> {
+  own = access.own_profile(db, user)
+  check_recordable(day, db.calendar.today(now))
+  var books = access.open_books(db, user, day)
+  books.retain((_, saved) => bar_to_raising(saved, own, day) is none)
+  books.map((id, it) => BookChoice { id, title: it.request.title, deadline: it.request.deadline })
+}
+
 // A book that the sheet leaves out gets no hours.
 export mutation save(
   user: User,
