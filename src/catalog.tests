@@ -132,18 +132,21 @@ test "a book's page tells recorded days from the others, and shows where they le
     expect tab.is_visible("In progress") and figures(tab) == ["18 h", "14 h", "4 h", "0 h", "0 h"]
     expect tab.texts(note) == ["6 worked hours have no record, and count as they were planned."]
     expect column(tab, 3) == ["Recorded", "Recorded", "Worked", "Planned"]
-    expect column(tab, 4) == ["6 h", "6 h planned, 2 h worked", "6 h", "4 h"]
+    expect column(tab, 4) == ["6 h", "6 h planned 2 h worked", "6 h", "4 h"]
 
     expect record(ada, 3, []) == "" and record(ben, 1, [(id, 3)]) == ""
     tab.reload()
     expect tab.texts(note) == ["Every worked hour has a record."]
     expect tab.texts(css("tbody tr > *")).chunks(4).map(row => row.join(" | ")) == [
       "Mon, Mar 1 | ada | Recorded | 6 h",
-      "Mon, Mar 1 | ben | Recorded | 0 h planned, 3 h worked",
-      "Tue, Mar 2 | ada | Recorded | 6 h planned, 2 h worked",
-      "Wed, Mar 3 | ada | Recorded | 6 h planned, 0 h worked",
+      "Mon, Mar 1 | ben | Recorded | 0 h planned 3 h worked",
+      "Tue, Mar 2 | ada | Recorded | 6 h planned 2 h worked",
+      "Wed, Mar 3 | ada | Recorded | 6 h planned 0 h worked",
       "Thu, Mar 4 | ada | Planned | 6 h",
       "Fri, Mar 5 | ada | Planned | 1 h",
     ]
+
+    tab.resize(390, 800)
+    expect tab.bounding_boxes(css("tbody td")).all(cell => cell.x + cell.width <= 390)
   })
 }

@@ -118,7 +118,7 @@ view Schedule(rows: List<ScheduleRow>) {
         "hours" => if row.hours == row.planned {
           "{row.hours} h"
         } else {
-          <span class="muted">"{row.planned} h planned, "</span> "{row.hours} h worked"
+          <div class="muted">"{row.planned} h planned"</div><div>"{row.hours} h worked"</div>
         }
         else => if row.is_recorded {
           <span class="badge success">"Recorded"</span>
