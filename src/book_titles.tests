@@ -41,7 +41,7 @@ test "a long title stays inside an editor's warning, and the alert on Books" {
   })
 }
 
-test "a long title stays inside the days to record, and each part of their form" {
+test "a long title stays inside the days to record, their form, and the alert that follows" {
   set_time_limit(5m)
   play(() => {
     (ada, mia) = (editor("ada", ["Rust"], 6), manager("mia"))
@@ -64,6 +64,7 @@ test "a long title stays inside the days to record, and each part of their form"
     tab.click("Sun, Feb 28")
     tab.type("Add another book", "w")
     expect_inside(tab, "[role=option]")
+    expect_inside(mia.open_tab("/books"), ".alert")
   })
 }
 

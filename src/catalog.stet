@@ -2,6 +2,7 @@
 import fields
 import time { Date }
 import server/backend { Now, User }
+import ../share/dates { add_days }
 import ./access
 import ./account
 import ./book { Book, Request }
@@ -55,6 +56,17 @@ export query list(user: User, db: State, now: Now, shelf: Shelf) -> List<ListedB
   }
 
   rows
+}
+
+// How long after its deadline a book that ended short is still pointed out.
+const days_noticed = 30
+
+// These have left the current shelf, where their managers would notice them.
+export query ended_short(user: User, db: State, now: Now) -> List<ListedBook> {
+  today = db.calendar.today(now)
+  var books = access.open_books(db, user, add_days(today, -days_noticed))
+  books.retain((_, saved) => saved.request.deadline < today)
+  books.map((id, saved) => listed(db, today, id, saved)).filter(row => row.status is :ended_short)
 }
 
 export query details(user: User, db: State, now: Now, id: Text) -> BookDetails {

@@ -1,13 +1,14 @@
-import calls { Edit }
+import calls { Edit, Seen }
 import test_tabs { BrowserTab, css }
 import server/scenarios
 import server/scenarios { wait }
+import ./account { signed_in }
 import ./book { request }
 import ./bookings
 import ./cast { editor, manager }
 import ./days { take_day_off }
 import ./main { play }
-import ./records { record }
+import ./records { record, warning }
 
 with scenarios
 
@@ -148,5 +149,44 @@ test "a book's page tells recorded days from the others, and shows where they le
 
     tab.resize(390, 800)
     expect tab.bounding_boxes(css("tbody td")).all(cell => cell.x + cell.width <= 390)
+  })
+}
+
+test "the current Books names a book that ended short, until its deadline is moved" with test_tabs {
+  play(() => {
+    (ada, mia) = (editor("ada", ["Rust"], 6), manager("mia"))
+    id = mia.send(Server.bookings.add(request("A", "Rust", 6, 1, 1)))
+    wait(24h * 2)
+    expect record(ada, 1, [(id, 2)], warning("“A” 4 hours short")) == ""
+    tab = mia.open_tab("/books")
+    expect tab.texts(css(".alert")) == ["A ended 4 hours short on Mar 1, 2027."]
+    tab.click("Past and canceled")
+    expect column(tab, 7) == ["Ended short"] and tab.count(css(".alert")) == 0
+
+    tab.click("Current")
+    tab.click("A")
+    tab.click("Change booking")
+    tab.type("Deadline", "2027-03-04")
+    tab.click("Save changes")
+    expect column(tab, 1) == ["Mon, Mar 1", "Wed, Mar 3"] and column(tab, 4)[1] == "4 h"
+    tab.click("Books")
+    expect column(tab, 7) == ["In progress"] and tab.count(css(".alert")) == 0
+  })
+}
+
+test "a book that ended short is named for 30 days, and one that's done or canceled isn't" {
+  play(() => {
+    (ada, mia) = (editor("ada", ["Rust"], 6), manager("mia"))
+    dropped = request("Dropped", "Rust", 2, 2, 2)
+    for wanted in [request("Done", "Rust", 6, 1, 1), request("Short", "Rust", 4, 2, 2), dropped] {
+      _ = mia.send(Server.bookings.add(wanted))
+    }
+
+    take_day_off(ada, 2)
+    mia.send(Server.bookings.cancel("0000003", Seen.of(dropped)))
+    days_late = each(0, 1, 30, 31)
+    wait(24h * (1 + days_late))
+    named = signed_in("mia").send(Server.catalog.ended_short()).map(it => it.request.title)
+    expect named == if days_late is 1 | 30 { ["Short"] } else { [] }
   })
 }

@@ -14,6 +14,7 @@ import ./layout { Shell }
 view BooksScreen(edit shelf: Shelf = :current) at "/books" in Shell {
   live me = await Server.account.me()
   live books = await Server.catalog.list(@shelf)
+  live ended_short = await Server.catalog.ended_short()
 
   <title>"Books"</title>
   <header>
@@ -41,6 +42,14 @@ view BooksScreen(edit shelf: Shelf = :current) at "/books" in Shell {
         <span>
           <a href="/books/{book.id}">{book.request.title}</a>
           " needs {hours_text(book.tally.short)} from a freelancer by {locale.date(book.request.deadline)}."
+        </span>
+      </p>
+    }
+    for book in @ended_short if @shelf is :current {
+      <p class="alert danger">
+        <span>
+          <a href="/books/{book.id}">{book.request.title}</a>
+          " ended {hours_text(book.tally.short)} short on {locale.date(book.request.deadline)}."
         </span>
       </p>
     }
