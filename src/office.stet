@@ -83,8 +83,20 @@ pub spec fn recorded_shifts(db: State) -> [Shift] {
 }
 
 // A planned shift counts until its editor records that day.
-pub spec fn still_counts(db: State, planned: Shift) -> Bool {
-  db.recorded_days.row((planned.day, planned.editor_id)) is none
+pub spec fn still_counts(db: State, shift: Shift) -> Bool {
+  is_saved(db, shift) and db.recorded_days.row((shift.day, shift.editor_id)) is none
+}
+
+pub spec fn unrecorded_shifts(db: State) -> [Shift] {
+  opaque
+
+  claim result.all_distinct(shift => shift)
+  claim every shift in result { still_counts(db, shift) }
+  claim every shift: Shift {
+    if still_counts(db, shift) { result.has(shift) }
+  }
+
+  saved_shifts(db).filter(shift => still_counts(db, shift))
 }
 
 // ## The books
@@ -98,18 +110,22 @@ pub spec fn hours_of_book(shifts: [Shift], id: Str) -> Int {
   shifts.sum(it => if it.book_id == id { it.hours } else { 0 })
 }
 
-pub spec fn hours_worked(db: State, first_open: Date, id: Str) -> Int {
-  saved_shifts(db)
-      .sum(it => if still_counts(db, it) { hours_before(it, first_open, id) } else { 0 })
-    + recorded_shifts(db).sum(it => hours_before(it, first_open, id))
+pub spec fn hours_before(shifts: [Shift], first_open: Date, id: Str) -> Int {
+  shifts.sum(it => if it.book_id == id and it.day < first_open { it.hours } else { 0 })
 }
 
-pub spec fn hours_before(shift: Shift, first_open: Date, id: Str) -> Int {
-  if shift.book_id == id and shift.day < first_open { shift.hours } else { 0 }
+pub spec fn hours_worked(db: State, first_open: Date, id: Str) -> Int {
+  hours_before(unrecorded_shifts(db), first_open, id)
+    + hours_before(recorded_shifts(db), first_open, id)
 }
 
 pub spec fn hours_planned(db: State, first_open: Date, id: Str) -> Int {
   saved_shifts(db).sum(it => if it.book_id == id and first_open <= it.day { it.hours } else { 0 })
+}
+
+pub spec fn is_within_its_hours(db: State, first_open: Date, id: Str) -> Bool {
+  saved = db.books.row(id) else return false
+  hours_worked(db, first_open, id) <= saved.request.hours - saved.request.freelance_hours
 }
 
 pub spec fn hours_lacking(db: State, id: Str) -> Int {
@@ -117,8 +133,7 @@ pub spec fn hours_lacking(db: State, id: Str) -> Int {
   if saved.is_canceled { return 0 }
   saved.request.hours
     - saved.request.freelance_hours
-    - saved_shifts(db)
-      .sum(it => if it.book_id == id and still_counts(db, it) { it.hours } else { 0 })
+    - hours_of_book(unrecorded_shifts(db), id)
     - hours_of_book(recorded_shifts(db), id)
 }
 
@@ -159,6 +174,41 @@ pub proof fn editor_has_no_more(
   } else {
     0
   })
+}
+
+pub proof fn same_hours_before(some_shifts: [Shift], others: [Shift], first_open: Date, id: Str) {
+  require some_shifts.all_distinct(shift => shift) and others.all_distinct(shift => shift)
+  require every shift in some_shifts {
+    shift.book_id != id or first_open <= shift.day or others.has(shift)
+  }
+
+  require every shift in others {
+    shift.book_id != id or first_open <= shift.day or some_shifts.has(shift)
+  }
+
+  claim hours_before(some_shifts, first_open, id) == hours_before(others, first_open, id)
+
+  part_is_no_more(some_shifts, others, it => if it.book_id == id and it.day < first_open {
+    it.hours
+  } else {
+    0
+  })
+
+  part_is_no_more(others, some_shifts, it => if it.book_id == id and it.day < first_open {
+    it.hours
+  } else {
+    0
+  })
+}
+
+pub proof fn same_hours_in_all(some_shifts: [Shift], others: [Shift], id: Str) {
+  require some_shifts.all_distinct(shift => shift) and others.all_distinct(shift => shift)
+  require every shift in some_shifts { shift.book_id != id or others.has(shift) }
+  require every shift in others { shift.book_id != id or some_shifts.has(shift) }
+  claim hours_of_book(some_shifts, id) == hours_of_book(others, id)
+
+  part_is_no_more(some_shifts, others, it => if it.book_id == id { it.hours } else { 0 })
+  part_is_no_more(others, some_shifts, it => if it.book_id == id { it.hours } else { 0 })
 }
 
 // If each of `some_shifts` that counts is among `all_shifts`, they can't add up to more.

@@ -75,6 +75,8 @@ pub fn no_book_is_shorter(before: State, after: State, today: Date) -> Bool {
 // ## Records
 
 pub fn is_within_its_hours(db: State, book_id: Str, first_open: Date) -> Bool {
+  claim result == office.is_within_its_hours(db, first_open, book_id)
+
   book = db.books.get(book_id) else return false
   db.worked_shifts(book_id, first_open).sum(shift => shift.hours) <= book.editor_hours()
 }

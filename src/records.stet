@@ -7,13 +7,14 @@ import ../share/dates { add_days }
 import ../share/planning { hours_text, max_days_back }
 import ./access
 import ./book { Book }
+import ./office
 import ./planner
 import ./plans
 import ./plans { Task }
 import ./profile { DayHours, Profile }
 import ./shortfall
 import ./specialties
-import ./state { State }
+import ./state { ShiftKey, State }
 
 pub data Line { key book_id: Text, hours: DayHours }
 
@@ -54,6 +55,15 @@ export mutation save(
   change: Edit<Timesheet>,
   accepted_warning: Text? = none,
 ) -> Timesheet {
+  // No booking changes, and nor do the hours that anyone has entered.
+  claim identical(db, State {
+    ..old db,
+    calendar: db.calendar,
+    shifts: db.shifts,
+    recorded_days: db.recorded_days,
+    recorded_shifts: db.recorded_shifts,
+  })
+
   own = access.own_profile(db, user)
   check_recordable(day, db.calendar.today(now))
   was = sheet_for(db, user.id, day)
@@ -66,7 +76,23 @@ export mutation save(
   write_lines(edit db, user.id, day, was.lines, lines)
   db.recorded_days.put((day, user.id), was.times_recorded + 1)
   check_room(db, lines, first_open)
+  spec recorded = db
   planner.save(edit db, now, planner.plan(db, first_open))
+  prove every line in lines { office.is_within_its_hours(db, first_open, line.book_id) } by {
+    office.same_hours_before(
+      office.unrecorded_shifts(db),
+      office.unrecorded_shifts(recorded),
+      first_open,
+      line.book_id,
+    )
+    office.same_hours_before(
+      office.recorded_shifts(db),
+      office.recorded_shifts(recorded),
+      first_open,
+      line.book_id,
+    )
+  }
+
   shortfall.warn_if_shorter(db, standings, accepted_warning)
   sheet_for(db, user.id, day)
 }
@@ -122,6 +148,14 @@ fn bar_to_raising(saved: Book, own: Profile, day: Date) -> Str? {
 }
 
 fn write_lines(edit db: State, editor_id: Text, day: Date, was: [Line], lines: [Line]) {
+  claim identical(db, State { ..old db, recorded_shifts: db.recorded_shifts })
+  claim every key: ShiftKey {
+    db.recorded_shifts.row(key) == (old db).recorded_shifts.row(key)
+      or (key.0 == day
+        and key.1 == editor_id
+        and (db.recorded_shifts.row(key) is none or (any line in lines { line.book_id == key.2 })))
+  }
+
   for line in was { db.recorded_shifts.remove((day, editor_id, line.book_id)) }
   for line in lines {
     if line.hours > 0 {
@@ -132,6 +166,10 @@ fn write_lines(edit db: State, editor_id: Text, day: Date, was: [Line], lines: [
 
 // The `lines` have been written, so they're among their books' worked hours.
 fn check_room(db: State, lines: [Line], first_open: Date) {
+  claim if succeeds {
+    every line in lines { office.is_within_its_hours(db, first_open, line.book_id) }
+  }
+
   for at, line in lines {
     saved = db.planned_book(line.book_id)
     excess = db.worked_shifts(line.book_id, first_open).sum(it => it.hours) - saved.editor_hours()

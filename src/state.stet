@@ -280,13 +280,13 @@ fn guard_records(before: State, after: State, edit tx: saved_state.Tx) {
   kept_plan = tx.keeps_rule("a record never changes a closed or ended day's plan", only_open_days)
   proved require kept_plan
 
-  tx.guard_rule(
-    "a record never takes a book over its hours",
-    shifts.all_changes(
-      before.recorded_shifts,
-      (key, _, hours) => hours is none or promises.is_within_its_hours(after, key.2, first_open),
-    ),
+  has_room = shifts.all_changes(
+    before.recorded_shifts,
+    (key, _, hours) => hours is none or promises.is_within_its_hours(after, key.2, first_open),
   )
+  kept_room = tx.keeps_rule("a record never takes a book over its hours", has_room)
+  proved require kept_room
+
   tx.guard_rule(
     "a record has at most 24 hours, and only adds to a book that its editor could work on",
     days.all_changes(
@@ -366,11 +366,41 @@ pub fn State.shifts_on(self, editor_id: Str, day: Date) -> List<Shift> {
 
 // The shifts that count for one book.
 pub fn State.shifts_of(self, book_id: Str) -> List<Shift> {
-  @planned_shifts_of(book_id).filter(shift => not @is_recorded(shift.editor_id, shift.day))
-    + @recorded_shifts_of(book_id)
+  claim every shift in result { shift.book_id == book_id }
+  claim every day: Date {
+    office.hours_before(result, day, book_id) == office.hours_worked(self, day, book_id)
+  }
+
+  claim office.hours_of_book(result, book_id)
+    == office.hours_of_book(office.unrecorded_shifts(self), book_id)
+      + office.hours_of_book(office.recorded_shifts(self), book_id)
+
+  unrecorded =
+    @planned_shifts_of(book_id).filter(shift => not @is_recorded(shift.editor_id, shift.day))
+  recorded = @recorded_shifts_of(book_id)
+  proof office.same_hours_in_all(unrecorded, office.unrecorded_shifts(self), book_id)
+  proof office.same_hours_in_all(recorded, office.recorded_shifts(self), book_id)
+  prove every day: Date {
+    office.hours_before(unrecorded, day, book_id) + office.hours_before(recorded, day, book_id)
+      == office.hours_worked(self, day, book_id)
+  } by {
+    office.same_hours_before(unrecorded, office.unrecorded_shifts(self), day, book_id)
+    office.same_hours_before(recorded, office.recorded_shifts(self), day, book_id)
+  }
+
+  unrecorded + recorded
 }
 
 pub fn State.recorded_shifts_of(self, book_id: Str) -> List<Shift> {
+  claim result.all_distinct(shift => shift)
+  claim every shift in result {
+    shift.book_id == book_id and office.is_in_a_record(self, shift)
+  }
+
+  claim every shift: Shift {
+    if shift.book_id == book_id and office.is_in_a_record(self, shift) { result.has(shift) }
+  }
+
   @recorded_shifts
     .all_with_key(it => it.book, book_id)
     .to_list()
@@ -390,23 +420,7 @@ pub fn State.planned_shifts_of(self, book_id: Str) -> List<Shift> {
 pub fn State.worked_shifts(self, book_id: Str, first_open: Date) -> List<Shift> {
   claim result.sum(shift => shift.hours) == office.hours_worked(self, first_open, book_id)
 
-  own = @shifts_of(book_id)
-  proof {
-    saved = office.saved_shifts(self)
-    office.part_is_no_more(own, saved, it => if it.book_id == book_id and it.day < first_open {
-      it.hours
-    } else {
-      0
-    })
-
-    office.part_is_no_more(saved, own, it => if it.book_id == book_id and it.day < first_open {
-      it.hours
-    } else {
-      0
-    })
-  }
-
-  own.filter(shift => shift.day < first_open)
+  @shifts_of(book_id).filter(shift => shift.day < first_open)
 }
 
 fn shift_at(key: ShiftKey, hours: DayHours) -> Shift {
@@ -419,12 +433,5 @@ pub fn State.shortage_of(self, book_id: Str) -> Int {
 
   saved = @books.get(book_id) else return 0
   if saved.is_canceled { return 0 }
-  own = @shifts_of(book_id)
-  proof {
-    all = office.saved_shifts(self)
-    office.part_is_no_more(own, all, it => if it.book_id == book_id { it.hours } else { 0 })
-    office.part_is_no_more(all, own, it => if it.book_id == book_id { it.hours } else { 0 })
-  }
-
-  saved.editor_hours() - own.sum(shift => shift.hours)
+  saved.editor_hours() - @shifts_of(book_id).sum(shift => shift.hours)
 }
