@@ -85,12 +85,6 @@ export mutation save(
       first_open,
       line.book_id,
     )
-    office.same_hours_before(
-      office.recorded_shifts(db),
-      office.recorded_shifts(recorded),
-      first_open,
-      line.book_id,
-    )
   }
 
   shortfall.warn_if_shorter(db, standings, accepted_warning)
