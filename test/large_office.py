@@ -1,7 +1,8 @@
 #!/usr/bin/env python3
 """Books a large office solid for two years on the built server, four bookings at a time.
 
-It then makes the largest request that's allowed, restarts the server, and reads back the whole plan.
+It then records the fullest days and makes the largest request that are allowed, restarts the server,
+and reads back the whole plan.
 """
 import collections, concurrent.futures, contextlib, datetime, json, os, random, re, subprocess, time
 import urllib.error, urllib.request
@@ -104,12 +105,35 @@ def book_the_largest(admin):
     return largest["hours"] - shortage
 
 
+def book_begun_books(admin):
+    specialty = Client("editor0@example.com").call("availability/my_profile")["specialties"][0]
+    begun = [request(f"Begun {number}", specialty, 14, -14, 100) for number in range(24)]
+    return {admin.call("bookings/add", request=wanted): wanted for wanted in begun}
+
+
+# Each line is an hour of one book. The oldest day is left out, in case midnight passes meanwhile.
+def record_the_fullest_days(admin, begun):
+    editor = Client("editor0@example.com")
+    lines = [{"book_id": book["id"], "hours": int(book["id"] in begun)}
+             for book in admin.call("catalog/list", shelf="current")]
+    with timed(f"13 records of {len(lines)} books"):
+        for number in range(-13, 0):
+            editor.call("records/save", day=day(number), change={"was": {"lines": []}, "now": {"lines": lines}})
+    with timed("the days to record, and a day's books"):
+        assert sum(len(recent["tasks"]) for recent in editor.call("records/my_days")) == 13 * 24
+        assert {book["id"] for book in editor.call("records/books_for", day=day(-1))} == set(begun)
+    for book_id in begun:
+        assert admin.call("catalog/details", id=book_id)["book"]["tally"]["worked"] == 13
+    assert admin.call("catalog/ended_short") == []
+
+
 def planned_hours(admin):
     totals = collections.Counter()
-    for first in range(0, HORIZON + 7, 7):
+    for first in range(-14, HORIZON + 7, 7):
         for editor in admin.call("plans/team_week", week=day(first))["editors"]:
             for workday in editor["days"]:
-                assert sum(task["hours"] for task in workday["tasks"]) <= DAILY_HOURS
+                most = 24 if workday["date"] < day(0) else DAILY_HOURS
+                assert sum(task["hours"] for task in workday["tasks"]) <= most
                 for task in workday["tasks"]:
                     assert task["specialty"] in editor["specialties"] and workday["date"] <= task["deadline"]
                     totals[task["title"]] += task["hours"]
@@ -122,10 +146,13 @@ def main():
     with server() as admin:
         for number in range(EDITORS):
             add_editor(admin, number, rng.sample(SPECIALTIES, 2))
+        begun = book_begun_books(admin)
         with timed(f"{BOOKS} bookings"), concurrent.futures.ThreadPoolExecutor(4) as pool:
             answers = list(pool.map(lambda wanted: is_accepted(admin, wanted), wishes))
         promised = {wish["title"]: wish["hours"] for wish, accepted in zip(wishes, answers) if accepted}
         assert len(promised) > BOOKS // 2
+        promised |= {wanted["title"]: wanted["hours"] for wanted in begun.values()}
+        record_the_fullest_days(admin, begun)
         with timed("a quote that looks for a later deadline"):
             assert admin.call("quotes/quote", request=request("Rush", "Go", 900, 300, 310))["tally"]["short"] > 0
         promised["Largest"] = book_the_largest(admin)
