@@ -163,6 +163,22 @@ test "extra hours reduce a book's shortage first, and what they free goes to a s
   })
 }
 
+test "the hours that a swap frees go to the earliest short booking, ahead of the lowered book" {
+  play(() => {
+    (ada, mia) = (editor("ada", ["Rust"], 6), manager("mia"))
+    early = book(mia, request("Early", "Rust", 6, 3, 3))
+    (a, b) = (book(mia, request("A", "Rust", 6, 1, 2)), book(mia, request("B", "Rust", 6, 1, 2)))
+    wait_until(2, 9h)
+    expect set_hours(ada, 3, 0, warning("“Early” 6 hours short")) == ""
+    was = request("Early", "Rust", 6, 3, 3)
+    expect change_refusal(mia, early, was, Request { ..was, delivery: march(2) }) == ""
+
+    told = warning("“A” 6 hours short")
+    expect record(ada, 1, [(b, 6)]) == told and record(ada, 1, [(b, 6)], told) == ""
+    expect schedule(mia, early) == ["ada 6 h on 2"]
+  })
+}
+
 test "a book has no room for the hours on a closed today" {
   play(() => {
     (ada, mia, is_closed) = (editor("ada", ["Rust"], 6), manager("mia"), each(false, true))
