@@ -1,14 +1,14 @@
 # Notes
 
 ## Open questions about the spec
-- When a record moves an editor's hours from one book to another, who gets the open hours that this frees? We give them to short books, earliest booking first, as with any hours that come free. So an earlier book that was already short takes them ahead of the book that the record lowered, and the editor is warned.
+- Should a holiday that's added for today, at 10:00 or later, take today's work off? The ticket allows short notice, and says that no book is promised hours on a holiday. But a closed day loses only what no longer fits an editor's own lowered hours, and the ticket doesn't change that. We keep both rules, so today is refused as a holiday while its closed plan has work on it. Editors can lower their own hours, after which it's accepted, or record the day afterwards.
 
 ## Rules that always hold
 ### Who may see and do what
 - A **newcomer** has joined but has no role yet, and sees only their own account.
 - An **editor** sees the books and everyone's plan, enters their own specialties and hours, and records what they worked.
 - A **production manager** sees the same, books hours, and changes or cancels their own bookings.
-- An **admin** can do what a manager can, to anyone's booking. Only an admin gives roles, invites or disables people, sees email addresses and sets the time zone.
+- An **admin** can do what a manager can, to anyone's booking. Only an admin gives roles, invites or disables people, sees email addresses, sets the time zone, and adds or removes holidays.
 - Only an editor can change their own availability. Nobody else can, not even an admin.
 - Only an editor can record their own hours. Nobody else can, not even an admin.
 - Only an editor can read the notes on their own days.
@@ -25,6 +25,12 @@
 - The office's day never goes back before the one on which the plan or the time zone was last saved, whether the zone is changed or the server's clock is set back. Nor does a day reopen that had closed by then.
 - A booking stays on record. Once it's canceled, it can't be changed or reopened.
 
+### Holidays
+- No book is promised hours on a holiday. Every editor is off then, including those who join later, in every quote, suggested deadline and count of free hours.
+- A holiday leaves no book shorter without a warning, which the admin has to confirm. Only books that had hours on it can fall short.
+- No holiday is added or removed for a day that has passed.
+- A holiday never changes the hours that an editor entered. They count again if it's removed.
+
 ### Recorded hours
 - A recorded day's hours are what was worked, in every figure, status, quote, shortage and screen. A day that has ended with no record counts as planned.
 - Only the 14 days before today can be recorded or corrected. A record has at most 24 hours, and is saved whole or not at all.
@@ -35,10 +41,15 @@
 - A record is never removed, even when its editor leaves.
 
 ## Other rules that a user would notice
+- A holiday is one date, from today to 730 days ahead, with a name of 1 to 60 characters that isn't blank. A date has at most one. It can still be a delivery day or a deadline.
+- Once today's plan has closed, today can only be made a holiday if it has no work on it, even a leaver's or a canceled book's. Today's holiday can be removed until midnight, but a closed day gains no work by that.
+- An editor can still set their hours and note for a holiday, and is told that the hours only count if it's removed. One who worked on it records that as for any other day.
+- My plan, My hours and Team show a holiday's name on its day, even once it has passed. On Team, a holiday at the weekend gets a column.
+- People lists the holidays that are still to come, soonest first, and then those that have passed, latest first.
 - An editor can record a day that had no plan, and more hours than they had entered for it. That doesn't change the hours that they entered.
 - Hours that weren't worked are planned again on open days. If they can't all be placed, the editor is warned and has to confirm, even if the deadline has passed. A canceled book needs nothing more.
 - Extra hours reduce a book's shortage first, and then come off its open days, latest first.
-- My plan lists the days that can still be recorded, and that have planned work and no record, oldest first.
+- My plan lists the days that can still be recorded, and that have planned work and no record, oldest first. If there are any, a link under Today says how many, and leads to that list.
 - A book's schedule keeps a day that was planned and then recorded as 0.
 - The alert on the current Books also names each book that ended short, from the day after its deadline through the 30th day after.
 - A closed day is still today. Its work shows as planned until midnight, and it can still be a deadline. Its unused hours aren't free, in a quote or on any screen.
@@ -49,7 +60,7 @@
 - New work goes first to editors who have worked on the book or were planned for it, then to whoever has the most free hours before its deadline, on their earliest days.
 - When an editor takes back part of a day, the latest booking on that day loses its hours first. Only the books that lost hours can fall short.
 - An editor can lower their hours on a closed day, by the day or by their usual week. What comes off moves to later days, and raising the hours again puts nothing back. A canceled book's hours on that day come off in their turn, like any other's.
-- Hours that come free go to books that are short, earliest booking first. A booking that's being changed gets the first pick of the hours that it frees.
+- Hours that come free go to books that are short, earliest booking first. That includes those that a record or a removed holiday frees, so an earlier book that was already short takes them ahead of one that the record lowered. A booking that's being changed gets the first pick of the hours that it frees.
 - A book that's short can still be changed, if that leaves it no shorter.
 - Once work on a book has begun, its specialty is fixed, and its delivery day and hours have to cover the work that's done. That includes today's, once today's plan has closed, and leaves out hours that a record says weren't worked.
 - Canceling a booking frees its hours from today on, or from tomorrow once today's plan has closed.
