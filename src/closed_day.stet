@@ -21,7 +21,7 @@ pub fn trim(edit db: State, editor_id: Text, day: Date) -> List<Shift> {
 
   own = db.shifts_from(day).filter(shift => shift.editor_id == editor_id and shift.day == day)
   proof office.are_all_hours(db, own, editor_id, day)
-  hours = db.hours_on(editor_id, day)
+  hours = db.hours_entered(editor_id, day)
   if own.sum(shift => shift.hours) <= hours { return own }
 
   kept = first_hours(own, hours)

@@ -37,7 +37,7 @@ export query my_month(user: User, db: State, now: Now, month: Date?) -> OwnMonth
 }
 
 fn own_entry(db: State, user: User, date: Date) -> DayEntry {
-  DayEntry { hours: db.hours_on(user.id, date), note: access.own_note(db, user, date) }
+  DayEntry { hours: db.hours_entered(user.id, date), note: access.own_note(db, user, date) }
 }
 
 // Sets one day, or each day from that one through `last_day`.

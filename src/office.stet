@@ -9,10 +9,11 @@ import ./state { Shift, ShiftKey, State }
 // ## The editors' hours
 
 pub fn hours_available(db: State, editor_id: Text, day: Date) -> Int {
-  if db.roster.has(editor_id) { hours_entered(db, editor_id, day) } else { 0 }
+  if db.holidays.has(day) or not db.roster.has(editor_id) { return 0 }
+  hours_entered(db, editor_id, day)
 }
 
-// These are kept for an editor who has left.
+// These are kept on a holiday, and for an editor who has left.
 pub fn hours_entered(db: State, editor_id: Text, day: Date) -> Int {
   if db.day_hours.get((editor_id, day)) is some(hours) { return hours }
   editor = db.editors.get(editor_id) else return 0

@@ -72,6 +72,13 @@ pub fn no_book_is_shorter(before: State, after: State, today: Date) -> Bool {
   after.open_books(today).all((id, _) => after.shortage_of(id) <= before.shortage_of(id))
 }
 
+pub fn only_displaced_books_are_shorter(before: State, after: State, today: Date) -> Bool {
+  after.open_books(today).all((id, _) => {
+    after.shortage_of(id) <= before.shortage_of(id)
+      or before.planned_shifts_of(id).any(shift => after.holidays.has(shift.day))
+  })
+}
+
 // ## Records
 
 pub fn is_within_its_hours(db: State, book_id: Str, first_open: Date) -> Bool {

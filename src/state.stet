@@ -17,6 +17,9 @@ import ./roles { Role }
 pub type UserName = Text
   where not it.is_blank() and it.char_count() <= 100, "Enter a name of up to 100 characters."
 
+pub type HolidayName = Text
+  where not it.is_blank() and it.char_count() <= 60, "Enter a name of up to 60 characters."
+
 pub data Editor { profile: Profile }
 pub data DayNote { text: profile.Note }
 
@@ -46,6 +49,9 @@ pub type State {
   // By user id. Show these to others, and not email addresses.
   pub names: store.Table<Text, UserName> = store.Table(),
   pub calendar: Calendar = Calendar {},
+
+  // The days on which the office is shut, whatever hours its editors have entered.
+  pub holidays: store.Table<Date, HolidayName> = store.Table(),
 
   // The editors whose hours are planned, by user id, with when each was put on it.
   pub roster: store.Table<Text, Moment> = store.Table(),
@@ -95,6 +101,7 @@ pub State is saved_state.Stored {
     State {
       names,
       calendar,
+      holidays,
       roster,
       editors,
       day_hours,
@@ -115,6 +122,9 @@ pub State is saved_state.Stored {
       "only an admin can change the roster or the time zone",
       is_admin or (same_roster and calendar.zone == before.calendar.zone),
     )
+
+    same_holidays = holidays.all_changes(before.holidays, (_, _, _) => false)
+    if not same_holidays { guard_holidays(before, after, edit tx) }
 
     only_own_hours = editors.all_changes(before.editors, (id, _, _) => id == tx.user_id)
       and day_hours.all_changes(before.day_hours, (key, _, _) => key.0 == tx.user_id)
@@ -154,7 +164,7 @@ pub State is saved_state.Stored {
       and recorded_shifts.all_changes(before.recorded_shifts, (_, _, _) => false)
     if not same_records { guard_records(before, after, edit tx) }
 
-    same_hours = same_roster and same_availability and same_records
+    same_hours = same_roster and same_holidays and same_availability and same_records
     same_work = same_books and shifts.all_changes(before.shifts, (_, _, _) => false)
     same_plan = same_hours and same_work
     if not same_plan {
@@ -190,6 +200,18 @@ fn guard_plan(before: State, after: State, edit tx: saved_state.Tx, same_hours: 
   past_is_fixed = after.shifts.all_changes(before.shifts, (key, _, _) => key.0 >= today)
   kept_past = tx.keeps_rule("the plan for a day that has ended never changes", past_is_fixed)
   proved require kept_past
+
+  // This goes by the rows alone, so it doesn't rest on how anyone's hours are worked out.
+  holidays_are_free = after.shifts.all_changes(
+    before.shifts,
+    (key, was, hours) => (hours else 0) <= (was else 0) or not after.holidays.has(key.0),
+  )
+    and after.holidays.all_changes(
+      before.holidays,
+      (day, _, name) => name is none or not after.has_plan_for(day),
+    )
+  kept_holidays = tx.keeps_rule("no book is promised hours on a holiday", holidays_are_free)
+  proved require kept_holidays
 
   // This is why two managers never get the same hours.
   none_overbooked = promises.nobody_is_overbooked(after, first_open)
@@ -245,6 +267,22 @@ fn guard_closed_day(before: State, after: State, edit tx: saved_state.Tx, same_a
   )
   kept_work = tx.keeps_rule("a closed day loses only what no longer fits its editor", only_excess)
   proved require kept_work
+}
+
+fn guard_holidays(before: State, after: State, edit tx: saved_state.Tx) {
+  kept_admins_only =
+    tx.keeps_rule("only an admin can add or remove a holiday", tx.role >= Role.admin.rank())
+  proved require kept_admins_only
+
+  today = before.calendar.today(tx.now)
+  none_passed = after.holidays.all_changes(before.holidays, (day, _, _) => today <= day)
+  kept_past = tx.keeps_rule("no holiday is added or removed once its day has passed", none_passed)
+  proved require kept_past
+
+  tx.guard_rule(
+    "a holiday leaves no book shorter unless it had hours on that day",
+    promises.only_displaced_books_are_shorter(before, after, today),
+  )
 }
 
 fn guard_records(before: State, after: State, edit tx: saved_state.Tx) {
@@ -307,6 +345,11 @@ pub fn State.profile_of(self, editor_id: Str) -> Profile {
 }
 
 pub fn State.hours_on(self, editor_id: Str, day: Date) -> DayHours {
+  if @holidays.has(day) { 0 } else { @hours_entered(editor_id, day) }
+}
+
+// What the editor has if the day isn't a holiday.
+pub fn State.hours_entered(self, editor_id: Str, day: Date) -> DayHours {
   @day_hours.get((editor_id, day)) else @profile_of(editor_id).usual_hours(day)
 }
 
@@ -346,6 +389,10 @@ pub fn State.shifts_from(self, first: Date) -> List<Shift> {
 
   found.reverse()
   found
+}
+
+pub fn State.has_plan_for(self, day: Date) -> Bool {
+  @shifts_from(day).any(shift => shift.day == day)
 }
 
 pub fn State.is_recorded(self, editor_id: Str, day: Date) -> Bool {

@@ -255,6 +255,60 @@ test "no booking leaves a book short" {
   expect broken_rule("max", :manager, db => db.shifts.remove((march(2), "ada", "book"))) == rule
 }
 
+// ## Holidays
+
+test "only an admin can add or remove a holiday" {
+  role = each(Role.all)
+  expected = if role is :admin { "" } else { "only an admin can add or remove a holiday" }
+  expect broken_rule("ada", role, db => db.holidays.put(march(3), "Snow")) == expected
+  expect broken_rule_from(with_holiday(3), "ada", role, db => db.holidays.remove(march(3)))
+    == expected
+}
+
+fn with_holiday(day: Int) -> State {
+  var db = sample_state()
+  db.holidays.put(march(day), "Snow")
+  db
+}
+
+test "no holiday is added or removed once its day has passed" {
+  rule = "no holiday is added or removed once its day has passed"
+  expect broken_rule("boss", :admin, db => db.holidays.put(march(0), "Snow")) == rule
+  expect broken_rule_from(with_holiday(0), "boss", :admin, db => db.holidays.remove(march(0)))
+    == rule
+}
+
+test "no book is promised hours on a holiday" {
+  rule = "no book is promised hours on a holiday"
+  expect broken_rule("boss", :admin, db => db.holidays.put(march(2), "Snow")) == rule
+  expect broken_rule_if_closed("boss", :admin, db => db.holidays.put(march(2), "Snow")) == rule
+  expect rule == broken_rule_from(
+    with_holiday(3),
+    "max",
+    :manager,
+    db => move_todays_shift(edit db, 3, "ada"),
+  )
+}
+
+test "a holiday takes the work off an open day, and never off a closed one" {
+  expect broken_rule("boss", :admin, db => shut_today(edit db)) == ""
+  expect broken_rule_if_closed("boss", :admin, db => shut_today(edit db))
+    == "a closed day loses only what no longer fits its editor"
+}
+
+fn shut_today(edit db: State) {
+  db.holidays.put(march(2), "Snow")
+  db.shifts.remove((march(2), "ada", "book"))
+}
+
+test "a holiday leaves no book shorter unless it had hours on that day" {
+  expect "a holiday leaves no book shorter unless it had hours on that day"
+    == broken_rule("boss", :admin, db => {
+      db.holidays.put(march(3), "Snow")
+      db.shifts.remove((march(2), "ada", "book"))
+    })
+}
+
 // ## Records
 
 fn adas_monday(edit db: State, hours: DayHours) { add_record(edit db, "ada", 1, [("book", hours)]) }
