@@ -10,6 +10,7 @@ import ./cast { editor, manager, weekdays }
 import ./allocation { march }
 import ./days
 import ./days { DayEntry }
+import ./holidays { add_holiday, remove_holiday }
 import ./main { play }
 import ./people { invited }
 import ./bookings
@@ -149,10 +150,11 @@ fn set_up_users(name: Str) -> Customer {
   record_two_books(their_editor, their_manager, name)
   _ = their_editor.send(first_record(-1, []))
   _ = admin.send(Server.time_zone.choose(zone_change("UTC", "UTC")))
+  expect add_holiday(admin, 22) == "" and remove_holiday(admin, 22) == ""
   Customer {
     people: [their_manager, their_editor],
     staff: [copy admin],
-    staff_only: ["/_calls/people/*", "/_calls/time_zone/*"],
+    staff_only: ["/_calls/holidays/*", "/_calls/people/*", "/_calls/time_zone/*"],
     refused: [
       (signed_out, "/_calls/account/me"),
       (newcomer, not_for_newcomers),

@@ -7,6 +7,7 @@ import ./availability
 import ./bookings
 import ./catalog
 import ./days
+import ./holidays
 import ./outlook
 import ./people
 import ./plans
@@ -30,6 +31,7 @@ pub fn add(edit router: backend.Router) {
   bookings.add_routes(edit router)
   catalog.add_routes(edit router)
   days.add_routes(edit router)
+  holidays.add_routes(edit router)
   outlook.add_routes(edit router)
   people.add_routes(edit router)
   plans.add_routes(edit router)
