@@ -32,6 +32,7 @@ pub data Office {
   editors: List<Editor>,
   books: List<Booking> = [],
   recorded: List<(Int, Int)> = [],
+  holidays: List<Int> = [],
 }
 
 pub fn Office.first_open(self) -> Int {
@@ -47,6 +48,10 @@ pub fn Editor.repeats_on(self, day: Int) -> Bool {
 
 pub fn Editor.hours(self, day: Int) -> Int {
   if @has_left { 0 } else { @set_days.get(day) else @usual(day) }
+}
+
+pub fn Office.hours(self, editor: Int, day: Int) -> Int {
+  if @holidays.has(day) { 0 } else { @editors[editor].hours(day) }
 }
 
 pub fn Booking.hours_before(self, day: Int) -> Int {
@@ -82,7 +87,7 @@ pub fn Office.check_work(self) {
   for book in @books {
     for Work { editor, day, hours } in book.work.filter(it => it.day >= @first_open()) {
       expect hours > 0 and @may_work(editor, day, book)
-      expect @planned(editor, day) <= @editors[editor].hours(day)
+      expect @planned(editor, day) <= @hours(editor, day)
     }
   }
 }
@@ -96,9 +101,7 @@ pub fn Office.check_editors(self, before: Office) {
     if book.work.all(it => had_it.has(it.editor)) { continue }
     for editor in had_it {
       for day in @today..=book.ask.last {
-        if @may_work(editor, day, book) {
-          expect @planned(editor, day) == @editors[editor].hours(day)
-        }
+        if @may_work(editor, day, book) { expect @planned(editor, day) == @hours(editor, day) }
       }
     }
   }
@@ -130,6 +133,14 @@ pub fn Office.go_home_early(edit self, editor: Int) {
 
     @books[at].work.retain(it => it.hours > 0)
   }
+}
+
+// Why a day can't be made a holiday.
+pub fn Office.holiday_objection(self, day: Int) -> Str? {
+  if day < @today { return "already passed" }
+  if @holidays.has(day) { return "already a holiday" }
+  has_work = @books.any(book => book.work.any(it => it.day == day))
+  if day == @today and @is_closed and has_work { "closed at 10:00" } else { none }
 }
 
 // Why a record is refused. `hours` has a figure for each book.
@@ -195,7 +206,7 @@ fn Office.kept_hours(self) -> List<Int> {
   for at, book in @books {
     for Work { editor, day, hours } in book.work {
       if not @may_work(editor, day, book) { continue }
-      free = left.get((editor, day)) else @editors[editor].hours(day)
+      free = left.get((editor, day)) else @hours(editor, day)
       kept[at] += min(hours, free)
       left[(editor, day)] = free - min(hours, free)
     }
@@ -218,9 +229,7 @@ fn Office.unplaceable(self, wanted: [Int]) -> Int {
     var usable = 0
     for editor in 0..@editors.size {
       for day in @today..=last {
-        if set.any(at => @may_work(editor, day, @books[at])) {
-          usable += @editors[editor].hours(day)
-        }
+        if set.any(at => @may_work(editor, day, @books[at])) { usable += @hours(editor, day) }
       }
     }
 

@@ -12,6 +12,7 @@ import ./bookings { change_refusal, refusal, short_by }
 import ./catalog
 import ./days
 import ./days { DayEntry }
+import ./holidays { add_holiday, removal, remove_holiday }
 import ./main { play }
 import ./model { Ask, Booking, Editor, Office, Subject, Work, in_order }
 import ./people
@@ -28,7 +29,8 @@ type Who = ada | ben
 // The delivery is `ahead` days after yesterday.
 data Wish { subject: Subject, ahead: Few, length: Few, hours: SomeHours }
 
-// A book is named by how far it is from the latest.
+// A book or a holiday is named by how far it is from the latest. A new holiday is `ahead` days
+// after yesterday.
 type Step =
   | book(Wish)
   | change(Few, Wish)
@@ -39,6 +41,8 @@ type Step =
   | set_days(Who, ahead: Few, length: Few, hours: Few?)
   | leave_or_return(Who)
   | record(Who, days_ago: Few, books: List<(Few, Few)>)
+  | add_holiday(ahead: Few)
+  | remove_holiday(Few)
   | close_today
   | next_day
   | restart
@@ -77,6 +81,25 @@ test "the server agrees with the model once busy days are recorded" (
         step,
       ])
   )
+}
+
+// Nor do they often put a holiday on a busy day, and then remove it.
+test "the server agrees with the model as holidays come and go on busy days" (
+  morning: [Wish; 4],
+  is_closed: Bool,
+  rounds: [(Few, Step, Few?); 4],
+) with scenarios {
+  set_time_limit(5m)
+  var steps =
+    morning.map(wish => Step.book(Wish { ..wish, ahead: 1, hours: wish.hours.ceil_div(2) }))
+  if is_closed { steps.push(:close_today) }
+  for round in rounds {
+    (ahead, step, removed) = round
+    steps += [Step.add_holiday(ahead), step]
+    if removed is some(back) { steps.push(:remove_holiday(back)) }
+  }
+
+  play_steps(steps)
 }
 
 // A quick run generates only a few weeks, which may leave no two books short at once.
@@ -161,6 +184,8 @@ fn Scene.take_step(edit self, step: Step) {
       @set_days(who, today + ahead, today + ahead + length, hours)
     :leave_or_return(who) => @leave_or_return(who)
     :record(who, days_ago, books) => @record(who, today - days_ago, books)
+    :add_holiday(ahead) => @add_holiday(today - 1 + ahead)
+    :remove_holiday(back) => @remove_holiday(back)
     :close_today => {
       if not @office.is_closed { move_clock(1h) }
       @office.is_closed = true
@@ -369,6 +394,38 @@ fn Scene.change_hours(edit self, next: Office, send: fn(Text?) fails calls.CallE
   @move_on(next, due)
 }
 
+// ## Holidays
+
+fn Scene.add_holiday(edit self, day: Int) {
+  if @office.holiday_objection(day) is some(reason) {
+    expect add_holiday(@admin, day).contains(reason)
+    return
+  }
+
+  (admin, before) = (copy @admin, copy @office)
+  @change_hours(
+    Office { ..before, holidays: before.holidays + [day] },
+    warning => admin.send(Server.holidays.add(march(day), "Snow", warning)),
+  )
+  for at, book in before.books {
+    expect book.work.any(it => it.day == day) or @office.books[at].shortage() <= book.shortage()
+  }
+}
+
+fn Scene.remove_holiday(edit self, back: Few) {
+  day = @office.holidays.get(max(0, @office.holidays.size - 1 - back)) else return
+  if day < @office.today {
+    expect remove_holiday(@admin, day).contains("has passed")
+    return
+  }
+
+  admin = copy @admin
+  @change_hours(
+    Office { ..@office, holidays: @office.holidays.filter(it => it != day) },
+    _ => admin.send(removal(day)),
+  )
+}
+
 // ## What the server shows
 
 fn day_of(date: Date) -> Int { date.day_number() - march(0).day_number() }
@@ -428,7 +485,7 @@ fn Scene.read_back(self) {
     for workday in shown.days {
       day = day_of(workday.date)
       expect workday.planned == @office.planned(editor, day)
-      unused = @office.editors[editor].hours(day) - @office.planned(editor, day)
+      unused = @office.hours(editor, day) - @office.planned(editor, day)
       expect workday.free == if day < @office.first_open() { 0 } else { unused }
     }
   }
