@@ -6,15 +6,18 @@ import extra/data_table { DataTable, FilterOption }
 import widgets/dialog
 import widgets/menus
 import widgets/toasts
+import ../../src/holidays
 import ../../src/people { Person }
 import ../../src/roles { Role }
 import ../../src/time_zone
+import ./holiday_list { HolidayList }
 import ./layout { Field, Shell }
 import ./shortfall_warning { confirm_shortfall }
 import ./time_zone_form { TimeZoneForm }
 
 view PeopleScreen() at "/people" in Shell {
   live everyone = await Server.people.list()
+  live days_off = await Server.holidays.list()
   live zone = await Server.time_zone.current()
   live zones = await Server.time_zone.choices()
   var is_inviting = false
@@ -30,6 +33,7 @@ view PeopleScreen() at "/people" in Shell {
     </button>
   </header>
   <PeopleTable everyone={@everyone}/>
+  <HolidayList listed={@days_off}/>
   <TimeZoneForm setting={@zone} zones={@zones}/>
   if @is_inviting { <InviteDialog on.close={@is_inviting = false}/> }
 }
