@@ -74,6 +74,15 @@ h1.book-title { margin-block-end: .4rem }
 .free { border-radius: 5px; outline: 1px dashed var(--input); outline-offset: -1px; color: var(--muted-foreground); white-space: nowrap }
 .board .day-column { width: 15%; padding-inline: .2rem; vertical-align: top }
 
+/* A holiday's name. It's hatched, since any color may be a book's. */
+.holiday {
+  border-radius: 5px;
+  background: repeating-linear-gradient(135deg, var(--border) 0 2px, transparent 2px 7px);
+  font-weight: 500;
+  white-space: normal;
+  overflow-wrap: anywhere;
+}
+
 /* The screens that need no account. */
 .lobby {
   display: grid;

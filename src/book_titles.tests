@@ -14,11 +14,11 @@ with scenarios, test_tabs
 
 const long_title: Title = "W".repeat(160)
 
-// `box` has to show the title, on a desktop and on a phone.
-fn expect_inside(tab: BrowserTab, box: Str) {
+// `box` has to show the text, on a desktop and on a phone.
+pub fn expect_inside(tab: BrowserTab, box: Str, text: Str = long_title) {
   for width in [1280, 390] {
     tab.resize(width, 800)
-    expect tab.has_text(css(box), long_title)
+    expect tab.has_text(css(box), text)
     expect not tab.overflows_horizontally(css(box))
     expect not tab.overflows_horizontally(css("html, dialog"))
     expect tab.bounding_boxes(css(box)).all(it => 0 <= it.x and it.x + it.width <= F64(width))

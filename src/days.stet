@@ -13,8 +13,15 @@ import ./state { State }
 pub data DayEntry { hours: DayHours, note: Note = "" }
 
 // `is_set` is false for a day that follows the usual week. `is_closed` is true for today once its
-// plan has closed.
-pub data OwnDay { key date: Date, entry: DayEntry, is_set: Bool, is_closed: Bool, planned: Int }
+// plan has closed. On a `holiday`, the entry's hours are those that would count without it.
+pub data OwnDay {
+  key date: Date,
+  holiday: Text?,
+  entry: DayEntry,
+  is_set: Bool,
+  is_closed: Bool,
+  planned: Int,
+}
 
 // `days` has whole weeks, so it may begin before `first` and end in the next month.
 pub data OwnMonth { today: Date, first: Date, days: List<OwnDay>, has_usual_week: Bool }
@@ -27,6 +34,7 @@ export query my_month(user: User, db: State, now: Now, month: Date?) -> OwnMonth
   shifts = access.shifts(db, user, start, end).filter(shift => shift.editor_id == user.id)
   days = start.through(end).map(date => OwnDay {
     date,
+    holiday: db.holidays.get(date),
     entry: own_entry(db, user, date),
     is_set: db.day_hours.has((user.id, date)),
     is_closed: date == today and db.calendar.is_closed(now),

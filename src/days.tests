@@ -138,7 +138,7 @@ test "nobody but an editor has days to set" {
 
 // ## Through the page
 
-fn shown_on(tab: BrowserTab, day: Int) -> List<Text> {
+pub fn shown_on(tab: BrowserTab, day: Int) -> List<Text> {
   tab.texts(css("[data-date='{march(day)}'] :is(.amount, small)"))
 }
 

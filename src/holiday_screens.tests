@@ -1,14 +1,19 @@
 // Holidays on the page. Ada has Rust, and 6 hours from Monday to Friday.
 import test_tabs { BrowserTab, css }
 import server/scenarios
+import server/scenarios { kill, start }
 import ./account { signed_in }
 import ./allocation { march }
 import ./book { request }
+import ./book_titles { expect_inside }
 import ./bookings
 import ./cast { editor }
 import ./closing { standing, wait_until }
+import ./days { shown_on }
 import ./holidays { add_holiday, listed }
 import ./main { play }
+import ./plans { own_day, team_day }
+import ./records { record }
 
 with scenarios, test_tabs
 
@@ -71,5 +76,90 @@ test "the holidays that are still to come are listed first, and only those can b
       == ["Wednesday, March 3, 2027", "Tuesday, March 9, 2027"]
     expect tab.texts(css(".holidays .badge")) == ["Passed", "Passed"]
     expect tab.count(css(".holidays tbody button")) == 2
+  })
+}
+
+test "My plan, My hours and Team show a holiday's name on its day" {
+  play(() => {
+    ada = editor("ada", ["Rust"], 6)
+    expect add_holiday(signed_in("admin"), 3, "Founders' Day") == ""
+    tab = ada.open_tab("/plan")
+    expect [2, 3, 4].map(day => own_day(tab, day))
+      == [["6 h free"], ["Founders' Day"], ["6 h free"]]
+    expect tab.texts(css(".today")) == ["Nothing is planned for you today."]
+    tab.click("My hours")
+    expect [2, 3, 4].map(day => shown_on(tab, day)) == [["6 h"], ["Off", "Founders' Day"], ["6 h"]]
+    tab.click("Team")
+    expect team_day(tab, 1, 3) == ["Founders' Day"] and tab.count(css(".holiday")) == 1
+    expect tab.is_visible("0 hours on books, 24 still free")
+
+    wait_until(3, 9h)
+    tab.visit("/plan?week=2027-03-08")
+    expect tab.texts(css(".today")) == ["The office is shut today: Founders' Day"]
+  })
+}
+
+test "a holiday that has passed keeps its name after a restart, beside any work that's recorded" {
+  play(() => {
+    (ada, admin) = (editor("ada", ["Rust"], 6), signed_in("admin"))
+    a = admin.send(Server.bookings.add(request("A", "Rust", 6, 1, 2)))
+    expect add_holiday(admin, 1) == ""
+    wait_until(2, 9h)
+    expect record(ada, 1, [(a, 2)]) == ""
+    kill()
+    start([])
+    tab = ada.open_tab("/team")
+    expect team_day(tab, 1, 1) == ["Snow", "2 h A"] and team_day(tab, 1, 2) == ["4 h A", "2 h free"]
+    tab.click("My plan")
+    expect own_day(tab, 1) == ["Snow", "2 h A"]
+    tab.click("My hours")
+    expect shown_on(tab, 1) == ["2 h done", "Snow"]
+  })
+}
+
+test "a holiday at the weekend gets a column on Team" {
+  play(() => {
+    ada = editor("ada", ["Rust"], 6)
+    expect add_holiday(signed_in("admin"), 7) == ""
+    tab = ada.open_tab("/team")
+    expect tab.texts(css(".board thead th"))[5..] == ["Fri 5", "Sun 7", "Free"]
+    expect team_day(tab, 1, 6) == ["Snow"]
+  })
+}
+
+test "an editor who sets a run of days from a holiday is told that it stays one" {
+  play(() => {
+    tab = editor("ada", ["Rust"], 6).open_tab("/plan")
+    expect add_holiday(signed_in("admin"), 3) == ""
+    tab.click("My hours")
+    tab.click(css("[data-date='2027-03-03']"))
+    expect tab.has_text(css("dialog .alert"), "only count if that holiday is removed")
+    expect tab.value("Hours") == "6"
+    tab.type("Hours", "4")
+    tab.type("Repeat through", "2027-03-04")
+    tab.click(css("dialog button", text: "Save"))
+    expect shown_on(tab, 3) == ["Off", "Snow"] and shown_on(tab, 4) == ["4 h"]
+  })
+}
+
+test "the longest name stays inside whatever shows it" {
+  set_time_limit(5m)
+  play(() => {
+    (ada, admin, name) = (editor("ada", ["Rust"], 6), signed_in("admin"), "W".repeat(60))
+    expect add_holiday(admin, 1, name) == ""
+    own = ada.open_tab("/plan")
+    expect_inside(own, ".today p", name)
+    for screen in ["My plan", "Team", "My hours"] {
+      own.click(screen)
+      expect_inside(own, ".holiday", name)
+    }
+
+    own.click(css("[data-date='2027-03-01']"))
+    expect_inside(own, "dialog .alert", name)
+
+    people = admin.open_tab("/people")
+    expect_inside(people, ".holidays .name", name)
+    people.click("Remove the holiday on Mar 1, 2027")
+    expect_inside(people, "dialog", name)
   })
 }

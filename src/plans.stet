@@ -11,8 +11,15 @@ import ./state { Shift, State }
 pub data Task { key book_id: Text, title: Text, specialty: Text, deadline: Date, hours: Int }
 
 // `hours` are those that the editor has, and none once the day has ended. A day that has closed has
-// no `free` hours.
-pub data Workday { key date: Date, tasks: List<Task>, hours: Int, planned: Int, free: Int }
+// no `free` hours. `holiday` is the day's name, if it's one.
+pub data Workday {
+  key date: Date,
+  holiday: Text?,
+  tasks: List<Task>,
+  hours: Int,
+  planned: Int,
+  free: Int,
+}
 
 // `is_ready` is false until the editor has entered a specialty.
 pub data OwnWeek { today: Workday, days: List<Workday>, is_ready: Bool }
@@ -74,6 +81,7 @@ fn workday(
   hours = if today <= date and db.roster.has(editor_id) { db.hours_on(editor_id, date) } else { 0 }
   Workday {
     date,
+    holiday: db.holidays.get(date),
     tasks: own.map(shift => task_for(db, shift)).sorted_by(task => task.deadline),
     hours,
     planned,

@@ -14,11 +14,11 @@ import ./people { id_of, invited }
 
 with scenarios, test_tabs
 
-fn own_day(tab: BrowserTab, weekday: Int) -> List<Text> {
+pub fn own_day(tab: BrowserTab, weekday: Int) -> List<Text> {
   tab.texts(css(".week li:nth-child({weekday}) .blocks > *"))
 }
 
-fn team_day(tab: BrowserTab, row: Int, weekday: Int) -> List<Text> {
+pub fn team_day(tab: BrowserTab, row: Int, weekday: Int) -> List<Text> {
   tab.texts(css(".board tbody tr:nth-child({row}) > :nth-child({weekday + 1}) .blocks > *"))
 }
 

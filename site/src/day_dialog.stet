@@ -37,6 +37,11 @@ pub view DayDialog(day: OwnDay, has_usual_week: Bool, on.close) {
           </p>
         }
       </hgroup>
+      if day.holiday is some(name) {
+        <p class="alert">
+          "The office is shut on this day: {name}. Your hours for it only count if that holiday is removed."
+        </p>
+      }
       if day.is_closed {
         <p class="alert">
           "Today's plan is closed. If you lower your hours, the work that no longer fits comes off today. Raising them again puts nothing back."

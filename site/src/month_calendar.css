@@ -21,9 +21,11 @@
 .date, small { color: var(--muted-foreground); font-size: .75rem }
 .date { white-space: nowrap }
 .amount:not(.muted) { font-weight: 600 }
+.holiday { padding-inline: .25rem; color: var(--foreground) }
 .note { overflow: hidden; font-style: italic; text-overflow: ellipsis; white-space: nowrap }
 
 @media (width < 40rem) {
   .day { min-height: 4.25rem; padding: .25rem }
   .weekday { padding-inline: .25rem }
+  .holiday { margin-inline: -.25rem; padding-inline: 0; font-size: .625rem; text-align: center }
 }

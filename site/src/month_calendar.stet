@@ -57,13 +57,14 @@ view DayButton(day: OwnDay, today: time.Date, on.click) {
     </span>
     if day.date < today {
       if day.planned > 0 { <small>"{day.planned} h done"</small> }
-    } else if day.entry.hours == 0 {
+    } else if day.entry.hours == 0 or day.holiday is not none {
       <span class="amount muted">"Off"</span>
     } else {
       <span class="amount">"{day.entry.hours} h"</span>
       <Meter filled={day.planned} whole={day.entry.hours}/>
       if day.planned > 0 { <small class="wide-only">"{day.planned} planned"</small> }
     }
+    if day.holiday is some(name) { <small class="holiday">{name}</small> }
     if not day.entry.note.is_blank() { <small class="note">{day.entry.note}</small> }
   </button>
 }

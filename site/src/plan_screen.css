@@ -9,6 +9,7 @@
 [aria-current] .date { color: var(--primary-text); font-weight: 700 }
 .blocks { display: flex; gap: .25rem }
 .blocks > :global(*) { flex-basis: 0; min-width: 5rem; padding: .6rem .75rem }
+.blocks > :global(.holiday) { flex-grow: 1 }
 
 @media (width < 40rem) {
   .week li { grid-template-columns: 6rem minmax(0, 1fr) }

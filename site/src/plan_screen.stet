@@ -28,7 +28,9 @@ view PlanScreen(week: Date? = none) at "/plan" in Shell {
   }
   <div class="today">
     for task in @plan.today.tasks { <TaskCard task={task} today={@today}/> }
-    if @plan.today.tasks.is_empty() { <p class="muted">"Nothing is planned for you today."</p> }
+    if @plan.today.holiday is some(name) {
+      <p class="muted">"The office is shut today: {name}"</p>
+    } else if @plan.today.tasks.is_empty() { <p class="muted">"Nothing is planned for you today."</p> }
   </div>
 
   <section>

@@ -30,11 +30,11 @@ view TeamScreen(week: Date? = none) at "/team" in Shell {
 }
 
 // A day's column is named by its position in the week. A weekend day only gets one if someone
-// works.
+// works, or it's a holiday.
 fn columns_for(team: TeamWeek) -> List<data_table.Column> {
   var columns: List<data_table.Column> = [data_table.column("name", "Editor", cell_class: "wrap")]
   for i, date in team.dates {
-    if i >= 5 and team.editors.all(editor => editor.days[i].planned + editor.days[i].hours == 0) {
+    if i >= 5 and team.editors.all(editor => is_empty(editor.days[i])) {
       continue
     }
 
@@ -50,6 +50,8 @@ fn columns_for(team: TeamWeek) -> List<data_table.Column> {
   columns.push(data_table.column("free", "Free"))
   columns
 }
+
+fn is_empty(day: Workday) -> Bool { day.planned + day.hours == 0 and day.holiday is none }
 
 view TeamTable(team: TeamWeek) {
   live columns = columns_for(team)

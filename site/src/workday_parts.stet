@@ -5,10 +5,11 @@ import ../../src/plans { Task, Workday }
 import ./book_parts { hue_of }
 
 pub view WorkdayBlocks(day: Workday, today: Date) {
+  if day.holiday is some(name) { <span class="holiday">{name}</span> }
   for task in day.tasks { <TaskBlock task={task} has_ended={day.date < today}/> }
   if day.free > 0 {
     <span class="free" style.flex-grow={day.free}>"{day.free} h free"</span>
-  } else if day.planned == 0 {
+  } else if day.planned == 0 and day.holiday is none {
     <span class="muted">
       if day.date < today or day.hours > 0 { "No books" } else { "Off" }
     </span>
