@@ -2,6 +2,7 @@
 import calls { Seen }
 import test_tabs { BrowserTab, css }
 import server/scenarios
+import server/scenarios { becomes_true }
 import ./account { signed_in }
 import ./book { request }
 import ./bookings
@@ -42,6 +43,34 @@ test "My plan lists the planned days that have no record, and one press records 
 
     wait_until(17, 9h)
     expect listed(signed_in("ada").open_tab("/plan")) == ["Wed, Mar 3"]
+  })
+}
+
+// The bar at the top of the window covers its first 52 pixels.
+fn is_in_window(tab: BrowserTab, target: Str) -> Bool {
+  box = tab.bounding_box(target)
+  52.0 <= box.y and box.y + box.height <= 800.0
+}
+
+test "a link near Today says how many days are waiting, and leads to their list" {
+  play(() => {
+    (ada, mia) = (editor("ada", ["Rust"], 6), manager("mia"))
+    _ = mia.send(Server.bookings.add(request("A", "Rust", 18, 1, 5)))
+    wait_until(4, 9h)
+    address = each("/plan", "/plan?week=2027-03-08")
+    tab = ada.open_tab(address)
+    tab.resize(1280, 800)
+    expect is_in_window(tab, "3 days are waiting to be recorded")
+    expect not is_in_window(tab, css(".unrecorded"))
+
+    tab.click("3 days are waiting to be recorded")
+    expect becomes_true(5s, () => is_in_window(tab, css("#days-to-record")))
+    expect tab.address().starts_with(address)
+
+    for day in ["Mon, Mar 1", "Tue, Mar 2"] { tab.click("As planned on {day}") }
+    expect tab.is_visible("1 day is waiting to be recorded")
+    tab.click("As planned on Wed, Mar 3")
+    expect not tab.screen().contains("waiting to be recorded")
   })
 }
 

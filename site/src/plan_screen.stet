@@ -7,7 +7,7 @@ import ../../src/records
 import ./book_parts { hue_of }
 import ./layout { Shell }
 import ./parts { WeekPager, day_text, week_text }
-import ./recent_days { RecentDays }
+import ./recent_days { RecentDays, WaitingDaysLink }
 import ./workday_parts { WorkdayBlocks }
 
 view PlanScreen(week: Date? = none) at "/plan" in Shell {
@@ -17,7 +17,10 @@ view PlanScreen(week: Date? = none) at "/plan" in Shell {
   live monday = @plan.days[0].date
 
   <title>"My plan"</title>
-  <header><hgroup><h1>"Today"</h1><p>{locale.date(@today, :full)}</p></hgroup></header>
+  <header>
+    <hgroup><h1>"Today"</h1><p>{locale.date(@today, :full)}</p></hgroup>
+    <WaitingDaysLink days={@recent}/>
+  </header>
   if not @plan.is_ready {
     <p class="alert primary">
       <span>

@@ -1,5 +1,6 @@
 // The days that an editor can still record.
 import calls { Edit }
+import icons { Icon }
 import time { Date }
 import widgets/menus
 import ../../share/planning { max_days_back }
@@ -8,11 +9,25 @@ import ./parts { day_text }
 import ./record_dialog { RecordDialog }
 import ./workday_parts { TaskBlock }
 
+fn is_waiting(day: RecentDay) -> Bool { day.sheet.times_recorded == 0 and not day.tasks.is_empty() }
+
+// Leads to the list, which may begin below the bottom of the window.
+pub view WaitingDaysLink(days: [RecentDay]) {
+  live count = days.count(is_waiting)
+
+  if @count > 0 {
+    <a class="button" href="#days-to-record">
+      <Icon name={icons.arrow_down}/>
+      "{@count.with_noun("day is", "days are")} waiting to be recorded"
+    </a>
+  }
+}
+
 pub view RecentDays(days: [RecentDay]) {
   var open_date: Date? = none
-  live unrecorded = days.filter(day => day.sheet.times_recorded == 0 and not day.tasks.is_empty())
+  live unrecorded = days.filter(is_waiting)
 
-  <section>
+  <section id="days-to-record">
     <header>
       <hgroup>
         <h2>"Days to record"</h2>
