@@ -74,6 +74,18 @@ test "a link near Today says how many days are waiting, and leads to their list"
   })
 }
 
+test "the link to a long list of waiting days doesn't hide its heading under the top bar" {
+  play(() => {
+    ada = editor("ada", ["Rust"], 6)
+    _ = manager("mia").send(Server.bookings.add(request("A", "Rust", 60, 1, 12)))
+    wait_until(15, 9h)
+    tab = ada.open_tab("/plan")
+    tab.resize(390, 800)
+    tab.click("10 days are waiting to be recorded")
+    expect becomes_true(5s, () => is_in_window(tab, css("#days-to-record h2")))
+  })
+}
+
 test "As planned doesn't replace a record that its screen hasn't heard of" {
   play(() => {
     (ada, mia) = (editor("ada", ["Rust"], 6), manager("mia"))

@@ -26,7 +26,12 @@ pub view HolidayList(listed: List<Holiday>) {
       </hgroup>
       <button on.click={@is_adding = true}><Icon name={icons.plus}/>"Add a holiday"</button>
     </header>
-    <data_table.Table table={@table} label="Holidays" class="holidays" empty="There are no holidays yet.">
+    <data_table.Table
+      table={@table}
+      label="Holidays"
+      class="holidays"
+      empty="There are no holidays yet."
+    >
       view cell(holiday, field) {
         match field {
           "name" => <span class="name">{holiday.name}</span>
@@ -38,7 +43,9 @@ pub view HolidayList(listed: List<Holiday>) {
         }
       }
     </data_table.Table>
-    if @table.page_count > 1 { <data_table.Footer table={@table} label="Pages of holidays"/> }
+    if @table.page_count > 1 {
+      <data_table.Footer table={@table} label="Pages of holidays"/>
+    }
     if @is_adding { <HolidayDialog on.close={@is_adding = false}/> }
   </section>
 }
@@ -67,6 +74,7 @@ view HolidayDialog(on.close) {
   var warning: Text? = none
 
   <dialog.Dialog aria-label="New holiday" on.close={on.close()}>
+    // allow(unchecked-edit): it only adds, and its one prefilled field is the warning to accept.
     <form
       on.input={@warning = none}
       on.submit={

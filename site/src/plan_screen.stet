@@ -33,7 +33,9 @@ view PlanScreen(week: Date? = none) at "/plan" in Shell {
     for task in @plan.today.tasks { <TaskCard task={task} today={@today}/> }
     if @plan.today.holiday is some(name) {
       <p class="muted">"The office is shut today: {name}"</p>
-    } else if @plan.today.tasks.is_empty() { <p class="muted">"Nothing is planned for you today."</p> }
+    } else if @plan.today.tasks.is_empty() {
+      <p class="muted">"Nothing is planned for you today."</p>
+    }
   </div>
 
   <section>

@@ -1,3 +1,6 @@
+/* So that a link to the list doesn't put its heading under the top bar. */
+section { scroll-margin-top: 4.5rem }
+
 .unrecorded { margin: 0; padding: 0; list-style: none }
 .unrecorded li { display: grid; grid-template-columns: 7rem minmax(0, 1fr) auto; align-items: center; padding-block: .4rem }
 .unrecorded li + li { border-top: 1px solid var(--border) }

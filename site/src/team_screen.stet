@@ -34,9 +34,7 @@ view TeamScreen(week: Date? = none) at "/team" in Shell {
 fn columns_for(team: TeamWeek) -> List<data_table.Column> {
   var columns: List<data_table.Column> = [data_table.column("name", "Editor", cell_class: "wrap")]
   for i, date in team.dates {
-    if i >= 5 and team.editors.all(editor => is_empty(editor.days[i])) {
-      continue
-    }
+    if i >= 5 and team.editors.all(editor => is_empty(editor.days[i])) { continue }
 
     label = if date == team.today {
       "Today"
