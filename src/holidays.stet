@@ -7,6 +7,7 @@ import server/backend { Now, User }
 import ../share/planning { closing_hour }
 import ./access
 import ./calendar
+import ./office
 import ./shortfall
 import ./state { HolidayName, State }
 
@@ -32,6 +33,10 @@ export mutation add(
   name: HolidayName,
   accepted_warning: Text? = none,
 ) {
+  claim changes_only_holidays_and_plan(old db, db)
+  claim if succeeds { db.holidays.row(date) == name and not db.has_plan_for(date) }
+  claim if succeeds and accepted_warning is none { office.no_open_book_is_shorter(old db, db, now) }
+
   access.permit(user, :run_office)
   calendar.check_plannable(date, db.calendar.today(now), field: "date")
   if db.holidays.has(date) {
@@ -47,10 +52,19 @@ export mutation add(
   }
 
   db.holidays.put(date, name)
+  spec shut = db
   shortfall.replan_or_warn(edit db, now, accepted_warning)
+  prove every id: Text {
+    office.hours_lacking(shut, id) == office.hours_lacking(old db, id)
+  } by {
+    office.same_hours_in_all(office.unrecorded_shifts(shut), office.unrecorded_shifts(old db), id)
+    office.same_hours_in_all(office.recorded_shifts(shut), office.recorded_shifts(old db), id)
+  }
 }
 
 export mutation remove(user: User, edit db: State, now: Now, seen: Seen<Holiday>) {
+  claim changes_only_holidays_and_plan(old db, db)
+
   access.permit(user, :run_office)
   date = seen.value.date
   name = db.holidays.get(date) else fail calls.not_found("That day isn't a holiday.")
@@ -61,4 +75,14 @@ export mutation remove(user: User, edit db: State, now: Now, seen: Seen<Holiday>
   seen.check_unchanged(Holiday { date, name })
   db.holidays.remove(date)
   shortfall.replan_or_warn(edit db, now, none)
+}
+
+// So no booking or record changes, and nor do the hours that anyone has entered.
+spec fn changes_only_holidays_and_plan(before: State, after: State) -> Bool {
+  identical(after, State {
+    ..before,
+    holidays: after.holidays,
+    calendar: after.calendar,
+    shifts: after.shifts,
+  })
 }

@@ -64,6 +64,20 @@ pub spec fn nobody_is_overbooked(db: State, first_open: Date) -> Bool {
   has_hours_for(db, first_open, saved_shifts(db))
 }
 
+pub spec fn holidays_are_free(db: State, first_open: Date) -> Bool {
+  every key: ShiftKey {
+    if first_open <= key.0 and db.holidays.has(key.0) { db.shifts.row(key) is none }
+  }
+}
+
+// What the rules need to know of a change that ends by saving a plan.
+pub spec fn has_new_plan(before: State, after: State, now: Moment) -> Bool {
+  first_open = before.calendar.first_open(now)
+  identical(after.calendar, before.calendar.recording(now))
+    and nobody_is_overbooked(after, first_open)
+    and holidays_are_free(after, first_open)
+}
+
 // ## What was really worked
 
 pub spec fn is_in_a_record(db: State, shift: Shift) -> Bool {
@@ -136,6 +150,15 @@ pub spec fn hours_lacking(db: State, id: Str) -> Int {
     - saved.request.freelance_hours
     - hours_of_book(unrecorded_shifts(db), id)
     - hours_of_book(recorded_shifts(db), id)
+}
+
+pub spec fn no_open_book_is_shorter(before: State, after: State, now: Moment) -> Bool {
+  opaque
+
+  every id: Text {
+    open_book(before, before.calendar.today(now), id) is none
+      or hours_lacking(after, id) <= hours_lacking(before, id)
+  }
 }
 
 // ## Lemmas

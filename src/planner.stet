@@ -106,7 +106,9 @@ fn books_to_plan(db: State, first_open: Date, proposal: (Text, Book)?) -> Map<Te
 pub fn save(edit db: State, now: Moment, new_plan: Plan) {
   proved require every shift in new_plan.shifts { db.calendar.first_open(now) <= shift.day }
   proved require has_hours_for(db, db.calendar.first_open(now), new_plan.shifts)
+  proved require every shift in new_plan.shifts { not db.holidays.has(shift.day) }
   claim office.nobody_is_overbooked(db, (old db).calendar.first_open(now))
+  claim office.holidays_are_free(db, (old db).calendar.first_open(now))
   claim identical(db, State {
     ..old db,
     calendar: (old db).calendar.recording(now),
@@ -120,6 +122,12 @@ pub fn save(edit db: State, now: Moment, new_plan: Plan) {
   first_open = db.calendar.first_open(now)
   db.calendar = db.calendar.recording(now)
   write_shifts(edit db, first_open, new_plan.shifts)
+  prove every key: ShiftKey {
+    if first_open <= key.0 and db.shifts.row(key) is some(hours) {
+      new_plan.shifts.has(Shift { day: key.0, editor_id: key.1, book_id: key.2, hours })
+    }
+  }
+
   prove every editor_id: Text {
     every day: Date {
       if first_open <= day {

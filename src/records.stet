@@ -12,6 +12,7 @@ import ./planner
 import ./plans
 import ./plans { Task }
 import ./profile { DayHours, Profile }
+import ./roles { Role }
 import ./shortfall
 import ./specialties
 import ./state { ShiftKey, State }
@@ -64,6 +65,10 @@ export mutation save(
     recorded_shifts: db.recorded_shifts,
   })
 
+  // Without these, proving the rules of a record takes many minutes.
+  claim if succeeds { office.has_new_plan(old db, db, now) }
+  claim if succeeds { is_own_record(old db, db, user, now, day) }
+
   own = access.own_profile(db, user)
   check_recordable(day, db.calendar.today(now))
   was = sheet_for(db, user.id, day)
@@ -89,6 +94,25 @@ export mutation save(
 
   shortfall.warn_if_shorter(db, standings, accepted_warning)
   sheet_for(db, user.id, day)
+}
+
+spec fn is_own_record(before: State, after: State, user: User, now: Moment, day: Date) -> Bool {
+  (today, first_open) = (before.calendar.today(now), before.calendar.first_open(now))
+  user.role == Role.editor.rank()
+    and 1 <= today.day_number() - day.day_number() <= max_days_back
+    and after.recorded_days.differs_only_at(before.recorded_days, (day, user.id))
+    and after.recorded_days.row((day, user.id))
+      == (before.recorded_days.row((day, user.id)) else 0) + 1
+    and (every key: ShiftKey {
+      first_open <= key.0 or after.shifts.row(key) == before.shifts.row(key)
+    })
+    and (every key: ShiftKey {
+      after.recorded_shifts.row(key) == before.recorded_shifts.row(key)
+        or (key.0 == day
+          and key.1 == user.id
+          and (after.recorded_shifts.row(key) is none
+            or office.is_within_its_hours(after, first_open, key.2)))
+    })
 }
 
 fn recordable_days(today: Date) -> List<Date> {

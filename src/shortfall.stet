@@ -1,11 +1,12 @@
 // Plans again after the editors' hours have changed. People fall ill and leave, so a change may
 // break a promise, but only once whoever makes it has been told what it costs.
 import calls
+import time { Date }
 import ../share/planning { hours_text, shortfall_code }
 import ./closed_day
-import ./office { saved_shifts }
+import ./office { hours_entered, hours_of_editor, saved_shifts }
 import ./planner
-import ./state { State }
+import ./state { ShiftKey, State }
 
 // How short a book was before a change.
 pub data Standing { book_id: Text, shortage: Int }
@@ -14,10 +15,42 @@ pub fn standing_of(db: State, book_id: Str) -> Standing {
   Standing { book_id, shortage: db.shortage_of(book_id) }
 }
 
+fn open_standings(db: State, today: Date) -> List<Standing> {
+  claim every id: Text {
+    office.open_book(db, today, id) is none
+      or (any it in result {
+        it.book_id == id and it.shortage == office.hours_lacking(db, id)
+      })
+  }
+
+  db.open_books(today).keys().map(id => standing_of(db, id))
+}
+
 // `own_hours_of` is the editor who has changed their own hours, if that's what happened.
 pub fn replan_or_warn(edit db: State, now: Moment, accepted: Text?, own_hours_of: Text? = none) {
+  claim if succeeds and accepted is none { office.no_open_book_is_shorter(old db, db, now) }
+  claim identical(db, State { ..old db, calendar: db.calendar, shifts: db.shifts })
+  claim office.has_new_plan(old db, db, now)
+
+  // Before the first open day, only that editor's work for today changes, and just until it fits.
+  spec day = (old db).calendar.today(now)
+  spec first_open = (old db).calendar.first_open(now)
+  claim if own_hours_of is some(editor_id) and day < first_open {
+    hours_of_editor(saved_shifts(db), editor_id, day) <= hours_entered(db, editor_id, day)
+  }
+
+  claim every key: ShiftKey {
+    first_open <= key.0
+      or db.shifts.row(key) == (old db).shifts.row(key)
+      or (key.0 == day
+        and own_hours_of == key.1
+        and hours_of_editor(saved_shifts(db), key.1, day) == hours_entered(db, key.1, day)
+        and (old db).shifts.row(key) is some(was)
+        and (db.shifts.row(key) else 0) <= was)
+  }
+
   today = db.calendar.today(now)
-  standings = db.open_books(today).map((id, _) => standing_of(db, id))
+  standings = open_standings(db, today)
   former = if own_hours_of is some(editor_id) and db.calendar.is_closed(now) {
     closed_day.trim(edit db, editor_id, today)
   } else {
@@ -39,6 +72,10 @@ pub fn replan_or_warn(edit db: State, now: Moment, accepted: Text?, own_hours_of
 // Fails with a warning if a book has been left shorter than it was, unless `accepted` is that very
 // warning. So if the cost changes while the person reads it, they're asked again.
 pub fn warn_if_shorter(db: State, before: [Standing], accepted: Text?) {
+  claim if succeeds and accepted is none {
+    every was in before { office.hours_lacking(db, was.book_id) <= was.shortage }
+  }
+
   // This reads the new rows, since the plan leaves out a book that has no open day left.
   var losses = List<Text>()
   for was in before {

@@ -201,16 +201,12 @@ fn guard_plan(before: State, after: State, edit tx: saved_state.Tx, same_hours: 
   kept_past = tx.keeps_rule("the plan for a day that has ended never changes", past_is_fixed)
   proved require kept_past
 
-  // This goes by the rows alone, so it doesn't rest on how anyone's hours are worked out.
-  holidays_are_free = after.shifts.all_changes(
+  // `guard_holidays` has the other half. Neither rests on how anyone's hours are worked out.
+  none_on_holidays = after.shifts.all_changes(
     before.shifts,
     (key, was, hours) => (hours else 0) <= (was else 0) or not after.holidays.has(key.0),
   )
-    and after.holidays.all_changes(
-      before.holidays,
-      (day, _, name) => name is none or not after.has_plan_for(day),
-    )
-  kept_holidays = tx.keeps_rule("no book is promised hours on a holiday", holidays_are_free)
+  kept_holidays = tx.keeps_rule("no book is promised hours on a holiday", none_on_holidays)
   proved require kept_holidays
 
   // This is why two managers never get the same hours.
@@ -278,6 +274,13 @@ fn guard_holidays(before: State, after: State, edit tx: saved_state.Tx) {
   none_passed = after.holidays.all_changes(before.holidays, (day, _, _) => today <= day)
   kept_past = tx.keeps_rule("no holiday is added or removed once its day has passed", none_passed)
   proved require kept_past
+
+  are_free = after.holidays.all_changes(
+    before.holidays,
+    (day, _, name) => name is none or not after.has_plan_for(day),
+  )
+  kept_free = tx.keeps_rule("no book is promised hours on a holiday", are_free)
+  proved require kept_free
 
   tx.guard_rule(
     "a holiday leaves no book shorter unless it had hours on that day",
@@ -392,7 +395,14 @@ pub fn State.shifts_from(self, first: Date) -> List<Shift> {
 }
 
 pub fn State.has_plan_for(self, day: Date) -> Bool {
-  @shifts_from(day).any(shift => shift.day == day)
+  claim result == (any key: ShiftKey { key.0 == day and @shifts.row(key) is not none })
+
+  later = @shifts_from(day)
+  prove every key: ShiftKey {
+    if key.0 == day and @shifts.row(key) is some(hours) { later.has(shift_at(key, hours)) }
+  }
+
+  later.any(shift => shift.day == day)
 }
 
 pub fn State.is_recorded(self, editor_id: Str, day: Date) -> Bool {
