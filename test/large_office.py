@@ -1,8 +1,8 @@
 #!/usr/bin/env python3
 """Books a large office solid for two years on the built server, four bookings at a time.
 
-It then records the fullest days and makes the largest request that are allowed, restarts the server,
-and reads back the whole plan.
+It then records the fullest days and makes the largest request that are allowed, adds holidays,
+restarts the server, and reads back the whole plan.
 """
 import collections, concurrent.futures, contextlib, datetime, json, os, random, re, subprocess, time
 import urllib.error, urllib.request
@@ -127,12 +127,41 @@ def record_the_fullest_days(admin, begun):
     assert admin.call("catalog/ended_short") == []
 
 
-def planned_hours(admin):
+def shortages(admin):
+    return {book["request"]["title"]: book["tally"]["short"] for book in admin.call("catalog/list", shelf="current")}
+
+
+def add_holiday(admin, holiday):
+    before, warning = shortages(admin), ""
+    try:
+        admin.call("holidays/add", **holiday)
+    except Refused as refusal:
+        warning = re.search(r"This would leave .*? other work\.", str(refusal))[0]
+        assert shortages(admin) == before
+        admin.call("holidays/add", **holiday, accepted_warning=warning)
+    for title, short in shortages(admin).items():
+        assert (short > before[title]) == (f"“{title}” {short} hour" in warning)
+
+
+# Returns the dates of those that are kept.
+def add_holidays(admin):
+    holidays = [{"date": day(number), "name": "W" * 60} for number in [*range(300, 307), HORIZON]]
+    with timed(f"{len(holidays)} holidays, with their warnings"):
+        for holiday in holidays:
+            add_holiday(admin, holiday)
+    assert any(shortages(admin).values())
+    with timed("removing a holiday"):
+        admin.call("holidays/remove", seen=holidays.pop(0))
+    return {holiday["date"] for holiday in holidays}
+
+
+def planned_hours(admin, holidays):
     totals = collections.Counter()
     for first in range(-14, HORIZON + 7, 7):
         for editor in admin.call("plans/team_week", week=day(first))["editors"]:
             for workday in editor["days"]:
                 most = 24 if workday["date"] < day(0) else DAILY_HOURS
+                assert not (workday["date"] in holidays and workday["tasks"])
                 assert sum(task["hours"] for task in workday["tasks"]) <= most
                 for task in workday["tasks"]:
                     assert task["specialty"] in editor["specialties"] and workday["date"] <= task["deadline"]
@@ -156,8 +185,10 @@ def main():
         with timed("a quote that looks for a later deadline"):
             assert admin.call("quotes/quote", request=request("Rush", "Go", 900, 300, 310))["tally"]["short"] > 0
         promised["Largest"] = book_the_largest(admin)
+        assert not any(shortages(admin).values())
+        holidays = add_holidays(admin)
     with server() as admin:
-        assert planned_hours(admin) == promised
+        assert planned_hours(admin, holidays) + collections.Counter(shortages(admin)) == promised
 
 
 main()
