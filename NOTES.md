@@ -49,7 +49,7 @@
 - An editor can record a day that had no plan, and more hours than they had entered for it. That doesn't change the hours that they entered.
 - Hours that weren't worked are planned again on open days. If they can't all be placed, the editor is warned and has to confirm, even if the deadline has passed. A canceled book needs nothing more.
 - Extra hours reduce a book's shortage first, and then come off its open days, latest first.
-- My plan lists the days that can still be recorded, and that have planned work and no record, oldest first. If there are any, a link under Today says how many, and leads to that list.
+- My plan lists the days that can still be recorded, and that have planned work and no record, oldest first. If there are any, a link beside Today says how many, and leads to that list.
 - A book's schedule keeps a day that was planned and then recorded as 0.
 - The alert on the current Books also names each book that ended short, from the day after its deadline through the 30th day after.
 - A closed day is still today. Its work shows as planned until midnight, and it can still be a deadline. Its unused hours aren't free, in a quote or on any screen.
