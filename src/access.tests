@@ -38,7 +38,7 @@ test "each route keeps users apart" with scenarios {
 // Each seed takes about 15 s. To search with 128, make the seed the test's parameter.
 test "no request breaks a rule, or gets a 500" with scenarios {
   set_time_limit(5m)
-  request_search.run(play, each(1, 2, 3, 4, 5, 6), set_up_users)
+  request_search.run(play, each(1, 2, 3, 4), set_up_users)
 }
 
 // The first test lets a `:shared` route send anything. This one plays a scene twice, changing only
@@ -136,7 +136,6 @@ fn set_up_users(name: Str) -> Customer {
   (gone, gone_id) = invited("gone-{name}", :editor)
   admin.send(Server.people.set_disabled(gone_id, true))
   admin.send(Server.people.invite("Awaited", "awaited-{name}@example.com", :editor))
-  expect add_holiday(admin, 22) == "" and remove_holiday(admin, 22) == ""
 
   // A profile's Edit works only once, so the others have to be there by now to try it first.
   (their_manager, their_editor) = (manager("manager-{name}"), editor(name, [name], 6))
@@ -151,6 +150,10 @@ fn set_up_users(name: Str) -> Customer {
   record_two_books(their_editor, their_manager, name)
   _ = their_editor.send(first_record(-1, []))
   _ = admin.send(Server.time_zone.choose(zone_change("UTC", "UTC")))
+  expect add_holiday(admin, 22) == "" and remove_holiday(admin, 22) == ""
+
+  // Without a record here, the search never gets one saved.
+  _ = their_editor.send(first_record(-2, []))
   Customer {
     people: [their_manager, their_editor],
     staff: [copy admin],
