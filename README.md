@@ -39,38 +39,69 @@ Sign in as that admin, and under People set the time zone and invite an editor. 
 
 ## What's proved, and what's tested
 
+A rule that's **proved** holds for every input. One that's **checked** is enforced before each save, so a change that would break it saves nothing. One that's **tested** has only been tried on examples.
+
+**Bookings**
+
 | Rule | How we know |
 |-|-|
-| Going by what was really worked, and with a closed day kept as it stands, a book is accepted whenever some allocation satisfies every booking | Proved from the saved rows for a new booking, and for a change once its request has passed the checks that are tested. It rests on the search being checked on every call (below). Only tested: that the last checks before a save then let it through |
-| A reported shortage is exactly what can't be placed on the open days | Proved of the figure in a quote or a refusal, with the same checked search: some plan gives the book all its other hours and takes none from another book, and no plan that satisfies the other books leaves it less short. Only tested: that the figure is the least possible while another book is short, the figures in warnings and lists, the wording of a refusal, and the suggested deadline |
-| Nobody is planned for more hours than they have, so two managers never get the same hours | Proved for every mutation. On a closed day, what's proved is that no mutation breaks it, going by the hours that each editor entered, even if they've since left. That the store runs mutations one at a time is taken on trust, and tested with managers who race, lost replies and crashes |
-| A book keeps to its specialty, dates and hours, is only accepted whole, and leaves no other book shorter | Checked before a change is saved, and tested |
-| The plan for a day that has ended never changes | Proved for every mutation, going by the office's day. That day is proved never to go back before the last one on which the plan or the time zone was saved. A clock that's set back can still reopen any day since then. Which day it is in a time zone is tested |
-| Once today's plan has closed, it gains no work, and loses only what no longer fits an editor's own lowered hours | Proved for every mutation. So is that no new zone reopens it, nor a clock that's set back, if the plan or the zone has been saved since it closed. Only tested: that it closes at 10:00, that the latest booking comes off first, and that the screens show no free hours on it |
-| No book is promised hours on a holiday | Proved for every mutation: a holiday is only saved for a day that's left with no planned work, and it never gains any. The proofs of acceptance and shortages above count it as a day with no hours. Only tested: the suggested deadline, the free hours and names on the screens, and that a valid holiday is accepted |
-| Only an admin can add or remove a holiday, and never for a day that has passed | Proved for every mutation. The 730 days, and that a date has only one, are tested |
-| A holiday leaves no book shorter without a warning | Proved that adding one leaves no book shorter whose deadline is today or later, unless a warning is sent back with it. Only tested: what the warning says, and that the one sent back has to match. That only books with hours on that day fall short is checked before a change is saved |
+| A book is accepted whenever some allocation satisfies every booking. Hours that were worked, and a closed day's, stay where they are | Proved for a new booking. For a change, it's proved once the request has been found valid, which is tested |
+| A reported shortage is exactly what can't be placed on the open days | Proved for a quote or a refusal: that many freelance hours are enough, and fewer wouldn't be. If another book is already short, only the first half is proved. The figures in warnings and lists, and the suggested deadline, are tested |
+| Nobody is planned for more hours than they have, so two managers never get the same hours | Proved. A closed day goes by the hours that each editor entered, even if they've since left |
+| A book keeps to its specialty, dates and hours, is only accepted whole, and leaves no other book shorter | Checked |
+| A booking is never removed, and a canceled one never changes | Proved |
+| An editor's change leaves no book shorter without a warning | Tested |
+| Planned work stays put if the rest fits without moving it, and a book keeps its editors while they have time | Tested |
+
+**Days and holidays**
+
+| Rule | How we know |
+|-|-|
+| The plan for a day that has ended never changes, though a record can count in its place | Proved |
+| Once today's plan has closed, it gains no work, and loses only what no longer fits an editor's own lowered hours | Proved. That it closes at 10:00, and that the latest booking comes off first, are tested |
+| A day that has ended or closed doesn't reopen | Proved if the plan or the time zone has been saved since. Otherwise, setting the server's clock back does reopen it |
+| No book is promised hours on a holiday | Proved. The rules above count it as a day with no hours |
+| No holiday is added or removed for a day that has passed | Proved. The limit of 730 days, and of one holiday to a date, are tested |
+| A holiday leaves no book shorter without a warning | Proved if the admin has confirmed no warning. That a warning is right, and that a confirmation has to match it, are tested |
+| Only books that had hours on a holiday fall short by it | Checked |
 | Adding or removing a holiday changes no booking or record, nor the hours that anyone entered | Proved |
-| Only an editor can record their own hours, and only for the 14 days before today. A record is never removed | Proved for every mutation |
+
+**Recorded hours**
+
+| Rule | How we know |
+|-|-|
+| Only the 14 days before today can be recorded | Proved that today, later days and days older than the limit can't be. That the limit is 14 is tested |
+| A record can be corrected, but is never removed | Proved that it's never removed |
 | A record never changes the plan of a closed or ended day, a booking, or the hours that anyone entered | Proved |
-| A record never takes a book over its hours | Proved for every mutation of the hours that were worked, with those on a closed today. That they still fit with the open days' plan is checked before a change is saved. The figure in the refusal is tested |
-| A record leaves no book shorter unless it lowers that book's hours, has at most 24 hours, and only adds to a book that its editor could work on | Checked before a change is saved, and tested |
-| A record is saved as it was typed, counts on every screen, and isn't silently replaced from a stale form | Tested. It's proved that each correction raises the count by which a stale form is known |
-| An editor's change leaves no book shorter without a warning, planned work stays put if the rest fits without moving it, and a book keeps its editors while they have time | Tested |
-| A booking is never removed, and a canceled one never changes | Proved for every mutation |
-| Only editors enter specialties and hours, and nobody can change another person's, or their notes | Proved for every mutation |
-| Only managers and admins book, and only its manager or an admin can change a booking | Proved for every mutation |
-| Only an admin changes who is planned, or the time zone | Checked before a change is saved. The rest of what only admins may do or see is tested, and so is taking an editor who leaves out of the plan |
-| Only an editor can read their own notes | It's proved that one function alone opens a note, and only for its owner, and that an editor's calendar doesn't depend on anyone else's notes. That no other reply gives one away is tested |
+| A record never takes a book over its hours | Proved of its worked hours, including a closed today's. That its planned hours still fit too is checked |
+| A record leaves no book shorter unless it lowers that book's hours, has at most 24 hours, and only adds to a book that its editor could work on | Checked |
+| A record counts on every screen, and isn't silently replaced from a stale form | Tested |
+
+**Who may do what**
+
+| Rule | How we know |
+|-|-|
+| Only editors enter specialties and hours, or record what they worked. Nobody can change another person's, or their notes | Proved |
+| Only managers and admins book, and only its manager or an admin can change a booking | Proved |
+| Only an admin can add or remove a holiday | Proved |
+| Only an admin changes which editors are planned, or the time zone | Checked. The rest of what only admins may do or see is tested |
+| Only an editor can read their own notes | Proved that a saved note is only opened for its owner, and that an editor's calendar doesn't depend on anyone else's notes. That no other reply gives one away is tested |
 | A newcomer or a visitor learns nothing of the books, and someone who has left can't reach them | Tested |
 
-**The search is checked on every call.** The search for a maximum flow isn't proved. Each of its answers has to pass checks that are, and otherwise the request fails and saves nothing. That it always passes is only tested.
+**The search is checked on every call.** The search for a maximum flow isn't proved, but a proved check confirms each of its answers. If that check or one before a save ever failed, the request would fail and save nothing, even for a book that fits. That they always pass is only tested.
 
-**Where the proofs stop.** They take Stet's store and sign-in on trust, and which spellings count as one specialty is only tested. They also take the calendar's word for which day it is and whether it has closed. They're about the changes that this build makes, and not about rows that another saved.
+**Where the proofs stop.** They go by what's saved, and only cover the changes that this build makes. These are only tested:
+- That an editor's specialties, hours and records, and a changed or canceled booking, are saved as they were entered.
+- That a valid holiday, record, cancellation or change of hours is accepted.
+- That a new editor is planned, and that one who leaves no longer is.
+- Which spellings count as one specialty, and which day and hour it is in the office's time zone.
+- That a refusal's words give the figure that was proved.
+
+Stet's sign-in and store are taken on trust, including that changes happen one at a time. Tests try them with managers who race, lost replies and crashes.
 
 **The model.** src/model_scenes.tests plays generated weeks through the real server, with bookings, changes, cancellations, freelancers, days off, holidays, records, days that close, editors who leave and restarts. Each quote, refusal, warning and shortage has to match a brute-force model that shares no code with the app. That's also what tests which book falls short, and which gets the hours that come free.
 
-Nothing about the page is proved. Its tests read back the figures and lists that it shows, and measure the longest title or holiday's name wherever one appears. test/large_office.py books 20 editors solid for two years on the built server, records the fullest days and adds holidays.
+**Nothing about the page is proved.** Its tests read back the figures and lists that it shows, and measure the longest title or holiday's name wherever one appears. test/large_office.py books 20 editors solid for two years on the built server, records the fullest days and adds holidays.
 
 ## Reading the code
 
