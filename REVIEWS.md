@@ -26,3 +26,35 @@ Each was tried, and follows README.md or NOTES.md, but could hurt someone.
 - **Strangers, repeats, races and crashes.** A visitor and the wrong role were refused. Each of 60 races of five bookings and two holidays for one day had one winner. `kill -9` while booking lost none of 141 that had been accepted. A holiday was saved once through a lost reply and a restart.
 - **Size.** With 40 editors and 623 books, the slowest quote took 2 s. Taking 731 days off, or disabling an editor, took under 1 s.
 - **The page.** A double click or a repeated Enter doesn't confirm a warning. Also a warning that changes while it's read, odd characters in its titles, stale forms for a day and a record, a page left open at midnight, 26 holidays, a schedule of 400 days, far-off months, a phone's width, and a browser in another zone.
+
+## 2027-01-08, second review, of bcb7e2d
+
+The code is the same as above, so that bug is still there. This review looked where the first didn't.
+
+### Bugs
+
+**2. Pressing Enter in "Add another book" saves an unfinished record, without that book.** Seen in Chromium, on the built server and in a scene.
+- **Input.** Ada has Rust, and 6 hours from Monday to Friday. Alpha and then Beta are booked for 6 hours each, March 1 to 5, so Monday's plan is Alpha. She really worked on Beta. On Tuesday she presses Other hours for Monday, sets Alpha to 0, types "Beta" under "Add another book", where it's the only choice, and presses Enter.
+- **Right answer.** Beta is added to the form, or the form stays open and asks her to choose. README.md says that this form adds another book, and she has named one and not yet given its hours.
+- **What it did.** The form closed with no message, and Monday was recorded as no work at all. It left Days to record, so nothing reminds her, and Beta shows 0 worked and 6 still planned. She can mend it by "Record or correct a day". Clicking the choice, or pressing Down before Enter, does add the book.
+
+**3. In a large office with many short books, a quote that doesn't fit times out.** Seen on the built server, with 8 cores and nothing else running. It takes twice as many editors as test/large_office.py has, and longer books.
+- **Input.** 40 editors have both Rust and Go, and 6 hours from Monday to Friday. Book random books until 40 have been refused: either specialty, 40 to 200 hours, delivered 1 to 530 days ahead, and due 200 to 400 days later but within the 730. That accepted 1,048. Disable 8 editors and confirm, which leaves about 300 books short. Ask for a quote for 10 hours of Rust, from 3 to 30 days ahead.
+- **Right answer.** "10 hours short", within seconds. SPEC.md says that a book that won't fit is told its freelance hours, and README.md sets no limit on an office's size. Trying to book the same request is refused with that figure in under 5 s.
+- **What it did.** It worked for 30 s and answered 504, as did a quote for 200 hours. The form's panel was blank for that long, and then said "The server can't be reached. Please try again."
+- **Other sizes.** That office's quote for 200 hours took 6 s with no book short, and 9 s with 46 short. With 20 editors, 521 books and 142 short, it took 4 s.
+
+### For the owner to decide
+Each was tried, and follows README.md or NOTES.md, but could hurt someone. They're numbered on from the first review's.
+
+8. **Changing the usual week in the evening erases that day's work, with no notice.** Ada works her 6 hours of Alpha on Monday, and at 17:00 takes Mondays out of her usual week. It's saved with no warning, Alpha has 0 worked, and Tuesday's plan has the same 6 hours again. Monday isn't listed under Days to record. The form for a single day warns of this, and the usual week's doesn't.
+9. **A manuscript that comes late is hard to move.** Once 10:00 has passed on its first planned day, a later delivery gets "Work on this book began before that delivery day", though nobody had the book. The editor recorded that day as 0 the next morning, and at 11:00 the manager was refused again, since another day had closed. The refusal doesn't say what would help.
+10. **A slip in a canceled book's record can't be taken back.** Ada worked 6 hours before it was canceled, and records 0 by mistake. There's no warning, and putting the 6 back is refused.
+11. **Nobody's name can be changed,** and each admin that ADMIN_EMAIL adds is called "Admin". The books and Team show only names, so two people who share one look the same there.
+12. **An invitation that the relay refuses for good is reported only in the log.** The call succeeds, so the admin isn't told.
+
+### Tried, with nothing found
+- **Accounts.** Inviting a member, oneself, or the same address in other capitals, and the link of an invitee who was disabled. In 40 races of two admins demoting each other, one was always left. A new password ends the other sessions. ADMIN_EMAIL doesn't promote an editor. An open page follows a lost role or account, and Back shows nothing after signing out.
+- **Mail, through a relay on this machine.** A refused address holds up no other. An invitation that was made while the relay was down came after a restart, and its link worked in Chromium.
+- **Saved data.** That of 30e3964, the first with saved types, and of 20c0593, the last before holidays, opens with the same books, plan and notes, and takes new changes. An older build refuses newer data, and a second server refuses a folder that's in use. A log that's cut short, altered or missing stops the start, and a linked folder works. `stet release` passes. Backups weren't tried.
+- **The page.** Sorting Books, and searching or filtering it for C, C++, C# and "Smith, Jo". A warning that names 154 books can be confirmed, in a form and in a dialog. Also two tabs on one usual week, two people changing one booking, a booking canceled under its form, hours such as "7.5" and "1,0", deliveries in the years 0 to 1582, malformed addresses of screens, typed time zones, and a double click on "As planned" or on a quote's freelancer button. A note that's being typed isn't put in the browser's storage.
