@@ -1,7 +1,10 @@
 import test_tabs { css }
 import server/scenarios
+import ./book { request }
+import ./cast { editor, manager }
 import ./main { play }
 import ./people { invited }
+import ./quotes
 
 with scenarios
 
@@ -31,5 +34,28 @@ test "an editor enters their specialties and usual week" with test_tabs {
     expect tab.is_visible("8 hours a week") and tab.count(css(".chip")) == 2
     expect ada.send(Server.availability.my_profile())
       == Profile { specialties: ["Rust", "Databases"], usual_week: [6, 0, 0, 0, 0, 0, 2] }
+  })
+}
+
+test "Enter adds the specialty that was typed, and an arrow chooses another" with test_tabs {
+  play(() => {
+    _ = editor("ada", ["Rust", "Django", "Go", "JavaScript"], 6)
+    (ben, mia) = (editor("ben", [], 6), manager("mia"))
+    tab = ben.open_tab("/hours")
+    for typed in ["Go", "Java", "go"] {
+      tab.type("Specialties", typed)
+      tab.press("enter")
+    }
+
+    tab.click("Save")
+    expect ben.send(Server.availability.my_profile()).specialties == ["Go", "Java"]
+    expect mia.send(Server.quotes.quote(none, request("A", "Go", 60, 1, 5))).tally.short == 0
+    expect mia.send(Server.quotes.quote(none, request("A", "Django", 60, 1, 5))).tally.short == 30
+
+    tab.type("Specialties", "Dj")
+    tab.press("down")
+    tab.press("enter")
+    tab.click("Save")
+    expect ben.send(Server.availability.my_profile()).specialties == ["Go", "Java", "Django"]
   })
 }
