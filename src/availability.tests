@@ -1,4 +1,4 @@
-import test_tabs { css }
+import test_tabs { BrowserTab, css }
 import server/scenarios
 import ./book { request }
 import ./cast { editor, manager }
@@ -57,5 +57,58 @@ test "Enter adds the specialty that was typed, and an arrow chooses another" wit
     tab.press("enter")
     tab.click("Save")
     expect ben.send(Server.availability.my_profile()).specialties == ["Go", "Java", "Django"]
+  })
+}
+
+const team: List<Text> = ["Django", "Go", "Google Cloud", "JavaScript", "MySQL", "SQL", "SQLite"]
+
+type Ending = enter | escape_and_enter | comma | leave | arrows | click
+
+// Returns the specialty that was typed or chosen, which may be blank.
+fn enter_specialty(tab: BrowserTab, typed: Str, ending: Ending) -> Text {
+  tab.click("Specialties")
+  tab.type("Specialties", typed)
+  last_offered = tab.texts(css("[role=option]")).filter(name => team.has(name)).last()
+  match (ending, last_offered) {
+    (:arrows, some(name)) => {
+      while tab.texts(active_option(tab)) != [name] { tab.press("down") }
+      tab.press("enter")
+      return name
+    }
+    (:click, some(name)) => {
+      tab.click(css("[role=option]", text: name))
+      return name
+    }
+    (:escape_and_enter, _) => for key in ["escape", "enter"] { tab.press(key) }
+    (:comma, _) => tab.press(",")
+    (:leave, _) => tab.press("tab")
+    else => tab.press("enter")
+  }
+
+  typed.trim()
+}
+
+fn active_option(tab: BrowserTab) -> Text {
+  css("[id='{tab.attribute("Specialties", "aria-activedescendant") else ""}']")
+}
+
+test "an editor is saved with just the specialties that they typed or chose" with test_tabs {
+  set_time_limit(5m)
+  play(() => {
+    _ = editor("ada", team.map(name => profile.Specialty(name)), 6)
+    (ben, ending) = (editor("ben", [], 6), each(Ending.all))
+    tab = ben.open_tab("/hours")
+    var meant = List<Text>()
+
+    // Each of these is a part of some other specialty that the team has.
+    for typed in ["", "  ", "Go", "Go", " g o ", "Java", "SQL"] {
+      name = enter_specialty(tab, typed, ending)
+      if not name.is_empty() and meant.all(it => specialties.key(it) != specialties.key(name)) {
+        meant.push(name)
+      }
+    }
+
+    tab.press_in("Mon", "enter")
+    expect ben.send(Server.availability.my_profile()).specialties.map(name => Text(name)) == meant
   })
 }

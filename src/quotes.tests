@@ -100,6 +100,17 @@ test "a specialty that's spaced another way is offered, and its book fits" with 
   })
 }
 
+test "Enter books the specialty that was typed, and not one that's offered" with test_tabs {
+  play(() => {
+    (_, mia) = (editor("ada", ["Django", "Go", "JavaScript", "Rust"], 6), manager("mia"))
+    (tab, typed) = (filled_form(mia, "A", 4), each("Go", "Java"))
+    tab.type("Of which freelance", "4")
+    tab.type("Specialty", typed)
+    tab.press("enter")
+    expect mia.send(Server.bookings.to_change("0000001")).specialty == typed
+  })
+}
+
 test "a manager asks for more hours, and takes the suggested deadline" with test_tabs {
   play(() => {
     (_, mia) = (editor("ada", ["Rust"], 6), manager("mia"))
