@@ -13,6 +13,9 @@
 - Only an editor can record their own hours. Nobody else can, not even an admin.
 - Only an editor can read the notes on their own days.
 
+### Forms
+- A form never saves a specialty that its user didn't type or choose.
+
 ### The plan
 - From 10:00 in the office's time zone, today's plan is closed. It then gains no work, and loses only what no longer fits an editor's own lowered hours.
 - Going by what was really worked, and with a closed day kept as it stands, a book is accepted whenever some allocation of whole hours satisfies every booking.
@@ -67,6 +70,7 @@
 - A deadline, or a day whose hours are changed, is from today to 730 days ahead. A delivery day may be in the past. A book asks for 1 to 10,000 hours.
 - An editor's usual week applies to each day that they haven't set by itself. Setting a run of days replaces their hours and notes. Unless it's time off, it skips the later ones that they don't usually work. If their usual week has no hours at all, it covers its first day and each later Monday to Friday.
 - Specialties match whatever their capitals and spacing, so "dev ops" is "DevOps". An editor has up to 20.
+- Under Specialties, Enter adds what was typed, as leaving the field does. A suggestion is only taken by a click or the arrow keys.
 - An editor who is disabled or given another role is no longer planned on any open day. The admin has to confirm if that leaves a book short. What the editor had entered is kept for their return.
 - A quote holds no hours. For a book that won't fit, it suggests the earliest deadline that would, up to 90 days later.
 - A long title wraps inside its box. A week's blocks show its first two lines, and their tooltip has all of it.

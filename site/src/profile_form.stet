@@ -51,12 +51,20 @@ pub view ProfileForm(saved: Profile, known: [Text]) {
   </form>
 }
 
+// A MultiSelect's first option starts out active, and Enter takes it. So the list begins with one
+// that stands for what's in the field. No specialty has this value, so it's never left out as chosen.
+const typed_value = ""
+
 view SpecialtyPicker(edit chosen: Draft<Specialties>, known: [Text]) {
   var typed = ""
+  live as_typed = combobox.Option { value: typed_value, label: @typed.trim() }
+  live matches = matching_specialties(known, @typed).map(name => as_option(name))
 
   fn choose(options: [combobox.Option]) {
     @chosen.clear()
-    for option in options { editing.enter(edit @chosen.add(), option.value) }
+    for name in Set.of(options.map(option => option.label)) {
+      if not name.is_empty() { editing.enter(edit @chosen.add(), name) }
+    }
   }
 
   <div>
@@ -66,10 +74,20 @@ view SpecialtyPicker(edit chosen: Draft<Specialties>, known: [Text]) {
       allows_custom={true}
       no_options="Press Enter to add it."
       chosen={@chosen.map(name => as_option(name.text()))}
-      options={matching_specialties(known, @typed).map(name => as_option(name))}
+      options={if @matches.is_empty() { [] } else { [@as_typed] + @matches }}
       on.search={@typed = value}
       on.change={choose(value)}
-    />
+    >
+      view row(option) {
+        if option.value != typed_value {
+          {option.label}
+        } else if option.label.is_empty() {
+          <span class="muted">"Type a specialty, or choose one"</span>
+        } else {
+          "Add “{option.label}”"
+        }
+      }
+    </combobox.MultiSelect>
   </div>
 }
 
