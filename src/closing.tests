@@ -8,7 +8,7 @@ import ./account { signed_in }
 import ./allocation { march }
 import ./book { Request, request }
 import ./bookings { change_refusal, refusal, short_by }
-import ./cast { editor, manager, weekdays }
+import ./cast { editor, manager }
 import ./days { DayEntry }
 import ./main { play }
 import ./people { id_of }
@@ -19,7 +19,6 @@ import ./profile
 import ./quotes
 import ./plans
 import ./outlook
-import ./availability
 
 with scenarios
 
@@ -151,14 +150,7 @@ test "a shorter day costs the latest booking first, and its editor keeps the boo
       (book(mia, request("A", "Rust", 4, 1, 2)), book(mia, request("B", "Rust", 2, 1, 2)))
     _ = editor("ben", ["Rust"], 8)
     wait_until(1, 11h)
-    if each(false, true) {
-      expect set_hours(ada, 1, 3) == ""
-    } else {
-      usual = weekdays(["Rust"], 6)
-      shorter = profile.Profile { ..usual, usual_week: [3, 6, 6, 6, 6, 0, 0] }
-      _ = ada.send(Server.availability.save_profile(Edit.of(usual, shorter)))
-    }
-
+    expect set_hours(ada, 1, 3) == ""
     expect schedule(mia, first) == ["ada 3 h on 1", "ada 1 h on 2"]
     expect schedule(mia, second) == ["ada 2 h on 2"]
   })

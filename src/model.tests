@@ -119,8 +119,17 @@ pub fn Office.objection(self, book: Booking, ask: Ask) -> Str? {
   none
 }
 
-// All that may happen to a closed day: what no longer fits an editor's own hours comes off, an hour
-// at a time, latest booking first.
+// If a closed day's work would no longer fit, that day is set to the hours that it had.
+pub fn Office.set_week(edit self, editor: Int, week: List<Int>) {
+  (today, had) = (@today, @editors[editor].hours(@today))
+  @editors[editor].week = week
+  if @is_closed and @planned(editor, today) > @editors[editor].hours(today) {
+    @editors[editor].set_days[today] = had
+  }
+}
+
+// All that may happen to a closed day: what no longer fits the hours from its own form comes off, an
+// hour at a time, latest booking first.
 pub fn Office.go_home_early(edit self, editor: Int) {
   if not @is_closed { return }
   today = @today

@@ -67,6 +67,19 @@ test "the server agrees with the model once a busy day has closed" (
   )
 }
 
+// Nor do they often change a usual week on such a day.
+test "the server agrees with the model as usual weeks change on a closed day" (
+  morning: [Wish; 4],
+  rounds: [(Who, Subject?, [Few; 7], Step); 4],
+) with scenarios {
+  set_time_limit(5m)
+  play_steps(
+    morning.map(wish => Step.book(Wish { ..wish, ahead: 1, hours: wish.hours.ceil_div(3) }))
+      + [Step.close_today]
+      + rounds.flat_map(((who, only, week, step)) => [Step.set_profile(who, only, week), step])
+  )
+}
+
 // Nor do they often record a day on which several books could have been worked.
 test "the server agrees with the model once busy days are recorded" (
   first_day: [Wish; 4],
@@ -295,7 +308,6 @@ fn Scene.set_profile(edit self, who: Who, only: Subject?, week: [Few]) {
   edit editor = next.editors[Int(who)]
   if editor.has_left { return }
   editor.subjects = Subject.all.filter(subject => only is none or only == subject)
-  editor.week = week.map(hours => Int(hours))
 
   client = copy @editors[Int(who)].0
   change = Edit.of(client.send(Server.availability.my_profile()), Profile {
@@ -303,10 +315,14 @@ fn Scene.set_profile(edit self, who: Who, only: Subject?, week: [Few]) {
     usual_week: week.map(hours => profile.DayHours(hours)),
   })
 
-  next.go_home_early(Int(who))
+  next.set_week(Int(who), week.map(hours => Int(hours)))
   @change_hours(next, warning => {
     _ = client.send(Server.availability.save_profile(change, warning))
   })
+
+  today = client.send(Server.days.my_month(none)).days[next.today - 1]
+  expect today.entry.hours == next.editors[Int(who)].hours(next.today)
+  expect today.is_set == next.editors[Int(who)].set_days.has(next.today)
 }
 
 // With no hours, the days go back to the usual week.

@@ -263,6 +263,12 @@ fn guard_closed_day(before: State, after: State, edit tx: saved_state.Tx, same_a
   )
   kept_work = tx.keeps_rule("a closed day loses only what no longer fits its editor", only_excess)
   proved require kept_work
+
+  same_weeks = after.editors.all_changes(before.editors, (_, _, _) => false)
+  same_today = after.shifts.all_changes(before.shifts, (key, _, _) => key.0 != today)
+  kept_today =
+    tx.keeps_rule("a usual week takes no work off a closed day", same_weeks or same_today)
+  proved require kept_today
 }
 
 fn guard_holidays(before: State, after: State, edit tx: saved_state.Tx) {

@@ -193,6 +193,20 @@ fn go_home(edit db: State, hours: DayHours, kept: DayHours) {
   db.shifts.put((march(2), "ada", "book"), kept)
 }
 
+test "a usual week takes no work off a closed day" {
+  week: profile.UsualWeek = [6, 3, 6, 6, 6, 6, 6]
+  expect "" == broken_rule_if_closed("ada", :editor, db => {
+    set_adas_week(edit db, week)
+    go_home(edit db, hours: 6, kept: 4)
+  })
+
+  expect "a usual week takes no work off a closed day"
+    == broken_rule_if_closed("ada", :editor, db => {
+      set_adas_week(edit db, week)
+      db.shifts.put((march(2), "ada", "book"), 3)
+    })
+}
+
 test "a closed day keeps the work of a leaver, a dropped specialty and a canceled book" {
   canceled = Book { ..rust_book(8), is_canceled: true }
   only_go = Editor { profile: Profile { specialties: ["Go"], usual_week: List.filled(7, 6) } }
