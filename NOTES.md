@@ -17,7 +17,8 @@
 - A form never saves a specialty that its user didn't type or choose.
 
 ### The plan
-- From 10:00 in the office's time zone, today's plan is closed. It then gains no work, and loses only what no longer fits an editor's own lowered hours.
+- From 10:00 in the office's time zone, today's plan is closed. It then gains no work, and loses only what no longer fits the hours that an editor gives it in its own form.
+- Saving a usual week never takes work off a closed day.
 - Going by what was really worked, and with a closed day kept as it stands, a book is accepted whenever some allocation of whole hours satisfies every booking.
 - A reported shortage is exactly what can't be placed on the open days. With that many freelance hours the book fits, and with one fewer it doesn't.
 - A book is only accepted with all of its hours, and no booking leaves any book shorter than it was.
@@ -62,7 +63,8 @@
 - Planned work stays where it is, unless some has to move to make room. What's then moved isn't always the least possible.
 - New work goes first to editors who have worked on the book or were planned for it, then to whoever has the most free hours before its deadline, on their earliest days.
 - When an editor takes back part of a day, the latest booking on that day loses its hours first. Only the books that lost hours can fall short.
-- An editor can lower their hours on a closed day, by the day or by their usual week. What comes off moves to later days, and raising the hours again puts nothing back. A canceled book's hours on that day come off in their turn, like any other's.
+- If a closed day's work wouldn't fit a new usual week, that day keeps the hours that it had, as a day set by itself, and its editor is told. If the work still fits, the day follows the new week.
+- An editor can lower their hours on a closed day in that day's own form, which includes "Use my usual hours". What comes off moves to later days, and raising the hours again puts nothing back. A canceled book's hours on that day come off in their turn, like any other's.
 - Hours that come free go to books that are short, earliest booking first. That includes those that a record or a removed holiday frees, so an earlier book that was already short takes them ahead of one that the record lowered. A booking that's being changed gets the first pick of the hours that it frees.
 - A book that's short can still be changed, if that leaves it no shorter.
 - Once work on a book has begun, its specialty is fixed, and its delivery day and hours have to cover the work that's done. That includes today's, once today's plan has closed, and leaves out hours that a record says weren't worked.

@@ -3,6 +3,7 @@
 import calls { Edit }
 import server/backend { Now, User }
 import ./access
+import ./closed_day
 import ./profile { Profile }
 import ./shortfall
 import ./specialties
@@ -24,7 +25,10 @@ export mutation save_profile(
 ) -> Profile {
   typed = change.over(access.own_profile(db, user))
   saved = Profile { ..typed, specialties: specialties.distinct(typed.specialties) }
+  today = db.calendar.today(now)
+  had_today = db.hours_entered(user.id, today)
   db.editors.put(user.id, state.Editor { profile: saved })
-  shortfall.replan_or_warn(edit db, now, accepted_warning, own_hours_of: user.id)
+  if db.calendar.is_closed(now) { closed_day.keep_hours(edit db, user.id, today, had_today) }
+  shortfall.replan_or_warn(edit db, now, accepted_warning)
   saved
 }

@@ -1,8 +1,21 @@
-// The one change that a closed day allows, for an editor who goes home ill.
+// What happens to a closed day when an editor lowers their hours. Its own form takes work off it,
+// for someone who goes home ill, and the usual week doesn't.
 import time { Date }
 import ./office { hours_entered, hours_of_editor, is_saved, saved_shifts }
 import ./profile { DayHours }
 import ./state { Shift, ShiftKey, State }
+
+// Sets the day to the hours that it `had`, if its work doesn't fit the editor's new usual week.
+pub fn keep_hours(edit db: State, editor_id: Text, day: Date, had: DayHours) {
+  claim hours_of_editor(saved_shifts(db), editor_id, day) <= hours_entered(db, editor_id, day)
+  claim identical(db, State { ..old db, day_hours: db.day_hours })
+  claim db.day_hours.differs_only_at((old db).day_hours, (editor_id, day))
+
+  work = own_shifts(db, editor_id, day).sum(shift => shift.hours)
+  if work <= db.hours_entered(editor_id, day) { return }
+  if work > had { panic("a closed day's work fits its editor's hours") }
+  db.day_hours.put((editor_id, day), had)
+}
 
 // Takes off the work that doesn't fit the editor's hours. Returns their shifts as they were.
 pub fn trim(edit db: State, editor_id: Text, day: Date) -> List<Shift> {
@@ -19,8 +32,7 @@ pub fn trim(edit db: State, editor_id: Text, day: Date) -> List<Shift> {
         and (db.shifts.row(key) else 0) <= was)
   }
 
-  own = db.shifts_from(day).filter(shift => shift.editor_id == editor_id and shift.day == day)
-  proof office.are_all_hours(db, own, editor_id, day)
+  own = own_shifts(db, editor_id, day)
   hours = db.hours_entered(editor_id, day)
   if own.sum(shift => shift.hours) <= hours { return own }
 
@@ -33,6 +45,12 @@ pub fn trim(edit db: State, editor_id: Text, day: Date) -> List<Shift> {
   }
 
   proof office.are_all_hours(db, kept, editor_id, day)
+  own
+}
+
+fn own_shifts(db: State, editor_id: Text, day: Date) -> List<Shift> {
+  own = db.shifts_from(day).filter(shift => shift.editor_id == editor_id and shift.day == day)
+  proof office.are_all_hours(db, own, editor_id, day)
   own
 }
 

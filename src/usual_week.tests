@@ -2,8 +2,7 @@
 import calls { Edit }
 import test_tabs { BrowserTab, css }
 import server/scenarios
-import server/scenarios { TestClient }
-import ./account { signed_in }
+import server/scenarios { TestClient, becomes_true }
 import ./availability
 import ./book { request }
 import ./bookings
@@ -11,7 +10,7 @@ import ./cast { editor, manager, weekdays }
 import ./closing { schedule, set_hours, standing, wait_until }
 import ./days
 import ./main { play }
-import ./profile { DayHours, Profile }
+import ./profile { Profile }
 
 with scenarios
 
@@ -44,6 +43,43 @@ test "a usual week that's saved in the evening leaves that day's work, and says 
     wait_until(2, 9h)
     expect standing(mia, id) == "Done: 6 worked, 0 planned, 0 short"
     expect ada.open_tab("/plan").texts(css(".unrecorded .date")) == ["Mon, Mar 1"]
+  })
+}
+
+test "an editor is only told that today keeps its hours if this save set it" with test_tabs {
+  play(() => {
+    (ada, mia) = (editor("ada", ["Rust"], 6), manager("mia"))
+    id = mia.send(Server.bookings.add(request("Alpha", "Rust", 4, 1, 5)))
+    (is_set, mondays, has_today, is_told) =
+      each((false, 4, 4, false), (false, 3, 6, true), (true, 3, 6, false))
+    if is_set { expect set_hours(ada, 1, 6) == "" }
+
+    // The screen shows another month, and was opened while today was still open.
+    wait_until(1, 9h + 59m + 58s)
+    tab = ada.open_tab("/hours?month=2027-05-01")
+    wait_until(1, 10h)
+    save_mondays(tab, mondays)
+    expect tab.is_visible("Your specialties and usual week are saved.")
+    expect tab.screen().contains("today keeps") == is_told
+    expect ada.send(Server.days.my_month(none)).days[0].entry.hours == has_today
+    expect schedule(mia, id) == ["ada 4 h on 1"]
+  })
+}
+
+test "an editor who confirms a shortage on later days is still told about today" with test_tabs {
+  play(() => {
+    (ada, mia) = (editor("ada", ["Rust"], 6), manager("mia"))
+    id = mia.send(Server.bookings.add(request("Alpha", "Rust", 34, 1, 8)))
+    wait_until(1, 17h)
+    tab = ada.open_tab("/hours")
+    save_mondays(tab, 0)
+    expect tab.has_text(css("form .alert"), "“Alpha” 4 hours short")
+    expect not tab.is_visible(today_is_kept) and tab.count(css(".is-set")) == 0
+
+    tab.set_network(each(:ok, :lost_reply(1)))
+    tab.click("Save anyway")
+    expect becomes_true(10s, () => tab.is_visible(today_is_kept))
+    expect standing(mia, id) == "Short: 0 worked, 30 planned, 4 short"
   })
 }
 

@@ -1,9 +1,12 @@
 // An editor's specialties and usual week.
 import editing { Draft }
 import locale
+import time { Date }
 import widgets/combobox
 import widgets/toasts
+import ../../share/planning { hours_text }
 import ../../src/availability
+import ../../src/days
 import ../../src/profile { Profile, Specialties, Specialty }
 import ./layout { Field }
 import ./parts { matching_specialties }
@@ -13,6 +16,7 @@ import ./shortfall_warning { SaveButton, ShortfallWarning, warning_in }
 pub view ProfileForm(saved: Profile, known: [Text]) {
   var draft = Draft.of(saved)
   var warning: Text? = none
+  live this_month = Server.days.my_month(none)
 
   <form
     class="card"
@@ -20,6 +24,7 @@ pub view ProfileForm(saved: Profile, known: [Text]) {
     key={1}
     on.input={@warning = none}
     on.submit={
+      set_before = (@this_month?.days else []).filter(day => day.is_set).map(day => day.date)
       await Server.availability.save_profile(form) catch error {
         @warning = warning_in(error)
         return
@@ -27,6 +32,7 @@ pub view ProfileForm(saved: Profile, known: [Text]) {
 
       @warning = none
       toasts.show("Your specialties and usual week are saved.", kind: :success)
+      await tell_if_today_was_kept(set_before)
     }
   >
     <h2>"Specialties"</h2>
@@ -49,6 +55,17 @@ pub view ProfileForm(saved: Profile, known: [Text]) {
     <ShortfallWarning warning={@warning}/>
     <footer><SaveButton warning={@warning}/></footer>
   </form>
+}
+
+// A save only sets a day by itself in order to keep a closed day's work.
+fn tell_if_today_was_kept(set_before: List<Date>) {
+  month = await Server.days.my_month(none)
+  today = month.days.first_where(day => day.is_closed) else return
+  if not today.is_set or set_before.has(today.date) { return }
+  toasts.show(
+    "Today's plan is closed, so today keeps its {hours_text(today.entry.hours)}. To change that, press today in the calendar.",
+    duration: 15s,
+  )
 }
 
 // A MultiSelect's first option starts out active, and Enter takes it. So the list begins with one
