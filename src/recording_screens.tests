@@ -2,7 +2,7 @@
 import calls { Seen }
 import test_tabs { BrowserTab, css }
 import server/scenarios
-import server/scenarios { becomes_true }
+import server/scenarios { TestClient, becomes_true }
 import ./account { signed_in }
 import ./book { request }
 import ./bookings
@@ -10,7 +10,7 @@ import ./cast { editor, manager }
 import ./closing { standing, wait_until }
 import ./main { play }
 import ./profile
-import ./records { record, sheet_on }
+import ./records { Line, Timesheet, record, sheet_on }
 
 with scenarios, test_tabs
 
@@ -212,5 +212,55 @@ test "a form that was opened before a newer record asks before it replaces that"
     if newer == 2 { tab.click("Keep mine") }
     save(tab)
     expect sheet_on(ada, 1).lines[0].hours == 3 and sheet_on(ada, 1).times_recorded == 2
+  })
+}
+
+// ## Text that's left under "Add another book"
+
+const choose_or_clear = "Choose a book from the list, or clear this field."
+
+// Books each title for 6 hours, and opens Monday's form on Tuesday. Monday's plan is the first.
+fn mondays_form(ada: TestClient, mia: TestClient, titles: [book.Title]) -> BrowserTab {
+  for title in titles {
+    _ = mia.send(Server.bookings.add(request(title, "Rust", 6, 1, 5)))
+  }
+
+  wait_until(2, 9h)
+  tab = ada.open_tab("/plan")
+  tab.click("Other hours on Mon, Mar 1")
+  tab
+}
+
+test "Enter adds the one book that matches, and doesn't save" {
+  play(() => {
+    (ada, mia) = (editor("ada", ["Rust"], 6), manager("mia"))
+    tab = mondays_form(ada, mia, ["Alpha", "Beta"])
+    tab.type("Alpha", "0")
+    tab.type("Add another book", "Beta")
+    tab.press("enter")
+    expect sheet_on(ada, 1).times_recorded == 0 and tab.value("Add another book") == ""
+
+    tab.type("Beta", "6")
+    save(tab)
+    expect standing(mia, "0000002") == "Done: 6 worked, 0 planned, 0 short"
+    expect standing(mia, "0000001") == "In progress: 0 worked, 6 planned, 0 short"
+  })
+}
+
+test "Enter and Save ask the editor to choose a book, until the field is cleared" {
+  play(() => {
+    (ada, mia, is_by_enter) = (editor("ada", ["Rust"], 6), manager("mia"), each(true, false))
+    tab = mondays_form(ada, mia, ["Alpha", "Beta", "Beta Two"])
+    for typed in ["Bet", "Zeta"] {
+      tab.type("Add another book", typed)
+      if is_by_enter { tab.press("enter") } else { save(tab) }
+      expect sheet_on(ada, 1).times_recorded == 0 and tab.is_visible(choose_or_clear)
+    }
+
+    tab.type("Add another book", "")
+    expect not tab.is_visible(choose_or_clear)
+    save(tab)
+    expect sheet_on(ada, 1)
+      == Timesheet { lines: [Line { book_id: "0000001", hours: 6 }], times_recorded: 1 }
   })
 }
