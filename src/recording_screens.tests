@@ -264,3 +264,59 @@ test "Enter and Save ask the editor to choose a book, until the field is cleared
       == Timesheet { lines: [Line { book_id: "0000001", hours: 6 }], times_recorded: 1 }
   })
 }
+
+// `added` is the one book that the text leaves, if it does.
+table Search  | text: Str | added: Str? {
+  nothing     | ""        | none
+  spaces      | " "       | none
+  several     | "Beta"    | none
+  one         | "two"     | "Beta Two"
+  in_the_form | "Alpha"   | none
+  unknown     | "Zeta"    | none
+}
+
+type Press = enter | shift_enter | enter_in_hours | save
+
+test "a record is never saved from that field, or while it has text" {
+  set_time_limit(5m)
+  play(() => {
+    (ada, mia, press) = (editor("ada", ["Rust"], 6), manager("mia"), each(Press.all))
+    tab = mondays_form(ada, mia, ["Alpha", "Beta", "Beta Two"])
+    is_in_field = press is :enter | :shift_enter
+    var books: List<Text> = ["Alpha"]
+    for search in Search.all {
+      if search.text.is_blank() and not is_in_field { continue }
+      tab.type("Add another book", search.text)
+      match press {
+        :enter => tab.press("enter")
+        :shift_enter => tab.press("shift+enter")
+        :enter_in_hours => tab.press_in("Alpha", "enter")
+        :save => save(tab)
+      }
+
+      expect sheet_on(ada, 1).times_recorded == 0
+      if is_in_field and search.added is some(title) {
+        books.push(title)
+        tab.type(title, "1")
+      } else {
+        expect tab.has_text(css("dialog .field-error"), "Choose a book")
+      }
+
+      expect tab.texts(css("dialog label")) == books + ["Add another book"]
+    }
+  })
+}
+
+test "Enter adds the book that the arrows chose, and no other" {
+  play(() => {
+    (ada, mia) = (editor("ada", ["Rust"], 6), manager("mia"))
+    tab = mondays_form(ada, mia, ["Alpha", "Beta", "Beta Two"])
+    tab.type("Add another book", "Bet")
+    for key in ["down", "down", "enter"] { tab.press(key) }
+    expect tab.count(css("dialog .field-error")) == 0
+
+    // Beta is now the only choice, but nobody has asked for it.
+    tab.press("enter")
+    expect tab.texts(css("dialog label")) == ["Alpha", "Beta Two", "Add another book"]
+  })
+}
