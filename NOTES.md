@@ -15,6 +15,7 @@
 
 ### Forms
 - A form never saves a specialty that its user didn't type or choose.
+- The form for a record never drops a book that its editor was adding. Nothing is saved while there's text under "Add another book", and they're asked to choose a book or clear it.
 
 ### The plan
 - From 10:00 in the office's time zone, today's plan is closed. It then gains no work, and loses only what no longer fits the hours that an editor gives it in its own form.
@@ -51,6 +52,7 @@
 - My plan, My hours and Team show a holiday's name on its day, even once it has passed. On Team, a holiday at the weekend gets a column.
 - People lists the holidays that are still to come, soonest first, and then those that have passed, latest first.
 - An editor can record a day that had no plan, and more hours than they had entered for it. That doesn't change the hours that they entered.
+- Enter under "Add another book" never saves. It adds the book if what's typed leaves just one, and otherwise asks the editor to choose, as it does if nothing is typed. Spaces alone count as nothing.
 - Hours that weren't worked are planned again on open days. If they can't all be placed, the editor is warned and has to confirm, even if the deadline has passed. A canceled book needs nothing more.
 - Extra hours reduce a book's shortage first, and then come off its open days, latest first.
 - My plan lists the days that can still be recorded, and that have planned work and no record, oldest first. If there are any, a link beside Today says how many, and leads to that list.

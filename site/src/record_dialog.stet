@@ -13,6 +13,7 @@ import ./shortfall_warning { SaveButton, ShortfallWarning, warning_in }
 pub view RecordDialog(day: RecentDay, on.close) {
   var draft = Draft.of(day.sheet)
   var warning: Text? = none
+  var search = Search {}
   live choices = Server.records.books_for(day.date)
   live books = @choices else []
 
@@ -23,6 +24,12 @@ pub view RecordDialog(day: RecentDay, on.close) {
       key={day.date}
       on.input={@warning = none}
       on.submit={
+        if not @search.typed.is_blank() {
+          @search.is_asking = true
+          Window.focus("another-book")
+          return
+        }
+
         await Server.records.save(day.date, form) catch error {
           @warning = warning_in(error)
           return
@@ -44,6 +51,7 @@ pub view RecordDialog(day: RecentDay, on.close) {
         />
       }
       <BookPicker
+        search={edit @search}
         books={@books.filter(book => @draft.lines.all(line => line.book_id.text() != book.id))}
         on.pick={@draft.lines.add().book_id.set(value)}
       />
@@ -68,23 +76,49 @@ fn title_of(book_id: Str, day: RecentDay, books: [BookChoice]) -> Text {
 // Typing finds any of the rest.
 const max_offered = 100
 
-view BookPicker(books: List<BookChoice>, on.pick: Text) {
-  var typed = ""
-  live matches = books.filter(book => text_search.contains(book.title, @typed))
+// What's under "Add another book". `is_asking` is true once a press has needed a choice.
+data Search { typed: Text = "", is_asking: Bool = false }
 
-  <div class="picker">
+view BookPicker(edit search: Search, books: List<BookChoice>, on.pick: Text) {
+  live matches = books.filter(book => text_search.contains(book.title, @search.typed))
+
+  fn pick(book_id: Text) {
+    @search = Search {}
+    on.pick(book_id)
+  }
+
+  // Enter only gets here if the list has no active option, and it would then send the form.
+  <div
+    class="picker"
+    on.keydown={
+      if event.key != "Enter" { return }
+      event.prevent_default()
+      if @matches is [only] and not @search.typed.is_blank() {
+        pick(only.id)
+      } else {
+        @search.is_asking = true
+      }
+    }
+  >
     <label for="another-book">"Add another book"</label>
+    // The open list would cover this if it were under the field.
+    if @search.is_asking {
+      <small class="field-error" role="alert">
+        if @search.typed.is_blank() {
+          "Choose a book from the list."
+        } else {
+          "Choose a book from the list, or clear this field."
+        }
+      </small>
+    }
     <combobox.Combobox
       id="another-book"
       popup_class="titles"
-      text={@typed}
+      text={@search.typed}
       options={@matches[..min(@matches.size, max_offered)]}
       no_options="No other book in your specialties has that title, and includes this day."
-      on.input={@typed = value}
-      on.pick={
-        @typed = ""
-        on.pick(value.id)
-      }
+      on.input={@search = Search { typed: value }}
+      on.pick={pick(value.id)}
     >
       view row(book) {
         <span>{book.title} " " <small class="muted">"Due {day_text(book.deadline)}"</small></span>
