@@ -112,7 +112,7 @@ pub fn Office.objection(self, book: Booking, ask: Ask) -> Str? {
   worked = book.hours_before(@first_open())
   if book.is_canceled { return "has been canceled" }
   if worked > 0 and ask.subject != book.ask.subject { return "specialty can't change" }
-  if ask.last < @today { return "already passed" }
+  if ask.last < @today and ask.last != book.ask.last { return "already passed" }
   if ask.freelance > ask.hours { return "freelancer can't have more" }
   if book.hours_before(min(@first_open(), ask.first)) > 0 { return "began before that delivery" }
   if ask.hours - ask.freelance < worked { return "already worked" }

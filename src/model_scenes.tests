@@ -29,6 +29,14 @@ type Who = ada | ben
 // The delivery is `ahead` days after yesterday.
 data Wish { subject: Subject, ahead: Few, length: Few, hours: SomeHours }
 
+// A change to one thing about a book, which leaves the rest as it was.
+type Revision =
+  | subject(Subject)
+  | hours(SomeHours)
+  | freelance(Few)
+  | later_delivery
+  | earlier_deadline
+
 // A book or a holiday is named by how far it is from the latest. A new holiday is `ahead` days
 // after yesterday.
 type Step =
@@ -36,6 +44,7 @@ type Step =
   | change(Few, Wish)
   | hire_an_hour(Few)
   | extend(Few, days: Few)
+  | revise(Few, Revision)
   | cancel(Few)
   | set_profile(Who, only: Subject?, week: [Few; 7])
   | set_days(Who, ahead: Few, length: Few, hours: Few?)
@@ -115,6 +124,21 @@ test "the server agrees with the model as holidays come and go on busy days" (
   play_steps(steps)
 }
 
+// Nor do they often change a book that has ended short.
+test "the server agrees with the model as books are changed after their deadlines" (
+  first_day: [Wish; 4],
+  worked: [(Who, Few, Few); 3],
+  rounds: [(Few, Revision, Step); 5],
+) with scenarios {
+  set_time_limit(5m)
+  play_steps(
+    first_day.map(wish => Step.book(Wish { ..wish, ahead: 1, length: wish.length / 2 }))
+      + [Step.next_day, Step.next_day]
+      + worked.map(((who, days_ago, back)) => Step.record(who, 1 + days_ago / 2, [(back, 0)]))
+      + rounds.flat_map(((back, revision, step)) => [Step.revise(back, revision), step])
+  )
+}
+
 // A quick run generates only a few weeks, which may leave no two books short at once.
 test "the server agrees with the model while several books are short" with scenarios {
   wish = Wish { subject: :rust, ahead: 1, length: 3, hours: 4 }
@@ -175,6 +199,8 @@ fn play_steps(steps: [Step]) {
       scene.take_step(step)
       scene.read_back()
     }
+
+    scene.cover_each_shortage()
   })
 }
 
@@ -190,6 +216,10 @@ fn Scene.take_step(edit self, step: Step) {
     :extend(back, more) => {
       was = @office.books[@position(back)].ask
       _ = @try_to_book(@position(back), Ask { ..was, last: was.last + more })
+    }
+    :revise(back, revision) => {
+      was = @office.books[@position(back)].ask
+      _ = @try_to_book(@position(back), revision.of(was))
     }
     :cancel(back) => @cancel(@position(back))
     :set_profile(who, only, week) => @set_profile(who, only, week)
@@ -222,6 +252,16 @@ fn Wish.ask(self, today: Int) -> Ask {
   Ask { subject: @subject, first, last: max(today, first + @length), hours: @hours }
 }
 
+fn Revision.of(self, was: Ask) -> Ask {
+  match self {
+    :subject(subject) => Ask { ..was, subject }
+    :hours(hours) => Ask { ..was, hours }
+    :freelance(freelance) => Ask { ..was, freelance }
+    :later_delivery => Ask { ..was, first: min(was.first + 1, was.last) }
+    :earlier_deadline => Ask { ..was, last: max(was.first, was.last - 1) }
+  }
+}
+
 fn Scene.position(self, back: Few) -> Int { max(0, @office.books.size - 1 - back) }
 
 fn book_id(at: Int) -> Text { (at + 1).zero_pad(7) }
@@ -239,6 +279,16 @@ fn Scene.book_whole(edit self, at: Int, ask: Ask) {
   _ = @try_to_book(at, Ask { ..ask, freelance: shortage - 1 })
   expect @try_to_book(at, Ask { ..ask, freelance: shortage }) is none
   expect @office.books[at].shortage() == 0
+}
+
+// However a book came to be short, a freelancer can make that up, and nothing else has to change.
+fn Scene.cover_each_shortage(edit self) {
+  for at, book in copy @office.books {
+    missing = @office.books[at].shortage()
+    if missing == 0 { continue }
+    _ = @try_to_book(at, Ask { ..book.ask, freelance: book.ask.freelance + missing })
+    expect @office.books[at].shortage() == 0
+  }
 }
 
 // Adds or changes a book. If it doesn't fit, this returns its shortage.
