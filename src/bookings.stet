@@ -11,7 +11,7 @@ import ./demand { Demand }
 import ./planner
 import ./requests
 import ./roles { Role }
-import ./state { State }
+import ./state { ShiftKey, State }
 
 // Today's hours may be partly spent, so a new booking's form begins with tomorrow.
 export query suggested_delivery(user: User, db: State, now: Now) -> Date {
@@ -73,6 +73,12 @@ export mutation change(
   id: Text,
   request: Edit<Request>,
 ) -> Request {
+  // What was worked stays as it was: every record, and the plan of each closed or ended day.
+  claim identical(db, State { ..old db, calendar: db.calendar, books: db.books, shifts: db.shifts })
+  claim every key: ShiftKey {
+    (old db).calendar.first_open(now) <= key.0 or db.shifts.row(key) == (old db).shifts.row(key)
+  }
+
   today = db.calendar.today(now)
   saved = access.book_to_change(db, user, id)
   worked = db.worked_shifts(id, db.calendar.first_open(now))

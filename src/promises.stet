@@ -61,15 +61,24 @@ pub fn editors_are_qualified(db: State, first_open: Date) -> Bool {
 // A closed day may keep the work of a book that has since been canceled.
 pub fn books_keep_to_their_requests(db: State, today: Date, first_open: Date) -> Bool {
   open = db.open_books(today)
-  db.shifts_from(first_open).all(shift => open.has(shift.book_id)) and open.all((id, book) => {
-    shifts = db.shifts_of(id)
-    shifts.sum(shift => shift.hours) <= book.editor_hours()
-      and shifts.all(shift => book.request.delivery <= shift.day <= book.request.deadline)
-  })
+  db.shifts_from(first_open).all(shift => open.has(shift.book_id))
+    and open.all((id, _) => keeps_to_its_request(db, id))
 }
 
+pub fn keeps_to_its_request(db: State, book_id: Str) -> Bool {
+  book = db.books.get(book_id) else return false
+  shifts = db.shifts_of(book_id)
+  shifts.sum(shift => shift.hours) <= book.editor_hours()
+    and shifts.all(shift => book.request.delivery <= shift.day <= book.request.deadline)
+}
+
+// A book that has ended has no plan to lose, so it can only get shorter by being changed.
 pub fn no_book_is_shorter(before: State, after: State, today: Date) -> Bool {
   after.open_books(today).all((id, _) => after.shortage_of(id) <= before.shortage_of(id))
+    and after.books.all_changes(
+      before.books,
+      (id, _, _) => after.shortage_of(id) <= before.shortage_of(id),
+    )
 }
 
 pub fn only_displaced_books_are_shorter(before: State, after: State, today: Date) -> Bool {

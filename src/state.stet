@@ -214,12 +214,16 @@ fn guard_plan(before: State, after: State, edit tx: saved_state.Tx, same_hours: 
   kept_hours = tx.keeps_rule("nobody is planned for more hours than they have", none_overbooked)
   proved require kept_hours
 
-  // The rules below look only at open books, so this keeps a changed one from slipping past them.
-  none_ended = after.books.all_changes(
-    before.books,
-    (_, _, saved) => today <= (saved?.request.deadline else today),
+  is_in_time = after.books.all_changes(before.books, (_, was, saved) => {
+    changed = saved else return true
+    today <= changed.request.deadline
+      or (was?.request.deadline == changed.request.deadline and not changed.is_canceled)
+  })
+
+  kept_in_time = tx.keeps_rule(
+    "no booking is given a deadline that has passed, or canceled after it",
+    is_in_time,
   )
-  kept_in_time = tx.keeps_rule("no booking is saved with a deadline that has passed", none_ended)
   proved require kept_in_time
 
   tx.guard_rule(
@@ -228,7 +232,11 @@ fn guard_plan(before: State, after: State, edit tx: saved_state.Tx, same_hours: 
   )
   tx.guard_rule(
     "a book keeps to its dates and hours",
-    promises.books_keep_to_their_requests(after, today, first_open),
+    promises.books_keep_to_their_requests(after, today, first_open)
+      and after.books.all_changes(
+        before.books,
+        (id, _, _) => promises.keeps_to_its_request(after, id),
+      ),
   )
   if same_hours {
     tx.guard_rule(

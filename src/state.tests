@@ -238,10 +238,31 @@ fn set_adas_week(edit db: State, usual_week: profile.UsualWeek) {
   db.editors.put("ada", Editor { profile: Profile { specialties: ["Rust"], usual_week } })
 }
 
-test "no booking is saved with a deadline that has passed" {
-  late = Book { request: request("Late", "rust", 5, 1, 1), manager_id: "max" }
-  expect broken_rule("max", :manager, db => db.books.put("late", late))
-    == "no booking is saved with a deadline that has passed"
+// Ada worked 2 of this book's 5 hours on March 1, when it was due.
+fn ended_book() -> Book {
+  Book { request: request("Ended", "rust", 5, 0, 1), manager_id: "max" }
+}
+
+fn broken_rule_once_ended(change: fn(edit Book)) -> Text {
+  var before = sample_state(), changed = ended_book()
+  before.books.put("ended", ended_book())
+  before.shifts.put((march(1), "ada", "ended"), 2)
+  change(edit changed)
+  broken_rule_from(before, "max", :manager, db => db.books.put("ended", changed))
+}
+
+test "no booking is given a deadline that has passed, or canceled after it" {
+  rule = "no booking is given a deadline that has passed, or canceled after it"
+  expect broken_rule("max", :manager, db => db.books.put(each("new", "book"), ended_book())) == rule
+  expect broken_rule_once_ended(it => { it.request.deadline = march(0) }) == rule
+  expect broken_rule_once_ended(it => { it.is_canceled = true }) == rule
+}
+
+test "a book that's changed after its deadline keeps to its hours, and gets no shorter" {
+  expect broken_rule_once_ended(it => { it.request.freelance_hours = 3 }) == ""
+  expect broken_rule_once_ended(it => { it.request.freelance_hours = 4 })
+    == "a book keeps to its dates and hours"
+  expect broken_rule_once_ended(it => { it.request.hours = 6 }) == "no booking leaves a book short"
 }
 
 test "a book's editors have its specialty" {
