@@ -28,6 +28,7 @@
 - No book is given more hours than it asked for.
 - The plan for a day before the office's day never changes.
 - The office's day never goes back before the one on which the plan or the time zone was last saved, whether the zone is changed or the server's clock is set back. Nor does a day reopen that had closed by then.
+- Changing a booking never leaves any book shorter, or changes what was worked, even after its deadline.
 - A booking stays on record. Once it's canceled, it can't be changed or reopened.
 
 ### Holidays
@@ -68,14 +69,14 @@
 - If a closed day's work wouldn't fit a new usual week, that day keeps the hours that it had, as a day set by itself, and its editor is told. If the work still fits, the day follows the new week.
 - An editor can lower their hours on a closed day in that day's own form, which includes "Use my usual hours". What comes off moves to later days, and raising the hours again puts nothing back. A canceled book's hours on that day come off in their turn, like any other's.
 - Hours that come free go to books that are short, earliest booking first. That includes those that a record or a removed holiday frees, so an earlier book that was already short takes them ahead of one that the record lowered. A booking that's being changed gets the first pick of the hours that it frees.
-- A book that's short can still be changed, if that leaves it no shorter.
+- A book that's short can still be changed, if that leaves it no shorter. So can one whose deadline has passed, and the page of one that ended short offers to give its missing hours to a freelancer. It can't be canceled.
 - Once work on a book has begun, its specialty is fixed, and its delivery day and hours have to cover the work that's done. That includes today's, once today's plan has closed, and leaves out hours that a record says weren't worked.
 - Canceling a booking frees its hours from today on, or from tomorrow once today's plan has closed.
-- A deadline, or a day whose hours are changed, is from today to 730 days ahead. A delivery day may be in the past. A book asks for 1 to 10,000 hours.
+- A new deadline, or a day whose hours are changed, is from today to 730 days ahead. A change may keep a deadline that has passed. A delivery day may be in the past. A book asks for 1 to 10,000 hours.
 - An editor's usual week applies to each day that they haven't set by itself. Setting a run of days replaces their hours and notes. Unless it's time off, it skips the later ones that they don't usually work. If their usual week has no hours at all, it covers its first day and each later Monday to Friday.
 - Specialties match whatever their capitals and spacing, so "dev ops" is "DevOps". An editor has up to 20.
 - Under Specialties, Enter adds what was typed, as leaving the field does. A suggestion is only taken by a click or the arrow keys.
 - An editor who is disabled or given another role is no longer planned on any open day. The admin has to confirm if that leaves a book short. What the editor had entered is kept for their return.
-- A quote holds no hours. For a book that won't fit, it suggests the earliest deadline that would, up to 90 days later.
+- A quote holds no hours. For a book that won't fit, it suggests the earliest deadline that would, up to 90 days after the one that was asked for, even if that has passed.
 - A long title wraps inside its box. A week's blocks show its first two lines, and their tooltip has all of it.
 - The time zone is UTC until an admin sets it.

@@ -47,7 +47,7 @@ export mutation add(user: User, edit db: State, now: Now, request: Request) -> T
     panic("no book is ever removed, so the next number is unused")
   }
 
-  wanted = requests.checked_book(request, user.id, [], today)
+  wanted = requests.checked_book(request, user.id, today)
   prove identical(wanted, Book { request, manager_id: user.id })
 
   accept(edit db, now, id, wanted)

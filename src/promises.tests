@@ -22,7 +22,7 @@ fn book_whole(edit db: State, day: Int, booking: Booking) {
   worked = db.worked_shifts(id, today)
   var wanted = match db.books.get(id) {
     some(saved) => requests.checked_change(saved, asked, worked, today)
-    none => requests.checked_book(asked, "ada", worked, today)
+    none => requests.checked_book(asked, "ada", today)
   } catch _ {
     return
   }

@@ -44,7 +44,7 @@ export query quote(user: User, db: State, now: Now, id: Text?, request: Request)
   (book_id, today, first_open) = (id else "", db.calendar.today(now), db.calendar.first_open(now))
   worked = db.worked_shifts(book_id, first_open)
   wanted = if id is none {
-    requests.checked_book(request, user.id, worked, today)
+    requests.checked_book(request, user.id, today)
   } else {
     requests.checked_change(access.book_to_change(db, user, book_id), request, worked, today)
   }

@@ -7,10 +7,28 @@ import ./calendar
 import ./specialties
 import ./state { Shift }
 
-// `worked` is the work that has been done on the book, if it's one that is being changed. That
-// includes today's, once today's plan has closed.
-pub fn checked_book(request: Request, manager_id: Str, worked: [Shift], today: Date) -> Book {
+pub fn checked_book(request: Request, manager_id: Str, today: Date) -> Book {
   calendar.check_plannable(request.deadline, today, field: "deadline")
+  book_for(request, manager_id, [])
+}
+
+// `worked` is the work that has been done on the book. That includes today's, once today's plan has
+// closed.
+pub fn checked_change(saved: Book, request: Request, worked: [Shift], today: Date) -> Book {
+  if not worked.is_empty()
+      and specialties.key(request.specialty) != specialties.key(saved.request.specialty) {
+    fail calls.invalid("The specialty can't change once work has begun.", field: "specialty")
+  }
+
+  // A book may keep a deadline that has passed, as when a freelancer makes up what it ended short of.
+  if request.deadline != saved.request.deadline {
+    calendar.check_plannable(request.deadline, today, field: "deadline")
+  }
+
+  book_for(request, saved.manager_id, worked)
+}
+
+fn book_for(request: Request, manager_id: Str, worked: [Shift]) -> Book {
   if request.deadline < request.delivery {
     fail calls.invalid("The deadline can't be before the delivery.", field: "deadline")
   }
@@ -36,13 +54,4 @@ pub fn checked_book(request: Request, manager_id: Str, worked: [Shift], today: D
   }
 
   wanted
-}
-
-pub fn checked_change(saved: Book, request: Request, worked: [Shift], today: Date) -> Book {
-  if not worked.is_empty()
-      and specialties.key(request.specialty) != specialties.key(saved.request.specialty) {
-    fail calls.invalid("The specialty can't change once work has begun.", field: "specialty")
-  }
-
-  checked_book(request, saved.manager_id, worked, today)
 }

@@ -33,7 +33,7 @@ view BookScreen(id: Text) at "/books/{id}" in Shell {
       <a class="button" href="/books/{id}/change">"Change booking"</a>
     }
   </header>
-  if @shown.status is :short {
+  if @shown.status is :short | :ended_short {
     <ShortageAlert shown={@shown} may_change={@details.may_change}/>
   }
   <dl class="stats">
@@ -79,6 +79,11 @@ view CancelButton(id: Str, request: Request, is_today_closed: Bool) {
 
 view ShortageAlert(shown: ListedBook, may_change: Bool) {
   live missing = hours_text(shown.tally.short)
+  live cause = if shown.status is :ended_short {
+    "This book's deadline has passed."
+  } else {
+    "Our editors have less time than when this was booked."
+  }
 
   fn cover() {
     was = shown.request
@@ -87,9 +92,7 @@ view ShortageAlert(shown: ListedBook, may_change: Bool) {
   }
 
   <div class="alert danger row">
-    <span>
-      "Our editors have less time than when this was booked. A freelancer has to supply {@missing}."
-    </span>
+    <span>"{@cause} A freelancer has to supply {@missing}."</span>
     if may_change {
       <button class="end" on.click={await cover()}>"Give {@missing} to a freelancer"</button>
     }
