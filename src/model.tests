@@ -128,8 +128,8 @@ pub fn Office.set_week(edit self, editor: Int, week: List<Int>) {
   }
 }
 
-// All that may happen to a closed day: what no longer fits the hours from its own form comes off, an
-// hour at a time, latest booking first.
+// All that may happen to a closed day: what no longer fits the hours from its own form comes off,
+// an hour at a time, latest booking first.
 pub fn Office.go_home_early(edit self, editor: Int) {
   if not @is_closed { return }
   today = @today

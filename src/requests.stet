@@ -20,7 +20,7 @@ pub fn checked_change(saved: Book, request: Request, worked: [Shift], today: Dat
     fail calls.invalid("The specialty can't change once work has begun.", field: "specialty")
   }
 
-  // A book may keep a deadline that has passed, as when a freelancer makes up what it ended short of.
+  // A book may keep a deadline that has passed, as when a freelancer makes up its missing hours.
   if request.deadline != saved.request.deadline {
     calendar.check_plannable(request.deadline, today, field: "deadline")
   }

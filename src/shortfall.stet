@@ -26,7 +26,7 @@ fn open_standings(db: State, today: Date) -> List<Standing> {
   db.open_books(today).keys().map(id => standing_of(db, id))
 }
 
-// `own_hours_of` is the editor who has set or reset some of their own days, if that's what happened.
+// `own_hours_of` is the editor who has set or reset their own days, if that's what happened.
 pub fn replan_or_warn(edit db: State, now: Moment, accepted: Text?, own_hours_of: Text? = none) {
   claim if succeeds and accepted is none { office.no_open_book_is_shorter(old db, db, now) }
   claim identical(db, State { ..old db, calendar: db.calendar, shifts: db.shifts })

@@ -69,7 +69,7 @@ fn tell_if_today_was_kept(set_before: List<Date>) {
 }
 
 // A MultiSelect's first option starts out active, and Enter takes it. So the list begins with one
-// that stands for what's in the field. No specialty has this value, so it's never left out as chosen.
+// that stands for what's in the field. No specialty has its value, so it's never hidden as chosen.
 const typed_value = ""
 
 view SpecialtyPicker(edit chosen: Draft<Specialties>, known: [Text]) {
