@@ -7,7 +7,9 @@ import ./bookings
 import ./bookings { refusal, short_by }
 import ./cast { editor, manager }
 import ./catalog { figures }
+import ./closing { set_hours }
 import ./main { play }
+import ./records { warning }
 
 with scenarios
 
@@ -44,6 +46,19 @@ test "no deadline is suggested if none would help, or could be booked" {
     (_, mia) = (editor("ada", ["Rust"], 6), manager("mia"))
     hopeless = each(request("A", "Haskell", 1, 1, 2), request("A", "Rust", 7, 731, 731))
     expect mia.send(Server.quotes.quote(none, hopeless)).fitting_deadline is none
+  })
+}
+
+test "a quote takes no hours from another book while one is short, even to suggest a deadline" {
+  play(() => {
+    (ada, mia) = (editor("ada", ["Rust"], 6), manager("mia"))
+    for wanted in [request("A", "Rust", 12, 1, 2), request("B", "Rust", 18, 3, 5)] {
+      expect refusal(mia, wanted) == ""
+    }
+
+    expect set_hours(ada, 2, 0, warning("“A” 6 hours short")) == ""
+    found = mia.send(Server.quotes.quote(none, request("C", "Rust", 8, 1, 5)))
+    expect found.tally.short == 8 and found.fitting_deadline == march(9)
   })
 }
 

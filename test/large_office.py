@@ -191,4 +191,5 @@ def main():
         assert planned_hours(admin, holidays) + collections.Counter(shortages(admin)) == promised
 
 
-main()
+if __name__ == "__main__":
+    main()
