@@ -1,3 +1,4 @@
+import random
 import ./allocation { job, share, slot }
 
 test "nothing is placed if there are no jobs or no slots" {
@@ -128,4 +129,24 @@ test "no work is moved if what's added fits in the free hours" (
   for kept in start {
     expect hours_of(shares.filter(it => it.slot == kept.slot), kept.job) >= kept.hours
   }
+}
+
+// ## At size
+
+// Each job wants one hour, in a window that overlaps hundreds of others.
+fn crowded_problem(job_count: Int, days: Int, seed: u64) -> Problem {
+  var rng = random.new(seed), problem = Problem { jobs: [], slots: [] }
+  for day in 1..=days { problem.slots.push(slot("ada", ["rust"], day, 4)) }
+  for _ in 0..job_count {
+    first = rng.below(days)
+    problem.jobs.push(job("rust", first - days / 2, first + days / 2, 1))
+  }
+
+  problem
+}
+
+// If they did, this would run out of the steps that a test may take, so give it no time limit.
+test "thousands of short jobs don't each search the whole plan" {
+  problem = crowded_problem(8000, 700, each(1, 2))
+  expect solve(problem, []).sum(it => it.hours) == 2800
 }
