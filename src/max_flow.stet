@@ -37,6 +37,7 @@ type Flow {
   free: List<Size>,                        // for each slot, the hours that it has left
   held: List<Map<Size, Size>>,             // for each slot, the hours that each job has of it
   added: Map<(Size, Size), Size> = Map(),  // by job and slot, how many of those are new work
+  is_stuck: List<Bool>,                    // for each job, whether it's known to have no path
 }
 
 fn Flow.new(problem: Problem) -> Flow {
@@ -44,6 +45,7 @@ fn Flow.new(problem: Problem) -> Flow {
     missing: problem.jobs.map(job => job.hours),
     free: problem.slots.map(slot => slot.hours),
     held: problem.slots.map(_ => Map<Size, Size>()),
+    is_stuck: problem.jobs.map(_ => false),
   }
 }
 
@@ -92,9 +94,16 @@ fn Flow.ranked_slots(self, problem: Problem, job: Size) -> List<Size> {
     .flat_map(slots => slots)
 }
 
+// If a search of all the work finds no free hour, then no job that it reached has a path to one, or
+// ever will. Later searches skip those, or each short job would search the whole plan again.
 fn Flow.fill(edit self, job: Size, movable: Movable) {
-  while @missing[job] > 0 {
-    path = @search([job], movable).path() else return
+  while @missing[job] > 0 and not @is_stuck[job] {
+    found = @search([job], movable, @is_stuck)
+    path = found.path() else {
+      if movable is :all_work { @is_stuck = found.has_reached_job }
+      return
+    }
+
     @augment(path, movable)
   }
 }
@@ -123,11 +132,9 @@ fn Flow.augment(edit self, path: [Move], movable: Movable) {
 // What a breadth-first search reached. `moves` has the move into each slot that it came to.
 type Search { has_reached_job: List<Bool>, moves: List<Move?>, free_slot: Size? = none }
 
-fn Flow.search(self, jobs: [Size], movable: Movable) -> Search {
-  var found = Search {
-    has_reached_job: List.filled(@missing.size, false),
-    moves: List.filled(@free.size, none),
-  }
+// The `skipped` jobs count as reached from the start.
+fn Flow.search(self, jobs: [Size], movable: Movable, skipped: List<Bool>) -> Search {
+  var found = Search { has_reached_job: skipped, moves: List.filled(@free.size, none) }
 
   var waiting = Deque<(Size, Size?)>()
   for job in jobs {
@@ -176,7 +183,8 @@ fn Flow.shares(self) -> List<Share> {
 // all their hours.
 fn Flow.cut(self) -> Cut {
   jobs: List<Size> = List.filled_by(@missing.size, job => job)
-  found = @search(jobs.filter(job => @missing[job] > 0), :all_work)
+  found =
+    @search(jobs.filter(job => @missing[job] > 0), :all_work, List.filled(@missing.size, false))
   Cut {
     jobs: found.has_reached_job.map(is_reached => not is_reached),
     slots: found.moves.map(move => move is not none),
