@@ -4,10 +4,12 @@ import calls { Edit }
 import server/backend { Now, User }
 import ./access
 import ./closed_day
+import ./office { hours_entered, hours_of_editor, saved_shifts }
 import ./profile { Profile }
+import ./roles { Role }
 import ./shortfall
 import ./specialties
-import ./state { State }
+import ./state { ShiftKey, State }
 
 export query my_profile(user: User, db: State) -> Profile { access.own_profile(db, user) }
 
@@ -23,12 +25,45 @@ export mutation save_profile(
   change: Edit<Profile>,
   accepted_warning: Text? = none,
 ) -> Profile {
+  // No work comes off a closed day.
+  spec day = (old db).calendar.today(now)
+  spec first_open = (old db).calendar.first_open(now)
+  claim every key: ShiftKey {
+    first_open <= key.0 or db.shifts.row(key) == (old db).shifts.row(key)
+  }
+
+  // Without these, proving the rules takes many minutes.
+  claim identical(db, State {
+    ..old db,
+    calendar: db.calendar,
+    editors: db.editors,
+    day_hours: db.day_hours,
+    shifts: db.shifts,
+  })
+
+  claim db.editors.differs_only_at((old db).editors, user.id)
+  claim db.day_hours.differs_only_at((old db).day_hours, (user.id, day))
+  claim if succeeds {
+    user.role == Role.editor.rank() and office.has_new_plan(old db, db, now)
+  }
+
+  claim if succeeds and day < first_open {
+    hours_of_editor(saved_shifts(db), user.id, day) <= hours_entered(db, user.id, day)
+  }
+
   typed = change.over(access.own_profile(db, user))
   saved = Profile { ..typed, specialties: specialties.distinct(typed.specialties) }
   today = db.calendar.today(now)
   had_today = db.hours_entered(user.id, today)
   db.editors.put(user.id, state.Editor { profile: saved })
   if db.calendar.is_closed(now) { closed_day.keep_hours(edit db, user.id, today, had_today) }
+  spec kept = db
   shortfall.replan_or_warn(edit db, now, accepted_warning)
+  proof {
+    if day < first_open {
+      office.editor_has_no_more(saved_shifts(db), saved_shifts(kept), user.id, day)
+    }
+  }
+
   saved
 }
