@@ -17,8 +17,8 @@ def fill(admin, rng):
     refusals = 0
     for number in itertools.count():
         first = rng.randint(1, 530)
-        last = min(HORIZON, first + rng.randint(200, 400))
-        wanted = request(f"Book {number}", rng.choice(SPECIALTIES), rng.randint(40, 200), first, last)
+        specialty, hours = rng.choice(SPECIALTIES), rng.randint(40, 200)
+        wanted = request(f"Book {number}", specialty, hours, first, min(HORIZON, first + rng.randint(200, 400)))
         refusals += not is_accepted(admin, wanted)
         if refusals == REFUSALS:
             return
