@@ -150,3 +150,15 @@ test "thousands of short jobs don't each search the whole plan" {
   problem = crowded_problem(8000, 700, each(1, 2))
   expect solve(problem, []).sum(it => it.hours) == 2800
 }
+
+// The jobs that have to make way are the last that a search comes to. This counts on steps too.
+test "a large job doesn't search the whole plan for each hour that's moved for it" {
+  var problem = Problem { jobs: [job("rust", 1, 2000, 2000)], slots: [] }, start = List<Share>()
+  for day in 1..=2400 { problem.slots.push(slot("ada", ["rust"], day, 5)) }
+  for hour in 0..10_000 {
+    start.push(share(problem.jobs.size, hour / 5, 1))
+    problem.jobs.push(job("rust", 1, if hour < 8000 { 2000 } else { 2400 }, 1))
+  }
+
+  expect solve(problem, start).sum(it => it.hours) == 12_000
+}
