@@ -18,6 +18,7 @@ fn propose(problem: Problem, current: [Share]) -> (List<Share>, Cut) {
   var flow = Flow(problem)
   for share in current { flow.keep(problem, share) }
   flow.choices = List.filled_by(problem.jobs.size, job => flow.ranked_slots(problem, job))
+  flow.pass_full_choices()
 
   // One pass is enough, since filling a job never opens a path for a job that had none.
   for job in 0..problem.jobs.size {
@@ -34,6 +35,7 @@ type Movable = new_work | all_work
 type Flow {
   missing: List<Size>,                     // for each job, the hours that it still needs
   choices: List<List<Size>> = [],          // for each job, the slots that suit it, best first
+  known_full: List<Size>,                  // for each job, how many of its first choices are full
   free: List<Size>,                        // for each slot, the hours that it has left
   held: List<Map<Size, Size>>,             // for each slot, the hours that each job has of it
   added: Map<(Size, Size), Size> = Map(),  // by job and slot, how many of those are new work
@@ -43,6 +45,7 @@ type Flow {
 fn Flow.new(problem: Problem) -> Flow {
   Flow {
     missing: problem.jobs.map(job => job.hours),
+    known_full: problem.jobs.map(_ => 0),
     free: problem.slots.map(slot => slot.hours),
     held: problem.slots.map(_ => Map<Size, Size>()),
     is_stuck: problem.jobs.map(_ => false),
@@ -105,8 +108,19 @@ fn Flow.fill(edit self, job: Size, movable: Movable) {
     }
 
     @augment(path, movable)
+    @pass_full_choices()
   }
 }
+
+// A path never leaves a slot with more free hours than it had, so a full one stays full.
+fn Flow.pass_full_choices(edit self) {
+  for job, edit count in @known_full {
+    while @choices[job].get(count) is some(slot) and @free[slot] == 0 { count += 1 }
+  }
+}
+
+// The best of a job's slots that has a free hour.
+fn Flow.free_choice(self, job: Size) -> Size? { @choices[job].get(@known_full[job]) }
 
 // One step of an augmenting path. The job takes hours in a slot, and gives up as many in another,
 // unless it's the job that is being filled.
@@ -129,15 +143,21 @@ fn Flow.augment(edit self, path: [Move], movable: Movable) {
   }
 }
 
-// What a breadth-first search reached. `moves` has the move into each slot that it came to.
-type Search { has_reached_job: List<Bool>, moves: List<Move?>, free_slot: Size? = none }
+// What a breadth-first search reached. `moves` has the move into each full slot that it came to,
+// and `last_move` is into a free one.
+type Search { has_reached_job: List<Bool>, moves: List<Move?>, last_move: Move? = none }
 
-// The `skipped` jobs count as reached from the start.
+// The `skipped` jobs count as reached from the start. This stops as soon as it reaches a job that
+// has a free slot, without first going through the slots of all those that are waiting.
 fn Flow.search(self, jobs: [Size], movable: Movable, skipped: List<Bool>) -> Search {
   var found = Search { has_reached_job: skipped, moves: List.filled(@free.size, none) }
 
   var waiting = Deque<(Size, Size?)>()
   for job in jobs {
+    if @free_choice(job) is some(to) {
+      return Search { ..found, last_move: Move { job, from: none, to } }
+    }
+
     found.has_reached_job[job] = true
     waiting.push_back((job, none))
   }
@@ -146,10 +166,13 @@ fn Flow.search(self, jobs: [Size], movable: Movable, skipped: List<Bool>) -> Sea
     for slot in @choices[job] {
       if found.moves[slot] is not none { continue }
       found.moves[slot] = Move { job, from, to: slot }
-      if @free[slot] > 0 { return Search { ..found, free_slot: slot } }
 
       for holder, _ in @held[slot] {
         if found.has_reached_job[holder] or @hours_to_move(holder, slot, movable) == 0 { continue }
+        if @free_choice(holder) is some(to) {
+          return Search { ..found, last_move: Move { job: holder, from: slot, to } }
+        }
+
         waiting.push_back((holder, slot))
         found.has_reached_job[holder] = true
       }
@@ -160,14 +183,12 @@ fn Flow.search(self, jobs: [Size], movable: Movable, skipped: List<Bool>) -> Sea
 }
 
 fn Search.path(self) -> List<Move>? {
-  var path = List<Move>(), next = @free_slot
-  while next is some(slot) {
-    move = @moves[slot] else panic("a path only has slots that were reached")
-    path.push(move)
-    next = move.from
+  var path: List<Move> = [try @last_move]
+  while path.last()?.from is some(slot) {
+    path.push(@moves[slot] else panic("a path only has slots that were reached"))
   }
 
-  if path.is_empty() { none } else { path }
+  path
 }
 
 fn Flow.shares(self) -> List<Share> {
