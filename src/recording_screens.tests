@@ -255,6 +255,7 @@ test "Enter and Save ask the editor to choose a book, until the field is cleared
       tab.type("Add another book", typed)
       if is_by_enter { tab.press("enter") } else { save(tab) }
       expect sheet_on(ada, 1).times_recorded == 0 and tab.is_visible(choose_or_clear)
+      expect tab.count(css("[role=option]")) == if typed == "Bet" { 2 } else { 0 }
     }
 
     tab.type("Add another book", "")

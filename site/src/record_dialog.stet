@@ -24,12 +24,7 @@ pub view RecordDialog(day: RecentDay, on.close) {
       key={day.date}
       on.input={@warning = none}
       on.submit={
-        if not @search.typed.is_blank() {
-          @search.is_asking = true
-          Window.focus("another-book")
-          return
-        }
-
+        if not @search.typed.is_blank() { return ask_to_choose(edit @search) }
         await Server.records.save(day.date, form) catch error {
           @warning = warning_in(error)
           return
@@ -79,6 +74,13 @@ const max_offered = 100
 // What's under "Add another book". `is_asking` is true once a press has needed a choice.
 data Search { typed: Text = "", is_asking: Bool = false }
 
+// Enter and Save both close the list, and a click on its field opens it again.
+fn ask_to_choose(edit search: Search) {
+  search.is_asking = true
+  Window.focus("another-book")
+  Window.click_match("#another-book", 0)
+}
+
 view BookPicker(edit search: Search, books: List<BookChoice>, on.pick: Text) {
   live matches = books.filter(book => text_search.contains(book.title, @search.typed))
 
@@ -96,7 +98,7 @@ view BookPicker(edit search: Search, books: List<BookChoice>, on.pick: Text) {
       if @matches is [only] and not @search.typed.is_blank() {
         pick(only.id)
       } else {
-        @search.is_asking = true
+        ask_to_choose(edit @search)
       }
     }
   >
