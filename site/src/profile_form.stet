@@ -99,7 +99,7 @@ view SpecialtyPicker(edit chosen: Draft<Specialties>, known: [Text]) {
         if option.value != typed_value {
           {option.label}
         } else if option.label.is_empty() {
-          <span class="muted">"Type a specialty, or choose one"</span>
+          <span class="muted">"Type a specialty"</span>
         } else {
           "Add “{option.label}”"
         }
