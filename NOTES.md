@@ -1,8 +1,5 @@
 # Notes
 
-## Open questions about the spec
-- Should a holiday that's added for today, at 10:00 or later, take today's work off? The ticket allows short notice, and says that no book is promised hours on a holiday. But a closed day loses only what no longer fits an editor's own lowered hours, and the ticket doesn't change that. We keep both rules, so today is refused as a holiday while its closed plan has work on it. Editors can lower their own hours, after which it's accepted, or record the day afterwards.
-
 ## Rules that always hold
 ### Who may see and do what
 - A **newcomer** has joined but has no role yet, and sees only their own account.
@@ -78,5 +75,6 @@
 - Under Specialties, Enter adds what was typed, as leaving the field does. A suggestion is only taken by a click or the arrow keys.
 - An editor who is disabled or given another role is no longer planned on any open day. The admin has to confirm if that leaves a book short. What the editor had entered is kept for their return.
 - A quote holds no hours. For a book that won't fit, it suggests the earliest deadline that would, up to 90 days after the one that was asked for, even if that has passed.
+- A quote answers within 15 seconds in an office of 40 editors and about 1,050 books, even with 300 of them short.
 - A long title wraps inside its box. A week's blocks show its first two lines, and their tooltip has all of it.
 - The time zone is UTC until an admin sets it.

@@ -14,10 +14,10 @@ NOTES.md has the rules, and what we decided where the spec is silent.
 A day's plan counts as worked once the day ends, until its editor records something else. On My plan, a link beside Today says how many days are waiting, and leads to **Days to record**:
 
 - **As planned** records a listed day in one press.
-- **Other hours** opens a form with what now counts as worked. Change a book's hours, to 0 if need be, or add another book.
+- **Other hours** opens a form with what now counts as worked. Change a book's hours, to 0 if need be, or add another book. It isn't saved while there's text left under **Add another book**.
 - **Record or correct a day** opens that form for any of the last 14 days, even one that had no plan or already has a record.
 
-Hours that weren't worked are planned again, and you're warned if that leaves a book short. Extra hours come off the book's shortage and then its later days. A book's page shows which days are recorded, and Books points out a book that ended short for 30 days after its deadline.
+Hours that weren't worked are planned again, and you're warned if that leaves a book short. Extra hours come off the book's shortage and then its later days. A book's page shows which days are recorded, and Books points out a book that ended short for 30 days after its deadline. Its manager can give the missing hours to a freelancer from its page, and keep the deadline.
 
 ## Holidays
 
@@ -26,9 +26,10 @@ An admin adds and removes holidays under People, from today to 730 days ahead. E
 ## Limits
 
 - **Only the 14 days before today can be recorded or corrected,** with at most 24 hours in each. An older day stays as it is, and so do the days of an editor who has left, since nobody else can record for them.
-- **Today's plan closes at 10:00,** in the office's time zone, since we can't know when in the day people work. Before 10:00 all of today counts as still to come, and after it none can be booked.
-- **From 10:00, today can't be made a holiday while it has work on it,** since only its own editor can take work off a closed day. Editors can set today's hours to 0, or record the day afterwards. NOTES.md asks whether that should change.
+- **Today's plan closes at 10:00,** in the office's time zone, since we can't know when in the day people work. Before 10:00 all of today counts as still to come, and after it none can be booked. A new usual week then takes no work off today, which only today's own form can do.
+- **From 10:00, today can't be made a holiday while it has work on it,** since only its own editor can take work off a closed day. Editors can set today's hours to 0, or record the day afterwards.
 - **Nobody can undo a day's end or closing that a wrong clock or zone caused.** If a booking, a holiday, someone's hours or the time zone is saved while the clock is ahead, the office stays at that point until the clock catches up. So a clock that was a year ahead marks that year's books done, and refuses every deadline within it. Choosing a zone where it's later can close or end today in the same way.
+- **The largest office that has been tried** has 40 editors and about 1,050 books, booked solid for two years, with nearly 300 of them short after 8 editors left. A quote that doesn't fit takes about 4 seconds there, and one for 10,000 hours took 7 while it was filling up. Any request gives up after 30.
 
 ## Starting it
 
@@ -47,8 +48,11 @@ A rule that's **proved** holds for every input. One that's **checked** is enforc
 |-|-|
 | A book is accepted whenever some allocation satisfies every booking. Hours that were worked, and a closed day's, stay where they are | Proved for a new booking. For a change, it's proved once the request has been found valid, which is tested |
 | A reported shortage is exactly what can't be placed on the open days | Proved for a quote or a refusal: that many freelance hours are enough, and fewer wouldn't be. If another book is already short, only the first half is proved. The figures in warnings and lists, and the suggested deadline, are tested |
-| Nobody is planned for more hours than they have, so two managers never get the same hours | Proved. A closed day goes by the hours that each editor entered, even if they've since left |
+| Nobody is planned for more hours than they have, so two managers never get the same hours | Proved. A closed day goes by the hours that each editor entered, even if they've since left. When a usual week is saved, it's checked that a closed day's work fitted its hours until then |
 | A book keeps to its specialty, dates and hours, is only accepted whole, and leaves no other book shorter | Checked |
+| Changing a booking leaves no book shorter, even after its deadline | Checked |
+| Changing a booking changes no record, nor the plan of a closed or ended day | Proved |
+| No booking is given a deadline that has passed, or canceled after it | Proved. That a change may keep such a deadline is tested |
 | A booking is never removed, and a canceled one never changes | Proved |
 | An editor's change leaves no book shorter without a warning | Tested |
 | Planned work stays put if the rest fits without moving it, and a book keeps its editors while they have time | Tested |
@@ -59,6 +63,7 @@ A rule that's **proved** holds for every input. One that's **checked** is enforc
 |-|-|
 | The plan for a day that has ended never changes, though a record can count in its place | Proved |
 | Once today's plan has closed, it gains no work, and loses only what no longer fits an editor's own lowered hours | Proved. That it closes at 10:00, and that the latest booking comes off first, are tested |
+| Saving a usual week takes no work off a closed day | Proved. That the day keeps just the hours that it had, and that its editor is told, are tested |
 | A day that has ended or closed doesn't reopen | Proved if the plan or the time zone has been saved since. Otherwise, setting the server's clock back does reopen it |
 | No book is promised hours on a holiday | Proved. The rules above count it as a day with no hours |
 | No holiday is added or removed for a day that has passed | Proved. The limit of 730 days, and of one holiday to a date, are tested |
@@ -99,14 +104,16 @@ A rule that's **proved** holds for every input. One that's **checked** is enforc
 
 Stet's sign-in and store are taken on trust, including that changes happen one at a time. Tests try them with managers who race, lost replies and crashes.
 
-**The model.** src/model_scenes.tests plays generated weeks through the real server, with bookings, changes, cancellations, freelancers, days off, holidays, records, days that close, editors who leave and restarts. Each quote, refusal, warning and shortage has to match a brute-force model that shares no code with the app. That's also what tests which book falls short, and which gets the hours that come free.
+**The model.** src/model_scenes.tests plays generated weeks through the real server, with bookings, changes, cancellations, freelancers, days off, holidays, records, days that close, books that have ended, editors who leave and restarts. Each quote, refusal, warning and shortage has to match a brute-force model that shares no code with the app. That's also what tests which book falls short, and which gets the hours that come free.
 
-**Nothing about the page is proved.** Its tests read back the figures and lists that it shows, and measure the longest title or holiday's name wherever one appears. test/large_office.py books 20 editors solid for two years on the built server, records the fullest days and adds holidays.
+**Nothing about the page is proved.** Its tests read back the figures and lists that it shows, and measure the longest title or holiday's name wherever one appears. They also try each way to enter a specialty or to add a book to a record, to see that a form saves only what was typed or chosen, and drops nothing.
+
+**Speed is only tested.** test/large_office.py books 20 editors solid for two years on the built server, records the fullest days and adds holidays. slow/short_office.py fills the largest office, and holds its quotes to 15 seconds. That takes about ten minutes, so run it by hand after changing the planner.
 
 ## Reading the code
 
 - src/allocation.stet says what a best allocation is, max_flow.stet finds one, and min_cut.stet confirms it. planner.stet connects them to the saved rows.
-- src/calendar.stet says which day it is, and which is the first that's still open. The planner begins there, and closed_day.stet has the one change that a closed day allows.
+- src/calendar.stet says which day it is, and which is the first that's still open. The planner begins there, and closed_day.stet has what happens when an editor lowers a closed day's hours.
 - src/records.stet saves what was really worked, beside the plan. `State.shifts_of` and `shifts_between` give the hours that count, with each record in place of its day's plan.
 - src/holidays.stet saves the days on which the office is shut. `State.hours_on` gives nobody hours on those, and `hours_entered` has what an editor typed.
 - src/office.stet and demand.stet say what the rows mean and what a right plan is, for the claims in planner.stet, bookings.stet and quotes.stet.
