@@ -8,6 +8,7 @@ import ../share/planning { hours_text }
 import ./access
 import ./book { Book, Request }
 import ./demand { Demand }
+import ./office
 import ./planner
 import ./requests
 import ./roles { Role }
@@ -79,12 +80,28 @@ export mutation change(
     (old db).calendar.first_open(now) <= key.0 or db.shifts.row(key) == (old db).shifts.row(key)
   }
 
+  // Without these, proving the rules of a change takes many minutes.
+  claim if succeeds { office.has_new_plan(old db, db, now) }
+  claim if succeeds { is_own_change(old db, db, user, now, id) }
+
   today = db.calendar.today(now)
   saved = access.book_to_change(db, user, id)
   worked = db.worked_shifts(id, db.calendar.first_open(now))
   changed = requests.checked_change(saved, request.over(saved.request), worked, today)
   accept(edit db, now, id, changed)
   changed.request
+}
+
+spec fn is_own_change(before: State, after: State, user: User, now: Moment, id: Text) -> Bool {
+  was = before.books.row(id) else return false
+  saved = after.books.row(id) else return false
+  after.books.differs_only_at(before.books, id)
+    and (user.role >= Role.admin.rank()
+      or (user.role == Role.manager.rank() and was.manager_id == user.id))
+    and saved.manager_id == was.manager_id
+    and not (was.is_canceled or saved.is_canceled)
+    and (saved.request.deadline == was.request.deadline
+      or before.calendar.today(now) <= saved.request.deadline)
 }
 
 export mutation cancel(user: User, edit db: State, now: Now, id: Text, seen: Seen<Request>) {
