@@ -3,19 +3,18 @@ import server/access_test { Customer }
 import server/request_search
 import server/scenarios { TestClient, anonymous }
 import server/two_worlds
-import ./account { joined, signed_in }
 import ./availability
-import ./book { BookHours, Request, request }
-import ./cast { editor, manager, weekdays }
-import ./allocation { march }
+import ./book { BookHours, Request }
+import ./bookings
 import ./days
 import ./days { DayEntry }
-import ./holidays { add_holiday, remove_holiday }
+import ./helpers/actions { add_holiday, remove_holiday, zone_change }
+import ./helpers/cast { editor, invited, joined, manager, signed_in }
+import ./helpers/samples { march, request, weekdays }
 import ./main { play }
-import ./people { invited }
-import ./bookings
+import ./people
 import ./records { Line, Timesheet }
-import ./time_zone { zone_change }
+import ./time_zone
 
 // This fails if a user can see or change what's another's, or use what's for another role. It
 // finds each export by itself. What the whole office is meant to see is listed here.

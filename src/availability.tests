@@ -1,9 +1,8 @@
 import test_tabs { BrowserTab, css }
 import server/scenarios
-import ./book { request }
-import ./cast { editor, manager }
+import ./helpers/cast { editor, invited, manager }
+import ./helpers/samples { request }
 import ./main { play }
-import ./people { invited }
 import ./quotes
 
 with scenarios

@@ -2,28 +2,17 @@
 import calls { Edit }
 import test_tabs { BrowserTab, css, wait }
 import server/scenarios
-import ./account { signed_in }
-import ./book { Request, Title, request }
+import ./book { Request, Title }
 import ./bookings
-import ./bookings { refusal }
-import ./cast { editor, manager }
-import ./closing { wait_until }
+import ./helpers/actions { refusal, wait_until }
+import ./helpers/cast { editor, manager, signed_in }
+import ./helpers/samples { request }
+import ./helpers/screens { expect_inside }
 import ./main { play }
 
 with scenarios, test_tabs
 
 const long_title: Title = "W".repeat(160)
-
-// `box` has to show the text, on a desktop and on a phone.
-pub fn expect_inside(tab: BrowserTab, box: Str, text: Str = long_title) {
-  for width in [1280, 390] {
-    tab.resize(width, 800)
-    expect tab.has_text(css(box), text)
-    expect not tab.overflows_horizontally(css(box))
-    expect not tab.overflows_horizontally(css("html, dialog"))
-    expect tab.bounding_boxes(css(box)).all(it => 0 <= it.x and it.x + it.width <= F64(width))
-  }
-}
 
 test "a long title stays inside an editor's warning, and the alert on Books" {
   play(() => {
@@ -33,11 +22,11 @@ test "a long title stays inside an editor's warning, and the alert on Books" {
     tab.click(css("[data-date='2027-03-02']"))
     tab.type("Hours", "0")
     tab.click(css("dialog button", text: "Save"))
-    expect_inside(tab, "dialog .alert")
+    expect_inside(tab, "dialog .alert", long_title)
 
     tab.click("Save anyway")
     tab.click("Books")
-    expect_inside(tab, ".alert")
+    expect_inside(tab, ".alert", long_title)
   })
 }
 
@@ -48,23 +37,23 @@ test "a long title stays inside the days to record, their form, and the alert th
     expect refusal(mia, request(long_title, "Rust", 6, 0, 1)) == ""
     wait_until(2, 9h)
     tab = ada.open_tab("/plan")
-    expect_inside(tab, ".unrecorded .name")
+    expect_inside(tab, ".unrecorded .name", long_title)
 
     tab.click("Other hours on Mon, Mar 1")
-    expect_inside(tab, "dialog label:has(input)")
+    expect_inside(tab, "dialog label:has(input)", long_title)
     tab.type(long_title, "7")
     tab.click("Save")
-    expect_inside(tab, "dialog .field-error")
+    expect_inside(tab, "dialog .field-error", long_title)
     tab.type(long_title, "5")
     tab.click("Save")
-    expect_inside(tab, "dialog .alert")
+    expect_inside(tab, "dialog .alert", long_title)
     tab.click("Save anyway")
 
     tab.click("Record or correct a day")
     tab.click("Sun, Feb 28")
     tab.type("Add another book", "w")
-    expect_inside(tab, "[role=option]")
-    expect_inside(mia.open_tab("/books"), ".alert")
+    expect_inside(tab, "[role=option]", long_title)
+    expect_inside(mia.open_tab("/books"), ".alert", long_title)
   })
 }
 
@@ -80,7 +69,7 @@ test "a long title wraps on each screen that shows one" {
   play(() => {
     ada = editor("ada", ["Rust"], 6)
     expect refusal(manager("mia"), request(long_title, "Rust", 6, 1, 2)) == ""
-    expect_inside(ada.open_tab(address), box)
+    expect_inside(ada.open_tab(address), box, long_title)
   })
 }
 
@@ -99,20 +88,20 @@ test "a long title wraps in each message that names one" {
         tab.resize(390, 800)
         tab.focus(css(".board .task"))
         wait(1s)
-        expect_inside(tab, "[role=tooltip]")
+        expect_inside(tab, "[role=tooltip]", long_title)
       }
       :usual_week => {
         tab.visit("/hours")
         for day in ["Mon", "Tue"] { tab.type(day, "0") }
         tab.click("Save")
-        expect_inside(tab, "form .alert")
+        expect_inside(tab, "form .alert", long_title)
       }
       :quote => {
         tab.visit("/books/new")
         tab.type("Specialty", "Rust")
         tab.type("Checking hours", "6")
         for field in ["Delivery", "Deadline"] { tab.type(field, "2027-03-01") }
-        expect_inside(tab, ".quote li")
+        expect_inside(tab, ".quote li", long_title)
       }
       :conflict => {
         short =
@@ -121,18 +110,18 @@ test "a long title wraps in each message that names one" {
         tab.type("Title", "B")
         _ = admin.send(Server.bookings.change(id, Edit.of(short, wanted)))
         tab.click("Save changes")
-        expect_inside(tab, "form")
+        expect_inside(tab, "form", long_title)
       }
       :canceling => {
         tab.visit("/books/{id}")
         tab.click("Cancel booking")
-        expect_inside(tab, "dialog")
+        expect_inside(tab, "dialog", long_title)
       }
       :disabling => {
         tab.visit("/people")
         tab.click("Change ada@example.com")
         tab.click("Disable")
-        expect_inside(tab, "dialog")
+        expect_inside(tab, "dialog", long_title)
       }
     }
   })

@@ -1,27 +1,12 @@
 import tasks
 import server/scenarios { TestClient, anonymous, kill, start, wait }
-import ./account { signed_in }
-import ./book { request }
-import ./cast { editor, manager }
+import ./helpers/actions { change_refusal, refusal }
+import ./helpers/answers { short_by }
+import ./helpers/cast { editor, invited, manager, signed_in }
+import ./helpers/samples { request }
 import ./main { play }
-import ./people { invited }
 
 with scenarios
-
-// Books the request, and returns why it was refused, or "" if it wasn't.
-pub fn refusal(client: TestClient, wanted: Request) -> Text {
-  _ = client.send(Server.bookings.add(wanted)) catch e { return e.message }
-  ""
-}
-
-pub fn change_refusal(client: TestClient, id: Str, was: Request, wanted: Request) -> Text {
-  _ = client.send(Server.bookings.change(id, Edit.of(was, wanted))) catch e { return e.message }
-  ""
-}
-
-pub fn short_by(amount: Str) -> Text {
-  "This won't fit. A freelancer would have to supply {amount}."
-}
 
 test "a book that won't fit is accepted with just the freelance hours that were reported" {
   play(() => {

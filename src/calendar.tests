@@ -1,4 +1,4 @@
-import ./allocation { march }
+import ./helpers/samples { march }
 
 test "a day ends at the office's midnight, and a new zone doesn't bring it back" {
   late = march(1).start_of_day() + 23h

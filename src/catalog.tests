@@ -2,21 +2,15 @@ import calls { Edit, Seen }
 import test_tabs { BrowserTab, css }
 import server/scenarios
 import server/scenarios { wait }
-import ./account { signed_in }
-import ./book { request }
 import ./bookings
-import ./cast { editor, manager }
-import ./days { take_day_off }
+import ./helpers/actions { record, take_day_off }
+import ./helpers/answers { warning }
+import ./helpers/cast { editor, manager, signed_in }
+import ./helpers/samples { request }
+import ./helpers/screens { column, figures }
 import ./main { play }
-import ./records { record, warning }
 
 with scenarios
-
-pub fn figures(tab: BrowserTab) -> List<Text> { tab.texts(css(".stats dd")) }
-
-pub fn column(tab: BrowserTab, number: Int) -> List<Text> {
-  tab.texts(css("tbody tr > :nth-child({number})"))
-}
 
 test "the list spells a specialty as the editors do" {
   play(() => {

@@ -4,52 +4,24 @@ import tasks
 import test_tabs { css }
 import server/scenarios
 import server/scenarios { TestClient, wait }
-import ./account { signed_in }
-import ./allocation { march }
-import ./book { Request, request }
-import ./bookings { change_refusal, refusal, short_by }
-import ./cast { editor, manager }
+import ./book { Request }
+import ./bookings
 import ./days { DayEntry }
+import ./helpers/actions { change_refusal, refusal, set_hours, wait_until }
+import ./helpers/answers { schedule, short_by, standing }
+import ./helpers/cast { editor, id_of, manager, signed_in }
+import ./helpers/samples { march, request }
+import ./helpers/screens { column }
 import ./main { play }
-import ./people { id_of }
-import ./progress { Tally }
-import ./catalog
-import ./catalog { column }
-import ./profile
-import ./quotes
-import ./plans
 import ./outlook
+import ./people
+import ./plans
+import ./progress { Tally }
+import ./quotes
 
 with scenarios
 
-// `time` is since midnight on that day in March, in UTC.
-pub fn wait_until(day: Int, time: Duration) { wait(march(day).start_of_day() + time - Clock.now()) }
-
 fn book(client: TestClient, wanted: Request) -> Text { client.send(Server.bookings.add(wanted)) }
-
-pub fn schedule(client: TestClient, id: Str) -> List<Text> {
-  client.send(Server.catalog.details(id)).schedule
-    .map(row => "{row.editor} {row.hours} h on {row.day.day}")
-}
-
-pub fn standing(client: TestClient, id: Str) -> Text {
-  shown = client.send(Server.catalog.details(id)).book
-  Tally { worked, planned, short, .. } = shown.tally
-  "{shown.status.label}: {worked} worked, {planned} planned, {short} short"
-}
-
-// Returns the warning, or "" if the hours were saved.
-pub fn set_hours(
-  client: TestClient,
-  day: Int,
-  hours: profile.DayHours,
-  accepted: Text? = none,
-) -> Text {
-  was = client.send(Server.days.my_month(none)).days[day - 1].entry
-  change = Edit.of(was, DayEntry { hours })
-  _ = client.send(Server.days.set(march(day), change, none, accepted)) catch e { return e.message }
-  ""
-}
 
 const four_short = "This would leave “A” 4 hours short, even after moving other work."
 

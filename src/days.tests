@@ -2,14 +2,15 @@ import tasks
 import test_tabs { BrowserTab, css }
 import server/scenarios
 import server/scenarios { TestClient, wait }
-import ./allocation { march }
-import ./book { request }
-import ./bookings { refusal, short_by }
-import ./cast { editor, manager }
-import ./main { play }
-import ./people { invited }
-import ./profile { Profile }
 import ./availability
+import ./bookings
+import ./helpers/actions { refusal, take_day_off }
+import ./helpers/answers { short_by }
+import ./helpers/cast { editor, invited, manager }
+import ./helpers/samples { march, request }
+import ./helpers/screens { shown_on }
+import ./main { play }
+import ./profile { Profile }
 
 with scenarios
 
@@ -18,14 +19,6 @@ fn hours(count: DayHours) -> DayEntry { DayEntry { hours: count } }
 // The hours of the first eight days of March.
 fn first_days(client: TestClient) -> List<Int> {
   client.send(Server.days.my_month(none)).days[..8].map(day => Int(day.entry.hours))
-}
-
-// Has an editor take a day in March off, whatever that costs.
-pub fn take_day_off(client: TestClient, day: Int) {
-  change = Edit.of(client.send(Server.days.my_month(none)).days[day - 1].entry, hours(0))
-  _ = client.send(Server.days.set(march(day), change)) catch warning {
-    client.send(Server.days.set(march(day), change, none, warning.message))
-  }
 }
 
 test "a run of days skips the weekend, touches nobody else, and can be undone" {
@@ -137,10 +130,6 @@ test "nobody but an editor has days to set" {
 }
 
 // ## Through the page
-
-pub fn shown_on(tab: BrowserTab, day: Int) -> List<Text> {
-  tab.texts(css("[data-date='{march(day)}'] :is(.amount, small)"))
-}
 
 test "the calendar shows each day's hours, and only this editor's work" with test_tabs {
   play(() => {

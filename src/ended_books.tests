@@ -2,17 +2,15 @@
 import test_tabs { css }
 import server/scenarios
 import server/scenarios { TestClient }
-import ./account { signed_in }
-import ./allocation { march }
-import ./book { Request, request }
+import ./book { Request }
 import ./bookings
-import ./bookings { change_refusal, refusal, short_by }
-import ./cast { editor, manager }
-import ./catalog { figures }
-import ./closing { standing, wait_until }
+import ./helpers/actions { change_refusal, record, refusal, wait_until }
+import ./helpers/answers { short_by, standing, warning }
+import ./helpers/cast { editor, manager, signed_in }
+import ./helpers/samples { march, request }
+import ./helpers/screens { figures }
 import ./main { play }
 import ./quotes
-import ./records { record, warning }
 
 with scenarios
 

@@ -2,18 +2,13 @@
 import test_tabs { BrowserTab, css }
 import server/scenarios
 import server/scenarios { kill, start }
-import ./account { signed_in }
-import ./allocation { march }
-import ./book { request }
-import ./book_titles { expect_inside }
 import ./bookings
-import ./cast { editor }
-import ./closing { standing, wait_until }
-import ./days { shown_on }
-import ./holidays { add_holiday, listed }
+import ./helpers/actions { add_holiday, record, wait_until }
+import ./helpers/answers { listed_holidays, standing }
+import ./helpers/cast { editor, signed_in }
+import ./helpers/samples { march, request }
+import ./helpers/screens { expect_inside, own_day, shown_on, team_day }
 import ./main { play }
-import ./plans { own_day, team_day }
-import ./records { record }
 
 with scenarios, test_tabs
 
@@ -35,7 +30,7 @@ test "an admin adds a holiday under People once they've confirmed its cost, and 
       css("dialog .alert"),
       "This would leave “A” 6 hours short, even after moving other work.",
     )
-    expect listed(admin).is_empty()
+    expect listed_holidays(admin).is_empty()
 
     tab.click("Save anyway")
     expect tab.texts(css(".holidays .name")) == ["Snow"] and tab.count(css("dialog")) == 0
@@ -61,7 +56,7 @@ test "the form says why a holiday is refused" {
       (4, "x".repeat(61), "Enter a name of up to 60 characters."),
     )
     fill_in(tab, day, name)
-    expect tab.texts(css("dialog .field-error")) == [reason] and listed(admin).size == 1
+    expect tab.texts(css("dialog .field-error")) == [reason] and listed_holidays(admin).size == 1
   })
 }
 

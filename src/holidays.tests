@@ -2,46 +2,19 @@
 import tasks
 import server/scenarios
 import server/scenarios { TestClient, kill, start }
-import ./account { signed_in }
-import ./allocation { march }
-import ./book { BookHours, request }
+import ./book { BookHours }
 import ./bookings
-import ./bookings { refusal, short_by }
-import ./cast { editor, manager }
-import ./closing { schedule, set_hours, standing, wait_until }
 import ./days
+import ./helpers/actions { add_holiday, record, refusal, remove_holiday, set_hours, wait_until }
+import ./helpers/answers { listed_holidays, schedule, short_by, standing, warning }
+import ./helpers/cast { editor, invited, manager, signed_in }
+import ./helpers/samples { march, request }
 import ./main { play }
 import ./outlook
-import ./people { invited }
 import ./plans
 import ./quotes
-import ./records { record, warning }
 
 with scenarios
-
-// Returns the refusal or the warning, or "" if it was added.
-pub fn add_holiday(
-  client: TestClient,
-  day: Int,
-  name: HolidayName = "Snow",
-  accepted: Text? = none,
-) -> Text {
-  client.send(Server.holidays.add(march(day), name, accepted)) catch e { return e.message }
-  ""
-}
-
-pub fn remove_holiday(client: TestClient, day: Int) -> Text {
-  client.send(removal(day)) catch e { return e.message }
-  ""
-}
-
-pub fn removal(day: Int) -> calls.ExportCall<()> {
-  Server.holidays.remove(Seen.of(Holiday { date: march(day), name: "Snow" }))
-}
-
-pub fn listed(admin: TestClient) -> List<Text> {
-  admin.send(Server.holidays.list()).map(it => "{it.date} {it.name}")
-}
 
 fn book(client: TestClient, title: Str, hours: BookHours, first: Int, last: Int) -> Text {
   client.send(Server.bookings.add(request(title, "Rust", hours, first, last)))
@@ -79,13 +52,14 @@ test "a holiday that leaves a book short has to be confirmed, and removing it ma
     (a, b) = (book(admin, "A", 12, 1, 2), book(admin, "B", 6, 1, 3))
     told = add_holiday(admin, 2)
     expect told == "This would leave “A” 6 hours short, even after moving other work."
-    expect listed(admin).is_empty() and schedule(admin, a) == ["ada 6 h on 1", "ada 6 h on 2"]
+    expect listed_holidays(admin).is_empty()
+      and schedule(admin, a) == ["ada 6 h on 1", "ada 6 h on 2"]
 
     expect add_holiday(admin, 2, accepted: told) == ""
     expect standing(admin, a) == "Short: 0 worked, 6 planned, 6 short"
     expect schedule(admin, b) == ["ada 6 h on 3"]
 
-    expect remove_holiday(admin, 2) == "" and listed(admin).is_empty()
+    expect remove_holiday(admin, 2) == "" and listed_holidays(admin).is_empty()
     expect schedule(admin, a) == ["ada 6 h on 1", "ada 6 h on 2"]
   })
 }
@@ -127,7 +101,7 @@ test "snow shuts the office that morning, and an editor who worked anyway record
 
     kill()
     start([])
-    expect listed(admin) == ["2027-03-01 Snow"]
+    expect listed_holidays(admin) == ["2027-03-01 Snow"]
   })
 }
 
@@ -143,7 +117,7 @@ test "a holiday is from today to 730 days ahead, one to a date, with a name of 1
       expect reply.status() == if name.char_count() == 60 { 200 } else { 400 }
     }
 
-    expect listed(admin) == ["2027-03-02 {"é".repeat(60)}", "2029-02-28 Snow"]
+    expect listed_holidays(admin) == ["2027-03-02 {"é".repeat(60)}", "2029-02-28 Snow"]
   })
 }
 
@@ -154,7 +128,7 @@ test "nobody but an admin can list, add or remove a holiday" {
     expect add_holiday(other, 4) == "Only an admin can do that."
     expect remove_holiday(other, 3) == "Only an admin can do that."
     expect other.send(Server.holidays.list()) fails e and e.kind is :forbidden
-    expect listed(admin) == ["2027-03-03 Snow"]
+    expect listed_holidays(admin) == ["2027-03-03 Snow"]
   })
 }
 
@@ -164,7 +138,7 @@ test "an outdated list doesn't remove a holiday that has taken another's place" 
     expect remove_holiday(admin, 3) == "That day isn't a holiday."
     expect add_holiday(admin, 3, "Founders' Day") == ""
     expect remove_holiday(admin, 3).contains("changed")
-    expect listed(admin) == ["2027-03-03 Founders' Day"]
+    expect listed_holidays(admin) == ["2027-03-03 Founders' Day"]
   })
 }
 
@@ -184,7 +158,7 @@ test "a closed day can't be a holiday until its editors have taken their work of
     a = book(admin, "A", 6, 1, 2)
     wait_until(1, 10h)
     expect add_holiday(admin, 1).starts_with("Today's plan closed at 10:00 with work on it.")
-    expect listed(admin).is_empty() and schedule(admin, a) == ["ada 6 h on 1"]
+    expect listed_holidays(admin).is_empty() and schedule(admin, a) == ["ada 6 h on 1"]
     expect set_hours(ada, 1, 0) == "" and add_holiday(admin, 1) == ""
   })
 }
@@ -226,7 +200,7 @@ test "if two admins add a holiday as a manager books its day, just one of them g
     })
 
     expect statuses.sorted() == [200, 400, 400]
-    expect listed(admins[0]).is_empty() == (statuses[2] == 200)
+    expect listed_holidays(admins[0]).is_empty() == (statuses[2] == 200)
     expect refusal(mia, request("B", "Rust", 6, 2, 2))
       == short_by(if statuses[2] == 200 { "4 hours" } else { "6 hours" })
   })

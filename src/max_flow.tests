@@ -1,5 +1,5 @@
 import random
-import ./allocation { job, share, slot }
+import ./helpers/samples { job, share, slot }
 
 test "nothing is placed if there are no jobs or no slots" {
   expect solve(Problem { jobs: [job("rust", 1, 2, 3)], slots: [] }, []).is_empty()

@@ -1,4 +1,4 @@
-import ./allocation { job, share, slot }
+import ./helpers/samples { job, share, slot }
 
 // The first job can use either day, and the second only the first day.
 fn two_days() -> Problem {

@@ -3,24 +3,24 @@
 import calls { Edit, Seen }
 import time { Date }
 import server/scenarios { TestClient, kill, move_clock, start }
-import ./account { signed_in }
-import ./allocation { march }
 import ./availability
-import ./book { Request, request }
+import ./book { Request }
 import ./bookings
-import ./bookings { change_refusal, refusal, short_by }
 import ./catalog
 import ./days
 import ./days { DayEntry }
-import ./holidays { add_holiday, removal, remove_holiday }
+import ./helpers/actions { add_holiday, change_refusal, refusal, removal, remove_holiday }
+import ./helpers/answers { sheet_on, short_by }
+import ./helpers/cast { invited, signed_in }
+import ./helpers/samples { march, request }
+import ./holidays
 import ./main { play }
 import ./model { Ask, Booking, Editor, Office, Subject, Work, in_order }
 import ./people
-import ./people { invited }
 import ./plans
 import ./profile { Profile }
 import ./quotes
-import ./records { Line, Timesheet, sheet_on }
+import ./records { Line, Timesheet }
 
 type Few = Int where 0 <= it <= 3
 type SomeHours = Int where 1 <= it <= 9

@@ -1,10 +1,9 @@
 import test_tabs { css }
 import server/scenarios
 import server/scenarios { wait }
-import ./book { request }
-import ./bookings { refusal }
-import ./cast { editor, manager }
-import ./days { take_day_off }
+import ./helpers/actions { refusal, take_day_off }
+import ./helpers/cast { editor, manager }
+import ./helpers/samples { request }
 import ./main { play }
 
 test "the outlook leaves out days that have ended, days off and planned work"

@@ -1,7 +1,5 @@
-import ./allocation { march }
-import ./book { request }
+import ./helpers/samples { add_editor, add_record, march, request }
 import ./promises
-import ./state { add_editor, add_record }
 
 // Saves the book if it fits, and returns its shortage.
 fn try_to_book(edit db: State, day: Int, wanted: Request) -> Int {

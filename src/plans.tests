@@ -2,25 +2,15 @@ import calls { Edit }
 import test_tabs { BrowserTab, css }
 import server/scenarios
 import server/scenarios { becomes_true, wait }
-import ./account { signed_in }
-import ./allocation { march }
-import ./book { request }
-import ./bookings { refusal }
-import ./cast { editor, manager }
-import ./catalog { column }
 import ./days { DayEntry }
+import ./helpers/actions { refusal }
+import ./helpers/cast { editor, id_of, invited, manager, signed_in }
+import ./helpers/samples { march, request }
+import ./helpers/screens { column, own_day, team_day }
 import ./main { play }
-import ./people { id_of, invited }
+import ./people
 
 with scenarios, test_tabs
-
-pub fn own_day(tab: BrowserTab, weekday: Int) -> List<Text> {
-  tab.texts(css(".week li:nth-child({weekday}) .blocks > *"))
-}
-
-pub fn team_day(tab: BrowserTab, row: Int, weekday: Int) -> List<Text> {
-  tab.texts(css(".board tbody tr:nth-child({row}) > :nth-child({weekday + 1}) .blocks > *"))
-}
 
 test "an editor's plan has their own work, and follows a booking that moves it" {
   play(() => {

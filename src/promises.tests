@@ -1,11 +1,9 @@
 // Plays out generated weeks of bookings, changes and days off, and asks the rules after each step.
 import server/saved_state
-import ./allocation { march }
-import ./book { Book, Request, request }
+import ./helpers/samples { add_editor, march, request }
 import ./planner
 import ./requests
 import ./roles { Role }
-import ./state { add_editor }
 
 type Few = Int where 0 <= it <= 3
 type SomeHours = Int where 1 <= it <= 9

@@ -1,15 +1,14 @@
 import test_tabs { BrowserTab, css }
 import server/scenarios
 import server/scenarios { TestClient, becomes_true, wait }
-import ./allocation { march }
-import ./book { request }
 import ./bookings
-import ./bookings { refusal, short_by }
-import ./cast { editor, manager }
-import ./catalog { figures }
-import ./closing { set_hours }
+import ./catalog
+import ./helpers/actions { refusal, set_hours }
+import ./helpers/answers { short_by, warning }
+import ./helpers/cast { editor, manager }
+import ./helpers/samples { march, request }
+import ./helpers/screens { figures }
 import ./main { play }
-import ./records { warning }
 
 with scenarios
 

@@ -3,14 +3,15 @@ import calls { Seen }
 import test_tabs { BrowserTab, css }
 import server/scenarios
 import server/scenarios { TestClient, becomes_true }
-import ./account { signed_in }
-import ./book { request }
+import ./book
 import ./bookings
-import ./cast { editor, manager }
-import ./closing { standing, wait_until }
+import ./helpers/actions { record, wait_until }
+import ./helpers/answers { sheet_on, standing }
+import ./helpers/cast { editor, manager, signed_in }
+import ./helpers/samples { request }
 import ./main { play }
 import ./profile
-import ./records { Line, Timesheet, record, sheet_on }
+import ./records { Line, Timesheet }
 
 with scenarios, test_tabs
 

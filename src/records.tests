@@ -3,55 +3,21 @@ import calls { Seen }
 import tasks
 import server/scenarios
 import server/scenarios { TestClient, kill, start }
-import ./account { signed_in }
-import ./allocation { march }
 import ./availability
-import ./book { Request, request }
+import ./book { Request }
 import ./bookings
-import ./bookings { change_refusal }
-import ./cast { editor, manager, weekdays }
-import ./closing { schedule, set_hours, standing, wait_until }
 import ./days
+import ./helpers/actions { change_refusal, record, record_from, set_hours, wait_until }
+import ./helpers/answers { schedule, sheet_on, standing, warning }
+import ./helpers/cast { editor, id_of, manager, signed_in }
+import ./helpers/samples { march, request, weekdays }
 import ./main { play }
-import ./people { id_of }
+import ./people
 import ./quotes
 
 with scenarios
 
 fn book(client: TestClient, wanted: Request) -> Text { client.send(Server.bookings.add(wanted)) }
-
-// A day that can't be recorded has an empty sheet.
-pub fn sheet_on(client: TestClient, day: Int) -> Timesheet {
-  recent = client.send(Server.records.my_days())
-  recent.first_where(it => it.date == march(day))?.sheet else Timesheet { lines: [] }
-}
-
-// `hours` has each book's id and hours. Returns the refusal or the warning, or "" if it was saved.
-pub fn record(
-  client: TestClient,
-  day: Int,
-  hours: [(Str, DayHours)],
-  accepted: Text? = none,
-) -> Text {
-  record_from(client, day, sheet_on(client, day), hours, accepted)
-}
-
-fn record_from(
-  client: TestClient,
-  day: Int,
-  was: Timesheet,
-  hours: [(Str, DayHours)],
-  accepted: Text? = none,
-) -> Text {
-  typed = Timesheet { ..was, lines: hours.map(it => Line { book_id: it.0, hours: it.1 }) }
-  _ = client.send(Server.records.save(march(day), Edit.of(was, typed), accepted)) catch e {
-    return e.message
-  }
-
-  ""
-}
-
-pub fn warning(losses: Str) -> Text { "This would leave {losses}, even after moving other work." }
 
 fn no_more(title: Str, reason: Str) -> Text {
   "“{title}” can't be given more hours, since {reason}."

@@ -2,13 +2,15 @@ import calls { Edit, Seen }
 import test_tabs { css }
 import server/scenarios
 import server/scenarios { TestClient }
-import ./account { signed_in }
 import ./availability
-import ./book { Request, request }
-import ./bookings { change_refusal, refusal, short_by }
-import ./cast { editor, manager, weekdays }
+import ./book { Request }
+import ./bookings
+import ./helpers/actions { change_refusal, refusal }
+import ./helpers/answers { short_by }
+import ./helpers/cast { editor, id_of, manager, signed_in }
+import ./helpers/samples { request, weekdays }
 import ./main { play }
-import ./people { id_of }
+import ./people
 import ./profile { Profile }
 
 with scenarios

@@ -1,7 +1,7 @@
-import ./allocation { march }
-import ./book { Book, request }
+import ./book { Book }
+import ./helpers/samples { add_editor, march, request }
 import ./planner
-import ./state { State, add_editor }
+import ./state { State }
 
 // Every kind of space that Unicode lists, and the unseen characters that come with pasted text.
 fn gaps() -> List<Char> {

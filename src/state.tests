@@ -1,7 +1,6 @@
 // These tests break each rule in `State.rules` on purpose. The mutations never do, so nothing else
 // would notice if a rule were weakened or removed.
-import ./allocation { march }
-import ./book { request }
+import ./helpers/samples { add_editor, add_record, march, request }
 
 // It's March 2. Ada and Ben have 6 hours a day, and Ada has 4 on each of two days for Max's book.
 fn sample_state() -> State {
@@ -11,19 +10,6 @@ fn sample_state() -> State {
   db.books.put("book", rust_book(8))
   for day in 1..=2 { db.shifts.put((march(day), "ada", "book"), 4) }
   db
-}
-
-pub fn add_editor(edit db: State, id: Str, specialties: profile.Specialties, daily: DayHours) {
-  db.roster.put(id, Moment.epoch())
-  db.editors.put(id, Editor { profile: Profile { specialties, usual_week: List.filled(7, daily) } })
-}
-
-// `lines` has each book's id and hours.
-pub fn add_record(edit db: State, editor_id: Str, day: Int, lines: [(Str, DayHours)]) {
-  db.recorded_days.put((march(day), editor_id), 1)
-  for line in lines {
-    db.recorded_shifts.put((march(day), editor_id, line.0), line.1)
-  }
 }
 
 fn rust_book(hours: book.BookHours, manager_id: Str = "max") -> Book {

@@ -1,16 +1,15 @@
 import test_tabs { css }
 import server/scenarios
 import server/scenarios { kill, move_clock, start, wait }
-import ./account { signed_in }
-import ./book { request }
-import ./bookings { refusal, short_by }
-import ./cast { editor, manager }
+import ./bookings
 import ./catalog
+import ./helpers/actions { refusal, zone_change }
+import ./helpers/answers { short_by }
+import ./helpers/cast { editor, manager, signed_in }
+import ./helpers/samples { request }
 import ./main { play }
 
 with scenarios
-
-pub fn zone_change(was: Text?, wanted: Text?) -> Edit<Text?> { Edit.of(was, wanted) }
 
 test "today's hours are gone once it's tomorrow in the zone that an admin chose" with test_tabs {
   play(() => {

@@ -4,11 +4,12 @@ import test_tabs { BrowserTab, css }
 import server/scenarios
 import server/scenarios { TestClient, becomes_true }
 import ./availability
-import ./book { request }
 import ./bookings
-import ./cast { editor, manager, weekdays }
-import ./closing { schedule, set_hours, standing, wait_until }
 import ./days
+import ./helpers/actions { set_hours, wait_until }
+import ./helpers/answers { schedule, standing }
+import ./helpers/cast { editor, manager }
+import ./helpers/samples { request, weekdays }
 import ./main { play }
 import ./profile { Profile }
 
