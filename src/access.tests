@@ -8,7 +8,7 @@ import ./book { BookHours, Request }
 import ./bookings
 import ./days
 import ./days { DayEntry }
-import ./helpers/actions { add_holiday, remove_holiday, zone_change }
+import ./helpers/actions { add_holiday, booked, remove_holiday, zone_change }
 import ./helpers/cast { editor, invited, joined, manager, signed_in }
 import ./helpers/samples { march, request, weekdays }
 import ./main { play }
@@ -178,9 +178,9 @@ fn book_change_and_cancel(client: TestClient, specialty: Specialty) {
     request("First {specialty}", specialty, 4, 8, 12),
     request("Second {specialty}", specialty, 5, 8, 12),
   )
-  id = client.send(Server.bookings.add(first))
+  id = booked(client, first)
   _ = client.send(Server.bookings.change(id, Edit.of(first, second)))
-  client.send(Server.bookings.cancel(client.send(Server.bookings.add(first)), Seen.of(first)))
+  client.send(Server.bookings.cancel(booked(client, first), Seen.of(first)))
 }
 
 fn record_two_books(their_editor: TestClient, their_manager: TestClient, specialty: Specialty) {

@@ -4,7 +4,7 @@ import test_tabs { BrowserTab, css, wait }
 import server/scenarios
 import ./book { Request, Title }
 import ./bookings
-import ./helpers/actions { refusal, wait_until }
+import ./helpers/actions { add_booking, booked, wait_until }
 import ./helpers/cast { editor, manager, signed_in }
 import ./helpers/samples { request }
 import ./helpers/screens { expect_inside }
@@ -17,7 +17,7 @@ const long_title: Title = "W".repeat(160)
 test "a long title stays inside an editor's warning, and the alert on Books" {
   play(() => {
     ada = editor("ada", ["Rust"], 6)
-    expect refusal(manager("mia"), request(long_title, "Rust", 6, 2, 2)) == ""
+    expect add_booking(manager("mia"), request(long_title, "Rust", 6, 2, 2)) == ""
     tab = ada.open_tab("/hours")
     tab.click(css("[data-date='2027-03-02']"))
     tab.type("Hours", "0")
@@ -34,7 +34,7 @@ test "a long title stays inside the days to record, their form, and the alert th
   set_time_limit(5m)
   play(() => {
     (ada, mia) = (editor("ada", ["Rust"], 6), manager("mia"))
-    expect refusal(mia, request(long_title, "Rust", 6, 0, 1)) == ""
+    expect add_booking(mia, request(long_title, "Rust", 6, 0, 1)) == ""
     wait_until(2, 9h)
     tab = ada.open_tab("/plan")
     expect_inside(tab, ".unrecorded .name", long_title)
@@ -68,7 +68,7 @@ test "a long title wraps on each screen that shows one" {
   )
   play(() => {
     ada = editor("ada", ["Rust"], 6)
-    expect refusal(manager("mia"), request(long_title, "Rust", 6, 1, 2)) == ""
+    expect add_booking(manager("mia"), request(long_title, "Rust", 6, 1, 2)) == ""
     expect_inside(ada.open_tab(address), box, long_title)
   })
 }
@@ -81,7 +81,7 @@ test "a long title wraps in each message that names one" {
   play(() => {
     (ada, admin, wanted) =
       (editor("ada", ["Rust"], 6), signed_in("admin"), request(long_title, "Rust", 6, 1, 2))
-    id = admin.send(Server.bookings.add(wanted))
+    id = booked(admin, wanted)
     tab = (if message is :usual_week { ada } else { admin }).open_tab("/team")
     match message {
       :tooltip => {

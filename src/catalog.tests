@@ -3,8 +3,8 @@ import test_tabs { BrowserTab, css }
 import server/scenarios
 import server/scenarios { wait }
 import ./bookings
-import ./helpers/actions { record, take_day_off }
-import ./helpers/answers { warning }
+import ./helpers/actions { booked, record, take_day_off }
+import ./helpers/answers { would_leave }
 import ./helpers/cast { editor, manager, signed_in }
 import ./helpers/samples { request }
 import ./helpers/screens { column, figures }
@@ -15,7 +15,7 @@ with scenarios
 test "the list spells a specialty as the editors do" {
   play(() => {
     (_, mia) = (editor("ada", ["Rust"], 6), manager("mia"))
-    _ = mia.send(Server.bookings.add(request("Ownership", " rust", 1, 1, 3)))
+    _ = booked(mia, request("Ownership", " rust", 1, 1, 3))
     expect mia.send(Server.catalog.list(:current))[0].request.specialty == "Rust"
   })
 }
@@ -24,12 +24,9 @@ test "the list shows where each book's hours stand, as the days pass" with test_
   play(() => {
     (ada, mia) = (editor("ada", ["Rust"], 6), manager("mia"))
     expect mia.send(Server.catalog.list(:current)).is_empty()
-    _ = mia.send(Server.bookings.add(Request {
-      ..request("Later", "Rust", 9, 8, 9),
-      freelance_hours: 2,
-    }))
+    _ = booked(mia, Request { ..request("Later", "Rust", 9, 8, 9), freelance_hours: 2 })
 
-    _ = mia.send(Server.bookings.add(request("Tight", "Rust", 17, 1, 3)))
+    _ = booked(mia, request("Tight", "Rust", 17, 1, 3))
     take_day_off(ada, 3)
     wait(24h)
 
@@ -53,10 +50,7 @@ test "the list shows where each book's hours stand, as the days pass" with test_
 test "a manager reads a book's schedule, and gives its shortage to a freelancer" with test_tabs {
   play(() => {
     (ada, mia) = (editor("ada", ["Rust"], 6), manager("mia"))
-    id = mia.send(Server.bookings.add(Request {
-      ..request("Tight", "Rust", 20, 1, 3),
-      freelance_hours: 3,
-    }))
+    id = booked(mia, Request { ..request("Tight", "Rust", 20, 1, 3), freelance_hours: 3 })
 
     take_day_off(ada, 2)
     wait(24h)
@@ -75,7 +69,7 @@ test "a manager reads a book's schedule, and gives its shortage to a freelancer"
 test "only its manager is offered a booking's buttons, and canceling asks first" with test_tabs {
   play(() => {
     (ada, mia) = (editor("ada", ["Rust"], 6), manager("mia"))
-    id = mia.send(Server.bookings.add(request("Ownership", "Rust", 8, 1, 3)))
+    id = booked(mia, request("Ownership", "Rust", 8, 1, 3))
     for other in [ada, manager("max")] {
       theirs = other.open_tab("/books/{id}")
       expect theirs.is_visible("Ownership") and theirs.count(css("main header :is(a, button)")) == 0
@@ -97,7 +91,7 @@ test "a book is done once its hours are worked, and can be canceled until its de
     with test_tabs {
   play(() => {
     (_, mia) = (editor("ada", ["Rust"], 6), manager("mia"))
-    id = mia.send(Server.bookings.add(request("Ownership", "Rust", 5, 1, 2)))
+    id = booked(mia, request("Ownership", "Rust", 5, 1, 2))
     for shown in [
       ("In progress", "Planned", true), ("Done", "Worked", true), ("Done", "Worked", false),
     ] {
@@ -115,7 +109,7 @@ test "a book's page tells recorded days from the others, and shows where they le
     with test_tabs {
   play(() => {
     (ada, mia) = (editor("ada", ["Rust"], 6), manager("mia"))
-    id = mia.send(Server.bookings.add(request("A", "Rust", 18, 1, 5)))
+    id = booked(mia, request("A", "Rust", 18, 1, 5))
     (ben, note) = (editor("ben", ["Rust"], 0), css("section hgroup p"))
     wait(24h * 3)
     tab = mia.open_tab("/books/{id}")
@@ -149,9 +143,9 @@ test "a book's page tells recorded days from the others, and shows where they le
 test "the current Books names a book that ended short, until its deadline is moved" with test_tabs {
   play(() => {
     (ada, mia) = (editor("ada", ["Rust"], 6), manager("mia"))
-    id = mia.send(Server.bookings.add(request("A", "Rust", 6, 1, 1)))
+    id = booked(mia, request("A", "Rust", 6, 1, 1))
     wait(24h * 2)
-    expect record(ada, 1, [(id, 2)], warning("“A” 4 hours short")) == ""
+    expect record(ada, 1, [(id, 2)], would_leave("“A” 4 hours short")) == ""
     tab = mia.open_tab("/books")
     expect tab.texts(css(".alert")) == ["A ended 4 hours short on Mar 1, 2027."]
     tab.click("Past and canceled")
@@ -173,7 +167,7 @@ test "a book that ended short is named for 30 days, and one that's done or cance
     (ada, mia) = (editor("ada", ["Rust"], 6), manager("mia"))
     dropped = request("Dropped", "Rust", 2, 2, 2)
     for wanted in [request("Done", "Rust", 6, 1, 1), request("Short", "Rust", 4, 2, 2), dropped] {
-      _ = mia.send(Server.bookings.add(wanted))
+      _ = booked(mia, wanted)
     }
 
     take_day_off(ada, 2)

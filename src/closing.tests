@@ -7,8 +7,8 @@ import server/scenarios { TestClient, wait }
 import ./book { Request }
 import ./bookings
 import ./days { DayEntry }
-import ./helpers/actions { change_refusal, refusal, set_hours, wait_until }
-import ./helpers/answers { schedule, short_by, standing }
+import ./helpers/actions { add_booking, booked, change_booking, set_hours, wait_until }
+import ./helpers/answers { schedule, short_by, standing, would_leave }
 import ./helpers/cast { editor, id_of, manager, signed_in }
 import ./helpers/samples { march, request }
 import ./helpers/screens { column }
@@ -21,14 +21,12 @@ import ./quotes
 
 with scenarios
 
-fn book(client: TestClient, wanted: Request) -> Text { client.send(Server.bookings.add(wanted)) }
-
-const four_short = "This would leave “A” 4 hours short, even after moving other work."
+const four_short = would_leave("“A” 4 hours short")
 
 test "a day off that's taken at night moves no work into the day that's ending" {
   play(() => {
     (ada, mia) = (editor("ada", ["Rust"], 6), manager("mia"))
-    id = book(mia, request("A", "Rust", 12, 1, 2))
+    id = booked(mia, request("A", "Rust", 12, 1, 2))
     _ = editor("ben", ["Rust"], 6)
     wait_until(1, 23h + 50m)
     expect set_hours(ada, 2, 0) == ""
@@ -41,7 +39,7 @@ test "a day off that's taken at night moves no work into the day that's ending" 
 test "a book that needs today fits at 09:59, and not at 10:00" {
   play(() => {
     (_, mia, wanted) = (editor("ada", ["Rust"], 6), manager("mia"), request("B", "Rust", 6, 1, 1))
-    _ = book(mia, request("A", "Rust", 6, 1, 2))
+    _ = booked(mia, request("A", "Rust", 6, 1, 2))
     wait_until(1, 9h + 59m)
     early = mia.send(Server.quotes.quote(none, wanted))
     expect early.tally.short == 0 and early.moved.map(it => "{it.name} {it.hours}") == ["A 6"]
@@ -49,18 +47,18 @@ test "a book that needs today fits at 09:59, and not at 10:00" {
     wait_until(1, 10h)
     late = mia.send(Server.quotes.quote(none, wanted))
     expect late.tally.short == 6 and late.fitting_deadline == march(2) and late.moved.is_empty()
-    expect refusal(mia, wanted) == short_by("6 hours")
+    expect add_booking(mia, wanted) == short_by("6 hours")
   })
 }
 
 test "neither a change nor a cancellation erases today's work" {
   play(() => {
     (ada, mia, was) = (editor("ada", ["Rust"], 6), manager("mia"), request("A", "Rust", 10, 1, 2))
-    id = book(mia, was)
+    id = booked(mia, was)
     wait_until(1, 17h)
-    expect change_refusal(mia, id, was, Request { ..was, hours: 5 })
+    expect change_booking(mia, id, was, Request { ..was, hours: 5 })
       == "Our editors have already worked 6 hours on this book."
-    expect change_refusal(mia, id, was, Request { ..was, delivery: march(2) })
+    expect change_booking(mia, id, was, Request { ..was, delivery: march(2) })
       == "Work on this book began before that delivery day."
 
     mia.send(Server.bookings.cancel(id, Seen.of(was)))
@@ -74,7 +72,7 @@ test "neither a change nor a cancellation erases today's work" {
 test "today's unused hours are free until 10:00, and its work shows as planned after that" {
   play(() => {
     (ada, mia) = (editor("ada", ["Rust"], 6), manager("mia"))
-    id = book(mia, request("A", "Rust", 4, 1, 1))
+    id = booked(mia, request("A", "Rust", 4, 1, 1))
     for expected in [(9h + 59m, 2, 26), (10h, 0, 24)] {
       (time, free_today, free_this_week) = expected
       wait_until(1, time)
@@ -84,21 +82,21 @@ test "today's unused hours are free until 10:00, and its work shows as planned a
       expect standing(mia, id) == "In progress: 0 worked, 4 planned, 0 short"
     }
 
-    expect schedule(mia, book(mia, request("B", "Rust", 2, 1, 2))) == ["ada 2 h on 2"]
+    expect schedule(mia, booked(mia, request("B", "Rust", 2, 1, 2))) == ["ada 2 h on 2"]
   })
 }
 
 test "an editor who goes home ill gives up what no longer fits, and doesn't get it back" {
   play(() => {
     (ada, mia, was) = (editor("ada", ["Rust"], 6), manager("mia"), request("A", "Rust", 6, 1, 1))
-    id = book(mia, was)
+    id = booked(mia, was)
     _ = editor("ben", ["Rust"], 6)
     wait_until(1, 11h)
     expect set_hours(ada, 1, 2) == four_short and schedule(mia, id) == ["ada 6 h on 1"]
     expect set_hours(ada, 1, 2, four_short) == "" and schedule(mia, id) == ["ada 2 h on 1"]
     expect set_hours(ada, 1, 6) == "" and standing(mia, id) == "Short: 0 worked, 2 planned, 4 short"
 
-    expect change_refusal(mia, id, was, Request { ..was, deadline: march(2) }) == ""
+    expect change_booking(mia, id, was, Request { ..was, deadline: march(2) }) == ""
     expect schedule(mia, id) == ["ada 2 h on 1", "ada 4 h on 2"]
   })
 }
@@ -106,7 +104,7 @@ test "an editor who goes home ill gives up what no longer fits, and doesn't get 
 test "an editor who is disabled in the evening keeps that day's work" {
   play(() => {
     (_, admin) = (editor("ada", ["Rust"], 6), signed_in("admin"))
-    (id, ada_id) = (book(admin, request("A", "Rust", 10, 1, 2)), id_of(admin, "ada"))
+    (id, ada_id) = (booked(admin, request("A", "Rust", 10, 1, 2)), id_of(admin, "ada"))
     wait_until(1, 17h)
     expect admin.send(Server.people.set_disabled(ada_id, true)) fails e and e.message == four_short
     admin.send(Server.people.set_disabled(ada_id, true, four_short))
@@ -119,7 +117,7 @@ test "a shorter day costs the latest booking first, and its editor keeps the boo
   play(() => {
     (ada, mia) = (editor("ada", ["Rust"], 6), manager("mia"))
     (first, second) =
-      (book(mia, request("A", "Rust", 4, 1, 2)), book(mia, request("B", "Rust", 2, 1, 2)))
+      (booked(mia, request("A", "Rust", 4, 1, 2)), booked(mia, request("B", "Rust", 2, 1, 2)))
     _ = editor("ben", ["Rust"], 8)
     wait_until(1, 11h)
     expect set_hours(ada, 1, 3) == ""
@@ -132,23 +130,23 @@ test "a book that's due today can be changed, and its quote shows today's hours 
   play(() => {
     (_, mia, was) =
       (editor("ada", ["Rust", "Go"], 6), manager("mia"), request("A", "Rust", 4, 1, 1))
-    id = book(mia, was)
+    id = booked(mia, was)
     wait_until(1, 17h)
     longer = Request { ..was, hours: 5 }
     quote = mia.send(Server.quotes.quote(id, longer))
     expect quote.tally == Tally { worked: 0, planned: 4, freelance: 0, short: 1 }
     expect quote.editors.map(it => "{it.name} {it.hours}") == ["ada 4"]
-    expect change_refusal(mia, id, was, Request { ..was, specialty: "Go" })
+    expect change_booking(mia, id, was, Request { ..was, specialty: "Go" })
       == "The specialty can't change once work has begun."
-    expect change_refusal(mia, id, was, Request { ..longer, freelance_hours: 1 }) == ""
-    expect refusal(mia, Request { ..request("B", "Rust", 2, 1, 1), freelance_hours: 2 }) == ""
+    expect change_booking(mia, id, was, Request { ..longer, freelance_hours: 1 }) == ""
+    expect add_booking(mia, Request { ..request("B", "Rust", 2, 1, 1), freelance_hours: 2 }) == ""
   })
 }
 
 test "if an editor goes home as their book is canceled and others book, today only shrinks" {
   play(() => {
     (ada, mia, was) = (editor("ada", ["Rust"], 6), manager("mia"), request("A", "Rust", 5, 1, 2))
-    (id, max) = (book(mia, was), manager("max"))
+    (id, max) = (booked(mia, was), manager("max"))
     wait_until(1, 11h)
     simulate(only: [], () => {
       statuses = tasks.map_index(3, i => match i {
@@ -185,7 +183,7 @@ test "a closed day has no free hours on any screen, and isn't shown as a day off
 test "a booking's form says that today is closed, if it's delivered by today" with test_tabs {
   play(() => {
     (_, mia) = (editor("ada", ["Rust"], 6), manager("mia"))
-    id = book(mia, request("A", "Rust", 4, 1, 2))
+    id = booked(mia, request("A", "Rust", 4, 1, 2))
     wait_until(1, 9h + 59m)
     tab = mia.open_tab(each("/books/new", "/books/{id}/change"))
     tab.type("Delivery", "2027-03-01")
@@ -202,7 +200,7 @@ test "a booking's form says that today is closed, if it's delivered by today" wi
 test "the dialogs for today's hours and for canceling say when today is closed" with test_tabs {
   play(() => {
     (ada, mia, is_closed) = (editor("ada", ["Rust"], 6), manager("mia"), each(false, true))
-    id = book(mia, request("A", "Rust", 10, 1, 2))
+    id = booked(mia, request("A", "Rust", 10, 1, 2))
     if is_closed { wait_until(1, 10h) }
 
     hours = ada.open_tab("/hours")

@@ -4,7 +4,7 @@ import server/scenarios
 import server/scenarios { TestClient, wait }
 import ./availability
 import ./bookings
-import ./helpers/actions { refusal, take_day_off }
+import ./helpers/actions { add_booking, take_day_off }
 import ./helpers/answers { short_by }
 import ./helpers/cast { editor, invited, manager }
 import ./helpers/samples { march, request }
@@ -31,7 +31,7 @@ test "a run of days skips the weekend, touches nobody else, and can be undone" {
     _ = ada.send(Server.days.set(march(6), Edit.of(hours(0), hours(3))))
     ada.send(Server.days.reset(march(3), march(4)))
     expect first_days(ada) == [6, 6, 6, 6, 2, 3, 0, 2]
-    expect refusal(manager("mia"), request("A", "Rust", 10, 5, 8)) == short_by("3 hours")
+    expect add_booking(manager("mia"), request("A", "Rust", 10, 5, 8)) == short_by("3 hours")
   })
 }
 
@@ -77,7 +77,7 @@ test "a run replaces just the days that it covers, whatever the usual week" (
 test "a day off that leaves a book short is only saved once it's confirmed" {
   play(() => {
     ada = editor("ada", ["Rust"], 6)
-    expect refusal(manager("mia"), request("A", "Rust", 14, 1, 3)) == ""
+    expect add_booking(manager("mia"), request("A", "Rust", 14, 1, 3)) == ""
     expect ada.send(Server.days.set(march(2), Edit.of(hours(6), hours(0)))) fails e
       and e.message.contains("“A” 2 hours short")
     expect first_days(ada)[1] == 6
@@ -134,8 +134,8 @@ test "nobody but an editor has days to set" {
 test "the calendar shows each day's hours, and only this editor's work" with test_tabs {
   play(() => {
     (ada, _, mia) = (editor("ada", ["Rust"], 6), editor("ben", ["Go"], 5), manager("mia"))
-    expect refusal(mia, request("A", "Rust", 10, 1, 3)) == ""
-      and refusal(mia, request("B", "Go", 15, 1, 3)) == ""
+    expect add_booking(mia, request("A", "Rust", 10, 1, 3)) == ""
+      and add_booking(mia, request("B", "Go", 15, 1, 3)) == ""
     wait(24h)
     tab = ada.open_tab("/hours")
     expect shown_on(tab, 1) == ["6 h done"] and tab.is_disabled(css("[data-date='2027-03-01']"))
@@ -181,7 +181,7 @@ test "an editor with no usual week is told that a run covers the weekdays" with 
 test "an editor takes days off despite a warning, and then gives one back" with test_tabs {
   play(() => {
     ada = editor("ada", ["Rust"], 6)
-    expect refusal(manager("mia"), request("A", "Rust", 10, 1, 3)) == ""
+    expect add_booking(manager("mia"), request("A", "Rust", 10, 1, 3)) == ""
     tab = ada.open_tab("/hours")
     tab.click(css("[data-date='2027-03-02']"))
     tab.type("Hours", "0")

@@ -3,9 +3,8 @@ import test_tabs { css }
 import server/scenarios
 import server/scenarios { TestClient }
 import ./book { Request }
-import ./bookings
-import ./helpers/actions { change_refusal, record, refusal, wait_until }
-import ./helpers/answers { short_by, standing, warning }
+import ./helpers/actions { add_booking, booked, change_booking, record, wait_until }
+import ./helpers/answers { short_by, standing, would_leave }
 import ./helpers/cast { editor, manager, signed_in }
 import ./helpers/samples { march, request }
 import ./helpers/screens { figures }
@@ -16,9 +15,9 @@ with scenarios
 
 // It's then Wednesday, and A was due on Tuesday. Returns its id.
 fn end_four_short(ada: TestClient, mia: TestClient) -> Text {
-  id = mia.send(Server.bookings.add(request("A", "Rust", 12, 1, 2)))
+  id = booked(mia, request("A", "Rust", 12, 1, 2))
   wait_until(3, 9h)
-  expect record(ada, 2, [(id, 2)], warning("“A” 4 hours short")) == ""
+  expect record(ada, 2, [(id, 2)], would_leave("“A” 4 hours short")) == ""
   id
 }
 
@@ -47,13 +46,13 @@ test "a book that has ended can't be left shorter, lose work, or get another pas
   play(() => {
     (ada, mia, was) = (editor("ada", ["Rust"], 6), manager("mia"), request("A", "Rust", 12, 1, 2))
     (id, done) = (end_four_short(ada, mia), Request { ..was, freelance_hours: 4 })
-    expect change_refusal(mia, id, was, done) == ""
-    expect change_refusal(mia, id, done, Request { ..done, freelance_hours: 5 })
+    expect change_booking(mia, id, was, done) == ""
+    expect change_booking(mia, id, done, Request { ..done, freelance_hours: 5 })
       == "Our editors have already worked 8 hours on this book."
-    expect change_refusal(mia, id, done, Request { ..done, hours: 13 }) == short_by("1 hour more")
-    expect change_refusal(mia, id, done, Request { ..done, deadline: march(1) })
+    expect change_booking(mia, id, done, Request { ..done, hours: 13 }) == short_by("1 hour more")
+    expect change_booking(mia, id, done, Request { ..done, deadline: march(1) })
       == "That day has already passed."
-    expect refusal(mia, done) == "That day has already passed."
+    expect add_booking(mia, done) == "That day has already passed."
     expect mia.send(Server.quotes.quote(none, done)) fails e and e.field == "deadline"
     expect standing(mia, id) == "Done: 8 worked, 0 planned, 0 short"
   })

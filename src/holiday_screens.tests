@@ -2,9 +2,8 @@
 import test_tabs { BrowserTab, css }
 import server/scenarios
 import server/scenarios { kill, start }
-import ./bookings
-import ./helpers/actions { add_holiday, record, wait_until }
-import ./helpers/answers { listed_holidays, standing }
+import ./helpers/actions { add_holiday, booked, record, wait_until }
+import ./helpers/answers { listed_holidays, standing, would_leave }
 import ./helpers/cast { editor, signed_in }
 import ./helpers/samples { march, request }
 import ./helpers/screens { expect_inside, own_day, shown_on, team_day }
@@ -21,15 +20,12 @@ fn fill_in(tab: BrowserTab, day: Int, name: Str) {
 test "an admin adds a holiday under People once they've confirmed its cost, and removes it" {
   play(() => {
     (_, admin) = (editor("ada", ["Rust"], 6), signed_in("admin"))
-    a = admin.send(Server.bookings.add(request("A", "Rust", 12, 1, 2)))
+    a = booked(admin, request("A", "Rust", 12, 1, 2))
     tab = admin.open_tab("/people")
     expect tab.is_visible("There are no holidays yet.")
     tab.click("Add a holiday")
     fill_in(tab, 2, "Snow")
-    expect tab.has_text(
-      css("dialog .alert"),
-      "This would leave “A” 6 hours short, even after moving other work.",
-    )
+    expect tab.has_text(css("dialog .alert"), would_leave("“A” 6 hours short"))
     expect listed_holidays(admin).is_empty()
 
     tab.click("Save anyway")
@@ -97,7 +93,7 @@ test "My plan, My hours and Team show a holiday's name on its day" {
 test "a holiday that has passed keeps its name after a restart, beside any work that's recorded" {
   play(() => {
     (ada, admin) = (editor("ada", ["Rust"], 6), signed_in("admin"))
-    a = admin.send(Server.bookings.add(request("A", "Rust", 6, 1, 2)))
+    a = booked(admin, request("A", "Rust", 6, 1, 2))
     expect add_holiday(admin, 1) == ""
     wait_until(2, 9h)
     expect record(ada, 1, [(a, 2)]) == ""

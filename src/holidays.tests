@@ -5,8 +5,10 @@ import server/scenarios { TestClient, kill, start }
 import ./book { BookHours }
 import ./bookings
 import ./days
-import ./helpers/actions { add_holiday, record, refusal, remove_holiday, set_hours, wait_until }
-import ./helpers/answers { listed_holidays, schedule, short_by, standing, warning }
+import ./helpers/actions {
+  add_booking, add_holiday, booked, record, remove_holiday, set_hours, wait_until,
+}
+import ./helpers/answers { listed_holidays, schedule, short_by, standing, would_leave }
 import ./helpers/cast { editor, invited, manager, signed_in }
 import ./helpers/samples { march, request }
 import ./main { play }
@@ -15,10 +17,6 @@ import ./plans
 import ./quotes
 
 with scenarios
-
-fn book(client: TestClient, title: Str, hours: BookHours, first: Int, last: Int) -> Text {
-  client.send(Server.bookings.add(request(title, "Rust", hours, first, last)))
-}
 
 fn quote(client: TestClient, hours: BookHours, first: Int, last: Int) -> quotes.Quote {
   client.send(Server.quotes.quote(none, request("A", "Rust", hours, first, last)))
@@ -40,7 +38,7 @@ test "quotes, suggested deadlines and free hours leave out a holiday" {
 test "a holiday's work moves to other days, with no warning" {
   play(() => {
     (_, admin) = (editor("ada", ["Rust"], 6), signed_in("admin"))
-    a = book(admin, "A", 18, 1, 5)
+    a = booked(admin, request("A", "Rust", 18, 1, 5))
     expect add_holiday(admin, 2) == ""
     expect schedule(admin, a) == ["ada 6 h on 1", "ada 6 h on 3", "ada 6 h on 4"]
   })
@@ -49,9 +47,10 @@ test "a holiday's work moves to other days, with no warning" {
 test "a holiday that leaves a book short has to be confirmed, and removing it makes that whole" {
   play(() => {
     (_, admin) = (editor("ada", ["Rust"], 6), signed_in("admin"))
-    (a, b) = (book(admin, "A", 12, 1, 2), book(admin, "B", 6, 1, 3))
+    (a, b) =
+      (booked(admin, request("A", "Rust", 12, 1, 2)), booked(admin, request("B", "Rust", 6, 1, 3)))
     told = add_holiday(admin, 2)
-    expect told == "This would leave “A” 6 hours short, even after moving other work."
+    expect told == would_leave("“A” 6 hours short")
     expect listed_holidays(admin).is_empty()
       and schedule(admin, a) == ["ada 6 h on 1", "ada 6 h on 2"]
 
@@ -67,11 +66,11 @@ test "a holiday that leaves a book short has to be confirmed, and removing it ma
 test "an admin is asked again if a holiday's cost changes while they read the warning" {
   play(() => {
     (_, admin) = (editor("ada", ["Rust"], 6), signed_in("admin"))
-    _ = book(admin, "A", 4, 2, 2)
+    _ = booked(admin, request("A", "Rust", 4, 2, 2))
     first = add_holiday(admin, 2)
-    _ = book(admin, "B", 1, 2, 2)
+    _ = booked(admin, request("B", "Rust", 1, 2, 2))
     expect add_holiday(admin, 2, accepted: first)
-      == warning("“A” 4 hours short and “B” 1 hour short")
+      == would_leave("“A” 4 hours short and “B” 1 hour short")
   })
 }
 
@@ -82,15 +81,16 @@ test "an editor who joins later is off too, and a holiday can be a delivery day 
     _ = editor("ben", ["Rust"], 4)
     rush = quote(admin, 1, 3, 3)
     expect rush.tally.short == 1 and rush.fitting_deadline == march(4)
-    expect schedule(admin, book(admin, "A", 10, 2, 3)).sorted() == ["ada 6 h on 2", "ben 4 h on 2"]
-    expect schedule(admin, book(admin, "B", 2, 3, 4)) == ["ada 2 h on 4"]
+    expect schedule(admin, booked(admin, request("A", "Rust", 10, 2, 3))).sorted()
+      == ["ada 6 h on 2", "ben 4 h on 2"]
+    expect schedule(admin, booked(admin, request("B", "Rust", 2, 3, 4))) == ["ada 2 h on 4"]
   })
 }
 
 test "snow shuts the office that morning, and an editor who worked anyway records that" {
   play(() => {
     (ada, admin) = (editor("ada", ["Rust"], 6), signed_in("admin"))
-    a = book(admin, "A", 6, 1, 2)
+    a = booked(admin, request("A", "Rust", 6, 1, 2))
     expect add_holiday(admin, 1) == "" and schedule(admin, a) == ["ada 6 h on 2"]
 
     wait_until(2, 9h)
@@ -155,7 +155,7 @@ test "the hours that an editor sets for a holiday only count once it's removed" 
 test "a closed day can't be a holiday until its editors have taken their work off it" {
   play(() => {
     (ada, admin) = (editor("ada", ["Rust"], 6), signed_in("admin"))
-    a = book(admin, "A", 6, 1, 2)
+    a = booked(admin, request("A", "Rust", 6, 1, 2))
     wait_until(1, 10h)
     expect add_holiday(admin, 1).starts_with("Today's plan closed at 10:00 with work on it.")
     expect listed_holidays(admin).is_empty() and schedule(admin, a) == ["ada 6 h on 1"]
@@ -166,19 +166,20 @@ test "a closed day can't be a holiday until its editors have taken their work of
 test "tomorrow's holiday moves no work into a closed day" {
   play(() => {
     (_, admin) = (editor("ada", ["Rust"], 6), signed_in("admin"))
-    (_, _) = (book(admin, "A", 6, 1, 1), book(admin, "B", 4, 1, 2))
+    (_, _) =
+      (booked(admin, request("A", "Rust", 6, 1, 1)), booked(admin, request("B", "Rust", 4, 1, 2)))
     _ = editor("ben", ["Rust"], 6)
     is_closed = each(false, true)
     wait_until(1, if is_closed { 10h } else { 9h + 59m })
-    expect add_holiday(admin, 2) == if is_closed { warning("“B” 4 hours short") } else { "" }
+    expect add_holiday(admin, 2) == if is_closed { would_leave("“B” 4 hours short") } else { "" }
   })
 }
 
 test "removing today's holiday gives its hours back until 10:00, and not after" {
   play(() => {
     (_, admin, is_closed) = (editor("ada", ["Rust"], 6), signed_in("admin"), each(false, true))
-    a = book(admin, "A", 6, 1, 1)
-    expect add_holiday(admin, 1, accepted: warning("“A” 6 hours short")) == ""
+    a = booked(admin, request("A", "Rust", 6, 1, 1))
+    expect add_holiday(admin, 1, accepted: would_leave("“A” 6 hours short")) == ""
     wait_until(1, if is_closed { 10h } else { 9h + 59m })
     expect remove_holiday(admin, 1) == ""
     expect schedule(admin, a).size == if is_closed { 0 } else { 1 }
@@ -201,7 +202,7 @@ test "if two admins add a holiday as a manager books its day, just one of them g
 
     expect statuses.sorted() == [200, 400, 400]
     expect listed_holidays(admins[0]).is_empty() == (statuses[2] == 200)
-    expect refusal(mia, request("B", "Rust", 6, 2, 2))
+    expect add_booking(mia, request("B", "Rust", 6, 2, 2))
       == short_by(if statuses[2] == 200 { "4 hours" } else { "6 hours" })
   })
 }

@@ -9,11 +9,11 @@ import ./bookings
 import ./catalog
 import ./days
 import ./days { DayEntry }
-import ./helpers/actions { add_holiday, change_refusal, refusal, removal, remove_holiday }
-import ./helpers/answers { sheet_on, short_by }
+import ./helpers/actions { add_booking, add_holiday, change_booking, remove_holiday }
+import ./helpers/answers { sheet_on, short_by, would_leave }
 import ./helpers/cast { invited, signed_in }
 import ./helpers/samples { march, request }
-import ./holidays
+import ./holidays { Holiday }
 import ./main { play }
 import ./model { Ask, Booking, Editor, Office, Subject, Work, in_order }
 import ./people
@@ -315,8 +315,8 @@ fn Scene.try_to_book(edit self, at: Int, ask: Ask) -> Int? {
 }
 
 fn Scene.send_booking(self, at: Int, ask: Ask) -> Text {
-  was = @office.books.get(at) else return refusal(@admin, request_for(at, ask))
-  change_refusal(@admin, book_id(at), request_for(at, was.ask), request_for(at, ask))
+  was = @office.books.get(at) else return add_booking(@admin, request_for(at, ask))
+  change_booking(@admin, book_id(at), request_for(at, was.ask), request_for(at, ask))
 }
 
 fn Scene.check_quote(self, next: Office, at: Int, shortage: Int) {
@@ -452,7 +452,7 @@ fn Scene.change_hours(edit self, next: Office, send: fn(Text?) fails calls.CallE
   if losses.is_empty() {
     send(none)
   } else {
-    warning: Text = "This would leave {losses.join(" and ")}, even after moving other work."
+    warning = would_leave(losses.join(" and "))
     expect send(none) fails e and e.message == warning
     send(warning)
   }
@@ -488,7 +488,7 @@ fn Scene.remove_holiday(edit self, back: Few) {
   admin = copy @admin
   @change_hours(
     Office { ..@office, holidays: @office.holidays.filter(it => it != day) },
-    _ => admin.send(removal(day)),
+    _ => admin.send(Server.holidays.remove(Seen.of(Holiday { date: march(day), name: "Snow" }))),
   )
 }
 

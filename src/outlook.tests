@@ -1,7 +1,7 @@
 import test_tabs { css }
 import server/scenarios
 import server/scenarios { wait }
-import ./helpers/actions { refusal, take_day_off }
+import ./helpers/actions { add_booking, take_day_off }
 import ./helpers/cast { editor, manager }
 import ./helpers/samples { request }
 import ./main { play }
@@ -10,7 +10,7 @@ test "the outlook leaves out days that have ended, days off and planned work"
     with scenarios, test_tabs {
   play(() => {
     (_, ben, mia) = (editor("ada", ["Rust", "Go"], 6), editor("ben", ["go"], 4), manager("mia"))
-    expect refusal(mia, request("Ownership", "Rust", 11, 5, 8)) == ""
+    expect add_booking(mia, request("Ownership", "Rust", 11, 5, 8)) == ""
     take_day_off(ben, 16)
     wait(24h)
     tab = mia.open_tab("/team")

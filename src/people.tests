@@ -1,6 +1,6 @@
 import test_tabs { css }
 import server/scenarios { TestClient, anonymous, becomes_true, checkpoint }
-import ./helpers/actions { refusal }
+import ./helpers/actions { add_booking }
 import ./helpers/cast { editor, id_of, invited, joined, mailed_code, manager, signed_in }
 import ./helpers/samples { request }
 import ./main { play }
@@ -64,7 +64,7 @@ test "an admin has to confirm disabling an editor whose work can't be moved"
     with scenarios, test_tabs {
   play(() => {
     _ = editor("ada", ["Rust"], 6)
-    expect refusal(manager("mia"), request("Ownership", "Rust", 4, 1, 2)) == ""
+    expect add_booking(manager("mia"), request("Ownership", "Rust", 4, 1, 2)) == ""
     office = signed_in("admin").open_tab("/people")
     office.click("Change ada@example.com")
     office.click("Disable")

@@ -2,7 +2,7 @@ import ./helpers/samples { add_editor, add_record, march, request }
 import ./promises
 
 // Saves the book if it fits, and returns its shortage.
-fn try_to_book(edit db: State, day: Int, wanted: Request) -> Int {
+fn book_if_it_fits(edit db: State, day: Int, wanted: Request) -> Int {
   (id, new_book) = (Text(wanted.title), Book { request: wanted, manager_id: "max" })
   found = plan_with(db, march(day), id, new_book)
   if found.shortage_of(id) == 0 {
@@ -16,14 +16,14 @@ fn try_to_book(edit db: State, day: Int, wanted: Request) -> Int {
 test "hours on a day that has ended count as worked, and can't be booked" {
   var db = State {}
   add_editor(edit db, "ada", ["Rust"], 5)
-  expect try_to_book(edit db, 1, request("a", "Rust", 7, 2, 4)) == 0
-  expect try_to_book(edit db, 3, request("b", "Rust", 9, 1, 4)) == 1
+  expect book_if_it_fits(edit db, 1, request("a", "Rust", 7, 2, 4)) == 0
+  expect book_if_it_fits(edit db, 3, request("b", "Rust", 9, 1, 4)) == 1
 }
 
 test "a recorded day's hours take the place of its plan, for that editor alone" {
   var db = State {}
   for id in ["ada", "ben"] { add_editor(edit db, id, ["Rust"], 5) }
-  expect try_to_book(edit db, 1, request("a", "Rust", 20, 1, 2)) == 0
+  expect book_if_it_fits(edit db, 1, request("a", "Rust", 20, 1, 2)) == 0
   add_record(edit db, "ada", 1, [("a", 2)])
   add_record(edit db, "ben", 2, [])
   expect db.worked_shifts("a", march(2)).sum(shift => shift.hours) == 7
@@ -35,7 +35,7 @@ test "a recorded day's hours take the place of its plan, for that editor alone" 
 test "a book stays with an editor who was planned for it, or recorded work on it" {
   var db = State {}
   add_editor(edit db, "ada", ["Rust"], 6)
-  expect try_to_book(edit db, 1, request("a", "Rust", 6, 1, 5)) == 0
+  expect book_if_it_fits(edit db, 1, request("a", "Rust", 6, 1, 5)) == 0
   add_editor(edit db, "ben", ["Rust"], 7)
   add_editor(edit db, "cy", ["Rust"], 8)
   add_record(edit db, "ada", 1, [])
@@ -48,7 +48,7 @@ test "the latest booking loses its hours first, and the earliest gets them back 
   var db = State {}
   add_editor(edit db, "ada", ["Rust"], 6)
   for title in ["a", "b"] {
-    expect try_to_book(edit db, 1, request(title, "Rust", 3, 2, 2)) == 0
+    expect book_if_it_fits(edit db, 1, request(title, "Rust", 3, 2, 2)) == 0
   }
 
   for step in [(4, 0, 2), (0, 3, 3), (2, 1, 3)] {
@@ -62,16 +62,16 @@ test "the latest booking loses its hours first, and the earliest gets them back 
 test "more hours go to the editor who has worked on the book, though another has more time" {
   var db = State {}
   add_editor(edit db, "ada", ["Rust"], 6)
-  expect try_to_book(edit db, 1, request("a", "Rust", 6, 1, 5)) == 0
+  expect book_if_it_fits(edit db, 1, request("a", "Rust", 6, 1, 5)) == 0
   add_editor(edit db, "ben", ["Rust"], 7)
-  expect try_to_book(edit db, 2, request("a", "Rust", 10, 1, 5)) == 0
+  expect book_if_it_fits(edit db, 2, request("a", "Rust", 10, 1, 5)) == 0
   expect db.shifts_of("a").map(shift => shift.editor_id) == ["ada", "ada"]
 }
 
 test "an editor who takes a day off keeps its book, if they have time on another" {
   var db = State {}
   add_editor(edit db, "ada", ["Rust"], 6)
-  expect try_to_book(edit db, 1, request("a", "Rust", 6, 2, 5)) == 0
+  expect book_if_it_fits(edit db, 1, request("a", "Rust", 6, 2, 5)) == 0
   add_editor(edit db, "ben", ["Rust"], 6)
   db.day_hours.put(("ada", march(2)), 0)
   expect plan(db, march(1)).shifts
@@ -86,7 +86,7 @@ test "a day off leaves other days' work alone, if its own fits in free hours" {
   for wanted in [
     request("a", "Rust", 3, 2, 3), request("b", "Rust", 3, 4, 6), request("c", "Rust", 3, 3, 5),
   ] {
-    expect try_to_book(edit db, 1, wanted) == 0
+    expect book_if_it_fits(edit db, 1, wanted) == 0
   }
 
   // Ada works on the 2nd in place of the 4th, which had b and c.
@@ -143,7 +143,7 @@ test "each booking in turn is short by just what no allocation could place" (wis
   for at, wish in wishes {
     (first, last) = (min(wish.one_end, wish.other_end), max(wish.one_end, wish.other_end))
     wanted = request("{at}", if wish.is_rust { "Rust" } else { "Go" }, wish.hours, first, last)
-    shortage = try_to_book(edit db, 1, wanted)
+    shortage = book_if_it_fits(edit db, 1, wanted)
     expect shortage == hall_shortage(accepted + [wish])
     if shortage == 0 { accepted.push(wish) }
   }

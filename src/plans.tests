@@ -3,7 +3,7 @@ import test_tabs { BrowserTab, css }
 import server/scenarios
 import server/scenarios { becomes_true, wait }
 import ./days { DayEntry }
-import ./helpers/actions { refusal }
+import ./helpers/actions { add_booking }
 import ./helpers/cast { editor, id_of, invited, manager, signed_in }
 import ./helpers/samples { march, request }
 import ./helpers/screens { column, own_day, team_day }
@@ -15,12 +15,12 @@ with scenarios, test_tabs
 test "an editor's plan has their own work, and follows a booking that moves it" {
   play(() => {
     (ada, _, mia) = (editor("ada", ["Rust"], 6), editor("ben", ["Go"], 4), manager("mia"))
-    expect refusal(mia, request("Relaxed", "Rust", 7, 1, 5)) == ""
-    expect refusal(mia, request("Goroutines", "Go", 7, 1, 5)) == ""
+    expect add_booking(mia, request("Relaxed", "Rust", 7, 1, 5)) == ""
+    expect add_booking(mia, request("Goroutines", "Go", 7, 1, 5)) == ""
     tab = ada.open_tab("/")
     expect own_day(tab, 1) == ["6 h Relaxed"] and own_day(tab, 2) == ["1 h Relaxed", "5 h free"]
 
-    expect refusal(mia, request("Urgent", "Rust", 4, 1, 1)) == ""
+    expect add_booking(mia, request("Urgent", "Rust", 4, 1, 1)) == ""
     expect becomes_true(15s, () => own_day(tab, 1) == ["4 h Urgent", "2 h Relaxed"])
     expect own_day(tab, 2) == ["5 h Relaxed", "1 h free"] and own_day(tab, 6) == ["Off"]
     expect tab.is_visible("11 hours on books, 19 still free")
@@ -45,7 +45,7 @@ test "a new editor is asked for their specialties and hours" {
 test "the team's week has everyone's days, and keeps the work of someone who has left" {
   play(() => {
     (_, _, mia) = (editor("ben", ["Go"], 4), editor("ada", ["Rust", "Go"], 6), manager("mia"))
-    expect refusal(mia, request("Goroutines", "Go", 11, 1, 3)) == ""
+    expect add_booking(mia, request("Goroutines", "Go", 11, 1, 3)) == ""
     wait(24h)
     admin = signed_in("admin")
     admin.send(Server.people.set_disabled(id_of(admin, "ada"), true))

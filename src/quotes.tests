@@ -3,8 +3,8 @@ import server/scenarios
 import server/scenarios { TestClient, becomes_true, wait }
 import ./bookings
 import ./catalog
-import ./helpers/actions { refusal, set_hours }
-import ./helpers/answers { short_by, warning }
+import ./helpers/actions { add_booking, booked, set_hours }
+import ./helpers/answers { short_by, would_leave }
 import ./helpers/cast { editor, manager }
 import ./helpers/samples { march, request }
 import ./helpers/screens { figures }
@@ -17,22 +17,22 @@ fn as_texts(list: [NamedHours]) -> List<Text> { list.map(item => "{item.name} {i
 test "a quote says who would work, what would move, and which deadline would fit" {
   play(() => {
     (_, _, mia) = (editor("ada", ["Rust", "Go"], 6), editor("ben", ["Go"], 4), manager("mia"))
-    expect refusal(mia, request("Goroutines", "Go", 10, 4, 5)) == ""
+    expect add_booking(mia, request("Goroutines", "Go", 10, 4, 5)) == ""
     found = mia.send(Server.quotes.quote(none, request("Ownership", "Rust", 17, 4, 5)))
     expect found.tally == Tally { worked: 0, planned: 10, freelance: 0, short: 7 }
     expect as_texts(found.editors) == ["ada 10"] and as_texts(found.moved) == ["Goroutines 8"]
 
     // The 6th and 7th are a weekend, and the 8th has only 6 hours.
     expect found.fitting_deadline == march(9)
-    expect refusal(mia, request("Ownership", "Rust", 17, 4, 8)) == short_by("1 hour")
-    expect refusal(mia, request("Ownership", "Rust", 17, 4, 9)) == ""
+    expect add_booking(mia, request("Ownership", "Rust", 17, 4, 8)) == short_by("1 hour")
+    expect add_booking(mia, request("Ownership", "Rust", 17, 4, 9)) == ""
   })
 }
 
 test "a quote for a change counts the hours that are already worked" {
   play(() => {
     (_, mia) = (editor("ada", ["Rust"], 6), manager("mia"))
-    id = mia.send(Server.bookings.add(request("A", "Rust", 5, 1, 2)))
+    id = booked(mia, request("A", "Rust", 5, 1, 2))
     wait(24h)
     found = mia.send(Server.quotes.quote(id, request("A", "Rust", 13, 1, 2)))
     expect found.tally == Tally { worked: 5, planned: 6, freelance: 0, short: 2 }
@@ -52,10 +52,10 @@ test "a quote takes no hours from another book while one is short, even to sugge
   play(() => {
     (ada, mia) = (editor("ada", ["Rust"], 6), manager("mia"))
     for wanted in [request("A", "Rust", 12, 1, 2), request("B", "Rust", 18, 3, 5)] {
-      expect refusal(mia, wanted) == ""
+      expect add_booking(mia, wanted) == ""
     }
 
-    expect set_hours(ada, 2, 0, warning("“A” 6 hours short")) == ""
+    expect set_hours(ada, 2, 0, would_leave("“A” 6 hours short")) == ""
     found = mia.send(Server.quotes.quote(none, request("C", "Rust", 8, 1, 5)))
     expect found.tally.short == 8 and found.fitting_deadline == march(9)
   })
@@ -64,7 +64,7 @@ test "a quote takes no hours from another book while one is short, even to sugge
 test "only someone who could make a booking gets a quote for it" {
   play(() => {
     (ada, wanted) = (editor("ada", ["Rust"], 6), request("A", "Rust", 1, 1, 2))
-    id = manager("mia").send(Server.bookings.add(wanted))
+    id = booked(manager("mia"), wanted)
     expect ada.send(Server.quotes.quote(none, wanted)) fails e and e.kind is :forbidden
     expect manager("max").send(Server.quotes.quote(id, wanted)) fails e and e.kind is :forbidden
   })
@@ -87,7 +87,7 @@ fn filled_form(client: TestClient, title: Str, hours: Int) -> BrowserTab {
 test "a manager sees a shortage as they type, and books with a freelancer" with test_tabs {
   play(() => {
     (_, _, mia) = (editor("ada", ["Rust", "Go"], 6), editor("ben", ["Go"], 4), manager("mia"))
-    expect refusal(mia, request("Goroutines", "Go", 10, 2, 3)) == ""
+    expect add_booking(mia, request("Goroutines", "Go", 10, 2, 3)) == ""
     tab = filled_form(mia, "Ownership", 15)
     tab.type("Of which freelance", "1")
     expect tab.is_visible("4 hours short") and figures(tab) == ["0 h", "10 h", "1 h", "4 h"]
@@ -106,7 +106,7 @@ test "a specialty that's spaced another way is offered, and its book fits" with 
   play(() => {
     (_, mia) = (editor("ada", ["Dev Ops"], 6), manager("mia"))
     pasted = each("Dev\u{a0}Ops", "DevOps", "dev  ops")
-    expect refusal(mia, request("Pipelines", pasted, 5, 2, 3)) == ""
+    expect add_booking(mia, request("Pipelines", pasted, 5, 2, 3)) == ""
 
     tab = mia.open_tab("/books/new")
     tab.type("Specialty", pasted)
@@ -128,7 +128,7 @@ test "Enter books the specialty that was typed, and not one that's offered" with
 test "a manager asks for more hours, and takes the suggested deadline" with test_tabs {
   play(() => {
     (_, mia) = (editor("ada", ["Rust"], 6), manager("mia"))
-    tab = mia.open_tab("/books/{mia.send(Server.bookings.add(request("A", "Rust", 10, 2, 3)))}")
+    tab = mia.open_tab("/books/{booked(mia, request("A", "Rust", 10, 2, 3))}")
     tab.click("Change booking")
     tab.type("Deadline", "2027-03-01")
     expect tab.is_visible("The deadline can't be before the delivery.")

@@ -5,8 +5,8 @@ import server/scenarios
 import server/scenarios { TestClient, becomes_true }
 import ./book
 import ./bookings
-import ./helpers/actions { record, wait_until }
-import ./helpers/answers { sheet_on, standing }
+import ./helpers/actions { booked, record, wait_until }
+import ./helpers/answers { sheet_on, standing, would_leave }
 import ./helpers/cast { editor, manager, signed_in }
 import ./helpers/samples { request }
 import ./main { play }
@@ -27,7 +27,7 @@ fn save(tab: BrowserTab) { tab.click(css("dialog button", text: "Save")) }
 test "My plan lists the planned days that have no record, and one press records one as planned" {
   play(() => {
     (ada, mia) = (editor("ada", ["Rust"], 6), manager("mia"))
-    a = mia.send(Server.bookings.add(request("A", "Rust", 16, 1, 5)))
+    a = booked(mia, request("A", "Rust", 16, 1, 5))
     ben = editor("ben", ["Rust"], 6)
     wait_until(4, 9h)
     bens = ben.open_tab("/plan")
@@ -56,7 +56,7 @@ fn is_in_window(tab: BrowserTab, target: Str) -> Bool {
 test "a link near Today says how many days are waiting, and leads to their list" {
   play(() => {
     (ada, mia) = (editor("ada", ["Rust"], 6), manager("mia"))
-    _ = mia.send(Server.bookings.add(request("A", "Rust", 18, 1, 5)))
+    _ = booked(mia, request("A", "Rust", 18, 1, 5))
     wait_until(4, 9h)
     address = each("/plan", "/plan?week=2027-03-08")
     tab = ada.open_tab(address)
@@ -78,7 +78,7 @@ test "a link near Today says how many days are waiting, and leads to their list"
 test "the link to a long list of waiting days doesn't hide its heading under the top bar" {
   play(() => {
     ada = editor("ada", ["Rust"], 6)
-    _ = manager("mia").send(Server.bookings.add(request("A", "Rust", 60, 1, 12)))
+    _ = booked(manager("mia"), request("A", "Rust", 60, 1, 12))
     wait_until(15, 9h)
     tab = ada.open_tab("/plan")
     tab.resize(390, 800)
@@ -90,7 +90,7 @@ test "the link to a long list of waiting days doesn't hide its heading under the
 test "As planned doesn't replace a record that its screen hasn't heard of" {
   play(() => {
     (ada, mia) = (editor("ada", ["Rust"], 6), manager("mia"))
-    a = mia.send(Server.bookings.add(request("A", "Rust", 6, 1, 5)))
+    a = booked(mia, request("A", "Rust", 6, 1, 5))
     wait_until(2, 9h)
     tab = ada.open_tab("/plan")
     tab.set_network(:late_request(5s))
@@ -106,7 +106,7 @@ test "As planned doesn't replace a record that its screen hasn't heard of" {
 test "the form begins with what counts as worked, and a day can be corrected" {
   play(() => {
     (ada, mia) = (editor("ada", ["Rust"], 6), manager("mia"))
-    a = mia.send(Server.bookings.add(request("A", "Rust", 18, 1, 5)))
+    a = booked(mia, request("A", "Rust", 18, 1, 5))
     wait_until(4, 9h)
     tab = ada.open_tab("/plan")
     tab.click("As planned on Mon, Mar 1")
@@ -143,7 +143,7 @@ test "an editor adds another book, and is offered only those that they could hav
       request("A", "Rust", 6, 1, 2), request("B", "Rust", 6, 1, 2), request("C", "Rust", 2, 2, 3),
       request("D", "Go", 2, 1, 3), dropped,
     ] {
-      _ = mia.send(Server.bookings.add(wanted))
+      _ = booked(mia, wanted)
     }
 
     mia.send(Server.bookings.cancel("0000005", Seen.of(dropped)))
@@ -166,17 +166,14 @@ test "an editor adds another book, and is offered only those that they could hav
 test "a record that leaves a book short is only saved once the editor confirms" {
   play(() => {
     (ada, mia) = (editor("ada", ["Rust"], 6), manager("mia"))
-    a = mia.send(Server.bookings.add(request("A", "Rust", 12, 1, 3)))
-    _ = mia.send(Server.bookings.add(request("B", "Rust", 4, 3, 3)))
+    a = booked(mia, request("A", "Rust", 12, 1, 3))
+    _ = booked(mia, request("B", "Rust", 4, 3, 3))
     wait_until(2, 9h)
     tab = ada.open_tab("/plan")
     tab.click("Other hours on Mon, Mar 1")
     tab.type("A", "1")
     save(tab)
-    expect tab.has_text(
-      css("dialog .alert"),
-      "This would leave “A” 3 hours short, even after moving other work.",
-    )
+    expect tab.has_text(css("dialog .alert"), would_leave("“A” 3 hours short"))
     expect sheet_on(ada, 1).times_recorded == 0
     tab.click("Save anyway")
     expect standing(mia, a) == "Short: 1 worked, 8 planned, 3 short"
@@ -186,7 +183,7 @@ test "a record that leaves a book short is only saved once the editor confirms" 
 test "a day with no plan can be recorded from the form" {
   play(() => {
     (ada, mia) = (editor("ada", ["Rust"], 6), manager("mia"))
-    a = mia.send(Server.bookings.add(request("Ownership", "Rust", 8, 0, 5)))
+    a = booked(mia, request("Ownership", "Rust", 8, 0, 5))
     tab = ada.open_tab("/plan")
     open_day(tab, "Sun, Feb 28")
     tab.type("Add another book", "own")
@@ -200,7 +197,7 @@ test "a day with no plan can be recorded from the form" {
 test "a form that was opened before a newer record asks before it replaces that" {
   play(() => {
     (ada, mia, newer) = (editor("ada", ["Rust"], 6), manager("mia"), each(profile.DayHours(2), 6))
-    a = mia.send(Server.bookings.add(request("A", "Rust", 6, 1, 5)))
+    a = booked(mia, request("A", "Rust", 6, 1, 5))
     wait_until(2, 9h)
     tab = ada.open_tab("/plan")
     tab.click("Other hours on Mon, Mar 1")
@@ -222,9 +219,7 @@ const choose_or_clear = "Choose a book from the list, or clear this field."
 
 // Books each title for 6 hours, and opens Monday's form on Tuesday. Monday's plan is the first.
 fn mondays_form(ada: TestClient, mia: TestClient, titles: [book.Title]) -> BrowserTab {
-  for title in titles {
-    _ = mia.send(Server.bookings.add(request(title, "Rust", 6, 1, 5)))
-  }
+  for title in titles { _ = booked(mia, request(title, "Rust", 6, 1, 5)) }
 
   wait_until(2, 9h)
   tab = ada.open_tab("/plan")

@@ -3,12 +3,13 @@ import calls { Seen }
 import tasks
 import server/scenarios
 import server/scenarios { TestClient, kill, start }
-import ./availability
 import ./book { Request }
 import ./bookings
 import ./days
-import ./helpers/actions { change_refusal, record, record_from, set_hours, wait_until }
-import ./helpers/answers { schedule, sheet_on, standing, warning }
+import ./helpers/actions {
+  booked, change_booking, record, record_from, set_hours, set_profile, wait_until,
+}
+import ./helpers/answers { schedule, sheet_on, standing, would_leave }
 import ./helpers/cast { editor, id_of, manager, signed_in }
 import ./helpers/samples { march, request, weekdays }
 import ./main { play }
@@ -16,8 +17,6 @@ import ./people
 import ./quotes
 
 with scenarios
-
-fn book(client: TestClient, wanted: Request) -> Text { client.send(Server.bookings.add(wanted)) }
 
 fn no_more(title: Str, reason: Str) -> Text {
   "“{title}” can't be given more hours, since {reason}."
@@ -30,7 +29,7 @@ fn room_for(hours: Str) -> Text {
 test "hours that weren't worked are planned on the first open day" {
   play(() => {
     (ada, mia, is_closed) = (editor("ada", ["Rust"], 6), manager("mia"), each(false, true))
-    a = book(mia, request("A", "Rust", 18, 1, 5))
+    a = booked(mia, request("A", "Rust", 18, 1, 5))
     wait_until(4, if is_closed { 10h } else { 9h })
     expect standing(mia, a) == "Done: 18 worked, 0 planned, 0 short"
     expect record(ada, 1, [(a, 6)]) == "" and record(ada, 2, [(a, 2)]) == ""
@@ -43,15 +42,15 @@ test "hours that weren't worked are planned on the first open day" {
 test "once a book's days are recorded as 0, its delivery can move past them" {
   play(() => {
     (ada, mia, was) = (editor("ada", ["Rust"], 6), manager("mia"), request("A", "Rust", 12, 1, 5))
-    (a, later) = (book(mia, was), Request { ..was, delivery: march(4) })
+    (a, later) = (booked(mia, was), Request { ..was, delivery: march(4) })
     wait_until(3, 9h)
     for day in 1..=2 {
-      expect change_refusal(mia, a, was, later)
+      expect change_booking(mia, a, was, later)
         == "Work on this book began before that delivery day."
       expect record(ada, day, [(a, 0)]) == ""
     }
 
-    expect change_refusal(mia, a, was, later) == ""
+    expect change_booking(mia, a, was, later) == ""
     expect standing(mia, a) == "Awaiting delivery: 0 worked, 12 planned, 0 short"
     expect schedule(mia, a) == ["ada 0 h on 1", "ada 0 h on 2", "ada 6 h on 4", "ada 6 h on 5"]
     expect record(ada, 1, [(a, 1)]) == no_more("A", "that day is before its delivery")
@@ -61,15 +60,15 @@ test "once a book's days are recorded as 0, its delivery can move past them" {
 test "once all of a book's days are recorded as 0, its specialty can change" {
   play(() => {
     (ada, mia, was) = (editor("ada", ["Rust"], 6), manager("mia"), request("A", "Rust", 12, 1, 5))
-    (a, in_go) = (book(mia, was), Request { ..was, specialty: "Go" })
+    (a, in_go) = (booked(mia, was), Request { ..was, specialty: "Go" })
     _ = editor("ben", ["Go"], 6)
     wait_until(3, 9h)
     for day in 1..=2 {
-      expect change_refusal(mia, a, was, in_go) == "The specialty can't change once work has begun."
+      expect change_booking(mia, a, was, in_go) == "The specialty can't change once work has begun."
       expect record(ada, day, []) == ""
     }
 
-    expect change_refusal(mia, a, was, in_go) == ""
+    expect change_booking(mia, a, was, in_go) == ""
     expect record(ada, 1, [(a, 1)]) == no_more("A", "you don't have its specialty")
   })
 }
@@ -77,13 +76,13 @@ test "once all of a book's days are recorded as 0, its specialty can change" {
 test "hours that weren't worked move other work, but take none from another book" {
   play(() => {
     (ada, mia, b_deadline) = (editor("ada", ["Rust"], 6), manager("mia"), each(3, 4))
-    a = book(mia, request("A", "Rust", 12, 1, 3))
-    b = book(mia, request("B", "Rust", 4, 3, b_deadline))
+    a = booked(mia, request("A", "Rust", 12, 1, 3))
+    b = booked(mia, request("B", "Rust", 4, 3, b_deadline))
     wait_until(2, 9h)
     if b_deadline == 3 {
-      told = "This would leave “A” 3 hours short, even after moving other work."
+      told = would_leave("“A” 3 hours short")
       expect record(ada, 1, [(a, 1)]) == told and sheet_on(ada, 1).times_recorded == 0
-      expect record(ada, 1, [(a, 1)], warning("“A” 2 hours short")) == told
+      expect record(ada, 1, [(a, 1)], would_leave("“A” 2 hours short")) == told
       expect standing(mia, a) == "In progress: 6 worked, 6 planned, 0 short"
       expect record(ada, 1, [(a, 1)], told) == ""
       expect schedule(mia, a) == ["ada 1 h on 1", "ada 6 h on 2", "ada 2 h on 3"]
@@ -100,13 +99,13 @@ test "hours that weren't worked move other work, but take none from another book
 test "extra hours come off a book's last days, and leave the entered hours alone" {
   play(() => {
     (ada, mia, was) = (editor("ada", ["Rust"], 6), manager("mia"), request("A", "Rust", 16, 1, 3))
-    (a, quote) = (book(mia, was), Server.quotes.quote(none, request("B", "Rust", 6, 3, 3)))
+    (a, quote) = (booked(mia, was), Server.quotes.quote(none, request("B", "Rust", 6, 3, 3)))
     wait_until(2, 9h)
     expect mia.send(quote).tally.short == 4
     expect record(ada, 1, [(a, 9)]) == ""
     expect schedule(mia, a) == ["ada 9 h on 1", "ada 6 h on 2", "ada 1 h on 3"]
     expect mia.send(quote).tally.short == 1
-    expect change_refusal(mia, a, was, Request { ..was, hours: 8 })
+    expect change_booking(mia, a, was, Request { ..was, hours: 8 })
       == "Our editors have already worked 9 hours on this book."
 
     monday = ada.send(Server.days.my_month(none)).days[0]
@@ -117,10 +116,11 @@ test "extra hours come off a book's last days, and leave the entered hours alone
 test "extra hours reduce a book's shortage first, and what they free goes to a short book" {
   play(() => {
     (ada, mia) = (editor("ada", ["Rust"], 6), manager("mia"))
-    (a, b) = (book(mia, request("A", "Rust", 12, 1, 2)), book(mia, request("B", "Rust", 6, 1, 3)))
+    (a, b) =
+      (booked(mia, request("A", "Rust", 12, 1, 2)), booked(mia, request("B", "Rust", 6, 1, 3)))
     wait_until(2, 9h)
-    expect set_hours(ada, 3, 0, warning("“B” 6 hours short")) == ""
-    expect record(ada, 1, [(a, 4)], warning("“A” 2 hours short")) == ""
+    expect set_hours(ada, 3, 0, would_leave("“B” 6 hours short")) == ""
+    expect record(ada, 1, [(a, 4)], would_leave("“A” 2 hours short")) == ""
     expect record(ada, 1, [(a, 5)]) == ""
       and standing(mia, a) == "Short: 5 worked, 6 planned, 1 short"
     expect record(ada, 1, [(a, 8)]) == ""
@@ -132,14 +132,15 @@ test "extra hours reduce a book's shortage first, and what they free goes to a s
 test "the hours that a swap frees go to the earliest short booking, ahead of the lowered book" {
   play(() => {
     (ada, mia) = (editor("ada", ["Rust"], 6), manager("mia"))
-    early = book(mia, request("Early", "Rust", 6, 3, 3))
-    (a, b) = (book(mia, request("A", "Rust", 6, 1, 2)), book(mia, request("B", "Rust", 6, 1, 2)))
+    early = booked(mia, request("Early", "Rust", 6, 3, 3))
+    (a, b) =
+      (booked(mia, request("A", "Rust", 6, 1, 2)), booked(mia, request("B", "Rust", 6, 1, 2)))
     wait_until(2, 9h)
-    expect set_hours(ada, 3, 0, warning("“Early” 6 hours short")) == ""
+    expect set_hours(ada, 3, 0, would_leave("“Early” 6 hours short")) == ""
     was = request("Early", "Rust", 6, 3, 3)
-    expect change_refusal(mia, early, was, Request { ..was, delivery: march(2) }) == ""
+    expect change_booking(mia, early, was, Request { ..was, delivery: march(2) }) == ""
 
-    told = warning("“A” 6 hours short")
+    told = would_leave("“A” 6 hours short")
     expect record(ada, 1, [(b, 6)]) == told and record(ada, 1, [(b, 6)], told) == ""
     expect schedule(mia, early) == ["ada 6 h on 2"]
   })
@@ -148,7 +149,7 @@ test "the hours that a swap frees go to the earliest short booking, ahead of the
 test "a book has no room for the hours on a closed today" {
   play(() => {
     (ada, mia, is_closed) = (editor("ada", ["Rust"], 6), manager("mia"), each(false, true))
-    a = book(mia, request("A", "Rust", 12, 1, 2))
+    a = booked(mia, request("A", "Rust", 12, 1, 2))
     wait_until(2, if is_closed { 11h } else { 9h })
     expect record(ada, 1, [(a, 8)]) == if is_closed { room_for("6 hours") } else { "" }
     expect schedule(mia, a)
@@ -159,7 +160,7 @@ test "a book has no room for the hours on a closed today" {
 test "a book has no room for a freelancer's hours, or another editor's on the same day" {
   play(() => {
     (ada, mia) = (editor("ada", ["Rust"], 6), manager("mia"))
-    a = book(mia, Request { ..request("A", "Rust", 9, 1, 2), freelance_hours: 2 })
+    a = booked(mia, Request { ..request("A", "Rust", 9, 1, 2), freelance_hours: 2 })
     ben = editor("ben", ["Rust"], 0)
     wait_until(2, 9h)
     expect record(ben, 1, [(a, 2)]) == room_for("1 hour") and record(ben, 1, [(a, 1)]) == ""
@@ -170,8 +171,9 @@ test "a book has no room for a freelancer's hours, or another editor's on the sa
 test "a record that swaps books is saved whole or not at all" {
   play(() => {
     (ada, mia) = (editor("ada", ["Rust"], 6), manager("mia"))
-    (a, b) = (book(mia, request("A", "Rust", 6, 1, 2)), book(mia, request("B", "Rust", 6, 1, 2)))
-    c = book(mia, request("C", "Rust", 2, 2, 3))
+    (a, b) =
+      (booked(mia, request("A", "Rust", 6, 1, 2)), booked(mia, request("B", "Rust", 6, 1, 2)))
+    c = booked(mia, request("C", "Rust", 2, 2, 3))
     wait_until(2, 9h)
     expect record(ada, 1, [(a, 0), (b, 5), (c, 1)])
       == no_more("C", "that day is before its delivery")
@@ -193,12 +195,12 @@ test "a record that swaps books is saved whole or not at all" {
 test "a book whose deadline has passed ends short, until the deadline is moved" {
   play(() => {
     (ada, mia, was) = (editor("ada", ["Rust"], 6), manager("mia"), request("A", "Rust", 6, 1, 1))
-    (a, told) = (book(mia, was), warning("“A” 4 hours short"))
+    (a, told) = (booked(mia, was), would_leave("“A” 4 hours short"))
     wait_until(3, 9h)
     expect record(ada, 1, [(a, 2)]) == told and record(ada, 1, [(a, 2)], told) == ""
     expect standing(mia, a) == "Ended short: 2 worked, 0 planned, 4 short"
     expect record(ada, 2, [(a, 1)]) == no_more("A", "that day is after its deadline")
-    expect change_refusal(mia, a, was, Request { ..was, deadline: march(4) }) == ""
+    expect change_booking(mia, a, was, Request { ..was, deadline: march(4) }) == ""
     expect schedule(mia, a) == ["ada 2 h on 1", "ada 4 h on 3"]
   })
 }
@@ -206,7 +208,7 @@ test "a book whose deadline has passed ends short, until the deadline is moved" 
 test "only its editor records a day, for 14 days, and a canceled book can only be lowered" {
   play(() => {
     (ada, mia, was) = (editor("ada", ["Rust"], 6), manager("mia"), request("A", "Rust", 40, 1, 12))
-    a = book(mia, was)
+    a = booked(mia, was)
     wait_until(2, 9h)
     mia.send(Server.bookings.cancel(a, Seen.of(was)))
     for day in 2..=3 {
@@ -238,7 +240,7 @@ test "a day with no plan can be recorded, with up to 24 hours and each book once
   play(() => {
     (ada, mia) = (editor("ada", ["Rust"], 6), manager("mia"))
     (a, b) =
-      (book(mia, request("A", "Rust", 30, 0, 19)), book(mia, request("B", "Rust", 30, 0, 19)))
+      (booked(mia, request("A", "Rust", 30, 0, 19)), booked(mia, request("B", "Rust", 30, 0, 19)))
     expect ada.send(Server.records.my_days()).map(it => it.date) == march(-13).through(march(0))
     expect record(ada, 0, [(a, 20), (b, 5)]) == "A day has at most 24 hours."
     expect record(ada, 0, [(a, 1), (a, 2)]) == "Give each book's hours only once."
@@ -251,12 +253,10 @@ test "a day with no plan can be recorded, with up to 24 hours and each book once
 test "an editor who has dropped a specialty can lower its hours, and the record outlasts them" {
   play(() => {
     (ada, admin) = (editor("ada", ["Rust"], 6), signed_in("admin"))
-    a = book(admin, request("A", "Rust", 6, 1, 5))
+    a = booked(admin, request("A", "Rust", 6, 1, 5))
     _ = editor("ben", ["Rust"], 6)
     wait_until(2, 9h)
-    _ = ada.send(
-      Server.availability.save_profile(Edit.of(weekdays(["Rust"], 6), weekdays(["Go"], 6)))
-    )
+    expect set_profile(ada, weekdays(["Go"], 6)) == ""
     expect record(ada, 1, [(a, 6)]) == "" and record(ada, 1, [(a, 4)]) == ""
     admin.send(Server.people.set_disabled(id_of(admin, "ada"), true))
     expect schedule(admin, a) == ["ada 4 h on 1", "ben 2 h on 2"]
@@ -266,7 +266,7 @@ test "an editor who has dropped a specialty can lower its hours, and the record 
 test "a stale form replaces no newer record, even one with the same hours" {
   play(() => {
     (ada, mia) = (editor("ada", ["Rust"], 6), manager("mia"))
-    a = book(mia, request("A", "Rust", 12, 1, 5))
+    a = booked(mia, request("A", "Rust", 12, 1, 5))
     wait_until(2, 9h)
     (stale, newer) = (sheet_on(ada, 1), each(DayHours(2), 6))
     expect record(ada, 1, [(a, newer)]) == ""
@@ -278,14 +278,14 @@ test "a stale form replaces no newer record, even one with the same hours" {
 test "when editors and a manager race for a book's last hours, only one of them gets those" {
   play(() => {
     (ada, mia, was) = (editor("ada", ["Rust"], 6), manager("mia"), request("A", "Rust", 10, 1, 5))
-    (a, ben) = (book(mia, was), editor("ben", ["Rust"], 0))
+    (a, ben) = (booked(mia, was), editor("ben", ["Rust"], 0))
     wait_until(2, 9h)
     (adas, bens) = (sheet_on(ada, 1), sheet_on(ben, 1))
     simulate(only: [], () => {
       replies = tasks.map_index(4, i => match i {
         0 | 1 => record_from(ada, 1, adas, [(a, 9 + i)])
         2 => record_from(ben, 1, bens, [(a, 4)])
-        else => change_refusal(mia, a, was, Request { ..was, hours: 6 })
+        else => change_booking(mia, a, was, Request { ..was, hours: 6 })
       })
 
       winner = replies.find("") else panic("the first to arrive is saved")
@@ -304,7 +304,8 @@ test "when editors and a manager race for a book's last hours, only one of them 
 test "a record is saved once and whole, even if the server crashes or its disk fails" {
   play(() => {
     (ada, mia) = (editor("ada", ["Rust"], 6), manager("mia"))
-    (a, b) = (book(mia, request("A", "Rust", 6, 1, 5)), book(mia, request("B", "Rust", 6, 1, 5)))
+    (a, b) =
+      (booked(mia, request("A", "Rust", 6, 1, 5)), booked(mia, request("B", "Rust", 6, 1, 5)))
     wait_until(2, 9h)
     (was, lines) =
       (sheet_on(ada, 1), [Line { book_id: a, hours: 1 }, Line { book_id: b, hours: 4 }])

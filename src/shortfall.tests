@@ -5,46 +5,36 @@ import server/scenarios { TestClient }
 import ./availability
 import ./book { Request }
 import ./bookings
-import ./helpers/actions { change_refusal, refusal }
-import ./helpers/answers { short_by }
+import ./helpers/actions { add_booking, booked, change_booking, set_profile }
+import ./helpers/answers { short_by, would_leave }
 import ./helpers/cast { editor, id_of, manager, signed_in }
 import ./helpers/samples { request, weekdays }
 import ./main { play }
 import ./people
-import ./profile { Profile }
 
 with scenarios
-
-// Saves an editor's profile, and returns the warning, or "" if there was none.
-fn warning_for(client: TestClient, wanted: Profile, accepted: Text? = none) -> Text {
-  change = Edit.of(client.send(Server.availability.my_profile()), wanted)
-  _ = client.send(Server.availability.save_profile(change, accepted)) catch e { return e.message }
-  ""
-}
-
-fn would_leave(losses: Str) -> Text { "This would leave {losses}, even after moving other work." }
 
 test "an editor's work moves to a colleague, with no warning" {
   play(() => {
     (ada, mia) = (editor("ada", ["Rust"], 6), manager("mia"))
-    expect refusal(mia, request("Ownership", "Rust", 8, 1, 2)) == ""
+    expect add_booking(mia, request("Ownership", "Rust", 8, 1, 2)) == ""
     _ = editor("ben", ["Rust"], 4)
-    expect warning_for(ada, each(weekdays(["Rust"], 0), weekdays(["Go"], 6))) == ""
-    expect refusal(mia, request("Lifetimes", "Rust", 1, 1, 2)) == short_by("1 hour")
+    expect set_profile(ada, each(weekdays(["Rust"], 0), weekdays(["Go"], 6))) == ""
+    expect add_booking(mia, request("Lifetimes", "Rust", 1, 1, 2)) == short_by("1 hour")
   })
 }
 
 test "an editor is asked again if the cost changes while they read the warning" {
   play(() => {
     (ada, mia) = (editor("ada", ["Rust"], 6), manager("mia"))
-    expect refusal(mia, request("A", "Rust", 9, 1, 2)) == ""
-    first = warning_for(ada, weekdays(["Rust"], 3))
+    expect add_booking(mia, request("A", "Rust", 9, 1, 2)) == ""
+    first = set_profile(ada, weekdays(["Rust"], 3))
     expect first == would_leave("“A” 3 hours short")
 
-    expect refusal(mia, request("B", "Rust", 1, 1, 2)) == ""
-    second = warning_for(ada, weekdays(["Rust"], 3), first)
+    expect add_booking(mia, request("B", "Rust", 1, 1, 2)) == ""
+    second = set_profile(ada, weekdays(["Rust"], 3), first)
     expect second == would_leave("“A” 3 hours short and “B” 1 hour short")
-    expect warning_for(ada, weekdays(["Rust"], 3), second) == ""
+    expect set_profile(ada, weekdays(["Rust"], 3), second) == ""
   })
 }
 
@@ -52,23 +42,23 @@ test "a book that's short blocks no other, can be eased, and gets the hours that
   play(() => {
     (ada, mia) = (editor("ada", ["Rust"], 6), manager("mia"))
     (first, second) = (request("A", "Rust", 2, 2, 2), request("B", "Rust", 4, 2, 2))
-    (first_id, id) = (mia.send(Server.bookings.add(first)), mia.send(Server.bookings.add(second)))
-    expect warning_for(ada, weekdays(["Rust"], 3), would_leave("“B” 3 hours short")) == ""
+    (first_id, id) = (booked(mia, first), booked(mia, second))
+    expect set_profile(ada, weekdays(["Rust"], 3), would_leave("“B” 3 hours short")) == ""
 
-    expect refusal(mia, request("C", "Rust", 4, 2, 3)) == short_by("1 hour")
-    expect refusal(mia, request("C", "Rust", 3, 2, 3)) == ""
-    expect change_refusal(mia, id, second, Request { ..second, hours: 5 }) == short_by("4 hours")
-    expect change_refusal(mia, id, second, Request { ..second, freelance_hours: 2 }) == ""
+    expect add_booking(mia, request("C", "Rust", 4, 2, 3)) == short_by("1 hour")
+    expect add_booking(mia, request("C", "Rust", 3, 2, 3)) == ""
+    expect change_booking(mia, id, second, Request { ..second, hours: 5 }) == short_by("4 hours")
+    expect change_booking(mia, id, second, Request { ..second, freelance_hours: 2 }) == ""
 
     mia.send(Server.bookings.cancel(first_id, Seen.of(first)))
-    expect refusal(mia, request("D", "Rust", 2, 2, 2)) == short_by("1 hour")
+    expect add_booking(mia, request("D", "Rust", 2, 2, 2)) == short_by("1 hour")
   })
 }
 
 test "an editor who is disabled or promoted isn't planned until they're back" {
   play(() => {
     (_, mia, admin) = (editor("ada", ["Rust"], 6), manager("mia"), signed_in("admin"))
-    expect refusal(mia, request("A", "Rust", 4, 2, 2)) == ""
+    expect add_booking(mia, request("A", "Rust", 4, 2, 2)) == ""
     (id, warning) = (id_of(admin, "ada"), would_leave("“A” 4 hours short"))
     expect admin.send(Server.people.set_disabled(id, true)) fails e and e.message == warning
     expect admin.send(Server.people.set_role(id, :manager)) fails e and e.message == warning
@@ -79,11 +69,11 @@ test "an editor who is disabled or promoted isn't planned until they're back" {
         Server.people.set_role(id, :manager, warning),
       )
     )
-    expect refusal(mia, request("B", "Rust", 3, 2, 2)) == short_by("3 hours")
+    expect add_booking(mia, request("B", "Rust", 3, 2, 2)) == short_by("3 hours")
 
     admin.send(Server.people.set_disabled(id, false))
     admin.send(Server.people.set_role(id, :editor))
-    expect refusal(mia, request("B", "Rust", 3, 2, 2)) == short_by("1 hour")
+    expect add_booking(mia, request("B", "Rust", 3, 2, 2)) == short_by("1 hour")
   })
 }
 
@@ -92,7 +82,7 @@ test "an editor who is disabled or promoted isn't planned until they're back" {
 test "an editor has to confirm a usual week that leaves a book short" with test_tabs {
   play(() => {
     ada = editor("ada", ["Rust"], 6)
-    expect refusal(manager("mia"), request("Ownership", "Rust", 10, 1, 2)) == ""
+    expect add_booking(manager("mia"), request("Ownership", "Rust", 10, 1, 2)) == ""
     tab = ada.open_tab("/hours")
     tab.type("Tue", "1")
     tab.click("Save")

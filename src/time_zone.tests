@@ -3,7 +3,7 @@ import server/scenarios
 import server/scenarios { kill, move_clock, start, wait }
 import ./bookings
 import ./catalog
-import ./helpers/actions { refusal, zone_change }
+import ./helpers/actions { add_booking, booked, zone_change }
 import ./helpers/answers { short_by }
 import ./helpers/cast { editor, manager, signed_in }
 import ./helpers/samples { request }
@@ -22,10 +22,10 @@ test "today's hours are gone once it's tomorrow in the zone that an admin chose"
     tab.click(css("[role=option]", text: "Asia/Tokyo"))
     tab.click("Set time zone")
     expect tab.has_text(css("section"), "Tuesday, March 2, 2027 in Asia/Tokyo")
-    expect refusal(admin, request("A", "Rust", 8, 1, 2)) == short_by("2 hours")
+    expect add_booking(admin, request("A", "Rust", 8, 1, 2)) == short_by("2 hours")
 
     _ = admin.send(Server.time_zone.choose(zone_change("Asia/Tokyo", "UTC")))
-    expect refusal(admin, request("A", "Rust", 8, 1, 2)) == short_by("2 hours")
+    expect add_booking(admin, request("A", "Rust", 8, 1, 2)) == short_by("2 hours")
   })
 }
 
@@ -36,13 +36,13 @@ test "neither a new zone nor a clock that's set back reopens a closed day" {
     if each(false, true) {
       _ = admin.send(Server.time_zone.choose(zone_change("UTC", "America/Denver")))
     } else {
-      expect refusal(admin, request("A", "Rust", 1, 2, 2)) == ""
+      expect add_booking(admin, request("A", "Rust", 1, 2, 2)) == ""
       move_clock(-1h)
     }
 
     kill()
     start([])
-    expect refusal(admin, request("B", "Rust", 2, 1, 1)) == short_by("2 hours")
+    expect add_booking(admin, request("B", "Rust", 2, 1, 1)) == short_by("2 hours")
   })
 }
 
@@ -59,9 +59,9 @@ test "a clock that's set back doesn't bring back a day that the plan has left be
   play(() => {
     (_, mia) = (editor("ada", ["Rust"], 6), manager("mia"))
     wanted = request("A", "Rust", 10, 1, 2)
-    id = mia.send(Server.bookings.add(wanted))
+    id = booked(mia, wanted)
     wait(15h + 10m)
-    expect refusal(mia, request("B", "Rust", 1, 2, 2)) == ""
+    expect add_booking(mia, request("B", "Rust", 1, 2, 2)) == ""
 
     move_clock(-1h)
     if each(false, true) {
@@ -71,6 +71,6 @@ test "a clock that's set back doesn't bring back a day that the plan has left be
 
     mia.send(Server.bookings.cancel(id, calls.Seen.of(wanted)))
     expect mia.send(Server.catalog.details(id)).book.tally.worked == 6
-    expect refusal(mia, request("C", "Rust", 1, 1, 1)) == "That day has already passed."
+    expect add_booking(mia, request("C", "Rust", 1, 1, 1)) == "That day has already passed."
   })
 }

@@ -3,13 +3,11 @@ import calls { Edit }
 import test_tabs { BrowserTab, css }
 import server/scenarios
 import server/scenarios { TestClient, becomes_true }
-import ./availability
-import ./bookings
 import ./days
-import ./helpers/actions { set_hours, wait_until }
+import ./helpers/actions { booked, set_hours, set_profile, wait_until }
 import ./helpers/answers { schedule, standing }
 import ./helpers/cast { editor, manager }
-import ./helpers/samples { request, weekdays }
+import ./helpers/samples { request }
 import ./main { play }
 import ./profile { Profile }
 
@@ -24,15 +22,14 @@ fn save_mondays(tab: BrowserTab, hours: Int) {
 }
 
 fn take_mondays_off(client: TestClient) {
-  usual = weekdays(["Rust"], 6)
-  shorter = Profile { ..usual, usual_week: [0, 6, 6, 6, 6, 0, 0] }
-  _ = client.send(Server.availability.save_profile(Edit.of(usual, shorter)))
+  shorter = Profile { specialties: ["Rust"], usual_week: [0, 6, 6, 6, 6, 0, 0] }
+  expect set_profile(client, shorter) == ""
 }
 
 test "a usual week that's saved in the evening leaves that day's work, and says so" with test_tabs {
   play(() => {
     (ada, mia) = (editor("ada", ["Rust"], 6), manager("mia"))
-    id = mia.send(Server.bookings.add(request("Alpha", "Rust", 6, 1, 5)))
+    id = booked(mia, request("Alpha", "Rust", 6, 1, 5))
     wait_until(1, 17h)
     tab = ada.open_tab("/hours")
     save_mondays(tab, 0)
@@ -50,7 +47,7 @@ test "a usual week that's saved in the evening leaves that day's work, and says 
 test "an editor is only told that today keeps its hours if this save set it" with test_tabs {
   play(() => {
     (ada, mia) = (editor("ada", ["Rust"], 6), manager("mia"))
-    id = mia.send(Server.bookings.add(request("Alpha", "Rust", 4, 1, 5)))
+    id = booked(mia, request("Alpha", "Rust", 4, 1, 5))
     (is_set, mondays, has_today, is_told) =
       each((false, 4, 4, false), (false, 3, 6, true), (true, 3, 6, false))
     if is_set { expect set_hours(ada, 1, 6) == "" }
@@ -70,7 +67,7 @@ test "an editor is only told that today keeps its hours if this save set it" wit
 test "an editor who confirms a shortage on later days is still told about today" with test_tabs {
   play(() => {
     (ada, mia) = (editor("ada", ["Rust"], 6), manager("mia"))
-    id = mia.send(Server.bookings.add(request("Alpha", "Rust", 34, 1, 8)))
+    id = booked(mia, request("Alpha", "Rust", 34, 1, 8))
     wait_until(1, 17h)
     tab = ada.open_tab("/hours")
     save_mondays(tab, 0)
@@ -87,7 +84,7 @@ test "an editor who confirms a shortage on later days is still told about today"
 test "a day that was kept can still be lowered by its own form" {
   play(() => {
     (ada, mia) = (editor("ada", ["Rust"], 6), manager("mia"))
-    id = mia.send(Server.bookings.add(request("Alpha", "Rust", 6, 1, 5)))
+    id = booked(mia, request("Alpha", "Rust", 6, 1, 5))
     wait_until(1, 17h)
     take_mondays_off(ada)
     wait_until(1, 17h + 30m)
@@ -98,7 +95,7 @@ test "a day that was kept can still be lowered by its own form" {
 test "a usual week that's saved before 10:00 moves that day's work" {
   play(() => {
     (ada, mia) = (editor("ada", ["Rust"], 6), manager("mia"))
-    id = mia.send(Server.bookings.add(request("Alpha", "Rust", 6, 1, 5)))
+    id = booked(mia, request("Alpha", "Rust", 6, 1, 5))
     if each(false, true) { wait_until(1, 9h + 59m) }
     take_mondays_off(ada)
     expect schedule(mia, id) == ["ada 6 h on 2"]

@@ -33,4 +33,6 @@ pub fn short_by(amount: Str) -> Text {
   "This won't fit. A freelancer would have to supply {amount}."
 }
 
-pub fn warning(losses: Str) -> Text { "This would leave {losses}, even after moving other work." }
+pub fn would_leave(losses: Str) -> Text {
+  "This would leave {losses}, even after moving other work."
+}
