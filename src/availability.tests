@@ -36,6 +36,21 @@ test "an editor enters their specialties and usual week" with test_tabs {
   })
 }
 
+test "an editor has up to 20 specialties" with test_tabs {
+  play(() => {
+    ada = editor("ada", ["Rust"], 6)
+    tab = ada.open_tab("/hours")
+    for number in 1..=19 { tab.type("Specialties", "S{number},") }
+    tab.click("Save")
+    expect ada.send(Server.availability.my_profile()).specialties.size == 20
+
+    tab.type("Specialties", "S20,")
+    tab.click("Save")
+    expect tab.has_text(css("form"), "Keep to 20 specialties.")
+    expect ada.send(Server.availability.my_profile()).specialties.size == 20
+  })
+}
+
 test "Enter adds the specialty that was typed, and an arrow chooses another" with test_tabs {
   play(() => {
     _ = editor("ada", ["Rust", "Django", "Go", "JavaScript"], 6)

@@ -126,6 +126,18 @@ test "a shorter day costs the latest booking first, and its editor keeps the boo
   })
 }
 
+test "a canceled book keeps its hours on a shorter day, ahead of a later booking" {
+  play(() => {
+    (ada, mia, was) = (editor("ada", ["Rust"], 6), manager("mia"), request("X", "Rust", 3, 1, 1))
+    (x, a) = (booked(mia, was), booked(mia, request("A", "Rust", 3, 1, 1)))
+    wait_until(1, 11h)
+    mia.send(Server.bookings.cancel(x, Seen.of(was)))
+    told = would_leave("“A” 3 hours short")
+    expect set_hours(ada, 1, 3) == told and set_hours(ada, 1, 3, told) == ""
+    expect schedule(mia, x) == ["ada 3 h on 1"] and schedule(mia, a).is_empty()
+  })
+}
+
 test "a book that's due today can be changed, and its quote shows today's hours as planned" {
   play(() => {
     (_, mia, was) =

@@ -42,6 +42,26 @@ test "a book that ended short is given to a freelancer, by its form and from its
   })
 }
 
+test "a book that ended short can be renamed but not canceled, and is done once it needs less"
+    with test_tabs {
+  play(() => {
+    (ada, mia, was) = (editor("ada", ["Rust"], 6), manager("mia"), request("A", "Rust", 12, 1, 2))
+    (id, renamed) = (end_four_short(ada, mia), Request { ..was, title: "B" })
+    expect change_booking(mia, id, was, renamed) == ""
+    tab = mia.open_tab("/books")
+    expect tab.texts(css(".alert")) == ["B ended 4 hours short on Mar 2, 2027."]
+    tab.click("B")
+    expect not tab.is_visible("Cancel booking")
+
+    tab.click("Change booking")
+    tab.type("Checking hours", "8")
+    tab.click("Save changes")
+    expect standing(mia, id) == "Done: 8 worked, 0 planned, 0 short"
+    tab.click("Books")
+    expect tab.count(css(".alert")) == 0
+  })
+}
+
 test "a book that has ended can't be left shorter, lose work, or get another past deadline" {
   play(() => {
     (ada, mia, was) = (editor("ada", ["Rust"], 6), manager("mia"), request("A", "Rust", 12, 1, 2))

@@ -163,6 +163,18 @@ test "a closed day can't be a holiday until its editors have taken their work of
   })
 }
 
+test "a canceled book's work keeps a closed day from being a holiday, but not the next" {
+  play(() => {
+    (_, admin, was) =
+      (editor("ada", ["Rust"], 6), signed_in("admin"), request("A", "Rust", 6, 1, 2))
+    a = booked(admin, was)
+    wait_until(1, 11h)
+    admin.send(Server.bookings.cancel(a, Seen.of(was)))
+    expect add_holiday(admin, 1).starts_with("Today's plan closed at 10:00 with work on it.")
+    expect add_holiday(admin, 2) == "" and listed_holidays(admin) == ["2027-03-02 Snow"]
+  })
+}
+
 test "tomorrow's holiday moves no work into a closed day" {
   play(() => {
     (_, admin) = (editor("ada", ["Rust"], 6), signed_in("admin"))

@@ -1,12 +1,16 @@
+import calls { Edit }
 import test_tabs { css }
 import server/scenarios { TestClient, anonymous, becomes_true, checkpoint }
+import ./days { DayEntry }
 import ./helpers/actions { add_booking }
 import ./helpers/cast { editor, id_of, invited, joined, mailed_code, manager, signed_in }
-import ./helpers/samples { request }
+import ./helpers/samples { march, request }
+import ./helpers/screens { shown_on }
 import ./main { play }
 import ./people
 import ./plans
 import ./reset
+import ./quotes
 
 test "an admin invites another, demotes them, and disables them" with scenarios, test_tabs {
   play(() => {
@@ -72,6 +76,22 @@ test "an admin has to confirm disabling an editor whose work can't be moved"
       and office.count(css(".badge")) == 0
     office.click("Do it anyway")
     expect office.is_visible("Disabled")
+  })
+}
+
+test "an editor who is given another role gets their hours and notes back on their return"
+    with scenarios, test_tabs {
+  play(() => {
+    (ada, admin) = (editor("ada", ["Rust"], 6), signed_in("admin"))
+    dentist = Edit.of(DayEntry { hours: 6 }, DayEntry { hours: 0, note: "Dentist" })
+    _ = ada.send(Server.days.set(march(3), dentist))
+    quote = Server.quotes.quote(none, request("A", "Rust", 30, 1, 5))
+    admin.send(Server.people.set_role(id_of(admin, "ada"), :manager))
+    expect admin.send(quote).tally.short == 30
+
+    admin.send(Server.people.set_role(id_of(admin, "ada"), :editor))
+    expect admin.send(quote).tally.short == 6
+    expect shown_on(signed_in("ada").open_tab("/hours"), 3) == ["Off", "Dentist"]
   })
 }
 

@@ -48,6 +48,16 @@ test "no deadline is suggested if none would help, or could be booked" {
   })
 }
 
+test "a suggested deadline is at most 90 days after the one that was asked for" {
+  play(() => {
+    (_, mia) = (editor("ada", ["Rust"], 6), manager("mia"))
+    most = mia.send(Server.quotes.quote(none, request("A", "Rust", 396, 1, 2)))
+    expect most.tally.short == 384 and most.fitting_deadline == Date.of(2027, 5, 31)
+    too_many = mia.send(Server.quotes.quote(none, request("A", "Rust", 397, 1, 2)))
+    expect too_many.tally.short == 385 and too_many.fitting_deadline is none
+  })
+}
+
 test "a quote takes no hours from another book while one is short, even to suggest a deadline" {
   play(() => {
     (ada, mia) = (editor("ada", ["Rust"], 6), manager("mia"))

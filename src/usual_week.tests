@@ -8,6 +8,7 @@ import ./helpers/actions { booked, set_hours, set_profile, wait_until }
 import ./helpers/answers { schedule, standing }
 import ./helpers/cast { editor, manager }
 import ./helpers/samples { request }
+import ./helpers/screens { shown_on }
 import ./main { play }
 import ./profile { Profile }
 
@@ -89,6 +90,21 @@ test "a day that was kept can still be lowered by its own form" {
     take_mondays_off(ada)
     wait_until(1, 17h + 30m)
     expect set_hours(ada, 1, 2) == "" and schedule(mia, id) == ["ada 2 h on 1", "ada 4 h on 2"]
+  })
+}
+
+test "“Use my usual hours” takes the work off a day that was kept" with test_tabs {
+  play(() => {
+    (ada, mia) = (editor("ada", ["Rust"], 6), manager("mia"))
+    id = booked(mia, request("Alpha", "Rust", 6, 1, 5))
+    wait_until(1, 17h)
+    tab = ada.open_tab("/hours")
+    save_mondays(tab, 0)
+    expect schedule(mia, id) == ["ada 6 h on 1"]
+
+    tab.click(css("[data-date='2027-03-01']"))
+    tab.click("Use my usual hours")
+    expect shown_on(tab, 1) == ["Off"] and schedule(mia, id) == ["ada 6 h on 2"]
   })
 }
 
