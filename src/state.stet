@@ -1,5 +1,7 @@
-// What the server saves, and the rules that it follows. Rows are held in memory, and each change is
-// synced to a log on disk before the reply is sent.
+// What the server saves. Rows are held in memory, and each change is synced to a log on disk before
+// the reply is sent.
+part state_readers, state_rules
+
 import time { Date }
 import server/members
 import server/private_rows { Private }
@@ -88,421 +90,4 @@ pub const store_options: saved_state.Options = saved_state.Options {
     // the rest, so say that in your README.
     top_role: Role.admin.rank(),
   },
-}
-
-pub State is saved_state.Stored {
-  keeps_members = true
-  keeps_jobs = true
-  staff_role = Role.admin.rank()  // The lowest rank for an export that takes `Staff`.
-
-  // This runs after every change, whichever mutation, job or sign-up made it. If a rule is broken,
-  // nothing is saved. state.tests breaks each one.
-  fn rules(before: State, after: State, edit tx: saved_state.Tx) {
-    State {
-      names,
-      calendar,
-      holidays,
-      roster,
-      editors,
-      day_hours,
-      notes,
-      books,
-      shifts,
-      recorded_days,
-      recorded_shifts,
-    } = after
-
-    is_admin = tx.role >= Role.admin.rank()
-
-    only_own_name = names.all_changes(before.names, (id, _, _) => id == tx.user_id)
-    tx.guard_rule("only an admin can set someone else's name", only_own_name or is_admin)
-
-    same_roster = roster.all_changes(before.roster, (_, _, _) => false)
-    tx.guard_rule(
-      "only an admin can change the roster or the time zone",
-      is_admin or (same_roster and calendar.zone == before.calendar.zone),
-    )
-
-    same_holidays = holidays.all_changes(before.holidays, (_, _, _) => false)
-    if not same_holidays { guard_holidays(before, after, edit tx) }
-
-    only_own_hours = editors.all_changes(before.editors, (id, _, _) => id == tx.user_id)
-      and day_hours.all_changes(before.day_hours, (key, _, _) => key.0 == tx.user_id)
-      and notes.all_changes(before.notes, (key, _, _) => key.0 == tx.user_id)
-    kept_own_hours =
-      tx.keeps_rule("only an editor can change their own availability", only_own_hours)
-    proved require kept_own_hours
-
-    only_own_books = books.all_old_rows(
-      before.books,
-      saved => is_admin or saved.manager_id == tx.user_id,
-    ) and books.all_new_values(before.books, saved => saved.manager_id, id => id == tx.user_id)
-    kept_own_books =
-      tx.keeps_rule("only its manager or an admin can change a booking", only_own_books)
-    proved require kept_own_books
-
-    none_removed = books.all_changes(before.books, (_, _, saved) => saved is not none)
-    kept_none_removed = tx.keeps_rule("a book is never removed", none_removed)
-    proved require kept_none_removed
-
-    stays_canceled = books.all_old_rows(before.books, saved => not saved.is_canceled)
-    kept_canceled = tx.keeps_rule("a canceled booking never changes", stays_canceled)
-    proved require kept_canceled
-
-    same_availability = editors.all_changes(before.editors, (_, _, _) => false)
-      and day_hours.all_changes(before.day_hours, (_, _, _) => false)
-    kept_editors_only =
-      tx.keeps_rule("only editors enter hours", same_availability or tx.role == Role.editor.rank())
-    proved require kept_editors_only
-
-    same_books = books.all_changes(before.books, (_, _, _) => false)
-    may_book = is_admin or tx.role == Role.manager.rank()
-    kept_managers_only = tx.keeps_rule("only managers and admins book", same_books or may_book)
-    proved require kept_managers_only
-
-    same_records = recorded_days.all_changes(before.recorded_days, (_, _, _) => false)
-      and recorded_shifts.all_changes(before.recorded_shifts, (_, _, _) => false)
-    if not same_records { guard_records(before, after, edit tx) }
-
-    same_hours = same_roster and same_holidays and same_availability and same_records
-    same_work = same_books and shifts.all_changes(before.shifts, (_, _, _) => false)
-    same_plan = same_hours and same_work
-    if not same_plan {
-      guard_plan(before, after, edit tx, same_hours: same_hours)
-      if before.calendar.is_closed(tx.now) {
-        guard_closed_day(before, after, edit tx, same_availability: same_availability)
-      }
-    }
-
-    if not same_plan or calendar != before.calendar {
-      guard_day(before.calendar, calendar, edit tx)
-    }
-  }
-}
-
-fn guard_day(before: Calendar, after: Calendar, edit tx: saved_state.Tx) {
-  today = before.today(tx.now)
-  kept_day = tx.keeps_rule("the office's day never goes back", today <= after.today(tx.now))
-  proved require kept_day
-
-  stays_closed = before.first_open(tx.now) <= after.first_open(tx.now)
-  kept_closed = tx.keeps_rule("a closed day never reopens", stays_closed)
-  proved require kept_closed
-
-  // Once they're recorded, neither can go back later either, whatever the clock does.
-  is_recorded = after.reached == today and after.had_closed == before.is_closed(tx.now)
-  kept_record = tx.keeps_rule("a new plan or zone records its day", is_recorded)
-  proved require kept_record
-}
-
-fn guard_plan(before: State, after: State, edit tx: saved_state.Tx, same_hours: Bool) {
-  (today, first_open) = (after.calendar.today(tx.now), before.calendar.first_open(tx.now))
-  past_is_fixed = after.shifts.all_changes(before.shifts, (key, _, _) => key.0 >= today)
-  kept_past = tx.keeps_rule("the plan for a day that has ended never changes", past_is_fixed)
-  proved require kept_past
-
-  // `guard_holidays` has the other half. Neither rests on how anyone's hours are worked out.
-  none_on_holidays = after.shifts.all_changes(
-    before.shifts,
-    (key, was, hours) => (hours else 0) <= (was else 0) or not after.holidays.has(key.0),
-  )
-  kept_holidays = tx.keeps_rule("no book is promised hours on a holiday", none_on_holidays)
-  proved require kept_holidays
-
-  // This is why two managers never get the same hours.
-  none_overbooked = promises.nobody_is_overbooked(after, first_open)
-  kept_hours = tx.keeps_rule("nobody is planned for more hours than they have", none_overbooked)
-  proved require kept_hours
-
-  is_in_time = after.books.all_changes(before.books, (_, was, saved) => {
-    changed = saved else return true
-    today <= changed.request.deadline
-      or (was?.request.deadline == changed.request.deadline and not changed.is_canceled)
-  })
-
-  kept_in_time = tx.keeps_rule(
-    "no booking is given a deadline that has passed, or canceled after it",
-    is_in_time,
-  )
-  proved require kept_in_time
-
-  tx.guard_rule(
-    "a book's editors have its specialty",
-    promises.editors_are_qualified(after, first_open),
-  )
-  tx.guard_rule(
-    "a book keeps to its dates and hours",
-    promises.books_keep_to_their_requests(after, today, first_open)
-      and after.books.all_changes(
-        before.books,
-        (id, _, _) => promises.keeps_to_its_request(after, id),
-      ),
-  )
-  if same_hours {
-    tx.guard_rule(
-      "no booking leaves a book short",
-      promises.no_book_is_shorter(before, after, today),
-    )
-  }
-}
-
-// Today's work fitted its editors' hours when it closed. It never grows, and only the caller's own
-// hours can change, so theirs are the only ones to look at.
-fn guard_closed_day(before: State, after: State, edit tx: saved_state.Tx, same_availability: Bool) {
-  today = before.calendar.today(tx.now)
-  only_shrinks = after.shifts.all_changes(
-    before.shifts,
-    (key, was, left) => key.0 != today or (was is some(hours) and (left else 0) <= hours),
-  )
-  kept_closed = tx.keeps_rule("a closed day gains no work", only_shrinks)
-  proved require kept_closed
-
-  unused =
-    office.hours_entered(after, tx.user_id, today) - promises.hours_given(after, tx.user_id, today)
-  kept_hours = tx.keeps_rule(
-    "nobody is planned for more hours than they have",
-    same_availability or unused >= 0,
-  )
-  proved require kept_hours
-
-  only_excess = after.shifts.all_changes(
-    before.shifts,
-    (key, _, _) => key.0 != today or (key.1 == tx.user_id and unused == 0),
-  )
-  kept_work = tx.keeps_rule("a closed day loses only what no longer fits its editor", only_excess)
-  proved require kept_work
-
-  same_weeks = after.editors.all_changes(before.editors, (_, _, _) => false)
-  same_today = after.shifts.all_changes(before.shifts, (key, _, _) => key.0 != today)
-  kept_today =
-    tx.keeps_rule("a usual week takes no work off a closed day", same_weeks or same_today)
-  proved require kept_today
-}
-
-fn guard_holidays(before: State, after: State, edit tx: saved_state.Tx) {
-  kept_admins_only =
-    tx.keeps_rule("only an admin can add or remove a holiday", tx.role >= Role.admin.rank())
-  proved require kept_admins_only
-
-  today = before.calendar.today(tx.now)
-  none_passed = after.holidays.all_changes(before.holidays, (day, _, _) => today <= day)
-  kept_past = tx.keeps_rule("no holiday is added or removed once its day has passed", none_passed)
-  proved require kept_past
-
-  are_free = after.holidays.all_changes(
-    before.holidays,
-    (day, _, name) => name is none or not after.has_plan_for(day),
-  )
-  kept_free = tx.keeps_rule("no book is promised hours on a holiday", are_free)
-  proved require kept_free
-
-  tx.guard_rule(
-    "a holiday leaves no book shorter unless it had hours on that day",
-    promises.only_displaced_books_are_shorter(before, after, today),
-  )
-}
-
-fn guard_records(before: State, after: State, edit tx: saved_state.Tx) {
-  (today, first_open) = (before.calendar.today(tx.now), before.calendar.first_open(tx.now))
-  (days, shifts) = (after.recorded_days, after.recorded_shifts)
-  only_own = tx.role == Role.editor.rank()
-    and days.all_changes(before.recorded_days, (key, _, _) => key.1 == tx.user_id)
-    and shifts.all_changes(before.recorded_shifts, (key, _, _) => key.1 == tx.user_id)
-  kept_own = tx.keeps_rule("only an editor can record their own hours", only_own)
-  proved require kept_own
-
-  // A stale form is known by this count. It also brings each changed day before the rules below.
-  is_counted = days.all_changes(
-    before.recorded_days,
-    (_, was, count) => (was else 0) < (count else 0),
-  )
-    and shifts.all_changes(
-      before.recorded_shifts,
-      (key, _, _) => days.get((key.0, key.1)) != before.recorded_days.get((key.0, key.1)),
-    )
-  kept_count =
-    tx.keeps_rule("a record is never removed, and each correction is counted", is_counted)
-  proved require kept_count
-
-  is_recent = days.all_changes(
-    before.recorded_days,
-    (key, _, _) => 1 <= today.day_number() - key.0.day_number() <= max_days_back,
-  )
-  kept_recent = tx.keeps_rule("only the 14 days before today can be recorded", is_recent)
-  proved require kept_recent
-
-  only_open_days = after.shifts.all_changes(before.shifts, (key, _, _) => first_open <= key.0)
-  kept_plan = tx.keeps_rule("a record never changes a closed or ended day's plan", only_open_days)
-  proved require kept_plan
-
-  has_room = shifts.all_changes(
-    before.recorded_shifts,
-    (key, _, hours) => hours is none or promises.is_within_its_hours(after, key.2, first_open),
-  )
-  kept_room = tx.keeps_rule("a record never takes a book over its hours", has_room)
-  proved require kept_room
-
-  tx.guard_rule(
-    "a record has at most 24 hours, and only adds to a book that its editor could work on",
-    days.all_changes(
-      before.recorded_days,
-      (key, _, _) => promises.could_be_worked(before, after, key.1, key.0),
-    ),
-  )
-  tx.guard_rule(
-    "a record leaves no book shorter unless it lowers that book's hours",
-    promises.only_lowered_books_are_shorter(before, after, today),
-  )
-}
-
-// ## Reading rows
-
-pub fn State.profile_of(self, editor_id: Str) -> Profile {
-  @editors.get(editor_id)?.profile else Profile {}
-}
-
-pub fn State.hours_on(self, editor_id: Str, day: Date) -> DayHours {
-  if @holidays.has(day) { 0 } else { @hours_entered(editor_id, day) }
-}
-
-// What the editor has if the day isn't a holiday.
-pub fn State.hours_entered(self, editor_id: Str, day: Date) -> DayHours {
-  @day_hours.get((editor_id, day)) else @profile_of(editor_id).usual_hours(day)
-}
-
-// The books that may still be worked on, by id, in the order that they were booked.
-pub fn State.open_books(self, today: Date) -> Map<Text, Book> {
-  claim every id: Text { result.get(id) == office.open_book(self, today, id) }
-
-  rows = @books.all_by(it => it.deadline).from(Int(today.day_number())).to_list()
-  Map.of(rows.sorted_by(row => row.0), row => row)
-}
-
-pub fn State.next_book_id(self) -> Text { (@books.size() + 1).zero_pad(7) }
-
-pub fn State.planned_book(self, id: Str) -> Book {
-  @books.get(id) else panic("a book is never removed")
-}
-
-// This walks back from the last shift, since a proof can't tell which dates a walk's `from` keeps.
-pub fn State.shifts_from(self, first: Date) -> List<Shift> {
-  claim result.all_distinct(shift => shift)
-  claim every shift in result { first <= shift.day and office.is_saved(self, shift) }
-  claim every shift: Shift {
-    if first <= shift.day and office.is_saved(self, shift) { result.has(shift) }
-  }
-
-  var found = List<Shift>()
-  for row in @shifts.all().reversed() {
-    invariant every shift in found { not _rest.rows_left().has(shift.key()) }
-    invariant every shift: Shift {
-      if office.is_saved(self, shift) { found.has(shift) or _rest.rows_left().has(shift.key()) }
-    }
-
-    next = shift_at(row.key(), row.value())
-    if next.day < first { break }
-    found.push(next)
-  }
-
-  found.reverse()
-  found
-}
-
-pub fn State.has_plan_for(self, day: Date) -> Bool {
-  claim result == (any key: ShiftKey { key.0 == day and @shifts.row(key) is not none })
-
-  later = @shifts_from(day)
-  prove every key: ShiftKey {
-    if key.0 == day and @shifts.row(key) is some(hours) { later.has(shift_at(key, hours)) }
-  }
-
-  later.any(shift => shift.day == day)
-}
-
-pub fn State.is_recorded(self, editor_id: Str, day: Date) -> Bool {
-  @recorded_days.has((day, editor_id))
-}
-
-// The shifts that count. A recorded day's take the place of its plan.
-pub fn State.shifts_between(self, first: Date, last: Date) -> List<Shift> {
-  planned = @shifts.all().from(first).through(last).map(row => shift_at(row.key(), row.value()))
-  planned.filter(shift => not @is_recorded(shift.editor_id, shift.day))
-    + @recorded_shifts.all().from(first).through(last).map(row => shift_at(row.key(), row.value()))
-}
-
-// What counts as an editor's work on one day, in the order of booking.
-pub fn State.shifts_on(self, editor_id: Str, day: Date) -> List<Shift> {
-  @shifts_between(day, day).filter(shift => shift.editor_id == editor_id)
-}
-
-// The shifts that count for one book.
-pub fn State.shifts_of(self, book_id: Str) -> List<Shift> {
-  claim every shift in result { shift.book_id == book_id }
-  claim every day: Date {
-    office.hours_before(result, day, book_id) == office.hours_worked(self, day, book_id)
-  }
-
-  claim office.hours_of_book(result, book_id)
-    == office.hours_of_book(office.unrecorded_shifts(self), book_id)
-      + office.hours_of_book(office.recorded_shifts(self), book_id)
-
-  unrecorded =
-    @planned_shifts_of(book_id).filter(shift => not @is_recorded(shift.editor_id, shift.day))
-  recorded = @recorded_shifts_of(book_id)
-  proof office.same_hours_in_all(unrecorded, office.unrecorded_shifts(self), book_id)
-  proof office.same_hours_in_all(recorded, office.recorded_shifts(self), book_id)
-  prove every day: Date {
-    office.hours_before(unrecorded, day, book_id) + office.hours_before(recorded, day, book_id)
-      == office.hours_worked(self, day, book_id)
-  } by {
-    office.same_hours_before(unrecorded, office.unrecorded_shifts(self), day, book_id)
-    office.same_hours_before(recorded, office.recorded_shifts(self), day, book_id)
-  }
-
-  unrecorded + recorded
-}
-
-pub fn State.recorded_shifts_of(self, book_id: Str) -> List<Shift> {
-  claim result.all_distinct(shift => shift)
-  claim every shift in result {
-    shift.book_id == book_id and office.is_in_a_record(self, shift)
-  }
-
-  claim every shift: Shift {
-    if shift.book_id == book_id and office.is_in_a_record(self, shift) { result.has(shift) }
-  }
-
-  @recorded_shifts
-    .all_with_key(it => it.book, book_id)
-    .to_list()
-    .map(((key, hours)) => shift_at(key, hours))
-}
-
-pub fn State.planned_shifts_of(self, book_id: Str) -> List<Shift> {
-  claim result.all_distinct(shift => shift)
-  claim every shift in result { shift.book_id == book_id and office.is_saved(self, shift) }
-  claim every shift: Shift {
-    if shift.book_id == book_id and office.is_saved(self, shift) { result.has(shift) }
-  }
-
-  @shifts.all_with_key(it => it.book, book_id).to_list().map(((key, hours)) => shift_at(key, hours))
-}
-
-pub fn State.worked_shifts(self, book_id: Str, first_open: Date) -> List<Shift> {
-  claim result.sum(shift => shift.hours) == office.hours_worked(self, first_open, book_id)
-
-  @shifts_of(book_id).filter(shift => shift.day < first_open)
-}
-
-fn shift_at(key: ShiftKey, hours: DayHours) -> Shift {
-  Shift { day: key.0, editor_id: key.1, book_id: key.2, hours }
-}
-
-// The hours that a book was promised, and that are neither worked, planned nor a freelancer's.
-pub fn State.shortage_of(self, book_id: Str) -> Int {
-  claim result == office.hours_lacking(self, book_id)
-
-  saved = @books.get(book_id) else return 0
-  if saved.is_canceled { return 0 }
-  saved.editor_hours() - @shifts_of(book_id).sum(shift => shift.hours)
 }
