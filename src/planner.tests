@@ -151,5 +151,5 @@ test "each booking in turn is short by just what no allocation could place" (wis
   expect db.shifts_from(march(1)).sum(shift => shift.hours) == accepted.sum(wish => wish.hours)
   expect promises.nobody_is_overbooked(db, march(1))
     and promises.editors_are_qualified(db, march(1))
-  expect promises.books_keep_to_their_requests(db, march(1), march(1))
+  expect promises.books_keep_to_their_requests(db, db, march(1), march(1))
 }

@@ -1,6 +1,7 @@
 // What a saved plan has to satisfy. `State.rules` asks these after every change that could affect
 // the plan. They read the saved rows, and don't use the planner, so they'd catch its mistakes.
 import time { Date }
+import ./book { Book }
 import ./office { hours_of_editor, saved_shifts }
 import ./specialties
 import ./state { State }
@@ -59,26 +60,42 @@ pub fn editors_are_qualified(db: State, first_open: Date) -> Bool {
 }
 
 // A closed day may keep the work of a book that has since been canceled.
-pub fn books_keep_to_their_requests(db: State, today: Date, first_open: Date) -> Bool {
-  open = db.open_books(today)
-  db.shifts_from(first_open).all(shift => open.has(shift.book_id))
-    and open.all((id, _) => keeps_to_its_request(db, id))
+pub fn books_keep_to_their_requests(
+  before: State,
+  after: State,
+  today: Date,
+  first_open: Date,
+) -> Bool {
+  current = after.open_books(today)
+  after.shifts_from(first_open).all(shift => current.has(shift.book_id))
+    and all_current_or_changed(before, after, current, id => keeps_to_its_request(after, id))
 }
 
-pub fn keeps_to_its_request(db: State, book_id: Str) -> Bool {
+fn keeps_to_its_request(db: State, book_id: Str) -> Bool {
   book = db.books.get(book_id) else return false
   shifts = db.shifts_of(book_id)
   shifts.sum(shift => shift.hours) <= book.editor_hours()
     and shifts.all(shift => book.request.delivery <= shift.day <= book.request.deadline)
 }
 
-// A book that has ended has no plan to lose, so it can only get shorter by being changed.
 pub fn no_book_is_shorter(before: State, after: State, today: Date) -> Bool {
-  after.open_books(today).all((id, _) => after.shortage_of(id) <= before.shortage_of(id))
-    and after.books.all_changes(
-      before.books,
-      (id, _, _) => after.shortage_of(id) <= before.shortage_of(id),
-    )
+  all_current_or_changed(
+    before,
+    after,
+    after.open_books(today),
+    id => after.shortage_of(id) <= before.shortage_of(id),
+  )
+}
+
+// A book that has ended has no open days to plan, so it's only looked at if its booking changed.
+fn all_current_or_changed(
+  before: State,
+  after: State,
+  current: Map<Text, Book>,
+  holds: fn(Text) -> Bool,
+) -> Bool {
+  current.all((id, _) => holds(id))
+    and after.books.all_changes(before.books, (id, _, _) => holds(id))
 }
 
 pub fn only_displaced_books_are_shorter(before: State, after: State, today: Date) -> Bool {

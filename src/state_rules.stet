@@ -259,11 +259,7 @@ fn guard_plan(before: State, after: State, changed: Changed, edit tx: saved_stat
   )
   tx.guard_rule(
     "a book keeps to its dates and hours",
-    promises.books_keep_to_their_requests(after, today, first_open)
-      and after.books.all_changes(
-        before.books,
-        (id, _, _) => promises.keeps_to_its_request(after, id),
-      ),
+    promises.books_keep_to_their_requests(before, after, today, first_open),
   )
   if not changed.may_cost_hours() {
     tx.guard_rule(
