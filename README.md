@@ -114,7 +114,7 @@ Stet's sign-in and store are taken on trust, including that changes happen one a
 
 - src/allocation.stet says what a best allocation is, max_flow.stet finds one, and min_cut.stet confirms it. planner.stet connects them to the saved rows.
 - src/calendar.stet says which day it is, and which is the first that's still open. The planner begins there, and closed_day.stet has what happens when an editor lowers a closed day's hours.
-- src/records.stet saves what was really worked, beside the plan. `State.shifts_of` and `shifts_between` give the hours that count, with each record in place of its day's plan.
+- src/records.stet saves what was really worked, beside the plan. `State.counted_shifts_of` and `counted_shifts_between` give the hours that count, with each record in place of its day's plan.
 - src/holidays.stet saves the days on which the office is shut. `State.hours_on` gives nobody hours on those, and `hours_entered` has what an editor typed.
 - src/office.stet and demand.stet say what the rows mean and what a right plan is, for the claims in planner.stet, bookings.stet and quotes.stet.
 - src/state.stet has the data and its rules, with promises.stet. access.stet says who may see and do what.

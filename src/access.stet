@@ -68,15 +68,15 @@ pub fn team_specialties(db: State, user: User) -> List<Specialty> {
 
 // ## Books
 
-pub fn open_books(db: State, user: User, today: Date) -> Map<Text, Book> {
+pub fn books_due_from(db: State, user: User, first: Date) -> Map<Text, Book> {
   permit(user, :see_plans)
-  db.open_books(today)
+  db.books_due_from(first)
 }
 
 pub fn past_books(db: State, user: User, today: Date) -> Map<Text, Book> {
-  open = open_books(db, user, today)
+  current = books_due_from(db, user, today)
   var books = db.books.all().to_map()
-  books.retain((id, _) => not open.has(id))
+  books.retain((id, _) => not current.has(id))
   books
 }
 
@@ -104,7 +104,7 @@ pub fn book_to_change(db: State, user: User, id: Str) -> Book {
 
 // ## The plan
 
-pub fn shifts(db: State, user: User, first: Date, last: Date) -> List<Shift> {
+pub fn counted_shifts(db: State, user: User, first: Date, last: Date) -> List<Shift> {
   permit(user, :see_plans)
-  db.shifts_between(first, last)
+  db.counted_shifts_between(first, last)
 }

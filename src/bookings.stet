@@ -82,7 +82,7 @@ export mutation change(
 
   // Without these, proving the rules of a change takes many minutes.
   claim if succeeds { office.has_new_plan(old db, db, now) }
-  claim if succeeds { is_own_change(old db, db, user, now, id) }
+  claim if succeeds { is_allowed_change(old db, db, user, now, id) }
 
   today = db.calendar.today(now)
   saved = access.book_to_change(db, user, id)
@@ -92,7 +92,9 @@ export mutation change(
   changed.request
 }
 
-spec fn is_own_change(before: State, after: State, user: User, now: Moment, id: Text) -> Bool {
+// Only this booking has changed, and by its manager or an admin. It keeps its manager, isn't
+// canceled before or after, and has no new deadline that has passed.
+spec fn is_allowed_change(before: State, after: State, user: User, now: Moment, id: Text) -> Bool {
   was = before.books.row(id) else return false
   saved = after.books.row(id) else return false
   after.books.differs_only_at(before.books, id)

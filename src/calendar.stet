@@ -34,8 +34,8 @@ pub fn Calendar.first_open(self, now: Moment) -> Date {
   if @is_closed(now) { add_days(@today(now), 1) } else { @today(now) }
 }
 
-// The calendar to save with a new plan or zone.
-pub fn Calendar.recording(self, now: Moment) -> Calendar {
+// The calendar to save with a new plan or zone, which remembers how far the office has got.
+pub fn Calendar.advanced_to(self, now: Moment) -> Calendar {
   Calendar { ..self, reached: @today(now), had_closed: @is_closed(now) }
 }
 

@@ -31,9 +31,9 @@ test "last night's clock doesn't close a day that was reached early" {
 
 type Hour = Int where 0 <= it < 72
 
-test "no zone or clock reopens a day that has been recorded as closed" (saved: Hour, asked: Hour) {
+test "no zone or clock reopens a day that has been saved as closed" (saved: Hour, asked: Hour) {
   start = march(1).start_of_day()
   was = Calendar { zone: each("UTC", "Asia/Tokyo") }
-  moved = Calendar { ..was.recording(start + 1h * saved), zone: each("UTC", "Pacific/Honolulu") }
+  moved = Calendar { ..was.advanced_to(start + 1h * saved), zone: each("UTC", "Pacific/Honolulu") }
   expect was.first_open(start + 1h * saved) <= moved.first_open(start + 1h * asked)
 }

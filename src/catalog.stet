@@ -43,7 +43,7 @@ pub data BookDetails {
 export query list(user: User, db: State, now: Now, shelf: Shelf) -> List<ListedBook> {
   today = db.calendar.today(now)
   books = match shelf {
-    :current => access.open_books(db, user, today)
+    :current => access.books_due_from(db, user, today)
     :past => access.past_books(db, user, today)
   }
 
@@ -64,7 +64,7 @@ const days_noticed = 30
 // These have left the current shelf, where their managers would notice them.
 export query ended_short(user: User, db: State, now: Now) -> List<ListedBook> {
   today = db.calendar.today(now)
-  var books = access.open_books(db, user, add_days(today, -days_noticed))
+  var books = access.books_due_from(db, user, add_days(today, -days_noticed))
   books.retain((_, saved) => saved.request.deadline < today)
   books.map((id, saved) => listed(db, today, id, saved)).filter(row => row.status is :ended_short)
 }
@@ -102,7 +102,7 @@ fn schedule_of(db: State, today: Date, book_id: Text) -> List<ScheduleRow> {
 }
 
 fn listed(db: State, today: Date, id: Str, saved: Book) -> ListedBook {
-  tally = progress.tally(saved, db.shifts_of(id), today)
+  tally = progress.tally(saved, db.counted_shifts_of(id), today)
   ListedBook {
     id,
     request: saved.request,

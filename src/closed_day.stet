@@ -49,7 +49,8 @@ pub fn trim(edit db: State, editor_id: Text, day: Date) -> List<Shift> {
 }
 
 fn own_shifts(db: State, editor_id: Text, day: Date) -> List<Shift> {
-  own = db.shifts_from(day).filter(shift => shift.editor_id == editor_id and shift.day == day)
+  own = db.planned_shifts_from(day)
+    .filter(shift => shift.editor_id == editor_id and shift.day == day)
   proof office.are_all_hours(db, own, editor_id, day)
   own
 }

@@ -31,7 +31,7 @@ export query my_month(user: User, db: State, now: Now, month: Date?) -> OwnMonth
   today = db.calendar.today(now)
   first = calendar.day_to_show(month, today).with_day(1)
   (start, end) = (first.monday(), add_days(first.with_day(31).monday(), 6))
-  shifts = access.shifts(db, user, start, end).filter(shift => shift.editor_id == user.id)
+  shifts = access.counted_shifts(db, user, start, end).filter(shift => shift.editor_id == user.id)
   days = start.through(end).map(date => OwnDay {
     date,
     holiday: db.holidays.get(date),

@@ -10,7 +10,7 @@ pub spec data Demand { db: State, first_open: Date, proposal: (Text, Book)? }
 
 pub spec fn Demand.book(self, id: Text) -> Book? {
   if @proposal is some((proposed_id, wanted)) and proposed_id == id { return wanted }
-  office.open_book(@db, @first_open, id)
+  office.book_due_from(@db, @first_open, id)
 }
 
 pub spec fn Demand.needs(self, id: Text) -> Int {

@@ -35,7 +35,9 @@ export mutation add(
 ) {
   claim changes_only_holidays_and_plan(old db, db)
   claim if succeeds { db.holidays.row(date) == name and not db.has_plan_for(date) }
-  claim if succeeds and accepted_warning is none { office.no_open_book_is_shorter(old db, db, now) }
+  claim if succeeds and accepted_warning is none {
+    office.no_current_book_is_shorter(old db, db, now)
+  }
 
   access.permit(user, :run_office)
   calendar.check_plannable(date, db.calendar.today(now), field: "date")

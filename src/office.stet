@@ -73,7 +73,7 @@ pub spec fn holidays_are_free(db: State, first_open: Date) -> Bool {
 // What the rules need to know of a change that ends by saving a plan.
 pub spec fn has_new_plan(before: State, after: State, now: Moment) -> Bool {
   first_open = before.calendar.first_open(now)
-  identical(after.calendar, before.calendar.recording(now))
+  identical(after.calendar, before.calendar.advanced_to(now))
     and nobody_is_overbooked(after, first_open)
     and holidays_are_free(after, first_open)
 }
@@ -116,9 +116,9 @@ pub spec fn unrecorded_shifts(db: State) -> [Shift] {
 
 // ## The books
 
-pub spec fn open_book(db: State, first_open: Date, id: Text) -> Book? {
+pub spec fn book_due_from(db: State, first: Date, id: Text) -> Book? {
   saved = try db.books.row(id)
-  if saved.is_canceled or saved.request.deadline < first_open { none } else { saved }
+  if saved.is_canceled or saved.request.deadline < first { none } else { saved }
 }
 
 pub spec fn hours_of_book(shifts: [Shift], id: Str) -> Int {
@@ -152,11 +152,11 @@ pub spec fn hours_lacking(db: State, id: Str) -> Int {
     - hours_of_book(recorded_shifts(db), id)
 }
 
-pub spec fn no_open_book_is_shorter(before: State, after: State, now: Moment) -> Bool {
+pub spec fn no_current_book_is_shorter(before: State, after: State, now: Moment) -> Bool {
   opaque
 
   every id: Text {
-    open_book(before, before.calendar.today(now), id) is none
+    book_due_from(before, before.calendar.today(now), id) is none
       or hours_lacking(after, id) <= hours_lacking(before, id)
   }
 }

@@ -37,7 +37,7 @@ export query from_week(user: User, db: State, now: Now, week: Date?) -> Outlook 
 fn free_hours(db: State, roster: [Text], days: [Date]) -> Map<Text, Int> {
   var free = Map.of(roster, id => (id, days.sum(day => Int(db.hours_on(id, day)))))
   for day in days {
-    for shift in db.shifts_between(day, day) {
+    for shift in db.counted_shifts_between(day, day) {
       free.get_or_insert(shift.editor_id, 0) -= shift.hours
     }
   }

@@ -22,7 +22,7 @@ pub fn Plan.shortage_of(self, book_id: Str) -> Int { @shortages.get(book_id) els
 // The best plan for the books as they're saved. `former` has any shifts that were just taken off a
 // closed day, whose editors still come first for their books.
 pub fn plan(db: State, first_open: Date, former: [Shift] = []) -> Plan {
-  plan_books(db, first_open, none, db.shifts_from(first_open), former)
+  plan_books(db, first_open, none, db.planned_shifts_from(first_open), former)
 }
 
 // The best plan if this book were saved under `id`.
@@ -32,7 +32,7 @@ pub fn plan_with(db: State, first_open: Date, id: Text, wanted: Book) -> Plan {
   claim result.shortage_of(id) == asked.needs(id) - hours_of_book(result.shifts, id)
   claim asked.is_shortage(id, result.shortage_of(id))
 
-  current = db.shifts_from(first_open)
+  current = db.planned_shifts_from(first_open)
   found = plan_books(db, first_open, (id, wanted), current, [])
   if not others_keep_their_hours(id, current, found.shifts) {
     panic("the plan takes another book's hours")
@@ -75,7 +75,7 @@ pub fn first_fit(db: State, first_open: Date, id: Str, wanted: Book, deadlines: 
   latest = Book { ..wanted, request: Request { ..wanted.request, deadline: try deadlines.last() } }
   books = books_to_plan(db, first_open, (Text(id), latest))
   var problem = problem_for(db, first_open, books, [])
-  current = as_shares(db.shifts_from(first_open), books.keys(), problem.slots)
+  current = as_shares(db.planned_shifts_from(first_open), books.keys(), problem.slots)
   too_early = deadlines.partition_point(deadline => {
     problem.jobs[0].last_day = deadline
     placed = max_flow.solve(problem, current).filter(share => share.job == 0)
@@ -92,7 +92,7 @@ fn books_to_plan(db: State, first_open: Date, proposal: (Text, Book)?) -> Map<Te
     result.get(id) == Demand { db, first_open, proposal }.book(id)
   }
 
-  open = db.open_books(first_open)
+  open = db.books_due_from(first_open)
   (proposed_id, wanted) = proposal else return open
   var books = Map<Text, Book>()
   books[proposed_id] = wanted
@@ -111,7 +111,7 @@ pub fn save(edit db: State, now: Moment, new_plan: Plan) {
   claim office.holidays_are_free(db, (old db).calendar.first_open(now))
   claim identical(db, State {
     ..old db,
-    calendar: (old db).calendar.recording(now),
+    calendar: (old db).calendar.advanced_to(now),
     shifts: db.shifts,
   })
 
@@ -120,7 +120,7 @@ pub fn save(edit db: State, now: Moment, new_plan: Plan) {
   }
 
   first_open = db.calendar.first_open(now)
-  db.calendar = db.calendar.recording(now)
+  db.calendar = db.calendar.advanced_to(now)
   write_shifts(edit db, first_open, new_plan.shifts)
   prove every key: ShiftKey {
     if first_open <= key.0 and db.shifts.row(key) is some(hours) {
@@ -153,7 +153,7 @@ fn write_shifts(edit db: State, first_open: Date, shifts: [Shift]) {
   }
 
   kept = Set.of(shifts.map(shift => shift.key()))
-  keys = db.shifts_from(first_open).map(shift => shift.key())
+  keys = db.planned_shifts_from(first_open).map(shift => shift.key())
   prove every key: ShiftKey {
     if first_open <= key.0 and db.shifts.row(key) is some(hours) {
       is_saved(db, Shift { day: key.0, editor_id: key.1, book_id: key.2, hours }) and keys.has(key)

@@ -28,7 +28,9 @@ test "a recorded day's hours take the place of its plan, for that editor alone" 
   add_record(edit db, "ben", 2, [])
   expect db.worked_shifts("a", march(2)).sum(shift => shift.hours) == 7
   expect db.shortage_of("a") == 8 and db.planned_shifts_of("a").size == 4
-  expect db.shifts_between(march(1), march(1)).map(it => "{it.editor_id} {it.hours}").sorted()
+  expect db.counted_shifts_between(march(1), march(1))
+      .map(it => "{it.editor_id} {it.hours}")
+      .sorted()
     == ["ada 2", "ben 5"]
 }
 
@@ -65,7 +67,7 @@ test "more hours go to the editor who has worked on the book, though another has
   expect book_if_it_fits(edit db, 1, request("a", "Rust", 6, 1, 5)) == 0
   add_editor(edit db, "ben", ["Rust"], 7)
   expect book_if_it_fits(edit db, 2, request("a", "Rust", 10, 1, 5)) == 0
-  expect db.shifts_of("a").map(shift => shift.editor_id) == ["ada", "ada"]
+  expect db.counted_shifts_of("a").map(shift => shift.editor_id) == ["ada", "ada"]
 }
 
 test "an editor who takes a day off keeps its book, if they have time on another" {
@@ -148,7 +150,8 @@ test "each booking in turn is short by just what no allocation could place" (wis
     if shortage == 0 { accepted.push(wish) }
   }
 
-  expect db.shifts_from(march(1)).sum(shift => shift.hours) == accepted.sum(wish => wish.hours)
+  expect db.planned_shifts_from(march(1)).sum(shift => shift.hours)
+    == accepted.sum(wish => wish.hours)
   expect promises.nobody_is_overbooked(db, march(1))
     and promises.editors_are_qualified(db, march(1))
   expect promises.books_keep_to_their_requests(db, db, march(1), march(1))

@@ -35,9 +35,16 @@ export query my_week(user: User, db: State, now: Now, week: Date?) -> OwnWeek {
   is_ready = not access.own_profile(db, user).specialties.is_empty()
   (today, first_open) = (db.calendar.today(now), db.calendar.first_open(now))
   dates = week_of(calendar.day_to_show(week, today))
-  shifts = access.shifts(db, user, dates[0], dates[6])
+  shifts = access.counted_shifts(db, user, dates[0], dates[6])
   OwnWeek {
-    today: workday(db, today, first_open, access.shifts(db, user, today, today), user.id, today),
+    today: workday(
+      db,
+      today,
+      first_open,
+      access.counted_shifts(db, user, today, today),
+      user.id,
+      today,
+    ),
     days: dates.map(date => workday(db, today, first_open, shifts, user.id, date)),
     is_ready,
   }
@@ -47,7 +54,7 @@ export query team_week(user: User, db: State, now: Now, week: Date?) -> TeamWeek
   (today, first_open) = (db.calendar.today(now), db.calendar.first_open(now))
   var ids = Set.of(access.roster(db, user))
   dates = week_of(calendar.day_to_show(week, today))
-  shifts = access.shifts(db, user, dates[0], dates[6])
+  shifts = access.counted_shifts(db, user, dates[0], dates[6])
 
   // Someone who has left still shows in the weeks that they worked.
   for shift in shifts { ids.add(shift.editor_id) }
@@ -90,7 +97,7 @@ fn workday(
 }
 
 pub fn task_for(db: State, shift: Shift) -> Task {
-  request = db.planned_book(shift.book_id).request
+  request = db.saved_book(shift.book_id).request
   Task {
     book_id: shift.book_id,
     title: request.title,

@@ -9,7 +9,7 @@ import ./state { State }
 pub fn nobody_is_overbooked(db: State, first_open: Date) -> Bool {
   claim result == office.nobody_is_overbooked(db, first_open)
 
-  shifts = db.shifts_from(first_open)
+  shifts = db.planned_shifts_from(first_open)
   var totals = Map<(Text, Date), Int>()
   for at, shift in shifts {
     invariant every editor_id: Text {
@@ -40,14 +40,14 @@ pub fn nobody_is_overbooked(db: State, first_open: Date) -> Bool {
 pub fn hours_given(db: State, editor_id: Text, day: Date) -> Int {
   claim result == hours_of_editor(saved_shifts(db), editor_id, day)
 
-  shifts = db.shifts_from(day)
+  shifts = db.planned_shifts_from(day)
   proof office.editor_has_no_more(shifts, saved_shifts(db), editor_id, day)
   proof office.editor_has_no_more(saved_shifts(db), shifts, editor_id, day)
   shifts.sum(it => if it.editor_id == editor_id and it.day == day { it.hours } else { 0 })
 }
 
 pub fn editors_are_qualified(db: State, first_open: Date) -> Bool {
-  pairs = Set.of(db.shifts_from(first_open).map(shift => (shift.editor_id, shift.book_id)))
+  pairs = Set.of(db.planned_shifts_from(first_open).map(shift => (shift.editor_id, shift.book_id)))
   for pair in pairs {
     (editor_id, book_id) = pair
     book = db.books.get(book_id) else return false
@@ -66,14 +66,14 @@ pub fn books_keep_to_their_requests(
   today: Date,
   first_open: Date,
 ) -> Bool {
-  current = after.open_books(today)
-  after.shifts_from(first_open).all(shift => current.has(shift.book_id))
+  current = after.books_due_from(today)
+  after.planned_shifts_from(first_open).all(shift => current.has(shift.book_id))
     and all_current_or_changed(before, after, current, id => keeps_to_its_request(after, id))
 }
 
 fn keeps_to_its_request(db: State, book_id: Str) -> Bool {
   book = db.books.get(book_id) else return false
-  shifts = db.shifts_of(book_id)
+  shifts = db.counted_shifts_of(book_id)
   shifts.sum(shift => shift.hours) <= book.editor_hours()
     and shifts.all(shift => book.request.delivery <= shift.day <= book.request.deadline)
 }
@@ -82,7 +82,7 @@ pub fn no_book_is_shorter(before: State, after: State, today: Date) -> Bool {
   all_current_or_changed(
     before,
     after,
-    after.open_books(today),
+    after.books_due_from(today),
     id => after.shortage_of(id) <= before.shortage_of(id),
   )
 }
@@ -99,7 +99,7 @@ fn all_current_or_changed(
 }
 
 pub fn only_displaced_books_are_shorter(before: State, after: State, today: Date) -> Bool {
-  after.open_books(today).all((id, _) => {
+  after.books_due_from(today).all((id, _) => {
     after.shortage_of(id) <= before.shortage_of(id)
       or before.planned_shifts_of(id).any(shift => after.holidays.has(shift.day))
   })
@@ -115,7 +115,8 @@ pub fn is_within_its_hours(db: State, book_id: Str, first_open: Date) -> Bool {
 }
 
 pub fn could_be_worked(before: State, after: State, editor_id: Str, day: Date) -> Bool {
-  (was, worked) = (before.shifts_on(editor_id, day), after.shifts_on(editor_id, day))
+  (was, worked) =
+    (before.counted_shifts_on(editor_id, day), after.counted_shifts_on(editor_id, day))
   worked.sum(shift => shift.hours) <= 24 and worked.all(shift => {
     if was.any(it => it.book_id == shift.book_id and shift.hours <= it.hours) { return true }
     book = after.books.get(shift.book_id) else return false
@@ -127,7 +128,7 @@ pub fn could_be_worked(before: State, after: State, editor_id: Str, day: Date) -
 
 // A book that has ended has no open days, so it can only get shorter by being lowered.
 pub fn only_lowered_books_are_shorter(before: State, after: State, today: Date) -> Bool {
-  after.open_books(today).all((id, _) => {
+  after.books_due_from(today).all((id, _) => {
     after.shortage_of(id) <= before.shortage_of(id)
       or after.worked_shifts(id, today).sum(shift => shift.hours)
         < before.worked_shifts(id, today).sum(shift => shift.hours)

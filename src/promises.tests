@@ -61,6 +61,6 @@ test "whatever happens, the plan keeps the rules and each shortage is exact" (st
 
     // Planning again finds nothing to move or to add.
     again = planner.plan(db, march(day)).shifts.sorted_by(shift => shift.key())
-    expect again == db.shifts_from(march(day))
+    expect again == db.planned_shifts_from(march(day))
   }
 }

@@ -81,7 +81,7 @@ fn moved_hours(db: State, plan: Plan, book_id: Str) -> List<NamedHours> {
     if added > 0 and shift.book_id != book_id { totals.get_or_insert(shift.book_id, 0) += added }
   }
 
-  totals.map((id, hours) => NamedHours { id, name: db.planned_book(id).request.title, hours })
+  totals.map((id, hours) => NamedHours { id, name: db.saved_book(id).request.title, hours })
 }
 
 fn fitting_deadline(db: State, today: Date, first_open: Date, id: Str, wanted: Book) -> Date? {

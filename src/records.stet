@@ -32,7 +32,7 @@ export query my_days(user: User, db: State, now: Now) -> List<RecentDay> {
   recordable_days(db.calendar.today(now)).map(date => RecentDay {
     date,
     sheet: sheet_for(db, user.id, date),
-    tasks: db.shifts_on(user.id, date).map(shift => plans.task_for(db, shift)),
+    tasks: db.counted_shifts_on(user.id, date).map(shift => plans.task_for(db, shift)),
   })
 }
 
@@ -42,7 +42,7 @@ pub data BookChoice { key id: Text, title: Text, deadline: Date }
 export query books_for(user: User, db: State, now: Now, day: Date) -> List<BookChoice> {
   own = access.own_profile(db, user)
   check_recordable(day, db.calendar.today(now))
-  var books = access.open_books(db, user, day)
+  var books = access.books_due_from(db, user, day)
   books.retain((_, saved) => bar_to_raising(saved, own, day) is none)
   books.map((id, it) => BookChoice { id, title: it.request.title, deadline: it.request.deadline })
 }
@@ -67,7 +67,7 @@ export mutation save(
 
   // Without these, proving the rules of a record takes many minutes.
   claim if succeeds { office.has_new_plan(old db, db, now) }
-  claim if succeeds { is_own_record(old db, db, user, now, day) }
+  claim if succeeds { is_allowed_record(old db, db, user, now, day) }
 
   own = access.own_profile(db, user)
   check_recordable(day, db.calendar.today(now))
@@ -96,7 +96,9 @@ export mutation save(
   sheet_for(db, user.id, day)
 }
 
-spec fn is_own_record(before: State, after: State, user: User, now: Moment, day: Date) -> Bool {
+// An editor has recorded one of their own recent days, and nothing else. That's counted as one more
+// record of it, takes no book over its hours, and leaves the plan of each closed or ended day.
+spec fn is_allowed_record(before: State, after: State, user: User, now: Moment, day: Date) -> Bool {
   (today, first_open) = (before.calendar.today(now), before.calendar.first_open(now))
   user.role == Role.editor.rank()
     and 1 <= today.day_number() - day.day_number() <= max_days_back
@@ -131,7 +133,8 @@ fn check_recordable(day: Date, today: Date) {
 
 fn sheet_for(db: State, editor_id: Text, day: Date) -> Timesheet {
   Timesheet {
-    lines: db.shifts_on(editor_id, day).map(it => Line { book_id: it.book_id, hours: it.hours }),
+    lines: db.counted_shifts_on(editor_id, day)
+      .map(it => Line { book_id: it.book_id, hours: it.hours }),
     times_recorded: db.recorded_days.get((day, editor_id)) else 0,
   }
 }
@@ -189,7 +192,7 @@ fn check_room(db: State, lines: [Line], first_open: Date) {
   }
 
   for at, line in lines {
-    saved = db.planned_book(line.book_id)
+    saved = db.saved_book(line.book_id)
     excess = db.worked_shifts(line.book_id, first_open).sum(it => it.hours) - saved.editor_hours()
     if excess > 0 {
       room = hours_text(line.hours - excess)

@@ -15,20 +15,20 @@ pub fn standing_of(db: State, book_id: Str) -> Standing {
   Standing { book_id, shortage: db.shortage_of(book_id) }
 }
 
-fn open_standings(db: State, today: Date) -> List<Standing> {
+fn current_standings(db: State, today: Date) -> List<Standing> {
   claim every id: Text {
-    office.open_book(db, today, id) is none
+    office.book_due_from(db, today, id) is none
       or (any it in result {
         it.book_id == id and it.shortage == office.hours_lacking(db, id)
       })
   }
 
-  db.open_books(today).keys().map(id => standing_of(db, id))
+  db.books_due_from(today).keys().map(id => standing_of(db, id))
 }
 
 // `own_hours_of` is the editor who has set or reset their own days, if that's what happened.
 pub fn replan_or_warn(edit db: State, now: Moment, accepted: Text?, own_hours_of: Text? = none) {
-  claim if succeeds and accepted is none { office.no_open_book_is_shorter(old db, db, now) }
+  claim if succeeds and accepted is none { office.no_current_book_is_shorter(old db, db, now) }
   claim identical(db, State { ..old db, calendar: db.calendar, shifts: db.shifts })
   claim office.has_new_plan(old db, db, now)
 
@@ -50,7 +50,7 @@ pub fn replan_or_warn(edit db: State, now: Moment, accepted: Text?, own_hours_of
   }
 
   today = db.calendar.today(now)
-  standings = open_standings(db, today)
+  standings = current_standings(db, today)
   former = if own_hours_of is some(editor_id) and db.calendar.is_closed(now) {
     closed_day.trim(edit db, editor_id, today)
   } else {
@@ -81,7 +81,7 @@ pub fn warn_if_shorter(db: State, before: [Standing], accepted: Text?) {
   for was in before {
     shortage = db.shortage_of(was.book_id)
     if shortage > was.shortage {
-      losses.push("“{db.planned_book(was.book_id).request.title}” {hours_text(shortage)} short")
+      losses.push("“{db.saved_book(was.book_id).request.title}” {hours_text(shortage)} short")
     }
   }
 

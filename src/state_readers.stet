@@ -1,5 +1,9 @@
-// Reads the State's rows.
+// Reads the State's rows. The *planned* shifts are the plan alone, and the *recorded* ones are what
+// editors have recorded. The *counted* shifts put each record in place of its day's plan, so those
+// are the ones to show or add up.
 part of state
+
+// ## Editors
 
 pub fn State.profile_of(self, editor_id: Str) -> Profile {
   @editors.get(editor_id)?.profile else Profile {}
@@ -14,22 +18,37 @@ pub fn State.hours_entered(self, editor_id: Str, day: Date) -> DayHours {
   @day_hours.get((editor_id, day)) else @profile_of(editor_id).usual_hours(day)
 }
 
-// The books that may still be worked on, by id, in the order that they were booked.
-pub fn State.open_books(self, today: Date) -> Map<Text, Book> {
-  claim every id: Text { result.get(id) == office.open_book(self, today, id) }
+// ## Books
 
-  rows = @books.all_by(it => it.deadline).from(Int(today.day_number())).to_list()
+// The books that are due on that day or later and aren't canceled, by id, in the order that they
+// were booked. Those that are due from today are the current books.
+pub fn State.books_due_from(self, first: Date) -> Map<Text, Book> {
+  claim every id: Text { result.get(id) == office.book_due_from(self, first, id) }
+
+  rows = @books.all_by(it => it.deadline).from(Int(first.day_number())).to_list()
   Map.of(rows.sorted_by(row => row.0), row => row)
 }
 
 pub fn State.next_book_id(self) -> Text { (@books.size() + 1).zero_pad(7) }
 
-pub fn State.planned_book(self, id: Str) -> Book {
+// For an id that was read from a saved row.
+pub fn State.saved_book(self, id: Str) -> Book {
   @books.get(id) else panic("a book is never removed")
 }
 
+// The hours that a book was promised, and that are neither worked, planned nor a freelancer's.
+pub fn State.shortage_of(self, book_id: Str) -> Int {
+  claim result == office.hours_lacking(self, book_id)
+
+  saved = @books.get(book_id) else return 0
+  if saved.is_canceled { return 0 }
+  saved.editor_hours() - @counted_shifts_of(book_id).sum(shift => shift.hours)
+}
+
+// ## The plan alone
+
 // This walks back from the last shift, since a proof can't tell which dates a walk's `from` keeps.
-pub fn State.shifts_from(self, first: Date) -> List<Shift> {
+pub fn State.planned_shifts_from(self, first: Date) -> List<Shift> {
   claim result.all_distinct(shift => shift)
   claim every shift in result { first <= shift.day and office.is_saved(self, shift) }
   claim every shift: Shift {
@@ -52,10 +71,20 @@ pub fn State.shifts_from(self, first: Date) -> List<Shift> {
   found
 }
 
+pub fn State.planned_shifts_of(self, book_id: Str) -> List<Shift> {
+  claim result.all_distinct(shift => shift)
+  claim every shift in result { shift.book_id == book_id and office.is_saved(self, shift) }
+  claim every shift: Shift {
+    if shift.book_id == book_id and office.is_saved(self, shift) { result.has(shift) }
+  }
+
+  @shifts.all_with_key(it => it.book, book_id).to_list().map(((key, hours)) => shift_at(key, hours))
+}
+
 pub fn State.has_plan_for(self, day: Date) -> Bool {
   claim result == (any key: ShiftKey { key.0 == day and @shifts.row(key) is not none })
 
-  later = @shifts_from(day)
+  later = @planned_shifts_from(day)
   prove every key: ShiftKey {
     if key.0 == day and @shifts.row(key) is some(hours) { later.has(shift_at(key, hours)) }
   }
@@ -63,24 +92,42 @@ pub fn State.has_plan_for(self, day: Date) -> Bool {
   later.any(shift => shift.day == day)
 }
 
+// ## Records alone
+
 pub fn State.is_recorded(self, editor_id: Str, day: Date) -> Bool {
   @recorded_days.has((day, editor_id))
 }
 
-// The shifts that count. A recorded day's take the place of its plan.
-pub fn State.shifts_between(self, first: Date, last: Date) -> List<Shift> {
+pub fn State.recorded_shifts_of(self, book_id: Str) -> List<Shift> {
+  claim result.all_distinct(shift => shift)
+  claim every shift in result {
+    shift.book_id == book_id and office.is_in_a_record(self, shift)
+  }
+
+  claim every shift: Shift {
+    if shift.book_id == book_id and office.is_in_a_record(self, shift) { result.has(shift) }
+  }
+
+  @recorded_shifts
+    .all_with_key(it => it.book, book_id)
+    .to_list()
+    .map(((key, hours)) => shift_at(key, hours))
+}
+
+// ## The hours that count
+
+pub fn State.counted_shifts_between(self, first: Date, last: Date) -> List<Shift> {
   planned = @shifts.all().from(first).through(last).map(row => shift_at(row.key(), row.value()))
   planned.filter(shift => not @is_recorded(shift.editor_id, shift.day))
     + @recorded_shifts.all().from(first).through(last).map(row => shift_at(row.key(), row.value()))
 }
 
-// What counts as an editor's work on one day, in the order of booking.
-pub fn State.shifts_on(self, editor_id: Str, day: Date) -> List<Shift> {
-  @shifts_between(day, day).filter(shift => shift.editor_id == editor_id)
+// These are in the order of booking.
+pub fn State.counted_shifts_on(self, editor_id: Str, day: Date) -> List<Shift> {
+  @counted_shifts_between(day, day).filter(shift => shift.editor_id == editor_id)
 }
 
-// The shifts that count for one book.
-pub fn State.shifts_of(self, book_id: Str) -> List<Shift> {
+pub fn State.counted_shifts_of(self, book_id: Str) -> List<Shift> {
   claim every shift in result { shift.book_id == book_id }
   claim every day: Date {
     office.hours_before(result, day, book_id) == office.hours_worked(self, day, book_id)
@@ -106,47 +153,12 @@ pub fn State.shifts_of(self, book_id: Str) -> List<Shift> {
   unrecorded + recorded
 }
 
-pub fn State.recorded_shifts_of(self, book_id: Str) -> List<Shift> {
-  claim result.all_distinct(shift => shift)
-  claim every shift in result {
-    shift.book_id == book_id and office.is_in_a_record(self, shift)
-  }
-
-  claim every shift: Shift {
-    if shift.book_id == book_id and office.is_in_a_record(self, shift) { result.has(shift) }
-  }
-
-  @recorded_shifts
-    .all_with_key(it => it.book, book_id)
-    .to_list()
-    .map(((key, hours)) => shift_at(key, hours))
-}
-
-pub fn State.planned_shifts_of(self, book_id: Str) -> List<Shift> {
-  claim result.all_distinct(shift => shift)
-  claim every shift in result { shift.book_id == book_id and office.is_saved(self, shift) }
-  claim every shift: Shift {
-    if shift.book_id == book_id and office.is_saved(self, shift) { result.has(shift) }
-  }
-
-  @shifts.all_with_key(it => it.book, book_id).to_list().map(((key, hours)) => shift_at(key, hours))
-}
-
 pub fn State.worked_shifts(self, book_id: Str, first_open: Date) -> List<Shift> {
   claim result.sum(shift => shift.hours) == office.hours_worked(self, first_open, book_id)
 
-  @shifts_of(book_id).filter(shift => shift.day < first_open)
+  @counted_shifts_of(book_id).filter(shift => shift.day < first_open)
 }
 
 fn shift_at(key: ShiftKey, hours: DayHours) -> Shift {
   Shift { day: key.0, editor_id: key.1, book_id: key.2, hours }
-}
-
-// The hours that a book was promised, and that are neither worked, planned nor a freelancer's.
-pub fn State.shortage_of(self, book_id: Str) -> Int {
-  claim result == office.hours_lacking(self, book_id)
-
-  saved = @books.get(book_id) else return 0
-  if saved.is_canceled { return 0 }
-  saved.editor_hours() - @shifts_of(book_id).sum(shift => shift.hours)
 }

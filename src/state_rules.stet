@@ -23,7 +23,7 @@ pub State is saved_state.Stored {
     }
 
     if changed.affects_plan() or changed.calendar {
-      guard_day(before.calendar, after.calendar, edit tx)
+      guard_calendar(before.calendar, after.calendar, edit tx)
     }
   }
 }
@@ -301,7 +301,7 @@ fn guard_closed_day(before: State, after: State, changed: Changed, edit tx: save
   proved require kept_today
 }
 
-fn guard_day(before: Calendar, after: Calendar, edit tx: saved_state.Tx) {
+fn guard_calendar(before: Calendar, after: Calendar, edit tx: saved_state.Tx) {
   today = before.today(tx.now)
   kept_day = tx.keeps_rule("the office's day never goes back", today <= after.today(tx.now))
   proved require kept_day
@@ -310,8 +310,8 @@ fn guard_day(before: Calendar, after: Calendar, edit tx: saved_state.Tx) {
   kept_closed = tx.keeps_rule("a closed day never reopens", stays_closed)
   proved require kept_closed
 
-  // Once they're recorded, neither can go back later either, whatever the clock does.
-  is_recorded = after.reached == today and after.had_closed == before.is_closed(tx.now)
-  kept_record = tx.keeps_rule("a new plan or zone records its day", is_recorded)
-  proved require kept_record
+  // Once they're saved, neither can go back later either, whatever the clock does.
+  is_advanced = after.reached == today and after.had_closed == before.is_closed(tx.now)
+  kept_advanced = tx.keeps_rule("a new plan or zone advances the calendar", is_advanced)
+  proved require kept_advanced
 }

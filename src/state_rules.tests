@@ -120,8 +120,8 @@ test "a closed day never reopens" {
     == "a closed day never reopens"
 }
 
-test "a new plan or zone records its day" {
-  rule = "a new plan or zone records its day"
+test "a new plan or zone advances the calendar" {
+  rule = "a new plan or zone advances the calendar"
   expect broken_rule("max", :manager, db => { db.calendar.had_closed = true }) == rule
 
   // It's past 10:00 in Sydney.

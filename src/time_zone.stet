@@ -23,6 +23,6 @@ export mutation choose(user: User, edit db: State, now: Now, change: Edit<Text?>
   access.permit(user, :run_office)
   zone = change.over(db.calendar.zone) else ""
   if tzdata.load(zone) is none { fail calls.invalid("Choose a time zone from the list.") }
-  db.calendar = Calendar { ..db.calendar.recording(now), zone }
+  db.calendar = Calendar { ..db.calendar.advanced_to(now), zone }
   zone
 }
