@@ -28,9 +28,7 @@ export mutation save_profile(
   // No work comes off a closed day.
   spec day = (old db).calendar.today(now)
   spec first_open = (old db).calendar.first_open(now)
-  claim every key: ShiftKey {
-    first_open <= key.0 or db.shifts.row(key) == (old db).shifts.row(key)
-  }
+  claim office.same_plan_before(first_open, old db, db)
 
   // Without these, proving the rules takes many minutes.
   claim identical(db, State {

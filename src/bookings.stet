@@ -76,9 +76,7 @@ export mutation change(
 ) -> Request {
   // What was worked stays as it was: every record, and the plan of each closed or ended day.
   claim identical(db, State { ..old db, calendar: db.calendar, books: db.books, shifts: db.shifts })
-  claim every key: ShiftKey {
-    (old db).calendar.first_open(now) <= key.0 or db.shifts.row(key) == (old db).shifts.row(key)
-  }
+  claim office.same_plan_before((old db).calendar.first_open(now), old db, db)
 
   // Without these, proving the rules of a change takes many minutes.
   claim if succeeds { office.has_new_plan(old db, db, now) }

@@ -70,6 +70,13 @@ pub spec fn holidays_are_free(db: State, first_open: Date) -> Bool {
   }
 }
 
+// The plan of each closed or ended day is as it was.
+pub spec fn same_plan_before(first_open: Date, before: State, after: State) -> Bool {
+  every key: ShiftKey {
+    first_open <= key.0 or after.shifts.row(key) == before.shifts.row(key)
+  }
+}
+
 // What the rules need to know of a change that ends by saving a plan.
 pub spec fn has_new_plan(before: State, after: State, now: Moment) -> Bool {
   first_open = before.calendar.first_open(now)

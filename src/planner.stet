@@ -115,9 +115,7 @@ pub fn save(edit db: State, now: Moment, new_plan: Plan) {
     shifts: db.shifts,
   })
 
-  claim every key: ShiftKey {
-    (old db).calendar.first_open(now) <= key.0 or db.shifts.row(key) == (old db).shifts.row(key)
-  }
+  claim office.same_plan_before((old db).calendar.first_open(now), old db, db)
 
   first_open = db.calendar.first_open(now)
   db.calendar = db.calendar.advanced_to(now)
@@ -144,10 +142,7 @@ pub fn save(edit db: State, now: Moment, new_plan: Plan) {
 fn write_shifts(edit db: State, first_open: Date, shifts: [Shift]) {
   proved require every shift in shifts { first_open <= shift.day }
   claim identical(db, State { ..old db, shifts: db.shifts })
-  claim every key: ShiftKey {
-    first_open <= key.0 or db.shifts.row(key) == (old db).shifts.row(key)
-  }
-
+  claim office.same_plan_before(first_open, old db, db)
   claim every shift: Shift {
     if first_open <= shift.day and is_saved(db, shift) { shifts.has(shift) }
   }

@@ -105,9 +105,7 @@ spec fn is_allowed_record(before: State, after: State, user: User, now: Moment, 
     and after.recorded_days.differs_only_at(before.recorded_days, (day, user.id))
     and after.recorded_days.row((day, user.id))
       == (before.recorded_days.row((day, user.id)) else 0) + 1
-    and (every key: ShiftKey {
-      first_open <= key.0 or after.shifts.row(key) == before.shifts.row(key)
-    })
+    and office.same_plan_before(first_open, before, after)
     and (every key: ShiftKey {
       after.recorded_shifts.row(key) == before.recorded_shifts.row(key)
         or (key.0 == day
