@@ -4,10 +4,9 @@ import calls { Edit }
 import server/backend { Now, User }
 import ./access
 import ./closed_day
-import ./office { hours_entered, hours_of_editor, saved_shifts }
+import ./office
 import ./profile { Profile }
 import ./roles { Role }
-import ./shortfall
 import ./specialties
 import ./state { ShiftKey, State }
 
@@ -45,23 +44,12 @@ export mutation save_profile(
     user.role == Role.editor.rank() and office.has_new_plan(old db, db, now)
   }
 
-  claim if succeeds and day < first_open {
-    hours_of_editor(saved_shifts(db), user.id, day) <= hours_entered(db, user.id, day)
-  }
+  claim if succeeds and day < first_open { office.work_fits_entered_hours(db, user.id, day) }
 
-  typed = change.over(access.own_profile(db, user))
+  was = access.own_profile(db, user)
+  typed = change.over(was)
   saved = Profile { ..typed, specialties: specialties.distinct(typed.specialties) }
-  today = db.calendar.today(now)
-  had_today = db.hours_entered(user.id, today)
   db.editors.put(user.id, state.Editor { profile: saved })
-  if db.calendar.is_closed(now) { closed_day.keep_hours(edit db, user.id, today, had_today) }
-  spec kept = db
-  shortfall.replan_or_warn(edit db, now, accepted_warning)
-  proof {
-    if day < first_open {
-      office.editor_has_no_more(saved_shifts(db), saved_shifts(kept), user.id, day)
-    }
-  }
-
+  closed_day.keep_and_replan(edit db, now, user.id, was, accepted_warning)
   saved
 }

@@ -1,24 +1,86 @@
 // What happens to a closed day when an editor lowers their hours. Its own form takes work off it,
 // for someone who goes home ill, and the usual week doesn't.
 import time { Date }
-import ./office { hours_entered, hours_of_editor, is_saved, saved_shifts }
-import ./profile { DayHours }
+import ./office { hours_entered, hours_of_editor, is_saved, saved_shifts, work_fits_entered_hours }
+import ./profile { DayHours, Profile }
+import ./shortfall
 import ./state { Shift, ShiftKey, State }
 
-// Sets the day to the hours that it `had`, if its work doesn't fit the editor's new usual week.
-pub fn keep_hours(edit db: State, editor_id: Text, day: Date, had: DayHours) {
-  claim hours_of_editor(saved_shifts(db), editor_id, day) <= hours_entered(db, editor_id, day)
+// ## The usual week
+
+// Ends a change to an editor's profile, which `was` as given.
+pub fn keep_and_replan(
+  edit db: State,
+  now: Moment,
+  editor_id: Text,
+  was: Profile,
+  accepted: Text?,
+) {
+  spec day = (old db).calendar.today(now)
+  spec first_open = (old db).calendar.first_open(now)
+  claim identical(db, State {
+    ..old db,
+    calendar: db.calendar,
+    day_hours: db.day_hours,
+    shifts: db.shifts,
+  })
+
+  claim db.day_hours.differs_only_at((old db).day_hours, (editor_id, day))
+  claim office.has_new_plan(old db, db, now) and office.same_plan_before(first_open, old db, db)
+  claim if succeeds and day < first_open { work_fits_entered_hours(db, editor_id, day) }
+
+  today = db.calendar.today(now)
+  if db.calendar.is_closed(now) { keep_hours(edit db, editor_id, today, was) }
+  spec kept = db
+  shortfall.replan_or_warn(edit db, now, accepted)
+  proof office.editor_keeps_earlier_hours(first_open, kept, db, editor_id, day)
+}
+
+// Sets the day to the hours that it had, if its work doesn't fit the editor's new usual week.
+fn keep_hours(edit db: State, editor_id: Text, day: Date, was: Profile) {
+  claim work_fits_entered_hours(db, editor_id, day)
   claim identical(db, State { ..old db, day_hours: db.day_hours })
   claim db.day_hours.differs_only_at((old db).day_hours, (editor_id, day))
 
   work = own_shifts(db, editor_id, day).sum(shift => shift.hours)
   if work <= db.hours_entered(editor_id, day) { return }
+  had = db.day_hours.get((editor_id, day)) else was.usual_hours(day)
   if work > had { panic("a closed day's work fits its editor's hours") }
   db.day_hours.put((editor_id, day), had)
 }
 
+// ## The day's own form
+
+// Ends a change in which an editor has set or reset some of their days.
+pub fn trim_and_replan(edit db: State, now: Moment, editor_id: Text, accepted: Text?) {
+  spec day = (old db).calendar.today(now)
+  spec first_open = (old db).calendar.first_open(now)
+  claim identical(db, State { ..old db, calendar: db.calendar, shifts: db.shifts })
+  claim office.has_new_plan(old db, db, now)
+  claim if succeeds and accepted is none { office.no_current_book_is_shorter(old db, db, now) }
+
+  // Before the first open day, only that editor's work for today changes, and just until it fits.
+  claim if day < first_open { work_fits_entered_hours(db, editor_id, day) }
+  claim every key: ShiftKey {
+    first_open <= key.0
+      or db.shifts.row(key) == (old db).shifts.row(key)
+      or (key.0 == day
+        and key.1 == editor_id
+        and hours_of_editor(saved_shifts(db), editor_id, day) == hours_entered(db, editor_id, day)
+        and (old db).shifts.row(key) is some(was)
+        and (db.shifts.row(key) else 0) <= was)
+  }
+
+  today = db.calendar.today(now)
+  standings = shortfall.current_standings(db, today)
+  former = if db.calendar.is_closed(now) { trim(edit db, editor_id, today) } else { [] }
+  spec trimmed = db
+  shortfall.replan_and_compare(edit db, now, standings, accepted, former)
+  proof office.editor_keeps_earlier_hours(first_open, trimmed, db, editor_id, day)
+}
+
 // Takes off the work that doesn't fit the editor's hours. Returns their shifts as they were.
-pub fn trim(edit db: State, editor_id: Text, day: Date) -> List<Shift> {
+fn trim(edit db: State, editor_id: Text, day: Date) -> List<Shift> {
   spec had = hours_of_editor(saved_shifts(old db), editor_id, day)
   spec limit = hours_entered(old db, editor_id, day)
   claim hours_of_editor(saved_shifts(db), editor_id, day) == min(had, limit)

@@ -6,8 +6,8 @@ import server/private_rows { Private }
 import ../share/dates { add_days }
 import ./access
 import ./calendar
+import ./closed_day
 import ./profile { DayHours, Note }
-import ./shortfall
 import ./state { State }
 
 pub data DayEntry { hours: DayHours, note: Note = "" }
@@ -65,7 +65,7 @@ export mutation set(
   // Two weeks of half days shouldn't put anyone to work on the weekend between them.
   dates = chosen.filter(date => date == first_day or entry.hours == 0 or usual.is_working_day(date))
   write_days(edit db, user.id, dates, entry)
-  shortfall.replan_or_warn(edit db, now, accepted_warning, own_hours_of: user.id)
+  closed_day.trim_and_replan(edit db, now, user.id, accepted_warning)
   entry
 }
 
@@ -80,7 +80,7 @@ export mutation reset(
 ) {
   access.permit(user, :keep_hours)
   write_days(edit db, user.id, checked_days(first_day, last_day, db.calendar.today(now)), none)
-  shortfall.replan_or_warn(edit db, now, accepted_warning, own_hours_of: user.id)
+  closed_day.trim_and_replan(edit db, now, user.id, accepted_warning)
 }
 
 // With no entry, the days go back to the usual week.

@@ -85,6 +85,17 @@ pub spec fn has_new_plan(before: State, after: State, now: Moment) -> Bool {
     and holidays_are_free(after, first_open)
 }
 
+pub spec fn only_open_days_are_replanned(before: State, after: State, now: Moment) -> Bool {
+  identical(after, State { ..before, calendar: after.calendar, shifts: after.shifts })
+    and has_new_plan(before, after, now)
+    and same_plan_before(before.calendar.first_open(now), before, after)
+}
+
+// A closed day goes by the hours that its editor entered, even if they've since left.
+pub spec fn work_fits_entered_hours(db: State, editor_id: Text, day: Date) -> Bool {
+  hours_of_editor(saved_shifts(db), editor_id, day) <= hours_entered(db, editor_id, day)
+}
+
 // ## What was really worked
 
 pub spec fn is_in_a_record(db: State, shift: Shift) -> Bool {
@@ -185,6 +196,25 @@ pub proof fn are_all_hours(db: State, own: [Shift], editor_id: Text, day: Date) 
 
   editor_has_no_more(own, saved_shifts(db), editor_id, day)
   editor_has_no_more(saved_shifts(db), own, editor_id, day)
+}
+
+pub proof fn editor_keeps_earlier_hours(
+  first_open: Date,
+  before: State,
+  after: State,
+  editor_id: Text,
+  day: Date,
+) {
+  require same_plan_before(first_open, before, after)
+  claim if day < first_open {
+    hours_of_editor(saved_shifts(after), editor_id, day)
+      == hours_of_editor(saved_shifts(before), editor_id, day)
+  }
+
+  if day < first_open {
+    editor_has_no_more(saved_shifts(after), saved_shifts(before), editor_id, day)
+    editor_has_no_more(saved_shifts(before), saved_shifts(after), editor_id, day)
+  }
 }
 
 pub proof fn editor_has_no_more(

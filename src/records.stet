@@ -8,7 +8,6 @@ import ../share/planning { hours_text, max_days_back }
 import ./access
 import ./book { Book }
 import ./office
-import ./planner
 import ./plans
 import ./plans { Task }
 import ./profile { DayHours, Profile }
@@ -82,7 +81,7 @@ export mutation save(
   db.recorded_days.put((day, user.id), was.times_recorded + 1)
   check_room(db, lines, first_open)
   spec recorded = db
-  planner.save(edit db, now, planner.plan(db, first_open))
+  shortfall.replan_and_compare(edit db, now, standings, accepted_warning)
   prove every line in lines { office.is_within_its_hours(db, first_open, line.book_id) } by {
     office.same_hours_before(
       office.unrecorded_shifts(db),
@@ -92,7 +91,6 @@ export mutation save(
     )
   }
 
-  shortfall.warn_if_shorter(db, standings, accepted_warning)
   sheet_for(db, user.id, day)
 }
 
