@@ -14,6 +14,12 @@ pub State is saved_state.Stored {
     guard_what_editors_do(before, after, changed, edit tx)
     guard_what_managers_do(before, after, changed, edit tx)
 
+    // One `proved require` has to stay in this function. Only then are its guards' lines passed on
+    // for each mutation to prove.
+    none_removed = after.books.all_changes(before.books, (_, _, saved) => saved is not none)
+    kept_none_removed = tx.keeps_rule("a book is never removed", none_removed)
+    proved require kept_none_removed
+
     if changed.books { guard_books(before, after, edit tx) }
     if changed.holidays { guard_holidays(before, after, edit tx) }
     if changed.records { guard_records(before, after, edit tx) }
@@ -145,10 +151,6 @@ fn guard_what_managers_do(before: State, after: State, changed: Changed, edit tx
 // ## What nobody may do
 
 fn guard_books(before: State, after: State, edit tx: saved_state.Tx) {
-  none_removed = after.books.all_changes(before.books, (_, _, saved) => saved is not none)
-  kept_none_removed = tx.keeps_rule("a book is never removed", none_removed)
-  proved require kept_none_removed
-
   stays_canceled = after.books.all_old_rows(before.books, saved => not saved.is_canceled)
   kept_canceled = tx.keeps_rule("a canceled booking never changes", stays_canceled)
   proved require kept_canceled
