@@ -9,8 +9,8 @@ import ./helpers/screens { shown_on }
 import ./main { play }
 import ./people
 import ./plans
-import ./reset
 import ./quotes
+import ./reset
 
 test "an admin invites another, demotes them, and disables them" with scenarios, test_tabs {
   play(() => {

@@ -1,12 +1,12 @@
 import calls { Edit, Seen }
-import test_tabs { css }
+import test_tabs { BrowserTab, css }
 import server/scenarios
 import server/scenarios { TestClient }
 import ./availability
 import ./book { Request }
 import ./bookings
-import ./helpers/actions { add_booking, booked, change_booking, set_profile }
-import ./helpers/answers { short_by, would_leave }
+import ./helpers/actions { add_booking, booked, change_booking, set_hours, set_profile, wait_until }
+import ./helpers/answers { short_by, standing, would_leave }
 import ./helpers/cast { editor, id_of, manager, signed_in }
 import ./helpers/samples { request, weekdays }
 import ./main { play }
@@ -92,5 +92,77 @@ test "an editor has to confirm a usual week that leaves a book short" with test_
     tab.click("Save anyway")
     expect tab.count(css(".alert")) == 0
     expect ada.send(Server.availability.my_profile()).usual_week[1] == 1
+  })
+}
+
+type Form = usual_week | day | holiday | record
+
+// Fills in a form that would take Tuesday's work from a book. Returns its tab, and a field of it.
+fn costly_form(form: Form, ada: TestClient) -> (BrowserTab, Text) {
+  if form is :record { wait_until(3, 9h) }
+  tab = if form is :holiday {
+    signed_in("admin").open_tab("/people")
+  } else {
+    ada.open_tab("/hours")
+  }
+
+  field: Text = match form {
+    :usual_week => "Tue"
+    :day => {
+      tab.click(css("[data-date='2027-03-02']"))
+      "Hours"
+    }
+    :holiday => {
+      tab.click("Add a holiday")
+      tab.type(css("dialog [name=date]"), "2027-03-02")
+      css("dialog [name=name]")
+    }
+    :record => {
+      tab.click("My plan")
+      tab.click("Other hours on Tue, Mar 2")
+      "A"
+    }
+  }
+
+  tab.type(field, "0")
+  (tab, field)
+}
+
+test "each form takes its warning back when it's edited, and warns again" with test_tabs {
+  play(() => {
+    (ada, mia) = (editor("ada", ["Rust"], 6), manager("mia"))
+    id = booked(mia, request("A", "Rust", 6, 2, 2))
+    (tab, field) = costly_form(each(Form.all), ada)
+    tab.press_in(field, "enter")
+    expect tab.has_text(css("form .alert"), would_leave("“A” 6 hours short"))
+
+    tab.type(field, "00")
+    expect tab.count(css("form .alert")) == 0 and not tab.is_visible("Save anyway")
+    tab.press_in(field, "enter")
+    expect standing(mia, id).ends_with(", 0 short")
+
+    tab.click("Save anyway")
+    expect standing(mia, id).ends_with(", 6 short") and tab.count(css("dialog, form .alert")) == 0
+  })
+}
+
+test "each button that would leave a book short asks first" with test_tabs {
+  play(() => {
+    (ada, mia) = (editor("ada", ["Rust"], 0), manager("mia"))
+    expect set_hours(ada, 2, 6) == ""
+    id = booked(mia, request("A", "Rust", 6, 2, 2))
+    (client, address, opener, button): (TestClient, Text, Text, Text) = each(
+      (ada, "/hours", css("[data-date='2027-03-02']"), "Use my usual hours"),
+      (signed_in("admin"), "/people", "Change ada@example.com", "Make production manager"),
+      (signed_in("admin"), "/people", "Change ada@example.com", "Disable"),
+    )
+    tab = client.open_tab(address)
+    for is_sure in [false, true] {
+      tab.click(opener)
+      tab.click(button)
+      expect tab.has_text(css("dialog"), would_leave("“A” 6 hours short"))
+      if is_sure { tab.click("Do it anyway") } else { tab.press("escape") }
+      expect standing(mia, id).ends_with(if is_sure { ", 6 short" } else { ", 0 short" })
+    }
   })
 }
