@@ -5,7 +5,9 @@ import server/scenarios { TestClient, kill, start }
 import ./book { BookHours }
 import ./bookings
 import ./days
-import ./helpers/actions { add_booking, add_holiday, booked, record, remove_holiday, set_hours, wait_until }
+import ./helpers/actions {
+  add_booking, add_holiday, booked, record, remove_holiday, set_hours, wait_until,
+}
 import ./helpers/answers { listed_holidays, schedule, short_by, standing, would_leave }
 import ./helpers/cast { editor, invited, manager, signed_in }
 import ./helpers/samples { march, request }

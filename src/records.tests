@@ -6,7 +6,9 @@ import server/scenarios { TestClient, kill, start }
 import ./book { Request }
 import ./bookings
 import ./days
-import ./helpers/actions { booked, change_booking, record, record_from, set_hours, set_profile, wait_until }
+import ./helpers/actions {
+  booked, change_booking, record, record_from, set_hours, set_profile, wait_until,
+}
 import ./helpers/answers { schedule, sheet_on, standing, would_leave }
 import ./helpers/cast { editor, id_of, manager, signed_in }
 import ./helpers/samples { march, request, weekdays }

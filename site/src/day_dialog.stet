@@ -6,7 +6,7 @@ import widgets/dialog
 import ../../share/planning { hours_text }
 import ../../src/days { OwnDay }
 import ./layout { Field }
-import ./shortfall_warning { SaveButton, ShortfallWarning, confirm_shortfall, warning_in }
+import ./shortfall_warning { WarningForm, confirm_shortfall, warn }
 
 pub view DayDialog(day: OwnDay, has_usual_week: Bool, on.close) {
   var draft = Draft.of(day.entry)
@@ -15,17 +15,13 @@ pub view DayDialog(day: OwnDay, has_usual_week: Bool, on.close) {
 
   <dialog.Dialog aria-label="Hours for the day" on.close={on.close()}>
     // The note is private, so it isn't kept on a device that may be shared.
-    <form
+    <WarningForm
       edits={edit @draft}
       key={day.date}
       data-never-store=""
-      on.input={@warning = none}
+      warning={edit @warning}
       on.submit={
-        await Server.days.set(day.date, form) catch error {
-          @warning = warning_in(error)
-          return
-        }
-
+        await Server.days.set(day.date, form) catch error { return warn(edit @warning, error) }
         on.close()
       }
     >
@@ -70,8 +66,7 @@ pub view DayDialog(day: OwnDay, has_usual_week: Bool, on.close) {
         </small>
       }
       <Field label="Private note" placeholder="Only you can see this" value={edit @draft.note}/>
-      <ShortfallWarning warning={@warning}/>
-      <footer>
+      view other_buttons() {
         if day.is_set {
           <button
             type="button"
@@ -85,9 +80,8 @@ pub view DayDialog(day: OwnDay, has_usual_week: Bool, on.close) {
           </button>
         }
         <button type="button" on.click={on.close()}>"Cancel"</button>
-        <SaveButton warning={@warning}/>
-      </footer>
-    </form>
+      }
+    </WarningForm>
   </dialog.Dialog>
 }
 

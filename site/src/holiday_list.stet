@@ -7,7 +7,7 @@ import widgets/dialog
 import ../../share/planning { closing_hour }
 import ../../src/holidays { Holiday }
 import ./layout { Field }
-import ./shortfall_warning { SaveButton, ShortfallWarning, warning_in }
+import ./shortfall_warning { WarningForm, warn }
 
 pub view HolidayList(listed: List<Holiday>) {
   var is_adding = false
@@ -74,15 +74,10 @@ view HolidayDialog(on.close) {
   var warning: Text? = none
 
   <dialog.Dialog aria-label="New holiday" on.close={on.close()}>
-    // allow(unchecked-edit): it only adds, and its one prefilled field is the warning to accept.
-    <form
-      on.input={@warning = none}
+    <WarningForm
+      warning={edit @warning}
       on.submit={
-        await Server.holidays.add(form) catch error {
-          @warning = warning_in(error)
-          return
-        }
-
+        await Server.holidays.add(form) catch error { return warn(edit @warning, error) }
         on.close()
       }
     >
@@ -94,11 +89,9 @@ view HolidayDialog(on.close) {
       </hgroup>
       <Field label="Date" name="date" type="date" required/>
       <Field label="Name" name="name" required autocomplete="off"/>
-      <ShortfallWarning warning={@warning}/>
-      <footer>
+      view other_buttons() {
         <button type="button" on.click={on.close()}>"Cancel"</button>
-        <SaveButton warning={@warning}/>
-      </footer>
-    </form>
+      }
+    </WarningForm>
   </dialog.Dialog>
 }

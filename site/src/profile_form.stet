@@ -10,7 +10,7 @@ import ../../src/days
 import ../../src/profile { Profile, Specialties, Specialty }
 import ./layout { Field }
 import ./parts { matching_specialties }
-import ./shortfall_warning { SaveButton, ShortfallWarning, warning_in }
+import ./shortfall_warning { WarningForm, warn }
 
 // `known` has the specialties that the team already has.
 pub view ProfileForm(saved: Profile, known: [Text]) {
@@ -18,18 +18,14 @@ pub view ProfileForm(saved: Profile, known: [Text]) {
   var warning: Text? = none
   live this_month = Server.days.my_month(none)
 
-  <form
+  <WarningForm
     class="card"
     edits={edit @draft}
     key={1}
-    on.input={@warning = none}
+    warning={edit @warning}
     on.submit={
       set_before = (@this_month?.days else []).filter(day => day.is_set).map(day => day.date)
-      await Server.availability.save_profile(form) catch error {
-        @warning = warning_in(error)
-        return
-      }
-
+      await Server.availability.save_profile(form) catch error { return warn(edit @warning, error) }
       @warning = none
       toasts.show("Your specialties and usual week are saved.", kind: :success)
       await tell_if_today_was_kept(set_before)
@@ -52,9 +48,7 @@ pub view ProfileForm(saved: Profile, known: [Text]) {
     <p class="muted">
       "{@draft.usual_week.sum(day => day.value() else 0).with_noun("hour", "hours")} a week"
     </p>
-    <ShortfallWarning warning={@warning}/>
-    <footer><SaveButton warning={@warning}/></footer>
-  </form>
+  </WarningForm>
 }
 
 // A save only sets a day by itself in order to keep a closed day's work.

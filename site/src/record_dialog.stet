@@ -8,7 +8,7 @@ import ../../share/planning { hours_text }
 import ../../src/records { BookChoice, RecentDay }
 import ./layout { Field }
 import ./parts { day_text }
-import ./shortfall_warning { SaveButton, ShortfallWarning, warning_in }
+import ./shortfall_warning { WarningForm, warn }
 
 pub view RecordDialog(day: RecentDay, on.close) {
   var draft = Draft.of(day.sheet)
@@ -18,18 +18,14 @@ pub view RecordDialog(day: RecentDay, on.close) {
   live books = @choices else []
 
   <dialog.Dialog aria-label="Hours worked" on.close={on.close()}>
-    <form
+    <WarningForm
       class="record"
       edits={edit @draft}
       key={day.date}
-      on.input={@warning = none}
+      warning={edit @warning}
       on.submit={
         if not @search.typed.is_blank() { return ask_to_choose(edit @search) }
-        await Server.records.save(day.date, form) catch error {
-          @warning = warning_in(error)
-          return
-        }
-
+        await Server.records.save(day.date, form) catch error { return warn(edit @warning, error) }
         on.close()
       }
     >
@@ -53,12 +49,10 @@ pub view RecordDialog(day: RecentDay, on.close) {
       <p class="muted" role="status">
         "{hours_text(@draft.lines.sum(line => line.hours.value() else 0))} in all"
       </p>
-      <ShortfallWarning warning={@warning}/>
-      <footer>
+      view other_buttons() {
         <button type="button" on.click={on.close()}>"Cancel"</button>
-        <SaveButton warning={@warning}/>
-      </footer>
-    </form>
+      }
+    </WarningForm>
   </dialog.Dialog>
 }
 

@@ -4,7 +4,7 @@ import widgets/dialog
 import ../../share/planning { shortfall_code }
 
 // Any other error is passed on, to be shown as usual.
-pub fn warning_in(error: CallError) -> Text {
+fn warning_in(error: CallError) -> Text {
   if error.code != shortfall_code { fail error }
   error.message
 }
@@ -21,20 +21,26 @@ pub fn confirm_shortfall(error: CallError) -> Text? {
   if is_accepted { warning } else { none }
 }
 
-// For a form, which sends the warning back while it's shown.
-pub view ShortfallWarning(warning: Text?) {
-  <input type="hidden" name="accepted_warning" value={warning else ""}/>
-  if warning is some(text) {
-    <p class="alert warning" role="alert">
-      "{text} If you save anyway, a freelancer will have to make up the hours."
-    </p>
-  }
+// A form that shows a warning above its buttons, and sends that back until a field is edited.
+// `form` can't be used in a closure, so the caller makes its own call, and catches with `warn`.
+pub view WarningForm(edit warning: Text?, children: view(), other_buttons: view(), ...form) {
+  <form ... on.input={@warning = none}>
+    children()
+    <input type="hidden" name="accepted_warning" value={@warning else ""}/>
+    if @warning is some(text) {
+      <p class="alert warning" role="alert">
+        "{text} If you save anyway, a freelancer will have to make up the hours."
+      </p>
+    }
+    <footer>
+      other_buttons()
+      if @warning is none {
+        <button class="primary">"Save"</button>
+      } else {
+        <button class="danger">"Save anyway"</button>
+      }
+    </footer>
+  </form>
 }
 
-pub view SaveButton(warning: Text?) {
-  if warning is none {
-    <button class="primary">"Save"</button>
-  } else {
-    <button class="danger">"Save anyway"</button>
-  }
-}
+pub fn warn(edit warning: Text?, error: CallError) { warning = warning_in(error) }
