@@ -6,7 +6,7 @@ import widgets/dialog
 import ../../share/planning { hours_text }
 import ../../src/days { OwnDay }
 import ./layout { Field }
-import ./shortfall_warning { WarningForm, confirm_shortfall, warn }
+import ./shortfall_warning { WarningForm, send_or_ask, warn }
 
 pub view DayDialog(day: OwnDay, has_usual_week: Bool, on.close) {
   var draft = Draft.of(day.entry)
@@ -72,7 +72,8 @@ pub view DayDialog(day: OwnDay, has_usual_week: Bool, on.close) {
             type="button"
             class="ghost"
             on.click={
-              await reset_days(day.date, Date.parse(@last_day))
+              last = Date.parse(@last_day)
+              await send_or_ask(accepted => await Server.days.reset(day.date, last, accepted))
               await on.close()
             }
           >
@@ -83,11 +84,4 @@ pub view DayDialog(day: OwnDay, has_usual_week: Bool, on.close) {
       }
     </WarningForm>
   </dialog.Dialog>
-}
-
-fn reset_days(first: Date, last: Date?) {
-  await Server.days.reset(first, last, none) catch error {
-    accepted = await confirm_shortfall(error) else return
-    await Server.days.reset(first, last, accepted)
-  }
 }

@@ -12,7 +12,7 @@ import ../../src/roles { Role }
 import ../../src/time_zone
 import ./holiday_list { HolidayList }
 import ./layout { Field, Shell }
-import ./shortfall_warning { confirm_shortfall }
+import ./shortfall_warning { send_or_ask }
 import ./time_zone_form { TimeZoneForm }
 
 view PeopleScreen() at "/people" in Shell {
@@ -95,19 +95,13 @@ view PersonMenu(person: Person) {
 action set_role(id: Text, role: Role) {
   queue if running
 
-  await Server.people.set_role(id, role) catch error {
-    accepted = await confirm_shortfall(error) else return
-    await Server.people.set_role(id, role, accepted)
-  }
+  await send_or_ask(accepted => await Server.people.set_role(id, role, accepted))
 }
 
 action set_disabled(id: Text, is_disabled: Bool) {
   queue if running
 
-  await Server.people.set_disabled(id, is_disabled) catch error {
-    accepted = await confirm_shortfall(error) else return
-    await Server.people.set_disabled(id, is_disabled, accepted)
-  }
+  await send_or_ask(accepted => await Server.people.set_disabled(id, is_disabled, accepted))
 }
 
 view InviteDialog(on.close) {

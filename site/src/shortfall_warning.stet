@@ -9,16 +9,18 @@ fn warning_in(error: CallError) -> Text {
   error.message
 }
 
-// For a button. Returns the warning to send back if the person accepts it.
-pub fn confirm_shortfall(error: CallError) -> Text? {
-  warning = warning_in(error)
-  is_accepted = await dialog.confirm(
-    "Leave work uncovered?",
-    detail: warning,
-    accept: "Do it anyway",
-    is_destructive: true,
-  )
-  if is_accepted { warning } else { none }
+// For a button. If `send` is refused with a warning, this asks, and sends it again with that.
+pub fn send_or_ask(send: fn(Text?) fails CallError) {
+  await send(none) catch error {
+    warning = warning_in(error)
+    is_accepted = await dialog.confirm(
+      "Leave work uncovered?",
+      detail: warning,
+      accept: "Do it anyway",
+      is_destructive: true,
+    )
+    if is_accepted { await send(warning) }
+  }
 }
 
 // A form that shows a warning above its buttons, and sends that back until a field is edited.
