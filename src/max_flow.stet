@@ -201,7 +201,9 @@ fn Flow.shares(self) -> List<Share> {
 }
 
 // The slots that the unfilled jobs can reach are all full, and the jobs that they can't reach have
-// all their hours.
+// all their hours. That needs a search that runs to its end, and this one does. A search only stops
+// early if it finds a path to a free hour, and `propose` has left none for any unfilled job. If one
+// were left, the flow wouldn't be a maximum, so min_cut would refuse it whatever the cut.
 fn Flow.cut(self) -> Cut {
   jobs: List<Size> = List.filled_by(@missing.size, job => job)
   found =

@@ -16,6 +16,8 @@ import ./shortfall_warning { WarningForm, warn }
 pub view ProfileForm(saved: Profile, known: [Text]) {
   var draft = Draft.of(saved)
   var warning: Text? = none
+
+  // The calendar beside this form may be showing another month.
   live this_month = Server.days.my_month(none)
 
   <WarningForm
@@ -51,7 +53,9 @@ pub view ProfileForm(saved: Profile, known: [Text]) {
   </WarningForm>
 }
 
-// A save only sets a day by itself in order to keep a closed day's work.
+// The server can't just say this in its reply. A mutation that takes an Edit has to return the
+// value that it saved, and that goes to the form and not to its handler. But a save only sets a day
+// by itself in order to keep a closed day's work, so this looks for one that wasn't set before.
 fn tell_if_today_was_kept(set_before: List<Date>) {
   month = await Server.days.my_month(none)
   today = month.days.first_where(day => day.is_closed) else return
