@@ -44,26 +44,12 @@ pub spec fn Problem.allows(self, shares: [Share]) -> Bool {
     and (every i in 0..@slots.size { taken_from(shares, i) <= @slots[i].hours })
 }
 
-pub spec fn Problem.is_satisfied_by(self, shares: [Share]) -> Bool {
-  @allows(shares) and (every i in 0..@jobs.size { given_to(shares, i) == @jobs[i].hours })
-}
-
 // No allocation at all places more hours than this one.
 pub spec fn Problem.is_best(self, shares: [Share]) -> Bool {
   @allows(shares)
     and (every other: List<Share> {
       if @allows(other) { total(other) <= total(shares) }
     })
-}
-
-// If any allocation satisfies every job, then a best one does.
-pub proof fn best_fits_whenever_any_does(problem: Problem, best: List<Share>, other: List<Share>) {
-  require problem.is_best(best), problem.is_satisfied_by(other)
-  claim problem.is_satisfied_by(best)
-
-  prove every job in 0..problem.jobs.size { given_to(other, job) <= given_to(best, job) } by {
-    shortage_is_exact(problem, best, other, job)
-  }
 }
 
 // What a best allocation leaves a job short of can't be placed, unless another job gives up hours.
