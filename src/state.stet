@@ -48,7 +48,7 @@ pub BookIndexes is store.Indexes<Text, Book> {
 }
 
 pub type State {
-  // By user id. Show these to others, and not email addresses.
+  // By user id. Others are shown these, since only an admin may see an email address.
   pub names: store.Table<Text, UserName> = store.Table(),
   pub calendar: Calendar = Calendar {},
 
@@ -87,7 +87,7 @@ pub const store_options: saved_state.Options = saved_state.Options {
     token_transport: :cookie,
     names: :confirmed_emails,
     // So that an admin who leaves can be removed by another. Any admin can then demote or disable
-    // the rest, so say that in your README.
+    // the rest.
     top_role: Role.admin.rank(),
   },
 }
