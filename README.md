@@ -1,13 +1,30 @@
 # Editorial Hours
 
-A publisher's planner that promises each book its checking hours before its deadline, and shifts work among editors and days to make room.
+This is a web app for a publisher that promises each book a number of checking hours between its delivery and its deadline. It shares out those hours among the editors, and shifts work between people and days to make room for a new book. When a book won't fit, it says how many hours a freelancer would have to supply.
 
-- **Editors** enter their specialties, a usual week and the days that differ, get a daily plan, and record the hours that they really worked.
-- **Production managers** see whether a book fits as they type. If it doesn't, they see how many hours a freelancer would have to supply, and the earliest deadline that would fit.
-- **Both** see every book, the team's week, and the free hours in each specialty.
-- **Admins** invite people, give roles, enter the office's holidays and set the time zone. They can demote or disable each other.
+- **Editors** enter their specialties, their usual week and the days that differ from it. They get a daily plan, and record the hours that they really worked.
+- **Production managers** book hours, and see whether a book fits as they type. If it doesn't, they also see the earliest deadline that would.
+- **Admins** invite people, give roles, enter the office's holidays and set the time zone. They can book too, and can demote or disable each other.
 
-NOTES.md has the rules, and what we decided where the spec is silent.
+All of them see every book, the team's week, and the free hours in each specialty. NOTES.md has the rules, and what we decided where the spec is silent.
+
+## Try it
+
+You need Stet, and Node 22.15 or later. Start the server from this folder:
+
+    ADMIN_EMAIL=admin@example.com ADMIN_PASSWORD=a-password stet run
+
+Wait until it prints "ready 8080". The first time, it makes an empty office with one admin. That's saved in data/, so to start over, stop the server and delete that folder.
+
+1. **Sign in.** Open http://127.0.0.1:8080, and sign in as admin@example.com with the password a-password.
+2. **Invite an editor.** Under People, press "Invite someone". Enter Ada and ada@example.com, leave the role as Editor, and press "Invite". The server prints her invitation in the terminal instead of mailing it.
+3. **Give her some hours.** Open the invitation's link in a private window, choose a password, and sign in as Ada. Under My hours, type Rust as a specialty and press Enter. Enter 6 for each day from Monday to Friday, which makes "30 hours a week", and press "Save".
+4. **Book a book that fits.** Back in the admin's window, go to Books and press "Book hours". Enter the title Ownership, the specialty Rust and 20 checking hours. The delivery is already set to tomorrow, so set the deadline to six days after the delivery. Any seven days have five weekdays, so Ada has 30 hours in them, and the form says **It fits**. Press "Book these hours", and the book's page shows 20 h booked and 20 h planned.
+5. **Book one that needs a freelancer.** Do the same for Lifetimes, with 16 hours of Rust and the same two dates. Ada has only 10 hours left, so the form says **6 hours short**. Press "Give 6 hours to a freelancer", and then "Book these hours". The book's page shows 16 h booked, 10 h planned and 6 h freelance.
+
+Ada's My plan now shows what she checks on each day. The office's time zone is UTC until an admin changes it under People, so do that first in a real office.
+
+To run the tests, use `stet test`, and to prove the claims, use `stet prove`. Each takes a few minutes. While you edit the code, add `--watch` to the command above, and open port 8081 instead.
 
 ## Recording hours
 
@@ -17,108 +34,116 @@ A day's plan counts as worked once the day ends, until its editor records someth
 - **Other hours** opens a form with what now counts as worked. Change a book's hours, to 0 if need be, or add another book. It isn't saved while there's text left under **Add another book**.
 - **Record or correct a day** opens that form for any of the last 14 days, even one that had no plan or already has a record.
 
-Hours that weren't worked are planned again, and you're warned if that leaves a book short. Extra hours come off the book's shortage and then its later days. A book's page shows which days are recorded, and Books points out a book that ended short for 30 days after its deadline. Its manager can give the missing hours to a freelancer from its page, and keep the deadline.
+Hours that weren't worked are planned again, and you're warned if that leaves a book short. Extra hours come off the book's shortage, and then off its open days, latest first. A book's page shows which days are recorded, and Books points out a book that ended short for 30 days after its deadline. Its manager can give the missing hours to a freelancer from its page, and keep the deadline.
 
 ## Holidays
 
-An admin adds and removes holidays under People, from today to 730 days ahead. Every editor is off on one, whatever hours they entered, and My plan, My hours and Team show its name. Its work moves to other days, and the admin has to confirm if that leaves a book short. Removing one makes it an ordinary day again, unless it has passed. An editor who worked anyway uses **Record or correct a day**.
+An admin adds and removes holidays under People, from today to 730 days ahead. Every editor is off on one, whatever hours they entered, and My plan, My hours and Team show its name. Its work moves to other days, and the admin has to confirm if that leaves a book short. Removing one makes it an ordinary day again, but one that has passed can't be removed. An editor who worked anyway uses **Record or correct a day**.
 
 ## Limits
 
 - **Only the 14 days before today can be recorded or corrected,** with at most 24 hours in each. An older day stays as it is, and so do the days of an editor who has left, since nobody else can record for them.
 - **Today's plan closes at 10:00,** in the office's time zone, since we can't know when in the day people work. Before 10:00 all of today counts as still to come, and after it none can be booked. A new usual week then takes no work off today, which only today's own form can do.
-- **From 10:00, today can't be made a holiday while it has work on it,** since only its own editor can take work off a closed day. Editors can set today's hours to 0, or record the day afterwards.
+- **From 10:00, today can't be made a holiday while it has work on it,** even a leaver's or a canceled book's, since only its own editor can take work off a closed day. Editors can set today's hours to 0, or record the day afterwards.
 - **Nobody can undo a day's end or closing that a wrong clock or zone caused.** If a booking, a holiday, someone's hours or the time zone is saved while the clock is ahead, the office stays at that point until the clock catches up. So a clock that was a year ahead marks that year's books done, and refuses every deadline within it. Choosing a zone where it's later can close or end today in the same way.
-- **The largest office that has been tried** has 40 editors and about 1,050 books, booked solid for two years, with nearly 300 of them short after 8 editors left. A quote that doesn't fit takes about 4 seconds there, and one for 10,000 hours took 7 while it was filling up. Any request gives up after 30.
-
-## Starting it
-
-    ADMIN_EMAIL=you@example.com ADMIN_PASSWORD=… stet run --watch    # then open http://127.0.0.1:8081
-    stet test                                                        # both need Node 22.15 or later
-
-Sign in as that admin, and under People set the time zone and invite an editor. `stet run` prints the mail, with the invitation's link. Once the editor has filled in My hours, you can book.
+- **The largest office that has been tried** has 40 editors and about 1,050 books, booked solid for two years, with nearly 300 of them short after 8 editors left. A quote there has to answer within 15 seconds. One that doesn't fit takes about 4, and one for 10,000 hours took 7 while the office was filling up. Any request gives up after 30.
 
 ## What's proved, and what's tested
 
 A rule that's **proved** holds for every input. One that's **checked** is enforced before each save, so a change that would break it saves nothing. One that's **tested** has only been tried on examples.
 
-**Bookings**
+A day is *open* until its plan closes at 10:00, *closed* until midnight, and has then *ended*. A book is *current* until its deadline has passed or it's canceled.
 
-| Rule | How we know |
-|-|-|
-| A book is accepted whenever some allocation satisfies every booking. Hours that were worked, and a closed day's, stay where they are | Proved for a new booking. For a change, it's proved once the request has been found valid, which is tested |
-| A reported shortage is exactly what can't be placed on the open days | Proved for a quote or a refusal: that many freelance hours are enough, and fewer wouldn't be. If another book is already short, only the first half is proved. The figures in warnings and lists, and the suggested deadline, are tested |
-| Nobody is planned for more hours than they have, so two managers never get the same hours | Proved. A closed day goes by the hours that each editor entered, even if they've since left. When a usual week is saved, it's checked that a closed day's work fitted its hours until then |
-| A book keeps to its specialty, dates and hours, is only accepted whole, and leaves no other book shorter | Checked |
-| Changing a booking leaves no book shorter, even after its deadline | Checked |
-| Changing a booking changes no record, nor the plan of a closed or ended day | Proved |
-| No booking is given a deadline that has passed, or canceled after it | Proved. That a change may keep such a deadline is tested |
-| A booking is never removed, and a canceled one never changes | Proved |
-| An editor's change leaves no book shorter without a warning | Tested |
-| Planned work stays put if the rest fits without moving it, and a book keeps its editors while they have time | Tested |
+### What's proved
 
-**Days and holidays**
+These are proved of bookings:
+- A valid new booking is accepted whenever some allocation of whole hours satisfies every booking, leaving the work of closed and ended days where it is. So is a change to a booking, once it has been found valid.
+- The shortage in a quote or a refusal is enough: with that many freelance hours, the book fits on the open days and takes no hours from another. If no other book is short, fewer wouldn't be enough.
+- Nobody is planned for more hours than they have on an open day, so two managers never get the same hours.
+- Changing a booking changes no record, and no plan of a closed or ended day.
+- No booking is given a deadline that has passed, or is canceled after its deadline.
+- A booking is never removed, and a canceled one never changes.
 
-| Rule | How we know |
-|-|-|
-| The plan for a day that has ended never changes, though a record can count in its place | Proved |
-| Once today's plan has closed, it gains no work, and loses only what no longer fits an editor's own lowered hours | Proved. That it closes at 10:00, and that the latest booking comes off first, are tested |
-| Saving a usual week takes no work off a closed day | Proved. That the day keeps just the hours that it had, and that its editor is told, are tested |
-| A day that has ended or closed doesn't reopen | Proved if the plan or the time zone has been saved since. Otherwise, setting the server's clock back does reopen it |
-| No book is promised hours on a holiday | Proved. The rules above count it as a day with no hours |
-| No holiday is added or removed for a day that has passed | Proved. The limit of 730 days, and of one holiday to a date, are tested |
-| A holiday leaves no book shorter without a warning | Proved if the admin has confirmed no warning. That a warning is right, and that a confirmation has to match it, are tested |
-| Only books that had hours on a holiday fall short by it | Checked |
-| Adding or removing a holiday changes no booking or record, nor the hours that anyone entered | Proved |
+These are proved of days and holidays:
+- The plan for a day that has ended never changes, though a record can count in its place.
+- A closed day gains no work. When an editor changes their hours, their work on that day fits the hours that they've entered, and it loses only what no longer fits. Nobody else can take work off it.
+- Saving a usual week takes no work off a closed day.
+- A day doesn't reopen once the plan or the time zone has been saved after it closed or ended. Until then, setting the server's clock back does reopen it.
+- No book is promised hours on a holiday.
+- No holiday is added or removed for a day that has passed.
+- Adding a holiday leaves no current book shorter, unless the admin sends a confirmation with it.
+- Adding or removing a holiday changes no booking, no record, and none of the hours that anyone entered.
 
-**Recorded hours**
+These are proved of records:
+- Today and later days can't be recorded, and nor can a day that's older than the limit.
+- A record is never removed.
+- A record changes no booking, no plan of a closed or ended day, and none of the hours that anyone entered.
+- A record never takes a book's worked hours, with those on a closed day, over its booked hours less the freelancer's.
 
-| Rule | How we know |
-|-|-|
-| Only the 14 days before today can be recorded | Proved that today, later days and days older than the limit can't be. That the limit is 14 is tested |
-| A record can be corrected, but is never removed | Proved that it's never removed |
-| A record never changes the plan of a closed or ended day, a booking, or the hours that anyone entered | Proved |
-| A record never takes a book over its hours | Proved of its worked hours, including a closed today's. That its planned hours still fit too is checked |
-| A record leaves no book shorter unless it lowers that book's hours, has at most 24 hours, and only adds to a book that its editor could work on | Checked |
-| A record counts on every screen, and isn't silently replaced from a stale form | Tested |
+These are proved of who may do what:
+- Only editors enter specialties and hours, or record what they worked. Nobody can change another person's, or their notes.
+- Only managers and admins book, and only its manager or an admin can change a booking.
+- Only an admin can add or remove a holiday.
+- A saved note is only opened for its owner, and an editor's calendar doesn't depend on anyone else's notes.
 
-**Who may do what**
+The proofs go by what's saved, and only cover the changes that this build makes. They take Stet's sign-in and store on trust, including that changes happen one at a time.
 
-| Rule | How we know |
-|-|-|
-| Only editors enter specialties and hours, or record what they worked. Nobody can change another person's, or their notes | Proved |
-| Only managers and admins book, and only its manager or an admin can change a booking | Proved |
-| Only an admin can add or remove a holiday | Proved |
-| Only an admin changes which editors are planned, or the time zone | Checked. The rest of what only admins may do or see is tested |
-| Only an editor can read their own notes | Proved that a saved note is only opened for its owner, and that an editor's calendar doesn't depend on anyone else's notes. That no other reply gives one away is tested |
-| A newcomer or a visitor learns nothing of the books, and someone who has left can't reach them | Tested |
+### What's checked before each save
 
-**The search is checked on every call.** The search for a maximum flow isn't proved, but a proved check confirms each of its answers. If that check or one before a save ever failed, the request would fail and save nothing, even for a book that fits. That they always pass is only tested.
+- A book is only planned within its dates and hours, for editors who have its specialty.
+- A new book is only accepted whole. Adding, changing or canceling a booking leaves no book shorter, even one whose deadline has passed.
+- When a usual week is saved, its editor's work on a closed day fitted the hours that they had until then.
+- Only the books that had hours on a holiday fall short because of it.
+- A record has at most 24 hours, and only adds hours to a book that its editor could have worked on.
+- A record leaves no book shorter unless it lowers that book's hours, and a current book's worked and planned hours still add up to no more than it asked for.
+- Only an admin changes which editors are planned, or the time zone.
 
-**Where the proofs stop.** They go by what's saved, and only cover the changes that this build makes. These are only tested:
-- That an editor's specialties, hours and records, and a changed or canceled booking, are saved as they were entered.
-- That a valid holiday, record, cancellation or change of hours is accepted.
-- That a new editor is planned, and that one who leaves no longer is.
-- Which spellings count as one specialty, and which day and hour it is in the office's time zone.
-- That a refusal's words give the figure that was proved.
+The search for a maximum flow isn't proved either, but a proved check confirms each of its answers, including those for quotes. If any of these checks ever failed, the request would fail and save nothing, even for a book that fits. That they always pass is only tested.
 
-Stet's sign-in and store are taken on trust, including that changes happen one at a time. Tests try them with managers who race, lost replies and crashes.
+### What's only tested
 
-**The model.** src/model_scenes.tests plays generated weeks through the real server, with bookings, changes, cancellations, freelancers, days off, holidays, records, days that close, books that have ended, editors who leave and restarts. Each quote, refusal, warning and shortage has to match a brute-force model that shares no code with the app. That's also what tests which book falls short, and which gets the hours that come free.
+For bookings and the plan, we only test:
+- that the right changes to a booking are found valid, including one that keeps a deadline that has passed;
+- that a shortage is no larger than it has to be while another book is short;
+- that a refusal's words give the figure that was proved, and that the figures in warnings and lists and the suggested deadline are right;
+- that an editor's change leaves no book shorter without a warning, and that a confirmation has to match its warning;
+- that planned work stays put if the rest fits without moving it, and that a book keeps its editors while they have time;
+- which book falls short, and which gets the hours that come free;
+- which spellings count as one specialty.
 
-**Nothing about the page is proved.** Its tests read back the figures and lists that it shows, and measure the longest title or holiday's name wherever one appears. They also try each way to enter a specialty or to add a book to a record, to see that a form saves only what was typed or chosen, and drops nothing.
+For days, holidays and records, we only test:
+- which day and hour it is in the office's time zone, and that a day closes at 10:00;
+- that the latest booking comes off a closed day first;
+- that a closed day keeps just the hours that it had when its work wouldn't fit a new usual week, and that its editor is told;
+- that a holiday is at most 730 days ahead, that a date has at most one, and that the limit on records is 14 days;
+- that a record can be corrected, counts on every screen, and isn't silently replaced from a stale form.
 
-**Speed is only tested.** test/large_office.py books 20 editors solid for two years on the built server, records the fullest days and adds holidays. slow/short_office.py fills the largest office, and holds its quotes to 15 seconds. That takes about ten minutes, so run it by hand after changing the planner.
+For people and what they enter, we only test:
+- that an editor's specialties, hours and records, and a changed or canceled booking, are saved as they were entered;
+- that a valid holiday, record, cancellation or change of hours is accepted;
+- that a new editor is planned, and that one who leaves no longer is;
+- the rest of what only admins may do or see;
+- that no other reply gives away an editor's note;
+- that a newcomer or a visitor learns nothing of the books, and that someone who has left can't reach them.
+
+Nothing about the page or about speed is proved.
+
+### How it's tested
+
+- **Scenes** run the real server, and include managers who race, lost replies and crashes.
+- **A model** checks the planner. src/model_scenes.tests plays generated weeks through the real server, with bookings, changes, cancellations, freelancers, days off, holidays, records, days that close, books that have ended, editors who leave and restarts. Each quote, refusal, warning and shortage has to match a brute-force model that shares no code with the app.
+- **The page's tests** read back the figures and lists that it shows, and measure the longest title or holiday's name wherever one appears. They try each way to enter a specialty or to add a book to a record, to see that a form saves only what was typed or chosen, and drops nothing. src/readme.tests follows the example above on each day of the week.
+- **Two scripts** try large offices on the built server. test/large_office.py books 20 editors solid for two years, records the fullest days and adds holidays. slow/short_office.py fills the largest office, and times its quotes. That takes about ten minutes, so run it by hand after changing the planner.
 
 ## Reading the code
 
-- src/allocation.stet says what a best allocation is, max_flow.stet finds one, and min_cut.stet confirms it. planner.stet connects them to the saved rows.
+- src/state.stet has the tables, and state_readers.stet reads them. Its `counted_shifts_…` readers put each record in place of its day's plan, and `hours_on` gives nobody hours on a holiday.
+- src/state_rules.stet has the rules that every change has to keep, with the help of promises.stet. access.stet says who may see and do what.
+- src/allocation.stet says what a best allocation is, max_flow.stet finds one, and min_cut.stet confirms it. planner.stet connects them to the saved rows, and shortfall.stet warns when a new plan leaves a book shorter.
 - src/calendar.stet says which day it is, and which is the first that's still open. The planner begins there, and closed_day.stet has what happens when an editor lowers a closed day's hours.
-- src/records.stet saves what was really worked, beside the plan. `State.counted_shifts_of` and `counted_shifts_between` give the hours that count, with each record in place of its day's plan.
-- src/holidays.stet saves the days on which the office is shut. `State.hours_on` gives nobody hours on those, and `hours_entered` has what an editor typed.
-- src/office.stet and demand.stet say what the rows mean and what a right plan is, for the claims in planner.stet, bookings.stet and quotes.stet.
-- src/state.stet has the data and its rules, with promises.stet. access.stet says who may see and do what.
-- src/routes.stet lists the files of queries and mutations, and site/src/app.stet lists the screens.
+- src/office.stet and demand.stet say what the rows mean and what a right plan is, for the claims.
+- src/routes.stet lists the files of queries and mutations, such as bookings.stet, records.stet and holidays.stet. site/src/app.stet lists the screens.
+- src/helpers has the helpers that the tests share.
 
 The tables, dialogs, tabs, menus, toasts, tooltips and comboboxes are Stet's. An editor's own month and week don't use extra/data_table or its grid, since they're calendars, with nothing to sort or filter, and changing a day takes a range, a note and sometimes a warning. Nor do the days to record, which are drawn like that week.
 
