@@ -46,6 +46,14 @@ An admin adds and removes holidays under People, from today to 730 days ahead. E
 - **Today's plan closes at 10:00,** in the office's time zone, since we can't know when in the day people work. Before 10:00 all of today counts as still to come, and after it none can be booked. A new usual week then takes no work off today, which only today's own form can do.
 - **From 10:00, today can't be made a holiday while it has work on it,** even a leaver's or a canceled book's, since only its own editor can take work off a closed day. Editors can set today's hours to 0, or record the day afterwards.
 - **Nobody can undo a day's end or closing that a wrong clock or zone caused.** If a booking, a holiday, someone's hours or the time zone is saved while the clock is ahead, the office stays at that point until the clock catches up. So a clock that was a year ahead marks that year's books done, and refuses every deadline within it. Choosing a zone where it's later can close or end today in the same way.
+- **The first choice of a time zone can leave a new office on UTC's day.** An admin who chooses Los Angeles at 18:00 on Monday there is told that it's Tuesday, until midnight. If it's already 10:00 in UTC, the day stays closed too.
+- **A canceled book keeps its turn on a closed day.** If its editor then lowers that day's hours, a later booking loses its hours first, and may fall short.
+- **A late manuscript's delivery can't be moved past a closed or ended day that has work on it,** even if nobody had the book, and the refusal doesn't say what would help. Its editors have to record the ended days as 0 and, once today has closed, take its work off today.
+- **A true record can be refused because of the order of its days.** If a 12-hour book was planned as 6 and 6, and worked as 8 and 4, the 8 is refused until the 4 has been recorded.
+- **A slip that lowers a canceled book's record can't be taken back,** and there's no warning of it.
+- **One title that's booked in two specialties looks the same twice** in the form for a record.
+- **Nobody's name can be changed,** and each admin that ADMIN_EMAIL adds is called "Admin". Books and Team show only names, so two people who share one look the same there.
+- **An invitation that the mail relay refuses for good is only reported in the log,** so the admin isn't told.
 - **The largest office that has been tried** has 40 editors and about 1,050 books, booked solid for two years, with nearly 300 of them short after 8 editors left. A quote there has to answer within 15 seconds. One that doesn't fit takes about 4, and one for 10,000 hours took 7 while the office was filling up. Any request gives up after 30.
 
 ## What's proved, and what's tested
