@@ -98,7 +98,7 @@ The proofs go by what's saved, and only cover the changes that this build makes.
 
 ### What's checked before each save
 
-- A book is only planned within its dates and hours, for editors who have its specialty.
+- On the open days, a book is only planned within its dates and hours, for editors who have its specialty.
 - A new book is only accepted whole. Adding, changing or canceling a booking leaves no book shorter, even one whose deadline has passed.
 - When a usual week is saved, its editor's work on a closed day fitted the hours that they had until then.
 - Only the books that had hours on a holiday fall short because of it.

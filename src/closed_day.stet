@@ -8,7 +8,7 @@ import ./state { Shift, ShiftKey, State }
 
 // ## The usual week
 
-// Ends a change to an editor's profile, which `was` as given.
+// Ends a change to an editor's profile. `was` is the one that they had before.
 pub fn keep_and_replan(
   edit db: State,
   now: Moment,
