@@ -54,7 +54,7 @@ An admin adds and removes holidays under People, from today to 730 days ahead. E
 - **One title that's booked in two specialties looks the same twice** in the form for a record.
 - **Nobody's name can be changed,** and each admin that ADMIN_EMAIL adds is called "Admin". Books and Team show only names, so two people who share one look the same there.
 - **An invitation that the mail relay refuses for good is only reported in the log,** so the admin isn't told.
-- **The largest office that has been tried** has 40 editors and about 1,050 books, booked solid for two years, with nearly 300 of them short after 8 editors left. A quote there has to answer within 15 seconds. One that doesn't fit takes about 4, and one for 10,000 hours took 7 while the office was filling up. Any request gives up after 30.
+- **The largest office that has been tried** has 40 editors and about 1,050 books, booked solid for two years, with nearly 300 of them short after 8 editors left. A quote there has to answer within 15 seconds. One that doesn't fit has taken 4 to 7, and one for 10,000 hours took 7 while the office was filling up. Any request gives up after 30.
 
 ## What's proved, and what's tested
 
